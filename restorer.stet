@@ -1,0 +1,2 @@
+// Gives buffered sensor samples trustworthy times, by estimating each device's clock from the
+// times at which its batches arrive.
