@@ -1,2 +1,4 @@
 // Gives buffered sensor samples trustworthy times, by estimating each device's clock from the
 // times at which its batches arrive.
+
+import ./src/timeline

@@ -1,0 +1,64 @@
+// What the collector pushes, and what it gets back. Every time is in nanoseconds on the collector's
+// clock.
+
+// The collector's own number for a device.
+pub type DeviceId = u32
+
+// Batches are numbered from 0 in the order that they're pushed, across all devices.
+pub type BatchId = Size
+
+// The latest arrival that can be pushed, which is in 2116 if the collector counts from 1970.
+export const max_time = 1 << 62
+
+pub type Arrival = Int where 0 <= it <= max_time
+
+// Samples that a device sent together.
+pub data Batch {
+  device: DeviceId,
+  // The device's counter at the first sample.
+  counter: u64,
+  arrival_ns: Arrival,
+  // One value for each channel of the first sample, then of the second, and so on.
+  values: List<i32>,
+}
+
+// How far a batch's times can be trusted.
+pub type Quality =
+  // The clock has settled, and a batch from about the same time arrived promptly.
+  | locked
+  // The clock had too little to go on, so the times may be late by the network's delay.
+  | settling
+  // No batch from about this time arrived promptly, so the clock was carried over from others.
+  | holdover
+  // The times were stretched or squeezed to get from an earlier fit to a better one.
+  | adjusted
+
+// A batch with a time for each of its samples.
+pub data Samples { id: BatchId, batch: Batch, run: Size, quality: Quality, times_ns: List<Int> }
+
+// Comes before the first samples of a run. Each device's runs are numbered from 1.
+pub data NewRun { device: DeviceId, run: Size }
+
+// Samples that the device took, and that aren't on the timeline.
+pub data Gap {
+  device: DeviceId,
+  run: Size,
+  missing_samples: Size,
+  // The time of the last sample before the gap.
+  after_ns: Int,
+  // The time of the first sample after it.
+  before_ns: Int,
+}
+
+pub type Reason =
+  // It repeats samples, or it came after later ones were released.
+  | overlaps
+  // Its counter belongs to no run.
+  | stray
+  // Its samples don't fit between the last released time and its own arrival.
+  | no_room
+
+// A batch that's handed back without times.
+pub data Unplaced { id: BatchId, batch: Batch, reason: Reason }
+
+pub type Event = new_run(NewRun) | samples(Samples) | gap(Gap) | unplaced(Unplaced)
