@@ -4,6 +4,7 @@
 
 import ./events { Batch, BatchId, DeviceId, Event, Gap, NewRun, Quality, Reason, Samples, Unplaced }
 import ./events { max_time }
+import ./promises
 
 // A sample can be from before the collector's clock began, and so have a negative time.
 pub type Time = Int where -max_time < it < max_time
@@ -32,10 +33,37 @@ pub type Timeline {
   waiting: Map<BatchId, Batch> = Map(),
   ends: Map<DeviceId, End> = Map(),
   ready: List<Event> = [],
+  // Every batch that was accepted, by its id.
+  pub readonly pushed: ProofOnly<List<Batch>> = proof_only([]),
+  // Every event that `deliver` has returned.
+  pub readonly delivered: ProofOnly<List<Event>> = proof_only([]),
+}
+  claim promises.is_in_order(@delivered + @ready)
+  claim promises.is_never_after_arrival(@delivered + @ready)
+  claim promises.is_faithful(@delivered + @ready, @pushed)
+  claim promises.has_no_repeats(@delivered + @ready)
+
+  // These are what keep those true from one batch to the next.
+  claim @pushed.size == @next_id
+  claim every id, batch in @waiting { id < @pushed.size and batch == @pushed[id] }
+  claim every event in @delivered + @ready {
+    if promises.id_in(event) is some(id) { not @waiting.has(id) }
+  }
+  claim every event in @delivered + @ready {
+    if event is :samples(samples) {
+      @ends.get(samples.batch.device) is some(end) and end.is_last_after(samples)
+    }
+  }
+
+spec fn End.is_last_after(self, samples: Samples) -> Bool {
+  samples.run < @run or (samples.run == @run and every time in samples.times_ns { time <= @time })
 }
 
 // Keeps a batch until it's placed or rejected.
 pub fn Timeline.accept(edit self, take batch: Batch) -> BatchId {
+  claim result == (old @pushed).size and @pushed == old @pushed + [batch]
+
+  @pushed = proof_only(@pushed + [batch])
   id = @next_id
   @next_id += 1
   @waiting[id] = batch
@@ -77,10 +105,19 @@ pub fn Timeline.reject(edit self, id: BatchId, reason: Reason) {
 }
 
 // Returns the events that were made since the last call.
-pub fn Timeline.deliver(edit self) -> List<Event> { replace(edit @ready, []) }
+pub fn Timeline.deliver(edit self) -> List<Event> {
+  claim @delivered == old @delivered + result
+
+  @delivered = proof_only(@delivered + @ready)
+  replace(edit @ready, [])
+}
 
 // Bends a proposed span to lie between `previous` and `arrival`, with a nanosecond for each sample.
 fn span(proposal: Proposal, previous: Int?, arrival: Int) -> (Int, Int)? {
+  claim (result is none) == (previous is some(time) and time + proposal.count > arrival)
+  claim if result is some((start, end)) { start + proposal.count <= end <= arrival }
+  claim if result is some((start, _)) and previous is some(time) { time <= start }
+
   count = proposal.count
   wanted = min(proposal.to, arrival)
   unbound = min(proposal.from, wanted - count)
@@ -95,13 +132,22 @@ fn span(proposal: Proposal, previous: Int?, arrival: Int) -> (Int, Int)? {
 // Returns `count` evenly spaced times that are after `from` and end at `to`.
 fn spread(from: Int, to: Int, count: Count) -> List<Int> {
   require count <= to - from
+  claim result.size == count and result[count - 1] == to
+  claim every time in result { from < time <= to }
+  claim promises.increases(result)
 
   length = i128(to) - from
   step = length / count
   spare = length % count
   var times = List<Int>(), time = i128(from), owed: i128 = 0
   times.reserve(count)
-  for _ in 0..count {
+  for i in 0..count {
+    invariant times.size == i and 0 <= owed < count
+    invariant (time - from) * count + owed == length * i
+    invariant from <= time and if i > 0 { times[i - 1] == time }
+    invariant every earlier in times { from < earlier <= time }
+    invariant promises.increases(times)
+
     time += step
     owed += spare
     if owed >= count { (time, owed) = (time + 1, owed - count) }

@@ -1,0 +1,67 @@
+// The promises about released events, as terms for claims. Each is about all the events that a
+// restorer has ever made, oldest first.
+
+import ./events { Batch, BatchId, Event, Samples }
+
+pub spec fn increases(times: [Int]) -> Bool {
+  every later in 0..times.size {
+    every earlier in 0..later { times[earlier] < times[later] }
+  }
+}
+
+// Within a device's run, every time is later than all those before it.
+pub spec fn is_in_order(events: [Event]) -> Bool {
+  every later in 0..events.size {
+    if events[later] is :samples(second) {
+      increases(second.times_ns) and every earlier in 0..later {
+        if events[earlier] is :samples(first) { may_precede(first, second) }
+      }
+    }
+  }
+}
+
+spec fn may_precede(first: Samples, second: Samples) -> Bool {
+  if first.batch.device == second.batch.device and first.run == second.run {
+    every a in first.times_ns {
+      every b in second.times_ns { a < b }
+    }
+  }
+}
+
+// No sample has a time after its batch's arrival.
+pub spec fn is_never_after_arrival(events: [Event]) -> Bool {
+  every event in events {
+    if event is :samples(samples) {
+      every time in samples.times_ns { time <= samples.batch.arrival_ns }
+    }
+  }
+}
+
+// Every batch that comes out is the one that was pushed under its id: values, device, counter and
+// arrival.
+pub spec fn is_faithful(events: [Event], pushed: [Batch]) -> Bool {
+  every event in events {
+    match event {
+      :samples(samples) => pushed.get(samples.id) == samples.batch
+      :unplaced(unplaced) => pushed.get(unplaced.id) == unplaced.batch
+      :new_run(_) | :gap(_) => true
+    }
+  }
+}
+
+// No batch comes out twice.
+pub spec fn has_no_repeats(events: [Event]) -> Bool {
+  every later in 0..events.size {
+    if id_in(events[later]) is some(id) {
+      every earlier in 0..later { id_in(events[earlier]) != id }
+    }
+  }
+}
+
+pub spec fn id_in(event: Event) -> BatchId? {
+  match event {
+    :samples(samples) => samples.id
+    :unplaced(unplaced) => unplaced.id
+    :new_run(_) | :gap(_) => none
+  }
+}
