@@ -2,3 +2,4 @@
 // times at which its batches arrive.
 
 import ./src/timeline
+import ./src/counter

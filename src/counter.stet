@@ -1,0 +1,87 @@
+// Turns readings of a counter that wraps into distances in samples.
+
+pub const second = 1_000_000_000
+
+pub type Rate = Int where 1 <= it <= u32.max_value()
+pub type Modulus = i128 where 1 <= it <= 1 << 64
+
+// A number of samples, or of nanoseconds by a device's own clock. A 64-bit counter can jump by more
+// of either than an Int holds.
+pub type Wide = i128
+
+// A sample needn't be a whole number of ticks, as with 3200 samples a second and a counter of
+// microseconds. So a distance is rounded to the nearest sample.
+pub data Counter { modulus: Modulus, ticks_per_second: Rate, samples_per_second: Rate }
+
+// How long that many samples take, by the device's own clock.
+pub fn Counter.duration(self, samples: Wide) -> Wide {
+  (samples * second).floor_div(@samples_per_second)
+}
+
+// The whole samples in a time, which is the inverse of `duration`.
+pub fn Counter.samples_in(self, duration: Wide) -> Wide {
+  (duration * @samples_per_second).floor_div(second)
+}
+
+// How long the counter takes to get from zero to a reading.
+pub fn Counter.time_to_reach(self, reading: i128) -> Wide { reading * second / @ticks_per_second }
+
+pub fn Counter.wrap_time(self) -> Wide { @time_to_reach(@modulus) }
+
+// The samples from one reading to another, with as many wraps as bring that nearest to `expected`.
+pub fn Counter.nearest_distance(self, from: u64, to: u64, expected: Wide) -> Wide {
+  @distance_within(from, to, @ticks_in(expected) + @modulus / 2)
+}
+
+// The samples from one reading to another, with as many wraps as fit in `limit` samples.
+pub fn Counter.longest_distance(self, from: u64, to: u64, limit: Wide) -> Wide {
+  @distance_within(from, to, @ticks_in(limit))
+}
+
+fn Counter.ticks_in(self, samples: Wide) -> i128 {
+  (samples * @ticks_per_second).floor_div(@samples_per_second)
+}
+
+fn Counter.distance_within(self, from: u64, to: u64, max_ticks: i128) -> Wide {
+  ticks = max_ticks - (max_ticks - (i128(to) - from)).floor_mod(@modulus)
+  (2 * ticks * @samples_per_second + @ticks_per_second).floor_div(2 * @ticks_per_second)
+}
+
+// Whenever a counter has really advanced by `ticks`, which is `samples` to the nearest sample, that
+// is the distance that's found, however often the counter wrapped on the way.
+pub proof fn wraps_are_invisible(counter: Counter, from: u64, to: u64, ticks: u64, samples: Size) {
+  require counter.modulus * counter.samples_per_second >= 4 * counter.ticks_per_second
+  require counter.modulus >= 8
+  require to == (from + ticks) % counter.modulus
+  require 2 * (ticks * counter.samples_per_second - samples * counter.ticks_per_second)
+    < counter.ticks_per_second
+  require 2 * (samples * counter.ticks_per_second - ticks * counter.samples_per_second)
+    < counter.ticks_per_second
+
+  claim counter.nearest_distance(from, to, samples) == samples
+
+  spec modulus = counter.modulus
+  spec expected = (samples * counter.ticks_per_second).floor_div(counter.samples_per_second)
+  is_near(ticks, samples, counter.ticks_per_second, counter.samples_per_second, modulus)
+  unwraps(from, ticks, expected + modulus / 2, modulus)
+  rounds(ticks, samples, counter.ticks_per_second, counter.samples_per_second)
+}
+
+proof fn is_near(ticks: u64, samples: Int, tick_rate: Rate, sample_rate: Rate, modulus: Modulus) {
+  require modulus * sample_rate >= 4 * tick_rate
+  require -tick_rate < 2 * (ticks * sample_rate - samples * tick_rate) < tick_rate
+
+  claim -modulus < 8 * (ticks - (samples * tick_rate).floor_div(sample_rate)) < modulus + 8
+}
+
+proof fn unwraps(from: u64, ticks: u64, max_ticks: i128, modulus: Modulus) {
+  require max_ticks - modulus < ticks <= max_ticks
+
+  claim (max_ticks - ((from + ticks) % modulus - from)).floor_mod(modulus) == max_ticks - ticks
+}
+
+proof fn rounds(ticks: u64, samples: Int, tick_rate: Rate, sample_rate: Rate) {
+  require -tick_rate < 2 * (ticks * sample_rate - samples * tick_rate) < tick_rate
+
+  claim (2 * ticks * sample_rate + tick_rate).floor_div(2 * tick_rate) == samples
+}
