@@ -3,3 +3,4 @@
 
 import ./src/timeline
 import ./src/counter
+import ./src/line
