@@ -4,3 +4,4 @@
 import ./src/timeline
 import ./src/counter
 import ./src/line
+import ./src/clock

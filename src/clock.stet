@@ -1,0 +1,153 @@
+// Follows one device's clock, from the arrivals of its batches.
+
+import ./counter { Wide }
+import ./events { Quality }
+import ./line { Line, Point, billion, fit }
+import ./settings { Settings }
+
+// The window is cut into this many slots, and the fit sees the least delayed arrival in each.
+const slots_per_window = 64
+
+// After a silence, this many old anchors stay until there are new ones, so that the first batches
+// don't decide the fit alone.
+const min_anchors = 8
+
+// A stretch of batches that were all late, described by the first of them.
+data Streak { since: Wide, lateness: Wide }
+
+pub type Clock {
+  settings: Settings,
+  max_drift_ppb: Size,
+  pub readonly line: Line,
+  // The least delayed arrival of each slot, oldest first.
+  anchors: List<Point>,
+  // The arrival with which the fit last began afresh.
+  origin: Point,
+  // The device time of the last prompt arrival.
+  confirmed_at: Wide,
+  // This is none if the last batch was prompt.
+  streak: Streak? = none,
+} where not anchors.is_empty()
+
+pub fn Clock.new(settings: Settings, max_drift_ppb: Size, first: Point) -> Clock {
+  Clock {
+    settings,
+    max_drift_ppb,
+    line: Line { through: first },
+    anchors: [first],
+    origin: first,
+    confirmed_at: first.device_ns,
+  }
+}
+
+pub fn Clock.is_settled(self) -> Bool { @confirmed_at - @origin.device_ns >= @settings.settle_ns }
+
+// When the last batch came that overturned the fit, as they keep doing while a backlog drains.
+pub fn Clock.steady_since(self) -> Wide { @origin.collector_ns }
+
+// How far from the line a prompt batch could be, given how long the clocks have had to drift.
+pub fn Clock.uncertainty(self, device_ns: Wide) -> Wide {
+  @uncertainty_after(max(device_ns - @confirmed_at, 0))
+}
+
+// The line and the crystal can be off in opposite directions, so the drift counts twice.
+fn Clock.uncertainty_after(self, elapsed: Wide) -> Wide {
+  @settings.jitter_ns + elapsed * 2 * @max_drift_ppb / billion
+}
+
+pub fn Clock.quality(self, device_ns: Wide) -> Quality {
+  if not @is_settled() { return :settling }
+
+  reach = @settings.window_ns / min_anchors
+  witness = @anchors.find_last_where(
+    anchor => (anchor.device_ns - device_ns).abs() <= reach
+      and @line.lateness(anchor) <= @settings.jitter_ns
+  )
+
+  if witness is none { :holdover } else { :locked }
+}
+
+// Learns from a batch's last sample and its arrival.
+pub fn Clock.observe(edit self, point: Point) {
+  // **One delayed batch doesn't shift the clock,** or leave anything that a later fit could use.
+  claim if old (@streak is none and @line.lateness(point) > @settings.jitter_ns) {
+    identical(self, Clock { ..old self, streak: @streak })
+  }
+
+  // Nor do any number of them, while they're later than drift can explain and congestion could.
+  claim if old (@line.lateness(point) > @uncertainty(point.device_ns)
+      and not @has_outlasted_congestion(point)) {
+    @line == old @line
+  }
+
+  // A prompt batch ends a streak, so the next delayed one stands alone.
+  claim if old (@is_news(point) and @line.lateness(point) <= @settings.jitter_ns) {
+    @streak is none
+  }
+
+  if not @is_news(point) { return }
+
+  lateness = @line.lateness(point)
+  if lateness > @settings.jitter_ns { return @observe_late(point, lateness) }
+  if @is_overturned_by(point) { return @begin_afresh(point) }
+
+  @streak = none
+  @confirmed_at = max(@confirmed_at, point.device_ns)
+  @add_anchor(point)
+}
+
+// A batch that repeats an anchor, or was overtaken by one, has nothing to add.
+fn Clock.is_news(self, point: Point) -> Bool {
+  point.device_ns > @anchors[@anchors.size - 1].device_ns
+}
+
+fn Clock.observe_late(edit self, point: Point, lateness: Wide) {
+  this = Streak { since: point.collector_ns, lateness }
+  streak = @streak else {
+    @streak = this
+    return
+  }
+
+  if lateness <= @uncertainty(point.device_ns) { return @add_anchor(point) }
+  if not @has_outlasted_congestion(point) { return }
+
+  // A backlog that's still growing or draining is congestion, however long it has lasted.
+  is_steady = (lateness - streak.lateness).abs() <= @settings.shortest_restart_ns
+  if is_steady { @begin_afresh(point) } else { @streak = this }
+}
+
+fn Clock.has_outlasted_congestion(self, point: Point) -> Bool {
+  @streak is some(streak) and point.collector_ns - streak.since >= @settings.longest_congestion_ns
+}
+
+// Whether a batch is so early that those before it must all have been delayed. A slow drain gains
+// little with each batch, so this looks back to the origin too.
+fn Clock.is_overturned_by(self, point: Point) -> Bool {
+  gain = -Line { through: @origin }.lateness(point)
+  -@line.lateness(point) > @uncertainty(point.device_ns)
+    or gain > @uncertainty_after(point.device_ns - @origin.device_ns)
+}
+
+fn Clock.begin_afresh(edit self, point: Point) { self = Clock(@settings, @max_drift_ppb, point) }
+
+fn Clock.add_anchor(edit self, point: Point) {
+  last = @anchors.size - 1
+  if @slot_of(point) != @slot_of(@anchors[last]) {
+    // This comes first, since the new slot's first batch needn't be a good one.
+    @line = fit(@anchors, @max_drift_ppb)
+    @anchors.push(point)
+    @forget_before(point.device_ns - @settings.window_ns)
+  } else if @line.lateness(point) < @line.lateness(@anchors[last]) {
+    @anchors[last] = point
+  }
+
+  if @line.lateness(point) < 0 { @line = fit(@anchors, @max_drift_ppb) }
+}
+
+fn Clock.slot_of(self, point: Point) -> Wide {
+  (point.device_ns * slots_per_window).floor_div(@settings.window_ns)
+}
+
+fn Clock.forget_before(edit self, device_ns: Wide) {
+  while @anchors.size > min_anchors and @anchors[0].device_ns < device_ns { @anchors.remove(0) }
+}
