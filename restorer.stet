@@ -5,3 +5,4 @@ import ./src/timeline
 import ./src/counter
 import ./src/line
 import ./src/clock
+import ./src/track

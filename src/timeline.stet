@@ -7,7 +7,7 @@ import ./events { max_time }
 import ./promises
 
 // A sample can be from before the collector's clock began, and so have a negative time.
-pub type Time = Int where -max_time < it < max_time
+pub type Time = Int where -max_time < it <= max_time
 pub type Count = Size where it >= 1
 
 // How a batch relates to the last one that was released for its device.
@@ -20,9 +20,11 @@ pub data Proposal {
   count: Count,
   from: Time,
   to: Time,
+  // The span has to end by this, to leave room for the batches behind it.
+  latest: Time,
   quality: Quality,
   // If either end has to move by more than this, the batch is marked as adjusted.
-  tolerance: Size,
+  tolerance: Int,
 }
 
 // A device's last released sample.
@@ -59,6 +61,8 @@ spec fn End.is_last_after(self, samples: Samples) -> Bool {
   samples.run < @run or (samples.run == @run and every time in samples.times_ns { time <= @time })
 }
 
+pub fn Timeline.new() -> Timeline { Timeline {} }
+
 // Keeps a batch until it's placed or rejected.
 pub fn Timeline.accept(edit self, take batch: Batch) -> BatchId {
   claim result == (old @pushed).size and @pushed == old @pushed + [batch]
@@ -91,7 +95,7 @@ pub fn Timeline.place(edit self, id: BatchId, proposal: Proposal) -> Bool {
     @ready.push(:gap(Gap { device, run, missing_samples, after_ns, before_ns: times_ns[0] }))
   }
 
-  moved = max((from - proposal.from).abs(), (to - proposal.to).abs())
+  moved = max((i128(from) - proposal.from).abs(), (i128(to) - proposal.to).abs())
   quality = if moved > proposal.tolerance { Quality.adjusted } else { proposal.quality }
   @ready.push(:samples(Samples { id, batch, run, quality, times_ns }))
   @ends[device] = End { run, time: to }
@@ -119,7 +123,7 @@ fn span(proposal: Proposal, previous: Int?, arrival: Int) -> (Int, Int)? {
   claim if result is some((start, _)) and previous is some(time) { time <= start }
 
   count = proposal.count
-  wanted = min(proposal.to, arrival)
+  wanted = min(min(proposal.to, proposal.latest), arrival)
   unbound = min(proposal.from, wanted - count)
   last = previous else return (unbound, wanted)
   if last > arrival - count { return none }

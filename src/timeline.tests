@@ -5,19 +5,28 @@ fn batch_at(arrival_ns: Int, device: DeviceId = 7) -> Batch {
 // Places a batch of four samples, and returns the events that this made.
 fn Timeline.try_span(edit self, batch: Batch, link: Link, from: Time, to: Time) -> List<Event> {
   id = @accept(batch)
-  _ = @place(id, Proposal { link, count: 4, from, to, quality: :locked, tolerance: 2 })
+  _ = @place(id, Proposal {
+    link,
+    count: 4,
+    from,
+    to,
+    latest: max_time,
+    quality: :locked,
+    tolerance: 2,
+  })
+
   @deliver()
 }
 
 // A timeline whose device has released the times 10, 20, 30 and 40.
 fn begun() -> Timeline {
-  var timeline = Timeline {}
+  var timeline = Timeline()
   _ = timeline.try_span(batch_at(50), :begins_run, 0, 40)
   timeline
 }
 
 test "a run begins with an event, and then the batch as it was pushed" {
-  var timeline = Timeline {}
+  var timeline = Timeline()
   expect timeline.try_span(batch_at(50), :begins_run, 0, 40) == [
     :new_run(NewRun { device: 7, run: 1 }),
     :samples(Samples {
@@ -76,7 +85,7 @@ test "each device counts its own runs, and a new run isn't bound by the last" {
 }
 
 test "a rejected batch keeps its values" {
-  var timeline = Timeline {}
+  var timeline = Timeline()
   id = timeline.accept(batch_at(50))
   timeline.reject(id, :stray)
   expect timeline.deliver() == [:unplaced(Unplaced { id, batch: batch_at(50), reason: :stray })]

@@ -1,0 +1,150 @@
+// Batches whose counters belong together, with the clock that's fitted to them. A track puts them
+// in order, and holds them until they're due.
+
+import ./clock { Clock }
+import ./counter { Counter, Wide }
+import ./events { Arrival, BatchId, max_time }
+import ./line { Point }
+import ./settings { Settings }
+import ./timeline { Count, Link, Proposal, Time, Timeline }
+
+// What's known about a device before it sends anything.
+pub data Profile { counter: Counter, max_drift_ppb: Size, settings: Settings }
+
+// A batch without its values, which wait in the timeline.
+pub data Ticket { id: BatchId, counter: u64, count: Count, arrival: Arrival }
+
+// `index` is the number of the batch's first sample. The track's first batch begins at 0.
+pub data Held { ticket: Ticket, index: Wide }
+
+// The number of the sample after the batch.
+pub fn Held.end(self) -> Wide { @index + @ticket.count }
+
+pub type Track {
+  pub readonly profile: Profile,
+  pub readonly clock: Clock,
+  // The batch that reaches furthest, whether or not it has been released.
+  pub readonly newest: Held,
+  // These are in order of index, and may overlap.
+  held: List<Held>,
+  // The number of the sample after the last one that was released.
+  released_to: Wide? = none,
+}
+
+pub fn Track.new(profile: Profile, ticket: Ticket) -> Track {
+  first = Held { ticket, index: 0 }
+  clock = Clock(profile.settings, profile.max_drift_ppb, profile.point_of(first))
+  Track { profile, clock, newest: first, held: [first] }
+}
+
+// A batch can't leave its device before its last sample is taken, so that's the one to compare with
+// its arrival.
+pub fn Profile.point_of(self, held: Held) -> Point {
+  Point { device_ns: @counter.duration(held.end() - 1), collector_ns: held.ticket.arrival }
+}
+
+// When the clock says that a sample was taken.
+pub fn Track.time_of(self, index: Wide) -> Wide {
+  @clock.line.time_at(@profile.counter.duration(index))
+}
+
+// The index that a counter's reading has if it's within half a wrap of the newest batch's end.
+pub fn Track.nearest_index(self, reading: u64) -> Wide {
+  last = @newest.ticket
+  @newest.index + @profile.counter.nearest_distance(last.counter, reading, last.count)
+}
+
+// Adds a batch if it plainly belongs here, and returns whether it did.
+pub fn Track.offer(edit self, ticket: Ticket) -> Bool {
+  held = Held { ticket, index: @nearest_index(ticket.counter) }
+  if not @is_continued_by(held) { return false }
+
+  @add(held)
+  true
+}
+
+// A jump in the counter of more than this many times the shortest restart is never taken on trust.
+const max_jump_in_restarts = 4
+
+fn Track.is_continued_by(self, held: Held) -> Bool {
+  counter = @profile.counter
+  shortest_restart = i128(@profile.settings.shortest_restart_ns)
+  point = @profile.point_of(held)
+  lateness = @clock.line.lateness(point)
+  added_delay = lateness - @clock.line.lateness(@profile.point_of(@newest))
+
+  // A counter that follows on is believed, unless there was time to lose a whole wrap of samples.
+  if held.index == @newest.end() { return added_delay < counter.wrap_time() / 2 }
+
+  // So is a small loss or reordering that leaves no time for a restart.
+  jump = counter.duration(held.index - @newest.end())
+  is_too_early = @clock.is_settled() and -lateness > @leeway(point.device_ns)
+  jump.abs() <= max_jump_in_restarts * shortest_restart
+    and added_delay <= shortest_restart
+    and not is_too_early
+}
+
+// How far a batch can be from the clock without any suspicion of a restart.
+pub fn Track.leeway(self, device_ns: Wide) -> Wide {
+  @clock.uncertainty(device_ns) + @profile.settings.shortest_restart_ns
+}
+
+fn Track.add(edit self, held: Held) {
+  @held.insert(@held.partition_point(other => other.index <= held.index), held)
+  if held.end() <= @newest.end() { return }
+
+  @newest = held
+  @clock.observe(@profile.point_of(held))
+}
+
+// Releases every batch that had arrived by `cutoff`, and those that belong before it.
+pub fn Track.release(edit self, cutoff: Wide, edit timeline: Timeline) {
+  last = @held.find_last_where(held => held.ticket.arrival <= cutoff) else return
+  for i, latest in @latest_ends(last + 1) { @release_one(@held[i], latest, edit timeline) }
+  @held.remove_range(0, last + 1)
+}
+
+// For each of the first `count` batches, the latest end that leaves a nanosecond for every held
+// sample after it. Batches that come in a burst can all have one arrival time.
+fn Track.latest_ends(self, count: Size) -> List<Int> {
+  var ends = List.filled(count, 0), latest = max_time
+  for i, held in reverse @held {
+    latest = min(latest, held.ticket.arrival)
+    if i < count { ends[i] = latest }
+    latest -= held.ticket.count
+  }
+
+  ends
+}
+
+fn Track.release_one(edit self, held: Held, latest: Int, edit timeline: Timeline) {
+  id = held.ticket.id
+  if @released_to is some(next) and held.index < next { return timeline.reject(id, :overlaps) }
+
+  proposal = @propose(held, latest) else return timeline.reject(id, :no_room)
+  if timeline.place(id, proposal) { @released_to = held.end() }
+}
+
+// Returns none if the batch would be from more than a century before the collector's clock began.
+fn Track.propose(self, held: Held, latest: Int) -> Proposal? {
+  from = try to_time(@time_of(held.index - 1))
+  to = try to_time(@time_of(held.end() - 1))
+  link: Link = match @released_to {
+    some(next) => :skips(Size(held.index - next))
+    none => :begins_run
+  }
+
+  Proposal {
+    link,
+    count: held.ticket.count,
+    from,
+    to,
+    latest,
+    quality: @clock.quality(@profile.point_of(held).device_ns),
+    // Stretching a batch by 1% would show in its spectrum, however short the batch is.
+    tolerance: min(@profile.settings.jitter_ns, (to - from) / 100),
+  }
+}
+
+// The timeline would pull a time that's past `max_time` back to its arrival anyway.
+fn to_time(time: Wide) -> Time? { Time.of(min(time, max_time)) }
