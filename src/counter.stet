@@ -28,6 +28,11 @@ pub fn Counter.time_to_reach(self, reading: i128) -> Wide { reading * second / @
 
 pub fn Counter.wrap_time(self) -> Wide { @time_to_reach(@modulus) }
 
+// Whether a wrap is long enough that rounding to a sample can't be mistaken for one.
+pub fn Counter.wraps_slowly(self) -> Bool {
+  @modulus >= 8 and @modulus * @samples_per_second >= 4 * @ticks_per_second
+}
+
 // The samples from one reading to another, with as many wraps as bring that nearest to `expected`.
 pub fn Counter.nearest_distance(self, from: u64, to: u64, expected: Wide) -> Wide {
   @distance_within(from, to, @ticks_in(expected) + @modulus / 2)
@@ -50,8 +55,7 @@ fn Counter.distance_within(self, from: u64, to: u64, max_ticks: i128) -> Wide {
 // Whenever a counter has really advanced by `ticks`, which is `samples` to the nearest sample, that
 // is the distance that's found, however often the counter wrapped on the way.
 pub proof fn wraps_are_invisible(counter: Counter, from: u64, to: u64, ticks: u64, samples: Size) {
-  require counter.modulus * counter.samples_per_second >= 4 * counter.ticks_per_second
-  require counter.modulus >= 8
+  require counter.wraps_slowly()
   require to == (from + ticks) % counter.modulus
   require 2 * (ticks * counter.samples_per_second - samples * counter.ticks_per_second)
     < counter.ticks_per_second

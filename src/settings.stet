@@ -22,3 +22,10 @@ pub data Settings {
   // fitted afresh.
   longest_congestion_ns: Int = 600 * second,
 }
+
+pub fn Settings.is_valid(self) -> Bool {
+  0 < @hold_ns <= @max_hold_ns
+    and [@jitter_ns, @shortest_restart_ns, @settle_ns, @window_ns, @longest_congestion_ns].all(
+      ns => ns > 0
+    )
+}

@@ -125,12 +125,12 @@ fn Track.release_one(edit self, held: Held, latest: Int, edit timeline: Timeline
   if timeline.place(id, proposal) { @released_to = held.end() }
 }
 
-// Returns none if the batch would be from more than a century before the collector's clock began.
+// Returns none if the batch's times, or the gap before it, are too far out for an event to hold.
 fn Track.propose(self, held: Held, latest: Int) -> Proposal? {
   from = try to_time(@time_of(held.index - 1))
   to = try to_time(@time_of(held.end() - 1))
   link: Link = match @released_to {
-    some(next) => :skips(Size(held.index - next))
+    some(next) => :skips(try Size.of(held.index - next))
     none => :begins_run
   }
 

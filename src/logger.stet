@@ -1,0 +1,49 @@
+import ./counter { Counter, Rate }
+import ./problem { Problem }
+import ./settings { Settings }
+import ./track { Profile }
+
+// What a device's data sheet says.
+pub data Logger {
+  // The counter wraps to 0 after 2^counter_bits ticks.
+  counter_bits: u8,
+  // This is the same as `samples_per_second` for a counter of samples.
+  ticks_per_second: u32,
+  samples_per_second: u32,
+  // The number of values in each sample, such as 3 for a triaxial sensor.
+  channels: u16,
+  // How far the device's clock may be from its nominal rate. 100 suits an ordinary crystal.
+  max_drift_ppm: u32,
+}
+
+// Ten percent covers an untrimmed RC oscillator, and keeps every fitted line rising.
+const max_drift_limit_ppm = 100_000
+
+// Each sample needs a nanosecond of its own, even on a clock that runs fast.
+const max_samples_per_second = 500_000_000
+
+pub fn Logger.profile(self, settings: Settings) -> Profile fails Problem {
+  // Every counter that's accepted is one whose wraps are proved to be invisible.
+  claim if succeeds { result.counter.wraps_slowly() }
+
+  if not 3 <= @counter_bits <= 64 { fail :bad_counter_bits }
+  if @channels == 0 { fail :bad_channels }
+  if @max_drift_ppm > max_drift_limit_ppm { fail :bad_drift }
+
+  ticks_per_second = Rate.of(@ticks_per_second) else fail :bad_rates
+  samples_per_second = Rate.of(@samples_per_second) else fail :bad_rates
+  if samples_per_second > max_samples_per_second { fail :bad_rates }
+
+  // With fewer than two ticks to a sample, a reading could round to the wrong sample.
+  if ticks_per_second != samples_per_second and ticks_per_second < 2 * samples_per_second {
+    fail :bad_rates
+  }
+
+  // If ordinary delays came near a wrap's length, no counter could be told from a wrapped one.
+  counter = Counter { modulus: i128(1) << @counter_bits, ticks_per_second, samples_per_second }
+  if not counter.wraps_slowly() or counter.wrap_time() / 4 < settings.shortest_restart_ns {
+    fail :wraps_too_fast
+  }
+
+  Profile { counter, max_drift_ppb: Int(@max_drift_ppm) * 1000, settings }
+}
