@@ -65,10 +65,7 @@ export fn Restorer.push(
   if arrival < entry.device.last_arrival { fail :arrival_went_back }
 
   id = @timeline.accept(Batch { device, counter, arrival_ns: arrival, values })
-  entry.device.push(
-    Ticket { id, counter, count: values.size / entry.channels, arrival },
-    edit @timeline,
-  )
+  entry.device.push(Ticket { id, counter, count: values.size / entry.channels, arrival })
   id
 }
 

@@ -1,31 +1,50 @@
-// One device's current run.
+// One device's current run, and the batches that may or may not belong to it.
 
 import ./counter { Wide }
+import ./doubt
 import ./events { Arrival }
 import ./timeline { Timeline }
 import ./track { Profile, Ticket, Track }
 
-pub type Device { profile: Profile, run: Track? = none, pub readonly last_arrival: Arrival = 0 }
+pub type Device {
+  profile: Profile,
+  run: Track? = none,
+  // Tracks that wait for a verdict, oldest first.
+  rivals: Deque<Track> = Deque(),
+  pub readonly last_arrival: Arrival = 0,
+}
 
 // A time at which every batch is overdue.
 const end_of_time: Wide = 1 << 100
 
+// Only this many of the newest rivals are searched, so that a device which sends garbage, and makes
+// a rival of each batch, can't slow the collector down.
+const rivals_searched = 8
+
 pub fn Device.new(profile: Profile) -> Device { Device { profile } }
 
-pub fn Device.push(edit self, ticket: Ticket, edit timeline: Timeline) {
+pub fn Device.push(edit self, ticket: Ticket) {
   @last_arrival = ticket.arrival
-  if edit @run is some(run) {
-    if run.offer(ticket) { return }
-    run.release(end_of_time, edit timeline)
+  edit run = @run else {
+    @run = Track(@profile, ticket)
+    return
   }
 
-  @run = Track(@profile, ticket)
+  // Rivals come first, since a restarted counter can pass the point where the old one stopped.
+  for i in reverse first_searched(@rivals)..@rivals.size {
+    if @rivals[i].offer(ticket) { return }
+  }
+
+  if not run.offer(ticket) { @rivals.push_back(Track(@profile, ticket)) }
 }
 
 pub fn Device.release(edit self, now: Wide, edit timeline: Timeline) {
   edit run = @run else return
-  settings = @profile.settings
-  hold = if run.clock.is_settled() { settings.hold_ns } else { settings.max_hold_ns }
+  settle_doubts(edit run, edit @rivals, now, edit timeline)
+
+  // A rival may turn out to fill a gap, so the run waits for it.
+  is_sure = run.clock.is_settled() and @rivals.is_empty()
+  hold = if is_sure { @profile.settings.hold_ns } else { @profile.settings.max_hold_ns }
   run.release(now - hold, edit timeline)
 }
 
@@ -34,3 +53,29 @@ pub fn Device.flush(edit self, edit timeline: Timeline) {
   @release(end_of_time, edit timeline)
   self = Device(@profile)
 }
+
+// Acts on the verdict for each rival in turn, until one has to wait.
+fn settle_doubts(edit run: Track, edit rivals: Deque<Track>, now: Wide, edit timeline: Timeline) {
+  while not rivals.is_empty() {
+    match doubt.judge(run, rivals[0], alive_at(run, rivals, now), now) {
+      :wait => return
+      :same_run(index) => run.absorb(rivals.remove(0), index)
+      :stray => rivals.remove(0).reject(edit timeline)
+      :restart => {
+        run.release(end_of_time, edit timeline)
+        run = rivals.remove(0)
+      }
+    }
+  }
+}
+
+// The latest arrival that was on time by the run's clock, whichever track it went to.
+fn alive_at(run: Track, rivals: Deque<Track>, now: Wide) -> Wide {
+  for i in reverse first_searched(rivals)..rivals.size {
+    if doubt.vouches_at(run, rivals[i], now) is some(time) { return max(time, run.on_time_at) }
+  }
+
+  run.on_time_at
+}
+
+fn first_searched(rivals: Deque<Track>) -> Size { max(rivals.size - rivals_searched, 0) }

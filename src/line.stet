@@ -20,6 +20,11 @@ pub fn Line.time_at(self, device_ns: Wide) -> Wide {
   @through.collector_ns + elapsed + (elapsed * @drift_ppb).floor_div(billion)
 }
 
+// The inverse of `time_at`, to within rounding.
+pub fn Line.device_time_at(self, collector_ns: Wide) -> Wide {
+  @through.device_ns + (collector_ns - @through.collector_ns) * billion / (billion + @drift_ppb)
+}
+
 // How far a point is above the line. It's negative for one that's early.
 pub fn Line.lateness(self, point: Point) -> Wide { point.collector_ns - @time_at(point.device_ns) }
 

@@ -23,8 +23,12 @@ pub fn Held.end(self) -> Wide { @index + @ticket.count }
 pub type Track {
   pub readonly profile: Profile,
   pub readonly clock: Clock,
+  // The batch that began the track.
+  pub readonly first: Ticket,
   // The batch that reaches furthest, whether or not it has been released.
   pub readonly newest: Held,
+  // The arrival of the latest new batch that was within the clock's leeway.
+  pub readonly on_time_at: Arrival,
   // These are in order of index, and may overlap.
   held: List<Held>,
   // The number of the sample after the last one that was released.
@@ -34,12 +38,12 @@ pub type Track {
 pub fn Track.new(profile: Profile, ticket: Ticket) -> Track {
   first = Held { ticket, index: 0 }
   clock = Clock(profile.settings, profile.max_drift_ppb, profile.point_of(first))
-  Track { profile, clock, newest: first, held: [first] }
+  Track { profile, clock, first: ticket, newest: first, on_time_at: ticket.arrival, held: [first] }
 }
 
 // A batch can't leave its device before its last sample is taken, so that's the one to compare with
 // its arrival.
-pub fn Profile.point_of(self, held: Held) -> Point {
+fn Profile.point_of(self, held: Held) -> Point {
   Point { device_ns: @counter.duration(held.end() - 1), collector_ns: held.ticket.arrival }
 }
 
@@ -47,6 +51,8 @@ pub fn Profile.point_of(self, held: Held) -> Point {
 pub fn Track.time_of(self, index: Wide) -> Wide {
   @clock.line.time_at(@profile.counter.duration(index))
 }
+
+pub fn Track.lateness_of(self, held: Held) -> Wide { @clock.line.lateness(@profile.point_of(held)) }
 
 // The index that a counter's reading has if it's within half a wrap of the newest batch's end.
 pub fn Track.nearest_index(self, reading: u64) -> Wide {
@@ -69,16 +75,15 @@ const max_jump_in_restarts = 4
 fn Track.is_continued_by(self, held: Held) -> Bool {
   counter = @profile.counter
   shortest_restart = i128(@profile.settings.shortest_restart_ns)
-  point = @profile.point_of(held)
-  lateness = @clock.line.lateness(point)
-  added_delay = lateness - @clock.line.lateness(@profile.point_of(@newest))
+  lateness = @lateness_of(held)
+  added_delay = lateness - @lateness_of(@newest)
 
   // A counter that follows on is believed, unless there was time to lose a whole wrap of samples.
   if held.index == @newest.end() { return added_delay < counter.wrap_time() / 2 }
 
   // So is a small loss or reordering that leaves no time for a restart.
   jump = counter.duration(held.index - @newest.end())
-  is_too_early = @clock.is_settled() and -lateness > @leeway(point.device_ns)
+  is_too_early = @clock.is_settled() and -lateness > @leeway(counter.duration(held.end()))
   jump.abs() <= max_jump_in_restarts * shortest_restart
     and added_delay <= shortest_restart
     and not is_too_early
@@ -94,7 +99,22 @@ fn Track.add(edit self, held: Held) {
   if held.end() <= @newest.end() { return }
 
   @newest = held
-  @clock.observe(@profile.point_of(held))
+  point = @profile.point_of(held)
+  if @lateness_of(held) <= @leeway(point.device_ns) {
+    @on_time_at = max(@on_time_at, held.ticket.arrival)
+  }
+
+  @clock.observe(point)
+}
+
+// Takes over a rival's batches, given the index here of its first.
+pub fn Track.absorb(edit self, take rival: Track, index: Wide) {
+  for held in rival.held { @add(Held { ..held, index: held.index + index }) }
+}
+
+// Hands every batch back as a stray.
+pub fn Track.reject(take self, edit timeline: Timeline) {
+  for held in @held { timeline.reject(held.ticket.id, :stray) }
 }
 
 // Releases every batch that had arrived by `cutoff`, and those that belong before it.

@@ -1,0 +1,111 @@
+// Tells congestion from a restart.
+//
+// A batch that doesn't plainly continue its device's run begins a rival track. One batch can't show
+// whether it was delayed or its device restarted, but those after it can: congestion drains back to
+// the old clock, and a restart never does.
+
+import ./counter { Wide }
+import ./track { Track }
+
+pub type Verdict =
+  | wait
+  // The rival is part of the run, in which its first batch has this index.
+  | same_run(Wide)
+  | restart
+  // The rival is neither part of the run nor the start of another.
+  | stray
+
+// `run_alive_at` is the latest arrival that was on time by the run's clock.
+pub fn judge(run: Track, rival: Track, run_alive_at: Wide, now: Wide) -> Verdict {
+  // **A normal wrap doesn't start a new run,** however long the device was silent.
+  claim if run.nearest_index(rival.first.counter) == run.newest.end() {
+    result is :wait | :same_run(_)
+  }
+
+  // **No doubt outlasts the longest hold.**
+  claim if now - rival.first.arrival >= run.profile.settings.max_hold_ns { result is not :wait }
+
+  settings = run.profile.settings
+  is_overdue = now - rival.first.arrival >= settings.max_hold_ns
+  if not is_overdue and not has_drained(rival, now) { return :wait }
+
+  placing = place(run, rival)
+  nearest = run.nearest_index(rival.first.counter)
+  if nearest == run.newest.end() {
+    // The counter follows on, so either nothing is missing or whole wraps are.
+    lost_wraps = placing.is_on_time and has_drained(rival, now) and placing.index > nearest
+    return :same_run(if lost_wraps { placing.index } else { nearest })
+  }
+
+  if placing.is_on_time or is_as_late_as_before(run, placing) { return :same_run(placing.index) }
+  if run_alive_at >= rival.first.arrival { return as_straggler(run, placing) }
+
+  has_booted = could_have_booted(run, rival)
+  if not has_booted {
+    if placing.index >= run.newest.end() { return :same_run(placing.index) }
+    if may_be_in_backlog(run, nearest) { return :same_run(nearest) }
+  }
+
+  if not is_overdue { return :wait }
+
+  // A few old batches could be repeats, but not a steady stream, or the only sign of life for long.
+  longest_congestion = settings.longest_congestion_ns
+  is_beyond_congestion = placing.lateness > longest_congestion
+    or rival.first.arrival - run.newest.ticket.arrival > longest_congestion
+
+  if has_booted or rival.clock.is_settled() or is_beyond_congestion { return :restart }
+  as_straggler(run, placing)
+}
+
+// When a rival last showed that the run's clock was still going, or none if it hasn't.
+pub fn vouches_at(run: Track, rival: Track, now: Wide) -> Wide? {
+  if has_drained(rival, now) and place(run, rival).is_on_time { rival.first.arrival } else { none }
+}
+
+// A backlog gains on the clock as it drains, and would seem on time at each whole wrap of delay.
+fn has_drained(rival: Track, now: Wide) -> Bool {
+  now - rival.clock.steady_since() >= rival.profile.settings.hold_ns
+}
+
+// Where a rival would lie in the run, and how late its least delayed batches would then be.
+data Placing { index: Wide, lateness: Wide, is_on_time: Bool }
+
+// Counts as many wraps as it can without making the rival arrive before it was sampled.
+fn place(run: Track, rival: Track) -> Placing {
+  counter = run.profile.counter
+  last = run.newest
+  time = rival.time_of(rival.newest.index)
+  on_time_ns = run.clock.line.device_time_at(time)
+  leeway = min(run.leeway(on_time_ns), counter.wrap_time() / 2)
+  limit = counter.samples_in(on_time_ns + leeway) - last.index
+  index =
+    last.index + counter.longest_distance(last.ticket.counter, rival.newest.ticket.counter, limit)
+  lateness = time - run.time_of(index)
+  Placing { index: index - rival.newest.index, lateness, is_on_time: lateness <= leeway }
+}
+
+// A restart takes time, so there was none if the run was already as late as the rival is.
+fn is_as_late_as_before(run: Track, placing: Placing) -> Bool {
+  (placing.lateness - run.lateness_of(run.newest)).abs() <= run.profile.settings.shortest_restart_ns
+}
+
+// Whether the rival's counter could have started from zero after the run's last sample.
+fn could_have_booted(run: Track, rival: Track) -> Bool {
+  counter = run.profile.counter
+  uptime = counter.time_to_reach(rival.first.counter % counter.modulus)
+  booted_at = rival.time_of(0) - uptime
+  booted_at + run.leeway(counter.duration(run.newest.end()) + uptime)
+    >= run.time_of(run.newest.end())
+}
+
+// A clock that hasn't settled may have been fitted to a backlog, and then later samples seem early.
+fn may_be_in_backlog(run: Track, index: Wide) -> Bool {
+  jump = run.profile.counter.duration(index - run.newest.end())
+  not run.clock.is_settled() and 0 < jump <= run.profile.settings.longest_congestion_ns
+}
+
+// A batch that was overtaken goes back to its place, unless that's too long ago to be still held.
+fn as_straggler(run: Track, placing: Placing) -> Verdict {
+  is_recent = placing.lateness <= run.profile.settings.max_hold_ns
+  if is_recent or placing.index >= run.newest.end() { :same_run(placing.index) } else { :stray }
+}

@@ -1,0 +1,156 @@
+// A simulated logger and network. The logger knows when it really took each sample, so a test can
+// compare the restorer's answers with the truth.
+
+import ../restorer { Restorer, default_settings }
+import ../src/events { Event, Quality }
+import ../src/logger { Logger }
+
+pub const ms = 1_000_000
+pub const second = 1000 * ms
+
+// Both take a sample each millisecond. The first wraps in 66 s, and the second in 72 minutes.
+pub const narrow = Logger {
+  counter_bits: 16,
+  ticks_per_second: 1000,
+  samples_per_second: 1000,
+  channels: 1,
+  max_drift_ppm: 100,
+}
+
+pub const wide = Logger { ..narrow, counter_bits: 32, ticks_per_second: 1_000_000 }
+
+const batch_size = 128
+
+// The truth about a batch. Its values are all its position in the bench's list of these.
+data Taken { boot: Int, counter: u64, first_ns: Int, last_ns: Int }
+data Delivery { batch: Int, arrival: Int }
+
+pub type Bench {
+  logger: Logger,
+  // The time of the next sample, and its number since the counter read 0.
+  now: Int = 1000 * second,
+  sample: Int,
+  // A sample really takes this long, which is 40 ppm more than it should.
+  pub period_ns: Int = ms + 40,
+  boot: Int = 1,
+  taken: List<Taken> = [],
+  deliveries: List<Delivery> = [],
+}
+
+// The logger has been running for `uptime_ms` already.
+pub fn Bench.new(logger: Logger, uptime_ms: Int = 20_000) -> Bench {
+  Bench { logger, sample: uptime_ms }
+}
+
+// Takes a batch, and doesn't send it.
+fn Bench.take_batch(edit self) {
+  ticks = i128(@sample) * @logger.ticks_per_second / @logger.samples_per_second
+  counter = u64(ticks % (i128(1) << @logger.counter_bits))
+  last_ns = @now + (batch_size - 1) * @period_ns
+  @taken.push(Taken { boot: @boot, counter, first_ns: @now, last_ns })
+  @now += batch_size * @period_ns
+  @sample += batch_size
+}
+
+// Sends batches. `delay` is given each one's position among them, and returns none to lose it.
+pub fn Bench.send(edit self, batches: Int, delay: fn(Int) -> Int?) {
+  for i in 0..batches {
+    @take_batch()
+    if delay(i) is some(ns) { @deliver(@taken.size - 1, ns) }
+  }
+}
+
+pub fn Bench.send_promptly(edit self, batches: Int) { @send(batches, _ => 0) }
+pub fn Bench.lose(edit self, batches: Int) { @send(batches, _ => none) }
+
+// Sends batches that were kept back until the last was taken, at ten times their own pace, and then
+// those that queued behind them.
+pub fn Bench.send_backlog(edit self, batches: Int) {
+  gain = batch_size * ms * 9 / 10
+  backlog = batches * batch_size * ms
+  @send(backlog / gain + 1, i => backlog - i * gain)
+}
+
+// Sends the last batch again.
+pub fn Bench.repeat(edit self, delay: Int) { @deliver(@taken.size - 1, delay) }
+
+fn Bench.deliver(edit self, batch: Int, delay: Int) {
+  @deliveries.push(Delivery { batch, arrival: @taken[batch].last_ns + delay })
+}
+
+pub fn Bench.restart(edit self, downtime: Int, sample: Int = 0) {
+  @boot += 1
+  @now += downtime
+  @sample = sample
+}
+
+pub data Outcome {
+  runs: Int = 0,
+  gaps: List<Int> = [],
+  unplaced: Int = 0,
+  // The marks that were seen, in the order that they first were.
+  qualities: List<Quality> = [],
+  // How far any time was from the truth, and any time that was marked as locked.
+  worst_error: Int = 0,
+  worst_locked_error: Int = 0,
+  // Whether any run had samples from two boots.
+  mixes_boots: Bool = false,
+}
+
+// Pushes what arrived, releases four times a second, and sums up the events.
+pub fn Bench.play(self) -> Outcome {
+  var restorer = Restorer(default_settings()), events = List<Event>()
+  restorer.add_device(1, @logger)
+  deliveries = @deliveries.sorted_by(delivery => delivery.arrival)
+  var released_at = deliveries[0].arrival
+  for delivery in deliveries {
+    // There's nothing to release in the middle of a long silence.
+    for _ in 0..min((delivery.arrival - released_at) / (250 * ms), 50) {
+      released_at += 250 * ms
+      events.append(restorer.release(released_at))
+    }
+
+    released_at = max(released_at, delivery.arrival - 250 * ms)
+    values = List.filled(batch_size, i32(delivery.batch))
+    _ = restorer.push(1, @taken[delivery.batch].counter, delivery.arrival, values)
+  }
+
+  events.append(restorer.release(deliveries[deliveries.size - 1].arrival + 10 * second))
+  expect events.count(event => event is :samples(_) | :unplaced(_)) == deliveries.size
+  @sum_up(events)
+}
+
+fn Bench.sum_up(self, events: [Event]) -> Outcome {
+  var outcome = Outcome {}, boots = Map<Int, Int>()
+  for event in events {
+    match event {
+      :new_run(_) => outcome.runs += 1
+      :gap(gap) => outcome.gaps.push(gap.missing_samples / batch_size)
+      :unplaced(_) => outcome.unplaced += 1
+      :samples(samples) => {
+        taken = @taken[samples.batch.values[0]]
+        times = samples.times_ns
+        error =
+          max((times[0] - taken.first_ns).abs(), (times[batch_size - 1] - taken.last_ns).abs())
+        outcome.worst_error = max(outcome.worst_error, error)
+        if samples.quality == :locked {
+          outcome.worst_locked_error = max(outcome.worst_locked_error, error)
+        }
+
+        _ = outcome.qualities.push_unique(samples.quality)
+        if boots.get_or_insert(samples.run, taken.boot) != taken.boot { outcome.mixes_boots = true }
+      }
+    }
+  }
+
+  outcome
+}
+
+// Whether there were that many runs, with those gaps in batches, and every time was right.
+pub fn Outcome.is_exact(self, runs: Int, gaps: [Int] = [], unplaced: Int = 0) -> Bool {
+  @runs == runs
+    and @gaps == gaps
+    and @unplaced == unplaced
+    and not @mixes_boots
+    and @worst_error < 10_000
+}

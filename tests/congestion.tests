@@ -1,0 +1,87 @@
+// Whatever the network does here, the logger never restarts.
+
+import ./bench { Bench, ms, narrow, second, wide }
+
+fn after_prompt_start() -> Bench {
+  var bench = Bench(each(narrow, wide))
+  bench.send_promptly(100)
+  bench
+}
+
+test "wraps don't start a new run" {
+  var bench = Bench(each(narrow, wide), uptime_ms: 4_294_967 - 30_000)
+  bench.send_promptly(1200)
+  outcome = bench.play()
+  expect outcome.is_exact(runs: 1) and outcome.qualities == [:locked]
+}
+
+test "a batch that's overtaken within the hold gets its place" {
+  var bench = after_prompt_start()
+  bench.send(1, _ => each(100, 300, 900) * ms)
+  bench.send_promptly(100)
+  expect bench.play().is_exact(runs: 1)
+}
+
+test "a batch that's overtaken for longer is handed back, and leaves a gap" {
+  var bench = after_prompt_start()
+  bench.send(1, _ => each(3, 30, 50) * second)
+  bench.send_promptly(500)
+  expect bench.play().is_exact(runs: 1, gaps: [1], unplaced: 1)
+}
+
+test "a repeat is handed back, even if nothing follows it" {
+  var bench = after_prompt_start()
+  bench.repeat(each(0, 500, 5000) * ms)
+  bench.send_promptly(each(0, 100))
+  expect bench.play().is_exact(runs: 1, unplaced: 1)
+}
+
+test "an outage is a gap of the right size, even if it's a whole number of wraps" {
+  lost = each(1, 20, 512, 1024, 5000)
+  var bench = after_prompt_start()
+  bench.lose(lost)
+  bench.send_promptly(100)
+  expect bench.play().is_exact(runs: 1, gaps: [lost])
+}
+
+test "a backlog keeps its times, even if it's longer than a wrap" {
+  var bench = after_prompt_start()
+  bench.send_backlog(each(20, 512, 2000))
+  bench.send_promptly(100)
+  expect bench.play().is_exact(runs: 1)
+}
+
+test "a buffer that overflowed in an outage gives a gap, and then its backlog" {
+  var bench = after_prompt_start()
+  bench.lose(3000)
+  bench.send_backlog(each(20, 600))
+  bench.send_promptly(100)
+  outcome = bench.play()
+  expect outcome.is_exact(runs: 1, gaps: [3000])
+}
+
+test "a standing queue that drops batches across a wrap is congestion" {
+  var bench = Bench(each(narrow, wide), uptime_ms: each(65_536, 4_294_967) - 20_000)
+  bench.send_promptly(100)
+  bench.send(50, _ => 2 * second)
+  bench.lose(12)
+  bench.send(200, _ => 2 * second)
+  outcome = bench.play()
+  expect outcome.is_exact(runs: 1, gaps: [12]) and outcome.qualities == [:locked, :holdover]
+}
+
+test "a collector that starts during a backlog waits for it to drain" {
+  var bench = Bench(each(narrow, wide))
+  bench.send_backlog(200)
+  bench.send_promptly(100)
+  outcome = bench.play()
+  expect outcome.is_exact(runs: 1)
+}
+
+test "old samples that a full buffer kept are dated by the live ones after them" {
+  var bench = Bench(wide)
+  bench.send(50, i => 60 * second - i * 127 * ms)
+  bench.lose(420)
+  bench.send_promptly(100)
+  expect bench.play().is_exact(runs: 1, gaps: [420])
+}
