@@ -38,7 +38,9 @@ pub fn judge(run: Track, rival: Track, run_alive_at: Wide, now: Wide) -> Verdict
   }
 
   if placing.is_on_time or is_as_late_as_before(run, placing) { return :same_run(placing.index) }
-  if run_alive_at >= rival.first.arrival { return as_straggler(run, placing) }
+  if run_alive_at >= rival.first.arrival or run.has_hole_for(placing.index, rival.first.count) {
+    return as_straggler(run, placing)
+  }
 
   has_booted = could_have_booted(run, rival)
   if not has_booted {

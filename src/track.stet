@@ -107,6 +107,13 @@ fn Track.add(edit self, held: Held) {
   @clock.observe(point)
 }
 
+// Whether a batch would fit in a gap that hasn't been released yet.
+pub fn Track.has_hole_for(self, index: Wide, count: Count) -> Bool {
+  at = @held.partition_point(held => held.index <= index)
+  start = (if at > 0 { @held[at - 1].end() } else { @released_to }) else return false
+  start <= index and @held.get(at) is some(next) and index + count <= next.index
+}
+
 // Takes over a rival's batches, given the index here of its first.
 pub fn Track.absorb(edit self, take rival: Track, index: Wide) {
   for held in rival.held { @add(Held { ..held, index: held.index + index }) }

@@ -22,6 +22,13 @@ test "a batch that's overtaken within the hold gets its place" {
   expect bench.play().is_exact(runs: 1)
 }
 
+test "an overtaken batch gets its place even if it's the last to arrive" {
+  var bench = after_prompt_start()
+  bench.send(1, _ => 700 * ms)
+  bench.send_promptly(1)
+  expect bench.play().is_exact(runs: 1)
+}
+
 test "a batch that's overtaken for longer is handed back, and leaves a gap" {
   var bench = after_prompt_start()
   bench.send(1, _ => each(3, 30, 50) * second)
