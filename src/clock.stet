@@ -12,8 +12,18 @@ const slots_per_window = 64
 // don't decide the fit alone.
 const min_anchors = 8
 
-// A stretch of batches that were all late, described by the first of them.
-data Streak { since: Wide, lateness: Wide }
+// A stretch of batches that were all late. `since` and `lateness` describe the first of them.
+data Streak { since: Wide, lateness: Wide, floor: Floor }
+
+// The least lateness in a streak, with how many batches have agreed with it, and how many have been
+// later since one did. Drift makes batches equally late, and congestion scatters them.
+data Floor { device_ns: Wide, lateness: Wide, votes: Int = 1, misses: Int = 0 }
+
+// Late batches can only move the line once this many agree.
+const min_votes = 4
+
+// A floor is given up when this many batches in a row have missed it.
+const max_misses = 32
 
 pub type Clock {
   settings: Settings,
@@ -102,18 +112,40 @@ fn Clock.is_news(self, point: Point) -> Bool {
 }
 
 fn Clock.observe_late(edit self, point: Point, lateness: Wide) {
-  this = Streak { since: point.collector_ns, lateness }
+  this = Streak {
+    since: point.collector_ns,
+    lateness,
+    floor: Floor { device_ns: point.device_ns, lateness },
+  }
+
   streak = @streak else {
     @streak = this
     return
   }
 
-  if lateness <= @uncertainty(point.device_ns) { return @add_anchor(point) }
+  floor = @next_floor(streak.floor, this.floor)
+  @streak = Streak { ..streak, floor }
+  is_drift =
+    floor.votes >= min_votes and floor.misses == 0 and lateness <= @uncertainty(point.device_ns)
+  if is_drift { return @add_anchor(point) }
   if not @has_outlasted_congestion(point) { return }
 
   // A backlog that's still growing or draining is congestion, however long it has lasted.
   is_steady = (lateness - streak.lateness).abs() <= @settings.shortest_restart_ns
   if is_steady { @begin_afresh(point) } else { @streak = this }
+}
+
+fn Clock.next_floor(self, floor: Floor, latest: Floor) -> Floor {
+  rise = latest.lateness - floor.lateness
+  if rise.abs() <= @uncertainty_after((latest.device_ns - floor.device_ns).abs()) {
+    return Floor { ..latest, votes: floor.votes + 1 }
+  }
+
+  if rise < 0 or floor.misses >= max_misses {
+    latest
+  } else {
+    Floor { ..floor, misses: floor.misses + 1 }
+  }
 }
 
 fn Clock.has_outlasted_congestion(self, point: Point) -> Bool {

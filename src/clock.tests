@@ -63,6 +63,30 @@ test "the first batch after an hour of silence doesn't shift the clock" {
   expect bench.error() == 0 and bench.quality() == :locked
 }
 
+test "the least delayed of some scattered batches isn't taken for drift" {
+  var bench = settled()
+  bench.batches += 36_000
+  bench.send(100, i => (10 + i * 37 % 100 * 7) * ms)
+  expect bench.error() == 0 and bench.quality() == :holdover
+}
+
+test "batches that agree after a silence are taken for drift" {
+  var bench = settled()
+  bench.batches += 36_000
+  bench.send(200, _ => 10 * ms)
+  expect bench.error() == 10 * ms and bench.quality() == :locked
+}
+
+test "a device that sends once every two minutes is followed too" {
+  var bench = Bench()
+  for _ in 0..8 {
+    bench.batches += 1199
+    bench.send(1, _ => 0)
+  }
+
+  expect bench.error() == 0 and bench.quality() == :locked
+}
+
 test "the clock is carried through minutes of congestion" {
   var bench = settled()
   bench.send(3000, _ => 2 * second)
