@@ -50,6 +50,10 @@ pub fn judge(run: Track, rival: Track, run_alive_at: Wide, now: Wide) -> Verdict
 
   if not is_overdue { return :wait }
 
+  // A restarted counter seldom lands this close, and there are too few batches to show that it did.
+  is_close = placing.lateness <= settings.hold_ns and placing.index >= run.newest.end()
+  if is_close and not rival.clock.is_settled() { return :same_run(placing.index) }
+
   // A few old batches could be repeats, but not a steady stream, or the only sign of life for long.
   longest_congestion = settings.longest_congestion_ns
   is_beyond_congestion = placing.lateness > longest_congestion

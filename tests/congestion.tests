@@ -51,6 +51,15 @@ test "an outage is a gap of the right size, even if it's a whole number of wraps
   expect bench.play().is_exact(runs: 1, gaps: [lost])
 }
 
+test "a few delayed batches between two outages aren't a restart" {
+  var bench = after_prompt_start()
+  bench.lose(1000)
+  bench.send(2, _ => 600 * ms)
+  bench.lose(900)
+  bench.send_promptly(100)
+  expect bench.play().is_exact(runs: 1, gaps: [1000, 900])
+}
+
 test "a backlog keeps its times, even if it's longer than a wrap" {
   var bench = after_prompt_start()
   bench.send_backlog(each(20, 512, 2000))
