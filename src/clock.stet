@@ -137,9 +137,10 @@ fn Clock.observe_late(edit self, point: Point, lateness: Wide) {
 
 fn Clock.next_floor(self, floor: Floor, latest: Floor) -> Floor {
   rise = latest.lateness - floor.lateness
-  if rise.abs() <= @uncertainty_after((latest.device_ns - floor.device_ns).abs()) {
-    return Floor { ..latest, votes: floor.votes + 1 }
-  }
+
+  // A device that seldom sends can drift by more than the jitter from one batch to the next.
+  elapsed = if floor.misses == 0 { (latest.device_ns - floor.device_ns).abs() } else { 0 }
+  if rise.abs() <= @uncertainty_after(elapsed) { return Floor { ..latest, votes: floor.votes + 1 } }
 
   if rise < 0 or floor.misses >= max_misses {
     latest

@@ -1,0 +1,69 @@
+// Long runs on a network with random delays.
+
+import random
+import ./bench { Bench, ms, narrow, second, wide }
+
+const microsecond = 1000
+
+// Delays on a quiet network have a floor, which is left out here, and a long tail.
+fn queueing(edit rng: random.Rng, mean: Int) -> Int {
+  (-(1.0 - rng.float()).ln() * F64(mean)).to_int() else panic("a delay is finite")
+}
+
+test "locked times are far better than arrivals" (seed: u32, is_wide: Bool) {
+  var rng = random.new(seed), bench = Bench(if is_wide { wide } else { narrow })
+  bench.send(1500, _ => queueing(edit rng, ms))
+  outcome = bench.play()
+  expect outcome.runs == 1 and outcome.gaps.is_empty() and outcome.unplaced == 0
+  expect outcome.worst_error < 1000 * microsecond
+}
+
+test "the fit follows a crystal that cools through the night" (seed: u32) {
+  var rng = random.new(seed), bench = Bench(narrow)
+  for _ in 0..10 {
+    bench.send(469, _ => queueing(edit rng, 200 * microsecond))
+    bench.period_ns += 1  // That's 1 ppm a minute.
+  }
+
+  outcome = bench.play()
+  expect outcome.runs == 1 and outcome.worst_error < 300 * microsecond
+}
+
+type Spell = calm | lossy | shuffled | outage | backlog | overflow | queue
+
+fn suffer(edit bench: Bench, spell: Spell, edit rng: random.Rng) {
+  length = rng.between(1, 200)
+  match spell {
+    :calm => bench.send(length, _ => queueing(edit rng, ms))
+    :lossy =>
+      bench.send(length, _ => if rng.chance(0.4) { none } else { queueing(edit rng, 20 * ms) })
+    :shuffled => bench.send(length, _ => rng.below(800 * ms))
+    :outage => bench.lose(length * 5)
+    :backlog => bench.send_backlog(length)
+    :overflow => {
+      bench.lose(length * 5)
+      bench.send_backlog(length)
+    }
+    :queue => {
+      bench.send(length, i => if rng.chance(0.1) { none } else { min(i * 50 * ms, 2 * second) })
+      bench.send(20, i => (19 - i) * 100 * ms)
+    }
+  }
+}
+
+type Spells = List<Spell> where it.size <= 6
+
+test "no run of bad weather is taken for a restart" (seed: u32, is_wide: Bool, spells: Spells) {
+  var rng = random.new(seed)
+  var bench = Bench(if is_wide { wide } else { narrow }, uptime_ms: 4_294_967 - rng.below(200_000))
+  bench.send(300, _ => queueing(edit rng, 200 * microsecond))
+  for spell in spells { suffer(edit bench, spell, edit rng) }
+  bench.send(50, _ => queueing(edit rng, 200 * microsecond))
+  outcome = bench.play()
+  expect outcome.runs == 1 and outcome.unplaced == 0
+
+  // If every batch after an outage is a few milliseconds late, nothing can tell that from drift. So
+  // the bound is a lossy spell's mean delay. One seed in 2000 passes 5 ms.
+  expect outcome.worst_locked_error < 20 * ms
+  expect outcome.worst_error < 100 * ms
+}
