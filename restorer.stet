@@ -9,9 +9,9 @@ import ./src/events { Arrival, Batch, BatchId, DeviceId, Event }
 import ./src/logger { Logger }
 import ./src/problem { Problem }
 import ./src/promises
+import ./src/queue { Ticket }
 import ./src/settings { Settings }
 import ./src/timeline { Timeline }
-import ./src/track { Ticket }
 
 pub type Restorer { settings: Settings, devices: Map<DeviceId, Entry>, timeline: Timeline }
   // These are about everything that the restorer has ever returned.

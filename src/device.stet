@@ -3,8 +3,9 @@
 import ./counter { Wide }
 import ./doubt
 import ./events { Arrival }
+import ./queue { Ticket }
 import ./timeline { Timeline }
-import ./track { Profile, Ticket, Track }
+import ./track { Profile, Track }
 
 pub type Device {
   profile: Profile,

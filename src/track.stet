@@ -3,22 +3,14 @@
 
 import ./clock { Clock }
 import ./counter { Counter, Wide }
-import ./events { Arrival, BatchId, max_time }
+import ./events { Arrival, max_time }
 import ./line { Point }
+import ./queue { Held, Queue, Ticket }
 import ./settings { Settings }
 import ./timeline { Count, Link, Proposal, Time, Timeline }
 
 // What's known about a device before it sends anything.
 pub data Profile { counter: Counter, max_drift_ppb: Size, settings: Settings }
-
-// A batch without its values, which wait in the timeline.
-pub data Ticket { id: BatchId, counter: u64, count: Count, arrival: Arrival }
-
-// `index` is the number of the batch's first sample. The track's first batch begins at 0.
-pub data Held { ticket: Ticket, index: Wide }
-
-// The number of the sample after the batch.
-pub fn Held.end(self) -> Wide { @index + @ticket.count }
 
 pub type Track {
   pub readonly profile: Profile,
@@ -29,8 +21,7 @@ pub type Track {
   pub readonly newest: Held,
   // The arrival of the latest new batch that was within the clock's leeway.
   pub readonly on_time_at: Arrival,
-  // These are in order of index, and may overlap.
-  held: List<Held>,
+  queue: Queue,
   // The number of the sample after the last one that was released.
   released_to: Wide? = none,
 }
@@ -38,7 +29,9 @@ pub type Track {
 pub fn Track.new(profile: Profile, ticket: Ticket) -> Track {
   first = Held { ticket, index: 0 }
   clock = Clock(profile.settings, profile.max_drift_ppb, profile.point_of(first))
-  Track { profile, clock, first: ticket, newest: first, on_time_at: ticket.arrival, held: [first] }
+  var queue = Queue()
+  queue.add(first)
+  Track { profile, clock, first: ticket, newest: first, on_time_at: ticket.arrival, queue }
 }
 
 // A batch can't leave its device before its last sample is taken, so that's the one to compare with
@@ -95,7 +88,7 @@ pub fn Track.leeway(self, device_ns: Wide) -> Wide {
 }
 
 fn Track.add(edit self, held: Held) {
-  @held.insert(@held.partition_point(other => other.index <= held.index), held)
+  @queue.add(held)
   if held.end() <= @newest.end() { return }
 
   @newest = held
@@ -109,39 +102,24 @@ fn Track.add(edit self, held: Held) {
 
 // Whether a batch would fit in a gap that hasn't been released yet.
 pub fn Track.has_hole_for(self, index: Wide, count: Count) -> Bool {
-  at = @held.partition_point(held => held.index <= index)
-  start = (if at > 0 { @held[at - 1].end() } else { @released_to }) else return false
-  start <= index and @held.get(at) is some(next) and index + count <= next.index
+  (before, after) = @queue.around(index)
+  start = (before?.end() else @released_to) else return false
+  start <= index and after is some(next) and index + count <= next.index
 }
 
 // Takes over a rival's batches, given the index here of its first.
 pub fn Track.absorb(edit self, take rival: Track, index: Wide) {
-  for held in rival.held { @add(Held { ..held, index: held.index + index }) }
+  for held in rival.queue.all() { @add(Held { ..held, index: held.index + index }) }
 }
 
 // Hands every batch back as a stray.
 pub fn Track.reject(take self, edit timeline: Timeline) {
-  for held in @held { timeline.reject(held.ticket.id, :stray) }
+  for held in @queue.all() { timeline.reject(held.ticket.id, :stray) }
 }
 
 // Releases every batch that had arrived by `cutoff`, and those that belong before it.
 pub fn Track.release(edit self, cutoff: Wide, edit timeline: Timeline) {
-  last = @held.find_last_where(held => held.ticket.arrival <= cutoff) else return
-  for i, latest in @latest_ends(last + 1) { @release_one(@held[i], latest, edit timeline) }
-  @held.remove_range(0, last + 1)
-}
-
-// For each of the first `count` batches, the latest end that leaves a nanosecond for every held
-// sample after it. Batches that come in a burst can all have one arrival time.
-fn Track.latest_ends(self, count: Size) -> List<Int> {
-  var ends = List.filled(count, 0), latest = max_time
-  for i, held in reverse @held {
-    latest = min(latest, held.ticket.arrival)
-    if i < count { ends[i] = latest }
-    latest -= held.ticket.count
-  }
-
-  ends
+  for due in @queue.take_due(cutoff) { @release_one(due.held, due.latest, edit timeline) }
 }
 
 fn Track.release_one(edit self, held: Held, latest: Int, edit timeline: Timeline) {
