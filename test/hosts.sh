@@ -1,6 +1,6 @@
 #!/bin/sh
 set -e
-# Builds the library for C, and runs the sample collector against it.
+# Builds the library for C, and runs the sample collector and the C tests against it.
 
 stet build --lib c restorer.stet -o dist/c
 
@@ -11,3 +11,6 @@ build() {
 build collector
 dist/collector > dist/collector.txt
 diff hosts/c/collector.expected dist/collector.txt
+
+build tests
+dist/tests

@@ -1,0 +1,146 @@
+// Tests the library as C sees it: refusals, ownership, and a large load.
+#include <stdio.h>
+#include <stdlib.h>
+#include <string.h>
+#include <time.h>
+#include "restorer.h"
+
+#define MS INT64_C(1000000)
+#define SECOND (1000 * MS)
+#define EXPECT(condition) ((condition) ? (void)0 : fail(#condition, __LINE__))
+
+static void fail(const char *condition, int line) {
+  fprintf(stderr, "tests.c:%d: expected %s\n", line, condition);
+  exit(1);
+}
+
+// Makes a restorer with that many triaxial loggers, which count microseconds in 32 bits.
+static restorer_Restorer with_loggers(uint32_t devices, uint32_t rate) {
+  restorer_Settings settings = restorer_default_settings();
+  restorer_RestorerOrProblem made = restorer_Restorer_new(&settings);
+  EXPECT(made.kind == restorer_RestorerOrProblem_ok);
+  restorer_Logger logger = {.counter_bits = 32,
+                            .ticks_per_second = 1000000,
+                            .samples_per_second = rate,
+                            .channels = 3,
+                            .max_drift_ppm = 100};
+  for (uint32_t device = 0; device < devices; device++) {
+    EXPECT(restorer_Restorer_add_device(&made.ok, device, &logger).kind == restorer_NothingOrProblem_ok);
+  }
+  return made.ok;
+}
+
+static bool is_refused(restorer_IntOrProblem result, restorer_Problem problem) {
+  return result.kind == restorer_IntOrProblem_failed && result.failed == problem;
+}
+
+static void bad_input_is_refused_and_does_not_abort(void) {
+  restorer_RestorerOrProblem made = restorer_Restorer_new(&(restorer_Settings){0});
+  EXPECT(made.kind == restorer_RestorerOrProblem_failed && made.failed == restorer_Problem_bad_settings);
+
+  restorer_Restorer restorer = with_loggers(1, 1000);
+  EXPECT(restorer_Restorer_add_device(&restorer, 1, &(restorer_Logger){0}).kind ==
+         restorer_NothingOrProblem_failed);
+  restorer_I32Slice sample = {(int32_t[]){1, 2, 3}, 3}, nothing = {NULL, 0};
+  EXPECT(is_refused(restorer_Restorer_push(&restorer, 9, 0, 0, sample), restorer_Problem_unknown_device));
+  EXPECT(is_refused(restorer_Restorer_push(&restorer, 0, 0, 0, nothing), restorer_Problem_bad_batch_size));
+  EXPECT(is_refused(restorer_Restorer_push(&restorer, 0, 0, INT64_MIN, sample), restorer_Problem_bad_arrival));
+
+  // It's dropped with a batch still held, which mustn't leak.
+  EXPECT(restorer_Restorer_push(&restorer, 0, 0, 0, sample).kind == restorer_IntOrProblem_ok);
+  restorer_drop_Restorer(&restorer);
+}
+
+static void values_are_copied_and_events_outlive_the_restorer(void) {
+  const int32_t sent[] = {INT32_MIN, 0, INT32_MAX, 4, 5, 6};
+  int32_t buffer[6];
+  memcpy(buffer, sent, sizeof sent);
+  restorer_Restorer restorer = with_loggers(1, 1000);
+  EXPECT(restorer_Restorer_push(&restorer, 0, 77, SECOND, (restorer_I32Slice){buffer, 6}).ok == 0);
+  memset(buffer, 0, sizeof buffer);
+  restorer_EventListOrProblem removed = restorer_Restorer_remove_device(&restorer, 0);
+  restorer_drop_Restorer(&restorer);
+
+  EXPECT(removed.kind == restorer_EventListOrProblem_ok && removed.ok.size == 2);
+  EXPECT(removed.ok.data[1].kind == restorer_Event_samples);
+  const restorer_Samples *samples = &removed.ok.data[1].samples;
+  EXPECT(samples->batch.values.size == 6 && memcmp(samples->batch.values.data, sent, sizeof sent) == 0);
+  EXPECT(samples->times_ns.size == 2);
+  EXPECT(samples->times_ns.data[0] == SECOND - MS && samples->times_ns.data[1] == SECOND);
+  restorer_drop_EventList(&removed.ok);
+}
+
+typedef struct {
+  const char *name;
+  uint32_t devices, rate;
+  int64_t batch_size, seconds;
+  bool has_random_counters;
+} Load;
+
+// The loggers' crystals are 25 ppm slow, and the collector's clock counts from 1970.
+static int64_t true_time(const Load *load, int64_t sample) {
+  int64_t nominal = sample / load->rate * SECOND + sample % load->rate * SECOND / load->rate;
+  return 1800000000 * SECOND + nominal + nominal / 40000;
+}
+
+// Checks the events and frees them. `counts` has the samples that have come out for each device.
+static void check(const Load *load, restorer_EventList events, int64_t *counts) {
+  for (size_t i = 0; i < events.size; i++) {
+    const restorer_Event *event = &events.data[i];
+    if (event->kind == restorer_Event_samples) {
+      const restorer_Samples *samples = &event->samples;
+      int64_t *count = &counts[samples->batch.device];
+      EXPECT((int64_t)samples->times_ns.size == load->batch_size);
+      EXPECT(samples->times_ns.data[load->batch_size - 1] <= samples->batch.arrival_ns);
+      EXPECT(load->has_random_counters || llabs(samples->times_ns.data[0] - true_time(load, *count)) < MS);
+      *count += load->batch_size;
+    } else if (load->has_random_counters) {
+      if (event->kind == restorer_Event_unplaced) counts[event->unplaced.batch.device] += load->batch_size;
+    } else {
+      EXPECT(event->kind == restorer_Event_new_run && event->new_run.run == 1);
+    }
+  }
+  restorer_drop_EventList(&events);
+}
+
+static void keeps_up_with(Load load) {
+  clock_t start = clock();
+  restorer_Restorer restorer = with_loggers(load.devices, load.rate);
+  int64_t *counts = calloc(load.devices, sizeof *counts), *arrivals = calloc(load.devices, sizeof *arrivals);
+  int32_t *values = calloc(3 * load.batch_size, sizeof *values);
+  EXPECT(counts && arrivals && values);
+
+  int64_t sample = 0;
+  for (; sample < load.seconds * load.rate; sample += load.batch_size) {
+    int64_t sent_at = true_time(&load, sample + load.batch_size - 1);
+    for (uint32_t device = 0; device < load.devices; device++) {
+      uint32_t counter = load.has_random_counters ? 2u * rand() : 4000000000u + sample * 1000000 / load.rate;
+      // The link stalls about five times a second, and a stall holds up the batches behind it.
+      bool stalls = rand() % load.rate < 5 * load.batch_size;
+      int64_t arrival = sent_at + rand() % (stalls ? 20 * MS : MS / 10);
+      if (arrival > arrivals[device]) arrivals[device] = arrival;
+      restorer_I32Slice batch = {values, 3 * load.batch_size};
+      EXPECT(restorer_Restorer_push(&restorer, device, counter, arrivals[device], batch).kind ==
+             restorer_IntOrProblem_ok);
+    }
+    check(&load, restorer_Restorer_release(&restorer, sent_at), counts);
+  }
+  check(&load, restorer_Restorer_flush(&restorer), counts);
+  for (uint32_t device = 0; device < load.devices; device++) EXPECT(counts[device] == sample);
+
+  restorer_drop_Restorer(&restorer);
+  free(counts);
+  free(arrivals);
+  free(values);
+  printf("%s: %.2f s\n", load.name, (double)(clock() - start) / CLOCKS_PER_SEC);
+}
+
+int main(void) {
+  bad_input_is_refused_and_does_not_abort();
+  values_are_copied_and_events_outlive_the_restorer();
+  keeps_up_with((Load){"32 loggers at 3200 Hz for two hours", 32, 3200, 333, 7200, false});
+  keeps_up_with((Load){"a logger at 25600 Hz for ten hours", 1, 25600, 2048, 36000, false});
+  keeps_up_with((Load){"a sample in each batch at 10000 Hz for a minute", 1, 10000, 1, 60, false});
+  keeps_up_with((Load){"1000 random counters a second for a minute", 1, 1000, 1, 60, true});
+  return 0;
+}
