@@ -42,25 +42,35 @@ pub fn judge(run: Track, rival: Track, run_alive_at: Wide, now: Wide) -> Verdict
     return as_straggler(run, placing)
   }
 
-  has_booted = could_have_booted(run, rival)
-  if not has_booted {
+  if not could_have_booted(run, rival) {
     if placing.index >= run.newest.end() { return :same_run(placing.index) }
     if may_be_in_backlog(run, nearest) { return :same_run(nearest) }
   }
 
-  if not is_overdue { return :wait }
+  if is_overdue { decide_at_last(run, rival, placing, now) } else { :wait }
+}
+
+// The rival hasn't come back to the run's clock in time, so it's a restart unless it's still
+// unsteady and something else explains it.
+fn decide_at_last(run: Track, rival: Track, placing: Placing, now: Wide) -> Verdict {
+  if rival.clock.is_settled() { return :restart }
+
+  // After it reconnects, a device may resend a little and then drain its backlog for a long time.
+  nearest = run.nearest_index(rival.first.counter)
+  has_booted = could_have_booted(run, rival)
+  if not has_drained(rival, now) and is_near_the_end(run, nearest) { return :same_run(nearest) }
+  if not has_booted and placing.goes_further { return :same_run(placing.index) }
 
   // A restarted counter seldom lands this close, and there are too few batches to show that it did.
-  is_close = placing.lateness <= settings.hold_ns and placing.index >= run.newest.end()
-  if is_close and not rival.clock.is_settled() { return :same_run(placing.index) }
+  settings = run.profile.settings
+  if placing.lateness <= settings.hold_ns and placing.index >= run.newest.end() {
+    return :same_run(placing.index)
+  }
 
-  // A few old batches could be repeats, but not a steady stream, or the only sign of life for long.
-  longest_congestion = settings.longest_congestion_ns
-  is_beyond_congestion = placing.lateness > longest_congestion
-    or rival.first.arrival - run.newest.ticket.arrival > longest_congestion
-
-  if has_booted or rival.clock.is_settled() or is_beyond_congestion { return :restart }
-  as_straggler(run, placing)
+  // A few old batches could be repeats, but not if they're the only sign of life for long.
+  silence = rival.first.arrival - run.newest.ticket.arrival
+  is_beyond_congestion = max(placing.lateness, silence) > settings.longest_congestion_ns
+  if has_booted or is_beyond_congestion { :restart } else { as_straggler(run, placing) }
 }
 
 // When a rival last showed that the run's clock was still going, or none if it hasn't.
@@ -74,7 +84,8 @@ fn has_drained(rival: Track, now: Wide) -> Bool {
 }
 
 // Where a rival would lie in the run, and how late its least delayed batches would then be.
-data Placing { index: Wide, lateness: Wide, is_on_time: Bool }
+// `goes_further` is whether it has samples from after the run's newest.
+data Placing { index: Wide, lateness: Wide, is_on_time: Bool, goes_further: Bool }
 
 // Counts as many wraps as it can without making the rival arrive before it was sampled.
 fn place(run: Track, rival: Track) -> Placing {
@@ -87,7 +98,12 @@ fn place(run: Track, rival: Track) -> Placing {
   index =
     last.index + counter.longest_distance(last.ticket.counter, rival.newest.ticket.counter, limit)
   lateness = time - run.time_of(index)
-  Placing { index: index - rival.newest.index, lateness, is_on_time: lateness <= leeway }
+  Placing {
+    index: index - rival.newest.index,
+    lateness,
+    is_on_time: lateness <= leeway,
+    goes_further: index >= last.end(),
+  }
 }
 
 // A restart takes time, so there was none if the run was already as late as the rival is.
@@ -110,8 +126,12 @@ fn may_be_in_backlog(run: Track, index: Wide) -> Bool {
   not run.clock.is_settled() and 0 < jump <= run.profile.settings.longest_congestion_ns
 }
 
+fn is_near_the_end(run: Track, index: Wide) -> Bool {
+  run.profile.counter.duration(index - run.newest.end()).abs() <= run.profile.settings.max_hold_ns
+}
+
 // A batch that was overtaken goes back to its place, unless that's too long ago to be still held.
 fn as_straggler(run: Track, placing: Placing) -> Verdict {
   is_recent = placing.lateness <= run.profile.settings.max_hold_ns
-  if is_recent or placing.index >= run.newest.end() { :same_run(placing.index) } else { :stray }
+  if is_recent or placing.goes_further { :same_run(placing.index) } else { :stray }
 }

@@ -71,8 +71,12 @@ pub fn Bench.send_backlog(edit self, batches: Int) {
   @send(backlog / gain + 1, i => backlog - i * gain)
 }
 
-// Sends the last batch again.
-pub fn Bench.repeat(edit self, delay: Int) { @deliver(@taken.size - 1, delay) }
+// Sends the last few batches again, to arrive together this long after the last was taken.
+pub fn Bench.resend(edit self, batches: Int, delay: Int) {
+  for behind in reverse 0..batches {
+    @deliver(@taken.size - 1 - behind, delay + behind * batch_size * @period_ns)
+  }
+}
 
 fn Bench.deliver(edit self, batch: Int, delay: Int) {
   @deliveries.push(Delivery { batch, arrival: @taken[batch].last_ns + delay })

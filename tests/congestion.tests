@@ -38,7 +38,7 @@ test "a batch that's overtaken for longer is handed back, and leaves a gap" {
 
 test "a repeat is handed back, even if nothing follows it" {
   var bench = after_prompt_start()
-  bench.repeat(each(0, 500, 5000) * ms)
+  bench.resend(1, each(0, 500, 5000) * ms)
   bench.send_promptly(each(0, 100))
   expect bench.play().is_exact(runs: 1, unplaced: 1)
 }
@@ -100,4 +100,13 @@ test "old samples that a full buffer kept are dated by the live ones after them"
   bench.lose(420)
   bench.send_promptly(100)
   expect bench.play().is_exact(runs: 1, gaps: [420])
+}
+
+test "a logger that reconnects and resends from its last acknowledgment stays in its run" {
+  backlog = each(100, 2000, 6000)
+  var bench = after_prompt_start()
+  bench.resend(20, backlog * 128 * ms)
+  bench.send_backlog(backlog)
+  bench.send_promptly(100)
+  expect bench.play().is_exact(runs: 1, unplaced: 20)
 }
