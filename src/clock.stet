@@ -13,7 +13,7 @@ const slots_per_window = 64
 const min_anchors = 8
 
 // A stretch of batches that were all late. `since` and `lateness` describe the first of them.
-data Streak { since: Wide, lateness: Wide, floor: Floor }
+data Streak { since: Wide, lateness: Wide, last: Point, floor: Floor? = none }
 
 // The least lateness in a streak, with how many batches have agreed with it, and how many have been
 // later since one did. Drift makes batches equally late, and congestion scatters them.
@@ -79,7 +79,7 @@ pub fn Clock.quality(self, device_ns: Wide) -> Quality {
 
 // Learns from a batch's last sample and its arrival.
 pub fn Clock.observe(edit self, point: Point) {
-  // **One delayed batch doesn't shift the clock,** or leave anything that a later fit could use.
+  // **One delayed batch doesn't shift the clock,** or become one of its anchors.
   claim if old (@streak is none and @line.lateness(point) > @settings.jitter_ns) {
     identical(self, Clock { ..old self, streak: @streak })
   }
@@ -112,42 +112,43 @@ fn Clock.is_news(self, point: Point) -> Bool {
 }
 
 fn Clock.observe_late(edit self, point: Point, lateness: Wide) {
-  this = Streak {
-    since: point.collector_ns,
-    lateness,
-    floor: Floor { device_ns: point.device_ns, lateness },
-  }
-
+  this = Streak { since: point.collector_ns, lateness, last: point }
   streak = @streak else {
     @streak = this
     return
   }
 
-  floor = @next_floor(streak.floor, this.floor)
-  @streak = Streak { ..streak, floor }
-  is_drift =
-    floor.votes >= min_votes and floor.misses == 0 and lateness <= @uncertainty(point.device_ns)
-  if is_drift { return @add_anchor(point) }
-  if not @has_outlasted_congestion(point) { return }
+  if lateness > @uncertainty(point.device_ns) and @has_outlasted_congestion(point) {
+    // A backlog that's still growing or draining is congestion, however long it has lasted.
+    is_steady = (lateness - streak.lateness).abs() <= @settings.shortest_restart_ns
+    if is_steady { @begin_afresh(point) } else { @streak = this }
+    return
+  }
 
-  // A backlog that's still growing or draining is congestion, however long it has lasted.
-  is_steady = (lateness - streak.lateness).abs() <= @settings.shortest_restart_ns
-  if is_steady { @begin_afresh(point) } else { @streak = this }
-}
-
-fn Clock.next_floor(self, floor: Floor, latest: Floor) -> Floor {
-  rise = latest.lateness - floor.lateness
-
-  // A device that seldom sends can drift by more than the jitter from one batch to the next.
-  elapsed = if floor.misses == 0 { (latest.device_ns - floor.device_ns).abs() } else { 0 }
-  if rise.abs() <= @uncertainty_after(elapsed) { return Floor { ..latest, votes: floor.votes + 1 } }
-
-  if rise < 0 or floor.misses >= max_misses {
-    latest
-  } else {
-    Floor { ..floor, misses: floor.misses + 1 }
+  // Only the end of a burst says anything about the clock, so a batch's vote is only kept once
+  // the next one turns out not to have gained on it.
+  last = streak.last
+  is_draining = lateness < @line.lateness(last) - @settings.jitter_ns
+  floor = if is_draining { streak.floor } else { @floor_after(streak.floor, last) }
+  @streak = Streak { ..streak, last: point, floor }
+  if @floor_after(floor, point).is_agreed() and lateness <= @uncertainty(point.device_ns) {
+    @add_anchor(point)
   }
 }
+
+fn Clock.floor_after(self, before: Floor?, point: Point) -> Floor {
+  fresh = Floor { device_ns: point.device_ns, lateness: @line.lateness(point) }
+  floor = before else return fresh
+  rise = fresh.lateness - floor.lateness
+
+  // A device that seldom sends can drift by more than the jitter from one batch to the next.
+  elapsed = if floor.misses == 0 { (point.device_ns - floor.device_ns).abs() } else { 0 }
+  if rise.abs() <= @uncertainty_after(elapsed) { return Floor { ..fresh, votes: floor.votes + 1 } }
+  if rise < 0 or floor.misses >= max_misses { return fresh }
+  Floor { ..floor, misses: floor.misses + 1 }
+}
+
+fn Floor.is_agreed(self) -> Bool { @votes >= min_votes and @misses == 0 }
 
 fn Clock.has_outlasted_congestion(self, point: Point) -> Bool {
   @streak is some(streak) and point.collector_ns - streak.since >= @settings.longest_congestion_ns

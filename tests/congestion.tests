@@ -110,3 +110,13 @@ test "a logger that reconnects and resends from its last acknowledgment stays in
   bench.send_promptly(100)
   expect bench.play().is_exact(runs: 1, unplaced: 20)
 }
+
+test "a logger that uploads once a minute is dated by the end of each upload" {
+  var bench = Bench(each(narrow, wide))
+  for _ in 0..10 { bench.send(470, i => (469 - i) * 128 * ms) }
+  outcome = bench.play()
+  expect outcome.runs == 1 and outcome.gaps.is_empty() and outcome.unplaced == 0
+
+  // Until the drift is known, its 40 ppm add up over each upload.
+  expect outcome.worst_error < 10 * ms and outcome.worst_locked_error < 2 * ms
+}

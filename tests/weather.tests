@@ -63,7 +63,7 @@ test "no run of bad weather is taken for a restart" (seed: u32, is_wide: Bool, s
   expect outcome.runs == 1 and outcome.unplaced == 0
 
   // If every batch after an outage is a few milliseconds late, nothing can tell that from drift. So
-  // the bound is a lossy spell's mean delay. One seed in 2000 passes 5 ms.
+  // the bound is a lossy spell's mean delay. Under one run in 1000 passes 5 ms.
   expect outcome.worst_locked_error < 20 * ms
   expect outcome.worst_error < 100 * ms
 }
