@@ -47,18 +47,18 @@ pub fn judge(run: Track, rival: Track, run_alive_at: Wide, now: Wide) -> Verdict
     if may_be_in_backlog(run, nearest) { return :same_run(nearest) }
   }
 
-  if is_overdue { decide_at_last(run, rival, placing, now) } else { :wait }
+  if is_overdue { decide_at_last(run, rival, placing) } else { :wait }
 }
 
 // The rival hasn't come back to the run's clock in time, so it's a restart unless it's still
 // unsteady and something else explains it.
-fn decide_at_last(run: Track, rival: Track, placing: Placing, now: Wide) -> Verdict {
+fn decide_at_last(run: Track, rival: Track, placing: Placing) -> Verdict {
   if rival.clock.is_settled() { return :restart }
 
   // After it reconnects, a device may resend a little and then drain its backlog for a long time.
   nearest = run.nearest_index(rival.first.counter)
   has_booted = could_have_booted(run, rival)
-  if not has_drained(rival, now) and is_near_the_end(run, nearest) { return :same_run(nearest) }
+  if is_long_backlog(rival) and is_near_the_end(run, nearest) { return :same_run(nearest) }
   if not has_booted and placing.goes_further { return :same_run(placing.index) }
 
   // A restarted counter seldom lands this close, and there are too few batches to show that it did.
@@ -81,6 +81,11 @@ pub fn vouches_at(run: Track, rival: Track, now: Wide) -> Wide? {
 // A backlog gains on the clock as it drains, and would seem on time at each whole wrap of delay.
 fn has_drained(rival: Track, now: Wide) -> Bool {
   now - rival.clock.steady_since() >= rival.profile.settings.hold_ns
+}
+
+// Whether a rival has already gained more on its first batch than a queue in the network would.
+fn is_long_backlog(rival: Track) -> Bool {
+  rival.first.arrival - rival.time_of(rival.first.count - 1) > rival.profile.settings.max_hold_ns
 }
 
 // Where a rival would lie in the run, and how late its least delayed batches would then be.
@@ -120,10 +125,12 @@ fn could_have_booted(run: Track, rival: Track) -> Bool {
     >= run.time_of(run.newest.end())
 }
 
-// A clock that hasn't settled may have been fitted to a backlog, and then later samples seem early.
+// A clock that hasn't settled may have been fitted to delayed batches, and then prompt ones seem
+// early. Those are ahead of the run, or only just overtaken.
 fn may_be_in_backlog(run: Track, index: Wide) -> Bool {
   jump = run.profile.counter.duration(index - run.newest.end())
-  not run.clock.is_settled() and 0 < jump <= run.profile.settings.longest_congestion_ns
+  settings = run.profile.settings
+  not run.clock.is_settled() and -settings.hold_ns <= jump <= settings.longest_congestion_ns
 }
 
 fn is_near_the_end(run: Track, index: Wide) -> Bool {

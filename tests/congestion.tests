@@ -120,3 +120,12 @@ test "a logger that uploads once a minute is dated by the end of each upload" {
   // Until the drift is known, its 40 ppm add up over each upload.
   expect outcome.worst_error < 10 * ms and outcome.worst_locked_error < 2 * ms
 }
+
+test "if a first backlog outlasts the longest hold, its wrong times aren't marked as locked" {
+  var bench = Bench(each(narrow, wide))
+  bench.send_backlog(3000)
+  bench.send_promptly(100)
+  outcome = bench.play()
+  expect outcome.runs == 1 and outcome.unplaced == 0 and outcome.worst_locked_error < 10_000
+  expect outcome.qualities == [:settling, :adjusted, :holdover, :locked]
+}

@@ -1,6 +1,7 @@
 // Long runs on a network with random delays.
 
 import random
+import ../src/logger { Logger }
 import ./bench { Bench, ms, narrow, second, wide }
 
 const microsecond = 1000
@@ -66,4 +67,32 @@ test "no run of bad weather is taken for a restart" (seed: u32, is_wide: Bool, s
   // the bound is a lossy spell's mean delay. Under one run in 1000 passes 5 ms.
   expect outcome.worst_locked_error < 20 * ms
   expect outcome.worst_error < 100 * ms
+}
+
+fn expect_restart_is_found(logger: Logger, seed: Int) {
+  var rng = random.new(seed)
+  before = Spell.all[rng.below(Spell.all.size)]
+  after = Spell.all[rng.below(Spell.all.size)]
+  var bench = Bench(logger, uptime_ms: rng.below(3_000_000))
+  bench.send(300, _ => queueing(edit rng, ms))
+  suffer(edit bench, before, edit rng)
+  bench.restart(rng.between(1000, 100_000) * ms)
+  suffer(edit bench, after, edit rng)
+  bench.send(100, _ => queueing(edit rng, ms))
+  outcome = bench.play()
+  expect outcome.runs == 2 and not outcome.mixes_boots
+}
+
+// One time in a hundred, the narrow counter restarts within a second of where it would have been,
+// and nothing can show the restart. README.md says so.
+test "a restart is found whatever the weather on either side" (seed: u32) {
+  expect_restart_is_found(wide, seed)
+}
+
+test "shuffled batches just after a restart aren't a second one" {
+  expect_restart_is_found(wide, each(141, 4079))
+}
+
+test "a queue that drains just after a restart isn't taken for the old run's backlog" {
+  expect_restart_is_found(narrow, 2964)
 }
