@@ -99,7 +99,11 @@ fn place(run: Track, rival: Track) -> Placing {
   time = rival.time_of(rival.newest.index)
   on_time_ns = run.clock.line.device_time_at(time)
   leeway = min(run.leeway(on_time_ns), counter.wrap_time() / 2)
-  limit = counter.samples_in(on_time_ns + leeway) - last.index
+
+  // A clock that hasn't settled may be late itself.
+  own_delay = if run.clock.is_settled() { 0 } else { run.profile.settings.hold_ns }
+  earliness = min(leeway + own_delay, counter.wrap_time() / 2)
+  limit = counter.samples_in(on_time_ns + earliness) - last.index
   index =
     last.index + counter.longest_distance(last.ticket.counter, rival.newest.ticket.counter, limit)
   lateness = time - run.time_of(index)
@@ -125,12 +129,10 @@ fn could_have_booted(run: Track, rival: Track) -> Bool {
     >= run.time_of(run.newest.end())
 }
 
-// A clock that hasn't settled may have been fitted to delayed batches, and then prompt ones seem
-// early. Those are ahead of the run, or only just overtaken.
+// A clock that hasn't settled may have been fitted to a backlog, and then later samples seem early.
 fn may_be_in_backlog(run: Track, index: Wide) -> Bool {
   jump = run.profile.counter.duration(index - run.newest.end())
-  settings = run.profile.settings
-  not run.clock.is_settled() and -settings.hold_ns <= jump <= settings.longest_congestion_ns
+  not run.clock.is_settled() and 0 < jump <= run.profile.settings.longest_congestion_ns
 }
 
 fn is_near_the_end(run: Track, index: Wide) -> Bool {
