@@ -168,14 +168,24 @@ fn Clock.add_anchor(edit self, point: Point) {
   last = @anchors.size - 1
   if @slot_of(point) != @slot_of(@anchors[last]) {
     // This comes first, since the new slot's first batch needn't be a good one.
-    @line = fit(@anchors, @max_drift_ppb)
+    @refit()
     @anchors.push(point)
     @forget_before(point.device_ns - @settings.window_ns)
-  } else if @line.lateness(point) < @line.lateness(@anchors[last]) {
-    @anchors[last] = point
+  } else {
+    if @line.lateness(point) < @line.lateness(@anchors[last]) { @anchors[last] = point }
+
+    // A young fit can't wait for the slot to end, since it's about to be called settled.
+    if not @is_settled() { @refit() }
   }
 
-  if @line.lateness(point) < 0 { @line = fit(@anchors, @max_drift_ppb) }
+  if @line.lateness(point) < 0 { @refit() }
+}
+
+// The first two anchors may be neighbors across a slot's edge, and their slope is then only noise.
+fn Clock.refit(edit self) {
+  span = @anchors[@anchors.size - 1].device_ns - @anchors[0].device_ns
+  shows_drift = 2 * span * slots_per_window >= @settings.window_ns
+  @line = fit(@anchors, if shows_drift { @max_drift_ppb } else { 0 })
 }
 
 fn Clock.slot_of(self, point: Point) -> Wide {

@@ -30,6 +30,12 @@ test "the fit follows a crystal that cools through the night" (seed: u32) {
   expect outcome.runs == 1 and outcome.worst_error < 300 * microsecond
 }
 
+test "two early anchors that are close together don't tilt the clock" {
+  var rng = random.new(4_236_077_675), bench = Bench(narrow)
+  bench.send(50, _ => queueing(edit rng, 200 * microsecond))
+  expect bench.play().worst_error < 300 * microsecond
+}
+
 type Spell = calm | lossy | shuffled | outage | backlog | overflow | queue
 
 fn suffer(edit bench: Bench, spell: Spell, edit rng: random.Rng) {
