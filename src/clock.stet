@@ -19,7 +19,8 @@ data Streak { since: Wide, lateness: Wide, last: Point, floor: Floor? = none }
 // later since one did. Drift makes batches equally late, and congestion scatters them.
 data Floor { device_ns: Wide, lateness: Wide, votes: Int = 1, misses: Int = 0 }
 
-// Late batches can only move the line once this many agree.
+// This many batches have to agree before a fit has settled, or late ones can move it. On a busy
+// network, two or three can agree by chance.
 const min_votes = 4
 
 // A floor is given up when this many batches in a row have missed it.
@@ -35,6 +36,8 @@ pub type Clock {
   origin: Point,
   // The device time of the last prompt arrival.
   confirmed_at: Wide,
+  // How many arrivals have been prompt since the origin, which is one of them.
+  confirmations: Int = 1,
   // This is none if the last batch was prompt.
   streak: Streak? = none,
 } where not anchors.is_empty()
@@ -50,7 +53,9 @@ pub fn Clock.new(settings: Settings, max_drift_ppb: Size, first: Point) -> Clock
   }
 }
 
-pub fn Clock.is_settled(self) -> Bool { @confirmed_at - @origin.device_ns >= @settings.settle_ns }
+pub fn Clock.is_settled(self) -> Bool {
+  @confirmed_at - @origin.device_ns >= @settings.settle_ns and @confirmations >= min_votes
+}
 
 // When the last batch came that overturned the fit, as they keep doing while a backlog drains.
 pub fn Clock.steady_since(self) -> Wide { @origin.collector_ns }
@@ -103,6 +108,7 @@ pub fn Clock.observe(edit self, point: Point) {
 
   @streak = none
   @confirmed_at = max(@confirmed_at, point.device_ns)
+  @confirmations += 1
   @add_anchor(point)
 }
 

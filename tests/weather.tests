@@ -96,7 +96,7 @@ test "a restart is found whatever the weather on either side" (seed: u32) {
 }
 
 test "shuffled batches just after a restart aren't a second one" {
-  expect_restart_is_found(wide, each(141, 4079, 376_334_086))
+  expect_restart_is_found(wide, each(141, 4079, 376_334_086, 2_945_019_536))
 }
 
 test "a queue that drains just after a restart isn't taken for the old run's backlog" {
