@@ -25,8 +25,11 @@ pub fn judge(run: Track, rival: Track, run_alive_at: Wide, now: Wide) -> Verdict
   // **No doubt outlasts the longest hold.**
   claim if now - rival.first.arrival >= run.profile.settings.max_hold_ns { result is not :wait }
 
+  // The verdict comes a little before the longest hold ends, so that a batch in doubt is placed
+  // before those that overtook it have to be released.
   settings = run.profile.settings
-  is_overdue = now - rival.first.arrival >= settings.max_hold_ns
+  margin = max(min(settings.hold_ns, settings.max_hold_ns / 2), 0)
+  is_overdue = now - rival.first.arrival + margin >= settings.max_hold_ns
   if not is_overdue and not has_drained(rival, now) { return :wait }
 
   placing = place(run, rival)

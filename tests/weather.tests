@@ -60,7 +60,7 @@ fn suffer(edit bench: Bench, spell: Spell, edit rng: random.Rng) {
 
 type Spells = List<Spell> where it.size <= 6
 
-test "no run of bad weather is taken for a restart" (seed: u32, is_wide: Bool, spells: Spells) {
+fn expect_one_run(seed: Int, is_wide: Bool, spells: [Spell]) {
   var rng = random.new(seed)
   var bench = Bench(if is_wide { wide } else { narrow }, uptime_ms: 4_294_967 - rng.below(200_000))
   bench.send(300, _ => queueing(edit rng, 200 * microsecond))
@@ -73,6 +73,14 @@ test "no run of bad weather is taken for a restart" (seed: u32, is_wide: Bool, s
   // the bound is a lossy spell's mean delay. Under one run in 1000 passes 5 ms.
   expect outcome.worst_locked_error < 20 * ms
   expect outcome.worst_error < 100 * ms
+}
+
+test "no run of bad weather is taken for a restart" (seed: u32, is_wide: Bool, spells: Spells) {
+  expect_one_run(seed, is_wide, spells)
+}
+
+test "shuffled batches between an outage and a backlog all get their places" {
+  expect_one_run(7, false, [Spell.overflow, :outage, :shuffled, :backlog])
 }
 
 fn expect_restart_is_found(logger: Logger, seed: Int) {
