@@ -1,2 +1,78 @@
 # Sensor Timestamp Restorer
-A library for C that gives buffered sensor samples trustworthy times. SPEC.md says what it's for.
+A library for C that gives buffered sensor samples trustworthy times. Your collector keeps the
+network, and pushes each batch with its device's counter and its arrival time. The library fits each
+device's clock to the least delayed arrivals, follows it through wraps, drift and restarts, and
+releases every sample on the collector's clock, with a quality mark and explicit gaps.
+
+## Build it and try it
+    stet release restorer.stet --lib c -o dist/c
+    cc -O2 -iquote dist/c hosts/c/collector.c dist/c/librestorer.a -pthread -o dist/collector
+    dist/collector
+
+That collector simulates three drifting loggers that feel the same knock. One has restarted, and one
+is behind a stalled link. Its output ends:
+
+    mirror cell: knock at 75.000 s (locked), which arrived at 75.0 s
+    chiller: knock at 75.000 s (locked), which arrived at 75.0 s
+    dome drive: knock at 75.000 s (locked), which arrived at 78.0 s
+
+## Calling it
+Start from [hosts/c/collector.c](hosts/c/collector.c). dist/c/restorer.h describes every type and
+setting.
+
+| Call | When |
+|-|-|
+| `restorer_Restorer_new` | Once, with `restorer_default_settings()` or your own |
+| `restorer_Restorer_add_device` | For each logger, with its counter's width, its rates and its channels |
+| `restorer_Restorer_push` | For each batch, with the counter at its first sample. The values are copied |
+| `restorer_Restorer_release` | A few times a second. Batches pile up until you call it |
+| `restorer_Restorer_flush`, `restorer_Restorer_remove_device` | To get what's still held, for all devices or for one |
+| `restorer_drop_EventList`, `restorer_drop_Restorer` | To free each list of events, and the restorer |
+
+Times are nanoseconds on a clock of yours that's never stepped, such as `CLOCK_MONOTONIC` or a slewed
+`CLOCK_TAI`. Bad input gives a problem, which `restorer_explain` puts in words. Running out of memory
+aborts. Use a restorer from one thread at a time.
+
+| Event | Meaning |
+|-|-|
+| `new_run` | A device's first samples follow, or its first since a restart |
+| `samples` | A batch, with a time for each sample and one of the marks below |
+| `gap` | This many samples are missing between these two times |
+| `unplaced` | A batch that's handed back without times, such as a repeat, or one that came too late |
+
+| Mark | Meaning |
+|-|-|
+| `locked` | The clock has settled, and a batch from within 15 s arrived promptly. Compare loggers by these |
+| `holdover` | The clock was carried through congestion or an outage, so it may have drifted |
+| `settling` | The clock is new, and the times may be late by the network's delay |
+| `adjusted` | The times were stretched or squeezed to reach a better fit. Keep them out of a spectrum |
+
+By default a batch is held for 1 s, or up to 10 s while a clock settles or a restart is in doubt.
+
+## What arrivals can't tell it
+- **The least delay of each link** stays in that device's times. Two loggers agree only as well as
+  their least delays do. Above that floor, simulated times are within 1 ms when delays average 1 ms.
+- **A restart that lands a short counter within about a second of where it would have been** looks
+  like a gap. That's about one restart in a hundred for a counter that wraps every minute.
+- **A backlog that takes longer than `max_hold_ns` to drain** gets wrong times, marked `settling` or
+  `adjusted`, if it opens a run. With a short counter, one that follows a loss may start a new run.
+  Raise that setting if your loggers buffer for minutes.
+
+## What's proved, and what's tested
+Proved, for any sequence of calls that return:
+- Within a device's run, every released time is later than all before it.
+- No time is after its batch's arrival.
+- A batch comes out with exactly the values, counter and arrival that were pushed, and never twice.
+
+Proved of the parts, whose joining up is only tested:
+- A counter that has advanced by one batch is read as such, however it wrapped. A batch in doubt whose
+  counter follows on from the run is never judged a restart.
+- A late batch that follows a prompt one leaves the clock's fit as it was. So does any batch that's
+  later than drift could explain, until congestion has lasted for `longest_congestion_ns`.
+
+Only tested: how accurate the times are, telling restarts from congestion, the marks, the sizes of
+gaps, that each sample gets one time, and that every batch comes out within the longest hold. The tests
+use a simulated network that knows the true times, arbitrary batches, and hours of load from C, where
+32 triaxial loggers at 3200 Hz take about a second of CPU for each hour. No real logger has been tried.
+
+Overflow and indexes are checked at run time, and a failed check would abort the collector.
