@@ -66,16 +66,8 @@ pub proof fn wraps_are_invisible(counter: Counter, from: u64, to: u64, ticks: u6
 
   spec modulus = counter.modulus
   spec expected = (samples * counter.ticks_per_second).floor_div(counter.samples_per_second)
-  is_near(ticks, samples, counter.ticks_per_second, counter.samples_per_second, modulus)
   unwraps(from, ticks, expected + modulus / 2, modulus)
   rounds(ticks, samples, counter.ticks_per_second, counter.samples_per_second)
-}
-
-proof fn is_near(ticks: u64, samples: Int, tick_rate: Rate, sample_rate: Rate, modulus: Modulus) {
-  require modulus * sample_rate >= 4 * tick_rate
-  require -tick_rate < 2 * (ticks * sample_rate - samples * tick_rate) < tick_rate
-
-  claim -modulus < 8 * (ticks - (samples * tick_rate).floor_div(sample_rate)) < modulus + 8
 }
 
 proof fn unwraps(from: u64, ticks: u64, max_ticks: i128, modulus: Modulus) {

@@ -149,8 +149,6 @@ fn spread(from: Int, to: Int, count: Count) -> List<Int> {
     invariant times.size == i and 0 <= owed < count
     invariant (time - from) * count + owed == length * i
     invariant from <= time and if i > 0 { times[i - 1] == time }
-    invariant every earlier in times { from < earlier <= time }
-    invariant promises.increases(times)
 
     time += step
     owed += spare
