@@ -67,12 +67,13 @@ Proved, for any sequence of calls that return:
 Proved of the parts, whose joining up is only tested:
 - A counter that has advanced by one batch is read as such, however it wrapped. A batch in doubt whose
   counter follows on from the run is never judged a restart.
-- A late batch that follows a prompt one leaves the clock's fit as it was. So does any batch that's
-  later than drift could explain, until congestion has lasted for `longest_congestion_ns`.
+- A batch that's over `jitter_ns` late, after a prompt one, leaves the clock's fit as it was. So does
+  any that's later than drift could explain, until congestion has lasted for `longest_congestion_ns`.
 
 Only tested: how accurate the times are, telling restarts from congestion, the marks, the sizes of
-gaps, that each sample gets one time, and that every batch comes out within the longest hold. The tests
-use a simulated network that knows the true times, arbitrary batches, and hours of load from C, where
-32 triaxial loggers at 3200 Hz take about a second of CPU for each hour. No real logger has been tried.
+gaps, that a good batch gets one time for each sample, and that every batch comes out within the
+longest hold. The tests use a simulated network that knows the true times, arbitrary batches, and hours
+of load from C, where 32 triaxial loggers at 3200 Hz take about a second of CPU for each hour. No real
+logger has been tried.
 
 Overflow and indexes are checked at run time, and a failed check would abort the collector.
