@@ -19,16 +19,15 @@ pub const narrow = Logger {
 
 pub const wide = Logger { ..narrow, counter_bits: 32, ticks_per_second: 1_000_000 }
 
-const batch_size = 128
-
 // The truth about a batch. Its values are all its position in the bench's list of these.
 data Taken { boot: Int, counter: u64, first_ns: Int, last_ns: Int }
 data Delivery { batch: Int, arrival: Int }
 
 pub type Bench {
   logger: Logger,
+  batch_size: Int,
   // The time of the next sample, and its number since the counter read 0.
-  now: Int = 1000 * second,
+  pub readonly now: Int = 1000 * second,
   sample: Int,
   // A sample really takes this long, which is 40 ppm more than it should.
   pub period_ns: Int = ms + 40,
@@ -38,18 +37,18 @@ pub type Bench {
 }
 
 // The logger has been running for `uptime_ms` already.
-pub fn Bench.new(logger: Logger, uptime_ms: Int = 20_000) -> Bench {
-  Bench { logger, sample: uptime_ms }
+pub fn Bench.new(logger: Logger, uptime_ms: Int = 20_000, batch_size: Int = 128) -> Bench {
+  Bench { logger, batch_size, sample: uptime_ms }
 }
 
 // Takes a batch, and doesn't send it.
 fn Bench.take_batch(edit self) {
   ticks = i128(@sample) * @logger.ticks_per_second / @logger.samples_per_second
   counter = u64(ticks % (i128(1) << @logger.counter_bits))
-  last_ns = @now + (batch_size - 1) * @period_ns
+  last_ns = @now + (@batch_size - 1) * @period_ns
   @taken.push(Taken { boot: @boot, counter, first_ns: @now, last_ns })
-  @now += batch_size * @period_ns
-  @sample += batch_size
+  @now += @batch_size * @period_ns
+  @sample += @batch_size
 }
 
 // Sends batches. `delay` is given each one's position among them, and returns none to lose it.
@@ -66,15 +65,25 @@ pub fn Bench.lose(edit self, batches: Int) { @send(batches, _ => none) }
 // Sends batches that were kept back until the last was taken, at ten times their own pace, and then
 // those that queued behind them.
 pub fn Bench.send_backlog(edit self, batches: Int) {
-  gain = batch_size * ms * 9 / 10
-  backlog = batches * batch_size * ms
+  gain = @batch_size * ms * 9 / 10
+  backlog = batches * @batch_size * ms
   @send(backlog / gain + 1, i => backlog - i * gain)
+}
+
+// Sends batches on a link that comes up at `from`, and carries one each `pace`. The first `resent`
+// of them are the last ones that were taken.
+pub fn Bench.drain(edit self, batches: Int, from: Int, pace: Int, resent: Int = 0) {
+  first = @taken.size - resent
+  for i in 0..batches {
+    if i >= resent { @take_batch() }
+    @deliver(first + i, max(from + i * pace - @taken[first + i].last_ns, 0))
+  }
 }
 
 // Sends the last few batches again, to arrive together this long after the last was taken.
 pub fn Bench.resend(edit self, batches: Int, delay: Int) {
   for behind in reverse 0..batches {
-    @deliver(@taken.size - 1 - behind, delay + behind * batch_size * @period_ns)
+    @deliver(@taken.size - 1 - behind, delay + behind * @batch_size * @period_ns)
   }
 }
 
@@ -115,7 +124,7 @@ pub fn Bench.play(self) -> Outcome {
     }
 
     released_at = max(released_at, delivery.arrival - 250 * ms)
-    values = List.filled(batch_size, i32(delivery.batch))
+    values = List.filled(@batch_size, i32(delivery.batch))
     _ = restorer.push(1, @taken[delivery.batch].counter, delivery.arrival, values)
   }
 
@@ -129,13 +138,13 @@ fn Bench.sum_up(self, events: [Event]) -> Outcome {
   for event in events {
     match event {
       :new_run(_) => outcome.runs += 1
-      :gap(gap) => outcome.gaps.push(gap.missing_samples / batch_size)
+      :gap(gap) => outcome.gaps.push(gap.missing_samples / @batch_size)
       :unplaced(_) => outcome.unplaced += 1
       :samples(samples) => {
         taken = @taken[samples.batch.values[0]]
         times = samples.times_ns
         error =
-          max((times[0] - taken.first_ns).abs(), (times[batch_size - 1] - taken.last_ns).abs())
+          max((times[0] - taken.first_ns).abs(), (times[@batch_size - 1] - taken.last_ns).abs())
         outcome.worst_error = max(outcome.worst_error, error)
         if samples.quality == :locked {
           outcome.worst_locked_error = max(outcome.worst_locked_error, error)
