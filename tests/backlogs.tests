@@ -1,6 +1,7 @@
 // A logger that has restarted sends a backlog when its link comes up, and so does one that has only
 // reconnected.
 
+import random
 import ../src/logger { Logger }
 import ./bench { Bench, ms, narrow, second, wide }
 
@@ -42,4 +43,110 @@ test "a resend just after a wrap, and then a long backlog, stays in the run" {
   var bench = opened_with(680)
   bench.drain(4000, from: 1368 * second, pace: 10 * ms, resent: 20)
   expect bench.play().is_exact(runs: 1, unplaced: 20)
+}
+
+fn wrap_ms(logger: Logger) -> Int { (1 << logger.counter_bits) * 1000 / logger.ticks_per_second }
+
+// How long the counter has run when the link goes down. That's mostly near a wrap, since a counter
+// that begins from zero then looks like the old one.
+fn draw_uptime_ms(logger: Logger, edit rng: random.Rng) -> Int {
+  wrap = wrap_ms(logger)
+  wrap + if rng.chance(0.8) { rng.between(-12_000, 12_000) } else { rng.below(wrap) }
+}
+
+// `landing_ms` is how far the new counter is behind where the old one would have been.
+data Restart { bench: Bench, follows_on: Bool, landing_ms: Int }
+
+fn draw_restart(edit rng: random.Rng) -> Restart {
+  logger = if rng.chance(0.5) { wide } else { narrow }
+  uptime_ms = draw_uptime_ms(logger, edit rng)
+  downtime_ms = rng.between(300, if rng.chance(0.3) { 3000 } else { 200_000 })
+  batches = rng.between(1, 200)
+  var bench = opened_with(batches, logger, uptime_ms - batches * 100)
+  bench.restart(downtime_ms * ms)
+
+  wrap = wrap_ms(logger)
+  Restart {
+    bench,
+    follows_on: uptime_ms == wrap,
+    landing_ms: (uptime_ms + downtime_ms + wrap / 2) % wrap - wrap / 2,
+  }
+}
+
+// Sends a backlog that takes `drain_ms` to drain at this pace, and then 15 s of prompt batches.
+fn send_draining(edit bench: Bench, drain_ms: Int, pace_ms: Int) {
+  batches = drain_ms / pace_ms
+  from = bench.now + (99 + batches * (100 - pace_ms)) * ms
+  bench.drain(batches + 150, from, pace_ms * ms)
+}
+
+test "any restart whose backlog drains within 7 s gets its own run and clock" (seed: u32) {
+  var rng = random.new(seed)
+  Restart { bench, follows_on, landing_ms } = draw_restart(edit rng)
+  if follows_on or landing_ms.abs() <= 1250 { return }  // README.md gives these two exceptions.
+
+  var restarted = bench
+  pace_ms = rng.between(5, if rng.chance(0.7) { 40 } else { 99 })
+  send_draining(edit restarted, drain_ms: max(rng.below(7001), rng.below(7001)), pace_ms)
+  expect restarted.play().is_exact(runs: 2)
+}
+
+// This is what a hasty cure for missed restarts would break. The backlog is shorter than a wrap.
+test "a logger that only reconnects keeps its run, even if its link stalls or slows" (seed: u32) {
+  var rng = random.new(seed)
+  logger = if rng.chance(0.5) { wide } else { narrow }
+  var bench = opened_with(100, logger, draw_uptime_ms(logger, edit rng) - 10_000)
+  missed = rng.between(1, 90)
+  (lost, resent) = if rng.chance(0.5) { (missed, 0) } else { (0, missed) }
+  bench.lose(lost)
+
+  from = bench.now + rng.between(20_000, 45_000) * ms
+  pace = rng.between(5, 30) * ms
+  early = rng.between(170, 300)
+  bench.drain(early, from, pace, resent)
+  resumed = max(from + early * pace, bench.now) + rng.below(5 * second)
+  bench.drain(rng.between(0, 1000), resumed, if rng.chance(0.5) { pace } else { 90 * ms })
+  expect bench.play().is_exact(runs: 1, gaps: if lost > 0 { [lost] } else { [] }, unplaced: resent)
+}
+
+test "a restart is found if its backlog stalls just where the old clock would be" {
+  // The new counter is 5.536 s ahead of the old one, and that much is still queued after 2.4 s.
+  var bench = opened_with(500)
+  bench.restart(10 * second)
+  bench.drain(120, from: 1075_155 * ms, pace: 20 * ms)
+  bench.drain(300, from: 1079 * second, pace: 20 * ms)
+  expect bench.play().is_exact(runs: 2)
+}
+
+test "a restart is found if some of its backlog is lost" {
+  var bench = restarted_at_1080(600)
+  bench.drain(170, from: 1095 * second, pace: 30 * ms)
+  bench.lose(20)
+  bench.drain(300, from: 1100_100 * ms, pace: 30 * ms)
+  expect bench.play().is_exact(runs: 2, gaps: [20])
+}
+
+test "a restart is found after a backlog of long batches" {
+  size = each(500, 1000, 2000)
+  var bench = Bench(narrow, uptime_ms: 0, batch_size: size)
+  bench.period_ns = ms
+  bench.send_promptly(60_000 / size)
+  bench.restart(20 * second)
+  bench.drain(100, from: (1094_000 + size) * ms, pace: size * ms * 3 / 10)
+  expect bench.play().is_exact(runs: 2)
+}
+
+test "a restart is found if the batches after its backlog are jittery, or come in bursts" {
+  var bench = restarted_at_1080(600)
+  bench.drain(213, from: 1095 * second, pace: 30 * ms)
+  is_bursty = each(false, true)
+  bench.send(300, i => if is_bursty { (4 - i % 5) * 100 * ms } else { (300 - i) * 7 % 40 * ms })
+  expect bench.play().is_exact(runs: 2)
+}
+
+test "a counter that restarts at some other value is found after a backlog too" {
+  var bench = opened_with(600, wide)
+  bench.restart(5 * second, sample: 45_000)
+  send_draining(edit bench, drain_ms: 6500, pace_ms: each(30, 60))
+  expect bench.play().is_exact(runs: 2)
 }
