@@ -57,6 +57,9 @@ pub fn Clock.is_settled(self) -> Bool {
   @confirmed_at - @origin.device_ns >= @settings.settle_ns and @confirmations >= min_votes
 }
 
+// Whether any batch has agreed with the one that began the fit.
+pub fn Clock.is_confirmed(self) -> Bool { @confirmations > 1 }
+
 // When the last batch came that overturned the fit, as they keep doing while a backlog drains.
 pub fn Clock.steady_since(self) -> Wide { @origin.collector_ns }
 

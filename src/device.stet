@@ -58,7 +58,8 @@ pub fn Device.flush(edit self, edit timeline: Timeline) {
 // Acts on the verdict for each rival in turn, until one has to wait.
 fn settle_doubts(edit run: Track, edit rivals: Deque<Track>, now: Wide, edit timeline: Timeline) {
   while not rivals.is_empty() {
-    match doubt.judge(run, rivals[0], alive_at(run, rivals, now), now) {
+    latest = rivals[rivals.size - 1]
+    match doubt.judge(run, rivals[0], latest, alive_at(run, rivals, now), now) {
       :wait => return
       :same_run(index) => run.absorb(rivals.remove(0), index)
       :stray => rivals.remove(0).reject(edit timeline)

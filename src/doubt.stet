@@ -15,8 +15,9 @@ pub type Verdict =
   // The rival is neither part of the run nor the start of another.
   | stray
 
-// `run_alive_at` is the latest arrival that was on time by the run's clock.
-pub fn judge(run: Track, rival: Track, run_alive_at: Wide, now: Wide) -> Verdict {
+// `latest` is the newest rival, which may be this one. `run_alive_at` is the latest arrival that
+// was on time by the run's clock.
+pub fn judge(run: Track, rival: Track, latest: Track, run_alive_at: Wide, now: Wide) -> Verdict {
   // **A normal wrap doesn't start a new run,** however long the device was silent.
   claim if run.nearest_index(rival.first.counter) == run.newest.end() {
     result is :wait | :same_run(_)
@@ -40,7 +41,12 @@ pub fn judge(run: Track, rival: Track, run_alive_at: Wide, now: Wide) -> Verdict
     return :same_run(if lost_wraps { placing.index } else { nearest })
   }
 
-  if placing.is_on_time or is_as_late_as_before(run, placing) { return :same_run(placing.index) }
+  if placing.is_on_time or is_as_late_as_before(run, placing) {
+    // A backlog that has only paused may have stopped there by chance.
+    may_be_chance = may_have_paused(rival) and could_have_booted(run, rival)
+    return if may_be_chance and not is_overdue { :wait } else { :same_run(placing.index) }
+  }
+
   if run_alive_at >= rival.first.arrival or run.has_hole_for(placing.index, rival.first.count) {
     return as_straggler(run, placing)
   }
@@ -50,7 +56,26 @@ pub fn judge(run: Track, rival: Track, run_alive_at: Wide, now: Wide) -> Verdict
     if may_be_in_backlog(run, nearest) { return :same_run(nearest) }
   }
 
-  if is_overdue { decide_at_last(run, rival, placing) } else { :wait }
+  if not is_overdue { return :wait }
+  if has_drained_to_another_clock(run, rival, latest, now) { return :restart }
+  decide_at_last(run, rival, placing)
+}
+
+// A backlog may leave too little of the hold for a new clock to settle, but where it ended shows a
+// restart all the same. If some of it was lost, it ends in the latest rival.
+fn has_drained_to_another_clock(run: Track, rival: Track, latest: Track, now: Wide) -> Bool {
+  hold = run.profile.settings.hold_ns
+  if backlog_of(rival) <= hold { return false }
+
+  // A resend that ends in a standing queue does that too, and only its counter tells it apart.
+  nearest = run.nearest_index(rival.first.counter)
+  if is_near_the_end(run, nearest) and not could_have_booted(run, rival) { return false }
+
+  is_on_another_clock(run, rival, now) or is_on_another_clock(run, latest, now)
+}
+
+fn is_on_another_clock(run: Track, rival: Track, now: Wide) -> Bool {
+  place(run, rival).lateness > run.profile.settings.hold_ns and has_caught_up(rival, now)
 }
 
 // The rival hasn't come back to the run's clock in time, so it's a restart unless it's still
@@ -86,10 +111,47 @@ fn has_drained(rival: Track, now: Wide) -> Bool {
   now - rival.clock.steady_since() >= rival.profile.settings.hold_ns
 }
 
-// Whether a rival has already gained more on its first batch than a queue in the network would.
-fn is_long_backlog(rival: Track) -> Bool {
-  rival.first.arrival - rival.time_of(rival.first.count - 1) > rival.profile.settings.max_hold_ns
+// Whether a device has been seen waiting for its samples, level with the rival's clock, over
+// `hold_ns`. `has_drained` doesn't show that, since a backlog also stops gaining if its link
+// stalls.
+fn has_caught_up(rival: Track, now: Wide) -> Bool {
+  settings = rival.profile.settings
+  slack = settings.shortest_restart_ns
+  batches = rival.held()
+  pace = (rival.newest.ticket.arrival - rival.first.arrival) / batches.size
+  var first_wait: Wide? = none
+  for i, held in batches {
+    from = i128(held.ticket.arrival)
+    to = if batches.get(i + 1) is some(next) { i128(next.ticket.arrival) } else { now }
+    length = rival.profile.counter.duration(held.ticket.count)
+
+    // A wait lasts as long as a batch. If that's long, a clear break in the pace has to do.
+    is_wait = to - from >= min(length - settings.jitter_ns, max(2 * pace, slack))
+    if not is_wait or rival.lateness_of(held) > slack { continue }
+
+    // A longer silence may be the link's. It counts as a moment between bursts, once it has ended.
+    is_silence = to - from > length + slack
+    if is_silence and i == batches.size - 1 { break }
+
+    until = if is_silence { from } else { to }
+    since = first_wait else from
+    if until - since >= settings.hold_ns { return true }
+    first_wait = since
+  }
+
+  false
 }
+
+// Whether a rival has had a backlog, and no batch has agreed with the last one that gained.
+fn may_have_paused(rival: Track) -> Bool {
+  backlog_of(rival) > rival.profile.settings.hold_ns and not rival.clock.is_confirmed()
+}
+
+// How much a rival has gained on its first batch.
+fn backlog_of(rival: Track) -> Wide { rival.first.arrival - rival.time_of(rival.first.count - 1) }
+
+// Whether a rival has already gained more than a queue in the network would.
+fn is_long_backlog(rival: Track) -> Bool { backlog_of(rival) > rival.profile.settings.max_hold_ns }
 
 // Where a rival would lie in the run, and how late its least delayed batches would then be.
 // `goes_further` is whether it has samples from after the run's newest.

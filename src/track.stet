@@ -47,6 +47,9 @@ pub fn Track.time_of(self, index: Wide) -> Wide {
 
 pub fn Track.lateness_of(self, held: Held) -> Wide { @clock.line.lateness(@profile.point_of(held)) }
 
+// The batches that haven't been released, in the order of their samples.
+pub fn Track.held(self) -> List<Held> { @queue.all() }
+
 // The index that a counter's reading has if it's within half a wrap of the newest batch's end.
 pub fn Track.nearest_index(self, reading: u64) -> Wide {
   last = @newest.ticket

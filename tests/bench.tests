@@ -160,10 +160,16 @@ fn Bench.sum_up(self, events: [Event]) -> Outcome {
 }
 
 // Whether there were that many runs, with those gaps in batches, and every time was right.
-pub fn Outcome.is_exact(self, runs: Int, gaps: [Int] = [], unplaced: Int = 0) -> Bool {
+pub fn Outcome.is_exact(
+  self,
+  runs: Int,
+  gaps: [Int] = [],
+  unplaced: Int = 0,
+  tolerance: Int = 10_000,
+) -> Bool {
   @runs == runs
     and @gaps == gaps
     and @unplaced == unplaced
     and not @mixes_boots
-    and @worst_error < 10_000
+    and @worst_error < tolerance
 }
