@@ -13,7 +13,7 @@ fn opened_with(batches: Int, logger: Logger = narrow, uptime_ms: Int = 0) -> Ben
   bench
 }
 
-fn restarted_at_1080(batches: Int, logger: Logger = narrow, uptime_ms: Int = 0) -> Bench {
+pub fn restarted_at_1080(batches: Int, logger: Logger = narrow, uptime_ms: Int = 0) -> Bench {
   var bench = opened_with(batches, logger, uptime_ms)
   bench.restart(1080 * second - bench.now)
   bench
