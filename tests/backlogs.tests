@@ -6,7 +6,7 @@ import ../src/logger { Logger }
 import ./bench { Bench, ms, narrow, second, wide }
 
 // The logger's crystal is exact, and it sends ten batches a second from 1000 s on.
-fn opened_with(batches: Int, logger: Logger = narrow, uptime_ms: Int = 0) -> Bench {
+pub fn opened_with(batches: Int, logger: Logger = narrow, uptime_ms: Int = 0) -> Bench {
   var bench = Bench(logger, uptime_ms, batch_size: 100)
   bench.period_ns = ms
   bench.send_promptly(batches)
@@ -55,9 +55,9 @@ fn draw_uptime_ms(logger: Logger, edit rng: random.Rng) -> Int {
 }
 
 // `landing_ms` is how far the new counter is behind where the old one would have been.
-data Restart { bench: Bench, follows_on: Bool, landing_ms: Int }
+pub data Restart { bench: Bench, follows_on: Bool, landing_ms: Int }
 
-fn draw_restart(edit rng: random.Rng) -> Restart {
+pub fn draw_restart(edit rng: random.Rng) -> Restart {
   logger = if rng.chance(0.5) { wide } else { narrow }
   uptime_ms = draw_uptime_ms(logger, edit rng)
   downtime_ms = rng.between(300, if rng.chance(0.3) { 3000 } else { 200_000 })
@@ -74,7 +74,7 @@ fn draw_restart(edit rng: random.Rng) -> Restart {
 }
 
 // Sends a backlog that takes `drain_ms` to drain at this pace, and then 15 s of prompt batches.
-fn send_draining(edit bench: Bench, drain_ms: Int, pace_ms: Int) {
+pub fn send_draining(edit bench: Bench, drain_ms: Int, pace_ms: Int) {
   batches = drain_ms / pace_ms
   from = bench.now + (99 + batches * (100 - pace_ms)) * ms
   bench.drain(batches + 150, from, pace_ms * ms)

@@ -103,6 +103,7 @@ pub data Outcome {
   unplaced: Int = 0,
   // The marks that were seen, in the order that they first were.
   qualities: List<Quality> = [],
+  last_quality: Quality? = none,
   // How far any time was from the truth, and any time that was marked as locked.
   worst_error: Int = 0,
   worst_locked_error: Int = 0,
@@ -151,6 +152,7 @@ fn Bench.sum_up(self, events: [Event]) -> Outcome {
         }
 
         _ = outcome.qualities.push_unique(samples.quality)
+        outcome.last_quality = samples.quality
         if boots.get_or_insert(samples.run, taken.boot) != taken.boot { outcome.mixes_boots = true }
       }
     }
