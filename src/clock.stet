@@ -35,7 +35,7 @@ pub type Clock {
   // The arrival with which the fit last began afresh.
   origin: Point,
   // The device time of the last prompt arrival.
-  confirmed_at: Wide,
+  pub readonly confirmed_at: Wide,
   // How many arrivals have been prompt since the origin, which is one of them.
   confirmations: Int = 1,
   // This is none if the last batch was prompt.
@@ -62,6 +62,9 @@ pub fn Clock.is_confirmed(self) -> Bool { @confirmations > 1 }
 
 // When the last batch came that overturned the fit, as they keep doing while a backlog drains.
 pub fn Clock.steady_since(self) -> Wide { @origin.collector_ns }
+
+// Whether no batch has overturned the fit for as long as a batch is held.
+pub fn Clock.is_steady_at(self, now: Wide) -> Bool { now - @steady_since() >= @settings.hold_ns }
 
 // How far from the line a prompt batch could be, given how long the clocks have had to drift.
 pub fn Clock.uncertainty(self, device_ns: Wide) -> Wide {

@@ -42,6 +42,7 @@ pub fn Device.push(edit self, ticket: Ticket) {
 pub fn Device.release(edit self, now: Wide, edit timeline: Timeline) {
   edit run = @run else return
   settle_doubts(edit run, edit @rivals, now, edit timeline)
+  run.review_guess(now)
 
   // A rival may turn out to fill a gap, so the run waits for it.
   is_sure = run.clock.is_settled() and @rivals.is_empty()
@@ -64,6 +65,7 @@ fn settle_doubts(edit run: Track, edit rivals: Deque<Track>, now: Wide, edit tim
       :same_run(index) => run.absorb(rivals.remove(0), index)
       :stray => rivals.remove(0).reject(edit timeline)
       :restart => {
+        run.review_guess(now)
         run.release(end_of_time, edit timeline)
         run = rivals.remove(0)
       }

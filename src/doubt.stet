@@ -107,9 +107,7 @@ pub fn vouches_at(run: Track, rival: Track, now: Wide) -> Wide? {
 }
 
 // A backlog gains on the clock as it drains, and would seem on time at each whole wrap of delay.
-fn has_drained(rival: Track, now: Wide) -> Bool {
-  now - rival.clock.steady_since() >= rival.profile.settings.hold_ns
-}
+fn has_drained(rival: Track, now: Wide) -> Bool { rival.clock.is_steady_at(now) }
 
 // Whether a device has been seen waiting for its samples, level with the rival's clock, over
 // `hold_ns`. `has_drained` doesn't show that, since a backlog also stops gaining if its link
@@ -185,13 +183,8 @@ fn is_as_late_as_before(run: Track, placing: Placing) -> Bool {
   (placing.lateness - run.lateness_of(run.newest)).abs() <= run.profile.settings.shortest_restart_ns
 }
 
-// Whether the rival's counter could have started from zero after the run's last sample.
 fn could_have_booted(run: Track, rival: Track) -> Bool {
-  counter = run.profile.counter
-  uptime = counter.time_to_reach(rival.first.counter % counter.modulus)
-  booted_at = rival.time_of(0) - uptime
-  booted_at + run.leeway(counter.duration(run.newest.end()) + uptime)
-    >= run.time_of(run.newest.end())
+  run.could_have_booted(rival.first.counter, rival.time_of(0))
 }
 
 // A clock that hasn't settled may have been fitted to a backlog, and then later samples seem early.

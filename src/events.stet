@@ -28,7 +28,8 @@ pub type Quality =
   | locked
   // The clock had too little to go on, so the times may be late by the network's delay.
   | settling
-  // No batch from about this time arrived promptly, so the clock was carried over from others.
+  // No batch from about this time arrived promptly, so the clock was carried over from others. That
+  // may have been across a restart that looked like a reconnection.
   | holdover
   // The times were stretched or squeezed to get from an earlier fit to a better one.
   | adjusted

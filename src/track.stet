@@ -3,7 +3,8 @@
 
 import ./clock { Clock }
 import ./counter { Counter, Wide }
-import ./events { Arrival, max_time }
+import ./events { Arrival, Quality, max_time }
+import ./guess { Guess }
 import ./line { Point }
 import ./queue { Held, Queue, Ticket }
 import ./settings { Settings }
@@ -24,6 +25,8 @@ pub type Track {
   queue: Queue,
   // The number of the sample after the last one that was released.
   released_to: Wide? = none,
+  // The latest jump in the counter that a restart could explain.
+  guess: Guess? = none,
 }
 
 pub fn Track.new(profile: Profile, ticket: Ticket) -> Track {
@@ -61,6 +64,7 @@ pub fn Track.offer(edit self, ticket: Ticket) -> Bool {
   held = Held { ticket, index: @nearest_index(ticket.counter) }
   if not @is_continued_by(held) { return false }
 
+  if held.index != @newest.end() { @note_guess(held, held.end()) }
   @add(held)
   true
 }
@@ -90,6 +94,32 @@ pub fn Track.leeway(self, device_ns: Wide) -> Wide {
   @clock.uncertainty(device_ns) + @profile.settings.shortest_restart_ns
 }
 
+// Whether a counter that had this reading at `time` could have started from zero after the newest
+// sample.
+pub fn Track.could_have_booted(self, reading: u64, time: Wide) -> Bool {
+  counter = @profile.counter
+  uptime = counter.time_to_reach(reading % counter.modulus)
+  booted_at = time - uptime
+  booted_at + @leeway(counter.duration(@newest.end()) + uptime) >= @time_of(@newest.end())
+}
+
+// Call this before adding the batches from `first` up to the sample `end`. If they carry the track
+// on from a counter that went back, or that could have begun from zero, adding them is a guess.
+fn Track.note_guess(edit self, first: Held, end: Wide) {
+  ticket = first.ticket
+  if end <= @newest.end() or @nearest_index(ticket.counter) == @newest.end() { return }
+  if first.index > @newest.end() and not @could_have_booted(ticket.counter, ticket.arrival) {
+    return
+  }
+
+  since = Clock(@profile.settings, @profile.max_drift_ppb, @profile.point_of(first))
+  @guess = Guess(@guess, ticket, @profile.point_of(@newest).device_ns, since)
+}
+
+pub fn Track.review_guess(edit self, now: Wide) {
+  if edit @guess is some(guess) { guess.review(@clock, now) }
+}
+
 fn Track.add(edit self, held: Held) {
   @queue.add(held)
   if held.end() <= @newest.end() { return }
@@ -101,6 +131,7 @@ fn Track.add(edit self, held: Held) {
   }
 
   @clock.observe(point)
+  if edit @guess is some(guess) { guess.observe(point) }
 }
 
 // Whether a batch would fit in a gap that hasn't been released yet.
@@ -112,6 +143,7 @@ pub fn Track.has_hole_for(self, index: Wide, count: Count) -> Bool {
 
 // Takes over a rival's batches, given the index here of its first.
 pub fn Track.absorb(edit self, take rival: Track, index: Wide) {
+  @note_guess(Held { ticket: rival.first, index }, index + rival.newest.end())
   for held in rival.queue.all() { @add(Held { ..held, index: held.index + index }) }
 }
 
@@ -148,10 +180,16 @@ fn Track.propose(self, held: Held, latest: Int) -> Proposal? {
     from,
     to,
     latest,
-    quality: @clock.quality(@profile.point_of(held).device_ns),
+    quality: @quality_of(held),
     // Stretching a batch by 1% would show in its spectrum, however short the batch is.
     tolerance: min(@profile.settings.jitter_ns, (to - from) / 100),
   }
+}
+
+fn Track.quality_of(self, held: Held) -> Quality {
+  quality = @clock.quality(@profile.point_of(held).device_ns)
+  is_guessed = @guess is some(guess) and guess.affects(held.ticket.id, @clock)
+  if quality == :locked and is_guessed { :holdover } else { quality }
 }
 
 // The timeline would pull a time that's past `max_time` back to its arrival anyway.
