@@ -127,11 +127,9 @@ fn has_caught_up(rival: Track, now: Wide) -> Bool {
     is_wait = to - from >= min(length - settings.jitter_ns, max(2 * pace, slack))
     if not is_wait or rival.lateness_of(held) > slack { continue }
 
-    // A longer silence may be the link's. It counts as a moment between bursts, once it has ended.
-    is_silence = to - from > length + slack
-    if is_silence and i == batches.size - 1 { break }
-
-    until = if is_silence { from } else { to }
+    // A longer silence may be the link's. Once it has ended, it counts as a moment between bursts.
+    if i == batches.size - 1 and to - from > length { break }
+    until = if to - from > length + slack { from } else { to }
     since = first_wait else from
     if until - since >= settings.hold_ns { return true }
     first_wait = since

@@ -119,6 +119,16 @@ test "a backlog that stalls, recovers slowly and is cut off hasn't drained" {
   expect_reconnection_keeps_its_run(228_202_162)
 }
 
+test "a backlog of long batches hasn't drained if the next one is overdue" {
+  var bench = Bench(narrow, uptime_ms: 0, batch_size: 1000)
+  bench.period_ns = ms
+  bench.send_promptly(65)
+  bench.lose(1)
+  bench.drain(27, from: 1100 * second, pace: 300 * ms)
+  bench.drain(100, from: 1111 * second, pace: 300 * ms)
+  expect bench.play().is_exact(runs: 1, gaps: [1])
+}
+
 test "a restart is found if its backlog stalls just where the old clock would be" {
   // The new counter is 5.536 s ahead of the old one, and that much is still queued after 2.4 s.
   var bench = opened_with(500)
