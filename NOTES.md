@@ -1,17 +1,11 @@
 # Notes
 
 ## Open questions about the spec
-- **What does a logger's counter do at a restart?** The spec doesn't say. The library takes a counter
-  that could have begun from zero since the logger's last sample as the sign of a restart. It also
-  notices a counter that begins elsewhere, if that goes backward or leaps ahead of the clock. One that
-  resumes where it stopped, or between there and the clock, looks like congestion.
-- **What happens to a batch that can't be given a time?** A repeat, or a batch that comes after later
-  samples were released, would break the rule that times increase. It's handed back with its values
-  and a reason, and no times. So a logger that sends live data first and fills in old data afterward
-  gets no times for the old data.
-- **How long is "briefly"?** One second on a settled clock and ten at most. Both are settings.
-- **Does "a common timeline" mean one sorted stream?** Here it means one clock, the collector's. Events
-  are in order for each device, but not across devices, so a stalled logger doesn't hold up the rest.
+- **Which wins when a restart and a reconnection give the same arrivals?** Rules 8 and 10 clash if a
+  reconnection's backlog ends in a steady delay of over a second, or barely gains, or stalls for less
+  than one of its batches. The counter decides: it's a restart unless the counter is within 10 s of
+  where it stopped and couldn't have begun from zero. So such a reconnection across a wrap starts a new
+  run, and a restart that resumes a few seconds back needs its backlog to drain within 5 s.
 
 ## Rules that must always hold
 1. Within a device's run, every released time is later than the one before.
@@ -21,8 +15,22 @@
 5. One delayed batch doesn't shift the clock.
 6. Missing samples are reported as a gap, and never closed up.
 7. No batch is held for longer than the longest hold.
+8. A restart whose backlog drains in time (7 s by default) gets its own run and clock, unless its
+   counter follows on exactly, or lands within about a second of where it would have been.
+9. Times that rest on an unconfirmed guess about a restart are never marked `locked`.
+10. A logger that only reconnects keeps its run and its times, across a wrap too, within the limits
+    that README.md gives for a slow backlog.
 
 ## Other rules
+- A counter that could have begun from zero since the logger's last sample is the sign of a restart. One
+  that begins elsewhere is noticed if it goes backward or leaps ahead of the clock. One that resumes
+  where it stopped, or between there and the clock, looks like congestion.
+- A repeat, or a batch that comes after later samples were released, is handed back with its values and
+  a reason, and no times. So a logger that sends live data first and fills in old data afterward gets
+  no times for the old data.
+- A batch is held for one second on a settled clock, and ten at most. Both are settings.
+- The common timeline is one clock, the collector's. Events are in order for each device, but not across
+  devices, so a stalled logger doesn't hold up the rest.
 - A batch's samples are evenly spaced, with none missing inside it. Values are 32-bit integers.
 - A device's counter and its sampling run from one oscillator, at whole numbers of hertz. A sample
   takes one tick or at least two, and from 2 ns to 1 s.
@@ -38,4 +46,7 @@
   has lasted for `longest_congestion_ns`. The run goes on.
 - A batch is `adjusted` if either end is off the fit by more than `jitter_ns`, or 1% of its length.
 - `locked` needs a prompt batch within an eighth of `window_ns`.
+- Keeping a run is a guess if its counter went back and carried on, or jumped to where it could have
+  begun from zero. A prompt batch bears that out, once the batches since the jump have stopped gaining
+  for `hold_ns`. A counter that follows on exactly is believed, and isn't a guess.
 - A flush ends every run. A device's run numbers go on after a flush, or after it's removed and added.

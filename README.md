@@ -43,7 +43,7 @@ aborts. Use a restorer from one thread at a time.
 | Mark | Meaning |
 |-|-|
 | `locked` | The clock has settled, and a batch from within 15 s arrived promptly. Compare loggers by these |
-| `holdover` | The clock was carried through congestion or an outage, so it may have drifted |
+| `holdover` | The clock was carried through congestion or an outage, so it may have drifted. Or it was carried across what may have been a restart, and may be far out |
 | `settling` | The clock is new, and the times may be late by the network's delay |
 | `adjusted` | The times were stretched or squeezed to reach a better fit. Keep them out of a spectrum |
 
@@ -52,11 +52,34 @@ By default a batch is held for 1 s, or up to 10 s while a clock settles or a res
 ## What arrivals can't tell it
 - **The least delay of each link** stays in that device's times. Two loggers agree only as well as
   their least delays do. Above that floor, simulated times are within 1 ms when delays average 1 ms.
-- **A restart that lands a short counter within about a second of where it would have been** looks
-  like a gap. That's about one restart in a hundred for a counter that wraps every minute.
+- **A restart that lands a counter within about a second of where it would have been** looks like a
+  gap. That's one or two restarts in a hundred for a counter that wraps every minute. Keeping the run
+  is then a guess, as below.
+- **A restart whose counter follows on exactly from the last batch** looks like a backlog, and its
+  first 15 s may be marked `locked`.
 - **A backlog that takes longer than `max_hold_ns` to drain** gets wrong times, marked `settling` or
-  `adjusted`, if it opens a run. With a short counter, one that follows a loss may start a new run.
-  Raise that setting if your loggers buffer for minutes.
+  `adjusted`, if it opens a run. Raise that setting if your loggers buffer for minutes.
+
+## A restart or a reconnection?
+Either may be followed by a backlog. With the default settings and those two exceptions, **a restart
+whose backlog drains within 7 s begins a new run.** The verdict comes 9 s after the backlog's first
+batch, and needs to have seen a second of live ones. So a logger that sends less than once a second,
+or in bursts, or whose link fails again just then, may have to drain sooner.
+
+If the backlog is still draining then, and the counter could have restarted, the library guesses.
+**It's a reconnection if the counter is within 10 s of where it stopped and the backlog has already
+gained over 10 s, and otherwise a restart.** Those limits are all set by `max_hold_ns`. In simulation,
+with the counter anywhere and backlogs that took 9 to 40 s to drain, the guess was wrong this often:
+
+| | 16 bits at 1000 Hz | 32 bits of microseconds |
+|-|-|-|
+| A restart was missed, when the backlog came at over twice the sampling pace | 32% | 0.5% |
+| A restart was missed, when it came more slowly | 2% | under 0.1% |
+| A reconnection, most with a loss or a resend, started a new run | 20% | 2% or less |
+
+When a run is kept on a guess, its times are `holdover` until a prompt batch bears the guess out. After
+a missed restart none does. The times are then out by seconds or minutes, for ten to twenty
+minutes until the clock is fitted afresh, and there may be a false gap or good batches handed back.
 
 ## What's proved, and what's tested
 Proved, for any sequence of calls that return:
@@ -70,10 +93,10 @@ Proved of the parts, whose joining up is only tested:
 - A batch that's over `jitter_ns` late, after a prompt one, leaves the clock's fit as it was. So does
   any that's later than drift could explain, until congestion has lasted for `longest_congestion_ns`.
 
-Only tested: how accurate the times are, telling restarts from congestion, the marks, the sizes of
-gaps, that a good batch gets one time for each sample, and that every batch comes out within the
-longest hold. The tests use a simulated network that knows the true times, arbitrary batches, and hours
-of load from C, where 32 triaxial loggers at 3200 Hz take about a second of CPU for each hour. No real
-logger has been tried.
+Only tested: how accurate the times are, telling restarts from congestion and reconnections, the marks
+(including that a guess is never `locked`), the sizes of gaps, that a good batch gets one time for
+each sample, and that every batch comes out within the longest hold. The tests use a simulated network
+that knows the true times, arbitrary batches, and hours of load from C, where 32 triaxial loggers at
+3200 Hz take about a second of CPU for each hour. No real logger has been tried.
 
 Overflow and indexes are checked at run time, and a failed check would abort the collector.
