@@ -43,7 +43,8 @@
 - A clock settles when four batches, over `settle_ns`, agree with its fit. A batch that's earlier than
   jitter and drift allow starts the fit afresh, in the same run.
 - Late batches move the clock only when four agree and drift could explain them, or when a steady delay
-  has lasted for `longest_congestion_ns`. The run goes on.
+  has lasted for `longest_congestion_ns`. The run goes on. They have to agree, without gaining, for an
+  eighth of the time that the drift would have needed.
 - A batch is `adjusted` if either end is off the fit by more than `jitter_ns`, or 1% of its length.
 - `locked` needs a prompt batch within an eighth of `window_ns`.
 - Keeping a run is a guess if its counter went back and carried on, or jumped to where it could have

@@ -59,6 +59,9 @@ By default a batch is held for 1 s, or up to 10 s while a clock settles or a res
   first 15 s may be marked `locked`.
 - **A backlog that takes longer than `max_hold_ns` to drain** gets wrong times, marked `settling` or
   `adjusted`, if it opens a run. Raise that setting if your loggers buffer for minutes.
+- **A backlog that barely gains** looks like drift. One that gains 0.3% or more on the sampling pace
+  leaves `locked` times within 5 ms, and at 0.05% they may be 15 ms late. One that's slower still is
+  taken for the link's least delay after `longest_congestion_ns`, and is then `locked` that late.
 
 ## A restart or a reconnection?
 Either may be followed by a backlog. With the default settings and those two exceptions, **a restart

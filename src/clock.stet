@@ -16,8 +16,9 @@ const min_anchors = 8
 data Streak { since: Wide, lateness: Wide, last: Point, floor: Floor? = none }
 
 // The least lateness in a streak, with how many batches have agreed with it, and how many have been
-// later since one did. Drift makes batches equally late, and congestion scatters them.
-data Floor { device_ns: Wide, lateness: Wide, votes: Int = 1, misses: Int = 0 }
+// later since one did. Drift makes batches equally late, and congestion scatters them. `first` is
+// the earliest batch that agreed, and `device_ns` and `lateness` describe the latest.
+data Floor { first: Point, device_ns: Wide, lateness: Wide, votes: Int = 1, misses: Int = 0 }
 
 // This many batches have to agree before a fit has settled, or late ones can move it. On a busy
 // network, two or three can agree by chance.
@@ -25,6 +26,9 @@ const min_votes = 4
 
 // A floor is given up when this many batches in a row have missed it.
 const max_misses = 32
+
+// A floor can stand for the drift of this many times as long as it has lasted.
+const max_extrapolation = 8
 
 pub type Clock {
   settings: Settings,
@@ -143,24 +147,35 @@ fn Clock.observe_late(edit self, point: Point, lateness: Wide) {
   is_draining = lateness < @line.lateness(last) - @settings.jitter_ns
   floor = if is_draining { streak.floor } else { @floor_after(streak.floor, last) }
   @streak = Streak { ..streak, last: point, floor }
-  if @floor_after(floor, point).is_agreed() and lateness <= @uncertainty(point.device_ns) {
+  if @shows_drift(@floor_after(floor, point)) and lateness <= @uncertainty(point.device_ns) {
     @add_anchor(point)
   }
 }
 
 fn Clock.floor_after(self, before: Floor?, point: Point) -> Floor {
-  fresh = Floor { device_ns: point.device_ns, lateness: @line.lateness(point) }
+  fresh = Floor { first: point, device_ns: point.device_ns, lateness: @line.lateness(point) }
   floor = before else return fresh
+  if @has_gained_on(floor.first, point) { return fresh }
+
   rise = fresh.lateness - floor.lateness
 
   // A device that seldom sends can drift by more than the jitter from one batch to the next.
   elapsed = if floor.misses == 0 { (point.device_ns - floor.device_ns).abs() } else { 0 }
-  if rise.abs() <= @uncertainty_after(elapsed) { return Floor { ..fresh, votes: floor.votes + 1 } }
+  if rise.abs() <= @uncertainty_after(elapsed) {
+    return Floor { ..fresh, first: floor.first, votes: floor.votes + 1 }
+  }
+
   if rise < 0 or floor.misses >= max_misses { return fresh }
   Floor { ..floor, misses: floor.misses + 1 }
 }
 
-fn Floor.is_agreed(self) -> Bool { @votes >= min_votes and @misses == 0 }
+// The batches of a backlog that barely gains agree with their neighbors too, but not for long. So
+// the later a floor is, the longer it has to last.
+fn Clock.shows_drift(self, floor: Floor) -> Bool {
+  lasted = floor.device_ns - floor.first.device_ns
+  has_lasted = floor.lateness <= @uncertainty_after(lasted * max_extrapolation)
+  has_lasted and floor.votes >= min_votes and floor.misses == 0
+}
 
 fn Clock.has_outlasted_congestion(self, point: Point) -> Bool {
   @streak is some(streak) and point.collector_ns - streak.since >= @settings.longest_congestion_ns
@@ -169,9 +184,13 @@ fn Clock.has_outlasted_congestion(self, point: Point) -> Bool {
 // Whether a batch is so early that those before it must all have been delayed. A slow drain gains
 // little with each batch, so this looks back to the origin too.
 fn Clock.is_overturned_by(self, point: Point) -> Bool {
-  gain = -Line { through: @origin }.lateness(point)
-  -@line.lateness(point) > @uncertainty(point.device_ns)
-    or gain > @uncertainty_after(point.device_ns - @origin.device_ns)
+  -@line.lateness(point) > @uncertainty(point.device_ns) or @has_gained_on(@origin, point)
+}
+
+// Whether a batch is less delayed than an earlier one, by more than jitter and drift can explain.
+fn Clock.has_gained_on(self, earlier: Point, point: Point) -> Bool {
+  gain = -Line { through: earlier }.lateness(point)
+  gain > @uncertainty_after(point.device_ns - earlier.device_ns)
 }
 
 fn Clock.begin_afresh(edit self, point: Point) { self = Clock(@settings, @max_drift_ppb, point) }
