@@ -48,6 +48,10 @@
 - A batch is `adjusted` if either end is off the fit by more than `jitter_ns`, or 1% of its length.
 - `locked` needs a prompt batch within an eighth of `window_ns`.
 - Keeping a run is a guess if its counter went back and carried on, or jumped to where it could have
-  begun from zero. A prompt batch bears that out, once the batches since the jump have stopped gaining
-  for `hold_ns`. A counter that follows on exactly is believed, and isn't a guess.
+  begun from zero, or jumped at all before a second batch had agreed with the clock. A prompt batch bears
+  that out, once the batches since the jump have stopped gaining for `hold_ns`. But if the counter jumps
+  again before a batch is prompt and two agree, nothing still held from before that is ever `locked`.
+- A counter that follows on exactly is believed, unless live batches show that whole wraps were lost.
+- If there was time to lose whole wraps, a batch in doubt waits for another to agree with it, or for the
+  verdict at 9 s. Of several losses around a backlog, the first is taken to have the whole wraps.
 - A flush ends every run. A device's run numbers go on after a flush, or after it's removed and added.

@@ -59,6 +59,10 @@ By default a batch is held for 1 s, or up to 10 s while a clock settles or a res
   first 15 s may be marked `locked`.
 - **A backlog that takes longer than `max_hold_ns` to drain** gets wrong times, marked `settling` or
   `adjusted`, if it opens a run. Raise that setting if your loggers buffer for minutes.
+- **Which loss took a whole wrap.** A backlog may be many wraps long and have losses inside it, and it
+  keeps its times if it drains within 7 s and those losses add up to less than a wrap, with a second to
+  spare for each. Otherwise parts of it may be whole wraps out, and aren't `locked`. The exception is a
+  part whose counter follows on exactly from an earlier part's, whole wraps later. That's believed.
 - **A backlog that barely gains** looks like drift. One that gains 0.3% or more on the sampling pace
   leaves `locked` times within 5 ms, and at 0.05% they may be 15 ms late. One that's slower still is
   taken for the link's least delay after `longest_congestion_ns`, and is then `locked` that late.

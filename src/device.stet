@@ -32,8 +32,13 @@ pub fn Device.push(edit self, ticket: Ticket) {
   }
 
   // Rivals come first, since a restarted counter can pass the point where the old one stopped.
+  newest = @rivals.size - 1
   for i in reverse first_searched(@rivals)..@rivals.size {
-    if @rivals[i].offer(ticket) { return }
+    // A later part of a backlog can land near the end of an earlier one, a whole wrap on.
+    edit rival = @rivals[i]
+    is_cut_short = i < newest and not rival.clock.is_confirmed()
+    if is_cut_short and not rival.is_followed_by(ticket.counter) { continue }
+    if rival.offer(ticket) { return }
   }
 
   if not run.offer(ticket) { @rivals.push_back(Track(@profile, ticket)) }
@@ -60,7 +65,7 @@ pub fn Device.flush(edit self, edit timeline: Timeline) {
 fn settle_doubts(edit run: Track, edit rivals: Deque<Track>, now: Wide, edit timeline: Timeline) {
   while not rivals.is_empty() {
     latest = rivals[rivals.size - 1]
-    match doubt.judge(run, rivals[0], latest, alive_at(run, rivals, now), now) {
+    match doubt.judge(run, rivals[0], latest, alive_at(run, rivals, now), sequel_at(rivals), now) {
       :wait => return
       :same_run(index) => run.absorb(rivals.remove(0), index)
       :stray => rivals.remove(0).reject(edit timeline)
@@ -80,6 +85,21 @@ fn alive_at(run: Track, rivals: Deque<Track>, now: Wide) -> Wide {
   }
 
   run.on_time_at
+}
+
+// When the rivals after the first began at the latest, if they're the rest of its backlog.
+fn sequel_at(rivals: Deque<Track>) -> Wide? {
+  var time: Wide? = none
+  for i in reverse 1..min(rivals.size, rivals_searched) {
+    // A rival that was still getting batches wasn't cut short by this one.
+    is_sequel = rivals[i].first.arrival >= rivals[i - 1].newest.ticket.arrival
+
+    // The sequel may begin with a batch that was overtaken.
+    overlap = rivals[i].profile.settings.hold_ns
+    time = if is_sequel { rivals[i].began_by(time) + overlap } else { none }
+  }
+
+  time
 }
 
 fn first_searched(rivals: Deque<Track>) -> Size { max(rivals.size - rivals_searched, 0) }

@@ -16,8 +16,15 @@ pub type Verdict =
   | stray
 
 // `latest` is the newest rival, which may be this one. `run_alive_at` is the latest arrival that
-// was on time by the run's clock.
-pub fn judge(run: Track, rival: Track, latest: Track, run_alive_at: Wide, now: Wide) -> Verdict {
+// was on time by the run's clock. `sequel_at` is when the later rivals began, if there are any.
+pub fn judge(
+  run: Track,
+  rival: Track,
+  latest: Track,
+  run_alive_at: Wide,
+  sequel_at: Wide?,
+  now: Wide,
+) -> Verdict {
   // **A normal wrap doesn't start a new run,** however long the device was silent.
   claim if run.nearest_index(rival.first.counter) == run.newest.end() {
     result is :wait | :same_run(_)
@@ -33,11 +40,18 @@ pub fn judge(run: Track, rival: Track, latest: Track, run_alive_at: Wide, now: W
   is_overdue = now - rival.first.arrival + margin >= settings.max_hold_ns
   if not is_overdue and not has_drained(rival, now) { return :wait }
 
-  placing = place(run, rival)
+  var placing = place(run, rival)
   nearest = run.nearest_index(rival.first.counter)
+  if may_be_wraps_late(run, rival) {
+    // If a loss cut its backlog short, the rest of the backlog shows how many wraps there were.
+    if not is_overdue { return :wait }
+    if sequel_at is some(time) { placing = place_before(run, rival, time) }
+  }
+
   if nearest == run.newest.end() {
     // The counter follows on, so either nothing is missing or whole wraps are.
-    lost_wraps = placing.is_on_time and has_drained(rival, now) and placing.index > nearest
+    is_live = has_drained(rival, now) and not may_have_paused(rival)
+    lost_wraps = placing.is_on_time and is_live and placing.index > nearest
     return :same_run(if lost_wraps { placing.index } else { nearest })
   }
 
@@ -59,6 +73,19 @@ pub fn judge(run: Track, rival: Track, latest: Track, run_alive_at: Wide, now: W
   if not is_overdue { return :wait }
   if has_drained_to_another_clock(run, rival, latest, now) { return :restart }
   decide_at_last(run, rival, placing)
+}
+
+// Whether there was time for more wraps than the fewest, and the rival has no two batches that
+// agree on a clock to count them by. It may be part of a backlog that's longer than a wrap.
+fn may_be_wraps_late(run: Track, rival: Track) -> Bool {
+  nearest = run.nearest_index(rival.first.counter)
+  not rival.clock.is_confirmed() and is_a_wrap_apart(run, nearest, place(run, rival).index)
+}
+
+// Two ways of counting to one reading can differ by a sample, from rounding alone.
+fn is_a_wrap_apart(run: Track, earlier: Wide, later: Wide) -> Bool {
+  counter = run.profile.counter
+  counter.duration(later - earlier) > counter.wrap_time() / 2
 }
 
 // A backlog may leave too little of the hold for a new clock to settle, but where it ended shows a
@@ -155,10 +182,22 @@ data Placing { index: Wide, lateness: Wide, is_on_time: Bool, goes_further: Bool
 
 // Counts as many wraps as it can without making the rival arrive before it was sampled.
 fn place(run: Track, rival: Track) -> Placing {
+  place_by(run, rival, rival.time_of(rival.newest.index))
+}
+
+// Counts only the wraps that leave the rival before its sequel, if that isn't too few.
+fn place_before(run: Track, rival: Track, sequel_at: Wide) -> Placing {
+  placing = place_by(run, rival, min(sequel_at, rival.time_of(rival.newest.index)))
+  is_too_early = is_a_wrap_apart(run, placing.index, run.nearest_index(rival.first.counter))
+  if is_too_early { place(run, rival) } else { placing }
+}
+
+// Counts as many wraps as fit, if the rival's newest batch began by `deadline`.
+fn place_by(run: Track, rival: Track, deadline: Wide) -> Placing {
   counter = run.profile.counter
   last = run.newest
   time = rival.time_of(rival.newest.index)
-  on_time_ns = run.clock.line.device_time_at(time)
+  on_time_ns = run.clock.line.device_time_at(deadline)
   leeway = min(run.leeway(on_time_ns), counter.wrap_time() / 2)
 
   // A clock that hasn't settled may be late itself.

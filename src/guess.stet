@@ -15,12 +15,21 @@ pub type Guess {
   // A clock that has only seen the batches since the jump.
   since: Clock,
   is_open: Bool = true,
+  // Nothing can bear out the batches before this one any more.
+  stranded_before: BatchId,
 }
 
 // A guess that's made on top of an open one covers its batches too.
 pub fn Guess.new(earlier: Guess?, ticket: Ticket, jumped_from: Wide, take since: Clock) -> Guess {
-  first = if earlier is some(guess) and guess.is_open { guess.first } else { ticket }
-  Guess { first, jumped_from, since }
+  is_covered = earlier is some(guess) and guess.is_open and guess.first.id < ticket.id
+  first = if earlier is some(guess) and is_covered { guess.first } else { ticket }
+  Guess { first, jumped_from, since, stranded_before: earlier?.stranded_before else 0 }
+}
+
+// If the counter jumps again before the device was seen to be live, whole wraps may have been lost
+// at either jump. Later batches then say nothing about those in between.
+pub fn Guess.note_jump(edit self, id: BatchId, run: Clock) {
+  if @is_open and not @was_live(run) { @stranded_before = max(@stranded_before, id) }
 }
 
 pub fn Guess.observe(edit self, point: Point) {
@@ -30,12 +39,17 @@ pub fn Guess.observe(edit self, point: Point) {
 // A prompt batch bears the guess out, unless it's part of a backlog that's still gaining. After a
 // wrong guess, one of those may cross the run's clock on its way to the device's real one.
 pub fn Guess.review(edit self, run: Clock, now: Wide) {
-  has_stopped_gaining = @since.is_confirmed() and @since.is_steady_at(now)
-  if has_stopped_gaining and run.confirmed_at > @jumped_from { @is_open = false }
+  if @was_live(run) and @since.is_steady_at(now) { @is_open = false }
+}
+
+// Whether a batch since the jump has been prompt, and two have agreed, as no two in a backlog do.
+fn Guess.was_live(self, run: Clock) -> Bool {
+  @since.is_confirmed() and run.confirmed_at > @jumped_from
 }
 
 // Whether a batch's times rest on the guess, with nothing to confirm it. Those from before the jump
 // do if the run's clock has been fitted afresh since, which is to the other side alone.
 pub fn Guess.affects(self, id: BatchId, run: Clock) -> Bool {
+  if id < @stranded_before { return true }
   if id >= @first.id { @is_open } else { run.steady_since() >= @first.arrival }
 }

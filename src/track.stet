@@ -48,6 +48,12 @@ pub fn Track.time_of(self, index: Wide) -> Wide {
   @clock.line.time_at(@profile.counter.duration(index))
 }
 
+// When the first sample was taken at the latest, if the last was taken by `deadline`.
+pub fn Track.began_by(self, deadline: Wide?) -> Wide {
+  own = @time_of(0)
+  min(own, (deadline else return own) - @profile.counter.duration(@newest.end()))
+}
+
 pub fn Track.lateness_of(self, held: Held) -> Wide { @clock.line.lateness(@profile.point_of(held)) }
 
 // The batches that haven't been released, in the order of their samples.
@@ -59,12 +65,14 @@ pub fn Track.nearest_index(self, reading: u64) -> Wide {
   @newest.index + @profile.counter.nearest_distance(last.counter, reading, last.count)
 }
 
+// Whether a reading is the one that the newest batch leads to, give or take whole wraps.
+pub fn Track.is_followed_by(self, reading: u64) -> Bool { @nearest_index(reading) == @newest.end() }
+
 // Adds a batch if it plainly belongs here, and returns whether it did.
 pub fn Track.offer(edit self, ticket: Ticket) -> Bool {
   held = Held { ticket, index: @nearest_index(ticket.counter) }
   if not @is_continued_by(held) { return false }
 
-  if held.index != @newest.end() { @note_guess(held, held.end()) }
   @add(held)
   true
 }
@@ -104,13 +112,15 @@ pub fn Track.could_have_booted(self, reading: u64, time: Wide) -> Bool {
 }
 
 // Call this before adding the batches from `first` up to the sample `end`. If they carry the track
-// on from a counter that went back, or that could have begun from zero, adding them is a guess.
-fn Track.note_guess(edit self, first: Held, end: Wide) {
+// on from a counter that went back, or that could have begun from zero, adding them is a guess. So
+// is any jump before the clock is confirmed, since nothing then says how many wraps it took.
+fn Track.note_jump(edit self, first: Held, end: Wide) {
   ticket = first.ticket
-  if end <= @newest.end() or @nearest_index(ticket.counter) == @newest.end() { return }
-  if first.index > @newest.end() and not @could_have_booted(ticket.counter, ticket.arrival) {
-    return
-  }
+  if end <= @newest.end() or first.index == @newest.end() { return }
+
+  if edit @guess is some(guess) { guess.note_jump(ticket.id, @clock) }
+  is_plain_loss = first.index > @newest.end() and @clock.is_confirmed()
+  if is_plain_loss and not @could_have_booted(ticket.counter, ticket.arrival) { return }
 
   since = Clock(@profile.settings, @profile.max_drift_ppb, @profile.point_of(first))
   @guess = Guess(@guess, ticket, @profile.point_of(@newest).device_ns, since)
@@ -124,6 +134,7 @@ fn Track.add(edit self, held: Held) {
   @queue.add(held)
   if held.end() <= @newest.end() { return }
 
+  @note_jump(held, held.end())
   @newest = held
   point = @profile.point_of(held)
   if @lateness_of(held) <= @leeway(point.device_ns) {
@@ -143,7 +154,11 @@ pub fn Track.has_hole_for(self, index: Wide, count: Count) -> Bool {
 
 // Takes over a rival's batches, given the index here of its first.
 pub fn Track.absorb(edit self, take rival: Track, index: Wide) {
-  @note_guess(Held { ticket: rival.first, index }, index + rival.newest.end())
+  // A resend may join up with the newest batch, and then only its first batch shows the jump.
+  if index < @newest.end() {
+    @note_jump(Held { ticket: rival.first, index }, index + rival.newest.end())
+  }
+
   for held in rival.queue.all() { @add(Held { ..held, index: held.index + index }) }
 }
 

@@ -7,8 +7,9 @@ import ./bench { Bench, ms, narrow, second, wide }
 
 // The logger's crystal is exact, and it sends ten batches a second from 1000 s on.
 pub fn opened_with(batches: Int, logger: Logger = narrow, uptime_ms: Int = 0) -> Bench {
-  var bench = Bench(logger, uptime_ms, batch_size: 100)
-  bench.period_ns = ms
+  rate = Int(logger.samples_per_second)
+  var bench = Bench(logger, uptime_ms * rate / 1000, batch_size: rate / 10)
+  bench.period_ns = second / rate
   bench.send_promptly(batches)
   bench
 }

@@ -19,6 +19,9 @@ pub const narrow = Logger {
 
 pub const wide = Logger { ..narrow, counter_bits: 32, ticks_per_second: 1_000_000 }
 
+// This one wraps in 20 s, which an ordinary backlog outlasts.
+pub const quick = Logger { ..narrow, ticks_per_second: 3200, samples_per_second: 3200 }
+
 // The truth about a batch. Its values are all its position in the bench's list of these.
 data Taken { boot: Int, counter: u64, first_ns: Int, last_ns: Int }
 data Delivery { batch: Int, arrival: Int }
@@ -36,7 +39,7 @@ pub type Bench {
   deliveries: List<Delivery> = [],
 }
 
-// The logger has been running for `uptime_ms` already.
+// The logger has been running for `uptime_ms` already, if it takes a sample each millisecond.
 pub fn Bench.new(logger: Logger, uptime_ms: Int = 20_000, batch_size: Int = 128) -> Bench {
   Bench { logger, batch_size, sample: uptime_ms }
 }
