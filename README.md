@@ -56,7 +56,7 @@ By default a batch is held for 1 s, or up to 10 s while a clock settles or a res
   gap. That's one or two restarts in a hundred for a counter that wraps every minute. Keeping the run
   is then a guess, as below.
 - **A restart whose counter follows on exactly from the last batch** looks like a backlog, and its
-  first 15 s may be marked `locked`.
+  first 15 s may be marked `locked`. If batches are shuffled, any one that follows on may be misplaced.
 - **A backlog that takes longer than `max_hold_ns` to drain** gets wrong times, marked `settling` or
   `adjusted`, if it opens a run. Raise that setting if your loggers buffer for minutes.
 - **Which loss took a whole wrap.** A backlog may be many wraps long and have losses inside it, and it

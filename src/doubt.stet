@@ -61,7 +61,7 @@ pub fn judge(
     return if may_be_chance and not is_overdue { :wait } else { :same_run(placing.index) }
   }
 
-  if run_alive_at >= rival.first.arrival or run.has_hole_for(placing.index, rival.first.count) {
+  if run_alive_at >= rival.first.arrival or fills_a_gap(run, rival, placing) {
     return as_straggler(run, placing)
   }
 
@@ -232,6 +232,12 @@ fn may_be_in_backlog(run: Track, index: Wide) -> Bool {
 
 fn is_near_the_end(run: Track, index: Wide) -> Bool {
   run.profile.counter.duration(index - run.newest.end()).abs() <= run.profile.settings.max_hold_ns
+}
+
+// A restarted counter can land in a long gap too, but it's then later than an overtaken batch is.
+fn fills_a_gap(run: Track, rival: Track, placing: Placing) -> Bool {
+  may_be_chance = placing.lateness > run.profile.settings.hold_ns and could_have_booted(run, rival)
+  not may_be_chance and run.has_hole_for(placing.index, rival.first.count)
 }
 
 // A batch that was overtaken goes back to its place, unless that's too long ago to be still held.

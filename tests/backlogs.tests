@@ -46,7 +46,9 @@ test "a resend just after a wrap, and then a long backlog, stays in the run" {
   expect bench.play().is_exact(runs: 1, unplaced: 20)
 }
 
-fn wrap_ms(logger: Logger) -> Int { (1 << logger.counter_bits) * 1000 / logger.ticks_per_second }
+pub fn wrap_ms(logger: Logger) -> Int {
+  (1 << logger.counter_bits) * 1000 / logger.ticks_per_second
+}
 
 // How long the counter has run when the link goes down. That's mostly near a wrap, since a counter
 // that begins from zero then looks like the old one.

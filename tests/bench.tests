@@ -31,7 +31,7 @@ pub type Bench {
   batch_size: Int,
   // The time of the next sample, and its number since the counter read 0.
   pub readonly now: Int = 1000 * second,
-  sample: Int,
+  pub readonly sample: Int,
   // A sample really takes this long, which is 40 ppm more than it should.
   pub period_ns: Int = ms + 40,
   boot: Int = 1,

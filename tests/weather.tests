@@ -2,7 +2,8 @@
 
 import random
 import ../src/logger { Logger }
-import ./bench { Bench, ms, narrow, second, wide }
+import ./backlogs { wrap_ms }
+import ./bench { Bench, Outcome, ms, narrow, second, wide }
 
 const microsecond = 1000
 
@@ -83,24 +84,59 @@ test "shuffled batches between an outage and a backlog all get their places" {
   expect_one_run(7, false, [Spell.overflow, :outage, :shuffled, :backlog])
 }
 
-fn expect_restart_is_found(logger: Logger, seed: Int) {
+// `landing_ms` is how far the new counter is behind where the old one would have been. The other
+// two are the cases that README.md and NOTES.md say can't be told apart.
+data Trial { outcome: Outcome, landing_ms: Int, may_follow_on: Bool, queues_across_a_wrap: Bool }
+
+fn restart_in_weather(logger: Logger, seed: Int) -> Trial {
   var rng = random.new(seed)
   before = Spell.all[rng.below(Spell.all.size)]
   after = Spell.all[rng.below(Spell.all.size)]
   var bench = Bench(logger, uptime_ms: rng.below(3_000_000))
   bench.send(300, _ => queueing(edit rng, ms))
+  began = copy bench.sample
   suffer(edit bench, before, edit rng)
-  bench.restart(rng.between(1000, 100_000) * ms)
+  ended = copy bench.sample
+  downtime_ms = rng.between(1000, 100_000)
+  bench.restart(downtime_ms * ms)
   suffer(edit bench, after, edit rng)
   bench.send(100, _ => queueing(edit rng, ms))
-  outcome = bench.play()
+
+  wrap = wrap_ms(logger)
+  Trial {
+    outcome: bench.play(),
+    landing_ms: (ended + downtime_ms + wrap / 2) % wrap - wrap / 2,
+    may_follow_on: ended % wrap % 128 == 0,
+    queues_across_a_wrap: before == :queue and began / wrap != ended / wrap,
+  }
+}
+
+fn expect_restart_is_found(logger: Logger, seed: Int) {
+  outcome = restart_in_weather(logger, seed).outcome
   expect outcome.runs == 2 and not outcome.mixes_boots
 }
 
-// One time in a hundred, the narrow counter restarts within a second of where it would have been,
-// and nothing can show the restart. README.md says so.
 test "a restart is found whatever the weather on either side" (seed: u32) {
   expect_restart_is_found(wide, seed)
+}
+
+test "and so it is on the narrow counter, unless that lands where it would have been" (seed: u32) {
+  Trial { outcome, landing_ms, may_follow_on, queues_across_a_wrap } =
+    restart_in_weather(narrow, seed)
+  if may_follow_on { return }
+
+  // If the counter lands as close as drift could have brought it, its batches really are prompt.
+  expect outcome.worst_locked_error < (if landing_ms.abs() <= 70 { 90 } else { 20 }) * ms
+
+  // "About a second" is the hold, the shortest restart and the drift.
+  if landing_ms.abs() <= 1000 + 250 + 70 { return }
+
+  expect not outcome.mixes_boots
+  expect outcome.runs == 2 or (outcome.runs == 3 and queues_across_a_wrap)
+}
+
+test "a restarted counter that lands in the gap before a backlog doesn't fill it" {
+  expect_restart_is_found(narrow, each(72_025, 127_758, 229_134, 2_711_423_876))
 }
 
 test "shuffled batches just after a restart aren't a second one" {
