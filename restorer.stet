@@ -4,23 +4,26 @@
 // Add each device, push its batches as they arrive, and call `release` regularly. Every time is in
 // nanoseconds on the collector's clock, which mustn't be stepped.
 
+// A panic would abort the collector.
+must only panic explicitly
+
 import ./src/device { Device }
 import ./src/events { Arrival, Batch, BatchId, DeviceId, Event }
-import ./src/logger { Logger }
+import ./src/logger { Channels, Logger }
 import ./src/problem { Problem }
 import ./src/promises
 import ./src/queue { Ticket }
-import ./src/settings { Settings }
+import ./src/settings { Settings, ValidSettings }
 import ./src/timeline { Timeline }
 
-pub type Restorer { settings: Settings, devices: Map<DeviceId, Entry>, timeline: Timeline }
+pub type Restorer { settings: ValidSettings, devices: Map<DeviceId, Entry>, timeline: Timeline }
   // These are about everything that the restorer has ever returned.
   claim promises.is_in_order(@timeline.delivered)
   claim promises.is_never_after_arrival(@timeline.delivered)
   claim promises.is_faithful(@timeline.delivered, @timeline.pushed)
   claim promises.has_no_repeats(@timeline.delivered)
 
-data Entry { channels: u16, device: Device }
+data Entry { channels: Channels, device: Device }
 
 // Settings for crystal-clocked loggers on a wired network, which send several batches a second.
 export fn default_settings() -> Settings { Settings {} }

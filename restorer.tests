@@ -101,3 +101,16 @@ test "bad settings are refused" {
   expect Restorer(Settings { window_ns: 0 }) fails :bad_settings
   expect explain(:unknown_device) == "that device hasn't been added"
 }
+
+test "garbage that takes a run 2^62 samples from its start ends it" {
+  forever = 1 << 62
+  var restorer = Restorer(Settings { shortest_restart_ns: forever, longest_congestion_ns: forever })
+  rate: u32 = 500_000_000
+  fastest = Logger { ..stereo, counter_bits: 64, ticks_per_second: rate, samples_per_second: rate }
+  restorer.add_device(1, fastest)
+  for i in 0..6 { _ = restorer.push(1, u64(i) << 60, second + i, [1, 2]) }
+  events = restorer.flush()
+  expect events.count(event => event is :samples(_) | :unplaced(_)) == 6
+  expect events.last() is some(:samples(samples)) and samples.id == 5
+  expect events[events.size - 2] is :new_run(_)
+}

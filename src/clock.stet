@@ -1,9 +1,10 @@
 // Follows one device's clock, from the arrivals of its batches.
 
-import ./counter { Wide }
-import ./events { Quality }
-import ./line { Line, Point, billion, fit }
-import ./settings { Settings }
+import ./counter { Span, Wide }
+import ./events { Arrival, Quality }
+import ./line
+import ./line { DeviceTime, Estimate, Line, MaxDrift, Point, billion, fit }
+import ./settings { ValidSettings }
 
 // The window is cut into this many slots, and the fit sees the least delayed arrival in each.
 const slots_per_window = 64
@@ -12,17 +13,28 @@ const slots_per_window = 64
 // don't decide the fit alone.
 const min_anchors = 8
 
+type Window = Int where it > 0
+
 // A stretch of batches that were all late. `since` and `lateness` describe the first of them.
-data Streak { since: Wide, lateness: Wide, last: Point, floor: Floor? = none }
+data Streak { since: Arrival, lateness: Estimate, last: Point, floor: Floor? = none }
 
 // The least lateness in a streak, with how many batches have agreed with it, and how many have been
 // later since one did. Drift makes batches equally late, and congestion scatters them. `first` is
 // the earliest batch that agreed, and `device_ns` and `lateness` describe the latest.
-data Floor { first: Point, device_ns: Wide, lateness: Wide, votes: Int = 1, misses: Int = 0 }
+data Floor {
+  first: Point,
+  device_ns: DeviceTime,
+  lateness: Estimate,
+  votes: Votes = 1,
+  misses: Int = 0,
+}
 
 // This many batches have to agree before a fit has settled, or late ones can move it. On a busy
 // network, two or three can agree by chance.
 const min_votes = 4
+
+// More than that say nothing new, and aren't counted.
+type Votes = Int where 1 <= it <= min_votes
 
 // A floor is given up when this many batches in a row have missed it.
 const max_misses = 32
@@ -31,22 +43,33 @@ const max_misses = 32
 const max_extrapolation = 8
 
 pub type Clock {
-  settings: Settings,
-  max_drift_ppb: Size,
+  settings: ValidSettings,
+  max_drift_ppb: MaxDrift,
   pub readonly line: Line,
   // The least delayed arrival of each slot, oldest first.
   anchors: List<Point>,
   // The arrival with which the fit last began afresh.
   origin: Point,
   // The device time of the last prompt arrival.
-  pub readonly confirmed_at: Wide,
+  pub readonly confirmed_at: DeviceTime,
   // How many arrivals have been prompt since the origin, which is one of them.
-  confirmations: Int = 1,
+  confirmations: Votes = 1,
   // This is none if the last batch was prompt.
   streak: Streak? = none,
 } where not anchors.is_empty()
+  // A clock takes the same room however long it runs.
+  claim @anchors.size <= slots_per_window + 1
+  claim have_own_slots(@anchors, @settings.window_ns)
 
-pub fn Clock.new(settings: Settings, max_drift_ppb: Size, first: Point) -> Clock {
+spec fn have_own_slots(anchors: [Point], window_ns: Window) -> Bool {
+  line.is_in_order(anchors) and every later in 0..anchors.size {
+    every earlier in 0..later {
+      slot_of(anchors[later], window_ns) - slot_of(anchors[earlier], window_ns) >= later - earlier
+    }
+  }
+}
+
+pub fn Clock.new(settings: ValidSettings, max_drift_ppb: MaxDrift, first: Point) -> Clock {
   Clock {
     settings,
     max_drift_ppb,
@@ -65,22 +88,27 @@ pub fn Clock.is_settled(self) -> Bool {
 pub fn Clock.is_confirmed(self) -> Bool { @confirmations > 1 }
 
 // When the last batch came that overturned the fit, as they keep doing while a backlog drains.
-pub fn Clock.steady_since(self) -> Wide { @origin.collector_ns }
+pub fn Clock.steady_since(self) -> Arrival { @origin.collector_ns }
 
 // Whether no batch has overturned the fit for as long as a batch is held.
-pub fn Clock.is_steady_at(self, now: Wide) -> Bool { now - @steady_since() >= @settings.hold_ns }
+pub fn Clock.is_steady_at(self, now: Estimate) -> Bool {
+  now - @steady_since() >= @settings.hold_ns
+}
 
 // How far from the line a prompt batch could be, given how long the clocks have had to drift.
-pub fn Clock.uncertainty(self, device_ns: Wide) -> Wide {
+pub fn Clock.uncertainty(self, device_ns: Span) -> Span {
   @uncertainty_after(max(device_ns - @confirmed_at, 0))
 }
 
 // The line and the crystal can be off in opposite directions, so the drift counts twice.
-fn Clock.uncertainty_after(self, elapsed: Wide) -> Wide {
+fn Clock.uncertainty_after(self, elapsed: Wide) -> Span {
+  require -(1 << 97) <= elapsed <= 1 << 97
+  claim result.abs() <= 1 << 95
+
   @settings.jitter_ns + elapsed * 2 * @max_drift_ppb / billion
 }
 
-pub fn Clock.quality(self, device_ns: Wide) -> Quality {
+pub fn Clock.quality(self, device_ns: DeviceTime) -> Quality {
   if not @is_settled() { return :settling }
 
   reach = @settings.window_ns / min_anchors
@@ -118,7 +146,7 @@ pub fn Clock.observe(edit self, point: Point) {
 
   @streak = none
   @confirmed_at = max(@confirmed_at, point.device_ns)
-  @confirmations += 1
+  @confirmations = min(@confirmations + 1, min_votes)
   @add_anchor(point)
 }
 
@@ -127,7 +155,9 @@ fn Clock.is_news(self, point: Point) -> Bool {
   point.device_ns > @anchors[@anchors.size - 1].device_ns
 }
 
-fn Clock.observe_late(edit self, point: Point, lateness: Wide) {
+fn Clock.observe_late(edit self, point: Point, lateness: Estimate) {
+  proved require @is_news(point)
+
   this = Streak { since: point.collector_ns, lateness, last: point }
   streak = @streak else {
     @streak = this
@@ -162,7 +192,7 @@ fn Clock.floor_after(self, before: Floor?, point: Point) -> Floor {
   // A device that seldom sends can drift by more than the jitter from one batch to the next.
   elapsed = if floor.misses == 0 { (point.device_ns - floor.device_ns).abs() } else { 0 }
   if rise.abs() <= @uncertainty_after(elapsed) {
-    return Floor { ..fresh, first: floor.first, votes: floor.votes + 1 }
+    return Floor { ..fresh, first: floor.first, votes: min(floor.votes + 1, min_votes) }
   }
 
   if rise < 0 or floor.misses >= max_misses { return fresh }
@@ -196,12 +226,13 @@ fn Clock.has_gained_on(self, earlier: Point, point: Point) -> Bool {
 fn Clock.begin_afresh(edit self, point: Point) { self = Clock(@settings, @max_drift_ppb, point) }
 
 fn Clock.add_anchor(edit self, point: Point) {
+  proved require @is_news(point)
+
   last = @anchors.size - 1
-  if @slot_of(point) != @slot_of(@anchors[last]) {
+  if slot_of(point, @settings.window_ns) != slot_of(@anchors[last], @settings.window_ns) {
     // This comes first, since the new slot's first batch needn't be a good one.
     @refit()
-    @anchors.push(point)
-    @forget_before(point.device_ns - @settings.window_ns)
+    open_slot(edit @anchors, point, @settings.window_ns)
   } else {
     if @line.lateness(point) < @line.lateness(@anchors[last]) { @anchors[last] = point }
 
@@ -219,10 +250,32 @@ fn Clock.refit(edit self) {
   @line = fit(@anchors, if shows_drift { @max_drift_ppb } else { 0 })
 }
 
-fn Clock.slot_of(self, point: Point) -> Wide {
-  (point.device_ns * slots_per_window).floor_div(@settings.window_ns)
+fn slot_of(point: Point, window_ns: Window) -> Wide {
+  (point.device_ns * slots_per_window).floor_div(window_ns)
 }
 
-fn Clock.forget_before(edit self, device_ns: Wide) {
-  while @anchors.size > min_anchors and @anchors[0].device_ns < device_ns { @anchors.remove(0) }
+// Adds the first anchor of a new slot, and forgets those that have left the window.
+fn open_slot(edit anchors: List<Point>, point: Point, window_ns: Window) {
+  proved require have_own_slots(anchors, window_ns)
+  proved require anchors.last() is some(last)
+    and last.device_ns < point.device_ns
+    and slot_of(last, window_ns) != slot_of(point, window_ns)
+  claim 1 <= anchors.size <= slots_per_window + 1
+  claim have_own_slots(anchors, window_ns)
+
+  proof slots_follow_time(anchors[anchors.size - 1], point, window_ns)
+  anchors.push(point)
+  while anchors.size > min_anchors and anchors[0].device_ns < point.device_ns - window_ns {
+    invariant anchors.last() == point and have_own_slots(anchors, window_ns)
+
+    anchors.remove(0)
+  }
+
+  proof slots_follow_time(anchors[0], point, window_ns)
+}
+
+proof fn slots_follow_time(earlier: Point, later: Point, window_ns: Window) {
+  spec slots = slot_of(later, window_ns) - slot_of(earlier, window_ns)
+  claim if earlier.device_ns <= later.device_ns { slots >= 0 }
+  claim if later.device_ns - earlier.device_ns <= window_ns { slots <= slots_per_window }
 }

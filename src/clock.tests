@@ -1,11 +1,12 @@
 import ./counter { second }
+import ./settings { Settings }
 
 const ms = 1_000_000
 
 // A device whose crystal is 30 ppm slow, and that sends a batch every 100 ms.
 type Bench { clock: Clock, batches: Int = 0 }
 
-fn true_time(device_ns: Wide) -> Wide { 1000 * second + device_ns + device_ns * 30 / 1_000_000 }
+fn true_time(device_ns: Wide) -> Int { Int(1000 * second + device_ns + device_ns * 30 / 1_000_000) }
 
 fn Bench.new(first_delay: Int = 0) -> Bench {
   first = Point { device_ns: 0, collector_ns: true_time(0) + first_delay }

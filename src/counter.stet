@@ -3,30 +3,52 @@
 pub const second = 1_000_000_000
 
 pub type Rate = Int where 1 <= it <= u32.max_value()
-pub type Modulus = i128 where 1 <= it <= 1 << 64
+
+// Each sample needs a nanosecond of its own, even on a clock that runs fast.
+pub type SampleRate = Rate where it <= 500_000_000
+pub type Ticks = i128 where 0 <= it <= 1 << 64
+pub type Modulus = Ticks where it >= 1
 
 // A number of samples, or of nanoseconds by a device's own clock. A 64-bit counter can jump by more
 // of either than an Int holds.
 pub type Wide = i128
 
+// No device takes this many samples in all the time that the collector's clock can show, so only
+// garbage takes a run this far from its first sample. The other ranges follow from this one.
+pub const max_index: Wide = 1 << 62
+
+// The number of a sample in its run.
+pub type Index = Wide where -max_index <= it <= max_index
+
+// A number of samples that may be a few wraps beyond any index, and how long they may take.
+pub type Distance = Wide where -(1 << 66) <= it <= 1 << 66
+pub type Span = Wide where -(1 << 96) <= it <= 1 << 96
+
 // A sample needn't be a whole number of ticks, as with 3200 samples a second and a counter of
 // microseconds. So a distance is rounded to the nearest sample.
-pub data Counter { modulus: Modulus, ticks_per_second: Rate, samples_per_second: Rate }
+pub data Counter { modulus: Modulus, ticks_per_second: Rate, samples_per_second: SampleRate }
+  where samples_per_second <= ticks_per_second
 
 // How long that many samples take, by the device's own clock.
-pub fn Counter.duration(self, samples: Wide) -> Wide {
+pub fn Counter.duration(self, samples: Distance) -> Span {
+  claim result.abs() <= samples.abs() * second
+
   (samples * second).floor_div(@samples_per_second)
 }
 
 // The whole samples in a time, which is the inverse of `duration`.
-pub fn Counter.samples_in(self, duration: Wide) -> Wide {
+pub fn Counter.samples_in(self, duration: Span) -> Wide {
   (duration * @samples_per_second).floor_div(second)
 }
 
 // How long the counter takes to get from zero to a reading.
-pub fn Counter.time_to_reach(self, reading: i128) -> Wide { reading * second / @ticks_per_second }
+pub fn Counter.time_to_reach(self, reading: Ticks) -> Span {
+  claim 0 <= result <= reading * second
 
-pub fn Counter.wrap_time(self) -> Wide { @time_to_reach(@modulus) }
+  reading * second / @ticks_per_second
+}
+
+pub fn Counter.wrap_time(self) -> Span { @time_to_reach(@modulus) }
 
 // Whether a wrap is long enough that rounding to a sample can't be mistaken for one.
 pub fn Counter.wraps_slowly(self) -> Bool {
@@ -34,22 +56,45 @@ pub fn Counter.wraps_slowly(self) -> Bool {
 }
 
 // The samples from one reading to another, with as many wraps as bring that nearest to `expected`.
-pub fn Counter.nearest_distance(self, from: u64, to: u64, expected: Wide) -> Wide {
-  @distance_within(from, to, @ticks_in(expected) + @modulus / 2)
+pub fn Counter.nearest_distance(self, from: u64, to: u64, expected: Size) -> Distance {
+  claim (result - expected).abs() <= @modulus + 1
+
+  @distance_within(from, to, expected, @modulus / 2)
 }
 
 // The samples from one reading to another, with as many wraps as fit in `limit` samples.
-pub fn Counter.longest_distance(self, from: u64, to: u64, limit: Wide) -> Wide {
-  @distance_within(from, to, @ticks_in(limit))
+pub fn Counter.longest_distance(self, from: u64, to: u64, limit: Distance) -> Wide {
+  claim (result - limit).abs() <= @modulus + 1
+
+  @distance_within(from, to, limit, 0)
 }
 
-fn Counter.ticks_in(self, samples: Wide) -> i128 {
-  (samples * @ticks_per_second).floor_div(@samples_per_second)
-}
+// Counts as many wraps as fit in `samples` and `slack` ticks more.
+fn Counter.distance_within(self, from: u64, to: u64, samples: Distance, slack: Ticks) -> Wide {
+  require slack <= @modulus
+  claim (result - samples).abs() <= @modulus + 1
 
-fn Counter.distance_within(self, from: u64, to: u64, max_ticks: i128) -> Wide {
+  max_ticks = (samples * @ticks_per_second).floor_div(@samples_per_second) + slack
   ticks = max_ticks - (max_ticks - (i128(to) - from)).floor_mod(@modulus)
+  proof stays_near(self, samples, max_ticks - slack, ticks)
   (2 * ticks * @samples_per_second + @ticks_per_second).floor_div(2 * @ticks_per_second)
+}
+
+// A tick is no longer than a sample, so ticks that are within a wrap round to samples that are.
+proof fn stays_near(counter: Counter, samples: Distance, exact: i128, ticks: i128) {
+  spec tick_rate = counter.ticks_per_second
+  spec sample_rate = counter.samples_per_second
+  spec reach = counter.modulus + 1
+
+  require exact == (samples * tick_rate).floor_div(sample_rate)
+  require (ticks - exact).abs() <= counter.modulus
+
+  claim (samples - reach) * tick_rate <= ticks * sample_rate <= (samples + reach) * tick_rate
+  claim ((2 * ticks * sample_rate + tick_rate).floor_div(2 * tick_rate) - samples).abs() <= reach
+
+  prove (exact - counter.modulus) * sample_rate <= ticks * sample_rate
+  prove ticks * sample_rate <= (exact + counter.modulus) * sample_rate
+  prove counter.modulus * sample_rate <= counter.modulus * tick_rate
 }
 
 // Whenever a counter has really advanced by `ticks`, which is `samples` to the nearest sample, that

@@ -3,6 +3,7 @@
 import ./counter { Wide }
 import ./doubt
 import ./events { Arrival }
+import ./line { Estimate }
 import ./queue { Ticket }
 import ./timeline { Timeline }
 import ./track { Profile, Track }
@@ -16,7 +17,7 @@ pub type Device {
 }
 
 // A time at which every batch is overdue.
-const end_of_time: Wide = 1 << 100
+const end_of_time: Estimate = 1 << 100
 
 // Only this many of the newest rivals are searched, so that a device which sends garbage, and makes
 // a rival of each batch, can't slow the collector down.
@@ -44,7 +45,7 @@ pub fn Device.push(edit self, ticket: Ticket) {
   if not run.offer(ticket) { @rivals.push_back(Track(@profile, ticket)) }
 }
 
-pub fn Device.release(edit self, now: Wide, edit timeline: Timeline) {
+pub fn Device.release(edit self, now: Estimate, edit timeline: Timeline) {
   edit run = @run else return
   settle_doubts(edit run, edit @rivals, now, edit timeline)
   run.review_guess(now)
@@ -62,14 +63,20 @@ pub fn Device.flush(edit self, edit timeline: Timeline) {
 }
 
 // Acts on the verdict for each rival in turn, until one has to wait.
-fn settle_doubts(edit run: Track, edit rivals: Deque<Track>, now: Wide, edit timeline: Timeline) {
+fn settle_doubts(
+  edit run: Track,
+  edit rivals: Deque<Track>,
+  now: Estimate,
+  edit timeline: Timeline,
+) {
   while not rivals.is_empty() {
     latest = rivals[rivals.size - 1]
     match doubt.judge(run, rivals[0], latest, alive_at(run, rivals, now), sequel_at(rivals), now) {
       :wait => return
-      :same_run(index) => run.absorb(rivals.remove(0), index)
+      :same_run(index) if rivals[0].fits_at(index) => run.absorb(rivals.remove(0), index)
       :stray => rivals.remove(0).reject(edit timeline)
-      :restart => {
+      // A run that has used up its indexes ends too.
+      :restart | :same_run(_) => {
         run.review_guess(now)
         run.release(end_of_time, edit timeline)
         run = rivals.remove(0)
@@ -79,7 +86,7 @@ fn settle_doubts(edit run: Track, edit rivals: Deque<Track>, now: Wide, edit tim
 }
 
 // The latest arrival that was on time by the run's clock, whichever track it went to.
-fn alive_at(run: Track, rivals: Deque<Track>, now: Wide) -> Wide {
+fn alive_at(run: Track, rivals: Deque<Track>, now: Estimate) -> Wide {
   for i in reverse first_searched(rivals)..rivals.size {
     if doubt.vouches_at(run, rivals[i], now) is some(time) { return max(time, run.on_time_at) }
   }
@@ -88,8 +95,8 @@ fn alive_at(run: Track, rivals: Deque<Track>, now: Wide) -> Wide {
 }
 
 // When the rivals after the first began at the latest, if they're the rest of its backlog.
-fn sequel_at(rivals: Deque<Track>) -> Wide? {
-  var time: Wide? = none
+fn sequel_at(rivals: Deque<Track>) -> Estimate? {
+  var time: Estimate? = none
   for i in reverse 1..min(rivals.size, rivals_searched) {
     // A rival that was still getting batches wasn't cut short by this one.
     is_sequel = rivals[i].first.arrival >= rivals[i - 1].newest.ticket.arrival

@@ -4,13 +4,15 @@
 // whether it was delayed or its device restarted, but those after it can: congestion drains back to
 // the old clock, and a restart never does.
 
-import ./counter { Wide }
+import ./counter { Distance, Span, Wide, max_index }
+import ./events { max_time }
+import ./line { Estimate }
 import ./track { Track }
 
 pub type Verdict =
   | wait
   // The rival is part of the run, in which its first batch has this index.
-  | same_run(Wide)
+  | same_run(Distance)
   | restart
   // The rival is neither part of the run nor the start of another.
   | stray
@@ -23,7 +25,7 @@ pub fn judge(
   latest: Track,
   run_alive_at: Wide,
   sequel_at: Wide?,
-  now: Wide,
+  now: Estimate,
 ) -> Verdict {
   // **A normal wrap doesn't start a new run,** however long the device was silent.
   claim if run.nearest_index(rival.first.counter) == run.newest.end() {
@@ -67,7 +69,7 @@ pub fn judge(
 
   if not could_have_booted(run, rival) {
     if placing.index >= run.newest.end() { return :same_run(placing.index) }
-    if may_be_in_backlog(run, nearest) { return :same_run(nearest) }
+    if may_be_in_backlog(run, rival) { return :same_run(nearest) }
   }
 
   if not is_overdue { return :wait }
@@ -83,25 +85,24 @@ fn may_be_wraps_late(run: Track, rival: Track) -> Bool {
 }
 
 // Two ways of counting to one reading can differ by a sample, from rounding alone.
-fn is_a_wrap_apart(run: Track, earlier: Wide, later: Wide) -> Bool {
+fn is_a_wrap_apart(run: Track, earlier: Distance, later: Distance) -> Bool {
   counter = run.profile.counter
-  counter.duration(later - earlier) > counter.wrap_time() / 2
+  counter.duration(later) - counter.duration(earlier) > counter.wrap_time() / 2
 }
 
 // A backlog may leave too little of the hold for a new clock to settle, but where it ended shows a
 // restart all the same. If some of it was lost, it ends in the latest rival.
-fn has_drained_to_another_clock(run: Track, rival: Track, latest: Track, now: Wide) -> Bool {
+fn has_drained_to_another_clock(run: Track, rival: Track, latest: Track, now: Estimate) -> Bool {
   hold = run.profile.settings.hold_ns
   if backlog_of(rival) <= hold { return false }
 
   // A resend that ends in a standing queue does that too, and only its counter tells it apart.
-  nearest = run.nearest_index(rival.first.counter)
-  if is_near_the_end(run, nearest) and not could_have_booted(run, rival) { return false }
+  if is_near_the_end(run, rival) and not could_have_booted(run, rival) { return false }
 
   is_on_another_clock(run, rival, now) or is_on_another_clock(run, latest, now)
 }
 
-fn is_on_another_clock(run: Track, rival: Track, now: Wide) -> Bool {
+fn is_on_another_clock(run: Track, rival: Track, now: Estimate) -> Bool {
   place(run, rival).lateness > run.profile.settings.hold_ns and has_caught_up(rival, now)
 }
 
@@ -113,7 +114,7 @@ fn decide_at_last(run: Track, rival: Track, placing: Placing) -> Verdict {
   // After it reconnects, a device may resend a little and then drain its backlog for a long time.
   nearest = run.nearest_index(rival.first.counter)
   has_booted = could_have_booted(run, rival)
-  if is_long_backlog(rival) and is_near_the_end(run, nearest) { return :same_run(nearest) }
+  if is_long_backlog(rival) and is_near_the_end(run, rival) { return :same_run(nearest) }
   if not has_booted and placing.goes_further { return :same_run(placing.index) }
 
   // A restarted counter seldom lands this close, and there are too few batches to show that it did.
@@ -129,20 +130,22 @@ fn decide_at_last(run: Track, rival: Track, placing: Placing) -> Verdict {
 }
 
 // When a rival last showed that the run's clock was still going, or none if it hasn't.
-pub fn vouches_at(run: Track, rival: Track, now: Wide) -> Wide? {
+pub fn vouches_at(run: Track, rival: Track, now: Estimate) -> Wide? {
   if has_drained(rival, now) and place(run, rival).is_on_time { rival.first.arrival } else { none }
 }
 
 // A backlog gains on the clock as it drains, and would seem on time at each whole wrap of delay.
-fn has_drained(rival: Track, now: Wide) -> Bool { rival.clock.is_steady_at(now) }
+fn has_drained(rival: Track, now: Estimate) -> Bool { rival.clock.is_steady_at(now) }
 
 // Whether a device has been seen waiting for its samples, level with the rival's clock, over
 // `hold_ns`. `has_drained` doesn't show that, since a backlog also stops gaining if its link
 // stalls.
-fn has_caught_up(rival: Track, now: Wide) -> Bool {
+fn has_caught_up(rival: Track, now: Estimate) -> Bool {
   settings = rival.profile.settings
   slack = settings.shortest_restart_ns
   batches = rival.held()
+  if batches.is_empty() { return false }
+
   pace = (rival.newest.ticket.arrival - rival.first.arrival) / batches.size
   var first_wait: Wide? = none
   for i, held in batches {
@@ -151,7 +154,7 @@ fn has_caught_up(rival: Track, now: Wide) -> Bool {
     length = rival.profile.counter.duration(held.ticket.count)
 
     // A wait lasts as long as a batch. If that's long, a clear break in the pace has to do.
-    is_wait = to - from >= min(length - settings.jitter_ns, max(2 * pace, slack))
+    is_wait = to - from >= min(length - settings.jitter_ns, max(2 * i128(pace), slack))
     if not is_wait or rival.lateness_of(held) > slack { continue }
 
     // A longer silence may be the link's. Once it has ended, it counts as a moment between bursts.
@@ -178,7 +181,7 @@ fn is_long_backlog(rival: Track) -> Bool { backlog_of(rival) > rival.profile.set
 
 // Where a rival would lie in the run, and how late its least delayed batches would then be.
 // `goes_further` is whether it has samples from after the run's newest.
-data Placing { index: Wide, lateness: Wide, is_on_time: Bool, goes_further: Bool }
+data Placing { index: Distance, lateness: Estimate, is_on_time: Bool, goes_further: Bool }
 
 // Counts as many wraps as it can without making the rival arrive before it was sampled.
 fn place(run: Track, rival: Track) -> Placing {
@@ -197,13 +200,15 @@ fn place_by(run: Track, rival: Track, deadline: Wide) -> Placing {
   counter = run.profile.counter
   last = run.newest
   time = rival.time_of(rival.newest.index)
-  on_time_ns = run.clock.line.device_time_at(deadline)
+
+  // No sample can be released outside these limits, so wraps aren't counted beyond them.
+  on_time_ns = run.clock.line.device_time_at(Int(deadline.clamp(-max_time, max_time)))
   leeway = min(run.leeway(on_time_ns), counter.wrap_time() / 2)
 
   // A clock that hasn't settled may be late itself.
   own_delay = if run.clock.is_settled() { 0 } else { run.profile.settings.hold_ns }
   earliness = min(leeway + own_delay, counter.wrap_time() / 2)
-  limit = counter.samples_in(on_time_ns + earliness) - last.index
+  limit = counter.samples_in(on_time_ns + earliness).clamp(-max_index, max_index) - last.index
   index =
     last.index + counter.longest_distance(last.ticket.counter, rival.newest.ticket.counter, limit)
   lateness = time - run.time_of(index)
@@ -225,13 +230,18 @@ fn could_have_booted(run: Track, rival: Track) -> Bool {
 }
 
 // A clock that hasn't settled may have been fitted to a backlog, and then later samples seem early.
-fn may_be_in_backlog(run: Track, index: Wide) -> Bool {
-  jump = run.profile.counter.duration(index - run.newest.end())
+fn may_be_in_backlog(run: Track, rival: Track) -> Bool {
+  jump = jump_to(run, rival)
   not run.clock.is_settled() and 0 < jump <= run.profile.settings.longest_congestion_ns
 }
 
-fn is_near_the_end(run: Track, index: Wide) -> Bool {
-  run.profile.counter.duration(index - run.newest.end()).abs() <= run.profile.settings.max_hold_ns
+fn is_near_the_end(run: Track, rival: Track) -> Bool {
+  jump_to(run, rival).abs() <= run.profile.settings.max_hold_ns
+}
+
+// How far the counter jumped to begin a rival, with the fewest wraps.
+fn jump_to(run: Track, rival: Track) -> Span {
+  run.profile.counter.duration(run.nearest_index(rival.first.counter) - run.newest.end())
 }
 
 // A restarted counter can land in a long gap too, but it's then later than an overtaken batch is.

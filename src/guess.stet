@@ -2,16 +2,15 @@
 // it too. If it was a restart, the times on one side of the jump come from the other side's clock.
 
 import ./clock { Clock }
-import ./counter { Wide }
 import ./events { BatchId }
-import ./line { Point }
+import ./line { DeviceTime, Estimate, Point }
 import ./queue { Ticket }
 
 pub type Guess {
   // The first batch that was placed on the guess.
   first: Ticket,
   // The device time of the last sample before the jump.
-  jumped_from: Wide,
+  jumped_from: DeviceTime,
   // A clock that has only seen the batches since the jump.
   since: Clock,
   is_open: Bool = true,
@@ -20,7 +19,12 @@ pub type Guess {
 }
 
 // A guess that's made on top of an open one covers its batches too.
-pub fn Guess.new(earlier: Guess?, ticket: Ticket, jumped_from: Wide, take since: Clock) -> Guess {
+pub fn Guess.new(
+  earlier: Guess?,
+  ticket: Ticket,
+  jumped_from: DeviceTime,
+  take since: Clock,
+) -> Guess {
   is_covered = earlier is some(guess) and guess.is_open and guess.first.id < ticket.id
   first = if earlier is some(guess) and is_covered { guess.first } else { ticket }
   Guess { first, jumped_from, since, stranded_before: earlier?.stranded_before else 0 }
@@ -38,7 +42,7 @@ pub fn Guess.observe(edit self, point: Point) {
 
 // A prompt batch bears the guess out, unless it's part of a backlog that's still gaining. After a
 // wrong guess, one of those may cross the run's clock on its way to the device's real one.
-pub fn Guess.review(edit self, run: Clock, now: Wide) {
+pub fn Guess.review(edit self, run: Clock, now: Estimate) {
   if @was_live(run) and @since.is_steady_at(now) { @is_open = false }
 }
 

@@ -24,7 +24,7 @@ test "the drift stays within the crystal's limit" {
 
 type Delays = List<u16> where 1 <= it.size <= 12
 
-test "no line through two of the points fits better" (delays: Delays, max_drift_ppb: u32) {
+test "no line through two of the points fits better" (delays: Delays, max_drift_ppb: MaxDrift) {
   points = arrivals(0, delays)
   line = fit(points, max_drift_ppb)
   expect points.all(point => line.lateness(point) >= 0)

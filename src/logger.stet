@@ -1,6 +1,7 @@
-import ./counter { Counter, Rate }
+import ./counter { Counter, Rate, SampleRate }
+import ./line { MaxDrift }
 import ./problem { Problem }
-import ./settings { Settings }
+import ./settings { ValidSettings }
 import ./track { Profile }
 
 // What a device's data sheet says.
@@ -16,23 +17,18 @@ pub data Logger {
   max_drift_ppm: u32,
 }
 
-// Ten percent covers an untrimmed RC oscillator, and keeps every fitted line rising.
-const max_drift_limit_ppm = 100_000
+pub type Channels = u16 where it >= 1
 
-// Each sample needs a nanosecond of its own, even on a clock that runs fast.
-const max_samples_per_second = 500_000_000
-
-pub fn Logger.profile(self, settings: Settings) -> Profile fails Problem {
+pub fn Logger.profile(self, settings: ValidSettings) -> Profile fails Problem {
   // Every counter that's accepted is one whose wraps are proved to be invisible.
   claim if succeeds { result.counter.wraps_slowly() }
 
   if not 3 <= @counter_bits <= 64 { fail :bad_counter_bits }
   if @channels == 0 { fail :bad_channels }
-  if @max_drift_ppm > max_drift_limit_ppm { fail :bad_drift }
+  max_drift_ppb = MaxDrift.of(Int(@max_drift_ppm) * 1000) else fail :bad_drift
 
   ticks_per_second = Rate.of(@ticks_per_second) else fail :bad_rates
-  samples_per_second = Rate.of(@samples_per_second) else fail :bad_rates
-  if samples_per_second > max_samples_per_second { fail :bad_rates }
+  samples_per_second = SampleRate.of(@samples_per_second) else fail :bad_rates
 
   // With fewer than two ticks to a sample, a reading could round to the wrong sample.
   if ticks_per_second != samples_per_second and ticks_per_second < 2 * samples_per_second {
@@ -45,5 +41,5 @@ pub fn Logger.profile(self, settings: Settings) -> Profile fails Problem {
     fail :wraps_too_fast
   }
 
-  Profile { counter, max_drift_ppb: Int(@max_drift_ppm) * 1000, settings }
+  Profile { counter, max_drift_ppb, settings }
 }

@@ -23,9 +23,13 @@ pub data Settings {
   longest_congestion_ns: Int = 600 * second,
 }
 
+pub type ValidSettings = Settings where it.is_valid()
+
 pub fn Settings.is_valid(self) -> Bool {
   0 < @hold_ns <= @max_hold_ns
-    and [@jitter_ns, @shortest_restart_ns, @settle_ns, @window_ns, @longest_congestion_ns].all(
-      ns => ns > 0
-    )
+    and @jitter_ns > 0
+    and @shortest_restart_ns > 0
+    and @settle_ns > 0
+    and @window_ns > 0
+    and @longest_congestion_ns > 0
 }

@@ -3,7 +3,7 @@
 // what's released hold whatever a clock's fit gets wrong.
 
 import ./events { Batch, BatchId, DeviceId, Event, Gap, NewRun, Quality, Reason, Samples, Unplaced }
-import ./events { max_time }
+import ./events { Arrival, max_time }
 import ./promises
 
 // A sample can be from before the collector's clock began, and so have a negative time.
@@ -47,6 +47,8 @@ pub type Timeline {
 
   // These are what keep those true from one batch to the next.
   claim @pushed.size == @next_id
+  claim every _, end in @ends { end.run + @waiting.size <= @next_id }
+  claim @waiting.size <= @next_id
   claim every id, batch in @waiting { id < @pushed.size and batch == @pushed[id] }
   claim every event in @delivered + @ready {
     if promises.id_in(event) is some(id) { not @waiting.has(id) }
@@ -117,7 +119,7 @@ pub fn Timeline.deliver(edit self) -> List<Event> {
 }
 
 // Bends a proposed span to lie between `previous` and `arrival`, with a nanosecond for each sample.
-fn span(proposal: Proposal, previous: Int?, arrival: Int) -> (Int, Int)? {
+fn span(proposal: Proposal, previous: Int?, arrival: Arrival) -> (Int, Int)? {
   claim (result is none) == (previous is some(time) and time + proposal.count > arrival)
   claim if result is some((start, end)) { start + proposal.count <= end <= arrival }
   claim if result is some((start, _)) and previous is some(time) { time <= start }

@@ -2,16 +2,16 @@
 // in order, and holds them until they're due.
 
 import ./clock { Clock }
-import ./counter { Counter, Wide }
+import ./counter { Counter, Distance, Index, Span, Wide }
 import ./events { Arrival, Quality, max_time }
 import ./guess { Guess }
-import ./line { Point }
+import ./line { Estimate, MaxDrift, Point }
 import ./queue { Held, Queue, Ticket }
-import ./settings { Settings }
+import ./settings { ValidSettings }
 import ./timeline { Count, Link, Proposal, Time, Timeline }
 
 // What's known about a device before it sends anything.
-pub data Profile { counter: Counter, max_drift_ppb: Size, settings: Settings }
+pub data Profile { counter: Counter, max_drift_ppb: MaxDrift, settings: ValidSettings }
 
 pub type Track {
   pub readonly profile: Profile,
@@ -24,7 +24,7 @@ pub type Track {
   pub readonly on_time_at: Arrival,
   queue: Queue,
   // The number of the sample after the last one that was released.
-  released_to: Wide? = none,
+  released_to: Distance? = none,
   // The latest jump in the counter that a restart could explain.
   guess: Guess? = none,
 }
@@ -44,23 +44,27 @@ fn Profile.point_of(self, held: Held) -> Point {
 }
 
 // When the clock says that a sample was taken.
-pub fn Track.time_of(self, index: Wide) -> Wide {
+pub fn Track.time_of(self, index: Distance) -> Estimate {
   @clock.line.time_at(@profile.counter.duration(index))
 }
 
-// When the first sample was taken at the latest, if the last was taken by `deadline`.
-pub fn Track.began_by(self, deadline: Wide?) -> Wide {
+// When the first sample was taken at the latest, if the last was taken by `deadline`. No earlier
+// time than `-max_time` can be released.
+pub fn Track.began_by(self, deadline: Estimate?) -> Estimate {
   own = @time_of(0)
-  min(own, (deadline else return own) - @profile.counter.duration(@newest.end()))
+  length = @profile.counter.duration(@newest.end())
+  max(min(own, (deadline else return own) - length), -max_time)
 }
 
-pub fn Track.lateness_of(self, held: Held) -> Wide { @clock.line.lateness(@profile.point_of(held)) }
+pub fn Track.lateness_of(self, held: Held) -> Estimate {
+  @clock.line.lateness(@profile.point_of(held))
+}
 
 // The batches that haven't been released, in the order of their samples.
 pub fn Track.held(self) -> List<Held> { @queue.all() }
 
 // The index that a counter's reading has if it's within half a wrap of the newest batch's end.
-pub fn Track.nearest_index(self, reading: u64) -> Wide {
+pub fn Track.nearest_index(self, reading: u64) -> Distance {
   last = @newest.ticket
   @newest.index + @profile.counter.nearest_distance(last.counter, reading, last.count)
 }
@@ -70,7 +74,8 @@ pub fn Track.is_followed_by(self, reading: u64) -> Bool { @nearest_index(reading
 
 // Adds a batch if it plainly belongs here, and returns whether it did.
 pub fn Track.offer(edit self, ticket: Ticket) -> Bool {
-  held = Held { ticket, index: @nearest_index(ticket.counter) }
+  index = Index.of(@nearest_index(ticket.counter)) else return false
+  held = Held { ticket, index }
   if not @is_continued_by(held) { return false }
 
   @add(held)
@@ -98,13 +103,13 @@ fn Track.is_continued_by(self, held: Held) -> Bool {
 }
 
 // How far a batch can be from the clock without any suspicion of a restart.
-pub fn Track.leeway(self, device_ns: Wide) -> Wide {
+pub fn Track.leeway(self, device_ns: Span) -> Wide {
   @clock.uncertainty(device_ns) + @profile.settings.shortest_restart_ns
 }
 
 // Whether a counter that had this reading at `time` could have started from zero after the newest
 // sample.
-pub fn Track.could_have_booted(self, reading: u64, time: Wide) -> Bool {
+pub fn Track.could_have_booted(self, reading: u64, time: Estimate) -> Bool {
   counter = @profile.counter
   uptime = counter.time_to_reach(reading % counter.modulus)
   booted_at = time - uptime
@@ -126,7 +131,7 @@ fn Track.note_jump(edit self, first: Held, end: Wide) {
   @guess = Guess(@guess, ticket, @profile.point_of(@newest).device_ns, since)
 }
 
-pub fn Track.review_guess(edit self, now: Wide) {
+pub fn Track.review_guess(edit self, now: Estimate) {
   if edit @guess is some(guess) { guess.review(@clock, now) }
 }
 
@@ -146,14 +151,21 @@ fn Track.add(edit self, held: Held) {
 }
 
 // Whether a batch would fit in a gap that hasn't been released yet.
-pub fn Track.has_hole_for(self, index: Wide, count: Count) -> Bool {
+pub fn Track.has_hole_for(self, index: Distance, count: Count) -> Bool {
   (before, after) = @queue.around(index)
   start = (before?.end() else @released_to) else return false
   start <= index and after is some(next) and index + count <= next.index
 }
 
+// Whether every batch would have an index in a run where the first batch had this one.
+pub fn Track.fits_at(self, index: Distance) -> Bool {
+  Index.of(index) is not none and @held().all(held => Index.of(held.index + index) is not none)
+}
+
 // Takes over a rival's batches, given the index here of its first.
-pub fn Track.absorb(edit self, take rival: Track, index: Wide) {
+pub fn Track.absorb(edit self, take rival: Track, index: Distance) {
+  proved require rival.fits_at(index)
+
   // A resend may join up with the newest batch, and then only its first batch shows the jump.
   if index < @newest.end() {
     @note_jump(Held { ticket: rival.first, index }, index + rival.newest.end())
@@ -169,10 +181,12 @@ pub fn Track.reject(take self, edit timeline: Timeline) {
 
 // Releases every batch that had arrived by `cutoff`, and those that belong before it.
 pub fn Track.release(edit self, cutoff: Wide, edit timeline: Timeline) {
+  require cutoff <= 1 << 100
+
   for due in @queue.take_due(cutoff) { @release_one(due.held, due.latest, edit timeline) }
 }
 
-fn Track.release_one(edit self, held: Held, latest: Int, edit timeline: Timeline) {
+fn Track.release_one(edit self, held: Held, latest: Time, edit timeline: Timeline) {
   id = held.ticket.id
   if @released_to is some(next) and held.index < next { return timeline.reject(id, :overlaps) }
 
@@ -181,7 +195,7 @@ fn Track.release_one(edit self, held: Held, latest: Int, edit timeline: Timeline
 }
 
 // Returns none if the batch's times, or the gap before it, are too far out for an event to hold.
-fn Track.propose(self, held: Held, latest: Int) -> Proposal? {
+fn Track.propose(self, held: Held, latest: Time) -> Proposal? {
   from = try to_time(@time_of(held.index - 1))
   to = try to_time(@time_of(held.end() - 1))
   link: Link = match @released_to {

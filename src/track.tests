@@ -1,4 +1,5 @@
 import ./events { Batch, Event }
+import ./settings { Settings }
 
 const ms = 1_000_000
 
