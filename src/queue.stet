@@ -1,6 +1,8 @@
 // Keeps batches in the order of their samples. Taking those that are due costs no more when many
 // are held, since a device may send each sample in a batch of its own.
 
+part proofs/queue
+
 import ./counter { Index, Wide }
 import ./events { Arrival, BatchId, max_time }
 import ./timeline { Count, Time }
@@ -23,19 +25,73 @@ data Entry { held: Held, earliest: Arrival }
 
 // Batches may overlap. Those with the same index stay in the order that they were added.
 pub type Queue { entries: Deque<Entry> }
+  claim is_in_order(@entries.items())
 
-pub fn Queue.new() -> Queue { Queue { entries: Deque() } }
+spec fn is_in_order(entries: [Entry]) -> Bool {
+  every later in 0..entries.size {
+    entries[later].earliest <= entries[later].held.ticket.arrival and every earlier in 0..later {
+      entries[earlier].held.index <= entries[later].held.index
+        and entries[earlier].earliest <= entries[later].earliest
+    }
+  }
+}
 
-pub fn Queue.all(self) -> List<Held> { @entries.map(entry => entry.held) }
+pub spec fn Queue.items(self) -> [Held] { @entries.items().map(entry => entry.held) }
+
+// How many of the batches have this ticket.
+pub spec fn copies_in(batches: [Held], ticket: Ticket) -> Int {
+  batches.count(held => held.ticket == ticket)
+}
+
+pub fn Queue.new() -> Queue {
+  claim result.items() == []
+
+  Queue { entries: Deque() }
+}
+
+pub fn Queue.all(self) -> List<Held> {
+  claim result == @items()
+
+  @entries.map(entry => entry.held)
+}
 
 pub fn Queue.add(edit self, held: Held) {
+  claim every ticket: Ticket {
+    copies_in(@items(), ticket) == copies_in(old @items(), ticket) + copies_in([held], ticket)
+  }
+
+  claim @items().has(held)
+  claim every other in @items() { other == held or (old @items()).has(other) }
+
   at = @count_where(entry => entry.held.index <= held.index)
   arrival = held.ticket.arrival
   earliest = min(arrival, @entries.get(at)?.earliest else max_time)
+  spec before = @entries.items()
+  lower_earliest(edit @entries, at, arrival)
+  proof stays_in_order(before, @entries.items(), at, Entry { held, earliest })
   @entries.insert(at, Entry { held, earliest })
+  prove @items() == (old @items())[..at] + [held] + (old @items())[at..]
+  prove old @items() == (old @items())[..at] + (old @items())[at..]
+}
+
+// Tells the entries before `at` that a batch behind them came at `arrival`.
+fn lower_earliest(edit entries: Deque<Entry>, at: Size, arrival: Arrival) {
+  require at <= entries.size
+  proved require is_in_order(entries.items())
+  claim is_lowered(old entries.items(), entries.items(), 0, at, arrival)
+
   for i in reverse 0..at {
-    if @entries[i].earliest <= arrival { break }
-    @entries[i].earliest = arrival
+    invariant is_lowered(old entries.items(), entries.items(), i, at, arrival)
+
+    if entries[i].earliest <= arrival { break }
+    entries[i].earliest = arrival
+  }
+}
+
+spec fn is_lowered(before: [Entry], after: [Entry], from: Int, to: Int, arrival: Int) -> Bool {
+  after.size == before.size and every i in 0..before.size {
+    limit = if from <= i < to { arrival } else { max_time }
+    after[i].held == before[i].held and after[i].earliest == min(before[i].earliest, limit)
   }
 }
 
@@ -48,6 +104,8 @@ pub fn Queue.around(self, index: Wide) -> (Held?, Held?) {
 // Removes every batch that had arrived by `cutoff`, and those that belong before it.
 pub fn Queue.take_due(edit self, cutoff: Wide) -> List<Due> {
   require cutoff <= 1 << 100
+  claim result.map(due => due.held) + @items() == old @items()
+  claim every held in @items() { held.ticket.arrival > cutoff }
 
   count = @count_where(entry => entry.earliest <= cutoff)
   if count == 0 { return [] }
@@ -56,20 +114,31 @@ pub fn Queue.take_due(edit self, cutoff: Wide) -> List<Due> {
   horizon = cutoff + @entries[@entries.size - 1].held.end() - @entries[0].held.index
   var due = List<Due>(), latest: Time = max_time
   for i in reverse 0..@count_where(entry => entry.earliest <= horizon) {
+    invariant due.size == max(count - i, 0)
+    invariant every j in 0..due.size { due[j].held == @entries[count - 1 - j].held }
+
     held = @entries[i].held
     latest = min(latest, held.ticket.arrival)
     if i < count { due.push(Due { held, latest }) }
     latest = max(latest - held.ticket.count, 1 - max_time)
   }
 
-  for _ in 0..count { @entries.pop_front() }
+  for taken in 0..count {
+    invariant @entries.items() == (old @entries.items())[taken..]
+
+    @entries.pop_front()
+  }
+
+  proof rest_is_in_order(old @entries.items(), count)
   due.reverse()
   due
 }
 
 // A binary search, for a test that's true of the entries up to some point and false after it.
-fn Queue.count_where(self, is_before: fn(Entry) -> Bool) -> Size {
+fn Queue.count_where(self, is_before: pure fn(Entry) -> Bool) -> Size {
   claim result <= @entries.size
+  claim result == 0 or is_before(@entries[result - 1])
+  claim result == @entries.size or not is_before(@entries[result])
 
   var low = 0, high = @entries.size
   while low < high {
