@@ -8,22 +8,33 @@
 must only panic explicitly
 
 import ./src/device { Device }
-import ./src/events { Arrival, Batch, BatchId, DeviceId, Event }
-import ./src/logger { Channels, Logger }
+import ./src/events { Arrival, Batch, BatchId, DeviceId, Event, max_time }
+import ./src/logger { Logger }
 import ./src/problem { Problem }
 import ./src/promises
-import ./src/queue { Ticket }
 import ./src/settings { Settings, ValidSettings }
-import ./src/timeline { Timeline }
+import ./src/timeline { Ticket, Timeline }
 
-pub type Restorer { settings: ValidSettings, devices: Map<DeviceId, Entry>, timeline: Timeline }
-  // These are about everything that the restorer has ever returned.
-  claim promises.is_in_order(@timeline.delivered)
-  claim promises.is_never_after_arrival(@timeline.delivered)
-  claim promises.is_faithful(@timeline.delivered, @timeline.pushed)
-  claim promises.has_no_repeats(@timeline.delivered)
+pub type Restorer { settings: ValidSettings, devices: Map<DeviceId, Device>, timeline: Timeline }
+  // Every batch that hasn't come out yet is held by its device, just once.
+  claim are_in_step(@devices, @settings, @timeline) and @timeline.is_delivered()
 
-data Entry { channels: Channels, device: Device }
+spec fn are_in_step(
+  devices: Map<DeviceId, Device>,
+  settings: Settings,
+  timeline: Timeline,
+) -> Bool {
+  (every id, device in devices {
+    device.profile.device == id
+      and device.profile.settings == settings
+      and device.is_in_step_with(timeline)
+  })
+    and every id: BatchId {
+      if timeline.is_waiting(id) {
+        devices.get(timeline.pushed[id].batch.device)?.profile == timeline.pushed[id].profile
+      }
+    }
+}
 
 // Settings for crystal-clocked loggers on a wired network, which send several batches a second.
 export fn default_settings() -> Settings { Settings {} }
@@ -36,12 +47,16 @@ export fn Restorer.new(settings: Settings) -> Restorer fails Problem {
 }
 
 export fn Restorer.add_device(edit self, device: DeviceId, logger: Logger) fails Problem {
+  claim succeeds == (not (old @devices).has(device) and logger.profile(device, @settings) succeeds)
+  claim if succeeds {
+    @devices.get(device) is some(added) and added.profile.describes(logger)
+  }
+
   claim @timeline.delivered == old @timeline.delivered and @timeline.pushed == old @timeline.pushed
   claim if fails { identical(self, old self) }
 
   if @devices.has(device) { fail :duplicate_device }
-  profile = logger.profile(@settings)
-  @devices[device] = Entry { channels: logger.channels, device: Device(profile) }
+  @devices[device] = Device(logger.profile(device, @settings))
 }
 
 // Takes a copy of a batch, and returns the id that it will come out under. `counter` is the
@@ -54,22 +69,31 @@ export fn Restorer.push(
   arrival_ns: Int,
   values: [i32],
 ) -> BatchId fails Problem {
+  // Every batch of whole samples from a known device is accepted, if it arrived in order.
+  claim succeeds
+    == ((old @devices).get(device) is some(sender)
+      and values.size > 0
+      and values.size % sender.profile.channels == 0
+      and sender.last_arrival <= arrival_ns <= max_time)
+
   claim if succeeds {
     result == (old @timeline.pushed).size
-      and @timeline.pushed == old @timeline.pushed + [Batch { device, counter, arrival_ns, values }]
+      and @timeline.pushed == old @timeline.pushed + [@timeline.pushed[result]]
+      and @timeline.pushed[result].batch == Batch { device, counter, arrival_ns, values }
+      and @timeline.pushed[result].profile == (old @devices).get(device)?.profile
   }
 
   claim @timeline.delivered == old @timeline.delivered
   claim if fails { identical(self, old self) }
 
-  edit entry = @devices.get(device) else fail :unknown_device
-  if values.is_empty() or values.size % entry.channels != 0 { fail :bad_batch_size }
+  edit sender = @devices.get(device) else fail :unknown_device
+  if values.is_empty() or values.size % sender.profile.channels != 0 { fail :bad_batch_size }
   arrival = Arrival.of(arrival_ns) else fail :bad_arrival
-  if arrival < entry.device.last_arrival { fail :arrival_went_back }
+  if arrival < sender.last_arrival { fail :arrival_went_back }
 
-  id = @timeline.accept(Batch { device, counter, arrival_ns: arrival, values })
-  entry.device.push(Ticket { id, counter, count: values.size / entry.channels, arrival })
-  id
+  ticket = @timeline.accept(sender.profile, Batch { device, counter, arrival_ns: arrival, values })
+  sender.push(ticket)
+  ticket.id
 }
 
 // Returns what has been held long enough. Each device's events are in order. Push everything that
@@ -77,8 +101,26 @@ export fn Restorer.push(
 export fn Restorer.release(edit self, now_ns: Int) -> List<Event> {
   claim @timeline.delivered == old @timeline.delivered + result
   claim @timeline.pushed == old @timeline.pushed
+  claim promises.are_kept(old @timeline.delivered + result, @timeline.pushed)
 
-  for _, edit entry in @devices { entry.device.release(now_ns, edit @timeline) }
+  // No batch is held for longer than the longest hold.
+  claim every id, pushed in @timeline.pushed {
+    if now_ns - pushed.batch.arrival_ns >= @settings.max_hold_ns {
+      promises.has_come_out(old @timeline.delivered + result, id)
+    }
+  }
+
+  for _, edit device in @devices {
+    invariant are_in_step(@devices, @settings, @timeline)
+    invariant @timeline.pushed == old @timeline.pushed
+      and @timeline.delivered == old @timeline.delivered
+    invariant every id, done in @devices {
+      _rest.has(id) or @timeline.has_released_up_to(done.profile, now_ns - @settings.max_hold_ns)
+    }
+
+    device.release(now_ns, edit @timeline)
+  }
+
   @timeline.deliver()
 }
 
@@ -87,19 +129,48 @@ export fn Restorer.release(edit self, now_ns: Int) -> List<Event> {
 export fn Restorer.flush(edit self) -> List<Event> {
   claim @timeline.delivered == old @timeline.delivered + result
   claim @timeline.pushed == old @timeline.pushed
+  claim promises.are_kept(old @timeline.delivered + result, @timeline.pushed)
 
-  for _, edit entry in @devices { entry.device.flush(edit @timeline) }
+  // Every batch that was ever pushed has now come out.
+  claim every id in 0..@timeline.pushed.size {
+    promises.has_come_out(old @timeline.delivered + result, id)
+  }
+
+  for _, edit device in @devices {
+    invariant are_in_step(@devices, @settings, @timeline)
+    invariant @timeline.pushed == old @timeline.pushed
+      and @timeline.delivered == old @timeline.delivered
+    invariant every id, done in @devices {
+      _rest.has(id) or @timeline.has_released_up_to(done.profile, max_time)
+    }
+
+    device.flush(edit @timeline)
+  }
+
   @timeline.deliver()
 }
 
 // Returns all that's still held for a device, and forgets it. If it's added again, perhaps with
 // another rate, its runs go on being numbered from where they were.
 export fn Restorer.remove_device(edit self, device: DeviceId) -> List<Event> fails Problem {
+  claim succeeds == (old @devices).has(device) and not @devices.has(device)
   claim if succeeds { @timeline.delivered == old @timeline.delivered + result }
   claim @timeline.pushed == old @timeline.pushed
-  claim if fails { @timeline.delivered == old @timeline.delivered }
+  claim if fails { identical(self, old self) }
+  claim if succeeds {
+    promises.are_kept(old @timeline.delivered + result, @timeline.pushed)
+  }
 
-  var entry = @devices.swap_remove(device) else fail :unknown_device
-  entry.device.flush(edit @timeline)
+  // Every batch that the device ever sent has now come out.
+  claim if succeeds {
+    every id, pushed in @timeline.pushed {
+      if pushed.batch.device == device {
+        promises.has_come_out(old @timeline.delivered + result, id)
+      }
+    }
+  }
+
+  var removed = @devices.swap_remove(device) else fail :unknown_device
+  removed.flush(edit @timeline)
   @timeline.deliver()
 }

@@ -1,5 +1,4 @@
 import ./src/counter { second }
-import ./src/events { max_time }
 
 const stereo = Logger {
   counter_bits: 32,

@@ -2,18 +2,51 @@
 
 import ./counter { Wide }
 import ./doubt
-import ./events { Arrival }
+import ./events { Arrival, BatchId, max_time }
 import ./line { Estimate }
-import ./queue { Ticket }
-import ./timeline { Timeline }
-import ./track { Profile, Track }
+import ./logger { Profile }
+import ./timeline { Ticket, Timeline }
+import ./track { Track }
 
 pub type Device {
-  profile: Profile,
+  pub readonly profile: Profile,
   run: Track? = none,
   // Tracks that wait for a verdict, oldest first.
   rivals: Deque<Track> = Deque(),
   pub readonly last_arrival: Arrival = 0,
+}
+  claim if @run is some(run) { run.profile == @profile } else { @rivals.is_empty() }
+  claim are_rivals(@rivals.items(), @profile)
+  claim every rival in @rivals { rival.first.arrival <= @last_arrival }
+
+spec fn are_rivals(rivals: [Track], profile: Profile) -> Bool {
+  every later in 0..rivals.size {
+    rivals[later].profile == profile
+      and rivals[later].is_rival()
+      and every earlier in 0..later { rivals[earlier].first.arrival <= rivals[later].first.arrival }
+  }
+}
+
+// How many copies of a ticket the run and its rivals hold.
+pub spec fn Device.copies(self, ticket: Ticket) -> Int {
+  (@run?.copies(ticket) else 0) + copies_among(@rivals.items(), ticket)
+}
+
+spec fn copies_among(rivals: [Track], ticket: Ticket) -> Int {
+  claim result >= 0
+
+  rivals.sum(rival => rival.copies(ticket))
+}
+
+// Whether the device holds one ticket for each of its batches that's waiting, and no others.
+pub spec fn Device.is_in_step_with(self, timeline: Timeline) -> Bool {
+  every ticket: Ticket { @copies(ticket) == timeline.awaits(@profile, ticket) }
+}
+
+spec fn are_in_step(run: Track, rivals: [Track], timeline: Timeline) -> Bool {
+  every ticket: Ticket {
+    run.copies(ticket) + copies_among(rivals, ticket) == timeline.awaits(run.profile, ticket)
+  }
 }
 
 // A time at which every batch is overdue.
@@ -26,6 +59,12 @@ const rivals_searched = 8
 pub fn Device.new(profile: Profile) -> Device { Device { profile } }
 
 pub fn Device.push(edit self, ticket: Ticket) {
+  proved require ticket.arrival >= @last_arrival
+  claim @profile == old @profile
+  claim every other: Ticket {
+    @copies(other) == old @copies(other) + if other == ticket { 1 } else { 0 }
+  }
+
   @last_arrival = ticket.arrival
   edit run = @run else {
     @run = Track(@profile, ticket)
@@ -35,6 +74,8 @@ pub fn Device.push(edit self, ticket: Ticket) {
   // Rivals come first, since a restarted counter can pass the point where the old one stopped.
   newest = @rivals.size - 1
   for i in reverse first_searched(@rivals)..@rivals.size {
+    invariant identical(@rivals.items(), old @rivals.items())
+
     // A later part of a backlog can land near the end of an earlier one, a whole wrap on.
     edit rival = @rivals[i]
     is_cut_short = i < newest and not rival.clock.is_confirmed()
@@ -46,7 +87,16 @@ pub fn Device.push(edit self, ticket: Ticket) {
 }
 
 pub fn Device.release(edit self, now: Estimate, edit timeline: Timeline) {
-  edit run = @run else return
+  proved require @is_in_step_with(timeline)
+  claim @profile == old @profile and @is_in_step_with(timeline)
+  claim timeline.has_only_released(@profile.device, old timeline)
+  claim timeline.has_released_up_to(@profile, now - @profile.settings.max_hold_ns)
+
+  edit run = @run else {
+    proof holds_all_that_wait(self, timeline, now - @profile.settings.max_hold_ns)
+    return
+  }
+
   settle_doubts(edit run, edit @rivals, now, edit timeline)
   run.review_guess(now)
 
@@ -54,10 +104,16 @@ pub fn Device.release(edit self, now: Estimate, edit timeline: Timeline) {
   is_sure = run.clock.is_settled() and @rivals.is_empty()
   hold = if is_sure { @profile.settings.hold_ns } else { @profile.settings.max_hold_ns }
   run.release(now - hold, edit timeline)
+  proof holds_all_that_wait(self, timeline, now - @profile.settings.max_hold_ns)
 }
 
 // Releases all that's held, and forgets the run.
 pub fn Device.flush(edit self, edit timeline: Timeline) {
+  proved require @is_in_step_with(timeline)
+  claim identical(self, Device(old @profile)) and @is_in_step_with(timeline)
+  claim timeline.has_only_released(@profile.device, old timeline)
+  claim timeline.has_released_up_to(@profile, max_time)
+
   @release(end_of_time, edit timeline)
   self = Device(@profile)
 }
@@ -69,7 +125,23 @@ fn settle_doubts(
   now: Estimate,
   edit timeline: Timeline,
 ) {
+  proved require are_in_step(run, rivals.items(), timeline)
+    and are_rivals(rivals.items(), run.profile)
+  claim run.profile == old run.profile
+    and timeline.has_only_released(run.profile.device, old timeline)
+  claim are_in_step(run, rivals.items(), timeline) and are_rivals(rivals.items(), run.profile)
+  claim every rival in rivals {
+    any was in old rivals { was.first == rival.first }
+  }
+
+  claim rivals.is_empty() or now - rivals[0].first.arrival < run.profile.settings.max_hold_ns
+
   while not rivals.is_empty() {
+    invariant run.profile == old run.profile
+      and timeline.has_only_released(run.profile.device, old timeline)
+    invariant are_in_step(run, rivals.items(), timeline) and are_rivals(rivals.items(), run.profile)
+
+    proof first_and_rest(rivals.items())
     latest = rivals[rivals.size - 1]
     match doubt.judge(run, rivals[0], latest, alive_at(run, rivals, now), sequel_at(rivals), now) {
       :wait => return
@@ -110,3 +182,26 @@ fn sequel_at(rivals: Deque<Track>) -> Estimate? {
 }
 
 fn first_searched(rivals: Deque<Track>) -> Size { max(rivals.size - rivals_searched, 0) }
+
+proof fn first_and_rest(rivals: [Track]) {
+  require not rivals.is_empty()
+  claim every ticket: Ticket {
+    copies_among(rivals, ticket)
+      == rivals[0].copies(ticket) + copies_among(rivals.without(0), ticket)
+  }
+}
+
+proof fn holds_all_that_wait(device: Device, timeline: Timeline, cutoff: Int) {
+  require device.is_in_step_with(timeline)
+  require every ticket: Ticket {
+    if ticket.arrival <= cutoff { device.copies(ticket) == 0 }
+  }
+
+  claim timeline.has_released_up_to(device.profile, cutoff)
+
+  prove every id: BatchId {
+    if timeline.is_waiting(id) and timeline.pushed[id].profile == device.profile {
+      timeline.ticket_of(id) is some(ticket) and device.copies(ticket) == 1
+    }
+  }
+}

@@ -4,7 +4,7 @@
 import ./clock { Clock }
 import ./events { BatchId }
 import ./line { DeviceTime, Estimate, Point }
-import ./queue { Ticket }
+import ./timeline { Ticket }
 
 pub type Guess {
   // The first batch that was placed on the guess.

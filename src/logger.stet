@@ -1,8 +1,8 @@
 import ./counter { Counter, Rate, SampleRate }
+import ./events { DeviceId }
 import ./line { MaxDrift }
 import ./problem { Problem }
 import ./settings { ValidSettings }
-import ./track { Profile }
 
 // What a device's data sheet says.
 pub data Logger {
@@ -19,12 +19,32 @@ pub data Logger {
 
 pub type Channels = u16 where it >= 1
 
-pub fn Logger.profile(self, settings: ValidSettings) -> Profile fails Problem {
+// What's known about a device before it sends anything.
+pub data Profile {
+  device: DeviceId,
+  channels: Channels,
+  counter: Counter,
+  max_drift_ppb: MaxDrift,
+  settings: ValidSettings,
+}
+
+pub spec fn Profile.describes(self, logger: Logger) -> Bool {
+  @channels == logger.channels
+    and @counter.modulus == 1 << logger.counter_bits
+    and @counter.ticks_per_second == logger.ticks_per_second
+    and @counter.samples_per_second == logger.samples_per_second
+    and @max_drift_ppb == logger.max_drift_ppm * 1000
+}
+
+pub fn Logger.profile(self, device: DeviceId, settings: ValidSettings) -> Profile fails Problem {
   // Every counter that's accepted is one whose wraps are proved to be invisible.
   claim if succeeds { result.counter.wraps_slowly() }
+  claim if succeeds {
+    result.describes(self) and result.device == device and result.settings == settings
+  }
 
   if not 3 <= @counter_bits <= 64 { fail :bad_counter_bits }
-  if @channels == 0 { fail :bad_channels }
+  channels = Channels.of(@channels) else fail :bad_channels
   max_drift_ppb = MaxDrift.of(Int(@max_drift_ppm) * 1000) else fail :bad_drift
 
   ticks_per_second = Rate.of(@ticks_per_second) else fail :bad_rates
@@ -41,5 +61,5 @@ pub fn Logger.profile(self, settings: ValidSettings) -> Profile fails Problem {
     fail :wraps_too_fast
   }
 
-  Profile { counter, max_drift_ppb, settings }
+  Profile { device, channels, counter, max_drift_ppb, settings }
 }

@@ -2,6 +2,19 @@
 // restorer has ever made, oldest first.
 
 import ./events { Batch, BatchId, Event, Samples }
+import ./logger { Profile }
+
+// A batch that was accepted, with what was known of its device then, and its number of samples.
+pub data Pushed { batch: Batch, profile: Profile, count: Size }
+
+// All of the promises that hold after every call.
+pub spec fn are_kept(events: [Event], pushed: [Pushed]) -> Bool {
+  is_in_order(events)
+    and is_never_after_arrival(events)
+    and is_faithful(events, pushed)
+    and has_a_time_for_each_sample(events, pushed)
+    and has_no_repeats(events)
+}
 
 pub spec fn increases(times: [Int]) -> Bool {
   every later in 0..times.size {
@@ -39,14 +52,29 @@ pub spec fn is_never_after_arrival(events: [Event]) -> Bool {
 
 // Every batch that comes out is the one that was pushed under its id: values, device, counter and
 // arrival.
-pub spec fn is_faithful(events: [Event], pushed: [Batch]) -> Bool {
+pub spec fn is_faithful(events: [Event], pushed: [Pushed]) -> Bool {
   every event in events {
     match event {
-      :samples(samples) => pushed.get(samples.id) == samples.batch
-      :unplaced(unplaced) => pushed.get(unplaced.id) == unplaced.batch
+      :samples(samples) => pushed.get(samples.id)?.batch == samples.batch
+      :unplaced(unplaced) => pushed.get(unplaced.id)?.batch == unplaced.batch
       :new_run(_) | :gap(_) => true
     }
   }
+}
+
+// A batch that's placed has one time for each set of its device's channels.
+pub spec fn has_a_time_for_each_sample(events: [Event], pushed: [Pushed]) -> Bool {
+  every event in events {
+    if event is :samples(samples) {
+      pushed.get(samples.id) is some(origin)
+        and samples.times_ns.size * origin.profile.channels == samples.batch.values.size
+    }
+  }
+}
+
+// Whether a batch has been placed or handed back.
+pub spec fn has_come_out(events: [Event], id: Int) -> Bool {
+  events.count(event => id_in(event) is some(found) and found == id) > 0
 }
 
 // No batch comes out twice.

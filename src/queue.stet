@@ -4,11 +4,8 @@
 part proofs/queue
 
 import ./counter { Index, Wide }
-import ./events { Arrival, BatchId, max_time }
-import ./timeline { Count, Time }
-
-// A batch without its values, which wait in the timeline.
-pub data Ticket { id: BatchId, counter: u64, count: Count, arrival: Arrival }
+import ./events { Arrival, max_time }
+import ./timeline { Ticket, Time }
 
 // `index` is the number of the batch's first sample. The track's first batch begins at 0.
 pub data Held { ticket: Ticket, index: Index }

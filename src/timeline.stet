@@ -4,11 +4,16 @@
 
 import ./events { Batch, BatchId, DeviceId, Event, Gap, NewRun, Quality, Reason, Samples, Unplaced }
 import ./events { Arrival, max_time }
+import ./logger { Profile }
 import ./promises
+import ./promises { Pushed }
 
 // A sample can be from before the collector's clock began, and so have a negative time.
 pub type Time = Int where -max_time < it <= max_time
 pub type Count = Size where it >= 1
+
+// A batch without its values, which wait in the timeline.
+pub data Ticket { id: BatchId, counter: u64, count: Count, arrival: Arrival }
 
 // How a batch relates to the last one that was released for its device.
 pub type Link = begins_run | skips(Size)
@@ -36,20 +41,29 @@ pub type Timeline {
   ends: Map<DeviceId, End> = Map(),
   ready: List<Event> = [],
   // Every batch that was accepted, by its id.
-  pub readonly pushed: ProofOnly<List<Batch>> = proof_only([]),
+  pub readonly pushed: ProofOnly<List<Pushed>> = proof_only([]),
   // Every event that `deliver` has returned.
   pub readonly delivered: ProofOnly<List<Event>> = proof_only([]),
 }
   claim promises.is_in_order(@delivered + @ready)
   claim promises.is_never_after_arrival(@delivered + @ready)
   claim promises.is_faithful(@delivered + @ready, @pushed)
+  claim promises.has_a_time_for_each_sample(@delivered + @ready, @pushed)
   claim promises.has_no_repeats(@delivered + @ready)
+  claim every id in 0..@pushed.size {
+    @waiting.has(id) or promises.has_come_out(@delivered + @ready, id)
+  }
 
   // These are what keep those true from one batch to the next.
   claim @pushed.size == @next_id
   claim every _, end in @ends { end.run + @waiting.size <= @next_id }
   claim @waiting.size <= @next_id
-  claim every id, batch in @waiting { id < @pushed.size and batch == @pushed[id] }
+  claim every id, batch in @waiting { id < @pushed.size and batch == @pushed[id].batch }
+  claim every origin in @pushed {
+    origin.batch.device == origin.profile.device
+      and origin.count >= 1
+      and origin.count * origin.profile.channels == origin.batch.values.size
+  }
   claim every event in @delivered + @ready {
     if promises.id_in(event) is some(id) { not @waiting.has(id) }
   }
@@ -63,22 +77,80 @@ spec fn End.is_last_after(self, samples: Samples) -> Bool {
   samples.run < @run or (samples.run == @run and every time in samples.times_ns { time <= @time })
 }
 
+pub spec fn Timeline.is_waiting(self, id: BatchId) -> Bool { @waiting.has(id) }
+
+// Whether `deliver` has returned every event.
+pub spec fn Timeline.is_delivered(self) -> Bool { @ready.is_empty() }
+
+// The ticket that a batch was given.
+pub spec fn Timeline.ticket_of(self, id: BatchId) -> Ticket? {
+  origin = try @pushed.get(id)
+  Ticket {
+    id,
+    counter: origin.batch.counter,
+    count: try Count.of(origin.count),
+    arrival: origin.batch.arrival_ns,
+  }
+}
+
+// How many copies of a ticket a device should hold, which is 1 while its batch waits, or else 0.
+pub spec fn Timeline.awaits(self, profile: Profile, ticket: Ticket) -> Int {
+  id = ticket.id
+  if @is_waiting(id) and @ticket_of(id) == ticket and @pushed[id].profile == profile {
+    1
+  } else {
+    0
+  }
+}
+
+// Whether none of a device's batches that had arrived by `cutoff` is still waiting.
+pub spec fn Timeline.has_released_up_to(self, profile: Profile, cutoff: Int) -> Bool {
+  every id: BatchId {
+    if @is_waiting(id) and @pushed[id].profile == profile { @pushed[id].batch.arrival_ns > cutoff }
+  }
+}
+
+// Whether the only change since `before` is that some of one device's batches were released.
+pub spec fn Timeline.has_only_released(self, device: DeviceId, before: Timeline) -> Bool {
+  @pushed == before.pushed and @delivered == before.delivered and every id: BatchId {
+    @is_waiting(id) == before.is_waiting(id)
+      or (before.is_waiting(id) and @pushed[id].batch.device == device)
+  }
+}
+
+// Whether the only change since `before` is that this batch was released.
+pub spec fn Timeline.has_released(self, id: BatchId, before: Timeline) -> Bool {
+  @pushed == before.pushed and @delivered == before.delivered and every other: BatchId {
+    @is_waiting(other) == (before.is_waiting(other) and other != id)
+  }
+}
+
 pub fn Timeline.new() -> Timeline { Timeline {} }
 
 // Keeps a batch until it's placed or rejected.
-pub fn Timeline.accept(edit self, take batch: Batch) -> BatchId {
-  claim result == (old @pushed).size and @pushed == old @pushed + [batch]
+pub fn Timeline.accept(edit self, profile: Profile, take batch: Batch) -> Ticket {
+  require not batch.values.is_empty() and batch.values.size % profile.channels == 0
+  proved require batch.device == profile.device
+  claim result.id == (old @pushed).size and @ticket_of(result.id) == result
+  claim @pushed == old @pushed + [Pushed { batch: old batch, profile, count: result.count }]
+  claim every id: BatchId {
+    @is_waiting(id) == ((old self).is_waiting(id) or id == result.id)
+  }
 
-  @pushed = proof_only(@pushed + [batch])
-  id = @next_id
+  count = batch.values.size / profile.channels
+  ticket = Ticket { id: @next_id, counter: batch.counter, count, arrival: batch.arrival_ns }
+  @pushed = proof_only(@pushed + [Pushed { batch, profile, count }])
   @next_id += 1
-  @waiting[id] = batch
-  id
+  @waiting[ticket.id] = batch
+  ticket
 }
 
 // Gives a waiting batch the times nearest to the proposal that keep its run in order and don't pass
 // its arrival. If there are none, it rejects the batch and returns false.
 pub fn Timeline.place(edit self, id: BatchId, proposal: Proposal) -> Bool {
+  proved require @is_waiting(id) and proposal.count == @pushed[id].count
+  claim @has_released(id, old self)
+
   batch = @waiting.swap_remove(id) else panic("a batch is only released once")
   device = batch.device
   end = @ends.get(device)
@@ -106,13 +178,17 @@ pub fn Timeline.place(edit self, id: BatchId, proposal: Proposal) -> Bool {
 
 // Hands a waiting batch back without times.
 pub fn Timeline.reject(edit self, id: BatchId, reason: Reason) {
+  proved require @is_waiting(id)
+  claim @has_released(id, old self)
+
   batch = @waiting.swap_remove(id) else panic("a batch is only released once")
   @ready.push(:unplaced(Unplaced { id, batch, reason }))
 }
 
 // Returns the events that were made since the last call.
 pub fn Timeline.deliver(edit self) -> List<Event> {
-  claim @delivered == old @delivered + result
+  claim @delivered == old @delivered + result and @is_delivered()
+  claim result == old @ready
 
   @delivered = proof_only(@delivered + @ready)
   replace(edit @ready, [])

@@ -1,10 +1,25 @@
+import ./logger { Logger }
+import ./settings { Settings }
+
+fn Timeline.take_in(edit self, batch: Batch) -> BatchId {
+  logger = Logger {
+    counter_bits: 16,
+    ticks_per_second: 1000,
+    samples_per_second: 1000,
+    channels: 1,
+    max_drift_ppm: 100,
+  }
+
+  @accept(logger.profile(batch.device, Settings {}), batch).id
+}
+
 fn batch_at(arrival_ns: Int, device: DeviceId = 7) -> Batch {
   Batch { device, counter: 0, arrival_ns, values: [5, -6, 7, -8] }
 }
 
 // Places a batch of four samples, and returns the events that this made.
 fn Timeline.try_span(edit self, batch: Batch, link: Link, from: Time, to: Time) -> List<Event> {
-  id = @accept(batch)
+  id = @take_in(batch)
   _ = @place(id, Proposal {
     link,
     count: 4,
@@ -86,7 +101,7 @@ test "each device counts its own runs, and a new run isn't bound by the last" {
 
 test "a rejected batch keeps its values" {
   var timeline = Timeline()
-  id = timeline.accept(batch_at(50))
+  id = timeline.take_in(batch_at(50))
   timeline.reject(id, :stray)
   expect timeline.deliver() == [:unplaced(Unplaced { id, batch: batch_at(50), reason: :stray })]
 }

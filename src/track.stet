@@ -5,13 +5,10 @@ import ./clock { Clock }
 import ./counter { Counter, Distance, Index, Span, Wide }
 import ./events { Arrival, Quality, max_time }
 import ./guess { Guess }
-import ./line { Estimate, MaxDrift, Point }
-import ./queue { Held, Queue, Ticket }
-import ./settings { ValidSettings }
-import ./timeline { Count, Link, Proposal, Time, Timeline }
-
-// What's known about a device before it sends anything.
-pub data Profile { counter: Counter, max_drift_ppb: MaxDrift, settings: ValidSettings }
+import ./line { Estimate, Point }
+import ./logger { Profile }
+import ./queue { Held, Queue, copies_in }
+import ./timeline { Count, Link, Proposal, Ticket, Time, Timeline }
 
 pub type Track {
   pub readonly profile: Profile,
@@ -29,9 +26,30 @@ pub type Track {
   guess: Guess? = none,
 }
 
+// The batches that haven't been released, in the order of their samples.
+pub spec fn Track.items(self) -> [Held] { @queue.items() }
+
+// How many of those have this ticket.
+pub spec fn Track.copies(self, ticket: Ticket) -> Int { copies_in(@items(), ticket) }
+
+// Whether nothing has been released, and no batch arrived before the first.
+pub spec fn Track.is_rival(self) -> Bool {
+  @released_to is none and every held in @items() { held.ticket.arrival >= @first.arrival }
+}
+
+// Whether the timeline is waiting for every batch that's held, and none is held twice.
+pub spec fn Track.is_awaited_by(self, timeline: Timeline) -> Bool {
+  every ticket: Ticket { @copies(ticket) <= timeline.awaits(@profile, ticket) }
+}
+
 pub fn Track.new(profile: Profile, ticket: Ticket) -> Track {
+  claim result.profile == profile and result.first == ticket and result.is_rival()
+  claim every other: Ticket {
+    result.copies(other) == if other == ticket { 1 } else { 0 }
+  }
+
   first = Held { ticket, index: 0 }
-  clock = Clock(profile.settings, profile.max_drift_ppb, profile.point_of(first))
+  clock = Clock(profile.settings, profile.max_drift_ppb, point_of(profile, first))
   var queue = Queue()
   queue.add(first)
   Track { profile, clock, first: ticket, newest: first, on_time_at: ticket.arrival, queue }
@@ -39,8 +57,8 @@ pub fn Track.new(profile: Profile, ticket: Ticket) -> Track {
 
 // A batch can't leave its device before its last sample is taken, so that's the one to compare with
 // its arrival.
-fn Profile.point_of(self, held: Held) -> Point {
-  Point { device_ns: @counter.duration(held.end() - 1), collector_ns: held.ticket.arrival }
+fn point_of(profile: Profile, held: Held) -> Point {
+  Point { device_ns: profile.counter.duration(held.end() - 1), collector_ns: held.ticket.arrival }
 }
 
 // When the clock says that a sample was taken.
@@ -57,7 +75,7 @@ pub fn Track.began_by(self, deadline: Estimate?) -> Estimate {
 }
 
 pub fn Track.lateness_of(self, held: Held) -> Estimate {
-  @clock.line.lateness(@profile.point_of(held))
+  @clock.line.lateness(point_of(@profile, held))
 }
 
 // The batches that haven't been released, in the order of their samples.
@@ -74,6 +92,13 @@ pub fn Track.is_followed_by(self, reading: u64) -> Bool { @nearest_index(reading
 
 // Adds a batch if it plainly belongs here, and returns whether it did.
 pub fn Track.offer(edit self, ticket: Ticket) -> Bool {
+  claim @profile == old @profile and @first == old @first
+  claim if old @is_rival() and ticket.arrival >= @first.arrival { @is_rival() }
+  claim if not result { identical(self, old self) }
+  claim every other: Ticket {
+    @copies(other) == old @copies(other) + if result and other == ticket { 1 } else { 0 }
+  }
+
   index = Index.of(@nearest_index(ticket.counter)) else return false
   held = Held { ticket, index }
   if not @is_continued_by(held) { return false }
@@ -127,8 +152,8 @@ fn Track.note_jump(edit self, first: Held, end: Wide) {
   is_plain_loss = first.index > @newest.end() and @clock.is_confirmed()
   if is_plain_loss and not @could_have_booted(ticket.counter, ticket.arrival) { return }
 
-  since = Clock(@profile.settings, @profile.max_drift_ppb, @profile.point_of(first))
-  @guess = Guess(@guess, ticket, @profile.point_of(@newest).device_ns, since)
+  since = Clock(@profile.settings, @profile.max_drift_ppb, point_of(@profile, first))
+  @guess = Guess(@guess, ticket, point_of(@profile, @newest).device_ns, since)
 }
 
 pub fn Track.review_guess(edit self, now: Estimate) {
@@ -136,12 +161,17 @@ pub fn Track.review_guess(edit self, now: Estimate) {
 }
 
 fn Track.add(edit self, held: Held) {
+  claim every other in @items() { other == held or (old @items()).has(other) }
+  claim every ticket: Ticket {
+    @copies(ticket) == old @copies(ticket) + copies_in([held], ticket)
+  }
+
   @queue.add(held)
   if held.end() <= @newest.end() { return }
 
   @note_jump(held, held.end())
   @newest = held
-  point = @profile.point_of(held)
+  point = point_of(@profile, held)
   if @lateness_of(held) <= @leeway(point.device_ns) {
     @on_time_at = max(@on_time_at, held.ticket.arrival)
   }
@@ -165,28 +195,97 @@ pub fn Track.fits_at(self, index: Distance) -> Bool {
 // Takes over a rival's batches, given the index here of its first.
 pub fn Track.absorb(edit self, take rival: Track, index: Distance) {
   proved require rival.fits_at(index)
+  claim @profile == old @profile and @first == old @first
+  claim every ticket: Ticket {
+    @copies(ticket) == old @copies(ticket) + (old rival).copies(ticket)
+  }
 
   // A resend may join up with the newest batch, and then only its first batch shows the jump.
   if index < @newest.end() {
     @note_jump(Held { ticket: rival.first, index }, index + rival.newest.end())
   }
 
-  for held in rival.queue.all() { @add(Held { ..held, index: held.index + index }) }
+  batches = rival.queue.all()
+  for at, held in batches {
+    invariant every ticket: Ticket {
+      @copies(ticket) == old @copies(ticket) + copies_in(batches[..at], ticket)
+    }
+
+    @add(Held { ..held, index: held.index + index })
+  }
 }
 
 // Hands every batch back as a stray.
 pub fn Track.reject(take self, edit timeline: Timeline) {
-  for held in @queue.all() { timeline.reject(held.ticket.id, :stray) }
+  proved require @is_awaited_by(timeline)
+  claim timeline.has_only_released(old @profile.device, old timeline)
+  claim every ticket: Ticket {
+    timeline.awaits(old @profile, ticket)
+      == (old timeline).awaits(old @profile, ticket) - old @copies(ticket)
+  }
+
+  batches = @queue.all()
+  for at, held in batches {
+    invariant timeline.has_only_released(@profile.device, old timeline)
+    invariant every ticket: Ticket {
+      timeline.awaits(@profile, ticket)
+        == (old timeline).awaits(@profile, ticket) - copies_in(batches[..at], ticket)
+    }
+
+    proof counts_the_next(batches, at)
+    timeline.reject(held.ticket.id, :stray)
+  }
 }
 
 // Releases every batch that had arrived by `cutoff`, and those that belong before it.
 pub fn Track.release(edit self, cutoff: Wide, edit timeline: Timeline) {
   require cutoff <= 1 << 100
+  proved require @is_awaited_by(timeline)
+  claim @profile == old @profile and @first == old @first
+  claim timeline.has_only_released(@profile.device, old timeline)
+  claim every ticket: Ticket {
+    timeline.awaits(@profile, ticket) - @copies(ticket)
+      == (old timeline).awaits(@profile, ticket) - old @copies(ticket)
+  }
 
-  for due in @queue.take_due(cutoff) { @release_one(due.held, due.latest, edit timeline) }
+  claim every ticket: Ticket {
+    if ticket.arrival <= cutoff { @copies(ticket) == 0 }
+  }
+
+  dues = @queue.take_due(cutoff)
+  spec batches = dues.map(due => due.held)
+  prove every ticket: Ticket {
+    old @copies(ticket) == copies_in(batches, ticket) + @copies(ticket)
+  }
+
+  for at, due in dues {
+    invariant timeline.has_only_released(@profile.device, old timeline)
+    invariant every ticket: Ticket {
+      timeline.awaits(@profile, ticket)
+        == (old timeline).awaits(@profile, ticket) - copies_in(batches[..at], ticket)
+    }
+
+    proof counts_the_next(batches, at)
+    @release_one(due.held, due.latest, edit timeline)
+  }
+}
+
+proof fn counts_the_next(batches: [Held], at: Size) {
+  require at < batches.size
+  claim every ticket: Ticket {
+    copies_in(batches[..at + 1], ticket)
+      == copies_in(batches[..at], ticket) + if batches[at].ticket == ticket { 1 } else { 0 }
+  }
+
+  claim copies_in(batches[..at], batches[at].ticket) < copies_in(batches, batches[at].ticket)
+
+  prove batches == batches[..at] + [batches[at]] + batches[at + 1..]
 }
 
 fn Track.release_one(edit self, held: Held, latest: Time, edit timeline: Timeline) {
+  proved require timeline.awaits(@profile, held.ticket) == 1
+  claim timeline.has_released(held.ticket.id, old timeline)
+
   id = held.ticket.id
   if @released_to is some(next) and held.index < next { return timeline.reject(id, :overlaps) }
 
@@ -216,7 +315,7 @@ fn Track.propose(self, held: Held, latest: Time) -> Proposal? {
 }
 
 fn Track.quality_of(self, held: Held) -> Quality {
-  quality = @clock.quality(@profile.point_of(held).device_ns)
+  quality = @clock.quality(point_of(@profile, held).device_ns)
   is_guessed = @guess is some(guess) and guess.affects(held.ticket.id, @clock)
   if quality == :locked and is_guessed { :holdover } else { quality }
 }

@@ -5,6 +5,8 @@ const ms = 1_000_000
 
 // Counts its samples in 16 bits, and takes one each millisecond.
 const profile = Profile {
+  device: 1,
+  channels: 1,
   counter: Counter { modulus: 1 << 16, ticks_per_second: 1000, samples_per_second: 1000 },
   max_drift_ppb: 100_000,
   settings: Settings {},
@@ -13,9 +15,8 @@ const profile = Profile {
 type Bench { track: Track, timeline: Timeline }
 
 fn ticket(edit timeline: Timeline, counter: u64, arrival_ms: Int) -> Ticket {
-  arrival = arrival_ms * ms
-  id = timeline.accept(Batch { device: 1, counter, arrival_ns: arrival, values: [] })
-  Ticket { id, counter, count: 100, arrival }
+  values = List.filled(100, i32(0))
+  timeline.accept(profile, Batch { device: 1, counter, arrival_ns: arrival_ms * ms, values })
 }
 
 // Begins with a batch of 100 samples that arrives at 1 s.
