@@ -4,8 +4,9 @@
 // Add each device, push its batches as they arrive, and call `release` regularly. Every time is in
 // nanoseconds on the collector's clock, which mustn't be stepped.
 
-// A panic would abort the collector.
-must only panic explicitly
+// A panic would abort the collector, and an endless loop would hang it.
+must not panic
+must terminate
 
 import ./src/device { Device }
 import ./src/events { Arrival, Batch, BatchId, DeviceId, Event, max_time }
@@ -13,7 +14,7 @@ import ./src/logger { Logger }
 import ./src/problem { Problem }
 import ./src/promises
 import ./src/settings { Settings, ValidSettings }
-import ./src/timeline { Ticket, Timeline }
+import ./src/timeline { Timeline, max_batches }
 
 pub type Restorer { settings: ValidSettings, devices: Map<DeviceId, Device>, timeline: Timeline }
   // Every batch that hasn't come out yet is held by its device, just once.
@@ -74,7 +75,8 @@ export fn Restorer.push(
     == ((old @devices).get(device) is some(sender)
       and values.size > 0
       and values.size % sender.profile.channels == 0
-      and sender.last_arrival <= arrival_ns <= max_time)
+      and sender.last_arrival <= arrival_ns <= max_time
+      and old @timeline.pushed.size < max_batches)
 
   claim if succeeds {
     result == (old @timeline.pushed).size
@@ -90,6 +92,7 @@ export fn Restorer.push(
   if values.is_empty() or values.size % sender.profile.channels != 0 { fail :bad_batch_size }
   arrival = Arrival.of(arrival_ns) else fail :bad_arrival
   if arrival < sender.last_arrival { fail :arrival_went_back }
+  if @timeline.is_out_of_ids() { fail :out_of_ids }
 
   ticket = @timeline.accept(sender.profile, Batch { device, counter, arrival_ns: arrival, values })
   sender.push(ticket)

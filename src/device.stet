@@ -137,6 +137,7 @@ fn settle_doubts(
   claim rivals.is_empty() or now - rivals[0].first.arrival < run.profile.settings.max_hold_ns
 
   while not rivals.is_empty() {
+    decreases rivals.size
     invariant run.profile == old run.profile
       and timeline.has_only_released(run.profile.device, old timeline)
     invariant are_in_step(run, rivals.items(), timeline) and are_rivals(rivals.items(), run.profile)

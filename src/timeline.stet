@@ -12,6 +12,9 @@ import ./promises { Pushed }
 pub type Time = Int where -max_time < it <= max_time
 pub type Count = Size where it >= 1
 
+// There are no ids for more. At a million batches a second, these last for 2000 years.
+pub const max_batches = 1 << 56
+
 // A batch without its values, which wait in the timeline.
 pub data Ticket { id: BatchId, counter: u64, count: Count, arrival: Arrival }
 
@@ -127,10 +130,12 @@ pub spec fn Timeline.has_released(self, id: BatchId, before: Timeline) -> Bool {
 
 pub fn Timeline.new() -> Timeline { Timeline {} }
 
+pub fn Timeline.is_out_of_ids(self) -> Bool { @next_id >= max_batches }
+
 // Keeps a batch until it's placed or rejected.
 pub fn Timeline.accept(edit self, profile: Profile, take batch: Batch) -> Ticket {
   require not batch.values.is_empty() and batch.values.size % profile.channels == 0
-  proved require batch.device == profile.device
+  proved require batch.device == profile.device and not @is_out_of_ids()
   claim result.id == (old @pushed).size and @ticket_of(result.id) == result
   claim @pushed == old @pushed + [Pushed { batch: old batch, profile, count: result.count }]
   claim every id: BatchId {
