@@ -1,5 +1,7 @@
 // Turns readings of a counter that wraps into distances in samples.
 
+part proofs/counter
+
 pub const second = 1_000_000_000
 
 pub type Rate = Int where 1 <= it <= u32.max_value()
@@ -55,16 +57,23 @@ pub fn Counter.wraps_slowly(self) -> Bool {
   @modulus >= 8 and @modulus * @samples_per_second >= 4 * @ticks_per_second
 }
 
+// Whether a counter of samples goes from one reading to the other in that many samples, give or
+// take whole wraps. This says nothing of a counter that has several ticks to a sample.
+pub spec fn Counter.leads(self, from: Int, samples: Int, to: Int) -> Bool {
+  opaque
+  @ticks_per_second != @samples_per_second or (from + samples - to) % @modulus == 0
+}
+
 // The samples from one reading to another, with as many wraps as bring that nearest to `expected`.
 pub fn Counter.nearest_distance(self, from: u64, to: u64, expected: Size) -> Distance {
-  claim (result - expected).abs() <= @modulus + 1
+  claim (result - expected).abs() <= @modulus + 1 and @leads(from, result, to)
 
   @distance_within(from, to, expected, @modulus / 2)
 }
 
 // The samples from one reading to another, with as many wraps as fit in `limit` samples.
 pub fn Counter.longest_distance(self, from: u64, to: u64, limit: Distance) -> Wide {
-  claim (result - limit).abs() <= @modulus + 1
+  claim (result - limit).abs() <= @modulus + 1 and @leads(from, result, to)
 
   @distance_within(from, to, limit, 0)
 }
@@ -72,29 +81,13 @@ pub fn Counter.longest_distance(self, from: u64, to: u64, limit: Distance) -> Wi
 // Counts as many wraps as fit in `samples` and `slack` ticks more.
 fn Counter.distance_within(self, from: u64, to: u64, samples: Distance, slack: Ticks) -> Wide {
   require slack <= @modulus
-  claim (result - samples).abs() <= @modulus + 1
+  claim (result - samples).abs() <= @modulus + 1 and @leads(from, result, to)
 
   max_ticks = (samples * @ticks_per_second).floor_div(@samples_per_second) + slack
   ticks = max_ticks - (max_ticks - (i128(to) - from)).floor_mod(@modulus)
   proof stays_near(self, samples, max_ticks - slack, ticks)
+  proof counts_samples(self, from, to, max_ticks)
   (2 * ticks * @samples_per_second + @ticks_per_second).floor_div(2 * @ticks_per_second)
-}
-
-// A tick is no longer than a sample, so ticks that are within a wrap round to samples that are.
-proof fn stays_near(counter: Counter, samples: Distance, exact: i128, ticks: i128) {
-  spec tick_rate = counter.ticks_per_second
-  spec sample_rate = counter.samples_per_second
-  spec reach = counter.modulus + 1
-
-  require exact == (samples * tick_rate).floor_div(sample_rate)
-  require (ticks - exact).abs() <= counter.modulus
-
-  claim (samples - reach) * tick_rate <= ticks * sample_rate <= (samples + reach) * tick_rate
-  claim ((2 * ticks * sample_rate + tick_rate).floor_div(2 * tick_rate) - samples).abs() <= reach
-
-  prove (exact - counter.modulus) * sample_rate <= ticks * sample_rate
-  prove ticks * sample_rate <= (exact + counter.modulus) * sample_rate
-  prove counter.modulus * sample_rate <= counter.modulus * tick_rate
 }
 
 // Whenever a counter has really advanced by `ticks`, which is `samples` to the nearest sample, that
@@ -113,16 +106,4 @@ pub proof fn wraps_are_invisible(counter: Counter, from: u64, to: u64, ticks: u6
   spec expected = (samples * counter.ticks_per_second).floor_div(counter.samples_per_second)
   unwraps(from, ticks, expected + modulus / 2, modulus)
   rounds(ticks, samples, counter.ticks_per_second, counter.samples_per_second)
-}
-
-proof fn unwraps(from: u64, ticks: u64, max_ticks: i128, modulus: Modulus) {
-  require max_ticks - modulus < ticks <= max_ticks
-
-  claim (max_ticks - ((from + ticks) % modulus - from)).floor_mod(modulus) == max_ticks - ticks
-}
-
-proof fn rounds(ticks: u64, samples: Int, tick_rate: Rate, sample_rate: Rate) {
-  require -tick_rate < 2 * (ticks * sample_rate - samples * tick_rate) < tick_rate
-
-  claim (2 * ticks * sample_rate + tick_rate).floor_div(2 * tick_rate) == samples
 }

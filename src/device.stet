@@ -1,5 +1,7 @@
 // One device's current run, and the batches that may or may not belong to it.
 
+part proofs/device
+
 import ./counter { Wide }
 import ./doubt
 import ./events { Arrival, BatchId, max_time }
@@ -40,11 +42,12 @@ spec fn copies_among(rivals: [Track], ticket: Ticket) -> Int {
 
 // Whether the device holds one ticket for each of its batches that's waiting, and no others.
 pub spec fn Device.is_in_step_with(self, timeline: Timeline) -> Bool {
-  every ticket: Ticket { @copies(ticket) == timeline.awaits(@profile, ticket) }
+  (@run?.is_linked_to(timeline) else true)
+    and every ticket: Ticket { @copies(ticket) == timeline.awaits(@profile, ticket) }
 }
 
 spec fn are_in_step(run: Track, rivals: [Track], timeline: Timeline) -> Bool {
-  every ticket: Ticket {
+  run.is_linked_to(timeline) and every ticket: Ticket {
     run.copies(ticket) + copies_among(rivals, ticket) == timeline.awaits(run.profile, ticket)
   }
 }
@@ -61,6 +64,9 @@ pub fn Device.new(profile: Profile) -> Device { Device { profile } }
 pub fn Device.push(edit self, ticket: Ticket) {
   proved require ticket.arrival >= @last_arrival
   claim @profile == old @profile
+  claim @run is some(run)
+    and run.released_to == (old @run)?.released_to
+    and run.first == ((old @run)?.first else ticket)
   claim every other: Ticket {
     @copies(other) == old @copies(other) + if other == ticket { 1 } else { 0 }
   }
@@ -183,26 +189,3 @@ fn sequel_at(rivals: Deque<Track>) -> Estimate? {
 }
 
 fn first_searched(rivals: Deque<Track>) -> Size { max(rivals.size - rivals_searched, 0) }
-
-proof fn first_and_rest(rivals: [Track]) {
-  require not rivals.is_empty()
-  claim every ticket: Ticket {
-    copies_among(rivals, ticket)
-      == rivals[0].copies(ticket) + copies_among(rivals.without(0), ticket)
-  }
-}
-
-proof fn holds_all_that_wait(device: Device, timeline: Timeline, cutoff: Int) {
-  require device.is_in_step_with(timeline)
-  require every ticket: Ticket {
-    if ticket.arrival <= cutoff { device.copies(ticket) == 0 }
-  }
-
-  claim timeline.has_released_up_to(device.profile, cutoff)
-
-  prove every id: BatchId {
-    if timeline.is_waiting(id) and timeline.pushed[id].profile == device.profile {
-      timeline.ticket_of(id) is some(ticket) and device.copies(ticket) == 1
-    }
-  }
-}

@@ -4,7 +4,9 @@
 // whether it was delayed or its device restarted, but those after it can: congestion drains back to
 // the old clock, and a restart never does.
 
-import ./counter { Distance, Span, Wide, max_index }
+part proofs/doubt
+
+import ./counter { Distance, Span, Wide, leads_back, leads_on, max_index }
 import ./events { max_time }
 import ./line { Estimate }
 import ./track { Track }
@@ -30,6 +32,11 @@ pub fn judge(
   // **A normal wrap doesn't start a new run,** however long the device was silent.
   claim if run.nearest_index(rival.first.counter) == run.newest.end() {
     result is :wait | :same_run(_)
+  }
+
+  // A rival is only put where its counter leads.
+  claim if result is :same_run(index) and rival.profile == run.profile {
+    run.leads_to(index, rival.first.counter)
   }
 
   // **No doubt outlasts the longest hold.**
@@ -197,6 +204,8 @@ fn place_before(run: Track, rival: Track, sequel_at: Wide) -> Placing {
 
 // Counts as many wraps as fit, if the rival's newest batch began by `deadline`.
 fn place_by(run: Track, rival: Track, deadline: Wide) -> Placing {
+  claim if rival.profile == run.profile { run.leads_to(result.index, rival.first.counter) }
+
   counter = run.profile.counter
   last = run.newest
   time = rival.time_of(rival.newest.index)
@@ -209,8 +218,9 @@ fn place_by(run: Track, rival: Track, deadline: Wide) -> Placing {
   own_delay = if run.clock.is_settled() { 0 } else { run.profile.settings.hold_ns }
   earliness = min(leeway + own_delay, counter.wrap_time() / 2)
   limit = counter.samples_in(on_time_ns + earliness).clamp(-max_index, max_index) - last.index
-  index =
-    last.index + counter.longest_distance(last.ticket.counter, rival.newest.ticket.counter, limit)
+  distance = counter.longest_distance(last.ticket.counter, rival.newest.ticket.counter, limit)
+  proof leads_to_its_first(run, rival, distance)
+  index = last.index + distance
   lateness = time - run.time_of(index)
   Placing {
     index: index - rival.newest.index,

@@ -1,7 +1,7 @@
 // The promises about released events, as terms for claims. Each is about all the events that a
 // restorer has ever made, oldest first.
 
-import ./events { Batch, BatchId, Event, Samples }
+import ./events { Batch, BatchId, DeviceId, Event, Samples }
 import ./logger { Profile }
 
 // A batch that was accepted, with what was known of its device then, and its number of samples.
@@ -14,6 +14,7 @@ pub spec fn are_kept(events: [Event], pushed: [Pushed]) -> Bool {
     and is_faithful(events, pushed)
     and has_a_time_for_each_sample(events, pushed)
     and has_no_repeats(events)
+    and reports_every_break(events, pushed)
 }
 
 pub spec fn increases(times: [Int]) -> Bool {
@@ -84,6 +85,53 @@ pub spec fn has_no_repeats(events: [Event]) -> Bool {
       every earlier in 0..later { id_in(events[earlier]) != id }
     }
   }
+}
+
+// Each batch that's placed either begins its device's next run, or carries on from the device's
+// last one, with a gap if any samples are missing. There are no other runs or gaps.
+pub spec fn reports_every_break(events: [Event], pushed: [Pushed]) -> Bool {
+  each_may_follow(events, pushed) and not ends_with_a_break(events)
+}
+
+pub spec fn each_may_follow(events: [Event], pushed: [Pushed]) -> Bool {
+  every at in 0..events.size { may_follow(events[..at], events[at], pushed) }
+}
+
+spec fn ends_with_a_break(events: [Event]) -> Bool { events.last() is some(:new_run(_) | :gap(_)) }
+
+pub spec fn may_follow(before: [Event], event: Event, pushed: [Pushed]) -> Bool {
+  :samples(next) = event else return not ends_with_a_break(before)
+  device = next.batch.device
+  previous = last_placed(before, device)
+  if before.last() is some(:new_run(new_run)) {
+    return new_run.device == device
+      and new_run.run == next.run
+      and next.run == (previous?.run else 0) + 1
+  }
+
+  last = previous else return false
+  origin = pushed.get(next.id) else return false
+  missing = if before.last() is some(:gap(gap)) { gap.missing_samples } else { 0 }
+  next.run == last.run
+    and origin.profile.counter.leads(
+      last.batch.counter,
+      last.times_ns.size + missing,
+      next.batch.counter,
+    )
+    and if before.last() is some(:gap(gap)) {
+      missing > 0
+        and gap.device == device
+        and gap.run == next.run
+        and gap.after_ns == last.times_ns.last()
+        and gap.before_ns == next.times_ns.first()
+    }
+}
+
+// The device's latest batch that was given times.
+pub spec fn last_placed(events: [Event], device: DeviceId) -> Samples? {
+  event = try events.last()
+  if event is :samples(samples) and samples.batch.device == device { return samples }
+  last_placed(events[..events.size - 1], device)
 }
 
 pub spec fn id_in(event: Event) -> BatchId? {

@@ -2,6 +2,8 @@
 // library sees a batch's id and never its values, and only proposes times. So the promises about
 // what's released hold whatever a clock's fit gets wrong.
 
+part proofs/timeline
+
 import ./events { Batch, BatchId, DeviceId, Event, Gap, NewRun, Quality, Reason, Samples, Unplaced }
 import ./events { Arrival, max_time }
 import ./logger { Profile }
@@ -53,6 +55,7 @@ pub type Timeline {
   claim promises.is_faithful(@delivered + @ready, @pushed)
   claim promises.has_a_time_for_each_sample(@delivered + @ready, @pushed)
   claim promises.has_no_repeats(@delivered + @ready)
+  claim promises.reports_every_break(@delivered + @ready, @pushed)
   claim every id in 0..@pushed.size {
     @waiting.has(id) or promises.has_come_out(@delivered + @ready, id)
   }
@@ -75,6 +78,13 @@ pub type Timeline {
       @ends.get(samples.batch.device) is some(end) and end.is_last_after(samples)
     }
   }
+  claim every device: DeviceId {
+    match promises.last_placed(@delivered + @ready, device) {
+      some(last) =>
+        @ends.get(device) is some(end) and end.run == last.run and end.time == last.times_ns.last()
+      none => not @ends.has(device)
+    }
+  }
 
 spec fn End.is_last_after(self, samples: Samples) -> Bool {
   samples.run < @run or (samples.run == @run and every time in samples.times_ns { time <= @time })
@@ -84,6 +94,21 @@ pub spec fn Timeline.is_waiting(self, id: BatchId) -> Bool { @waiting.has(id) }
 
 // Whether `deliver` has returned every event.
 pub spec fn Timeline.is_delivered(self) -> Bool { @ready.is_empty() }
+
+pub spec fn Timeline.last_placed(self, device: DeviceId) -> Samples? {
+  promises.last_placed(@delivered + @ready, device)
+}
+
+// Whether a batch's counter is where a link from its device's last released sample leads.
+pub spec fn Timeline.may_link(self, origin: Pushed, link: Link) -> Bool {
+  :skips(missing) = link else return true
+  last = @last_placed(origin.batch.device) else return false
+  origin.profile.counter.leads(
+    last.batch.counter,
+    last.times_ns.size + missing,
+    origin.batch.counter,
+  )
+}
 
 // The ticket that a batch was given.
 pub spec fn Timeline.ticket_of(self, id: BatchId) -> Ticket? {
@@ -115,7 +140,7 @@ pub spec fn Timeline.has_released_up_to(self, profile: Profile, cutoff: Int) -> 
 
 // Whether the only change since `before` is that some of one device's batches were released.
 pub spec fn Timeline.has_only_released(self, device: DeviceId, before: Timeline) -> Bool {
-  @pushed == before.pushed and @delivered == before.delivered and every id: BatchId {
+  @has_only_changed(device, before) and every id: BatchId {
     @is_waiting(id) == before.is_waiting(id)
       or (before.is_waiting(id) and @pushed[id].batch.device == device)
   }
@@ -123,8 +148,16 @@ pub spec fn Timeline.has_only_released(self, device: DeviceId, before: Timeline)
 
 // Whether the only change since `before` is that this batch was released.
 pub spec fn Timeline.has_released(self, id: BatchId, before: Timeline) -> Bool {
-  @pushed == before.pushed and @delivered == before.delivered and every other: BatchId {
-    @is_waiting(other) == (before.is_waiting(other) and other != id)
+  @pushed.get(id) is some(origin)
+    and @has_only_changed(origin.batch.device, before)
+    and every other: BatchId {
+      @is_waiting(other) == (before.is_waiting(other) and other != id)
+    }
+}
+
+spec fn Timeline.has_only_changed(self, device: DeviceId, before: Timeline) -> Bool {
+  @pushed == before.pushed and @delivered == before.delivered and every other: DeviceId {
+    other == device or @last_placed(other) == before.last_placed(other)
   }
 }
 
@@ -138,6 +171,7 @@ pub fn Timeline.accept(edit self, profile: Profile, take batch: Batch) -> Ticket
   proved require batch.device == profile.device and not @is_out_of_ids()
   claim result.id == (old @pushed).size and @ticket_of(result.id) == result
   claim @pushed == old @pushed + [Pushed { batch: old batch, profile, count: result.count }]
+  claim every device: DeviceId { @last_placed(device) == (old self).last_placed(device) }
   claim every id: BatchId {
     @is_waiting(id) == ((old self).is_waiting(id) or id == result.id)
   }
@@ -154,29 +188,47 @@ pub fn Timeline.accept(edit self, profile: Profile, take batch: Batch) -> Ticket
 // its arrival. If there are none, it rejects the batch and returns false.
 pub fn Timeline.place(edit self, id: BatchId, proposal: Proposal) -> Bool {
   proved require @is_waiting(id) and proposal.count == @pushed[id].count
+  proved require @may_link(@pushed[id], proposal.link)
+  spec origin = (old @pushed)[id]
   claim @has_released(id, old self)
+  claim if result {
+    @last_placed(origin.batch.device) is some(last)
+      and last.batch == origin.batch
+      and last.times_ns.size == origin.count
+  } else {
+    @last_placed(origin.batch.device) == (old self).last_placed(origin.batch.device)
+  }
 
   batch = @waiting.swap_remove(id) else panic("a batch is only released once")
   device = batch.device
   end = @ends.get(device)
   previous: Int? = if proposal.link is :begins_run { none } else { end?.time }
   (from, to) = span(proposal, previous, batch.arrival_ns) else {
-    @ready.push(:unplaced(Unplaced { id, batch, reason: :no_room }))
+    add_event(edit @ready, :unplaced(Unplaced { id, batch, reason: :no_room }), @delivered, @pushed)
     return false
   }
 
   times_ns = spread(from, to, proposal.count)
   run = (end?.run else 0) + if previous is none { 1 } else { 0 }
-  if previous is none { @ready.push(:new_run(NewRun { device, run })) }
+  if previous is none {
+    add_event(edit @ready, :new_run(NewRun { device, run }), @delivered, @pushed)
+  }
+
   if previous is some(after_ns)
       and proposal.link is :skips(missing_samples)
       and missing_samples > 0 {
-    @ready.push(:gap(Gap { device, run, missing_samples, after_ns, before_ns: times_ns[0] }))
+    gap = Gap { device, run, missing_samples, after_ns, before_ns: times_ns[0] }
+    add_event(edit @ready, :gap(gap), @delivered, @pushed)
   }
 
   moved = max((i128(from) - proposal.from).abs(), (i128(to) - proposal.to).abs())
   quality = if moved > proposal.tolerance { Quality.adjusted } else { proposal.quality }
-  @ready.push(:samples(Samples { id, batch, run, quality, times_ns }))
+  add_event(
+    edit @ready,
+    :samples(Samples { id, batch, run, quality, times_ns }),
+    @delivered,
+    @pushed,
+  )
   @ends[device] = End { run, time: to }
   true
 }
@@ -185,9 +237,34 @@ pub fn Timeline.place(edit self, id: BatchId, proposal: Proposal) -> Bool {
 pub fn Timeline.reject(edit self, id: BatchId, reason: Reason) {
   proved require @is_waiting(id)
   claim @has_released(id, old self)
+  claim every device: DeviceId { @last_placed(device) == (old self).last_placed(device) }
 
   batch = @waiting.swap_remove(id) else panic("a batch is only released once")
-  @ready.push(:unplaced(Unplaced { id, batch, reason }))
+  add_event(edit @ready, :unplaced(Unplaced { id, batch, reason }), @delivered, @pushed)
+}
+
+fn add_event(
+  edit ready: List<Event>,
+  take event: Event,
+  delivered: ProofOnly<List<Event>>,
+  pushed: ProofOnly<List<Pushed>>,
+) {
+  proved require promises.each_may_follow(delivered + ready, pushed)
+    and promises.may_follow(delivered + ready, event, pushed)
+  claim ready == old ready + [old event]
+    and delivered + ready == (delivered + old ready) + [old event]
+  claim promises.each_may_follow(delivered + ready, pushed)
+  claim every device: DeviceId {
+    promises.last_placed(delivered + ready, device)
+      == if old event is :samples(samples) and samples.batch.device == device {
+        samples
+      } else {
+        promises.last_placed(delivered + old ready, device)
+      }
+  }
+
+  proof one_more_follows(delivered + ready, event, pushed)
+  ready.push(event)
 }
 
 // Returns the events that were made since the last call.

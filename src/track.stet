@@ -1,8 +1,10 @@
 // Batches whose counters belong together, with the clock that's fitted to them. A track puts them
 // in order, and holds them until they're due.
 
+part proofs/track
+
 import ./clock { Clock }
-import ./counter { Counter, Distance, Index, Span, Wide }
+import ./counter { Counter, Distance, Index, Span, Wide, leads_back, leads_nowhere, leads_on }
 import ./events { Arrival, Quality, max_time }
 import ./guess { Guess }
 import ./line { Estimate, Point }
@@ -21,9 +23,26 @@ pub type Track {
   pub readonly on_time_at: Arrival,
   queue: Queue,
   // The number of the sample after the last one that was released.
-  released_to: Distance? = none,
+  pub readonly released_to: Distance? = none,
   // The latest jump in the counter that a restart could explain.
   guess: Guess? = none,
+}
+  claim @is_in_place(@newest) and every held in @items() { @is_in_place(held) }
+
+// Whether a batch's index is where its counter leads.
+pub spec fn Track.is_in_place(self, held: Held) -> Bool {
+  @leads_to(held.index, held.ticket.counter)
+}
+
+pub spec fn Track.leads_to(self, index: Int, reading: u64) -> Bool {
+  @profile.counter.leads(@first.counter, index, reading)
+}
+
+// Whether the device's last batch on the timeline is the last that this track released.
+pub spec fn Track.is_linked_to(self, timeline: Timeline) -> Bool {
+  next = @released_to else return true
+  timeline.last_placed(@profile.device) is some(last)
+    and @leads_to(next - last.times_ns.size, last.batch.counter)
 }
 
 // The batches that haven't been released, in the order of their samples.
@@ -48,6 +67,7 @@ pub fn Track.new(profile: Profile, ticket: Ticket) -> Track {
     result.copies(other) == if other == ticket { 1 } else { 0 }
   }
 
+  proof leads_nowhere(profile.counter, ticket.counter)
   first = Held { ticket, index: 0 }
   clock = Clock(profile.settings, profile.max_drift_ppb, point_of(profile, first))
   var queue = Queue()
@@ -83,8 +103,12 @@ pub fn Track.held(self) -> List<Held> { @queue.all() }
 
 // The index that a counter's reading has if it's within half a wrap of the newest batch's end.
 pub fn Track.nearest_index(self, reading: u64) -> Distance {
+  claim @leads_to(result, reading)
+
   last = @newest.ticket
-  @newest.index + @profile.counter.nearest_distance(last.counter, reading, last.count)
+  distance = @profile.counter.nearest_distance(last.counter, reading, last.count)
+  proof leads_on(@profile.counter, @first.counter, @newest.index, last.counter, distance, reading)
+  @newest.index + distance
 }
 
 // Whether a reading is the one that the newest batch leads to, give or take whole wraps.
@@ -92,7 +116,7 @@ pub fn Track.is_followed_by(self, reading: u64) -> Bool { @nearest_index(reading
 
 // Adds a batch if it plainly belongs here, and returns whether it did.
 pub fn Track.offer(edit self, ticket: Ticket) -> Bool {
-  claim @profile == old @profile and @first == old @first
+  claim @profile == old @profile and @first == old @first and @released_to == old @released_to
   claim if old @is_rival() and ticket.arrival >= @first.arrival { @is_rival() }
   claim if not result { identical(self, old self) }
   claim every other: Ticket {
@@ -161,6 +185,7 @@ pub fn Track.review_guess(edit self, now: Estimate) {
 }
 
 fn Track.add(edit self, held: Held) {
+  proved require @is_in_place(held)
   claim every other in @items() { other == held or (old @items()).has(other) }
   claim every ticket: Ticket {
     @copies(ticket) == old @copies(ticket) + copies_in([held], ticket)
@@ -195,6 +220,7 @@ pub fn Track.fits_at(self, index: Distance) -> Bool {
 // Takes over a rival's batches, given the index here of its first.
 pub fn Track.absorb(edit self, take rival: Track, index: Distance) {
   proved require rival.fits_at(index)
+  proved require rival.profile == @profile and @leads_to(index, rival.first.counter)
   claim @profile == old @profile and @first == old @first
   claim every ticket: Ticket {
     @copies(ticket) == old @copies(ticket) + (old rival).copies(ticket)
@@ -211,6 +237,9 @@ pub fn Track.absorb(edit self, take rival: Track, index: Distance) {
       @copies(ticket) == old @copies(ticket) + copies_in(batches[..at], ticket)
     }
 
+    proof leads_on(
+      @profile.counter, @first.counter, index, rival.first.counter, held.index, held.ticket.counter,
+    )
     @add(Held { ..held, index: held.index + index })
   }
 }
@@ -219,6 +248,7 @@ pub fn Track.absorb(edit self, take rival: Track, index: Distance) {
 pub fn Track.reject(take self, edit timeline: Timeline) {
   proved require @is_awaited_by(timeline)
   claim timeline.has_only_released(old @profile.device, old timeline)
+  claim timeline.last_placed(old @profile.device) == (old timeline).last_placed(old @profile.device)
   claim every ticket: Ticket {
     timeline.awaits(old @profile, ticket)
       == (old timeline).awaits(old @profile, ticket) - old @copies(ticket)
@@ -226,6 +256,7 @@ pub fn Track.reject(take self, edit timeline: Timeline) {
 
   batches = @queue.all()
   for at, held in batches {
+    invariant timeline.last_placed(@profile.device) == (old timeline).last_placed(@profile.device)
     invariant timeline.has_only_released(@profile.device, old timeline)
     invariant every ticket: Ticket {
       timeline.awaits(@profile, ticket)
@@ -240,7 +271,8 @@ pub fn Track.reject(take self, edit timeline: Timeline) {
 // Releases every batch that had arrived by `cutoff`, and those that belong before it.
 pub fn Track.release(edit self, cutoff: Wide, edit timeline: Timeline) {
   require cutoff <= 1 << 100
-  proved require @is_awaited_by(timeline)
+  proved require @is_awaited_by(timeline) and @is_linked_to(timeline)
+  claim @is_linked_to(timeline)
   claim @profile == old @profile and @first == old @first
   claim timeline.has_only_released(@profile.device, old timeline)
   claim every ticket: Ticket {
@@ -258,7 +290,9 @@ pub fn Track.release(edit self, cutoff: Wide, edit timeline: Timeline) {
     old @copies(ticket) == copies_in(batches, ticket) + @copies(ticket)
   }
 
+  prove every held in batches { @is_in_place(held) }
   for at, due in dues {
+    invariant @is_linked_to(timeline)
     invariant timeline.has_only_released(@profile.device, old timeline)
     invariant every ticket: Ticket {
       timeline.awaits(@profile, ticket)
@@ -270,26 +304,16 @@ pub fn Track.release(edit self, cutoff: Wide, edit timeline: Timeline) {
   }
 }
 
-proof fn counts_the_next(batches: [Held], at: Size) {
-  require at < batches.size
-  claim every ticket: Ticket {
-    copies_in(batches[..at + 1], ticket)
-      == copies_in(batches[..at], ticket) + if batches[at].ticket == ticket { 1 } else { 0 }
-  }
-
-  claim copies_in(batches[..at], batches[at].ticket) < copies_in(batches, batches[at].ticket)
-
-  prove batches == batches[..at] + [batches[at]] + batches[at + 1..]
-}
-
 fn Track.release_one(edit self, held: Held, latest: Time, edit timeline: Timeline) {
   proved require timeline.awaits(@profile, held.ticket) == 1
-  claim timeline.has_released(held.ticket.id, old timeline)
+  proved require @is_in_place(held) and @is_linked_to(timeline)
+  claim timeline.has_released(held.ticket.id, old timeline) and @is_linked_to(timeline)
 
   id = held.ticket.id
   if @released_to is some(next) and held.index < next { return timeline.reject(id, :overlaps) }
 
   proposal = @propose(held, latest) else return timeline.reject(id, :no_room)
+  proof measures_the_gap(self, held, timeline)
   if timeline.place(id, proposal) { @released_to = held.end() }
 }
 

@@ -103,6 +103,8 @@ pub fn Bench.restart(edit self, downtime: Int, sample: Int = 0) {
 pub data Outcome {
   runs: Int = 0,
   gaps: List<Int> = [],
+  // Whether any gap was other than a whole number of batches.
+  has_odd_gap: Bool = false,
   unplaced: Int = 0,
   // The marks that were seen, in the order that they first were.
   qualities: List<Quality> = [],
@@ -142,7 +144,10 @@ fn Bench.sum_up(self, events: [Event]) -> Outcome {
   for event in events {
     match event {
       :new_run(_) => outcome.runs += 1
-      :gap(gap) => outcome.gaps.push(gap.missing_samples / @batch_size)
+      :gap(gap) => {
+        outcome.gaps.push(gap.missing_samples / @batch_size)
+        if gap.missing_samples % @batch_size != 0 { outcome.has_odd_gap = true }
+      }
       :unplaced(_) => outcome.unplaced += 1
       :samples(samples) => {
         taken = @taken[samples.batch.values[0]]
@@ -174,6 +179,7 @@ pub fn Outcome.is_exact(
 ) -> Bool {
   @runs == runs
     and @gaps == gaps
+    and not @has_odd_gap
     and @unplaced == unplaced
     and not @mixes_boots
     and @worst_error < tolerance

@@ -1,5 +1,7 @@
 // Whatever the network does here, the logger never restarts.
 
+import random
+import ../src/logger { Logger }
 import ./bench { Bench, ms, narrow, second, wide }
 
 fn after_prompt_start() -> Bench {
@@ -49,6 +51,24 @@ test "an outage is a gap of the right size, even if it's a whole number of wraps
   bench.lose(lost)
   bench.send_promptly(100)
   expect bench.play().is_exact(runs: 1, gaps: [lost])
+}
+
+// The claims only give a gap's size for a counter of samples.
+test "a gap is right to the sample if a sample isn't a whole number of ticks" (seed: u32) {
+  var rng = random.new(seed)
+  counters: List<(u8, u32)> = [(32, 1_000_000), (20, 32_768), (18, 6401)]
+  (counter_bits, ticks_per_second) = counters[rng.below(counters.size)]
+  logger = Logger { ..wide, counter_bits, ticks_per_second, samples_per_second: 3200 }
+  var bench = Bench(logger, uptime_ms: rng.below(1 << 30), batch_size: rng.between(100, 400))
+  bench.period_ns = second / 3200
+  bench.send_promptly(200)
+  gaps = List.filled_by(4, _ => rng.between(1, if rng.chance(0.5) { 10 } else { 2000 }))
+  for lost in gaps {
+    bench.lose(lost)
+    bench.send_promptly(rng.between(2, 60))
+  }
+
+  expect bench.play().is_exact(runs: 1, gaps)
 }
 
 test "a few delayed batches between two outages aren't a restart" {

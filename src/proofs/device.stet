@@ -1,0 +1,24 @@
+part of device
+
+proof fn first_and_rest(rivals: [Track]) {
+  require not rivals.is_empty()
+  claim every ticket: Ticket {
+    copies_among(rivals, ticket)
+      == rivals[0].copies(ticket) + copies_among(rivals.without(0), ticket)
+  }
+}
+
+proof fn holds_all_that_wait(device: Device, timeline: Timeline, cutoff: Int) {
+  require device.is_in_step_with(timeline)
+  require every ticket: Ticket {
+    if ticket.arrival <= cutoff { device.copies(ticket) == 0 }
+  }
+
+  claim timeline.has_released_up_to(device.profile, cutoff)
+
+  prove every id: BatchId {
+    if timeline.is_waiting(id) and timeline.pushed[id].profile == device.profile {
+      timeline.ticket_of(id) is some(ticket) and device.copies(ticket) == 1
+    }
+  }
+}

@@ -1,0 +1,37 @@
+part of track
+
+proof fn counts_the_next(batches: [Held], at: Size) {
+  require at < batches.size
+  claim every ticket: Ticket {
+    copies_in(batches[..at + 1], ticket)
+      == copies_in(batches[..at], ticket) + if batches[at].ticket == ticket { 1 } else { 0 }
+  }
+
+  claim copies_in(batches[..at], batches[at].ticket) < copies_in(batches, batches[at].ticket)
+
+  prove batches == batches[..at] + [batches[at]] + batches[at + 1..]
+}
+
+proof fn measures_the_gap(track: Track, held: Held, timeline: Timeline) {
+  spec counter = track.profile.counter
+
+  require track.is_in_place(held) and track.is_linked_to(timeline)
+
+  claim if track.released_to is some(next)
+      and timeline.last_placed(track.profile.device) is some(last) {
+    counter.leads(last.batch.counter, last.times_ns.size + (held.index - next), held.ticket.counter)
+  }
+
+  if track.released_to is some(next) and timeline.last_placed(track.profile.device) is some(last) {
+    spec start = next - last.times_ns.size
+    leads_back(counter, track.first.counter, start, last.batch.counter)
+    leads_on(
+      counter,
+      last.batch.counter,
+      -start,
+      track.first.counter,
+      held.index,
+      held.ticket.counter,
+    )
+  }
+}
