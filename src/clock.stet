@@ -133,6 +133,11 @@ pub fn Clock.observe(edit self, point: Point) {
     @line == old @line
   }
 
+  // Only a prompt batch confirms the clock, unless a batch begins it afresh.
+  claim @confirmed_at == old @confirmed_at
+    or old @line.lateness(point) <= @settings.jitter_ns
+    or not @is_settled()
+
   // A prompt batch ends a streak, so the next delayed one stands alone.
   claim if old (@is_news(point) and @line.lateness(point) <= @settings.jitter_ns) {
     @streak is none

@@ -18,6 +18,14 @@ pub type Guess {
   stranded_before: BatchId,
 }
 
+// Whether a batch was placed on the guess, and the guess hasn't been accepted for it.
+pub spec fn Guess.covers(self, id: BatchId) -> Bool {
+  id < @stranded_before or (@is_open and id >= @first.id)
+}
+
+// Whether any batch from after the jump has been prompt by the run's clock, or begun it afresh.
+pub spec fn Guess.has_a_witness(self, run: Clock) -> Bool { run.confirmed_at > @jumped_from }
+
 // A guess that's made on top of an open one covers its batches too.
 pub fn Guess.new(
   earlier: Guess?,
@@ -25,15 +33,20 @@ pub fn Guess.new(
   jumped_from: DeviceTime,
   take since: Clock,
 ) -> Guess {
-  is_covered = earlier is some(guess) and guess.is_open and guess.first.id < ticket.id
-  first = if earlier is some(guess) and is_covered { guess.first } else { ticket }
+  first = match earlier {
+    some(guess) if guess.is_open and guess.first.id < ticket.id => guess.first
+    else => ticket
+  }
+
   Guess { first, jumped_from, since, stranded_before: earlier?.stranded_before else 0 }
 }
 
 // If the counter jumps again before the device was seen to be live, whole wraps may have been lost
 // at either jump. Later batches then say nothing about those in between.
 pub fn Guess.note_jump(edit self, id: BatchId, run: Clock) {
-  if @is_open and not @was_live(run) { @stranded_before = max(@stranded_before, id) }
+  if @is_open and id != @first.id and not @was_live(run) {
+    @stranded_before = max(@stranded_before, id)
+  }
 }
 
 pub fn Guess.observe(edit self, point: Point) {

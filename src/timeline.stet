@@ -92,6 +92,9 @@ spec fn End.is_last_after(self, samples: Samples) -> Bool {
 
 pub spec fn Timeline.is_waiting(self, id: BatchId) -> Bool { @waiting.has(id) }
 
+// Whether an event has been made since `deliver` was last called.
+pub spec fn Timeline.has_made(self, event: Event) -> Bool { @ready.has(event) }
+
 // Whether `deliver` has returned every event.
 pub spec fn Timeline.is_delivered(self) -> Bool { @ready.is_empty() }
 
@@ -199,6 +202,12 @@ pub fn Timeline.place(edit self, id: BatchId, proposal: Proposal) -> Bool {
     @last_placed(origin.batch.device) == (old self).last_placed(origin.batch.device)
   }
 
+  claim every samples: Samples {
+    if @has_made(:samples(samples)) and not (old self).has_made(:samples(samples)) {
+      samples.id == id and (samples.quality == proposal.quality or samples.quality == :adjusted)
+    }
+  }
+
   batch = @waiting.swap_remove(id) else panic("a batch is only released once")
   device = batch.device
   end = @ends.get(device)
@@ -238,6 +247,9 @@ pub fn Timeline.reject(edit self, id: BatchId, reason: Reason) {
   proved require @is_waiting(id)
   claim @has_released(id, old self)
   claim every device: DeviceId { @last_placed(device) == (old self).last_placed(device) }
+  claim every samples: Samples {
+    @has_made(:samples(samples)) == (old self).has_made(:samples(samples))
+  }
 
   batch = @waiting.swap_remove(id) else panic("a batch is only released once")
   add_event(edit @ready, :unplaced(Unplaced { id, batch, reason }), @delivered, @pushed)

@@ -5,7 +5,7 @@ part proofs/track
 
 import ./clock { Clock }
 import ./counter { Counter, Distance, Index, Span, Wide, leads_back, leads_nowhere, leads_on }
-import ./events { Arrival, Quality, max_time }
+import ./events { Arrival, BatchId, Quality, Samples, max_time }
 import ./guess { Guess }
 import ./line { Estimate, Point }
 import ./logger { Profile }
@@ -50,6 +50,37 @@ pub spec fn Track.items(self) -> [Held] { @queue.items() }
 
 // How many of those have this ticket.
 pub spec fn Track.copies(self, ticket: Ticket) -> Int { copies_in(@items(), ticket) }
+
+// Whether a batch's times rest on a guess about a restart that hasn't been accepted.
+pub spec fn Track.is_guessed(self, id: BatchId) -> Bool {
+  @guess is some(guess) and guess.covers(id)
+}
+
+// Whether they do, and no batch from after the jump has been prompt.
+pub spec fn Track.is_unwitnessed(self, id: BatchId) -> Bool {
+  @guess is some(guess) and guess.covers(id) and not guess.has_a_witness(@clock)
+}
+
+// Whether a restart could explain batches that begin with `first` and end before the sample `end`.
+// They carry the track on, from a counter that went back or could have begun from zero.
+pub spec fn Track.may_hide_a_restart(self, first: Ticket, index: Int, end: Int) -> Bool {
+  end > @newest.end()
+    and (index < @newest.end()
+      or (index > @newest.end() and @could_have_booted(first.counter, first.arrival)))
+}
+
+// Whether a batch and all that are pushed after it rest on a guess.
+pub spec fn Track.is_guessed_from(self, first: BatchId) -> Bool {
+  every id: BatchId {
+    if id >= first { @is_guessed(id) }
+  }
+}
+
+pub spec fn Track.keeps_the_guesses_of(self, before: Track) -> Bool {
+  every id: BatchId {
+    if before.is_guessed(id) { @is_guessed(id) }
+  }
+}
 
 // Whether nothing has been released, and no batch arrived before the first.
 pub spec fn Track.is_rival(self) -> Bool {
@@ -119,6 +150,15 @@ pub fn Track.offer(edit self, ticket: Ticket) -> Bool {
   claim @profile == old @profile and @first == old @first and @released_to == old @released_to
   claim if old @is_rival() and ticket.arrival >= @first.arrival { @is_rival() }
   claim if not result { identical(self, old self) }
+
+  // **Keeping a batch that a restart could explain is a guess,** and no batch ends a guess.
+  spec place = (old self).nearest_index(ticket.counter)
+  claim if result and (old self).may_hide_a_restart(ticket, place, place + ticket.count) {
+    @is_guessed_from(ticket.id)
+  }
+
+  claim @keeps_the_guesses_of(old self)
+
   claim every other: Ticket {
     @copies(other) == old @copies(other) + if result and other == ticket { 1 } else { 0 }
   }
@@ -169,6 +209,12 @@ pub fn Track.could_have_booted(self, reading: u64, time: Estimate) -> Bool {
 // on from a counter that went back, or that could have begun from zero, adding them is a guess. So
 // is any jump before the clock is confirmed, since nothing then says how many wraps it took.
 fn Track.note_jump(edit self, first: Held, end: Wide) {
+  claim if (old self).may_hide_a_restart(first.ticket, first.index, end) {
+    @is_guessed_from(first.ticket.id)
+  }
+
+  claim @keeps_the_guesses_of(old self)
+
   ticket = first.ticket
   if end <= @newest.end() or first.index == @newest.end() { return }
 
@@ -181,11 +227,21 @@ fn Track.note_jump(edit self, first: Held, end: Wide) {
 }
 
 pub fn Track.review_guess(edit self, now: Estimate) {
+  // **Only a prompt batch from after the jump bears a guess out.**
+  claim every id: BatchId {
+    if (old self).is_unwitnessed(id) { @is_guessed(id) }
+  }
+
   if edit @guess is some(guess) { guess.review(@clock, now) }
 }
 
 fn Track.add(edit self, held: Held) {
   proved require @is_in_place(held)
+  claim if (old self).may_hide_a_restart(held.ticket, held.index, held.end()) {
+    @is_guessed_from(held.ticket.id)
+  }
+
+  claim @keeps_the_guesses_of(old self)
   claim every other in @items() { other == held or (old @items()).has(other) }
   claim every ticket: Ticket {
     @copies(ticket) == old @copies(ticket) + copies_in([held], ticket)
@@ -226,13 +282,21 @@ pub fn Track.absorb(edit self, take rival: Track, index: Distance) {
     @copies(ticket) == old @copies(ticket) + (old rival).copies(ticket)
   }
 
-  // A resend may join up with the newest batch, and then only its first batch shows the jump.
-  if index < @newest.end() {
-    @note_jump(Held { ticket: rival.first, index }, index + rival.newest.end())
+  // **Keeping a rival that a restart could explain is a guess,** whichever verdict let it in.
+  claim if (old self).may_hide_a_restart(old rival.first, index, index + old rival.newest.end()) {
+    @is_guessed_from(old rival.first.id)
   }
+
+  claim @keeps_the_guesses_of(old self)
+
+  // The first batch to arrive may be a resend, or have overtaken others, and then `add` wouldn't
+  // see it jump.
+  @note_jump(Held { ticket: rival.first, index }, index + rival.newest.end())
+  spec noted = self
 
   batches = rival.queue.all()
   for at, held in batches {
+    invariant @keeps_the_guesses_of(noted)
     invariant every ticket: Ticket {
       @copies(ticket) == old @copies(ticket) + copies_in(batches[..at], ticket)
     }
@@ -284,6 +348,13 @@ pub fn Track.release(edit self, cutoff: Wide, edit timeline: Timeline) {
     if ticket.arrival <= cutoff { @copies(ticket) == 0 }
   }
 
+  // **Times that rest on a guess are never locked.**
+  claim every samples: Samples {
+    if timeline.has_made(:samples(samples)) and not (old timeline).has_made(:samples(samples)) {
+      samples.quality != :locked or not @is_guessed(samples.id)
+    }
+  }
+
   dues = @queue.take_due(cutoff)
   spec batches = dues.map(due => due.held)
   prove every ticket: Ticket {
@@ -293,6 +364,12 @@ pub fn Track.release(edit self, cutoff: Wide, edit timeline: Timeline) {
   prove every held in batches { @is_in_place(held) }
   for at, due in dues {
     invariant @is_linked_to(timeline)
+    invariant every samples: Samples {
+      if timeline.has_made(:samples(samples)) and not (old timeline).has_made(:samples(samples)) {
+        samples.quality != :locked or not @is_guessed(samples.id)
+      }
+    }
+
     invariant timeline.has_only_released(@profile.device, old timeline)
     invariant every ticket: Ticket {
       timeline.awaits(@profile, ticket)
@@ -308,6 +385,11 @@ fn Track.release_one(edit self, held: Held, latest: Time, edit timeline: Timelin
   proved require timeline.awaits(@profile, held.ticket) == 1
   proved require @is_in_place(held) and @is_linked_to(timeline)
   claim timeline.has_released(held.ticket.id, old timeline) and @is_linked_to(timeline)
+  claim every samples: Samples {
+    if timeline.has_made(:samples(samples)) and not (old timeline).has_made(:samples(samples)) {
+      samples.quality != :locked or not @is_guessed(samples.id)
+    }
+  }
 
   id = held.ticket.id
   if @released_to is some(next) and held.index < next { return timeline.reject(id, :overlaps) }
