@@ -15,6 +15,7 @@ import ./src/problem { Problem }
 import ./src/promises
 import ./src/settings { Settings, ValidSettings }
 import ./src/timeline { Timeline, max_batches }
+import ./src/track { Track }
 
 pub type Restorer { settings: ValidSettings, devices: Map<DeviceId, Device>, timeline: Timeline }
   // Every batch that hasn't come out yet is held by its device, just once.
@@ -35,6 +36,16 @@ spec fn are_in_step(
         devices.get(timeline.pushed[id].batch.device)?.profile == timeline.pushed[id].profile
       }
     }
+}
+
+spec fn Restorer.run_of(self, device: DeviceId) -> Track? {
+  known = try @devices.get(device)
+  known.run
+}
+
+spec fn Restorer.undoubted_run_of(self, device: DeviceId) -> Track? {
+  known = try @devices.get(device)
+  known.undoubted_run()
 }
 
 // Settings for crystal-clocked loggers on a wired network, which send several batches a second.
@@ -87,6 +98,33 @@ export fn Restorer.push(
 
   claim @timeline.delivered == old @timeline.delivered
   claim if fails { identical(self, old self) }
+  claim every other: DeviceId {
+    other == device or identical(@devices.get(other), (old @devices).get(other))
+  }
+
+  // A device's first batch begins a run, with no restart in doubt.
+  claim if succeeds and (old self).run_of(device) is none {
+    @undoubted_run_of(device)?.newest.ticket.id == result
+  }
+
+  // A normal wrap doesn't start a new run. The next batch joins the end of the run, and leaves no
+  // restart in doubt, whether or not the counter has wrapped.
+  claim if succeeds
+      and (old self).undoubted_run_of(device) is some(was)
+      and was.is_next(counter, arrival_ns) {
+    @undoubted_run_of(device) is some(run)
+      and @timeline.ticket_of(result) is some(ticket)
+      and run.has_gone_on_from(was, ticket)
+  }
+
+  // One delayed batch, after a prompt one, doesn't shift the clock that `release` takes times from.
+  claim if succeeds
+      and (old self).run_of(device) is some(was)
+      and was.clock.was_last_prompt()
+      and @timeline.ticket_of(result) is some(ticket)
+      and was.is_delayed(ticket) {
+    @run_of(device) is some(run) and run.clock.has_the_fit_of(was.clock)
+  }
 
   edit sender = @devices.get(device) else fail :unknown_device
   if values.is_empty() or values.size % sender.profile.channels != 0 { fail :bad_batch_size }

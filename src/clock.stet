@@ -43,7 +43,7 @@ const max_misses = 32
 const max_extrapolation = 8
 
 pub type Clock {
-  settings: ValidSettings,
+  pub readonly settings: ValidSettings,
   max_drift_ppb: MaxDrift,
   pub readonly line: Line,
   // The least delayed arrival of each slot, oldest first.
@@ -67,6 +67,18 @@ spec fn have_own_slots(anchors: [Point], window_ns: Window) -> Bool {
       slot_of(anchors[later], window_ns) - slot_of(anchors[earlier], window_ns) >= later - earlier
     }
   }
+}
+
+// Whether the latest batch that the clock learned from was prompt.
+pub spec fn Clock.was_last_prompt(self) -> Bool { @streak is none }
+
+// Whether two clocks have the same line, and the same anchors to fit the next one to.
+pub spec fn Clock.has_the_fit_of(self, other: Clock) -> Bool {
+  @line == other.line and @anchors == other.anchors
+}
+
+pub spec fn Clock.has_no_anchor_after(self, device_ns: Int) -> Bool {
+  @anchors[@anchors.size - 1].device_ns <= device_ns
 }
 
 pub fn Clock.new(settings: ValidSettings, max_drift_ppb: MaxDrift, first: Point) -> Clock {
@@ -132,6 +144,9 @@ pub fn Clock.observe(edit self, point: Point) {
       and not @has_outlasted_congestion(point)) {
     @line == old @line
   }
+
+  claim @settings == old @settings
+  claim if (old self).has_no_anchor_after(point.device_ns) { @has_no_anchor_after(point.device_ns) }
 
   // Only a prompt batch confirms the clock, unless a batch begins it afresh.
   claim @confirmed_at == old @confirmed_at
@@ -265,7 +280,7 @@ fn open_slot(edit anchors: List<Point>, point: Point, window_ns: Window) {
   proved require anchors.last() is some(last)
     and last.device_ns < point.device_ns
     and slot_of(last, window_ns) != slot_of(point, window_ns)
-  claim 1 <= anchors.size <= slots_per_window + 1
+  claim 1 <= anchors.size <= slots_per_window + 1 and anchors.last() == point
   claim have_own_slots(anchors, window_ns)
 
   proof slots_follow_time(anchors[anchors.size - 1], point, window_ns)

@@ -90,15 +90,17 @@ fn Counter.distance_within(self, from: u64, to: u64, samples: Distance, slack: T
   (2 * ticks * @samples_per_second + @ticks_per_second).floor_div(2 * @ticks_per_second)
 }
 
-// Whenever a counter has really advanced by `ticks`, which is `samples` to the nearest sample, that
-// is the distance that's found, however often the counter wrapped on the way.
+// Whether a counter has gone from one reading to another in `ticks`, which is `samples` to the
+// nearest sample. It may have wrapped on the way, any number of times.
+pub spec fn Counter.has_advanced(self, from: u64, to: u64, ticks: u64, samples: Size) -> Bool {
+  to == (from + ticks) % @modulus
+    and 2 * (ticks * @samples_per_second - samples * @ticks_per_second).abs() < @ticks_per_second
+}
+
+// Whenever a counter has really advanced by what was expected, that's the distance that's found.
 pub proof fn wraps_are_invisible(counter: Counter, from: u64, to: u64, ticks: u64, samples: Size) {
   require counter.wraps_slowly()
-  require to == (from + ticks) % counter.modulus
-  require 2 * (ticks * counter.samples_per_second - samples * counter.ticks_per_second)
-    < counter.ticks_per_second
-  require 2 * (samples * counter.ticks_per_second - ticks * counter.samples_per_second)
-    < counter.ticks_per_second
+  require counter.has_advanced(from, to, ticks, samples)
 
   claim counter.nearest_distance(from, to, samples) == samples
 

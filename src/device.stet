@@ -12,7 +12,7 @@ import ./track { Track }
 
 pub type Device {
   pub readonly profile: Profile,
-  run: Track? = none,
+  pub readonly run: Track? = none,
   // Tracks that wait for a verdict, oldest first.
   rivals: Deque<Track> = Deque(),
   pub readonly last_arrival: Arrival = 0,
@@ -27,6 +27,11 @@ spec fn are_rivals(rivals: [Track], profile: Profile) -> Bool {
       and rivals[later].is_rival()
       and every earlier in 0..later { rivals[earlier].first.arrival <= rivals[later].first.arrival }
   }
+}
+
+// The run, if no batch is waiting for a verdict.
+pub spec fn Device.undoubted_run(self) -> Track? {
+  if @rivals.is_empty() { @run } else { none }
 }
 
 // How many copies of a ticket the run and its rivals hold.
@@ -67,6 +72,15 @@ pub fn Device.push(edit self, ticket: Ticket) {
   claim @run is some(run)
     and run.released_to == (old @run)?.released_to
     and run.first == ((old @run)?.first else ticket)
+  claim if old @run is none { @undoubted_run()?.newest.ticket == ticket }
+  claim if (old self).undoubted_run() is some(was) and was.is_next(ticket.counter, ticket.arrival) {
+    @undoubted_run() is some(run) and run.has_gone_on_from(was, ticket)
+  }
+
+  claim if old @run is some(was) and was.clock.was_last_prompt() and was.is_delayed(ticket) {
+    @run is some(run) and run.clock.has_the_fit_of(was.clock)
+  }
+
   claim every other: Ticket {
     @copies(other) == old @copies(other) + if other == ticket { 1 } else { 0 }
   }

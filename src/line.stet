@@ -110,3 +110,12 @@ fn lower_hull(points: [Point]) -> List<Point> {
 
   hull
 }
+
+pub proof fn rises(line: Line, earlier: Span, later: Span) {
+  require earlier <= later
+  claim line.time_at(earlier) <= line.time_at(later)
+
+  spec from = line.through.device_ns
+  prove (later - from) * line.drift_ppb
+    >= (earlier - from) * line.drift_ppb - (later - earlier) * billion
+}

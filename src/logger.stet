@@ -19,14 +19,15 @@ pub data Logger {
 
 pub type Channels = u16 where it >= 1
 
-// What's known about a device before it sends anything.
+// What's known about a device before it sends anything. Its counter is one whose wraps are proved
+// to be invisible.
 pub data Profile {
   device: DeviceId,
   channels: Channels,
   counter: Counter,
   max_drift_ppb: MaxDrift,
   settings: ValidSettings,
-}
+} where counter.wraps_slowly()
 
 pub spec fn Profile.describes(self, logger: Logger) -> Bool {
   @channels == logger.channels
@@ -37,8 +38,6 @@ pub spec fn Profile.describes(self, logger: Logger) -> Bool {
 }
 
 pub fn Logger.profile(self, device: DeviceId, settings: ValidSettings) -> Profile fails Problem {
-  // Every counter that's accepted is one whose wraps are proved to be invisible.
-  claim if succeeds { result.counter.wraps_slowly() }
   claim if succeeds {
     result.describes(self) and result.device == device and result.settings == settings
   }

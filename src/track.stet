@@ -4,10 +4,13 @@
 part proofs/track
 
 import ./clock { Clock }
-import ./counter { Counter, Distance, Index, Span, Wide, leads_back, leads_nowhere, leads_on }
+import ./counter {
+  Counter, Distance, Index, Span, Wide, leads_back, leads_nowhere, leads_on, max_index,
+  takes_longer, wraps_are_invisible,
+}
 import ./events { Arrival, BatchId, Quality, Samples, max_time }
 import ./guess { Guess }
-import ./line { Estimate, Point }
+import ./line { Estimate, Point, rises }
 import ./logger { Profile }
 import ./queue { Held, Queue, copies_in }
 import ./timeline { Count, Link, Proposal, Ticket, Time, Timeline }
@@ -28,6 +31,8 @@ pub type Track {
   guess: Guess? = none,
 }
   claim @is_in_place(@newest) and every held in @items() { @is_in_place(held) }
+  claim @clock.settings == @profile.settings
+  claim @clock.has_no_anchor_after(@profile.counter.duration(@newest.end() - 1))
 
 // Whether a batch's index is where its counter leads.
 pub spec fn Track.is_in_place(self, held: Held) -> Bool {
@@ -80,6 +85,32 @@ pub spec fn Track.keeps_the_guesses_of(self, before: Track) -> Bool {
   every id: BatchId {
     if before.is_guessed(id) { @is_guessed(id) }
   }
+}
+
+// Whether the counter has advanced by just the newest batch to reach this one, across a wrap or
+// not, and this one has come within half a wrap's time.
+pub spec fn Track.is_next(self, counter: u64, arrival: Int) -> Bool {
+  last = @newest.ticket
+  arrival - last.arrival < @profile.counter.wrap_time() / 2
+    and @newest.end() <= max_index
+    and any ticks: u64 {
+      @profile.counter.has_advanced(last.counter, counter, ticks, last.count)
+    }
+}
+
+// Whether this is the same run as before, and a batch has joined its end with no gap.
+pub spec fn Track.has_gone_on_from(self, before: Track, ticket: Ticket) -> Bool {
+  @first == before.first
+    and @released_to == before.released_to
+    and @newest.ticket == ticket
+    and @newest.index == before.newest.end()
+    and (@clock.was_last_prompt() or before.is_delayed(ticket))
+}
+
+// Whether a batch's last sample arrived more than the jitter after the clock says it was taken.
+pub spec fn Track.is_delayed(self, ticket: Ticket) -> Bool {
+  ticket.arrival - @time_of(@nearest_index(ticket.counter) + ticket.count - 1)
+    > @profile.settings.jitter_ns
 }
 
 // Whether nothing has been released, and no batch arrived before the first.
@@ -151,6 +182,16 @@ pub fn Track.offer(edit self, ticket: Ticket) -> Bool {
   claim if old @is_rival() and ticket.arrival >= @first.arrival { @is_rival() }
   claim if not result { identical(self, old self) }
 
+  // **A normal wrap is invisible.**
+  claim if (old self).is_next(ticket.counter, ticket.arrival) {
+    result and @has_gone_on_from(old self, ticket)
+  }
+
+  // **One delayed batch doesn't shift the clock.**
+  claim if old (@clock.was_last_prompt() and @is_delayed(ticket)) {
+    @clock.has_the_fit_of(old @clock)
+  }
+
   // **Keeping a batch that a restart could explain is a guess,** and no batch ends a guess.
   spec place = (old self).nearest_index(ticket.counter)
   claim if result and (old self).may_hide_a_restart(ticket, place, place + ticket.count) {
@@ -163,6 +204,7 @@ pub fn Track.offer(edit self, ticket: Ticket) -> Bool {
     @copies(other) == old @copies(other) + if result and other == ticket { 1 } else { 0 }
   }
 
+  proof finds_the_next(self, ticket)
   index = Index.of(@nearest_index(ticket.counter)) else return false
   held = Held { ticket, index }
   if not @is_continued_by(held) { return false }
@@ -237,6 +279,12 @@ pub fn Track.review_guess(edit self, now: Estimate) {
 
 fn Track.add(edit self, held: Held) {
   proved require @is_in_place(held)
+  spec is_late = (old self).lateness_of(held) > (old @profile).settings.jitter_ns
+  claim if held.end() > old @newest.end() {
+    @newest == held and (is_late or @clock.was_last_prompt())
+  }
+
+  claim if is_late and old @clock.was_last_prompt() { @clock.has_the_fit_of(old @clock) }
   claim if (old self).may_hide_a_restart(held.ticket, held.index, held.end()) {
     @is_guessed_from(held.ticket.id)
   }
@@ -251,12 +299,13 @@ fn Track.add(edit self, held: Held) {
   if held.end() <= @newest.end() { return }
 
   @note_jump(held, held.end())
-  @newest = held
   point = point_of(@profile, held)
   if @lateness_of(held) <= @leeway(point.device_ns) {
     @on_time_at = max(@on_time_at, held.ticket.arrival)
   }
 
+  proof takes_longer(@profile.counter, @newest.end() - 1, held.end() - 1)
+  @newest = held
   @clock.observe(point)
   if edit @guess is some(guess) { guess.observe(point) }
 }

@@ -51,3 +51,8 @@ proof fn rounds(ticks: u64, samples: Int, tick_rate: Rate, sample_rate: Rate) {
 
   claim (2 * ticks * sample_rate + tick_rate).floor_div(2 * tick_rate) == samples
 }
+
+pub proof fn takes_longer(counter: Counter, fewer: Distance, more: Distance) {
+  require fewer < more
+  claim counter.duration(fewer) < counter.duration(more)
+}

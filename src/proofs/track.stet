@@ -35,3 +35,25 @@ proof fn measures_the_gap(track: Track, held: Held, timeline: Timeline) {
     )
   }
 }
+
+proof fn finds_the_next(track: Track, ticket: Ticket) {
+  spec counter = track.profile.counter
+  spec last = track.newest.ticket
+  spec end = track.newest.end()
+  claim if track.is_next(ticket.counter, ticket.arrival) {
+    track.nearest_index(ticket.counter) == end
+  }
+
+  claim track.time_of(end - 1) <= track.time_of(end + ticket.count - 1)
+
+  prove every ticks: u64 {
+    if counter.has_advanced(last.counter, ticket.counter, ticks, last.count) {
+      counter.nearest_distance(last.counter, ticket.counter, last.count) == last.count
+    }
+  } by {
+    wraps_are_invisible(counter, last.counter, ticket.counter, ticks, last.count)
+  }
+
+  takes_longer(counter, end - 1, end + ticket.count - 1)
+  rises(track.clock.line, counter.duration(end - 1), counter.duration(end + ticket.count - 1))
+}
