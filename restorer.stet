@@ -8,8 +8,8 @@
 must not panic
 must terminate
 
-import ./src/device { Device }
-import ./src/events { Arrival, Batch, BatchId, DeviceId, Event, max_time }
+import ./src/device { Device, are_from, others_stay_in_step }
+import ./src/events { Arrival, Batch, BatchId, DeviceId, Event, Samples, max_time }
 import ./src/logger { Logger }
 import ./src/problem { Problem }
 import ./src/promises
@@ -20,6 +20,7 @@ import ./src/track { Track }
 pub type Restorer { settings: ValidSettings, devices: Map<DeviceId, Device>, timeline: Timeline }
   // Every batch that hasn't come out yet is held by its device, just once.
   claim are_in_step(@devices, @settings, @timeline) and @timeline.is_delivered()
+  claim every method { @settings == old @settings }
 
 spec fn are_in_step(
   devices: Map<DeviceId, Device>,
@@ -54,6 +55,11 @@ export fn default_settings() -> Settings { Settings {} }
 export fn explain(problem: Problem) -> Str { problem.message }
 
 export fn Restorer.new(settings: Settings) -> Restorer fails Problem {
+  claim succeeds == settings.is_valid()
+  claim if succeeds {
+    result.settings == settings and result.timeline.pushed == [] and result.timeline.delivered == []
+  }
+
   if not settings.is_valid() { fail :bad_settings }
   Restorer { settings, devices: Map(), timeline: Timeline() }
 }
@@ -151,6 +157,21 @@ export fn Restorer.release(edit self, now_ns: Int) -> List<Event> {
     }
   }
 
+  // A run with no restart in doubt goes on, with the same number and the same clock.
+  claim every id, was in old @devices {
+    if was.undoubted_run() is some(run) {
+      @devices.get(id) is some(kept) and kept.has_kept(run, @timeline, old @timeline)
+    }
+  }
+
+  // Its samples have that number and that clock's times, and a guess among them isn't locked.
+  claim every event in result {
+    if event is :samples(samples)
+        and (old self).undoubted_run_of(samples.batch.device) is some(run) {
+      are_from(samples, run, old @timeline)
+    }
+  }
+
   for _, edit device in @devices {
     invariant are_in_step(@devices, @settings, @timeline)
     invariant @timeline.pushed == old @timeline.pushed
@@ -159,7 +180,25 @@ export fn Restorer.release(edit self, now_ns: Int) -> List<Event> {
       _rest.has(id) or @timeline.has_released_up_to(done.profile, now_ns - @settings.max_hold_ns)
     }
 
+    invariant every id, was in old @devices {
+      @devices.get(id) is some(kept)
+        and if _rest.has(id) {
+          identical(kept, was) and @timeline.last_run(id) == (old @timeline).last_run(id)
+        } else {
+          if was.undoubted_run() is some(run) { kept.has_kept(run, @timeline, old @timeline) }
+        }
+    }
+
+    invariant every samples: Samples {
+      if @timeline.has_placed(samples, old @timeline)
+          and (old self).undoubted_run_of(samples.batch.device) is some(run) {
+        are_from(samples, run, old @timeline)
+      }
+    }
+
+    spec before = @timeline
     device.release(now_ns, edit @timeline)
+    proof others_stay_in_step(device.profile.device, before, @timeline)
   }
 
   @timeline.deliver()
@@ -185,7 +224,9 @@ export fn Restorer.flush(edit self) -> List<Event> {
       _rest.has(id) or @timeline.has_released_up_to(done.profile, max_time)
     }
 
+    spec before = @timeline
     device.flush(edit @timeline)
+    proof others_stay_in_step(device.profile.device, before, @timeline)
   }
 
   @timeline.deliver()

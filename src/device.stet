@@ -4,7 +4,7 @@ part proofs/device
 
 import ./counter { Wide }
 import ./doubt
-import ./events { Arrival, BatchId, max_time }
+import ./events { Arrival, BatchId, DeviceId, Samples, max_time }
 import ./line { Estimate }
 import ./logger { Profile }
 import ./timeline { Ticket, Timeline }
@@ -32,6 +32,21 @@ spec fn are_rivals(rivals: [Track], profile: Profile) -> Bool {
 // The run, if no batch is waiting for a verdict.
 pub spec fn Device.undoubted_run(self) -> Track? {
   if @rivals.is_empty() { @run } else { none }
+}
+
+// Whether a run that was in no doubt still isn't, and has the same number, clock and newest batch.
+pub spec fn Device.has_kept(self, was: Track, timeline: Timeline, before: Timeline) -> Bool {
+  @undoubted_run() is some(run)
+    and run.run_number(timeline) == was.run_number(before)
+    and run.newest == was.newest
+    and identical(run.clock, was.clock)
+}
+
+// Whether samples are in a run, have its clock's times, and aren't locked on an unwitnessed guess.
+pub spec fn are_from(samples: Samples, run: Track, before: Timeline) -> Bool {
+  samples.run == run.run_number(before)
+    and run.has_dated(samples)
+    and not (samples.quality == :locked and run.is_unwitnessed(samples.id))
 }
 
 // How many copies of a ticket the run and its rivals hold.
@@ -111,6 +126,11 @@ pub fn Device.release(edit self, now: Estimate, edit timeline: Timeline) {
   claim @profile == old @profile and @is_in_step_with(timeline)
   claim timeline.has_only_released(@profile.device, old timeline)
   claim timeline.has_released_up_to(@profile, now - @profile.settings.max_hold_ns)
+  claim if (old self).undoubted_run() is some(was) {
+    @has_kept(was, timeline, old timeline) and every samples: Samples {
+      if timeline.has_placed(samples, old timeline) { are_from(samples, was, old timeline) }
+    }
+  }
 
   edit run = @run else {
     proof holds_all_that_wait(self, timeline, now - @profile.settings.max_hold_ns)
@@ -152,6 +172,10 @@ fn settle_doubts(
   claim are_in_step(run, rivals.items(), timeline) and are_rivals(rivals.items(), run.profile)
   claim every rival in rivals {
     any was in old rivals { was.first == rival.first }
+  }
+
+  claim if old rivals.is_empty() {
+    rivals.is_empty() and identical(run, old run) and identical(timeline, old timeline)
   }
 
   claim rivals.is_empty() or now - rivals[0].first.arrival < run.profile.settings.max_hold_ns

@@ -23,6 +23,13 @@ pub spec fn increases(times: [Int]) -> Bool {
   }
 }
 
+// Whether times come after `from` and end at `to`, give or take the tolerance.
+pub spec fn spans(times: [Int], from: Int, to: Int, tolerance: Int) -> Bool {
+  times.last() is some(last)
+    and (last - to).abs() <= tolerance
+    and every time in times { time > from - tolerance }
+}
+
 // Within a device's run, every time is later than all those before it.
 pub spec fn is_in_order(events: [Event]) -> Bool {
   every later in 0..events.size {

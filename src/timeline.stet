@@ -92,8 +92,13 @@ spec fn End.is_last_after(self, samples: Samples) -> Bool {
 
 pub spec fn Timeline.is_waiting(self, id: BatchId) -> Bool { @waiting.has(id) }
 
-// Whether an event has been made since `deliver` was last called.
-pub spec fn Timeline.has_made(self, event: Event) -> Bool { @ready.has(event) }
+// Whether these samples have been placed since `before`, and not delivered.
+pub spec fn Timeline.has_placed(self, samples: Samples, before: Timeline) -> Bool {
+  @ready.has(:samples(samples)) and not before.ready.has(:samples(samples))
+}
+
+// The number of the run that a device's last released samples are in, or 0 if it has none.
+pub spec fn Timeline.last_run(self, device: DeviceId) -> Int { @last_placed(device)?.run else 0 }
 
 // Whether `deliver` has returned every event.
 pub spec fn Timeline.is_delivered(self) -> Bool { @ready.is_empty() }
@@ -159,9 +164,14 @@ pub spec fn Timeline.has_released(self, id: BatchId, before: Timeline) -> Bool {
 }
 
 spec fn Timeline.has_only_changed(self, device: DeviceId, before: Timeline) -> Bool {
-  @pushed == before.pushed and @delivered == before.delivered and every other: DeviceId {
-    other == device or @last_placed(other) == before.last_placed(other)
-  }
+  @pushed == before.pushed
+    and @delivered == before.delivered
+    and (every other: DeviceId {
+      other == device or @last_placed(other) == before.last_placed(other)
+    })
+    and every samples: Samples {
+      if @has_placed(samples, before) { samples.batch.device == device }
+    }
 }
 
 pub fn Timeline.new() -> Timeline { Timeline {} }
@@ -203,9 +213,18 @@ pub fn Timeline.place(edit self, id: BatchId, proposal: Proposal) -> Bool {
   }
 
   claim every samples: Samples {
-    if @has_made(:samples(samples)) and not (old self).has_made(:samples(samples)) {
-      samples.id == id and (samples.quality == proposal.quality or samples.quality == :adjusted)
-    }
+    if @has_placed(samples, old self) { result and @last_placed(origin.batch.device) == samples }
+  }
+
+  claim if result {
+    @last_placed(origin.batch.device) is some(last)
+      and last.id == id
+      and last.run
+        == (old self).last_run(origin.batch.device)
+          + (if proposal.link is :begins_run { 1 } else { 0 })
+      and (last.quality == :adjusted
+        or (last.quality == proposal.quality
+          and promises.spans(last.times_ns, proposal.from, proposal.to, proposal.tolerance)))
   }
 
   batch = @waiting.swap_remove(id) else panic("a batch is only released once")
@@ -247,9 +266,7 @@ pub fn Timeline.reject(edit self, id: BatchId, reason: Reason) {
   proved require @is_waiting(id)
   claim @has_released(id, old self)
   claim every device: DeviceId { @last_placed(device) == (old self).last_placed(device) }
-  claim every samples: Samples {
-    @has_made(:samples(samples)) == (old self).has_made(:samples(samples))
-  }
+  claim every samples: Samples { not @has_placed(samples, old self) }
 
   batch = @waiting.swap_remove(id) else panic("a batch is only released once")
   add_event(edit @ready, :unplaced(Unplaced { id, batch, reason }), @delivered, @pushed)

@@ -12,6 +12,7 @@ import ./events { Arrival, BatchId, Quality, Samples, max_time }
 import ./guess { Guess }
 import ./line { Estimate, Point, rises }
 import ./logger { Profile }
+import ./promises
 import ./queue { Held, Queue, copies_in }
 import ./timeline { Count, Link, Proposal, Ticket, Time, Timeline }
 
@@ -111,6 +112,25 @@ pub spec fn Track.has_gone_on_from(self, before: Track, ticket: Ticket) -> Bool 
 pub spec fn Track.is_delayed(self, ticket: Ticket) -> Bool {
   ticket.arrival - @time_of(@nearest_index(ticket.counter) + ticket.count - 1)
     > @profile.settings.jitter_ns
+}
+
+// The number that the track's samples are released under.
+pub spec fn Track.run_number(self, timeline: Timeline) -> Int {
+  timeline.last_run(@profile.device) + if @released_to is none { 1 } else { 0 }
+}
+
+// Whether samples are a batch that's held here, with the clock's times to within the jitter, or
+// else marked as adjusted.
+pub spec fn Track.has_dated(self, samples: Samples) -> Bool {
+  any held in @items() { @has_dated_as(samples, held) }
+}
+
+spec fn Track.has_dated_as(self, samples: Samples, held: Held) -> Bool {
+  from = min(@time_of(held.index - 1), max_time)
+  to = min(@time_of(held.end() - 1), max_time)
+  samples.id == held.ticket.id
+    and (samples.quality == :adjusted
+      or promises.spans(samples.times_ns, from, to, @profile.settings.jitter_ns))
 }
 
 // Whether nothing has been released, and no batch arrived before the first.
@@ -399,8 +419,16 @@ pub fn Track.release(edit self, cutoff: Wide, edit timeline: Timeline) {
 
   // **Times that rest on a guess are never locked.**
   claim every samples: Samples {
-    if timeline.has_made(:samples(samples)) and not (old timeline).has_made(:samples(samples)) {
-      samples.quality != :locked or not @is_guessed(samples.id)
+    if timeline.has_placed(samples, old timeline) and @is_guessed(samples.id) {
+      samples.quality != :locked
+    }
+  }
+
+  // **Times come from the track's clock,** and all are in one run.
+  claim @run_number(timeline) == (old self).run_number(old timeline)
+  claim every samples: Samples {
+    if timeline.has_placed(samples, old timeline) {
+      samples.run == @run_number(timeline) and (old self).has_dated(samples)
     }
   }
 
@@ -410,12 +438,15 @@ pub fn Track.release(edit self, cutoff: Wide, edit timeline: Timeline) {
     old @copies(ticket) == copies_in(batches, ticket) + @copies(ticket)
   }
 
-  prove every held in batches { @is_in_place(held) }
+  prove every held in batches { (old @items()).has(held) and @is_in_place(held) }
   for at, due in dues {
     invariant @is_linked_to(timeline)
+    invariant @run_number(timeline) == (old self).run_number(old timeline)
     invariant every samples: Samples {
-      if timeline.has_made(:samples(samples)) and not (old timeline).has_made(:samples(samples)) {
-        samples.quality != :locked or not @is_guessed(samples.id)
+      if timeline.has_placed(samples, old timeline) {
+        samples.run == @run_number(timeline)
+          and (old self).has_dated(samples)
+          and (samples.quality != :locked or not @is_guessed(samples.id))
       }
     }
 
@@ -434,9 +465,12 @@ fn Track.release_one(edit self, held: Held, latest: Time, edit timeline: Timelin
   proved require timeline.awaits(@profile, held.ticket) == 1
   proved require @is_in_place(held) and @is_linked_to(timeline)
   claim timeline.has_released(held.ticket.id, old timeline) and @is_linked_to(timeline)
+  claim @run_number(timeline) == (old self).run_number(old timeline)
   claim every samples: Samples {
-    if timeline.has_made(:samples(samples)) and not (old timeline).has_made(:samples(samples)) {
-      samples.quality != :locked or not @is_guessed(samples.id)
+    if timeline.has_placed(samples, old timeline) {
+      samples.run == @run_number(timeline)
+        and @has_dated_as(samples, held)
+        and (samples.quality != :locked or not @is_guessed(samples.id))
     }
   }
 

@@ -22,3 +22,10 @@ proof fn holds_all_that_wait(device: Device, timeline: Timeline, cutoff: Int) {
     }
   }
 }
+
+pub proof fn others_stay_in_step(id: DeviceId, before: Timeline, after: Timeline) {
+  require after.has_only_released(id, before)
+  claim every other: Device {
+    if other.profile.device != id and other.is_in_step_with(before) { other.is_in_step_with(after) }
+  }
+}
