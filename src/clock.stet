@@ -286,8 +286,6 @@ fn open_slot(edit anchors: List<Point>, point: Point, window_ns: Window) {
   proof slots_follow_time(anchors[anchors.size - 1], point, window_ns)
   anchors.push(point)
   while anchors.size > min_anchors and anchors[0].device_ns < point.device_ns - window_ns {
-    invariant anchors.last() == point and have_own_slots(anchors, window_ns)
-
     anchors.remove(0)
   }
 

@@ -221,6 +221,9 @@ fn place_by(run: Track, rival: Track, deadline: Wide) -> Placing {
   distance = counter.longest_distance(last.ticket.counter, rival.newest.ticket.counter, limit)
   proof leads_to_its_first(run, rival, distance)
   index = last.index + distance
+
+  // That's within a wrap of the limit, which keeps the sums below in range.
+  prove index.abs() <= 1 << 65
   lateness = time - run.time_of(index)
   Placing {
     index: index - rival.newest.index,

@@ -96,7 +96,6 @@ fn lower_hull(points: [Point]) -> List<Point> {
 
   var hull = List<Point>()
   for at, point in points {
-    invariant is_in_order(hull) and hull.is_empty() == (at == 0)
     invariant every corner in hull {
       every later in points[at..] { corner.device_ns < later.device_ns }
     }
@@ -114,8 +113,4 @@ fn lower_hull(points: [Point]) -> List<Point> {
 pub proof fn rises(line: Line, earlier: Span, later: Span) {
   require earlier <= later
   claim line.time_at(earlier) <= line.time_at(later)
-
-  spec from = line.through.device_ns
-  prove (later - from) * line.drift_ppb
-    >= (earlier - from) * line.drift_ppb - (later - earlier) * billion
 }

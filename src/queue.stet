@@ -63,12 +63,9 @@ pub fn Queue.add(edit self, held: Held) {
   at = @count_where(entry => entry.held.index <= held.index)
   arrival = held.ticket.arrival
   earliest = min(arrival, @entries.get(at)?.earliest else max_time)
-  spec before = @entries.items()
   lower_earliest(edit @entries, at, arrival)
-  proof stays_in_order(before, @entries.items(), at, Entry { held, earliest })
   @entries.insert(at, Entry { held, earliest })
   prove @items() == (old @items())[..at] + [held] + (old @items())[at..]
-  prove old @items() == (old @items())[..at] + (old @items())[at..]
 }
 
 // Tells the entries before `at` that a batch behind them came at `arrival`.
@@ -78,8 +75,6 @@ fn lower_earliest(edit entries: Deque<Entry>, at: Size, arrival: Arrival) {
   claim is_lowered(old entries.items(), entries.items(), 0, at, arrival)
 
   for i in reverse 0..at {
-    invariant is_lowered(old entries.items(), entries.items(), i, at, arrival)
-
     if entries[i].earliest <= arrival { break }
     entries[i].earliest = arrival
   }

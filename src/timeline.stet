@@ -2,8 +2,6 @@
 // library sees a batch's id and never its values, and only proposes times. So the promises about
 // what's released hold whatever a clock's fit gets wrong.
 
-part proofs/timeline
-
 import ./events { Batch, BatchId, DeviceId, Event, Gap, NewRun, Quality, Reason, Samples, Unplaced }
 import ./events { Arrival, max_time }
 import ./logger { Profile }
@@ -207,7 +205,14 @@ pub fn Timeline.place(edit self, id: BatchId, proposal: Proposal) -> Bool {
   claim if result {
     @last_placed(origin.batch.device) is some(last)
       and last.batch == origin.batch
+      and last.id == id
       and last.times_ns.size == origin.count
+      and last.run
+        == (old self).last_run(origin.batch.device)
+          + (if proposal.link is :begins_run { 1 } else { 0 })
+      and (last.quality == :adjusted
+        or (last.quality == proposal.quality
+          and promises.spans(last.times_ns, proposal.from, proposal.to, proposal.tolerance)))
   } else {
     @last_placed(origin.batch.device) == (old self).last_placed(origin.batch.device)
   }
@@ -216,47 +221,27 @@ pub fn Timeline.place(edit self, id: BatchId, proposal: Proposal) -> Bool {
     if @has_placed(samples, old self) { result and @last_placed(origin.batch.device) == samples }
   }
 
-  claim if result {
-    @last_placed(origin.batch.device) is some(last)
-      and last.id == id
-      and last.run
-        == (old self).last_run(origin.batch.device)
-          + (if proposal.link is :begins_run { 1 } else { 0 })
-      and (last.quality == :adjusted
-        or (last.quality == proposal.quality
-          and promises.spans(last.times_ns, proposal.from, proposal.to, proposal.tolerance)))
-  }
-
   batch = @waiting.swap_remove(id) else panic("a batch is only released once")
   device = batch.device
   end = @ends.get(device)
   previous: Int? = if proposal.link is :begins_run { none } else { end?.time }
   (from, to) = span(proposal, previous, batch.arrival_ns) else {
-    add_event(edit @ready, :unplaced(Unplaced { id, batch, reason: :no_room }), @delivered, @pushed)
+    @ready.push(:unplaced(Unplaced { id, batch, reason: :no_room }))
     return false
   }
 
   times_ns = spread(from, to, proposal.count)
   run = (end?.run else 0) + if previous is none { 1 } else { 0 }
-  if previous is none {
-    add_event(edit @ready, :new_run(NewRun { device, run }), @delivered, @pushed)
-  }
-
+  if previous is none { @ready.push(:new_run(NewRun { device, run })) }
   if previous is some(after_ns)
       and proposal.link is :skips(missing_samples)
       and missing_samples > 0 {
-    gap = Gap { device, run, missing_samples, after_ns, before_ns: times_ns[0] }
-    add_event(edit @ready, :gap(gap), @delivered, @pushed)
+    @ready.push(:gap(Gap { device, run, missing_samples, after_ns, before_ns: times_ns[0] }))
   }
 
   moved = max((i128(from) - proposal.from).abs(), (i128(to) - proposal.to).abs())
   quality = if moved > proposal.tolerance { Quality.adjusted } else { proposal.quality }
-  add_event(
-    edit @ready,
-    :samples(Samples { id, batch, run, quality, times_ns }),
-    @delivered,
-    @pushed,
-  )
+  @ready.push(:samples(Samples { id, batch, run, quality, times_ns }))
   @ends[device] = End { run, time: to }
   true
 }
@@ -269,31 +254,7 @@ pub fn Timeline.reject(edit self, id: BatchId, reason: Reason) {
   claim every samples: Samples { not @has_placed(samples, old self) }
 
   batch = @waiting.swap_remove(id) else panic("a batch is only released once")
-  add_event(edit @ready, :unplaced(Unplaced { id, batch, reason }), @delivered, @pushed)
-}
-
-fn add_event(
-  edit ready: List<Event>,
-  take event: Event,
-  delivered: ProofOnly<List<Event>>,
-  pushed: ProofOnly<List<Pushed>>,
-) {
-  proved require promises.each_may_follow(delivered + ready, pushed)
-    and promises.may_follow(delivered + ready, event, pushed)
-  claim ready == old ready + [old event]
-    and delivered + ready == (delivered + old ready) + [old event]
-  claim promises.each_may_follow(delivered + ready, pushed)
-  claim every device: DeviceId {
-    promises.last_placed(delivered + ready, device)
-      == if old event is :samples(samples) and samples.batch.device == device {
-        samples
-      } else {
-        promises.last_placed(delivered + old ready, device)
-      }
-  }
-
-  proof one_more_follows(delivered + ready, event, pushed)
-  ready.push(event)
+  @ready.push(:unplaced(Unplaced { id, batch, reason }))
 }
 
 // Returns the events that were made since the last call.

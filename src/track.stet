@@ -5,8 +5,8 @@ part proofs/track
 
 import ./clock { Clock }
 import ./counter {
-  Counter, Distance, Index, Span, Wide, leads_back, leads_nowhere, leads_on, max_index,
-  takes_longer, wraps_are_invisible,
+  Counter, Distance, Index, Span, Wide, leads_back, leads_on, max_index, takes_longer,
+  wraps_are_invisible,
 }
 import ./events { Arrival, BatchId, Quality, Samples, max_time }
 import ./guess { Guess }
@@ -149,7 +149,6 @@ pub fn Track.new(profile: Profile, ticket: Ticket) -> Track {
     result.copies(other) == if other == ticket { 1 } else { 0 }
   }
 
-  proof leads_nowhere(profile.counter, ticket.counter)
   first = Held { ticket, index: 0 }
   clock = Clock(profile.settings, profile.max_drift_ppb, point_of(profile, first))
   var queue = Queue()
@@ -189,7 +188,6 @@ pub fn Track.nearest_index(self, reading: u64) -> Distance {
 
   last = @newest.ticket
   distance = @profile.counter.nearest_distance(last.counter, reading, last.count)
-  proof leads_on(@profile.counter, @first.counter, @newest.index, last.counter, distance, reading)
   @newest.index + distance
 }
 
@@ -361,11 +359,9 @@ pub fn Track.absorb(edit self, take rival: Track, index: Distance) {
   // The first batch to arrive may be a resend, or have overtaken others, and then `add` wouldn't
   // see it jump.
   @note_jump(Held { ticket: rival.first, index }, index + rival.newest.end())
-  spec noted = self
 
   batches = rival.queue.all()
   for at, held in batches {
-    invariant @keeps_the_guesses_of(noted)
     invariant every ticket: Ticket {
       @copies(ticket) == old @copies(ticket) + copies_in(batches[..at], ticket)
     }
@@ -438,10 +434,7 @@ pub fn Track.release(edit self, cutoff: Wide, edit timeline: Timeline) {
     old @copies(ticket) == copies_in(batches, ticket) + @copies(ticket)
   }
 
-  prove every held in batches { (old @items()).has(held) and @is_in_place(held) }
   for at, due in dues {
-    invariant @is_linked_to(timeline)
-    invariant @run_number(timeline) == (old self).run_number(old timeline)
     invariant every samples: Samples {
       if timeline.has_placed(samples, old timeline) {
         samples.run == @run_number(timeline)

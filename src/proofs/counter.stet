@@ -12,9 +12,7 @@ proof fn stays_near(counter: Counter, samples: Distance, exact: i128, ticks: i12
   claim (samples - reach) * tick_rate <= ticks * sample_rate <= (samples + reach) * tick_rate
   claim ((2 * ticks * sample_rate + tick_rate).floor_div(2 * tick_rate) - samples).abs() <= reach
 
-  prove (exact - counter.modulus) * sample_rate <= ticks * sample_rate
   prove ticks * sample_rate <= (exact + counter.modulus) * sample_rate
-  prove counter.modulus * sample_rate <= counter.modulus * tick_rate
 }
 
 proof fn counts_samples(counter: Counter, from: Int, to: Int, max_ticks: Int) {
@@ -23,11 +21,6 @@ proof fn counts_samples(counter: Counter, from: Int, to: Int, max_ticks: Int) {
   claim counter.leads(from, (2 * ticks * counter.samples_per_second + rate).floor_div(2 * rate), to)
 
   prove (2 * ticks * rate + rate).floor_div(2 * rate) == ticks
-  prove (from + ticks - to) % counter.modulus == 0
-}
-
-pub proof fn leads_nowhere(counter: Counter, reading: Int) {
-  claim counter.leads(reading, 0, reading)
 }
 
 pub proof fn leads_on(counter: Counter, from: Int, first: Int, via: Int, second_leg: Int, to: Int) {

@@ -28,4 +28,8 @@ pub proof fn others_stay_in_step(id: DeviceId, before: Timeline, after: Timeline
   claim every other: Device {
     if other.profile.device != id and other.is_in_step_with(before) { other.is_in_step_with(after) }
   }
+
+  claim every other: DeviceId {
+    other == id or after.last_run(other) == before.last_run(other)
+  }
 }

@@ -11,6 +11,7 @@ proof fn leads_to_its_first(run: Track, rival: Track, distance: Int) {
     run.leads_to(from.index + distance - to.index, rival.first.counter)
   }
 
+  // Go from the run's first batch to its newest, on to the rival's newest, and back to its first.
   if rival.profile == run.profile {
     leads_on(
       counter, run.first.counter, from.index, from.ticket.counter, distance, to.ticket.counter,

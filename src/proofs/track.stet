@@ -8,8 +8,6 @@ proof fn counts_the_next(batches: [Held], at: Size) {
   }
 
   claim copies_in(batches[..at], batches[at].ticket) < copies_in(batches, batches[at].ticket)
-
-  prove batches == batches[..at] + [batches[at]] + batches[at + 1..]
 }
 
 proof fn measures_the_gap(track: Track, held: Held, timeline: Timeline) {
@@ -22,6 +20,7 @@ proof fn measures_the_gap(track: Track, held: Held, timeline: Timeline) {
     counter.leads(last.batch.counter, last.times_ns.size + (held.index - next), held.ticket.counter)
   }
 
+  // Go back from the last released batch to the track's first, and on to this one.
   if track.released_to is some(next) and timeline.last_placed(track.profile.device) is some(last) {
     spec start = next - last.times_ns.size
     leads_back(counter, track.first.counter, start, last.batch.counter)
@@ -54,6 +53,7 @@ proof fn finds_the_next(track: Track, ticket: Ticket) {
     wraps_are_invisible(counter, last.counter, ticket.counter, ticks, last.count)
   }
 
+  // The batch was sampled after the newest, so it adds no more delay than the time between them.
   takes_longer(counter, end - 1, end + ticket.count - 1)
   rises(track.clock.line, counter.duration(end - 1), counter.duration(end + ticket.count - 1))
 }
