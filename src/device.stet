@@ -21,57 +21,6 @@ pub type Device {
   claim are_rivals(@rivals.items(), @profile)
   claim every rival in @rivals { rival.first.arrival <= @last_arrival }
 
-spec fn are_rivals(rivals: [Track], profile: Profile) -> Bool {
-  every later in 0..rivals.size {
-    rivals[later].profile == profile
-      and rivals[later].is_rival()
-      and every earlier in 0..later { rivals[earlier].first.arrival <= rivals[later].first.arrival }
-  }
-}
-
-// The run, if no batch is waiting for a verdict.
-pub spec fn Device.undoubted_run(self) -> Track? {
-  if @rivals.is_empty() { @run } else { none }
-}
-
-// Whether a run that was in no doubt still isn't, and has the same number, clock and newest batch.
-pub spec fn Device.has_kept(self, was: Track, timeline: Timeline, before: Timeline) -> Bool {
-  @undoubted_run() is some(run)
-    and run.run_number(timeline) == was.run_number(before)
-    and run.newest == was.newest
-    and identical(run.clock, was.clock)
-}
-
-// Whether samples are in a run, have its clock's times, and aren't locked on an unwitnessed guess.
-pub spec fn are_from(samples: Samples, run: Track, before: Timeline) -> Bool {
-  samples.run == run.run_number(before)
-    and run.has_dated(samples)
-    and not (samples.quality == :locked and run.is_unwitnessed(samples.id))
-}
-
-// How many copies of a ticket the run and its rivals hold.
-pub spec fn Device.copies(self, ticket: Ticket) -> Int {
-  (@run?.copies(ticket) else 0) + copies_among(@rivals.items(), ticket)
-}
-
-spec fn copies_among(rivals: [Track], ticket: Ticket) -> Int {
-  claim result >= 0
-
-  rivals.sum(rival => rival.copies(ticket))
-}
-
-// Whether the device holds one ticket for each of its batches that's waiting, and no others.
-pub spec fn Device.is_in_step_with(self, timeline: Timeline) -> Bool {
-  (@run?.is_linked_to(timeline) else true)
-    and every ticket: Ticket { @copies(ticket) == timeline.awaits(@profile, ticket) }
-}
-
-spec fn are_in_step(run: Track, rivals: [Track], timeline: Timeline) -> Bool {
-  run.is_linked_to(timeline) and every ticket: Ticket {
-    run.copies(ticket) + copies_among(rivals, ticket) == timeline.awaits(run.profile, ticket)
-  }
-}
-
 // A time at which every batch is overdue.
 const end_of_time: Estimate = 1 << 100
 
@@ -227,3 +176,56 @@ fn sequel_at(rivals: Deque<Track>) -> Estimate? {
 }
 
 fn first_searched(rivals: Deque<Track>) -> Size { max(rivals.size - rivals_searched, 0) }
+
+// The rest of this file defines the terms that claims use.
+
+spec fn are_rivals(rivals: [Track], profile: Profile) -> Bool {
+  every later in 0..rivals.size {
+    rivals[later].profile == profile
+      and rivals[later].is_rival()
+      and every earlier in 0..later { rivals[earlier].first.arrival <= rivals[later].first.arrival }
+  }
+}
+
+// The run, if no batch is waiting for a verdict.
+pub spec fn Device.undoubted_run(self) -> Track? {
+  if @rivals.is_empty() { @run } else { none }
+}
+
+// Whether a run that was in no doubt still isn't, and has the same number, clock and newest batch.
+pub spec fn Device.has_kept(self, was: Track, timeline: Timeline, before: Timeline) -> Bool {
+  @undoubted_run() is some(run)
+    and run.run_number(timeline) == was.run_number(before)
+    and run.newest == was.newest
+    and identical(run.clock, was.clock)
+}
+
+// Whether samples are in a run, have its clock's times, and aren't locked on an unwitnessed guess.
+pub spec fn are_from(samples: Samples, run: Track, before: Timeline) -> Bool {
+  samples.run == run.run_number(before)
+    and run.has_dated(samples)
+    and not (samples.quality == :locked and run.is_unwitnessed(samples.id))
+}
+
+// How many copies of a ticket the run and its rivals hold.
+pub spec fn Device.copies(self, ticket: Ticket) -> Int {
+  (@run?.copies(ticket) else 0) + copies_among(@rivals.items(), ticket)
+}
+
+spec fn copies_among(rivals: [Track], ticket: Ticket) -> Int {
+  claim result >= 0
+
+  rivals.sum(rival => rival.copies(ticket))
+}
+
+// Whether the device holds one ticket for each of its batches that's waiting, and no others.
+pub spec fn Device.is_in_step_with(self, timeline: Timeline) -> Bool {
+  (@run?.is_linked_to(timeline) else true)
+    and every ticket: Ticket { @copies(ticket) == timeline.awaits(@profile, ticket) }
+}
+
+spec fn are_in_step(run: Track, rivals: [Track], timeline: Timeline) -> Bool {
+  run.is_linked_to(timeline) and every ticket: Ticket {
+    run.copies(ticket) + copies_among(rivals, ticket) == timeline.awaits(run.profile, ticket)
+  }
+}

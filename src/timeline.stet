@@ -84,94 +84,6 @@ pub type Timeline {
     }
   }
 
-spec fn End.is_last_after(self, samples: Samples) -> Bool {
-  samples.run < @run or (samples.run == @run and every time in samples.times_ns { time <= @time })
-}
-
-pub spec fn Timeline.is_waiting(self, id: BatchId) -> Bool { @waiting.has(id) }
-
-// Whether these samples have been placed since `before`, and not delivered.
-pub spec fn Timeline.has_placed(self, samples: Samples, before: Timeline) -> Bool {
-  @ready.has(:samples(samples)) and not before.ready.has(:samples(samples))
-}
-
-// The number of the run that a device's last released samples are in, or 0 if it has none.
-pub spec fn Timeline.last_run(self, device: DeviceId) -> Int { @last_placed(device)?.run else 0 }
-
-// Whether `deliver` has returned every event.
-pub spec fn Timeline.is_delivered(self) -> Bool { @ready.is_empty() }
-
-pub spec fn Timeline.last_placed(self, device: DeviceId) -> Samples? {
-  promises.last_placed(@delivered + @ready, device)
-}
-
-// Whether a batch's counter is where a link from its device's last released sample leads.
-pub spec fn Timeline.may_link(self, origin: Pushed, link: Link) -> Bool {
-  :skips(missing) = link else return true
-  last = @last_placed(origin.batch.device) else return false
-  origin.profile.counter.leads(
-    last.batch.counter,
-    last.times_ns.size + missing,
-    origin.batch.counter,
-  )
-}
-
-// The ticket that a batch was given.
-pub spec fn Timeline.ticket_of(self, id: BatchId) -> Ticket? {
-  origin = try @pushed.get(id)
-  Ticket {
-    id,
-    counter: origin.batch.counter,
-    count: try Count.of(origin.count),
-    arrival: origin.batch.arrival_ns,
-  }
-}
-
-// How many copies of a ticket a device should hold, which is 1 while its batch waits, or else 0.
-pub spec fn Timeline.awaits(self, profile: Profile, ticket: Ticket) -> Int {
-  id = ticket.id
-  if @is_waiting(id) and @ticket_of(id) == ticket and @pushed[id].profile == profile {
-    1
-  } else {
-    0
-  }
-}
-
-// Whether none of a device's batches that had arrived by `cutoff` is still waiting.
-pub spec fn Timeline.has_released_up_to(self, profile: Profile, cutoff: Int) -> Bool {
-  every id: BatchId {
-    if @is_waiting(id) and @pushed[id].profile == profile { @pushed[id].batch.arrival_ns > cutoff }
-  }
-}
-
-// Whether the only change since `before` is that some of one device's batches were released.
-pub spec fn Timeline.has_only_released(self, device: DeviceId, before: Timeline) -> Bool {
-  @has_only_changed(device, before) and every id: BatchId {
-    @is_waiting(id) == before.is_waiting(id)
-      or (before.is_waiting(id) and @pushed[id].batch.device == device)
-  }
-}
-
-// Whether the only change since `before` is that this batch was released.
-pub spec fn Timeline.has_released(self, id: BatchId, before: Timeline) -> Bool {
-  @pushed.get(id) is some(origin)
-    and @has_only_changed(origin.batch.device, before)
-    and every other: BatchId {
-      @is_waiting(other) == (before.is_waiting(other) and other != id)
-    }
-}
-
-spec fn Timeline.has_only_changed(self, device: DeviceId, before: Timeline) -> Bool {
-  @pushed == before.pushed
-    and @delivered == before.delivered
-    and (every other: DeviceId {
-      other == device or @last_placed(other) == before.last_placed(other)
-    })
-    and every samples: Samples {
-      if @has_placed(samples, before) { samples.batch.device == device }
-    }
-}
-
 pub fn Timeline.new() -> Timeline { Timeline {} }
 
 pub fn Timeline.is_out_of_ids(self) -> Bool { @next_id >= max_batches }
@@ -307,4 +219,94 @@ fn spread(from: Int, to: Int, count: Count) -> List<Int> {
   }
 
   times
+}
+
+// The rest of this file defines the terms that claims use.
+
+spec fn End.is_last_after(self, samples: Samples) -> Bool {
+  samples.run < @run or (samples.run == @run and every time in samples.times_ns { time <= @time })
+}
+
+pub spec fn Timeline.is_waiting(self, id: BatchId) -> Bool { @waiting.has(id) }
+
+// Whether these samples have been placed since `before`, and not delivered.
+pub spec fn Timeline.has_placed(self, samples: Samples, before: Timeline) -> Bool {
+  @ready.has(:samples(samples)) and not before.ready.has(:samples(samples))
+}
+
+// The number of the run that a device's last released samples are in, or 0 if it has none.
+pub spec fn Timeline.last_run(self, device: DeviceId) -> Int { @last_placed(device)?.run else 0 }
+
+// Whether `deliver` has returned every event.
+pub spec fn Timeline.is_delivered(self) -> Bool { @ready.is_empty() }
+
+pub spec fn Timeline.last_placed(self, device: DeviceId) -> Samples? {
+  promises.last_placed(@delivered + @ready, device)
+}
+
+// Whether a batch's counter is where a link from its device's last released sample leads.
+pub spec fn Timeline.may_link(self, origin: Pushed, link: Link) -> Bool {
+  :skips(missing) = link else return true
+  last = @last_placed(origin.batch.device) else return false
+  origin.profile.counter.leads(
+    last.batch.counter,
+    last.times_ns.size + missing,
+    origin.batch.counter,
+  )
+}
+
+// The ticket that a batch was given.
+pub spec fn Timeline.ticket_of(self, id: BatchId) -> Ticket? {
+  origin = try @pushed.get(id)
+  Ticket {
+    id,
+    counter: origin.batch.counter,
+    count: try Count.of(origin.count),
+    arrival: origin.batch.arrival_ns,
+  }
+}
+
+// How many copies of a ticket a device should hold, which is 1 while its batch waits, or else 0.
+pub spec fn Timeline.awaits(self, profile: Profile, ticket: Ticket) -> Int {
+  id = ticket.id
+  if @is_waiting(id) and @ticket_of(id) == ticket and @pushed[id].profile == profile {
+    1
+  } else {
+    0
+  }
+}
+
+// Whether none of a device's batches that had arrived by `cutoff` is still waiting.
+pub spec fn Timeline.has_released_up_to(self, profile: Profile, cutoff: Int) -> Bool {
+  every id: BatchId {
+    if @is_waiting(id) and @pushed[id].profile == profile { @pushed[id].batch.arrival_ns > cutoff }
+  }
+}
+
+// Whether the only change since `before` is that some of one device's batches were released.
+pub spec fn Timeline.has_only_released(self, device: DeviceId, before: Timeline) -> Bool {
+  @has_only_changed(device, before) and every id: BatchId {
+    @is_waiting(id) == before.is_waiting(id)
+      or (before.is_waiting(id) and @pushed[id].batch.device == device)
+  }
+}
+
+// Whether the only change since `before` is that this batch was released.
+pub spec fn Timeline.has_released(self, id: BatchId, before: Timeline) -> Bool {
+  @pushed.get(id) is some(origin)
+    and @has_only_changed(origin.batch.device, before)
+    and every other: BatchId {
+      @is_waiting(other) == (before.is_waiting(other) and other != id)
+    }
+}
+
+spec fn Timeline.has_only_changed(self, device: DeviceId, before: Timeline) -> Bool {
+  @pushed == before.pushed
+    and @delivered == before.delivered
+    and (every other: DeviceId {
+      other == device or @last_placed(other) == before.last_placed(other)
+    })
+    and every samples: Samples {
+      if @has_placed(samples, before) { samples.batch.device == device }
+    }
 }

@@ -35,114 +35,6 @@ pub type Track {
   claim @clock.settings == @profile.settings
   claim @clock.has_no_anchor_after(@profile.counter.duration(@newest.end() - 1))
 
-// Whether a batch's index is where its counter leads.
-pub spec fn Track.is_in_place(self, held: Held) -> Bool {
-  @leads_to(held.index, held.ticket.counter)
-}
-
-pub spec fn Track.leads_to(self, index: Int, reading: u64) -> Bool {
-  @profile.counter.leads(@first.counter, index, reading)
-}
-
-// Whether the device's last batch on the timeline is the last that this track released.
-pub spec fn Track.is_linked_to(self, timeline: Timeline) -> Bool {
-  next = @released_to else return true
-  timeline.last_placed(@profile.device) is some(last)
-    and @leads_to(next - last.times_ns.size, last.batch.counter)
-}
-
-// The batches that haven't been released, in the order of their samples.
-pub spec fn Track.items(self) -> [Held] { @queue.items() }
-
-// How many of those have this ticket.
-pub spec fn Track.copies(self, ticket: Ticket) -> Int { copies_in(@items(), ticket) }
-
-// Whether a batch's times rest on a guess about a restart that hasn't been accepted.
-pub spec fn Track.is_guessed(self, id: BatchId) -> Bool {
-  @guess is some(guess) and guess.covers(id)
-}
-
-// Whether they do, and no batch from after the jump has been prompt.
-pub spec fn Track.is_unwitnessed(self, id: BatchId) -> Bool {
-  @guess is some(guess) and guess.covers(id) and not guess.has_a_witness(@clock)
-}
-
-// Whether a restart could explain batches that begin with `first` and end before the sample `end`.
-// They carry the track on, from a counter that went back or could have begun from zero.
-pub spec fn Track.may_hide_a_restart(self, first: Ticket, index: Int, end: Int) -> Bool {
-  end > @newest.end()
-    and (index < @newest.end()
-      or (index > @newest.end() and @could_have_booted(first.counter, first.arrival)))
-}
-
-// Whether a batch and all that are pushed after it rest on a guess.
-pub spec fn Track.is_guessed_from(self, first: BatchId) -> Bool {
-  every id: BatchId {
-    if id >= first { @is_guessed(id) }
-  }
-}
-
-pub spec fn Track.keeps_the_guesses_of(self, before: Track) -> Bool {
-  every id: BatchId {
-    if before.is_guessed(id) { @is_guessed(id) }
-  }
-}
-
-// Whether the counter has advanced by just the newest batch to reach this one, across a wrap or
-// not, and this one has come within half a wrap's time.
-pub spec fn Track.is_next(self, counter: u64, arrival: Int) -> Bool {
-  last = @newest.ticket
-  arrival - last.arrival < @profile.counter.wrap_time() / 2
-    and @newest.end() <= max_index
-    and any ticks: u64 {
-      @profile.counter.has_advanced(last.counter, counter, ticks, last.count)
-    }
-}
-
-// Whether this is the same run as before, and a batch has joined its end with no gap.
-pub spec fn Track.has_gone_on_from(self, before: Track, ticket: Ticket) -> Bool {
-  @first == before.first
-    and @released_to == before.released_to
-    and @newest.ticket == ticket
-    and @newest.index == before.newest.end()
-    and (@clock.was_last_prompt() or before.is_delayed(ticket))
-}
-
-// Whether a batch's last sample arrived more than the jitter after the clock says it was taken.
-pub spec fn Track.is_delayed(self, ticket: Ticket) -> Bool {
-  ticket.arrival - @time_of(@nearest_index(ticket.counter) + ticket.count - 1)
-    > @profile.settings.jitter_ns
-}
-
-// The number that the track's samples are released under.
-pub spec fn Track.run_number(self, timeline: Timeline) -> Int {
-  timeline.last_run(@profile.device) + if @released_to is none { 1 } else { 0 }
-}
-
-// Whether samples are a batch that's held here, with the clock's times to within the jitter, or
-// else marked as adjusted.
-pub spec fn Track.has_dated(self, samples: Samples) -> Bool {
-  any held in @items() { @has_dated_as(samples, held) }
-}
-
-spec fn Track.has_dated_as(self, samples: Samples, held: Held) -> Bool {
-  from = min(@time_of(held.index - 1), max_time)
-  to = min(@time_of(held.end() - 1), max_time)
-  samples.id == held.ticket.id
-    and (samples.quality == :adjusted
-      or promises.spans(samples.times_ns, from, to, @profile.settings.jitter_ns))
-}
-
-// Whether nothing has been released, and no batch arrived before the first.
-pub spec fn Track.is_rival(self) -> Bool {
-  @released_to is none and every held in @items() { held.ticket.arrival >= @first.arrival }
-}
-
-// Whether the timeline is waiting for every batch that's held, and none is held twice.
-pub spec fn Track.is_awaited_by(self, timeline: Timeline) -> Bool {
-  every ticket: Ticket { @copies(ticket) <= timeline.awaits(@profile, ticket) }
-}
-
 pub fn Track.new(profile: Profile, ticket: Ticket) -> Track {
   claim result.profile == profile and result.first == ticket and result.is_rival()
   claim every other: Ticket {
@@ -504,3 +396,113 @@ fn Track.quality_of(self, held: Held) -> Quality {
 
 // The timeline would pull a time that's past `max_time` back to its arrival anyway.
 fn to_time(time: Wide) -> Time? { Time.of(min(time, max_time)) }
+
+// The rest of this file defines the terms that claims use.
+
+// Whether a batch's index is where its counter leads.
+pub spec fn Track.is_in_place(self, held: Held) -> Bool {
+  @leads_to(held.index, held.ticket.counter)
+}
+
+pub spec fn Track.leads_to(self, index: Int, reading: u64) -> Bool {
+  @profile.counter.leads(@first.counter, index, reading)
+}
+
+// Whether the device's last batch on the timeline is the last that this track released.
+pub spec fn Track.is_linked_to(self, timeline: Timeline) -> Bool {
+  next = @released_to else return true
+  timeline.last_placed(@profile.device) is some(last)
+    and @leads_to(next - last.times_ns.size, last.batch.counter)
+}
+
+// The batches that haven't been released, in the order of their samples.
+pub spec fn Track.items(self) -> [Held] { @queue.items() }
+
+// How many of those have this ticket.
+pub spec fn Track.copies(self, ticket: Ticket) -> Int { copies_in(@items(), ticket) }
+
+// Whether a batch's times rest on a guess about a restart that hasn't been accepted.
+pub spec fn Track.is_guessed(self, id: BatchId) -> Bool {
+  @guess is some(guess) and guess.covers(id)
+}
+
+// Whether they do, and no batch from after the jump has been prompt.
+pub spec fn Track.is_unwitnessed(self, id: BatchId) -> Bool {
+  @guess is some(guess) and guess.covers(id) and not guess.has_a_witness(@clock)
+}
+
+// Whether a restart could explain batches that begin with `first` and end before the sample `end`.
+// They carry the track on, from a counter that went back or could have begun from zero.
+pub spec fn Track.may_hide_a_restart(self, first: Ticket, index: Int, end: Int) -> Bool {
+  end > @newest.end()
+    and (index < @newest.end()
+      or (index > @newest.end() and @could_have_booted(first.counter, first.arrival)))
+}
+
+// Whether a batch and all that are pushed after it rest on a guess.
+pub spec fn Track.is_guessed_from(self, first: BatchId) -> Bool {
+  every id: BatchId {
+    if id >= first { @is_guessed(id) }
+  }
+}
+
+pub spec fn Track.keeps_the_guesses_of(self, before: Track) -> Bool {
+  every id: BatchId {
+    if before.is_guessed(id) { @is_guessed(id) }
+  }
+}
+
+// Whether the counter has advanced by just the newest batch to reach this one, across a wrap or
+// not, and this one has come within half a wrap's time.
+pub spec fn Track.is_next(self, counter: u64, arrival: Int) -> Bool {
+  last = @newest.ticket
+  arrival - last.arrival < @profile.counter.wrap_time() / 2
+    and @newest.end() <= max_index
+    and any ticks: u64 {
+      @profile.counter.has_advanced(last.counter, counter, ticks, last.count)
+    }
+}
+
+// Whether this is the same run as before, and a batch has joined its end with no gap.
+pub spec fn Track.has_gone_on_from(self, before: Track, ticket: Ticket) -> Bool {
+  @first == before.first
+    and @released_to == before.released_to
+    and @newest.ticket == ticket
+    and @newest.index == before.newest.end()
+    and (@clock.was_last_prompt() or before.is_delayed(ticket))
+}
+
+// Whether a batch's last sample arrived more than the jitter after the clock says it was taken.
+pub spec fn Track.is_delayed(self, ticket: Ticket) -> Bool {
+  ticket.arrival - @time_of(@nearest_index(ticket.counter) + ticket.count - 1)
+    > @profile.settings.jitter_ns
+}
+
+// The number that the track's samples are released under.
+pub spec fn Track.run_number(self, timeline: Timeline) -> Int {
+  timeline.last_run(@profile.device) + if @released_to is none { 1 } else { 0 }
+}
+
+// Whether samples are a batch that's held here, with the clock's times to within the jitter, or
+// else marked as adjusted.
+pub spec fn Track.has_dated(self, samples: Samples) -> Bool {
+  any held in @items() { @has_dated_as(samples, held) }
+}
+
+spec fn Track.has_dated_as(self, samples: Samples, held: Held) -> Bool {
+  from = min(@time_of(held.index - 1), max_time)
+  to = min(@time_of(held.end() - 1), max_time)
+  samples.id == held.ticket.id
+    and (samples.quality == :adjusted
+      or promises.spans(samples.times_ns, from, to, @profile.settings.jitter_ns))
+}
+
+// Whether nothing has been released, and no batch arrived before the first.
+pub spec fn Track.is_rival(self) -> Bool {
+  @released_to is none and every held in @items() { held.ticket.arrival >= @first.arrival }
+}
+
+// Whether the timeline is waiting for every batch that's held, and none is held twice.
+pub spec fn Track.is_awaited_by(self, timeline: Timeline) -> Bool {
+  every ticket: Ticket { @copies(ticket) <= timeline.awaits(@profile, ticket) }
+}
