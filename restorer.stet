@@ -20,7 +20,6 @@ import ./src/track { Track }
 pub type Restorer { settings: ValidSettings, devices: Map<DeviceId, Device>, timeline: Timeline }
   // Every batch that hasn't come out yet is held by its device, just once.
   claim are_in_step(@devices, @settings, @timeline) and @timeline.is_delivered()
-  claim every method { @settings == old @settings }
 
 spec fn are_in_step(
   devices: Map<DeviceId, Device>,
@@ -71,6 +70,7 @@ export fn Restorer.add_device(edit self, device: DeviceId, logger: Logger) fails
   }
 
   claim @timeline.delivered == old @timeline.delivered and @timeline.pushed == old @timeline.pushed
+  claim @settings == old @settings
   claim if fails { identical(self, old self) }
 
   if @devices.has(device) { fail :duplicate_device }
@@ -102,7 +102,7 @@ export fn Restorer.push(
       and @timeline.pushed[result].profile == (old @devices).get(device)?.profile
   }
 
-  claim @timeline.delivered == old @timeline.delivered
+  claim @timeline.delivered == old @timeline.delivered and @settings == old @settings
   claim if fails { identical(self, old self) }
   claim every other: DeviceId {
     other == device or identical(@devices.get(other), (old @devices).get(other))
@@ -147,7 +147,10 @@ export fn Restorer.push(
 // had arrived by `now_ns` first.
 export fn Restorer.release(edit self, now_ns: Int) -> List<Event> {
   claim @timeline.delivered == old @timeline.delivered + result
-  claim @timeline.pushed == old @timeline.pushed
+  claim @timeline.pushed == old @timeline.pushed and @settings == old @settings
+
+  // All that has come out is in order, no later than it arrived, unchanged and never repeated, with
+  // a time for each sample and every gap reported.
   claim promises.are_kept(old @timeline.delivered + result, @timeline.pushed)
 
   // No batch is held for longer than the longest hold.
@@ -208,7 +211,10 @@ export fn Restorer.release(edit self, now_ns: Int) -> List<Event> {
 // its clock has been stepped.
 export fn Restorer.flush(edit self) -> List<Event> {
   claim @timeline.delivered == old @timeline.delivered + result
-  claim @timeline.pushed == old @timeline.pushed
+  claim @timeline.pushed == old @timeline.pushed and @settings == old @settings
+
+  // All that has come out is in order, no later than it arrived, unchanged and never repeated, with
+  // a time for each sample and every gap reported.
   claim promises.are_kept(old @timeline.delivered + result, @timeline.pushed)
 
   // Every batch that was ever pushed has now come out.
@@ -237,7 +243,7 @@ export fn Restorer.flush(edit self) -> List<Event> {
 export fn Restorer.remove_device(edit self, device: DeviceId) -> List<Event> fails Problem {
   claim succeeds == (old @devices).has(device) and not @devices.has(device)
   claim if succeeds { @timeline.delivered == old @timeline.delivered + result }
-  claim @timeline.pushed == old @timeline.pushed
+  claim @timeline.pushed == old @timeline.pushed and @settings == old @settings
   claim if fails { identical(self, old self) }
   claim if succeeds {
     promises.are_kept(old @timeline.delivered + result, @timeline.pushed)

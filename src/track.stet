@@ -179,7 +179,7 @@ fn Track.note_jump(edit self, first: Held, end: Wide) {
 }
 
 pub fn Track.review_guess(edit self, now: Estimate) {
-  // **Only a prompt batch from after the jump bears a guess out.**
+  // **A guess stands until a batch from after the jump is prompt,** or begins the clock afresh.
   claim every id: BatchId {
     if (old self).is_unwitnessed(id) { @is_guessed(id) }
   }
