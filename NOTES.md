@@ -6,6 +6,9 @@
   than one of its batches. The counter decides: it's a restart unless the counter is within 10 s of
   where it stopped and couldn't have begun from zero. So such a reconnection across a wrap starts a new
   run, and a restart that resumes a few seconds back needs its backlog to drain within 5 s.
+- **Which of two losses took a whole wrap?** If a backlog has a loss before it and another inside it, and
+  they add up to more than a wrap, the arrivals can't say. The first is given the whole wraps, as when a
+  buffer overflows in an outage, and the samples between the two are never `locked`.
 
 ## Rules that must always hold
 1. Within a device's run, every released time is later than the one before.
@@ -19,7 +22,7 @@
    counter follows on exactly, or lands within about a second of where it would have been.
 9. Times that rest on an unconfirmed guess about a restart are never marked `locked`.
 10. A logger that only reconnects keeps its run and its times, across a wrap too, within the limits
-    that README.md gives for a slow backlog.
+    that README.md gives for a slow backlog and for losses inside one.
 
 ## Other rules
 - A counter that could have begun from zero since the logger's last sample is the sign of a restart. One
@@ -53,5 +56,7 @@
   again before a batch is prompt and two agree, nothing still held from before that is ever `locked`.
 - A counter that follows on exactly is believed, unless live batches show that whole wraps were lost.
 - If there was time to lose whole wraps, a batch in doubt waits for another to agree with it, or for the
-  verdict at 9 s. Of several losses around a backlog, the first is taken to have the whole wraps.
+  verdict at 9 s.
+- A batch that lands in a gap fills it, unless it's over `hold_ns` late and could be from a new boot.
+- A run ends if its counter takes it 2^62 samples from its start. A push is refused after 2^56 batches.
 - A flush ends every run. A device's run numbers go on after a flush, or after it's removed and added.

@@ -43,7 +43,7 @@ aborts. Use a restorer from one thread at a time.
 | Mark | Meaning |
 |-|-|
 | `locked` | The clock has settled, and a batch from within 15 s arrived promptly. Compare loggers by these |
-| `holdover` | The clock was carried through congestion or an outage, so it may have drifted. Or it was carried across what may have been a restart, and may be far out |
+| `holdover` | The clock was carried through congestion or an outage, so it may have drifted. Or it was carried across what may have been a restart or a lost wrap, and may be far out |
 | `settling` | The clock is new, and the times may be late by the network's delay |
 | `adjusted` | The times were stretched or squeezed to reach a better fit. Keep them out of a spectrum |
 
@@ -84,26 +84,52 @@ with the counter anywhere and backlogs that took 9 to 40 s to drain, the guess w
 | A restart was missed, when it came more slowly | 2% | under 0.1% |
 | A reconnection, most with a loss or a resend, started a new run | 20% | 2% or less |
 
+A counter that wraps within 20 s is always within 10 s of where it stopped, so most restarts with such
+a backlog are missed. A slow backlog that's longer than a wrap may also keep its run and be whole wraps
+out, as 2% of those reconnections were on 16 bits at 1000 Hz, and 7% at 3200 Hz.
+
 When a run is kept on a guess, its times are `holdover` until a prompt batch bears the guess out. After
 a missed restart none does. The times are then out by seconds or minutes, for ten to twenty
 minutes until the clock is fitted afresh, and there may be a false gap or good batches handed back.
 
 ## What's proved, and what's tested
-Proved, for any sequence of calls that return:
+**Proved, for any settings, loggers, batches and sequence of calls:**
+- No call aborts or loops forever, unless memory runs out or the caller breaks the header's rules.
+- A batch of whole samples from a known device is accepted, if its arrival is in range and in order,
+  up to 2^56 batches.
+- Every batch comes out exactly once, with the values, counter and arrival that were pushed. `release`
+  returns all that has waited for `max_hold_ns`, and `flush` and `remove_device` return the rest.
+- A batch that's placed has one time for each sample, and none is after its arrival.
 - Within a device's run, every released time is later than all before it.
-- No time is after its batch's arrival.
-- A batch comes out with exactly the values, counter and arrival that were pushed, and never twice.
+- Runs are numbered in order, and each begins with a `new_run`. A gap lies between two batches of a run,
+  and gives their times.
+- On a counter of samples, the gap between two batches of a run is what their counters show, give or
+  take whole wraps. So if there's no gap, the second follows on from the first.
 
-Proved of the parts, whose joining up is only tested:
-- A counter that has advanced by one batch is read as such, however it wrapped. A batch in doubt whose
-  counter follows on from the run is never judged a restart.
-- A batch that's over `jitter_ns` late, after a prompt one, leaves the clock's fit as it was. So does
-  any that's later than drift could explain, until congestion has lasted for `longest_congestion_ns`.
+**Proved of `push` and `release`, while no restart is in doubt for the device:**
+- A batch whose counter has advanced by just the batch before it joins the end of the run, across a wrap
+  or not, and raises no doubt. It has to come within half a wrap's time of that batch.
+- A batch that's over `jitter_ns` late, after a prompt one, leaves the clock's fit as it was.
+- `release` keeps the run's number and its clock. Each batch that it places ends within `jitter_ns` of
+  that clock's time, and begins no more than that and a sample early, or else is marked `adjusted`.
 
-Only tested: how accurate the times are, telling restarts from congestion and reconnections, the marks
-(including that a guess is never `locked`), the sizes of gaps, that a good batch gets one time for
-each sample, and that every batch comes out within the longest hold. The tests use a simulated network
-that knows the true times, arbitrary batches, and hours of load from C, where 32 triaxial loggers at
-3200 Hz take about a second of CPU for each hour. No real logger has been tried.
+**Proved of the parts, whose joining up is only tested:**
+- Keeping a batch whose counter went back and carried on, or could have begun from zero, opens a guess.
+  The guess covers every later batch, and stands until a batch from after the jump is prompt or the clock
+  is fitted afresh. No batch that it covers is `locked`, whichever call releases it. Whether a counter
+  could have begun from zero is worked out by code that's only tested.
+- A batch in doubt whose counter follows on from the run is never judged a restart, however long the
+  device was silent.
+- Any number of batches that are later than drift could explain leave the fit's line as it was, until
+  congestion has lasted for `longest_congestion_ns`.
 
-Overflow and indexes are checked at run time, and a failed check would abort the collector.
+**Only tested:**
+- That a good batch is placed, and not handed back or marked `adjusted`.
+- How close the clock is to the truth, and the marks apart from the rule on guesses.
+- Telling restarts from congestion and reconnections, and counting the wraps in a gap.
+- The size of a gap on a counter with several ticks to a sample, such as one of microseconds.
+- That a batch is held for as long as it should be, and no longer than `hold_ns` on a settled clock.
+
+The tests use a simulated network that knows the true times, arbitrary batches, and hours of load from
+C, where 32 triaxial loggers at 3200 Hz take about a second of CPU for each hour. No real logger has
+been tried.

@@ -29,7 +29,7 @@ pub type Quality =
   // The clock had too little to go on, so the times may be late by the network's delay.
   | settling
   // No batch from about this time arrived promptly, so the clock was carried over from others. That
-  // may have been across a restart that looked like a reconnection.
+  // may have been across a restart that looked like a reconnection, or an unknown number of wraps.
   | holdover
   // The times were stretched or squeezed to get from an earlier fit to a better one.
   | adjusted
