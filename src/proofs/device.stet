@@ -32,4 +32,10 @@ pub proof fn others_stay_in_step(id: DeviceId, before: Timeline, after: Timeline
   claim every other: DeviceId {
     other == id or after.last_run(other) == before.last_run(other)
   }
+
+  claim every other: Device {
+    if other.profile.device != id and other.undoubted_run() is some(run) {
+      run.run_number(after) == run.run_number(before)
+    }
+  }
 }
