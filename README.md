@@ -84,8 +84,8 @@ with the counter anywhere and backlogs that took 9 to 40 s to drain, the guess w
 | A restart was missed, when it came more slowly | 2% | under 0.1% |
 | A reconnection, most with a loss or a resend, started a new run | 20% | 2% or less |
 
-A counter that wraps within 20 s is always within 10 s of where it stopped, so most restarts with such
-a backlog are missed. A slow backlog that's longer than a wrap may also keep its run and be whole wraps
+A counter that wraps within 20 s is always within 10 s of where it stopped, so for it the first row
+is 94%. A slow backlog that's longer than a wrap may also keep its run and be whole wraps
 out, as 2% of those reconnections were on 16 bits at 1000 Hz, and 7% at 3200 Hz.
 
 When a run is kept on a guess, its times are `holdover` until a prompt batch bears the guess out. After
