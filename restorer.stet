@@ -8,7 +8,7 @@
 must not panic
 must terminate
 
-import ./src/device { Device, are_from, others_stay_in_step }
+import ./src/device { Device, are_from, others_stay_in_step, others_stay_kept }
 import ./src/events { Arrival, Batch, BatchId, DeviceId, Event, Samples, max_time }
 import ./src/logger { Logger }
 import ./src/problem { Problem }
@@ -183,13 +183,18 @@ export fn Restorer.release(edit self, now_ns: Int) -> List<Event> {
       _rest.has(id) or @timeline.has_released_up_to(done.profile, now_ns - @settings.max_hold_ns)
     }
 
-    invariant every id, was in old @devices {
-      @devices.get(id) is some(kept)
-        and if _rest.has(id) {
-          identical(kept, was) and @timeline.last_run(id) == (old @timeline).last_run(id)
-        } else {
-          if was.undoubted_run() is some(run) { kept.has_kept(run, @timeline, old @timeline) }
-        }
+    invariant every id, _ in old @devices { @devices.has(id) }
+    invariant every id, kept in @devices {
+      if _rest.has(id) {
+        identical((old @devices).get(id), kept)
+          and @timeline.last_run(id) == (old @timeline).last_run(id)
+      }
+    }
+
+    invariant every id, kept in @devices {
+      if not _rest.has(id) and (old self).undoubted_run_of(id) is some(run) {
+        kept.has_kept(run, @timeline, old @timeline)
+      }
     }
 
     invariant every samples: Samples {
@@ -200,8 +205,13 @@ export fn Restorer.release(edit self, now_ns: Int) -> List<Event> {
     }
 
     spec before = @timeline
+    spec was = device
     device.release(now_ns, edit @timeline)
     proof others_stay_in_step(device.profile.device, before, @timeline)
+
+    // The devices that went first left this one's run number alone, and it leaves theirs alone.
+    prove if was.undoubted_run() is some(run) { device.has_kept(run, @timeline, old @timeline) }
+    proof others_stay_kept(device.profile.device, old @timeline, before, @timeline)
   }
 
   @timeline.deliver()

@@ -283,6 +283,7 @@ fn open_slot(edit anchors: List<Point>, point: Point, window_ns: Window) {
   claim 1 <= anchors.size <= slots_per_window + 1 and anchors.last() == point
   claim have_own_slots(anchors, window_ns)
 
+  // The slot isn't the last one, so it's a later one.
   proof slots_follow_time(anchors[anchors.size - 1], point, window_ns)
   anchors.push(point)
   while anchors.size > min_anchors and anchors[0].device_ns < point.device_ns - window_ns {

@@ -194,6 +194,7 @@ pub spec fn Device.undoubted_run(self) -> Track? {
 
 // Whether a run that was in no doubt still isn't, and has the same number, clock and newest batch.
 pub spec fn Device.has_kept(self, was: Track, timeline: Timeline, before: Timeline) -> Bool {
+  opaque
   @undoubted_run() is some(run)
     and run.run_number(timeline) == was.run_number(before)
     and run.newest == was.newest

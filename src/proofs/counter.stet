@@ -12,6 +12,7 @@ proof fn stays_near(counter: Counter, samples: Distance, exact: i128, ticks: i12
   claim (samples - reach) * tick_rate <= ticks * sample_rate <= (samples + reach) * tick_rate
   claim ((2 * ticks * sample_rate + tick_rate).floor_div(2 * tick_rate) - samples).abs() <= reach
 
+  // The ticks are at most a wrap past the exact count, whatever the rate.
   prove ticks * sample_rate <= (exact + counter.modulus) * sample_rate
 }
 

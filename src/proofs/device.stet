@@ -32,10 +32,15 @@ pub proof fn others_stay_in_step(id: DeviceId, before: Timeline, after: Timeline
   claim every other: DeviceId {
     other == id or after.last_run(other) == before.last_run(other)
   }
+}
 
+pub proof fn others_stay_kept(id: DeviceId, start: Timeline, before: Timeline, after: Timeline) {
+  require after.has_only_released(id, before)
   claim every other: Device {
-    if other.profile.device != id and other.undoubted_run() is some(run) {
-      run.run_number(after) == run.run_number(before)
+    every run: Track {
+      if other.profile.device != id and other.has_kept(run, before, start) {
+        other.has_kept(run, after, start)
+      }
     }
   }
 }

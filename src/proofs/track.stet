@@ -53,7 +53,9 @@ proof fn finds_the_next(track: Track, ticket: Ticket) {
     wraps_are_invisible(counter, last.counter, ticket.counter, ticks, last.count)
   }
 
-  // The batch was sampled after the newest, so it adds no more delay than the time between them.
+  // The batch was sampled after the newest.
   takes_longer(counter, end - 1, end + ticket.count - 1)
+
+  // So it adds no more delay than the time between their arrivals.
   rises(track.clock.line, counter.duration(end - 1), counter.duration(end + ticket.count - 1))
 }
