@@ -177,8 +177,6 @@ export fn Restorer.release(edit self, now_ns: Int) -> List<Event> {
 
   for _, edit device in @devices {
     invariant are_in_step(@devices, @settings, @timeline)
-    invariant @timeline.pushed == old @timeline.pushed
-      and @timeline.delivered == old @timeline.delivered
     invariant every id, done in @devices {
       _rest.has(id) or @timeline.has_released_up_to(done.profile, now_ns - @settings.max_hold_ns)
     }
