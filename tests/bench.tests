@@ -65,6 +65,12 @@ pub fn Bench.send(edit self, batches: Int, delay: fn(Int) -> Int?) {
 pub fn Bench.send_promptly(edit self, batches: Int) { @send(batches, _ => 0) }
 pub fn Bench.lose(edit self, batches: Int) { @send(batches, _ => none) }
 
+// Loses that many samples, which needn't be whole batches.
+pub fn Bench.lose_samples(edit self, samples: Int) {
+  @now += samples * @period_ns
+  @sample += samples
+}
+
 // Sends batches that were kept back until the last was taken, at ten times their own pace, and then
 // those that queued behind them.
 pub fn Bench.send_backlog(edit self, batches: Int) {

@@ -71,6 +71,16 @@ test "a gap is right to the sample if a sample isn't a whole number of ticks" (s
   expect bench.play().is_exact(runs: 1, gaps)
 }
 
+test "a loss isn't a restart if samples are slow, and aren't a whole number of ticks" {
+  var bench = Bench(Logger { ..wide, samples_per_second: 3 }, uptime_ms: 1001, batch_size: 3)
+  bench.period_ns = second / 3
+  bench.send_promptly(30)
+  bench.lose_samples(each(30, 31, 32))
+  bench.send_promptly(30)
+  outcome = bench.play()
+  expect outcome.runs == 1 and outcome.unplaced == 0 and outcome.worst_error < 10_000
+}
+
 test "a few delayed batches between two outages aren't a restart" {
   var bench = after_prompt_start()
   bench.lose(1000)
