@@ -109,3 +109,22 @@ pub proof fn wraps_are_invisible(counter: Counter, from: u64, to: u64, ticks: u6
   unwraps(from, ticks, expected + modulus / 2, modulus)
   rounds(ticks, samples, counter.ticks_per_second, counter.samples_per_second)
 }
+
+// Whenever a counter has really advanced by a number of samples, that's the longest distance for
+// any limit from there up to the next wrap.
+pub proof fn no_wrap_is_dropped(
+  counter: Counter,
+  from: u64,
+  to: u64,
+  ticks: u64,
+  samples: Size,
+  limit: Size,
+) {
+  require counter.wraps_slowly()
+  require counter.has_advanced(from, to, ticks, samples)
+  require samples <= limit
+  require (limit + 1 - samples) * counter.ticks_per_second
+    <= counter.modulus * counter.samples_per_second
+
+  claim counter.longest_distance(from, to, limit) == samples
+}
