@@ -73,9 +73,18 @@ pub fn Counter.nearest_distance(self, from: u64, to: u64, expected: Size) -> Dis
 
 // The samples from one reading to another, with as many wraps as fit in `limit` samples.
 pub fn Counter.longest_distance(self, from: u64, to: u64, limit: Distance) -> Wide {
+  require @wraps_slowly()
   claim (result - limit).abs() <= @modulus + 1 and @leads(from, result, to)
 
-  @distance_within(from, to, limit, 0)
+  @distance_within(from, to, limit, @rounding_slack(limit))
+}
+
+// How many ticks a reading can be past the whole ticks in that many samples, and still round to it.
+fn Counter.rounding_slack(self, samples: Distance) -> Ticks {
+  claim result * @samples_per_second <= @ticks_per_second + @samples_per_second
+
+  spare = (samples * @ticks_per_second).floor_mod(@samples_per_second)
+  (2 * spare + @ticks_per_second - 1) / (2 * @samples_per_second)
 }
 
 // Counts as many wraps as fit in `samples` and `slack` ticks more.
@@ -127,4 +136,8 @@ pub proof fn no_wrap_is_dropped(
     <= counter.modulus * counter.samples_per_second
 
   claim counter.longest_distance(from, to, limit) == samples
+
+  spec whole = (limit * counter.ticks_per_second).floor_div(counter.samples_per_second)
+  unwraps(from, ticks, whole + counter.rounding_slack(limit), counter.modulus)
+  rounds(ticks, samples, counter.ticks_per_second, counter.samples_per_second)
 }
