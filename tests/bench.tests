@@ -118,6 +118,7 @@ pub data Outcome {
   // How far any time was from the truth, and any time that was marked as locked.
   worst_error: Int = 0,
   worst_locked_error: Int = 0,
+  last_error: Int = 0,
   // Whether any run had samples from two boots.
   mixes_boots: Bool = false,
 }
@@ -161,6 +162,7 @@ fn Bench.sum_up(self, events: [Event]) -> Outcome {
         error =
           max((times[0] - taken.first_ns).abs(), (times[@batch_size - 1] - taken.last_ns).abs())
         outcome.worst_error = max(outcome.worst_error, error)
+        outcome.last_error = error
         if samples.quality == :locked {
           outcome.worst_locked_error = max(outcome.worst_locked_error, error)
         }
