@@ -20,3 +20,31 @@ test "a clock that drifted in a night's outage is fitted afresh, though the link
   outcome = bench.play()
   expect outcome.runs == 1 and outcome.last_error < 5 * ms and outcome.last_quality == :locked
 }
+
+test "whatever the link and the outage, times are close again within half an hour" (seed: u32) {
+  var rng = random.new(seed)
+  batch_ms = 10 * rng.between(20, 300)
+  jitter = rng.between(1, 100) * ms
+  var bench = slow_logger(batch_ms, ppm: rng.between(-90, 90))
+  bench.send(rng.between(1, 200), _ => rng.below(jitter))
+
+  // The crystal may come back at any rate that its data sheet allows.
+  bench.period_ns = 10 * ms + 10 * rng.between(-90, 90)
+  bench.lose_samples(if rng.chance(0.2) { 0 } else { rng.below(7 * 24 * 3600 * 100) })
+  bench.send(1_800_000 / batch_ms, _ => rng.below(jitter))
+
+  // A fit can be a delay out, and then drift by 200 ppm for as long as congestion can last.
+  expect bench.play().last_error < jitter + 120 * ms
+}
+
+test "a logger that seldom sends is followed by its drift, and not fitted afresh each time" {
+  (batch_s, lost_s) = each((150, 0), (600, 0), (1800, 0), (1, 600))
+  var bench = slow_logger(batch_ms: batch_s * 1000, ppm: 80)
+  for _ in 0..12 {
+    bench.lose_samples(lost_s * 100)
+    bench.send_promptly(2)
+  }
+
+  outcome = bench.play()
+  expect outcome.runs == 1 and outcome.last_error < ms and outcome.last_quality == :locked
+}
