@@ -15,8 +15,8 @@ const min_anchors = 8
 
 type Window = Int where it > 0
 
-// A stretch of batches that were all late. `since` and `lateness` describe the first of them.
-data Streak { since: Arrival, lateness: Estimate, last: Point, floor: Floor? = none }
+// A stretch of batches that were all late. `lateness` describes the first of them.
+data Streak { first: Point, lateness: Estimate, last: Point, floor: Floor? = none }
 
 // The least lateness in a streak, with how many batches have agreed with it, and how many have been
 // later since one did. Drift makes batches equally late, and congestion scatters them. `first` is
@@ -178,18 +178,13 @@ fn Clock.is_news(self, point: Point) -> Bool {
 fn Clock.observe_late(edit self, point: Point, lateness: Estimate) {
   proved require @is_news(point)
 
-  this = Streak { since: point.collector_ns, lateness, last: point }
+  this = Streak { first: point, lateness, last: point }
   streak = @streak else {
     @streak = this
     return
   }
 
-  if lateness > @uncertainty(point.device_ns) and @has_outlasted_congestion(point) {
-    // A backlog that's still growing or draining is congestion, however long it has lasted.
-    is_steady = (lateness - streak.lateness).abs() <= @settings.shortest_restart_ns
-    if is_steady { @begin_afresh(point) } else { @streak = this }
-    return
-  }
+  has_outlasted_congestion = @has_outlasted_congestion(point)
 
   // Only the end of a burst says anything about the clock, so a batch's vote is only kept once
   // the next one turns out not to have gained on it.
@@ -197,9 +192,20 @@ fn Clock.observe_late(edit self, point: Point, lateness: Estimate) {
   is_draining = lateness < @line.lateness(last) - @settings.jitter_ns
   floor = if is_draining { streak.floor } else { @floor_after(streak.floor, last) }
   @streak = Streak { ..streak, last: point, floor }
-  if @shows_drift(@floor_after(floor, point)) and lateness <= @uncertainty(point.device_ns) {
-    @add_anchor(point)
+  if lateness <= @uncertainty(point.device_ns) {
+    latest = @floor_after(floor, point)
+    if @shows_drift(latest) { return @add_anchor(point) }
+
+    // A device that seldom sends takes longer than congestion does to cast its votes.
+    if latest.misses == 0 and latest.votes < min_votes { return }
   }
+
+  if not has_outlasted_congestion { return }
+
+  // A backlog that's still growing or draining is congestion, however long it has lasted.
+  drift = @uncertainty_after(point.device_ns - streak.first.device_ns)
+  is_steady = (lateness - streak.lateness).abs() <= max(drift, @settings.shortest_restart_ns)
+  if is_steady { @begin_afresh(point) } else { @streak = this }
 }
 
 fn Clock.floor_after(self, before: Floor?, point: Point) -> Floor {
@@ -228,7 +234,8 @@ fn Clock.shows_drift(self, floor: Floor) -> Bool {
 }
 
 fn Clock.has_outlasted_congestion(self, point: Point) -> Bool {
-  @streak is some(streak) and point.collector_ns - streak.since >= @settings.longest_congestion_ns
+  @streak is some(streak)
+    and point.collector_ns - streak.first.collector_ns >= @settings.longest_congestion_ns
 }
 
 // Whether a batch is so early that those before it must all have been delayed. A slow drain gains
