@@ -90,6 +90,23 @@ test "a few delayed batches between two outages aren't a restart" {
   expect bench.play().is_exact(runs: 1, gaps: [1000, 900])
 }
 
+data Queue { batches: Int, delay: Int }
+
+fn expect_outage_is_exact(before: Queue, lost: Int, after: Queue) {
+  var bench = Bench(wide)
+  bench.send_promptly(100)
+  bench.send(before.batches, _ => before.delay)
+  bench.lose_samples(lost * 128)
+  bench.send(after.batches, _ => after.delay)
+  bench.send_promptly(100)
+  expect bench.play().is_exact(runs: 1, gaps: [lost])
+}
+
+test "an outage isn't ten minutes of congestion, if the batch before it was late" {
+  before = Queue { batches: 1, delay: 3 * ms }
+  expect_outage_is_exact(before, lost: 5000, after: Queue { batches: 150, delay: 200 * ms })
+}
+
 test "a backlog keeps its times, even if it's longer than a wrap" {
   var bench = after_prompt_start()
   bench.send_backlog(each(20, 512, 2000))
