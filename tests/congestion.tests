@@ -107,6 +107,15 @@ test "an outage isn't ten minutes of congestion, if the batch before it was late
   expect_outage_is_exact(before, lost: 5000, after: Queue { batches: 150, delay: 200 * ms })
 }
 
+test "no outage makes brief queues on either side of it move the clock" (seed: u32) {
+  var rng = random.new(seed)
+  before = Queue { batches: rng.between(0, 20), delay: rng.between(3, 240) * ms }
+
+  // Drift may be believed once it has lasted, which for these delays takes over 30 s.
+  after = Queue { batches: rng.between(1, 150), delay: rng.between(50, 240) * ms }
+  expect_outage_is_exact(before, lost: rng.between(1, 1 << rng.between(10, 20)), after)
+}
+
 test "a backlog keeps its times, even if it's longer than a wrap" {
   var bench = after_prompt_start()
   bench.send_backlog(each(20, 512, 2000))
