@@ -16,7 +16,17 @@ const min_anchors = 8
 type Window = Int where it > 0
 
 // A stretch of batches that were all late. `lateness` describes the first of them.
-data Streak { first: Point, lateness: Estimate, last: Point, floor: Floor? = none }
+data Streak {
+  first: Point,
+  lateness: Estimate,
+  last: Point,
+  silence: Silence = 0,
+  floor: Floor? = none,
+}
+
+// The longest wait between two batches of a streak or a floor. It doesn't count toward how long
+// they have lasted, since an outage shows nothing. A device that seldom sends has many such waits.
+type Silence = Wide where 0 <= it <= 1 << 93
 
 // The least lateness in a streak, with how many batches have agreed with it, and how many have been
 // later since one did. Drift makes batches equally late, and congestion scatters them. `first` is
@@ -27,6 +37,7 @@ data Floor {
   lateness: Estimate,
   votes: Votes = 1,
   misses: Int = 0,
+  silence: Silence = 0,
 }
 
 // This many batches have to agree before a fit has settled, or late ones can move it. On a busy
@@ -191,7 +202,7 @@ fn Clock.observe_late(edit self, point: Point, lateness: Estimate) {
   last = streak.last
   is_draining = lateness < @line.lateness(last) - @settings.jitter_ns
   floor = if is_draining { streak.floor } else { @floor_after(streak.floor, last) }
-  @streak = Streak { ..streak, last: point, floor }
+  @streak = Streak { ..streak, last: point, silence: streak.silence_until(point), floor }
   if lateness <= @uncertainty(point.device_ns) {
     latest = @floor_after(floor, point)
     if @shows_drift(latest) { return @add_anchor(point) }
@@ -218,7 +229,8 @@ fn Clock.floor_after(self, before: Floor?, point: Point) -> Floor {
   // A device that seldom sends can drift by more than the jitter from one batch to the next.
   elapsed = if floor.misses == 0 { (point.device_ns - floor.device_ns).abs() } else { 0 }
   if rise.abs() <= @uncertainty_after(elapsed) {
-    return Floor { ..fresh, first: floor.first, votes: min(floor.votes + 1, min_votes) }
+    silence = max(floor.silence, point.device_ns - floor.device_ns)
+    return Floor { ..fresh, first: floor.first, votes: min(floor.votes + 1, min_votes), silence }
   }
 
   if rise < 0 or floor.misses >= max_misses { return fresh }
@@ -228,14 +240,19 @@ fn Clock.floor_after(self, before: Floor?, point: Point) -> Floor {
 // The batches of a backlog that barely gains agree with their neighbors too, but not for long. So
 // the later a floor is, the longer it has to last.
 fn Clock.shows_drift(self, floor: Floor) -> Bool {
-  lasted = floor.device_ns - floor.first.device_ns
+  lasted = floor.device_ns - floor.first.device_ns - floor.silence
   has_lasted = floor.lateness <= @uncertainty_after(lasted * max_extrapolation)
   has_lasted and floor.votes >= min_votes and floor.misses == 0
 }
 
 fn Clock.has_outlasted_congestion(self, point: Point) -> Bool {
-  @streak is some(streak)
-    and point.collector_ns - streak.first.collector_ns >= @settings.longest_congestion_ns
+  streak = @streak else return false
+  lasted = point.collector_ns - streak.first.collector_ns - streak.silence_until(point)
+  lasted >= @settings.longest_congestion_ns
+}
+
+fn Streak.silence_until(self, point: Point) -> Silence {
+  max(@silence, point.collector_ns - @last.collector_ns)
 }
 
 // Whether a batch is so early that those before it must all have been delayed. A slow drain gains
