@@ -1,0 +1,27 @@
+// Batches that come long after their neighbors, or twice. The logger never restarts.
+
+import ../src/logger { Logger }
+import ./backlogs { wrap_ms }
+import ./bench { Bench, Outcome, ms, narrow, second }
+
+// The crystal is exact, and the clock has had 20 s to settle.
+fn settled(logger: Logger, batch_size: Int, uptime: Int = 0) -> Bench {
+  rate = Int(logger.samples_per_second)
+  var bench = Bench(logger, uptime, batch_size)
+  bench.period_ns = second / rate
+  bench.send_promptly(20 * rate / batch_size)
+  bench
+}
+
+// One batch is delayed, and prompt ones go on until 20 s after it has come.
+fn with_one_delayed(logger: Logger, batch_size: Int, delay_ms: Int) -> Outcome {
+  var bench = settled(logger, batch_size)
+  bench.send(1, _ => delay_ms * ms)
+  bench.send_promptly((delay_ms + 20_000) * logger.samples_per_second / 1000 / batch_size)
+  bench.play()
+}
+
+test "a batch that's delayed by nearly a wrap doesn't shift the clock" {
+  outcome = with_one_delayed(narrow, each(100, 128), delay_ms: wrap_ms(narrow) - 200)
+  expect outcome.runs == 1 and outcome.last_error < 10_000 and outcome.last_quality == :locked
+}
