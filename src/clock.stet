@@ -67,6 +67,8 @@ pub type Clock {
   confirmations: Votes = 1,
   // This is none if the last batch was prompt.
   streak: Streak? = none,
+  // The device time of the last batch that was too early for the settled fit.
+  early_at: DeviceTime? = none,
 } where not anchors.is_empty()
   // A clock takes the same room however long it runs.
   claim @anchors.size <= slots_per_window + 1
@@ -150,7 +152,14 @@ pub fn Clock.observe(edit self, point: Point) {
     identical(self, Clock { ..old self, streak: @streak })
   }
 
-  // Nor do any number of them, while they're later than drift can explain and congestion could.
+  // Nor does one that looks too early for a settled clock, as it may if it's nearly a wrap late.
+  claim if old (@is_settled()
+      and not @has_had_an_early_batch(point)
+      and -@line.lateness(point) > @uncertainty(point.device_ns)) {
+    @has_the_fit_of(old self) and @is_settled()
+  }
+
+  // Nor do any number of late ones, while drift can't explain them and congestion could.
   claim if old (@line.lateness(point) > @uncertainty(point.device_ns)
       and not @has_outlasted_congestion(point)) {
     @line == old @line
@@ -173,9 +182,10 @@ pub fn Clock.observe(edit self, point: Point) {
 
   lateness = @line.lateness(point)
   if lateness > @settings.jitter_ns { return @observe_late(point, lateness) }
-  if @is_overturned_by(point) { return @begin_afresh(point) }
 
   @streak = none
+  if @is_overturned_by(point) { return @observe_early(point) }
+
   @confirmed_at = max(@confirmed_at, point.device_ns)
   @confirmations = min(@confirmations + 1, min_votes)
   @add_anchor(point)
@@ -184,6 +194,16 @@ pub fn Clock.observe(edit self, point: Point) {
 // A batch that repeats an anchor, or was overtaken by one, has nothing to add.
 fn Clock.is_news(self, point: Point) -> Bool {
   point.device_ns > @anchors[@anchors.size - 1].device_ns
+}
+
+// It takes two batches to overturn a settled fit, since one may be from a wrap ago.
+fn Clock.observe_early(edit self, point: Point) {
+  if not @is_settled() or @has_had_an_early_batch(point) { return @begin_afresh(point) }
+  @early_at = point.device_ns
+}
+
+fn Clock.has_had_an_early_batch(self, point: Point) -> Bool {
+  @early_at is some(time) and point.device_ns - time <= @settings.window_ns
 }
 
 fn Clock.observe_late(edit self, point: Point, lateness: Estimate) {

@@ -22,25 +22,34 @@ fn with_one_delayed(logger: Logger, batch_size: Int, delay_ms: Int) -> Outcome {
   bench.play()
 }
 
+fn expect_clock_stays(logger: Logger, batch_size: Int, delay_ms: Int) {
+  outcome = with_one_delayed(logger, batch_size, delay_ms)
+  expect outcome.runs == 1
+
+  // A batch that looks no earlier than the jitter is prompt, as far as anyone can tell. It may
+  // lower the fit by that much, and tilt it by 100 ppm over the last 20 s.
+  if (delay_ms + 2) % wrap_ms(logger) < 2 {
+    expect outcome.last_error < 5 * ms and outcome.last_quality is some(:locked | :holdover)
+  } else {
+    expect outcome.last_error < 10_000 and outcome.last_quality == :locked
+  }
+}
+
 test "a batch that's delayed by nearly a wrap doesn't shift the clock" {
-  outcome = with_one_delayed(narrow, each(100, 128), delay_ms: wrap_ms(narrow) - 200)
-  expect outcome.runs == 1 and outcome.last_error < 10_000 and outcome.last_quality == :locked
+  expect_clock_stays(narrow, each(100, 128), delay_ms: wrap_ms(narrow) - 200)
 }
 
 // Delays are mostly near a whole number of wraps. A batch whose size divides a wrap then looks just
 // like a live one.
-fn draw_one_delayed(seed: Int) -> Outcome {
+test "nor does one that's delayed by any time at all" (seed: u32) {
   var rng = random.new(seed)
   logger = if rng.chance(0.5) { narrow } else { quick }
   batch_size = if rng.chance(0.5) { 1 << rng.between(7, 10) } else { rng.between(100, 1000) }
   wraps = rng.between(1, 2) * wrap_ms(logger)
   delay_ms = if rng.chance(0.2) { rng.below(wraps) } else { wraps + rng.between(-1300, 300) }
-  with_one_delayed(logger, batch_size, delay_ms)
+  expect_clock_stays(logger, batch_size, delay_ms)
 }
 
-test "nor does one that's delayed by any time at all" (seed: u32) {
-  outcome = draw_one_delayed(seed)
-
-  // A batch that looks early by less than the jitter is prompt, as far as anyone can tell.
-  expect outcome.runs == 1 and outcome.last_error < 3 * ms and outcome.last_quality == :locked
+test "one that looks early by just the jitter moves the clock by little more" {
+  expect_clock_stays(quick, 610, delay_ms: wrap_ms(quick) - 2)
 }
