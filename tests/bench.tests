@@ -96,6 +96,18 @@ pub fn Bench.resend(edit self, batches: Int, delay: Int) {
   }
 }
 
+// How many batches have been sent, which is the position that the next will have among them.
+pub fn Bench.sent(self) -> Int { @deliveries.size }
+
+// Makes a batch that was sent arrive this much later, so that others overtake it.
+pub fn Bench.hold_up(edit self, sent: Int, delay: Int) { @deliveries[sent].arrival += delay }
+
+// Makes a batch that was sent arrive a second time, this much later.
+pub fn Bench.repeat(edit self, sent: Int, delay: Int) {
+  first = @deliveries[sent]
+  @deliveries.push(Delivery { ..first, arrival: first.arrival + delay })
+}
+
 fn Bench.deliver(edit self, batch: Int, delay: Int) {
   @deliveries.push(Delivery { batch, arrival: @taken[batch].last_ns + delay })
 }

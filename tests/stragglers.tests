@@ -53,3 +53,27 @@ test "nor does one that's delayed by any time at all" (seed: u32) {
 test "one that looks early by just the jitter moves the clock by little more" {
   expect_clock_stays(quick, 610, delay_ms: wrap_ms(quick) - 2)
 }
+
+test "a batch that's nearly a wrap late doesn't take good ones with it" {
+  outcome = with_one_delayed(narrow, 128, delay_ms: wrap_ms(narrow) - 900)
+  expect outcome.is_exact(runs: 1, gaps: [1], unplaced: 1)
+}
+
+test "a repeat and an overtaken batch in a standing queue aren't a restart" {
+  // The counter wraps 5 s into the queue.
+  var bench = settled(narrow, 100, uptime: 65_536 - 25_000)
+  queued = bench.sent()
+  bench.send(300, _ => 2 * second)
+  bench.repeat(queued + 51, 2500 * ms)
+  bench.hold_up(queued + 75, 500 * ms)
+  expect bench.play().is_exact(runs: 1, unplaced: 1)
+}
+
+test "an overtaken batch doesn't carry off the rest of a backlog, a wrap later" {
+  var bench = settled(narrow, 128)
+  bench.lose(30)
+  queued = bench.sent()
+  bench.drain(1500, from: bench.now + 160 * second, pace: 2500_000)
+  bench.hold_up(queued + 6, 700 * ms)
+  expect bench.play().is_exact(runs: 1, gaps: [30])
+}
