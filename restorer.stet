@@ -123,6 +123,15 @@ export fn Restorer.push(
       and run.has_gone_on_from(was, ticket)
   }
 
+  // Whatever is in doubt, the next batch joins the run if it leaves no time for a restart.
+  claim if succeeds
+      and (old self).run_of(device) is some(was)
+      and was.is_next(counter, arrival_ns)
+      and @timeline.ticket_of(result) is some(ticket)
+      and was.is_in_time(ticket) {
+    @run_of(device) is some(run) and run.has_gone_on_from(was, ticket)
+  }
+
   // One delayed batch, after a prompt one, doesn't shift the clock that `release` takes times from.
   claim if succeeds
       and (old self).run_of(device) is some(was)

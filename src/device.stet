@@ -41,6 +41,12 @@ pub fn Device.push(edit self, ticket: Ticket) {
     @undoubted_run() is some(run) and run.has_gone_on_from(was, ticket)
   }
 
+  claim if old @run is some(was)
+      and was.is_next(ticket.counter, ticket.arrival)
+      and was.is_in_time(ticket) {
+    @run is some(run) and run.has_gone_on_from(was, ticket)
+  }
+
   claim if old @run is some(was) and was.clock.was_last_prompt() and was.is_delayed(ticket) {
     @run is some(run) and run.clock.has_the_fit_of(was.clock)
   }

@@ -472,10 +472,20 @@ pub spec fn Track.has_gone_on_from(self, before: Track, ticket: Ticket) -> Bool 
     and (@clock.was_last_prompt() or before.is_delayed(ticket))
 }
 
-// Whether a batch's last sample arrived more than the jitter after the clock says it was taken.
-pub spec fn Track.is_delayed(self, ticket: Ticket) -> Bool {
+// How long after the clock says that a batch's last sample was taken it arrived.
+spec fn Track.delay_of(self, ticket: Ticket) -> Int {
   ticket.arrival - @time_of(@nearest_index(ticket.counter) + ticket.count - 1)
-    > @profile.settings.jitter_ns
+}
+
+pub spec fn Track.is_delayed(self, ticket: Ticket) -> Bool {
+  @delay_of(ticket) > @profile.settings.jitter_ns
+}
+
+// Whether a batch is no earlier than the jitter allows, and is delayed by no more than the newest
+// was and the shortest restart.
+pub spec fn Track.is_in_time(self, ticket: Ticket) -> Bool {
+  settings = @profile.settings
+  -settings.jitter_ns <= @delay_of(ticket) <= @lateness_of(@newest) + settings.shortest_restart_ns
 }
 
 // The number that the track's samples are released under.

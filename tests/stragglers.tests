@@ -3,7 +3,7 @@
 import random
 import ../src/logger { Logger }
 import ./backlogs { wrap_ms }
-import ./bench { Bench, Outcome, ms, narrow, quick, second }
+import ./bench { Bench, Outcome, ms, narrow, quick, second, wide }
 
 // The crystal is exact, and the clock has had 20 s to settle.
 fn settled(logger: Logger, batch_size: Int, uptime: Int = 0) -> Bench {
@@ -76,4 +76,36 @@ test "an overtaken batch doesn't carry off the rest of a backlog, a wrap later" 
   bench.drain(1500, from: bench.now + 160 * second, pace: 2500_000)
   bench.hold_up(queued + 6, 700 * ms)
   expect bench.play().is_exact(runs: 1, gaps: [30])
+}
+
+// Holds up or repeats about one batch in thirty, from the one that was sent at `from`. Returns how
+// many.
+fn disturb(edit bench: Bench, from: Int, edit rng: random.Rng) -> Int {
+  var disturbed = 0
+  for sent in from..bench.sent() {
+    if not rng.chance(0.03) { continue }
+    disturbed += 1
+    if rng.chance(0.5) {
+      bench.hold_up(sent, rng.below(800 * ms))
+    } else {
+      bench.repeat(sent, rng.below(3 * second))
+    }
+  }
+
+  disturbed
+}
+
+test "stragglers in a standing queue cost no other batch its run or its times" (seed: u32) {
+  var rng = random.new(seed)
+  logger = [narrow, quick, wide][rng.below(3)]
+  batch_size = if rng.chance(0.5) { 128 } else { rng.between(100, 500) }
+  var bench = settled(logger, batch_size, uptime: rng.below(5_000_000))
+  queued = bench.sent()
+  delay = rng.between(300, 2000) * ms
+  batch = batch_size * bench.period_ns
+  bench.send(40 * second / batch, i => min(i * batch / 4, delay))
+  disturbed = disturb(edit bench, queued, edit rng)
+  bench.send(20 * second / batch, i => max(delay - i * batch / 2, 0))
+  outcome = bench.play()
+  expect outcome.runs == 1 and outcome.unplaced <= disturbed and outcome.worst_error < 10_000
 }
