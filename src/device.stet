@@ -61,19 +61,45 @@ pub fn Device.push(edit self, ticket: Ticket) {
     return
   }
 
-  // Rivals come first, since a restarted counter can pass the point where the old one stopped.
-  newest = @rivals.size - 1
-  for i in reverse first_searched(@rivals)..@rivals.size {
-    invariant identical(@rivals.items(), old @rivals.items())
+  // The track that a batch follows on from comes first, or a straggler would carry off the batches
+  // after it. A restarted counter can pass the point where the old one stopped, but not in time.
+  followed = last_followed(@rivals, ticket.counter)
+  is_expected = run.expects(ticket) and (followed is none or run.is_followed_by(ticket.counter))
+  if is_expected and run.offer(ticket) { return }
+  if offer_to_rivals(edit @rivals, followed, ticket) or run.offer(ticket) { return }
 
-    // A later part of a backlog can land near the end of an earlier one, a whole wrap on.
-    edit rival = @rivals[i]
-    is_cut_short = i < newest and not rival.clock.is_confirmed()
-    if is_cut_short and not rival.is_followed_by(ticket.counter) { continue }
-    if rival.offer(ticket) { return }
+  @rivals.push_back(Track(@profile, ticket))
+}
+
+// Adds a batch to the rival that it follows on from, or if there's none, to the newest that it
+// plainly belongs to. Returns whether it did.
+fn offer_to_rivals(edit rivals: Deque<Track>, followed: Size?, ticket: Ticket) -> Bool {
+  proved require every rival in rivals {
+    rival.is_rival() and rival.first.arrival <= ticket.arrival
   }
 
-  if not run.offer(ticket) { @rivals.push_back(Track(@profile, ticket)) }
+  claim if not result { identical(rivals.items(), old rivals.items()) }
+  claim rivals.size == old rivals.size and every i, was in old rivals.items() {
+    rivals[i].is_rival() and rivals[i].first == was.first and rivals[i].profile == was.profile
+  }
+
+  claim every other: Ticket {
+    copies_among(rivals.items(), other)
+      == copies_among(old rivals.items(), other) + if result and other == ticket { 1 } else { 0 }
+  }
+
+  newest = rivals.size - 1
+  for i in reverse first_searched(rivals)..rivals.size {
+    invariant identical(rivals.items(), old rivals.items())
+
+    // A later part of a backlog can land near the end of an earlier one, a whole wrap on.
+    edit rival = rivals[i]
+    is_cut_short = i < newest and not rival.clock.is_confirmed()
+    is_candidate = if followed is some(only) { i == only } else { not is_cut_short }
+    if is_candidate and rival.offer(ticket) { return true }
+  }
+
+  false
 }
 
 pub fn Device.release(edit self, now: Estimate, edit timeline: Timeline) {
@@ -155,6 +181,18 @@ fn settle_doubts(
       }
     }
   }
+}
+
+// Of the rivals that a reading follows on from, the one that had a batch last. The others may have
+// stopped there a wrap ago.
+fn last_followed(rivals: Deque<Track>, reading: u64) -> Size? {
+  var found: Size? = none, latest: Arrival = 0
+  for i in first_searched(rivals)..rivals.size {
+    arrival = rivals[i].newest.ticket.arrival
+    if arrival >= latest and rivals[i].is_followed_by(reading) { (found, latest) = (i, arrival) }
+  }
+
+  found
 }
 
 // The latest arrival that was on time by the run's clock, whichever track it went to.

@@ -86,6 +86,22 @@ pub fn Track.nearest_index(self, reading: u64) -> Distance {
 // Whether a reading is the one that the newest batch leads to, give or take whole wraps.
 pub fn Track.is_followed_by(self, reading: u64) -> Bool { @nearest_index(reading) == @newest.end() }
 
+// Whether a batch is from after the newest, leaves no time for a restart, and isn't too early.
+pub fn Track.expects(self, ticket: Ticket) -> Bool {
+  claim if @is_next(ticket.counter, ticket.arrival) and @is_in_time(ticket) {
+    result and @is_followed_by(ticket.counter)
+  }
+
+  proof finds_the_next(self, ticket)
+  index = Index.of(@nearest_index(ticket.counter)) else return false
+  point = point_of(@profile, Held { ticket, index })
+  lateness = @clock.line.lateness(point)
+  is_too_early = @clock.is_settled() and -lateness > @clock.uncertainty(point.device_ns)
+  index >= @newest.end()
+    and lateness - @lateness_of(@newest) <= @profile.settings.shortest_restart_ns
+    and not is_too_early
+}
+
 // Adds a batch if it plainly belongs here, and returns whether it did.
 pub fn Track.offer(edit self, ticket: Ticket) -> Bool {
   claim @profile == old @profile and @first == old @first and @released_to == old @released_to

@@ -75,7 +75,9 @@ test "an overtaken batch doesn't carry off the rest of a backlog, a wrap later" 
   queued = bench.sent()
   bench.drain(1500, from: bench.now + 160 * second, pace: 2500_000)
   bench.hold_up(queued + 6, 700 * ms)
-  expect bench.play().is_exact(runs: 1, gaps: [30])
+
+  // The batch itself is over half a wrap behind its neighbors, so its place can't be found.
+  expect bench.play().is_exact(runs: 1, gaps: [30, 1], unplaced: 1)
 }
 
 // Holds up or repeats about one batch in thirty, from the one that was sent at `from`. Returns how
