@@ -2,7 +2,7 @@
 
 import random
 import ../src/logger { Logger }
-import ./backlogs { wrap_ms }
+import ./backlogs { opened_with, wrap_ms }
 import ./bench { Bench, Outcome, ms, narrow, quick, second, wide }
 
 // The crystal is exact, and the clock has had 20 s to settle.
@@ -110,4 +110,13 @@ test "stragglers in a standing queue cost no other batch its run or its times" (
   bench.send(20 * second / batch, i => max(delay - i * batch / 2, 0))
   outcome = bench.play()
   expect outcome.runs == 1 and outcome.unplaced <= disturbed and outcome.worst_error < 10_000
+}
+
+test "a repeat isn't taken for later samples once the run has left it half a wrap behind" {
+  // The clock hasn't settled when the queue begins.
+  var bench = opened_with(20, quick)
+  queued = bench.sent()
+  bench.send(300, _ => 300 * ms)
+  bench.repeat(queued + 5, 2 * second)
+  expect bench.play().is_exact(runs: 1, unplaced: 1)
 }
