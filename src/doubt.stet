@@ -34,6 +34,9 @@ pub fn judge(
     result is :wait | :same_run(_)
   }
 
+  // **A device whose run has gone on since didn't restart.**
+  claim if has_outlived(run, rival) { result is not :restart }
+
   // A rival is only put where its counter leads.
   claim if result is :same_run(index) and rival.profile == run.profile {
     run.leads_to(index, rival.first.counter)
@@ -82,6 +85,13 @@ pub fn judge(
   if not is_overdue { return :wait }
   if has_drained_to_another_clock(run, rival, latest, now) { return :restart }
   decide_at_last(run, rival, placing)
+}
+
+// Whether a rival is a few batches that don't agree on a clock, and the run has gone on for longer
+// after them than a batch is overtaken for.
+fn has_outlived(run: Track, rival: Track) -> Bool {
+  gone_on = run.newest.ticket.arrival - rival.newest.ticket.arrival
+  gone_on >= run.profile.settings.hold_ns and not rival.clock.is_confirmed()
 }
 
 // Whether there was time for more wraps than the fewest, and the rival has no two batches that

@@ -2,21 +2,21 @@
 
 import random
 import ../src/logger { Logger }
-import ./backlogs { opened_with, wrap_ms }
+import ./backlogs { wrap_ms }
 import ./bench { Bench, Outcome, ms, narrow, quick, second, wide }
 
-// The crystal is exact, and the clock has had 20 s to settle.
-fn settled(logger: Logger, batch_size: Int, uptime: Int = 0) -> Bench {
+// The crystal is exact, and the first batches are prompt.
+fn begun(logger: Logger, batch_size: Int, uptime: Int = 0, prompt_s: Int = 20) -> Bench {
   rate = Int(logger.samples_per_second)
   var bench = Bench(logger, uptime, batch_size)
   bench.period_ns = second / rate
-  bench.send_promptly(20 * rate / batch_size)
+  bench.send_promptly(prompt_s * rate / batch_size)
   bench
 }
 
 // One batch is delayed, and prompt ones go on until 20 s after it has come.
 fn with_one_delayed(logger: Logger, batch_size: Int, delay_ms: Int) -> Outcome {
-  var bench = settled(logger, batch_size)
+  var bench = begun(logger, batch_size)
   bench.send(1, _ => delay_ms * ms)
   bench.send_promptly((delay_ms + 20_000) * logger.samples_per_second / 1000 / batch_size)
   bench.play()
@@ -61,7 +61,7 @@ test "a batch that's nearly a wrap late doesn't take good ones with it" {
 
 test "a repeat and an overtaken batch in a standing queue aren't a restart" {
   // The counter wraps 5 s into the queue.
-  var bench = settled(narrow, 100, uptime: 65_536 - 25_000)
+  var bench = begun(narrow, 100, uptime: 65_536 - 25_000)
   queued = bench.sent()
   bench.send(300, _ => 2 * second)
   bench.repeat(queued + 51, 2500 * ms)
@@ -70,7 +70,7 @@ test "a repeat and an overtaken batch in a standing queue aren't a restart" {
 }
 
 test "an overtaken batch doesn't carry off the rest of a backlog, a wrap later" {
-  var bench = settled(narrow, 128)
+  var bench = begun(narrow, 128)
   bench.lose(30)
   queued = bench.sent()
   bench.drain(1500, from: bench.now + 160 * second, pace: 2500_000)
@@ -101,7 +101,10 @@ test "stragglers in a standing queue cost no other batch its run or its times" (
   var rng = random.new(seed)
   logger = [narrow, quick, wide][rng.below(3)]
   batch_size = if rng.chance(0.5) { 128 } else { rng.between(100, 500) }
-  var bench = settled(logger, batch_size, uptime: rng.below(5_000_000))
+
+  // The clock may not have settled when the queue begins.
+  prompt_s = if rng.chance(0.5) { 2 } else { 20 }
+  var bench = begun(logger, batch_size, uptime: rng.below(5_000_000), prompt_s)
   queued = bench.sent()
   delay = rng.between(300, 2000) * ms
   batch = batch_size * bench.period_ns
@@ -114,7 +117,7 @@ test "stragglers in a standing queue cost no other batch its run or its times" (
 
 test "a repeat isn't taken for later samples once the run has left it half a wrap behind" {
   // The clock hasn't settled when the queue begins.
-  var bench = opened_with(20, quick)
+  var bench = begun(quick, 320, prompt_s: 2)
   queued = bench.sent()
   bench.send(300, _ => 300 * ms)
   bench.repeat(queued + 5, 2 * second)
