@@ -67,6 +67,12 @@ pub fn judge(
     return :same_run(if lost_wraps { placing.index } else { nearest })
   }
 
+  // However far the run's counter has gone since, the rival is from before the run's newest batch.
+  if has_outlived(run, rival) {
+    deadline = min(rival.time_of(rival.newest.index), run.time_of(run.newest.index))
+    return as_straggler(run, place_by(run, rival, deadline))
+  }
+
   if placing.is_on_time or is_as_late_as_before(run, placing) {
     // A backlog that has only paused may have stopped there by chance.
     may_be_chance = may_have_paused(rival) and could_have_booted(run, rival)
@@ -87,11 +93,14 @@ pub fn judge(
   decide_at_last(run, rival, placing)
 }
 
-// Whether a rival is a few batches that don't agree on a clock, and the run has gone on for longer
-// after them than a batch is overtaken for.
+// A rival with more batches than this is a stream of its own, such as a part of a backlog.
+const max_stragglers = 8
+
+// Whether a rival is only a few batches, and the run has gone on for longer after them than a batch
+// is overtaken for.
 fn has_outlived(run: Track, rival: Track) -> Bool {
   gone_on = run.newest.ticket.arrival - rival.newest.ticket.arrival
-  gone_on >= run.profile.settings.hold_ns and not rival.clock.is_confirmed()
+  gone_on >= run.profile.settings.hold_ns and rival.held().size <= max_stragglers
 }
 
 // Whether there was time for more wraps than the fewest, and the rival has no two batches that

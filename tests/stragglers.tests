@@ -97,7 +97,7 @@ fn disturb(edit bench: Bench, from: Int, edit rng: random.Rng) -> Int {
   disturbed
 }
 
-test "stragglers in a standing queue cost no other batch its run or its times" (seed: u32) {
+fn expect_queue_is_exact(seed: Int) {
   var rng = random.new(seed)
   logger = [narrow, quick, wide][rng.below(3)]
   batch_size = if rng.chance(0.5) { 128 } else { rng.between(100, 500) }
@@ -113,6 +113,14 @@ test "stragglers in a standing queue cost no other batch its run or its times" (
   bench.send(20 * second / batch, i => max(delay - i * batch / 2, 0))
   outcome = bench.play()
   expect outcome.runs == 1 and outcome.unplaced <= disturbed and outcome.worst_error < 10_000
+}
+
+test "stragglers in a standing queue cost no other batch its run or its times" (seed: u32) {
+  expect_queue_is_exact(seed)
+}
+
+test "two repeats that happen to be equally late are still stragglers" {
+  expect_queue_is_exact(2_845_066_924)
 }
 
 test "a repeat isn't taken for later samples once the run has left it half a wrap behind" {
