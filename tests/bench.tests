@@ -89,6 +89,15 @@ pub fn Bench.drain(edit self, batches: Int, from: Int, pace: Int, resent: Int = 
   }
 }
 
+// Loses batches, and sends them after all from `wait` after the last was taken, one each `pace`.
+pub fn Bench.fill_in_later(edit self, batches: Int, wait: Int, pace: Int) {
+  first = @taken.size
+  @lose(batches)
+  for i in 0..batches {
+    @deliver(first + i, @now + wait + i * pace - @taken[first + i].last_ns)
+  }
+}
+
 // Sends the last few batches again, to arrive together this long after the last was taken.
 pub fn Bench.resend(edit self, batches: Int, delay: Int) {
   for behind in reverse 0..batches {

@@ -131,3 +131,12 @@ test "a repeat isn't taken for later samples once the run has left it half a wra
   bench.repeat(queued + 5, 2 * second)
   expect bench.play().is_exact(runs: 1, unplaced: 1)
 }
+
+test "old data that's filled in beside live data isn't locked a wrap late" {
+  var bench = begun(quick, 256)
+  bench.fill_in_later(800, wait: 2 * second, pace: 40 * ms)
+  bench.send(600, i => if i % 20 == 19 { none } else { 0 })
+  outcome = bench.play()
+  expect outcome.runs == 1 and outcome.worst_locked_error < 10_000
+  expect outcome.last_quality == :locked
+}
