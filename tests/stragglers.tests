@@ -140,3 +140,20 @@ test "old data that's filled in beside live data isn't locked a wrap late" {
   expect outcome.runs == 1 and outcome.worst_locked_error < 10_000
   expect outcome.last_quality == :locked
 }
+
+test "whatever outage is filled in quickly beside live data, locked times are right" (seed: u32) {
+  var rng = random.new(seed)
+  logger = [narrow, quick, wide][rng.below(3)]
+  batch_size = if rng.chance(0.5) { 256 } else { rng.between(100, 500) }
+  var bench = begun(logger, batch_size, uptime: rng.below(5_000_000))
+  batch = batch_size * bench.period_ns
+  outage = rng.between(3, 200) * second
+  pace = batch / rng.between(8, 100)
+  bench.fill_in_later(outage / batch, wait: rng.between(2000, 5000) * ms, pace)
+  loss = if rng.chance(0.5) { 0.0 } else { 0.02 }
+  bench.send(60 * second / batch, _ => if rng.chance(loss) { none } else { 0 })
+
+  // An old batch that passes for a prompt one may move the clock by the jitter.
+  outcome = bench.play()
+  expect outcome.worst_locked_error < 5 * ms
+}
