@@ -169,7 +169,11 @@ fn settle_doubts(
 
     proof first_and_rest(rivals.items())
     latest = rivals[rivals.size - 1]
-    match doubt.judge(run, rivals[0], latest, alive_at(run, rivals, now), sequel_at(rivals), now) {
+    alive = alive_at(run, rivals, now)
+    verdict = doubt.judge(run, rivals[0], latest, alive, sequel_at(rivals), now)
+    if doubt.may_be_mixed_in(run, rivals[0], verdict) { run.note_mixing_with(rivals[0]) }
+
+    match verdict {
       :wait => return
       :same_run(index) if rivals[0].fits_at(index) => run.absorb(rivals.remove(0), index)
       :stray => rivals.remove(0).reject(edit timeline)

@@ -155,6 +155,19 @@ fn decide_at_last(run: Track, rival: Track, placing: Placing) -> Verdict {
   if has_booted or is_beyond_congestion { :restart } else { as_straggler(run, placing) }
 }
 
+// Whether a rival is a stream of old samples beside a live run, some of which may be in the run a
+// wrap late. Any that a verdict lets in may be, and so may any from where its counter passed the
+// live one, since either track could have taken those.
+pub fn may_be_mixed_in(run: Track, rival: Track, verdict: Verdict) -> Bool {
+  is_lone = rival.newest.ticket == rival.first
+  if verdict is :wait or is_lone or run.on_time_at <= rival.first.arrival { return false }
+
+  hold = run.profile.settings.hold_ns
+  first_lateness = place(run, rival).lateness + backlog_of(rival)
+  has_passed = first_lateness + hold >= run.profile.counter.wrap_time()
+  has_passed or (verdict is :same_run(_) and first_lateness > hold)
+}
+
 // When a rival last showed that the run's clock was still going, or none if it hasn't.
 pub fn vouches_at(run: Track, rival: Track, now: Estimate) -> Wide? {
   if has_drained(rival, now) and place(run, rival).is_on_time { rival.first.arrival } else { none }

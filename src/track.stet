@@ -30,6 +30,8 @@ pub type Track {
   pub readonly released_to: Distance? = none,
   // The latest jump in the counter that a restart could explain.
   guess: Guess? = none,
+  // Old samples may be mixed in with the batches up to this one.
+  mixed_up_to: BatchId? = none,
 }
   claim @is_in_place(@newest) and every held in @items() { @is_in_place(held) }
   claim @clock.settings == @profile.settings
@@ -202,6 +204,19 @@ pub fn Track.review_guess(edit self, now: Estimate) {
 
   if edit @guess is some(guess) { guess.review(@clock, now) }
 }
+
+// Makes a guess of every batch so far, here or in the rival, that nothing can bear out.
+pub fn Track.note_mixing_with(edit self, rival: Track) {
+  claim every id: BatchId {
+    if id <= max(@newest.ticket.id, rival.newest.ticket.id) { @is_guessed(id) }
+  }
+
+  claim @keeps_the_guesses_of(old self)
+
+  @mixed_up_to = max(@mixed_up_to else 0, max(@newest.ticket.id, rival.newest.ticket.id))
+}
+
+fn Track.may_be_mixed(self, id: BatchId) -> Bool { @mixed_up_to is some(last) and id <= last }
 
 fn Track.add(edit self, held: Held) {
   proved require @is_in_place(held)
@@ -406,7 +421,8 @@ fn Track.propose(self, held: Held, latest: Time) -> Proposal? {
 
 fn Track.quality_of(self, held: Held) -> Quality {
   quality = @clock.quality(point_of(@profile, held).device_ns)
-  is_guessed = @guess is some(guess) and guess.affects(held.ticket.id, @clock)
+  id = held.ticket.id
+  is_guessed = @may_be_mixed(id) or (@guess is some(guess) and guess.affects(id, @clock))
   if quality == :locked and is_guessed { :holdover } else { quality }
 }
 
@@ -437,9 +453,9 @@ pub spec fn Track.items(self) -> [Held] { @queue.items() }
 // How many of those have this ticket.
 pub spec fn Track.copies(self, ticket: Ticket) -> Int { copies_in(@items(), ticket) }
 
-// Whether a batch's times rest on a guess about a restart that hasn't been accepted.
+// Whether a batch's times rest on a guess about a restart or a wrap that hasn't been accepted.
 pub spec fn Track.is_guessed(self, id: BatchId) -> Bool {
-  @guess is some(guess) and guess.covers(id)
+  @may_be_mixed(id) or (@guess is some(guess) and guess.covers(id))
 }
 
 // Whether they do, and no batch from after the jump has been prompt.

@@ -141,7 +141,7 @@ test "old data that's filled in beside live data isn't locked a wrap late" {
   expect outcome.last_quality == :locked
 }
 
-test "whatever outage is filled in quickly beside live data, locked times are right" (seed: u32) {
+fn expect_filling_in_is_not_locked_wrong(seed: Int) {
   var rng = random.new(seed)
   logger = [narrow, quick, wide][rng.below(3)]
   batch_size = if rng.chance(0.5) { 256 } else { rng.between(100, 500) }
@@ -153,7 +153,15 @@ test "whatever outage is filled in quickly beside live data, locked times are ri
   loss = if rng.chance(0.5) { 0.0 } else { 0.02 }
   bench.send(60 * second / batch, _ => if rng.chance(loss) { none } else { 0 })
 
-  // An old batch that passes for a prompt one may move the clock by the jitter.
-  outcome = bench.play()
-  expect outcome.worst_locked_error < 5 * ms
+  // An old batch that passes for a prompt one may move the clock by the jitter, and by the 200 ppm
+  // that it could have drifted in the outage.
+  expect bench.play().worst_locked_error < 5 * ms + outage / 5000
+}
+
+test "whatever outage is filled in quickly beside live data, locked times are right" (seed: u32) {
+  expect_filling_in_is_not_locked_wrong(seed)
+}
+
+test "an old batch that passes for drift after an outage moves the clock by no more than that" {
+  expect_filling_in_is_not_locked_wrong(3_864_589_818)
 }
