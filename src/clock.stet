@@ -67,7 +67,7 @@ pub type Clock {
   confirmations: Votes = 1,
   // This is none if the last batch was prompt.
   streak: Streak? = none,
-  // The device time of the last batch that was too early for the settled fit.
+  // The device time of the last batch that was too early for the fit, and didn't overturn it.
   early_at: DeviceTime? = none,
 } where not anchors.is_empty()
   // A clock takes the same room however long it runs.
@@ -136,7 +136,10 @@ fn Clock.uncertainty_after(self, elapsed: Wide) -> Span {
 pub fn Clock.quality(self, device_ns: DeviceTime) -> Quality {
   if not @is_settled() { return :settling }
 
+  // A batch that was too early may be from a wrap ago, or it may show that the fit is late.
   reach = @settings.window_ns / min_anchors
+  if @early_at is some(time) and (time - device_ns).abs() <= reach { return :holdover }
+
   witness = @anchors.find_last_where(
     anchor => (anchor.device_ns - device_ns).abs() <= reach
       and @line.lateness(anchor) <= @settings.jitter_ns
@@ -189,6 +192,11 @@ pub fn Clock.observe(edit self, point: Point) {
   @confirmed_at = max(@confirmed_at, point.device_ns)
   @confirmations = min(@confirmations + 1, min_votes)
   @add_anchor(point)
+}
+
+// A batch that was overtaken can't move the fit, but it can show that the fit is late.
+pub fn Clock.observe_overtaken(edit self, point: Point) {
+  if -@line.lateness(point) > @uncertainty(point.device_ns) { @early_at = point.device_ns }
 }
 
 // A batch that repeats an anchor, or was overtaken by one, has nothing to add.

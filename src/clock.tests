@@ -119,8 +119,13 @@ test "a delay that stays for good is accepted in the end" {
 test "a settled fit is overturned by the second batch in the window that's too early for it" {
   var bench = Bench(first_delay: 50 * ms)
   bench.send(600, _ => 50 * ms)
-  bench.send(each(1, 1000), i => if i == 0 { 0 } else { 50 * ms })
-  expect bench.error() == 50 * ms
+  bench.send(1, _ => 0)
+  expect bench.error() == 50 * ms and bench.quality() == :holdover
+  if each(false, true) {
+    bench.send(1000, _ => 50 * ms)
+    expect bench.error() == 50 * ms and bench.quality() == :locked
+  }
+
   bench.send(1, _ => 0)
   expect bench.error() == 0 and bench.quality() == :settling
 }

@@ -237,10 +237,10 @@ fn Track.add(edit self, held: Held) {
   }
 
   @queue.add(held)
-  if held.end() <= @newest.end() { return }
+  point = point_of(@profile, held)
+  if held.end() <= @newest.end() { return @clock.observe_overtaken(point) }
 
   @note_jump(held, held.end())
-  point = point_of(@profile, held)
   if @lateness_of(held) <= @leeway(point.device_ns) {
     @on_time_at = max(@on_time_at, held.ticket.arrival)
   }

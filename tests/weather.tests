@@ -120,7 +120,7 @@ test "a restart is found whatever the weather on either side" (seed: u32) {
   expect_restart_is_found(wide, seed)
 }
 
-test "and so it is on the narrow counter, unless that lands where it would have been" (seed: u32) {
+fn expect_narrow_restart_is_found(seed: Int) {
   Trial { outcome, landing_ms, may_follow_on, queues_across_a_wrap } =
     restart_in_weather(narrow, seed)
   if may_follow_on { return }
@@ -133,6 +133,14 @@ test "and so it is on the narrow counter, unless that lands where it would have 
 
   expect not outcome.mixes_boots
   expect outcome.runs == 2 or (outcome.runs == 3 and queues_across_a_wrap)
+}
+
+test "and so it is on the narrow counter, unless that lands where it would have been" (seed: u32) {
+  expect_narrow_restart_is_found(seed)
+}
+
+test "a clock that settled on shuffled batches isn't locked once one has come too early for it" {
+  expect_narrow_restart_is_found(1_596_672_123)
 }
 
 test "a restarted counter that lands in the gap before a backlog doesn't fill it" {
