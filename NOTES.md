@@ -9,6 +9,16 @@
 - **Which of two losses took a whole wrap?** If a backlog has a loss before it and another inside it, and
   they add up to more than a wrap, the arrivals can't say. The first is given the whole wraps, as when a
   buffer overflows in an outage, and the samples between the two are never `locked`.
+- **Should a long silence end the run?** After hours, drift could explain much of a narrow counter's wrap,
+  so a restart often passes for a gap, and a gap's wraps can't be counted. The run is kept, and its times
+  may be `holdover` and seconds out for ten minutes. Ending it would give right times at once, but would
+  give a logger that only reconnected a new run and no gap.
+- **Do any 16-bit loggers shuffle or repeat batches in a backlog, or send old data beside live data?**
+  Their wraps then can't always be counted, and some wrong times are `locked`, as README.md says. The
+  cure is a wider counter, or a sequence number or a mark on old data that the collector passes in.
+- **Do any loggers resume their counter after a pause or a restart?** That's taken for a backlog, so
+  15 s of samples are `locked` and early by the whole pause. Marking every late batch `holdover` until a
+  prompt one follows would stop that, and would cost the first 15 s of each long backlog their `locked`.
 
 ## Rules that must always hold
 1. Within a device's run, every released time is later than the one before.
@@ -19,10 +29,11 @@
 6. Missing samples are reported as a gap, and never closed up.
 7. No batch is held for longer than the longest hold.
 8. A restart whose backlog drains in time (7 s by default) gets its own run and clock, unless its
-   counter follows on exactly, or lands within about a second of where it would have been.
+   counter follows on exactly, or lands within about a second of where it would have been, or within
+   what the clock may have drifted.
 9. Times that rest on an unconfirmed guess about a restart are never marked `locked`.
 10. A logger that only reconnects keeps its run and its times, across a wrap too, within the limits
-    that README.md gives for a slow backlog and for losses inside one.
+    that README.md gives for a slow backlog, and for losses and shuffling inside one.
 
 ## Other rules
 - A counter that could have begun from zero since the logger's last sample is the sign of a restart. One
@@ -30,7 +41,10 @@
   where it stopped, or between there and the clock, looks like congestion.
 - A repeat, or a batch that comes after later samples were released, is handed back with its values and
   a reason, and no times. So a logger that sends live data first and fills in old data afterward gets
-  no times for the old data.
+  no times for the old data, unless the gap is still held. README.md gives the limit on a narrow counter.
+- A batch joins the run if it follows on and leaves no time for a restart, whatever else is in doubt.
+- Nothing is `locked` while batches that are over `hold_ns` late keep being let in beside live ones,
+  even as repeats, or while their counter passes the live one. One such batch alone doesn't count.
 - A batch is held for one second on a settled clock, and ten at most. Both are settings.
 - The common timeline is one clock, the collector's. Events are in order for each device, but not across
   devices, so a stalled logger doesn't hold up the rest.
@@ -44,10 +58,12 @@
 - If a batch is handed back, the gap that it leaves is reported when later samples are released.
   Nothing is reported as missing before a run's first sample, after its last, or between runs.
 - A clock settles when four batches, over `settle_ns`, agree with its fit. A batch that's earlier than
-  jitter and drift allow starts the fit afresh, in the same run.
+  jitter and drift allow starts the fit afresh, in the same run. A settled fit takes two of those within
+  `window_ns`, and after the first, times within an eighth of that are `holdover`.
 - Late batches move the clock only when four agree and drift could explain them, or when a steady delay
   has lasted for `longest_congestion_ns`. The run goes on. They have to agree, without gaining, for an
-  eighth of the time that the drift would have needed.
+  eighth of the time that the drift would have needed. The longest silence among them counts toward
+  neither time. A delay is steady if it has changed by no more than drift or `shortest_restart_ns`.
 - A batch is `adjusted` if either end is off the fit by more than `jitter_ns`, or 1% of its length.
 - `locked` needs a prompt batch within an eighth of `window_ns`.
 - Keeping a run is a guess if its counter went back and carried on, or jumped to where it could have

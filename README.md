@@ -43,7 +43,7 @@ aborts. Use a restorer from one thread at a time.
 | Mark | Meaning |
 |-|-|
 | `locked` | The clock has settled, and a batch from within 15 s arrived promptly. Compare loggers by these |
-| `holdover` | The clock was carried through congestion or an outage, so it may have drifted. Or it was carried across what may have been a restart or a lost wrap, and may be far out |
+| `holdover` | The clock was carried through congestion or an outage, so it may have drifted. Or it was carried across what may have been a restart or a lost wrap, or other batches contradicted it, and may be far out |
 | `settling` | The clock is new, and the times may be late by the network's delay |
 | `adjusted` | The times were stretched or squeezed to reach a better fit. Keep them out of a spectrum |
 
@@ -54,7 +54,11 @@ By default a batch is held for 1 s, or up to 10 s while a clock settles or a res
   their least delays do. Above that floor, simulated times are within 1 ms when delays average 1 ms.
 - **A restart that lands a counter within about a second of where it would have been** looks like a
   gap. That's one or two restarts in a hundred for a counter that wraps every minute. Keeping the run
-  is then a guess, as below.
+  is then a guess, as below. The margin grows with the drift, by 0.7 s for each hour of silence at
+  100 ppm. So after a night switched off, 28% of restarts are missed on 16 bits at 1000 Hz, 88% at
+  3200 Hz, and under 1% on 32 bits of microseconds.
+- **How many wraps a very long outage took,** once the clock may have drifted by half a wrap. That's
+  14 hours on 16 bits at 3200 Hz. The gap's size may then be whole wraps out.
 - **A restart whose counter follows on exactly from the last batch** looks like a backlog, and its
   first 15 s may be marked `locked`. If batches are shuffled, any one that follows on may be misplaced.
 - **A backlog that takes longer than `max_hold_ns` to drain** gets wrong times, marked `settling` or
@@ -65,7 +69,18 @@ By default a batch is held for 1 s, or up to 10 s while a clock settles or a res
   part whose counter follows on exactly from an earlier part's, whole wraps later. That's believed.
 - **A backlog that barely gains** looks like drift. One that gains 0.3% or more on the sampling pace
   leaves `locked` times within 5 ms, and at 0.05% they may be 15 ms late. One that's slower still is
-  taken for the link's least delay after `longest_congestion_ns`, and is then `locked` that late.
+  taken for the link's least delay after `longest_congestion_ns`, and is then `locked` that late. A
+  small standing queue passes for drift sooner: one of 50 ms is `locked` that late after four minutes.
+
+The next three need a counter that wraps quickly. None was seen with 32 bits of microseconds.
+- **A batch that's delayed by whole wraps** can take the place of the live batch with the same counter.
+  It's marked `adjusted`, unless it looks prompt, and is then `locked`.
+- **Batches that are shuffled or repeated inside a backlog longer than half a wrap.** One such batch is
+  usually handed back, and harms the others about once in a hundred times. With 3% of them, half of such
+  backlogs had wrong times or good batches handed back, and 2% had wrong `locked` times.
+- **Old data that's sent beside live data, a wrap or more late.** On 16 bits, a fifth of such uploads had
+  old samples placed whole wraps late, and a seventh had live batches handed back. Wrong times were
+  `locked` in 1 or 2% of uploads that kept up with the sampling pace, and in 20% of those at half of it.
 
 ## A restart or a reconnection?
 Either may be followed by a backlog. With the default settings and those two exceptions, **a restart
@@ -105,11 +120,14 @@ minutes until the clock is fitted afresh, and there may be a false gap or good b
   and gives their times.
 - On a counter of samples, the gap between two batches of a run is what their counters show, give or
   take whole wraps. So if there's no gap, the second follows on from the first.
+- A batch that follows on from its run joins it, even while others are in doubt. It has to come within
+  half a wrap's time of the last, not early, and with no more than `shortest_restart_ns` of extra delay.
 
 **Proved of `push` and `release`, while no restart is in doubt for the device:**
 - A batch whose counter has advanced by just the batch before it joins the end of the run, across a wrap
   or not, and raises no doubt. It has to come within half a wrap's time of that batch.
-- A batch that's over `jitter_ns` late, after a prompt one, leaves the clock's fit as it was.
+- A batch that looks over `jitter_ns` late, after a prompt one, leaves the clock's fit as it was. One
+  that's over half a wrap late may look early instead, as below.
 - `release` keeps the run's number and its clock. Each batch that it places ends within `jitter_ns` of
   that clock's time, and begins no more than that and a sample early, or else is marked `adjusted`.
 
@@ -119,13 +137,16 @@ minutes until the clock is fitted afresh, and there may be a false gap or good b
   is fitted afresh. No batch that it covers is `locked`, whichever call releases it. Whether a counter
   could have begun from zero is worked out by code that's only tested.
 - A batch in doubt whose counter follows on from the run is never judged a restart, however long the
-  device was silent.
+  device was silent. Nor are up to eight batches after which the run has gone on for `hold_ns`.
+- One batch that's earlier than jitter and drift allow leaves a settled clock's fit as it was, if there
+  has been no other within `window_ns`.
 - Any number of batches that are later than drift could explain leave the fit's line as it was, until
-  congestion has lasted for `longest_congestion_ns`.
+  congestion has lasted for `longest_congestion_ns`. Measuring how long it has lasted is only tested.
 
 **Only tested:**
 - That a good batch is placed, and not handed back or marked `adjusted`.
-- How close the clock is to the truth, and the marks apart from the rule on guesses.
+- How close the clock is to the truth, that it recovers after an outage, and the marks apart from the
+  rule on guesses.
 - Telling restarts from congestion and reconnections, and counting the wraps in a gap.
 - The size of a gap on a counter with several ticks to a sample, such as one of microseconds.
 - That a batch is held for as long as it should be, and no longer than `hold_ns` on a settled clock.

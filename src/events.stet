@@ -30,6 +30,7 @@ pub type Quality =
   | settling
   // No batch from about this time arrived promptly, so the clock was carried over from others. That
   // may have been across a restart that looked like a reconnection, or an unknown number of wraps.
+  // Or other batches from about this time contradicted the clock.
   | holdover
   // The times were stretched or squeezed to get from an earlier fit to a better one.
   | adjusted
