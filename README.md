@@ -78,9 +78,10 @@ The next three need a counter that wraps quickly. None was seen with 32 bits of 
 - **Batches that are shuffled or repeated inside a backlog longer than half a wrap.** One such batch is
   usually handed back, and harms the others about once in a hundred times. With 3% of them, half of such
   backlogs had wrong times or good batches handed back, and 2% had wrong `locked` times.
-- **Old data that's sent beside live data, a wrap or more late.** On 16 bits, a fifth of such uploads had
-  old samples placed whole wraps late, and a seventh had live batches handed back. Wrong times were
-  `locked` in 1 or 2% of uploads that kept up with the sampling pace, and in 20% of those at half of it.
+- **Old data that's sent beside live data, a wrap or more late.** On 16 bits, after outages of up to
+  seven minutes, a fifth of uploads had old samples placed whole wraps late, and a seventh had live
+  batches handed back. Wrong times were `locked` in 1 or 2% of uploads that kept up with the sampling
+  pace, and in 20% of those at half of it.
 
 ## A restart or a reconnection?
 Either may be followed by a backlog. With the default settings and those two exceptions, **a restart
