@@ -127,6 +127,9 @@ pub fn Bench.restart(edit self, downtime: Int, sample: Int = 0) {
   @sample = sample
 }
 
+// Stops sampling, and then goes on from the same counter.
+pub fn Bench.pause(edit self, time: Int) { @now += time }
+
 pub data Outcome {
   runs: Int = 0,
   gaps: List<Int> = [],
@@ -144,8 +147,20 @@ pub data Outcome {
   mixes_boots: Bool = false,
 }
 
-// Pushes what arrived, releases four times a second, and sums up the events.
-pub fn Bench.play(self) -> Outcome {
+pub fn Bench.play(self) -> Outcome { @sum_up(@events()) }
+
+// The mark of each batch in the order that they were taken, or none if it got no times.
+pub fn Bench.marks(self) -> List<Quality?> {
+  var marks = List<Quality?>.filled(@taken.size, none)
+  for event in @events() {
+    if event is :samples(samples) { marks[samples.batch.values[0]] = samples.quality }
+  }
+
+  marks
+}
+
+// Pushes what arrived, and releases four times a second.
+fn Bench.events(self) -> List<Event> {
   var restorer = Restorer(default_settings()), events = List<Event>()
   restorer.add_device(1, @logger)
   deliveries = @deliveries.sorted_by(delivery => delivery.arrival)
@@ -164,7 +179,7 @@ pub fn Bench.play(self) -> Outcome {
 
   events.append(restorer.release(deliveries[deliveries.size - 1].arrival + 10 * second))
   expect events.count(event => event is :samples(_) | :unplaced(_)) == deliveries.size
-  @sum_up(events)
+  events
 }
 
 fn Bench.sum_up(self, events: [Event]) -> Outcome {
