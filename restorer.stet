@@ -176,7 +176,8 @@ export fn Restorer.release(edit self, now_ns: Int) -> List<Event> {
     }
   }
 
-  // Its samples have that number and that clock's times, and a guess among them isn't locked.
+  // Its samples have that number and that clock's times. A guess among them isn't locked, and nor
+  // is a late batch that no later one vouches for.
   claim every event in result {
     if event is :samples(samples)
         and (old self).undoubted_run_of(samples.batch.device) is some(run) {

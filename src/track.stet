@@ -343,6 +343,13 @@ pub fn Track.release(edit self, cutoff: Wide, edit timeline: Timeline) {
     }
   }
 
+  // **A late batch isn't locked until a later one shows that the device didn't pause.**
+  claim every samples: Samples {
+    if timeline.has_placed(samples, old timeline) and (old self).may_follow_a_pause(samples.id) {
+      samples.quality != :locked
+    }
+  }
+
   // **Times come from the track's clock,** and all are in one run.
   claim @run_number(timeline) == (old self).run_number(old timeline)
   claim every samples: Samples {
@@ -461,6 +468,20 @@ pub spec fn Track.is_guessed(self, id: BatchId) -> Bool {
 // Whether they do, and no batch from after the jump has been prompt.
 pub spec fn Track.is_unwitnessed(self, id: BatchId) -> Bool {
   @guess is some(guess) and guess.covers(id) and not guess.has_a_witness(@clock)
+}
+
+// Whether a batch arrived later than the shortest restart, as did all that have later samples.
+pub spec fn Track.may_follow_a_pause(self, id: BatchId) -> Bool {
+  every held in @items() {
+    if held.ticket.id == id {
+      @came_late(held)
+        and every later in @items() { later.end() <= held.end() or @came_late(later) }
+    }
+  }
+}
+
+spec fn Track.came_late(self, held: Held) -> Bool {
+  held.ticket.arrival - @time_of(held.end() - 1) > @profile.settings.shortest_restart_ns
 }
 
 // Whether a restart could explain batches that begin with `first` and end before the sample `end`.

@@ -1,8 +1,10 @@
 // A logger that pauses and resumes its counter looks like one with a backlog. Only a later batch
 // that's on time shows which it was.
 
-import ./backlogs { opened_with }
-import ./bench { ms, second }
+import random
+import ../src/events { Quality }
+import ./backlogs { opened_with, send_draining, wrap_ms }
+import ./bench { ms, narrow, quick, second, wide }
 
 test "a paused logger's early times aren't locked" {
   var bench = opened_with(600)
@@ -31,4 +33,46 @@ test "the start of a slow backlog keeps its times, but isn't locked" {
 
   marks = bench.marks()[600..]
   expect marks[..500].all(mark => mark == :holdover) and marks[700..].all(mark => mark == :locked)
+}
+
+test "a batch needs no later one unless it's later than the shortest restart" {
+  (delay, mark) = each((250 * ms, Quality.locked), (250 * ms + 1, Quality.holdover))
+  var bench = opened_with(100)
+  bench.send(1, _ => delay)
+  expect bench.marks()[100] == mark
+}
+
+test "a later batch vouches for a late one unless it's that late too" {
+  (delay, mark) = each((250 * ms, Quality.locked), (250 * ms + 1, Quality.holdover))
+  var bench = opened_with(100)
+  bench.send(1, _ => 300 * ms)
+  bench.send(30, _ => delay)
+  expect bench.marks()[100] == mark
+}
+
+test "whatever the pause, and whatever follows it, every locked time is right" (seed: u32) {
+  var rng = random.new(seed)
+  logger = [narrow, quick, wide][rng.below(3)]
+  var bench = opened_with(rng.between(50, 200), logger, uptime_ms: rng.below(5_000_000))
+  pause_ms = rng.between(251, 1000 << rng.below(11))
+  bench.pause(pause_ms * ms)
+
+  // A pause of whole wraps, give or take the drift, gives the very arrivals that losing them would.
+  wrap = wrap_ms(logger)
+  off_ms = ((pause_ms + wrap / 2) % wrap - wrap / 2).abs()
+  if off_ms <= 3 + pause_ms / 5000 { return }
+
+  match rng.below(4) {
+    0 => bench.send_promptly(rng.between(1, 200))
+    1 => bench.send(200, _ => rng.below(50 * ms))
+    2 => send_draining(edit bench, drain_ms: rng.below(7001), pace_ms: rng.between(5, 99))
+    else => {
+      // The next boot's prompt batches say nothing about this one.
+      bench.send_promptly(rng.between(1, 20))
+      bench.restart(rng.between(300, 3000) * ms)
+      bench.send_promptly(100)
+    }
+  }
+
+  expect bench.play().worst_locked_error < 10_000
 }
