@@ -30,7 +30,8 @@ pub type Quality =
   | settling
   // No batch from about this time arrived promptly, so the clock was carried over from others. That
   // may have been across a restart that looked like a reconnection, or an unknown number of wraps.
-  // Or other batches from about this time contradicted the clock.
+  // Or other batches from about this time contradicted the clock. Or the batch was late, and no
+  // later one has shown that the device didn't pause.
   | holdover
   // The times were stretched or squeezed to get from an earlier fit to a better one.
   | adjusted

@@ -59,6 +59,11 @@ pub fn Guess.review(edit self, run: Clock, now: Estimate) {
   if @was_live(run) and @since.is_steady_at(now) { @is_open = false }
 }
 
+// Whether a batch was placed on the guess, and none from after the jump has been prompt.
+pub fn Guess.awaits_a_witness(self, id: BatchId, run: Clock) -> Bool {
+  @is_open and id >= @first.id and run.confirmed_at <= @jumped_from
+}
+
 // Whether a batch since the jump has been prompt, and two have agreed, as no two in a backlog do.
 fn Guess.was_live(self, run: Clock) -> Bool {
   @since.is_confirmed() and run.confirmed_at > @jumped_from

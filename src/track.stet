@@ -13,7 +13,7 @@ import ./guess { Guess }
 import ./line { Estimate, Point, rises }
 import ./logger { Profile }
 import ./promises
-import ./queue { Held, Queue, copies_in }
+import ./queue { Due, Held, Queue, copies_in }
 import ./timeline { Count, Link, Proposal, Ticket, Time, Timeline }
 
 pub type Track {
@@ -26,6 +26,9 @@ pub type Track {
   // The arrival of the latest new batch that was within the clock's leeway.
   pub readonly on_time_at: Arrival,
   queue: Queue,
+  // Of the held batches that weren't late, the one that reaches furthest. It shows that the device
+  // didn't pause before it.
+  voucher: Held?,
   // The number of the sample after the last one that was released.
   pub readonly released_to: Distance? = none,
   // The latest jump in the counter that a restart could explain.
@@ -34,6 +37,7 @@ pub type Track {
   mixed_up_to: BatchId? = none,
 }
   claim @is_in_place(@newest) and every held in @items() { @is_in_place(held) }
+  claim if @voucher is some(held) { @items().has(held) }
   claim @clock.settings == @profile.settings
   claim @clock.has_no_anchor_after(@profile.counter.duration(@newest.end() - 1))
 
@@ -47,7 +51,15 @@ pub fn Track.new(profile: Profile, ticket: Ticket) -> Track {
   clock = Clock(profile.settings, profile.max_drift_ppb, point_of(profile, first))
   var queue = Queue()
   queue.add(first)
-  Track { profile, clock, first: ticket, newest: first, on_time_at: ticket.arrival, queue }
+  Track {
+    profile,
+    clock,
+    first: ticket,
+    newest: first,
+    on_time_at: ticket.arrival,
+    queue,
+    voucher: first,
+  }
 }
 
 // A batch can't leave its device before its last sample is taken, so that's the one to compare with
@@ -71,6 +83,11 @@ pub fn Track.began_by(self, deadline: Estimate?) -> Estimate {
 
 pub fn Track.lateness_of(self, held: Held) -> Estimate {
   @clock.line.lateness(point_of(@profile, held))
+}
+
+// Whether a batch is so late that its device could have paused, and resumed its counter.
+fn Track.is_late(self, held: Held) -> Bool {
+  @lateness_of(held) > @profile.settings.shortest_restart_ns
 }
 
 // The batches that haven't been released, in the order of their samples.
@@ -237,6 +254,17 @@ fn Track.add(edit self, held: Held) {
   }
 
   @queue.add(held)
+  @learn_from(held)
+
+  // A batch that may be from a new boot says nothing about the last one.
+  may_have_booted = @guess is some(guess) and guess.awaits_a_witness(held.ticket.id, @clock)
+  reaches_further = @voucher is not some(voucher) or held.end() > voucher.end()
+  if reaches_further and not @is_late(held) and not may_have_booted { @voucher = held }
+}
+
+fn Track.learn_from(edit self, held: Held) {
+  proved require @is_in_place(held)
+
   point = point_of(@profile, held)
   if held.end() <= @newest.end() { return @clock.observe_overtaken(point) }
 
@@ -358,7 +386,11 @@ pub fn Track.release(edit self, cutoff: Wide, edit timeline: Timeline) {
     }
   }
 
+  // The clock may have moved since the voucher came.
+  vouched_to = if @voucher is some(held) and not @is_late(held) { held.end() } else { none }
   dues = @queue.take_due(cutoff)
+  if dues.any(due => due.held == @voucher) { @voucher = none }
+
   spec batches = dues.map(due => due.held)
   prove every ticket: Ticket {
     old @copies(ticket) == copies_in(batches, ticket) + @copies(ticket)
@@ -370,6 +402,7 @@ pub fn Track.release(edit self, cutoff: Wide, edit timeline: Timeline) {
         samples.run == @run_number(timeline)
           and (old self).has_dated(samples)
           and (samples.quality != :locked or not @is_guessed(samples.id))
+          and (samples.quality != :locked or not (old self).may_follow_a_pause(samples.id))
       }
     }
 
@@ -380,33 +413,36 @@ pub fn Track.release(edit self, cutoff: Wide, edit timeline: Timeline) {
     }
 
     proof counts_the_next(batches, at)
-    @release_one(due.held, due.latest, edit timeline)
+    is_vouched_for = vouched_to is some(end) and due.held.end() < end
+    @release_one(due, may_have_paused: not is_vouched_for and @is_late(due.held), edit timeline)
   }
 }
 
-fn Track.release_one(edit self, held: Held, latest: Time, edit timeline: Timeline) {
-  proved require timeline.awaits(@profile, held.ticket) == 1
-  proved require @is_in_place(held) and @is_linked_to(timeline)
-  claim timeline.has_released(held.ticket.id, old timeline) and @is_linked_to(timeline)
+fn Track.release_one(edit self, due: Due, may_have_paused: Bool, edit timeline: Timeline) {
+  proved require timeline.awaits(@profile, due.held.ticket) == 1
+  proved require @is_in_place(due.held) and @is_linked_to(timeline)
+  claim timeline.has_released(due.held.ticket.id, old timeline) and @is_linked_to(timeline)
   claim @run_number(timeline) == (old self).run_number(old timeline)
   claim every samples: Samples {
     if timeline.has_placed(samples, old timeline) {
       samples.run == @run_number(timeline)
-        and @has_dated_as(samples, held)
-        and (samples.quality != :locked or not @is_guessed(samples.id))
+        and @has_dated_as(samples, due.held)
+        and (samples.quality != :locked or not (may_have_paused or @is_guessed(samples.id)))
     }
   }
 
+  Due { held, latest } = due
   id = held.ticket.id
   if @released_to is some(next) and held.index < next { return timeline.reject(id, :overlaps) }
 
-  proposal = @propose(held, latest) else return timeline.reject(id, :no_room)
+  quality = @quality_of(held, may_have_paused)
+  proposal = @propose(held, latest, quality) else return timeline.reject(id, :no_room)
   proof measures_the_gap(self, held, timeline)
   if timeline.place(id, proposal) { @released_to = held.end() }
 }
 
 // Returns none if the batch's times, or the gap before it, are too far out for an event to hold.
-fn Track.propose(self, held: Held, latest: Time) -> Proposal? {
+fn Track.propose(self, held: Held, latest: Time, quality: Quality) -> Proposal? {
   from = try to_time(@time_of(held.index - 1))
   to = try to_time(@time_of(held.end() - 1))
   link: Link = match @released_to {
@@ -420,17 +456,17 @@ fn Track.propose(self, held: Held, latest: Time) -> Proposal? {
     from,
     to,
     latest,
-    quality: @quality_of(held),
+    quality,
     // Stretching a batch by 1% would show in its spectrum, however short the batch is.
     tolerance: min(@profile.settings.jitter_ns, (to - from) / 100),
   }
 }
 
-fn Track.quality_of(self, held: Held) -> Quality {
+fn Track.quality_of(self, held: Held, may_have_paused: Bool) -> Quality {
   quality = @clock.quality(point_of(@profile, held).device_ns)
   id = held.ticket.id
   is_guessed = @may_be_mixed(id) or (@guess is some(guess) and guess.affects(id, @clock))
-  if quality == :locked and is_guessed { :holdover } else { quality }
+  if quality == :locked and (is_guessed or may_have_paused) { :holdover } else { quality }
 }
 
 // The timeline would pull a time that's past `max_time` back to its arrival anyway.

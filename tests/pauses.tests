@@ -3,6 +3,7 @@
 
 import random
 import ../src/events { Quality }
+import ../src/logger { Logger }
 import ./backlogs { opened_with, send_draining, wrap_ms }
 import ./bench { ms, narrow, quick, second, wide }
 
@@ -50,29 +51,53 @@ test "a later batch vouches for a late one unless it's that late too" {
   expect bench.marks()[100] == mark
 }
 
-test "whatever the pause, and whatever follows it, every locked time is right" (seed: u32) {
+// How far a time is from a whole number of wraps.
+fn off_ms(logger: Logger, time_ms: Int) -> Int {
+  wrap = wrap_ms(logger)
+  ((time_ms + wrap / 2) % wrap - wrap / 2).abs()
+}
+
+fn expect_pause_is_not_locked_wrong(seed: Int) {
   var rng = random.new(seed)
   logger = [narrow, quick, wide][rng.below(3)]
   var bench = opened_with(rng.between(50, 200), logger, uptime_ms: rng.below(5_000_000))
   pause_ms = rng.between(251, 1000 << rng.below(11))
   bench.pause(pause_ms * ms)
 
-  // A pause of whole wraps, give or take the drift, gives the very arrivals that losing them would.
-  wrap = wrap_ms(logger)
-  off_ms = ((pause_ms + wrap / 2) % wrap - wrap / 2).abs()
-  if off_ms <= 3 + pause_ms / 5000 { return }
+  // A pause of whole wraps gives the very arrivals that losing them would.
+  drift_ms = 3 + pause_ms / 5000
+  if off_ms(logger, pause_ms) <= drift_ms { return }
 
   match rng.below(4) {
     0 => bench.send_promptly(rng.between(1, 200))
     1 => bench.send(200, _ => rng.below(50 * ms))
     2 => send_draining(edit bench, drain_ms: rng.below(7001), pace_ms: rng.between(5, 99))
     else => {
-      // The next boot's prompt batches say nothing about this one.
       bench.send_promptly(rng.between(1, 20))
-      bench.restart(rng.between(300, 3000) * ms)
+
+      // If the new counter lands as close as drift could have brought it, its batches are prompt.
+      downtime_ms = rng.between(300, 3000)
+      counted_ms = bench.sample * 1000 / logger.samples_per_second
+      if off_ms(logger, counted_ms + pause_ms + downtime_ms) <= drift_ms + 7 { return }
+
+      bench.restart(downtime_ms * ms)
       bench.send_promptly(100)
     }
   }
 
-  expect bench.play().worst_locked_error < 10_000
+  // One of nearly whole wraps moves the clock, which is then only as good as the link.
+  may_move = pause_ms > wrap_ms(logger) / 2 and off_ms(logger, pause_ms) <= drift_ms + 300
+  expect bench.play().worst_locked_error < if may_move { 50 * ms } else { 10_000 }
+}
+
+test "whatever the pause, and whatever follows it, every locked time is right" (seed: u32) {
+  expect_pause_is_not_locked_wrong(seed)
+}
+
+test "a restart that passes for a loss doesn't vouch for the batches after a pause" {
+  expect_pause_is_not_locked_wrong(each(2800, 3129, 5631))
+}
+
+test "a pause of a wrap and 12 ms passes for drift, and is locked no further out than the link" {
+  expect_pause_is_not_locked_wrong(94_970)
 }
