@@ -132,6 +132,8 @@ pub fn Bench.pause(edit self, time: Int) { @now += time }
 
 pub data Outcome {
   runs: Int = 0,
+  // The first time in each run.
+  beginnings: List<Int> = [],
   gaps: List<Int> = [],
   // Whether any gap was other than a whole number of batches.
   has_odd_gap: Bool = false,
@@ -195,6 +197,7 @@ fn Bench.sum_up(self, events: [Event]) -> Outcome {
       :samples(samples) => {
         taken = @taken[samples.batch.values[0]]
         times = samples.times_ns
+        if outcome.beginnings.size < outcome.runs { outcome.beginnings.push(times[0]) }
         error =
           max((times[0] - taken.first_ns).abs(), (times[@batch_size - 1] - taken.last_ns).abs())
         outcome.worst_error = max(outcome.worst_error, error)
