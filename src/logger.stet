@@ -1,6 +1,6 @@
-import ./counter { Counter, Rate, SampleRate }
+import ./counter { Counter, Rate, SampleRate, second }
 import ./events { DeviceId }
-import ./line { MaxDrift }
+import ./line { MaxDrift, billion }
 import ./problem { Problem }
 import ./settings { ValidSettings }
 
@@ -35,6 +35,23 @@ pub spec fn Profile.describes(self, logger: Logger) -> Bool {
     and @counter.ticks_per_second == logger.ticks_per_second
     and @counter.samples_per_second == logger.samples_per_second
     and @max_drift_ppb == logger.max_drift_ppm * 1000
+}
+
+// Whether that many samples take longer than congestion can last, and the drift over that time
+// comes to more than a hundredth of a wrap.
+pub spec fn Profile.is_long_loss(self, samples: Int) -> Bool {
+  opaque
+  rate = @counter.samples_per_second
+  samples * second > @settings.longest_congestion_ns * rate
+    and 100 * samples * @max_drift_ppb * @counter.ticks_per_second
+      > @counter.modulus * rate * billion
+}
+
+// Whether a run may go on to the reading `to`, with samples missing after the `count` that began at
+// `from`. It mayn't across a long loss, unless the counter follows on exactly.
+pub spec fn Profile.may_skip(self, from: u64, count: Size, missing: Int, to: u64) -> Bool {
+  opaque
+  not @is_long_loss(missing) or @counter.nearest_distance(from, to, count) == count
 }
 
 pub fn Logger.profile(self, device: DeviceId, settings: ValidSettings) -> Profile fails Problem {

@@ -95,7 +95,8 @@ pub spec fn has_no_repeats(events: [Event]) -> Bool {
 }
 
 // Each batch that's placed either begins its device's next run, or carries on from the device's
-// last one, with a gap if any samples are missing. There are no other runs or gaps.
+// last one, with a gap if any samples are missing. There are no other runs or gaps, and no gap is a
+// long loss unless the counter follows on exactly.
 pub spec fn reports_every_break(events: [Event], pushed: [Pushed]) -> Bool {
   each_may_follow(events, pushed) and not ends_with_a_break(events)
 }
@@ -127,6 +128,9 @@ pub spec fn may_follow(before: [Event], event: Event, pushed: [Pushed]) -> Bool 
     )
     and if before.last() is some(:gap(gap)) {
       missing > 0
+        and origin.profile.may_skip(
+          last.batch.counter, last.times_ns.size, missing, next.batch.counter,
+        )
         and gap.device == device
         and gap.run == next.run
         and gap.after_ns == last.times_ns.last()

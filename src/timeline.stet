@@ -244,7 +244,8 @@ pub spec fn Timeline.last_placed(self, device: DeviceId) -> Samples? {
   promises.last_placed(@delivered + @ready, device)
 }
 
-// Whether a batch's counter is where a link from its device's last released sample leads.
+// Whether a batch's counter is where a link from its device's last released sample leads, and a run
+// may go on that far.
 pub spec fn Timeline.may_link(self, origin: Pushed, link: Link) -> Bool {
   :skips(missing) = link else return true
   last = @last_placed(origin.batch.device) else return false
@@ -253,6 +254,9 @@ pub spec fn Timeline.may_link(self, origin: Pushed, link: Link) -> Bool {
     last.times_ns.size + missing,
     origin.batch.counter,
   )
+    and origin.profile.may_skip(
+      last.batch.counter, last.times_ns.size, missing, origin.batch.counter,
+    )
 }
 
 // The ticket that a batch was given.

@@ -4,6 +4,7 @@
 import ../restorer { Restorer, default_settings }
 import ../src/events { Event, Quality }
 import ../src/logger { Logger }
+import ../src/settings { Settings }
 
 pub const ms = 1_000_000
 pub const second = 1000 * ms
@@ -34,6 +35,7 @@ pub type Bench {
   pub readonly sample: Int,
   // A sample really takes this long, which is 40 ppm more than it should.
   pub period_ns: Int = ms + 40,
+  pub settings: Settings = default_settings(),
   boot: Int = 1,
   taken: List<Taken> = [],
   deliveries: List<Delivery> = [],
@@ -163,7 +165,7 @@ pub fn Bench.marks(self) -> List<Quality?> {
 
 // Pushes what arrived, and releases four times a second.
 fn Bench.events(self) -> List<Event> {
-  var restorer = Restorer(default_settings()), events = List<Event>()
+  var restorer = Restorer(@settings), events = List<Event>()
   restorer.add_device(1, @logger)
   deliveries = @deliveries.sorted_by(delivery => delivery.arrival)
   var released_at = deliveries[0].arrival

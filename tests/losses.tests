@@ -1,8 +1,10 @@
 // Over a long loss, drift could explain so much of a wrap that a restart would often pass for a
 // gap. So it ends the run.
 
-import ./backlogs { opened_with }
-import ./bench { ms, second, wide }
+import random
+import ../src/logger { Logger }
+import ./backlogs { opened_with, send_draining, wrap_ms }
+import ./bench { Bench, ms, narrow, quick, second, wide }
 
 test "a night switched off begins a new run" {
   var bench = opened_with(600)
@@ -39,4 +41,111 @@ test "a backlog that makes up for a long silence keeps its run" {
   var bench = opened_with(600)
   bench.drain(75_000, from: 8260 * second, pace: 2 * ms, resent: 20)
   expect bench.play().is_exact(runs: 1, unplaced: 20)
+}
+
+test "a loss is long from the first sample past both of its limits" {
+  (logger, longest) = each(
+    (Logger { ..narrow, max_drift_ppm: 160 }, 4_096_000),
+    (Logger { ..narrow, max_drift_ppm: 5000 }, 600_000),
+    (wide, 429_496_729),
+  )
+
+  extra = each(0, 1)
+  var bench = opened_with(100, logger)
+  bench.lose_samples(longest + extra)
+  bench.send_promptly(100)
+  outcome = bench.play()
+  expect outcome.runs == 1 + extra and outcome.gaps.size == 1 - extra
+  expect outcome.worst_error < 10_000
+}
+
+test "no loss is long if the logger can't drift" {
+  var bench = opened_with(100, Logger { ..narrow, max_drift_ppm: 0 })
+  bench.lose_samples(1_000_000_000)
+  bench.send_promptly(100)
+  expect bench.play().is_exact(runs: 1, gaps: [10_000_000])
+}
+
+test "a counter that follows on exactly keeps its run across a long loss" {
+  var bench = opened_with(600)
+  bench.lose_samples(200 * 65_536)
+  bench.send_promptly(600)
+  expect bench.play().is_exact(runs: 1, gaps: [131_072])
+}
+
+test "a jump that's small enough to be taken on trust ends the run too, if it's a long loss" {
+  var bench = opened_with(100, Logger { ..narrow, counter_bits: 11, max_drift_ppm: 50_000 })
+  bench.settings.longest_congestion_ns = 500 * ms
+  for _ in 0..3 {
+    bench.lose(8)
+    bench.send_promptly(each(2, 60))
+  }
+
+  expect bench.play().is_exact(runs: 4)
+}
+
+test "a long gap that's filled in while it's held keeps its run" {
+  // The batches' size doesn't divide a few wraps, so no old one has the counter of a live one.
+  var bench = Bench(quick, batch_size: 333)
+  bench.period_ns = second / 3200
+  bench.send_promptly(100)
+  bench.fill_in_later(20_000, wait: 500 * ms, pace: 200_000)
+  bench.send_promptly(200)
+  expect bench.play().is_exact(runs: 1)
+}
+
+test "what was left from before a night off isn't dated by the next boot" {
+  var bench = opened_with(600)
+  bench.drain(50, from: 44_258_760 * ms, pace: ms)
+  bench.restart(44_258_760 * ms - bench.now)
+  bench.send_promptly(200)
+  expect bench.play().is_exact(runs: 2)
+  expect bench.marks()[600..650].all(mark => mark == :holdover)
+}
+
+// `longest_ms` is the longest loss that isn't long.
+data Opening { bench: Bench, logger: Logger, longest_ms: Int }
+
+fn draw_opening(edit rng: random.Rng) -> Opening {
+  ppm = if rng.chance(0.5) { 100 } else { rng.between(20, 2000) }
+  logger = Logger { ..[narrow, quick, wide][rng.below(3)], max_drift_ppm: u32(ppm) }
+  bench = opened_with(rng.between(50, 200), logger, uptime_ms: rng.below(5_000_000))
+  Opening { bench, logger, longest_ms: max(600_000, wrap_ms(logger) * 10_000 / ppm) }
+}
+
+// Whether the counter's next reading is the one that it had at `sample`.
+fn is_back_at(bench: Bench, logger: Logger, sample: Int) -> Bool {
+  tick = logger.ticks_per_second / logger.samples_per_second
+  off = ((bench.sample - sample) * tick).floor_mod(1 << logger.counter_bits)
+  2 * min(off, (1 << logger.counter_bits) - off) <= tick
+}
+
+test "any long loss gets a new run with right times, restart or not" (seed: u32) {
+  var rng = random.new(seed)
+  Opening { bench: opened, logger, longest_ms } = draw_opening(edit rng)
+  var bench = copy opened
+
+  // A restart's gap is measured by the old clock, so it may seem shorter by up to half a wrap.
+  lost_ms = longest_ms + rng.between(1000, 1000 << rng.below(18))
+  if rng.chance(0.5) {
+    bench.restart((lost_ms + wrap_ms(logger) / 2) * ms)
+  } else {
+    bench.lose_samples(lost_ms * logger.samples_per_second / 1000)
+  }
+
+  if is_back_at(bench, logger, opened.sample) { return }
+
+  drain_ms = if rng.chance(0.3) { 0 } else { rng.below(7001) }
+  send_draining(edit bench, drain_ms, pace_ms: rng.between(5, 99))
+  expect bench.play().is_exact(runs: 2)
+}
+
+test "any shorter loss keeps its run, though a backlog makes the silence long" (seed: u32) {
+  var rng = random.new(seed)
+  Opening { bench: opened, longest_ms, .. } = draw_opening(edit rng)
+  var bench = copy opened
+  lost = longest_ms / 100 - rng.below(if rng.chance(0.5) { 100 } else { longest_ms / 100 })
+  bench.lose(lost)
+  send_draining(edit bench, drain_ms: rng.below(7001), pace_ms: rng.between(5, 99))
+  expect bench.play().is_exact(runs: 1, gaps: [lost])
 }
