@@ -48,6 +48,11 @@ spec fn Restorer.undoubted_run_of(self, device: DeviceId) -> Track? {
   known.undoubted_run()
 }
 
+spec fn Restorer.unbroken_run_of(self, device: DeviceId) -> Track? {
+  known = try @devices.get(device)
+  known.unbroken_run()
+}
+
 // Settings for crystal-clocked loggers on a wired network, which send several batches a second.
 export fn default_settings() -> Settings { Settings {} }
 
@@ -169,9 +174,10 @@ export fn Restorer.release(edit self, now_ns: Int) -> List<Event> {
     }
   }
 
-  // A run with no restart in doubt goes on, with the same number and the same clock.
+  // A run with no restart in doubt and no long loss goes on, with the same number and the same
+  // clock.
   claim every id, was in old @devices {
-    if was.undoubted_run() is some(run) {
+    if was.unbroken_run() is some(run) {
       @devices.get(id) is some(kept) and kept.has_kept(run, @timeline, old @timeline)
     }
   }
@@ -180,7 +186,7 @@ export fn Restorer.release(edit self, now_ns: Int) -> List<Event> {
   // is a late batch that no later one vouches for.
   claim every event in result {
     if event is :samples(samples)
-        and (old self).undoubted_run_of(samples.batch.device) is some(run) {
+        and (old self).unbroken_run_of(samples.batch.device) is some(run) {
       are_from(samples, run, old @timeline)
     }
   }
@@ -200,14 +206,14 @@ export fn Restorer.release(edit self, now_ns: Int) -> List<Event> {
     }
 
     invariant every id, kept in @devices {
-      if not _rest.has(id) and (old self).undoubted_run_of(id) is some(run) {
+      if not _rest.has(id) and (old self).unbroken_run_of(id) is some(run) {
         kept.has_kept(run, @timeline, old @timeline)
       }
     }
 
     invariant every samples: Samples {
       if @timeline.has_placed(samples, old @timeline)
-          and (old self).undoubted_run_of(samples.batch.device) is some(run) {
+          and (old self).unbroken_run_of(samples.batch.device) is some(run) {
         are_from(samples, run, old @timeline)
       }
     }
@@ -218,7 +224,7 @@ export fn Restorer.release(edit self, now_ns: Int) -> List<Event> {
     proof others_stay_in_step(device.profile.device, before, @timeline)
 
     // The devices that went first left this one's run number alone, and it leaves theirs alone.
-    prove if was.undoubted_run() is some(run) { device.has_kept(run, @timeline, old @timeline) }
+    prove if was.unbroken_run() is some(run) { device.has_kept(run, @timeline, old @timeline) }
     proof others_stay_kept(device.profile.device, old @timeline, before, @timeline)
   }
 

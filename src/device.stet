@@ -34,7 +34,7 @@ pub fn Device.push(edit self, ticket: Ticket) {
   proved require ticket.arrival >= @last_arrival
   claim @profile == old @profile
   claim @run is some(run)
-    and run.released_to == (old @run)?.released_to
+    and run.released == (old @run)?.released
     and run.first == ((old @run)?.first else ticket)
   claim if old @run is none { @undoubted_run()?.newest.ticket == ticket }
   claim if (old self).undoubted_run() is some(was) and was.is_next(ticket.counter, ticket.arrival) {
@@ -107,7 +107,7 @@ pub fn Device.release(edit self, now: Estimate, edit timeline: Timeline) {
   claim @profile == old @profile and @is_in_step_with(timeline)
   claim timeline.has_only_released(@profile.device, old timeline)
   claim timeline.has_released_up_to(@profile, now - @profile.settings.max_hold_ns)
-  claim if (old self).undoubted_run() is some(was) {
+  claim if (old self).unbroken_run() is some(was) {
     @has_kept(was, timeline, old timeline) and every samples: Samples {
       if timeline.has_placed(samples, old timeline) { are_from(samples, was, old timeline) }
     }
@@ -119,13 +119,61 @@ pub fn Device.release(edit self, now: Estimate, edit timeline: Timeline) {
   }
 
   settle_doubts(edit run, edit @rivals, now, edit timeline)
-  run.review_guess(now)
 
   // A rival may turn out to fill a gap, so the run waits for it.
-  is_sure = run.clock.is_settled() and @rivals.is_empty()
-  hold = if is_sure { @profile.settings.hold_ns } else { @profile.settings.max_hold_ns }
-  run.release(now - hold, edit timeline)
+  settings = @profile.settings
+  hold = if @rivals.is_empty() { settings.hold_ns } else { settings.max_hold_ns }
+  release_runs(edit run, now, now - hold, now - settings.max_hold_ns, edit timeline)
   proof holds_all_that_wait(self, timeline, now - @profile.settings.max_hold_ns)
+}
+
+// Releases what had arrived by the cutoff for the run's clock, and goes on to the run after each
+// long loss.
+fn release_runs(
+  edit run: Track,
+  now: Estimate,
+  settled_cutoff: Wide,
+  settling_cutoff: Wide,
+  edit timeline: Timeline,
+) {
+  require settling_cutoff <= settled_cutoff <= end_of_time
+  proved require run.is_awaited_by(timeline) and run.is_linked_to(timeline)
+  claim run.profile == old run.profile and run.is_linked_to(timeline)
+  claim timeline.has_only_released(run.profile.device, old timeline)
+  claim every ticket: Ticket {
+    timeline.awaits(run.profile, ticket) - run.copies(ticket)
+      == (old timeline).awaits(run.profile, ticket) - old run.copies(ticket)
+  }
+
+  claim every ticket: Ticket {
+    if ticket.arrival <= settling_cutoff { run.copies(ticket) == 0 }
+  }
+
+  claim if not (old run).spans_a_long_loss() {
+    run.run_number(timeline) == (old run).run_number(old timeline)
+      and run.newest == old run.newest
+      and identical(run.clock, old run.clock)
+      and every samples: Samples {
+        if timeline.has_placed(samples, old timeline) { are_from(samples, old run, old timeline) }
+      }
+  }
+
+  loop {
+    decreases run.steps_left()
+    invariant run.profile == old run.profile and run.is_linked_to(timeline)
+    invariant timeline.has_only_released(run.profile.device, old timeline)
+    invariant every ticket: Ticket {
+      timeline.awaits(run.profile, ticket) - run.copies(ticket)
+        == (old timeline).awaits(run.profile, ticket) - old run.copies(ticket)
+    }
+
+    invariant (old run).spans_a_long_loss()
+      or (identical(run, old run) and identical(timeline, old timeline))
+
+    run.review_guess(now)
+    cutoff = if run.clock.is_settled() { settled_cutoff } else { settling_cutoff }
+    if run.release(cutoff, edit timeline) { return }
+  }
 }
 
 // Releases all that's held, and forgets the run.
@@ -170,7 +218,15 @@ fn settle_doubts(
     proof first_and_rest(rivals.items())
     latest = rivals[rivals.size - 1]
     alive = alive_at(run, rivals, now)
-    verdict = doubt.judge(run, rivals[0], latest, alive, sequel_at(rivals), now)
+    verdict = doubt.judge(
+      run,
+      rivals[0],
+      latest,
+      alive,
+      sequel_at(rivals),
+      now,
+      () => may_be_filled_in(run, rivals),
+    )
     if doubt.may_be_mixed_in(run, rivals[0], verdict) { run.note_mixing_with(rivals[0]) }
 
     match verdict {
@@ -179,8 +235,7 @@ fn settle_doubts(
       :stray => rivals.remove(0).reject(edit timeline)
       // A run that has used up its indexes ends too.
       :restart | :same_run(_) => {
-        run.review_guess(now)
-        run.release(end_of_time, edit timeline)
+        release_runs(edit run, now, end_of_time, end_of_time, edit timeline)
         run = rivals.remove(0)
       }
     }
@@ -223,6 +278,16 @@ fn sequel_at(rivals: Deque<Track>) -> Estimate? {
   time
 }
 
+// Whether the rivals may leave no long loss after the run, as when old data is sent beside live
+// data.
+fn may_be_filled_in(run: Track, rivals: Deque<Track>) -> Bool {
+  for i in 0..min(rivals.size, rivals_searched) {
+    if doubt.reaches_back_to(run, rivals[i]) { return true }
+  }
+
+  false
+}
+
 fn first_searched(rivals: Deque<Track>) -> Size { max(rivals.size - rivals_searched, 0) }
 
 // The rest of this file defines the terms that claims use.
@@ -238,6 +303,12 @@ spec fn are_rivals(rivals: [Track], profile: Profile) -> Bool {
 // The run, if no batch is waiting for a verdict.
 pub spec fn Device.undoubted_run(self) -> Track? {
   if @rivals.is_empty() { @run } else { none }
+}
+
+// That run, if what it holds is too close together for a long loss to end it.
+pub spec fn Device.unbroken_run(self) -> Track? {
+  run = try @undoubted_run()
+  if run.spans_a_long_loss() { none } else { run }
 }
 
 // Whether a run that was in no doubt still isn't, and has the same number, clock and newest batch.

@@ -21,6 +21,7 @@ pub type Verdict =
 
 // `latest` is the newest rival, which may be this one. `run_alive_at` is the latest arrival that
 // was on time by the run's clock. `sequel_at` is when the later rivals began, if there are any.
+// `may_be_filled_in` says whether any rival reaches back to the run, after a long silence.
 pub fn judge(
   run: Track,
   rival: Track,
@@ -28,6 +29,7 @@ pub fn judge(
   run_alive_at: Wide,
   sequel_at: Wide?,
   now: Estimate,
+  may_be_filled_in: pure fn() -> Bool,
 ) -> Verdict {
   // **A normal wrap doesn't start a new run,** however long the device was silent.
   claim if run.nearest_index(rival.first.counter) == run.newest.end() {
@@ -73,6 +75,28 @@ pub fn judge(
     return as_straggler(run, place_by(run, rival, deadline))
   }
 
+  verdict = weigh(run, rival, latest, placing, run_alive_at, is_overdue, now)
+  :same_run(index) = verdict else return verdict
+
+  // A long loss ends the run, since drift could hide a restart. The verdict may count on more of a
+  // backlog to make up the silence, but none is coming once the rival has caught up.
+  is_long = is_long_loss_to(run, index)
+    or (is_long_loss_to(run, placing.index) and has_caught_up(rival, now))
+  if not is_long or may_be_filled_in() { return verdict }
+  if is_overdue { :restart } else { :wait }
+}
+
+// The verdict on a rival whose counter has jumped, if a loss of any length could explain that.
+fn weigh(
+  run: Track,
+  rival: Track,
+  latest: Track,
+  placing: Placing,
+  run_alive_at: Wide,
+  is_overdue: Bool,
+  now: Estimate,
+) -> Verdict {
+  nearest = run.nearest_index(rival.first.counter)
   if placing.is_on_time or is_as_late_as_before(run, placing) {
     // A backlog that has only paused may have stopped there by chance.
     may_be_chance = may_have_paused(rival) and could_have_booted(run, rival)
@@ -166,6 +190,18 @@ pub fn may_be_mixed_in(run: Track, rival: Track, verdict: Verdict) -> Bool {
   first_lateness = place(run, rival).lateness + backlog_of(rival)
   has_passed = first_lateness + hold >= run.profile.counter.wrap_time()
   has_passed or (verdict is :same_run(_) and first_lateness > hold)
+}
+
+// Whether a rival's earliest samples would leave no long loss after the run.
+pub fn reaches_back_to(run: Track, rival: Track) -> Bool {
+  earliest = rival.earliest() else return false
+  not is_long_loss_to(run, place(run, rival).index + earliest.index)
+}
+
+fn is_long_loss_to(run: Track, index: Wide) -> Bool {
+  require -(1 << 67) <= index <= 1 << 67
+
+  not run.profile.allows_gap(index - run.newest.end())
 }
 
 // When a rival last showed that the run's clock was still going, or none if it hasn't.

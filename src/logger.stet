@@ -1,4 +1,4 @@
-import ./counter { Counter, Rate, SampleRate, second }
+import ./counter { Counter, Rate, SampleRate, Wide, second }
 import ./events { DeviceId }
 import ./line { MaxDrift, billion }
 import ./problem { Problem }
@@ -35,6 +35,17 @@ pub spec fn Profile.describes(self, logger: Logger) -> Bool {
     and @counter.ticks_per_second == logger.ticks_per_second
     and @counter.samples_per_second == logger.samples_per_second
     and @max_drift_ppb == logger.max_drift_ppm * 1000
+}
+
+// Whether a run can have a gap of that many samples, whatever its counter does.
+pub fn Profile.allows_gap(self, samples: Wide) -> Bool {
+  claim result == not @is_long_loss(samples)
+
+  if samples <= @counter.samples_in(@settings.longest_congestion_ns) { return true }
+  if @max_drift_ppb == 0 { return true }
+
+  hundredth = @counter.modulus * @counter.samples_per_second * (billion / 100)
+  samples <= hundredth / (i128(@max_drift_ppb) * @counter.ticks_per_second)
 }
 
 // Whether that many samples take longer than congestion can last, and the drift over that time

@@ -52,6 +52,8 @@ pub fn Queue.all(self) -> List<Held> {
   @entries.map(entry => entry.held)
 }
 
+pub fn Queue.first(self) -> Held? { @entries.first()?.held }
+
 pub fn Queue.add(edit self, held: Held) {
   claim every ticket: Ticket {
     copies_in(@items(), ticket) == copies_in(old @items(), ticket) + copies_in([held], ticket)

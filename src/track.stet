@@ -19,7 +19,7 @@ import ./timeline { Count, Link, Proposal, Ticket, Time, Timeline }
 pub type Track {
   pub readonly profile: Profile,
   pub readonly clock: Clock,
-  // The batch that began the track.
+  // The batch that began the track, which its indexes count from.
   pub readonly first: Ticket,
   // The batch that reaches furthest, whether or not it has been released.
   pub readonly newest: Held,
@@ -29,8 +29,8 @@ pub type Track {
   // Of the held batches that weren't late, the one that reaches furthest. It shows that the device
   // didn't pause before it.
   voucher: Held?,
-  // The number of the sample after the last one that was released.
-  pub readonly released_to: Distance? = none,
+  // The last batch of the run that was given times.
+  pub readonly released: Held? = none,
   // The latest jump in the counter that a restart could explain.
   guess: Guess? = none,
   // Old samples may be mixed in with the batches up to this one.
@@ -47,18 +47,24 @@ pub fn Track.new(profile: Profile, ticket: Ticket) -> Track {
     result.copies(other) == if other == ticket { 1 } else { 0 }
   }
 
-  first = Held { ticket, index: 0 }
-  clock = Clock(profile.settings, profile.max_drift_ppb, point_of(profile, first))
+  holding(profile, ticket, Held { ticket, index: 0 })
+}
+
+// A track with just one batch, whose index counts from `first`.
+fn holding(profile: Profile, first: Ticket, held: Held) -> Track {
+  proved require profile.counter.leads(first.counter, held.index, held.ticket.counter)
+
+  clock = Clock(profile.settings, profile.max_drift_ppb, point_of(profile, held))
   var queue = Queue()
-  queue.add(first)
+  queue.add(held)
   Track {
     profile,
     clock,
-    first: ticket,
-    newest: first,
-    on_time_at: ticket.arrival,
+    first,
+    newest: held,
+    on_time_at: held.ticket.arrival,
     queue,
-    voucher: first,
+    voucher: held,
   }
 }
 
@@ -92,6 +98,7 @@ fn Track.is_late(self, held: Held) -> Bool {
 
 // The batches that haven't been released, in the order of their samples.
 pub fn Track.held(self) -> List<Held> { @queue.all() }
+pub fn Track.earliest(self) -> Held? { @queue.first() }
 
 // The index that a counter's reading has if it's within half a wrap of the newest batch's end.
 pub fn Track.nearest_index(self, reading: u64) -> Distance {
@@ -123,7 +130,7 @@ pub fn Track.expects(self, ticket: Ticket) -> Bool {
 
 // Adds a batch if it plainly belongs here, and returns whether it did.
 pub fn Track.offer(edit self, ticket: Ticket) -> Bool {
-  claim @profile == old @profile and @first == old @first and @released_to == old @released_to
+  claim @profile == old @profile and @first == old @first and @released == old @released
   claim if old @is_rival() and ticket.arrival >= @first.arrival { @is_rival() }
   claim if not result { identical(self, old self) }
 
@@ -282,7 +289,7 @@ fn Track.learn_from(edit self, held: Held) {
 // Whether a batch would fit in a gap that hasn't been released yet.
 pub fn Track.has_hole_for(self, index: Distance, count: Count) -> Bool {
   (before, after) = @queue.around(index)
-  start = (before?.end() else @released_to) else return false
+  start = (before else @released)?.end() else return false
   start <= index and after is some(next) and index + count <= next.index
 }
 
@@ -348,8 +355,9 @@ pub fn Track.reject(take self, edit timeline: Timeline) {
   }
 }
 
-// Releases every batch that had arrived by `cutoff`, and those that belong before it.
-pub fn Track.release(edit self, cutoff: Wide, edit timeline: Timeline) {
+// Releases every batch that had arrived by `cutoff`, and those that belong before it. If it meets a
+// long loss, it stops there and returns false, and the batches that are left are a new run.
+pub fn Track.release(edit self, cutoff: Wide, edit timeline: Timeline) -> Bool {
   require cutoff <= 1 << 100
   proved require @is_awaited_by(timeline) and @is_linked_to(timeline)
   claim @is_linked_to(timeline)
@@ -361,12 +369,21 @@ pub fn Track.release(edit self, cutoff: Wide, edit timeline: Timeline) {
   }
 
   claim every ticket: Ticket {
-    if ticket.arrival <= cutoff { @copies(ticket) == 0 }
+    if result and ticket.arrival <= cutoff { @copies(ticket) == 0 }
+  }
+
+  // **Only a long loss ends a run here,** and otherwise it keeps its number and its clock.
+  claim if result {
+    @run_number(timeline) == (old self).run_number(old timeline)
+      and identical(@clock, old @clock)
+      and @newest == old @newest
+  } else {
+    (old self).spans_a_long_loss() and @steps_left() < (old self).steps_left()
   }
 
   // **Times that rest on a guess are never locked.**
   claim every samples: Samples {
-    if timeline.has_placed(samples, old timeline) and @is_guessed(samples.id) {
+    if timeline.has_placed(samples, old timeline) and (old self).is_guessed(samples.id) {
       samples.quality != :locked
     }
   }
@@ -379,10 +396,9 @@ pub fn Track.release(edit self, cutoff: Wide, edit timeline: Timeline) {
   }
 
   // **Times come from the track's clock,** and all are in one run.
-  claim @run_number(timeline) == (old self).run_number(old timeline)
   claim every samples: Samples {
     if timeline.has_placed(samples, old timeline) {
-      samples.run == @run_number(timeline) and (old self).has_dated(samples)
+      samples.run == (old self).run_number(old timeline) and (old self).has_dated(samples)
     }
   }
 
@@ -397,6 +413,8 @@ pub fn Track.release(edit self, cutoff: Wide, edit timeline: Timeline) {
   }
 
   for at, due in dues {
+    invariant @released == old @released
+      or (at > 0 and @released is some(last) and batches.has(last))
     invariant every samples: Samples {
       if timeline.has_placed(samples, old timeline) {
         samples.run == @run_number(timeline)
@@ -412,15 +430,54 @@ pub fn Track.release(edit self, cutoff: Wide, edit timeline: Timeline) {
         == (old timeline).awaits(@profile, ticket) - copies_in(batches[..at], ticket)
     }
 
+    if @is_cut_off(due.held) {
+      prove (old @items()).has(due.held)
+      prove dues.size + @items().size == (old @items()).size
+      @begin_run(dues[at..].map(left => left.held) + @queue.all())
+      return false
+    }
+
     proof counts_the_next(batches, at)
     is_vouched_for = vouched_to is some(end) and due.held.end() < end
     @release_one(due, may_have_paused: not is_vouched_for and @is_late(due.held), edit timeline)
   }
+
+  true
+}
+
+// Whether a long loss lies before a batch, and its counter doesn't follow on exactly. Verdicts
+// leave few of these, such as one that old data didn't fill in time.
+fn Track.is_cut_off(self, held: Held) -> Bool {
+  last = @released else return false
+  count = last.ticket.count
+  held.index > last.end()
+    and not @profile.allows_gap(held.index - last.end())
+    and @profile.counter.nearest_distance(last.ticket.counter, held.ticket.counter, count) != count
+}
+
+// Makes a new run of these batches alone, with a clock that's fitted to them.
+fn Track.begin_run(edit self, batches: [Held]) {
+  proved require not batches.is_empty() and every held in batches { @is_in_place(held) }
+  claim @profile == old @profile and @first == old @first and @released is none
+  claim @keeps_the_guesses_of(old self) and @items().size == batches.size
+  claim every ticket: Ticket { @copies(ticket) == copies_in(batches, ticket) }
+
+  var next = holding(@profile, @first, batches[0])
+  for at in 1..batches.size {
+    invariant next.profile == @profile and next.first == @first and next.released is none
+    invariant next.items().size == at
+    invariant every ticket: Ticket { next.copies(ticket) == copies_in(batches[..at], ticket) }
+
+    next.add(batches[at])
+  }
+
+  self = Track { ..next, guess: @guess, mixed_up_to: @mixed_up_to }
 }
 
 fn Track.release_one(edit self, due: Due, may_have_paused: Bool, edit timeline: Timeline) {
   proved require timeline.awaits(@profile, due.held.ticket) == 1
-  proved require @is_in_place(due.held) and @is_linked_to(timeline)
+  proved require @is_in_place(due.held) and @is_linked_to(timeline) and not @is_cut_off(due.held)
+  claim @released == old @released or @released == due.held
   claim timeline.has_released(due.held.ticket.id, old timeline) and @is_linked_to(timeline)
   claim @run_number(timeline) == (old self).run_number(old timeline)
   claim every samples: Samples {
@@ -433,20 +490,20 @@ fn Track.release_one(edit self, due: Due, may_have_paused: Bool, edit timeline: 
 
   Due { held, latest } = due
   id = held.ticket.id
-  if @released_to is some(next) and held.index < next { return timeline.reject(id, :overlaps) }
+  if @released is some(last) and held.index < last.end() { return timeline.reject(id, :overlaps) }
 
   quality = @quality_of(held, may_have_paused)
   proposal = @propose(held, latest, quality) else return timeline.reject(id, :no_room)
   proof measures_the_gap(self, held, timeline)
-  if timeline.place(id, proposal) { @released_to = held.end() }
+  if timeline.place(id, proposal) { @released = held }
 }
 
 // Returns none if the batch's times, or the gap before it, are too far out for an event to hold.
 fn Track.propose(self, held: Held, latest: Time, quality: Quality) -> Proposal? {
   from = try to_time(@time_of(held.index - 1))
   to = try to_time(@time_of(held.end() - 1))
-  link: Link = match @released_to {
-    some(next) => :skips(try Size.of(held.index - next))
+  link: Link = match @released {
+    some(last) => :skips(try Size.of(held.index - last.end()))
     none => :begins_run
   }
 
@@ -485,9 +542,24 @@ pub spec fn Track.leads_to(self, index: Int, reading: u64) -> Bool {
 
 // Whether the device's last batch on the timeline is the last that this track released.
 pub spec fn Track.is_linked_to(self, timeline: Timeline) -> Bool {
-  next = @released_to else return true
+  held = @released else return true
   timeline.last_placed(@profile.device) is some(last)
-    and @leads_to(next - last.times_ns.size, last.batch.counter)
+    and last.batch.counter == held.ticket.counter
+    and last.times_ns.size == held.ticket.count
+    and @is_in_place(held)
+}
+
+// Whether a batch that's held is a long loss beyond another, or beyond the last that was released.
+pub spec fn Track.spans_a_long_loss(self) -> Bool {
+  any later in @items() {
+    (@released is some(last) and @profile.is_long_loss(later.index - last.end()))
+      or any earlier in @items() { @profile.is_long_loss(later.index - earlier.end()) }
+  }
+}
+
+// This falls each time that a long loss ends a run.
+pub spec fn Track.steps_left(self) -> Int {
+  2 * @items().size + if @released is none { 0 } else { 1 }
 }
 
 // The batches that haven't been released, in the order of their samples.
@@ -555,7 +627,7 @@ pub spec fn Track.is_next(self, counter: u64, arrival: Int) -> Bool {
 // Whether this is the same run as before, and a batch has joined its end with no gap.
 pub spec fn Track.has_gone_on_from(self, before: Track, ticket: Ticket) -> Bool {
   @first == before.first
-    and @released_to == before.released_to
+    and @released == before.released
     and @newest.ticket == ticket
     and @newest.index == before.newest.end()
     and (@clock.was_last_prompt() or before.is_delayed(ticket))
@@ -579,7 +651,7 @@ pub spec fn Track.is_in_time(self, ticket: Ticket) -> Bool {
 
 // The number that the track's samples are released under.
 pub spec fn Track.run_number(self, timeline: Timeline) -> Int {
-  timeline.last_run(@profile.device) + if @released_to is none { 1 } else { 0 }
+  timeline.last_run(@profile.device) + if @released is none { 1 } else { 0 }
 }
 
 // Whether samples are a batch that's held here, with the clock's times to within the jitter, or
@@ -598,7 +670,7 @@ spec fn Track.has_dated_as(self, samples: Samples, held: Held) -> Bool {
 
 // Whether nothing has been released, and no batch arrived before the first.
 pub spec fn Track.is_rival(self) -> Bool {
-  @released_to is none and every held in @items() { held.ticket.arrival >= @first.arrival }
+  @released is none and every held in @items() { held.ticket.arrival >= @first.arrival }
 }
 
 // Whether the timeline is waiting for every batch that's held, and none is held twice.

@@ -31,7 +31,7 @@ fn Bench.offer(edit self, counter: u64, arrival_ms: Int) -> Bool {
 }
 
 fn Bench.release(edit self, cutoff_ms: Int) -> List<Text> {
-  @track.release(cutoff_ms * ms, edit @timeline)
+  expect @track.release(cutoff_ms * ms, edit @timeline)
   @timeline.deliver().map(describe)
 }
 

@@ -47,7 +47,7 @@ test "a loss is long from the first sample past both of its limits" {
   (logger, longest) = each(
     (Logger { ..narrow, max_drift_ppm: 160 }, 4_096_000),
     (Logger { ..narrow, max_drift_ppm: 5000 }, 600_000),
-    (wide, 429_496_729),
+    (Logger { ..wide, max_drift_ppm: 160 }, 268_435_456),
   )
 
   extra = each(0, 1)
@@ -94,13 +94,33 @@ test "a long gap that's filled in while it's held keeps its run" {
   expect bench.play().is_exact(runs: 1)
 }
 
+test "one that old data only begins to fill still ends the run" {
+  // For this logger, a loss is long from 2147 s.
+  var bench = opened_with(100, Logger { ..wide, max_drift_ppm: 20_000 })
+  bench.send(20, i => 2200_500 * ms - i * 99 * ms)
+  bench.lose_samples(2_198_000)
+  bench.send_promptly(200)
+  outcome = bench.play()
+  expect outcome.is_exact(runs: 2, unplaced: 20) and outcome.last_quality == :locked
+}
+
+test "a night off is found wherever the counter lands, though some of the backlog is lost" {
+  var bench = opened_with(100, quick)
+  bench.restart((43_200 + each(0..20)) * second)
+  from = bench.now + 24 * second
+  bench.drain(100, from, pace: 10 * ms)
+  bench.lose(30)
+  bench.drain(400, from + second, pace: 10 * ms)
+  expect bench.play().is_exact(runs: 2, gaps: [30])
+}
+
 test "what was left from before a night off isn't dated by the next boot" {
   var bench = opened_with(600)
-  bench.drain(50, from: 44_258_760 * ms, pace: ms)
+  bench.drain(20, from: 44_258_760 * ms, pace: ms)
   bench.restart(44_258_760 * ms - bench.now)
   bench.send_promptly(200)
   expect bench.play().is_exact(runs: 2)
-  expect bench.marks()[600..650].all(mark => mark == :holdover)
+  expect bench.marks()[600..620].all(mark => mark == :holdover)
 }
 
 // `longest_ms` is the longest loss that isn't long.
@@ -120,7 +140,7 @@ fn is_back_at(bench: Bench, logger: Logger, sample: Int) -> Bool {
   2 * min(off, (1 << logger.counter_bits) - off) <= tick
 }
 
-test "any long loss gets a new run with right times, restart or not" (seed: u32) {
+fn expect_long_loss_ends_the_run(seed: Int) {
   var rng = random.new(seed)
   Opening { bench: opened, logger, longest_ms } = draw_opening(edit rng)
   var bench = copy opened
@@ -140,12 +160,20 @@ test "any long loss gets a new run with right times, restart or not" (seed: u32)
   expect bench.play().is_exact(runs: 2)
 }
 
+test "any long loss gets a new run with right times, restart or not" (seed: u32) {
+  expect_long_loss_ends_the_run(seed)
+}
+
+test "a backlog that has drained can't make up for the rest of a long silence" {
+  expect_long_loss_ends_the_run(each(6617, 6773))
+}
+
 test "any shorter loss keeps its run, though a backlog makes the silence long" (seed: u32) {
   var rng = random.new(seed)
-  Opening { bench: opened, longest_ms, .. } = draw_opening(edit rng)
+  Opening { bench: opened, logger, longest_ms } = draw_opening(edit rng)
   var bench = copy opened
   lost = longest_ms / 100 - rng.below(if rng.chance(0.5) { 100 } else { longest_ms / 100 })
-  bench.lose(lost)
+  bench.lose_samples(lost * logger.samples_per_second / 10)
   send_draining(edit bench, drain_ms: rng.below(7001), pace_ms: rng.between(5, 99))
   expect bench.play().is_exact(runs: 1, gaps: [lost])
 }

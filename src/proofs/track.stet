@@ -15,13 +15,14 @@ proof fn measures_the_gap(track: Track, held: Held, timeline: Timeline) {
 
   require track.is_in_place(held) and track.is_linked_to(timeline)
 
-  claim if track.released_to is some(next)
+  claim if track.released?.end() is some(next)
       and timeline.last_placed(track.profile.device) is some(last) {
     counter.leads(last.batch.counter, last.times_ns.size + (held.index - next), held.ticket.counter)
   }
 
   // Go back from the last released batch to the track's first, and on to this one.
-  if track.released_to is some(next) and timeline.last_placed(track.profile.device) is some(last) {
+  if track.released?.end() is some(next)
+      and timeline.last_placed(track.profile.device) is some(last) {
     spec start = next - last.times_ns.size
     leads_back(counter, track.first.counter, start, last.batch.counter)
     leads_on(
