@@ -1,7 +1,7 @@
 // A logger that only reconnects, with backlogs that are awkward to follow.
 
 import random
-import ./backlogs { opened_with }
+import ./backlogs { opened_with, wrap_ms }
 import ./bench { Bench, ms, narrow, quick, second, wide }
 
 const microsecond = 1000
@@ -136,4 +136,81 @@ test "a restart inside a backlog that followed on isn't locked" {
   bench.drain(900, from: 1120_250 * ms, pace: 5 * ms)
   outcome = bench.play()
   expect outcome.mixes_boots and outcome.worst_locked_error < 10_000
+}
+
+// The link comes up at `from` and carries a batch each `pace`, behind a queue of `delay`. From
+// `until`, the queue clears at a batch each `clearing_pace`.
+data Queue { from: Int, pace: Int = 0, delay: Int, until: Int, clearing_pace: Int = 0 }
+
+fn send_behind(edit bench: Bench, batches: Int, queue: Queue) {
+  first_end = bench.now + 100 * ms - bench.period_ns
+  var cleared = 0
+  for i in 0..batches {
+    end = first_end + i * 100 * ms
+    var arrival = max(queue.from + i * queue.pace, end + queue.delay)
+    if arrival >= queue.until {
+      arrival = max(queue.until + cleared * queue.clearing_pace, end)
+      cleared += 1
+    }
+
+    bench.send(1, _ => arrival - end)
+  }
+}
+
+test "a loss across a wrap keeps its run if its backlog ends in a queue that clears" {
+  var bench = opened_with(650)
+  bench.lose(6)
+  send_behind(edit bench, 600, Queue {
+    from: 1080 * second,
+    delay: 2 * second,
+    until: 1084 * second,
+  })
+
+  outcome = bench.play()
+  expect outcome.is_exact(runs: 1, gaps: [6]) and outcome.qualities == [:locked]
+}
+
+test "any reconnection keeps its run if its backlog and its queue clear within 7 s" (seed: u32) {
+  var rng = random.new(seed)
+  logger = [wide, narrow, quick][rng.below(3)]
+
+  // The loss is often across a wrap, where a restart could explain it.
+  wrap = wrap_ms(logger)
+  stopped_ms = 2 * wrap - rng.below(if rng.chance(0.5) { 5000 } else { wrap })
+  var bench = opened_with(100, logger, uptime_ms: stopped_ms - 10_000)
+  lost = rng.between(1, 50)
+  bench.lose(lost)
+
+  // The backlog has drained by `drained_ms`, and the queue stands until `until_ms`.
+  delay_ms = rng.between(1000, 3000)
+  clearing_ms = if rng.chance(0.5) { 0 } else { rng.below(60) }
+  latest_ms = 6900 - delay_ms * clearing_ms / (100 - clearing_ms)
+  until_ms = max(rng.below(latest_ms), rng.below(latest_ms))
+  backlog_ms = rng.between(1000, 100_000)
+  drained_ms = if rng.chance(0.3) { 0 } else { rng.below(until_ms + 1) }
+
+  from = bench.now + (backlog_ms + delay_ms) * ms
+  queue = Queue {
+    from,
+    pace: 100 * ms * drained_ms / (backlog_ms + drained_ms),
+    delay: delay_ms * ms,
+    until: from + until_ms * ms,
+    clearing_pace: clearing_ms * ms,
+  }
+
+  send_behind(edit bench, backlog_ms / 100 + 250, queue)
+  expect bench.play().is_exact(runs: 1, gaps: [lost])
+}
+
+test "a queue that stands passes for a restart across a wrap, and is locked that late" {
+  var bench = opened_with(650)
+  bench.lose(6)
+  send_behind(edit bench, 600, Queue {
+    from: 1080 * second,
+    delay: 2 * second,
+    until: 1100 * second,
+  })
+
+  outcome = bench.play()
+  expect outcome.runs == 2 and outcome.worst_locked_error == 2 * second
 }
