@@ -1,24 +1,11 @@
 # Notes
 
 ## Open questions about the spec
-- **Which wins when a restart and a reconnection give the same arrivals?** Rules 8 and 10 clash if a
-  reconnection's backlog ends in a steady delay of over a second, or barely gains, or stalls for less
-  than one of its batches. The counter decides: it's a restart unless the counter is within 10 s of
-  where it stopped and couldn't have begun from zero. So such a reconnection across a wrap starts a new
-  run, and a restart that resumes a few seconds back needs its backlog to drain within 5 s.
-- **Which of two losses took a whole wrap?** If a backlog has a loss before it and another inside it, and
-  they add up to more than a wrap, the arrivals can't say. The first is given the whole wraps, as when a
-  buffer overflows in an outage, and the samples between the two are never `locked`.
-- **Should a long silence end the run?** After hours, drift could explain much of a narrow counter's wrap,
-  so a restart often passes for a gap, and a gap's wraps can't be counted. The run is kept, and its times
-  may be `holdover` and seconds out for ten minutes. Ending it would give right times at once, but would
-  give a logger that only reconnected a new run and no gap.
-- **Do any 16-bit loggers shuffle or repeat batches in a backlog, or send old data beside live data?**
-  Their wraps then can't always be counted, and some wrong times are `locked`, as README.md says. The
-  cure is a wider counter, or a sequence number or a mark on old data that the collector passes in.
-- **Do any loggers resume their counter after a pause or a restart?** That's taken for a backlog, so
-  15 s of samples are `locked` and early by the whole pause. Marking every late batch `holdover` until a
-  prompt one follows would stop that, and would cost the first 15 s of each long backlog their `locked`.
+- **Should a long silence end the run if its backlog is still draining at the verdict?** Rules 10 and 12
+  clash there, since nothing yet shows whether the backlog will make up for the silence. The loss is
+  taken to be the gap that keeping the run would leave. So a counter within 10 s of where it stopped can
+  keep its run across a long loss, with `holdover` times that are early by all of it. Ending all such
+  runs would end one that resends a little and then drains a long backlog. README.md gives the rates.
 
 ## Rules that must always hold
 1. Within a device's run, every released time is later than the one before.
@@ -26,19 +13,37 @@
 3. No value is changed or invented, and every batch comes out exactly once.
 4. A counter that wraps normally doesn't start a new run.
 5. One delayed batch doesn't shift the clock.
-6. Missing samples are reported as a gap, and never closed up.
+6. Samples that are missing within a run are reported as a gap, and never closed up.
 7. No batch is held for longer than the longest hold.
 8. A restart whose backlog drains in time (7 s by default) gets its own run and clock, unless its
    counter follows on exactly, or lands within about a second of where it would have been, or within
-   what the clock may have drifted.
+   what the clock may have drifted over a loss that isn't long.
 9. Times that rest on an unconfirmed guess about a restart are never marked `locked`.
-10. A logger that only reconnects keeps its run and its times, across a wrap too, within the limits
-    that README.md gives for a slow backlog, and for losses and shuffling inside one.
+10. Short of a long loss, a logger that only reconnects keeps its run and its times, across a wrap too,
+    within the limits that README.md gives for a slow backlog, for losses and shuffling inside one, and
+    for a standing queue. It does if its backlog and any queue behind it have both cleared within 7 s.
+11. A late batch is never `locked` until a later one shows that the logger didn't pause. It's late if
+    it's over `shortest_restart_ns` behind its run's clock, and the later one has to be no more than that.
+12. No run goes on across a long loss, unless its counter follows on exactly. A loss is long if its
+    samples take over `longest_congestion_ns`, and `max_drift_ppm` of that is over a hundredth of a wrap.
 
 ## Other rules
 - A counter that could have begun from zero since the logger's last sample is the sign of a restart. One
   that begins elsewhere is noticed if it goes backward or leaps ahead of the clock. One that resumes
   where it stopped, or between there and the clock, looks like congestion.
+- The counter decides between a restart and a reconnection that give the same arrivals, as when a backlog
+  ends in a steady delay of over a second, or barely gains, or stalls for less than one of its batches.
+  It's a restart unless the counter is within 10 s of where it stopped and couldn't have begun from zero.
+  So such a reconnection across a wrap starts a new run, and a restart that resumes a few seconds back
+  needs its backlog to drain within 5 s.
+- If a backlog has a loss before it and another inside it, and they add up to more than a wrap, the first
+  takes the whole wraps. The samples between the two are never `locked`.
+- On a narrow counter, shuffled backlogs and old data beside live data keep the limits that README.md
+  gives. Those guesses aren't to be sharpened.
+- A later batch vouches for a late one only once it's in the same run. If keeping it was a guess, a batch
+  since the jump has to have been prompt too.
+- After a long loss, the new run waits for the verdict at 9 s, as after a restart. Old data that fills in
+  enough of the gap while it's held keeps the run.
 - A repeat, or a batch that comes after later samples were released, is handed back with its values and
   a reason, and no times. So a logger that sends live data first and fills in old data afterward gets
   no times for the old data, unless the gap is still held. README.md gives the limit on a narrow counter.

@@ -35,7 +35,7 @@ aborts. Use a restorer from one thread at a time.
 
 | Event | Meaning |
 |-|-|
-| `new_run` | A device's first samples follow, or its first since a restart |
+| `new_run` | A device's first samples follow, or its first since a restart or a long loss |
 | `samples` | A batch, with a time for each sample and one of the marks below |
 | `gap` | This many samples are missing between these two times |
 | `unplaced` | A batch that's handed back without times, such as a repeat, or one that came too late |
@@ -43,11 +43,24 @@ aborts. Use a restorer from one thread at a time.
 | Mark | Meaning |
 |-|-|
 | `locked` | The clock has settled, and a batch from within 15 s arrived promptly. Compare loggers by these |
-| `holdover` | The clock was carried through congestion or an outage, so it may have drifted. Or it was carried across what may have been a restart or a lost wrap, or other batches contradicted it, and may be far out |
+| `holdover` | The clock was carried through congestion or an outage, so it may have drifted. Or it was carried across what may have been a restart or a lost wrap, or other batches contradicted it, or the logger may have paused, and it may be far out |
 | `settling` | The clock is new, and the times may be late by the network's delay |
 | `adjusted` | The times were stretched or squeezed to reach a better fit. Keep them out of a spectrum |
 
 By default a batch is held for 1 s, or up to 10 s while a clock settles or a restart is in doubt.
+
+**A batch that's over 250 ms late** (`shortest_restart_ns`) is `locked` only if, by its release, one with
+later samples has come no more than that late. Otherwise it's `holdover`, as the start of a slow backlog is.
+
+**A long loss ends the run,** even if the logger only lost its link. A new run begins with its own clock,
+and no gap is reported. A loss is long if it lasts over `longest_congestion_ns`, and the logger's
+`max_drift_ppm` over it comes to more than a hundredth of a wrap. What counts is the samples lost, so a
+backlog that makes up for a long silence keeps its run. So does a counter that follows on exactly.
+
+| At 100 ppm | 16 bits at 1000 Hz | 16 bits at 3200 Hz | 32 bits of microseconds |
+|-|-|-|-|
+| A loss is long if it's over | 6553.6 s | 2048 s | about five days |
+| Restarts that are still missed just under that, in simulation | 5% | 7% | 4% |
 
 ## What arrivals can't tell it
 - **The least delay of each link** stays in that device's times. Two loggers agree only as well as
@@ -55,12 +68,18 @@ By default a batch is held for 1 s, or up to 10 s while a clock settles or a res
 - **A restart that lands a counter within about a second of where it would have been** looks like a
   gap. That's one or two restarts in a hundred for a counter that wraps every minute. Keeping the run
   is then a guess, as below. The margin grows with the drift, by 0.7 s for each hour of silence at
-  100 ppm. So after a night switched off, 28% of restarts are missed on 16 bits at 1000 Hz, 88% at
-  3200 Hz, and under 1% on 32 bits of microseconds.
-- **How many wraps a very long outage took,** once the clock may have drifted by half a wrap. That's
-  14 hours on 16 bits at 3200 Hz. The gap's size may then be whole wraps out.
-- **A restart whose counter follows on exactly from the last batch** looks like a backlog, and its
-  first 15 s may be marked `locked`. If batches are shuffled, any one that follows on may be misplaced.
+  100 ppm, until the loss is long.
+- **How many wraps a very long outage took, if the counter follows on exactly,** once the clock may have
+  drifted by half a wrap. That's 14 hours on 16 bits at 3200 Hz. The gap may then be whole wraps out.
+- **A pause, or a restart whose counter follows on exactly from the last batch,** looks like a backlog.
+  Its times are early until the clock is fitted afresh, ten minutes later, and are `holdover`. One of up
+  to 250 ms looks like a queue, and its first 15 s may be `locked`. A pause of whole wraps looks like a
+  loss. If batches are shuffled, any one that follows on may be misplaced.
+- **Whether a slow backlog will make up for a long silence.** If it's still draining after 9 s, the loss
+  is a guess. After twelve hours off and such a backlog, 21% of restarts kept their run on 16 bits at
+  1000 Hz and 12% at 3200 Hz, with `holdover` times that were hours early. At 3200 Hz, just past the limit
+  for a long loss, over 80% did. And a backlog that did make up for twelve hours got a new run, with wrong
+  times that weren't `locked`, in 13% of draws at 1000 Hz and 59% at 3200 Hz.
 - **A backlog that takes longer than `max_hold_ns` to drain** gets wrong times, marked `settling` or
   `adjusted`, if it opens a run. Raise that setting if your loggers buffer for minutes.
 - **Which loss took a whole wrap.** A backlog may be many wraps long and have losses inside it, and it
@@ -104,6 +123,12 @@ A counter that wraps within 20 s is always within 10 s of where it stopped, so f
 is 94%. A slow backlog that's longer than a wrap may also keep its run and be whole wraps
 out, as 2% of those reconnections were on 16 bits at 1000 Hz, and 7% at 3200 Hz.
 
+**A reconnection keeps its run if its backlog, and any queue behind it, have both cleared within 7 s.**
+A queue that stands for longer can give the same arrivals as a restart, and the counter then decides.
+After a loss of up to 5 s, with a backlog that ends in a 1 to 3 s queue that stands for 20 s, 6% of
+reconnections started a false run on 16 bits at 1000 Hz, and 17% at 3200 Hz. Such a run can be `locked`
+late by the whole queue.
+
 When a run is kept on a guess, its times are `holdover` until a prompt batch bears the guess out. After
 a missed restart none does. The times are then out by seconds or minutes, for ten to twenty
 minutes until the clock is fitted afresh, and there may be a false gap or good batches handed back.
@@ -119,6 +144,7 @@ minutes until the clock is fitted afresh, and there may be a false gap or good b
 - Within a device's run, every released time is later than all before it.
 - Runs are numbered in order, and each begins with a `new_run`. A gap lies between two batches of a run,
   and gives their times.
+- No gap is a long loss, unless the counter follows on exactly across it.
 - On a counter of samples, the gap between two batches of a run is what their counters show, give or
   take whole wraps. So if there's no gap, the second follows on from the first.
 - A batch that follows on from its run joins it, even while others are in doubt. It has to come within
@@ -131,8 +157,11 @@ minutes until the clock is fitted afresh, and there may be a false gap or good b
   that's over half a wrap late may look early instead, as below.
 - `release` keeps the run's number and its clock. Each batch that it places ends within `jitter_ns` of
   that clock's time, and begins no more than that and a sample early, or else is marked `adjusted`.
+  This leaves out a run that holds samples which are a long loss apart, even with a backlog between.
 
 **Proved of the parts, whose joining up is only tested:**
+- A batch that's over `shortest_restart_ns` late by the clock that dates it isn't `locked`, unless its run
+  holds a batch with later samples that's no more than that late, whichever call releases it.
 - Keeping a batch whose counter went back and carried on, or could have begun from zero, opens a guess.
   The guess covers every later batch, and stands until a batch from after the jump is prompt or the clock
   is fitted afresh. No batch that it covers is `locked`, whichever call releases it. Whether a counter
@@ -147,8 +176,9 @@ minutes until the clock is fitted afresh, and there may be a false gap or good b
 **Only tested:**
 - That a good batch is placed, and not handed back or marked `adjusted`.
 - How close the clock is to the truth, that it recovers after an outage, and the marks apart from the
-  rule on guesses.
-- Telling restarts from congestion and reconnections, and counting the wraps in a gap.
+  rules on guesses and late batches.
+- Telling restarts from congestion and reconnections, and counting the wraps in a gap. So it's only tested
+  that a long loss is seen to be long, and that a shorter one keeps its run.
 - The size of a gap on a counter with several ticks to a sample, such as one of microseconds.
 - That a batch is held for as long as it should be, and no longer than `hold_ns` on a settled clock.
 

@@ -12,14 +12,15 @@ pub data Settings {
   max_hold_ns: Int = 10 * second,
   // How much later than the least delay a batch can be, and still count as prompt.
   jitter_ns: Int = 2 * millisecond,
-  // No device restarts faster than this, so a smaller change in delay is always the network's.
+  // No device restarts faster than this, so a smaller change in delay is always the network's. A
+  // batch that's later than this may follow a pause.
   shortest_restart_ns: Int = 250 * millisecond,
   // How long arrivals have to agree with a new fit before it has settled.
   settle_ns: Int = 4 * second,
   // How far back a fit looks. Make it shorter if the devices' temperature changes quickly.
   window_ns: Int = 120 * second,
   // A steady extra delay that lasts this long is no longer taken for congestion, and the clock is
-  // fitted afresh.
+  // fitted afresh. A loss has to last longer than this to end a run.
   longest_congestion_ns: Int = 600 * second,
 }
 
