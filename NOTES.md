@@ -21,7 +21,7 @@
 9. Times that rest on an unconfirmed guess about a restart are never marked `locked`.
 10. Short of a long loss, a logger that only reconnects keeps its run and its times, across a wrap too,
     within the limits that README.md gives for a slow backlog, for losses and shuffling inside one, and
-    for a standing queue. It does if its backlog and any queue behind it have both cleared within 7 s.
+    for a standing queue. It keeps its run if its backlog and any queue have both cleared within 7 s.
 11. A late batch is never `locked` until a later one shows that the logger didn't pause. It's late if
     it's over `shortest_restart_ns` behind its run's clock, and the later one has to be no more than that.
 12. No run goes on across a long loss, unless its counter follows on exactly. A loss is long if its

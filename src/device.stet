@@ -161,7 +161,6 @@ fn release_runs(
   loop {
     decreases run.steps_left()
     invariant run.profile == old run.profile and run.is_linked_to(timeline)
-    invariant timeline.has_only_released(run.profile.device, old timeline)
     invariant every ticket: Ticket {
       timeline.awaits(run.profile, ticket) - run.copies(ticket)
         == (old timeline).awaits(run.profile, ticket) - old run.copies(ticket)

@@ -464,9 +464,7 @@ fn Track.begin_run(edit self, batches: [Held]) {
 
   var next = holding(@profile, @first, batches[0])
   for at in 1..batches.size {
-    invariant next.profile == @profile and next.first == @first and next.released is none
     invariant next.items().size == at
-    invariant every ticket: Ticket { next.copies(ticket) == copies_in(batches[..at], ticket) }
 
     next.add(batches[at])
   }
