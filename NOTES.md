@@ -1,11 +1,7 @@
 # Notes
 
 ## Open questions about the spec
-- **Should a long silence end the run if its backlog is still draining at the verdict?** Rules 10 and 12
-  clash there, since nothing yet shows whether the backlog will make up for the silence. The loss is
-  taken to be the gap that keeping the run would leave. So a counter within 10 s of where it stopped can
-  keep its run across a long loss, with `holdover` times that are early by all of it. Ending all such
-  runs would end one that resends a little and then drains a long backlog. README.md gives the rates.
+None.
 
 ## Rules that must always hold
 1. Within a device's run, every released time is later than the one before.
@@ -26,6 +22,12 @@
     it's over `shortest_restart_ns` behind its run's clock, and the later one has to be no more than that.
 12. No run goes on across a long loss, unless its counter follows on exactly. A loss is long if its
     samples take over `longest_congestion_ns`, and `max_drift_ppm` of that is over a hundredth of a wrap.
+    If a backlog is still draining at the verdict, the loss is the gap that keeping the run would leave.
+13. With revisions on, each placed batch that isn't `locked` gets exactly one, at the latest by the first
+    release `revise_within_ns` after its own. No other batch gets one.
+14. A run's `locked` and revised times, taken together, increase with its samples, and none is after its
+    arrival.
+15. Apart from the revisions, the events are exactly those that come with revisions off.
 
 ## Other rules
 - A counter that could have begun from zero since the logger's last sample is the sign of a restart. One
@@ -44,6 +46,8 @@
   since the jump has to have been prompt too.
 - After a long loss, the new run waits for the verdict at 9 s, as after a restart. Old data that fills in
   enough of the gap while it's held keeps the run.
+- So long as a backlog is still draining, a counter within 10 s of where it stopped can keep its run
+  across a long silence, with `holdover` times that are early by all of it. README.md gives the rates.
 - A repeat, or a batch that comes after later samples were released, is handed back with its values and
   a reason, and no times. So a logger that sends live data first and fills in old data afterward gets
   no times for the old data, unless the gap is still held. README.md gives the limit on a narrow counter.
@@ -81,3 +85,23 @@
 - A batch that lands in a gap fills it, unless it's over `hold_ns` late and could be from a new boot.
 - A run ends if its counter takes it 2^62 samples from its start. A push is refused after 2^56 batches.
 - A flush ends every run. A device's run numbers go on after a flush, or after it's removed and added.
+- `revise_within_ns` is 0 by default, which turns revisions off. A negative one is refused.
+- A stretch is all of a run's batches between two `locked` ones, or before the first, or after the last.
+  Samples are counted as released, gaps included.
+- A stretch with a `locked` batch on both sides is `bridged`, evenly between the nearest `locked` samples.
+  It's `stepped`, with no times, if the time between those is off its nominal length by more than
+  `max_drift_ppm` of that length, plus the lesser of twice `jitter_ns` and 1% of it.
+- A stretch that opens its run is `extended`, back from the first `locked` sample, at the rate that the
+  clock last had while it was settled.
+- A batch that's dated in either way is `guessed` if a gap cuts it off from each `locked` side.
+- A revised batch that would end after its arrival ends there. Those before it move back whole, until
+  each ends a nanosecond before the next begins. If they run out of room, the earliest are squeezed.
+- A stretch's revisions come at the first release `window_ns` after the one that gave the next `locked`
+  batch. Once that batch is out, they come as soon as one of them has waited `revise_within_ns`.
+- A batch with no `locked` one after it is `expired` once it has waited `revise_within_ns`, and the rest
+  of its stretch waits on. A release gives its batches first, so a `locked` one among them is in time.
+- Whatever ends a run gives all that are owed. Those with no `locked` batch after them are `run_ended`,
+  even if they would have expired at that release.
+- A device's revisions come in the order that their batches were released, and before its next `new_run`.
+- If the time given to `release` goes back, a batch has waited at least as long as any that came out
+  after it.
