@@ -8,14 +8,17 @@
 must not panic
 must terminate
 
-import ./src/device { Device, are_from, others_stay_in_step, others_stay_kept }
+import ./src/device {
+  Device, are_from, others_stay_in_step, others_stay_kept, was_kept_from_the_start,
+  stay_kept_on_delivery,
+}
 import ./src/events { Arrival, Batch, BatchId, DeviceId, Event, Samples, max_time }
 import ./src/logger { Logger }
 import ./src/problem { Problem }
 import ./src/promises
 import ./src/settings { Settings, ValidSettings }
 import ./src/timeline { Timeline, max_batches }
-import ./src/track { Track }
+import ./src/track { Track, losses_stay }
 
 pub type Restorer { settings: ValidSettings, devices: Map<DeviceId, Device>, timeline: Timeline }
   // Every batch that hasn't come out yet is held by its device, just once.
@@ -48,9 +51,9 @@ spec fn Restorer.undoubted_run_of(self, device: DeviceId) -> Track? {
   known.undoubted_run()
 }
 
-spec fn Restorer.unbroken_run_of(self, device: DeviceId) -> Track? {
+spec fn Restorer.unbroken_run_of(self, device: DeviceId, timeline: Timeline) -> Track? {
   known = try @devices.get(device)
-  known.unbroken_run()
+  known.unbroken_run(timeline)
 }
 
 // Settings for crystal-clocked loggers on a wired network, which send several batches a second.
@@ -175,9 +178,9 @@ export fn Restorer.release(edit self, now_ns: Int) -> List<Event> {
   }
 
   // A run with no restart in doubt and no long loss goes on, with the same number and the same
-  // clock.
+  // clock, however long a backlog it holds.
   claim every id, was in old @devices {
-    if was.unbroken_run() is some(run) {
+    if was.unbroken_run(@timeline) is some(run) {
       @devices.get(id) is some(kept) and kept.has_kept(run, @timeline, old @timeline)
     }
   }
@@ -186,7 +189,7 @@ export fn Restorer.release(edit self, now_ns: Int) -> List<Event> {
   // is a late batch that no later one vouches for.
   claim every event in result {
     if event is :samples(samples)
-        and (old self).unbroken_run_of(samples.batch.device) is some(run) {
+        and (old self).unbroken_run_of(samples.batch.device, @timeline) is some(run) {
       are_from(samples, run, old @timeline)
     }
   }
@@ -206,14 +209,14 @@ export fn Restorer.release(edit self, now_ns: Int) -> List<Event> {
     }
 
     invariant every id, kept in @devices {
-      if not _rest.has(id) and (old self).unbroken_run_of(id) is some(run) {
+      if not _rest.has(id) and (old self).unbroken_run_of(id, @timeline) is some(run) {
         kept.has_kept(run, @timeline, old @timeline)
       }
     }
 
     invariant every samples: Samples {
       if @timeline.has_placed(samples, old @timeline)
-          and (old self).unbroken_run_of(samples.batch.device) is some(run) {
+          and (old self).unbroken_run_of(samples.batch.device, @timeline) is some(run) {
         are_from(samples, run, old @timeline)
       }
     }
@@ -222,13 +225,17 @@ export fn Restorer.release(edit self, now_ns: Int) -> List<Event> {
     spec was = device
     device.release(now_ns, edit @timeline)
     proof others_stay_in_step(device.profile.device, before, @timeline)
+    proof losses_stay(before, @timeline)
 
     // The devices that went first left this one's run number alone, and it leaves theirs alone.
-    prove if was.unbroken_run() is some(run) { device.has_kept(run, @timeline, old @timeline) }
+    proof was_kept_from_the_start(was, device, old @timeline, before, @timeline)
     proof others_stay_kept(device.profile.device, old @timeline, before, @timeline)
   }
 
-  @timeline.deliver()
+  spec undelivered = @timeline
+  events = @timeline.deliver()
+  proof stay_kept_on_delivery(old @timeline, undelivered, @timeline)
+  events
 }
 
 // Returns all that's still held, and ends every run. Call it before the collector stops, or when

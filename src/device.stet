@@ -8,7 +8,7 @@ import ./events { Arrival, BatchId, DeviceId, Samples, max_time }
 import ./line { Estimate }
 import ./logger { Profile }
 import ./timeline { Ticket, Timeline }
-import ./track { Track }
+import ./track { Track, losses_stay }
 
 pub type Device {
   pub readonly profile: Profile,
@@ -107,7 +107,7 @@ pub fn Device.release(edit self, now: Estimate, edit timeline: Timeline) {
   claim @profile == old @profile and @is_in_step_with(timeline)
   claim timeline.has_only_released(@profile.device, old timeline)
   claim timeline.has_released_up_to(@profile, now - @profile.settings.max_hold_ns)
-  claim if (old self).unbroken_run() is some(was) {
+  claim if (old self).unbroken_run(timeline) is some(was) {
     @has_kept(was, timeline, old timeline) and every samples: Samples {
       if timeline.has_placed(samples, old timeline) { are_from(samples, was, old timeline) }
     }
@@ -149,7 +149,7 @@ fn release_runs(
     if ticket.arrival <= settling_cutoff { run.copies(ticket) == 0 }
   }
 
-  claim if not (old run).spans_a_long_loss() {
+  claim if not (old run).has_a_long_loss(timeline) {
     run.run_number(timeline) == (old run).run_number(old timeline)
       and run.newest == old run.newest
       and identical(run.clock, old run.clock)
@@ -166,12 +166,15 @@ fn release_runs(
         == (old timeline).awaits(run.profile, ticket) - old run.copies(ticket)
     }
 
-    invariant (old run).spans_a_long_loss()
+    invariant (old run).has_a_long_loss(timeline)
       or (identical(run, old run) and identical(timeline, old timeline))
 
     run.review_guess(now)
     cutoff = if run.clock.is_settled() { settled_cutoff } else { settling_cutoff }
-    if run.release(cutoff, edit timeline) { return }
+    spec before = timeline
+    is_done = run.release(cutoff, edit timeline)
+    proof losses_stay(before, timeline)
+    if is_done { return }
   }
 }
 
@@ -304,10 +307,10 @@ pub spec fn Device.undoubted_run(self) -> Track? {
   if @rivals.is_empty() { @run } else { none }
 }
 
-// That run, if what it holds is too close together for a long loss to end it.
-pub spec fn Device.unbroken_run(self) -> Track? {
+// That run, unless it has a long loss.
+pub spec fn Device.unbroken_run(self, timeline: Timeline) -> Track? {
   run = try @undoubted_run()
-  if run.spans_a_long_loss() { none } else { run }
+  if run.has_a_long_loss(timeline) { none } else { run }
 }
 
 // Whether a run that was in no doubt still isn't, and has the same number, clock and newest batch.

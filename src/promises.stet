@@ -85,6 +85,10 @@ pub spec fn has_come_out(events: [Event], id: Int) -> Bool {
   events.count(event => id_in(event) is some(found) and found == id) > 0
 }
 
+pub spec fn is_handed_back(events: [Event], id: Int) -> Bool {
+  events.count(event => event is :unplaced(unplaced) and unplaced.id == id) > 0
+}
+
 // No batch comes out twice.
 pub spec fn has_no_repeats(events: [Event]) -> Bool {
   every later in 0..events.size {

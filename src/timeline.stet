@@ -127,6 +127,7 @@ pub fn Timeline.place(edit self, id: BatchId, proposal: Proposal) -> Bool {
           and promises.spans(last.times_ns, proposal.from, proposal.to, proposal.tolerance)))
   } else {
     @last_placed(origin.batch.device) == (old self).last_placed(origin.batch.device)
+      and @has_handed_back(id)
   }
 
   claim every samples: Samples {
@@ -161,7 +162,7 @@ pub fn Timeline.place(edit self, id: BatchId, proposal: Proposal) -> Bool {
 // Hands a waiting batch back without times.
 pub fn Timeline.reject(edit self, id: BatchId, reason: Reason) {
   proved require @is_waiting(id)
-  claim @has_released(id, old self)
+  claim @has_released(id, old self) and @has_handed_back(id)
   claim every device: DeviceId { @last_placed(device) == (old self).last_placed(device) }
   claim every samples: Samples { not @has_placed(samples, old self) }
 
@@ -227,11 +228,18 @@ spec fn End.is_last_after(self, samples: Samples) -> Bool {
   samples.run < @run or (samples.run == @run and every time in samples.times_ns { time <= @time })
 }
 
+// Every event that has been made, whether or not it has been delivered.
+pub spec fn Timeline.events(self) -> [Event] { @delivered + @ready }
+
 pub spec fn Timeline.is_waiting(self, id: BatchId) -> Bool { @waiting.has(id) }
 
 // Whether these samples have been placed since `before`, and not delivered.
 pub spec fn Timeline.has_placed(self, samples: Samples, before: Timeline) -> Bool {
   @ready.has(:samples(samples)) and not before.ready.has(:samples(samples))
+}
+
+pub spec fn Timeline.has_handed_back(self, id: BatchId) -> Bool {
+  promises.is_handed_back(@delivered + @ready, id)
 }
 
 // The number of the run that a device's last released samples are in, or 0 if it has none.
@@ -307,6 +315,7 @@ pub spec fn Timeline.has_released(self, id: BatchId, before: Timeline) -> Bool {
 spec fn Timeline.has_only_changed(self, device: DeviceId, before: Timeline) -> Bool {
   @pushed == before.pushed
     and @delivered == before.delivered
+    and (every id: BatchId { @has_handed_back(id) or not before.has_handed_back(id) })
     and (every other: DeviceId {
       other == device or @last_placed(other) == before.last_placed(other)
     })

@@ -13,7 +13,7 @@ import ./guess { Guess }
 import ./line { Estimate, Point, rises }
 import ./logger { Profile }
 import ./promises
-import ./queue { Due, Held, Queue, copies_in }
+import ./queue { Due, Held, Queue, copies_in, is_sorted }
 import ./timeline { Count, Link, Proposal, Ticket, Time, Timeline }
 
 pub type Track {
@@ -378,7 +378,7 @@ pub fn Track.release(edit self, cutoff: Wide, edit timeline: Timeline) -> Bool {
       and identical(@clock, old @clock)
       and @newest == old @newest
   } else {
-    (old self).spans_a_long_loss() and @steps_left() < (old self).steps_left()
+    (old self).has_a_long_loss(timeline) and @steps_left() < (old self).steps_left()
   }
 
   // **Times that rest on a guess are never locked.**
@@ -415,6 +415,13 @@ pub fn Track.release(edit self, cutoff: Wide, edit timeline: Timeline) -> Bool {
   for at, due in dues {
     invariant @released == old @released
       or (at > 0 and @released is some(last) and batches.has(last))
+    invariant old @released is not some(was)
+      or (@released is some(last) and was.end() <= last.end())
+    invariant every held in batches[..at] {
+      timeline.has_handed_back(held.ticket.id)
+        or (@released is some(last) and held.end() <= last.end())
+    }
+
     invariant every samples: Samples {
       if timeline.has_placed(samples, old timeline) {
         samples.run == @run_number(timeline)
@@ -431,7 +438,7 @@ pub fn Track.release(edit self, cutoff: Wide, edit timeline: Timeline) -> Bool {
     }
 
     if @is_cut_off(due.held) {
-      prove (old @items()).has(due.held)
+      proof finds_the_loss(old self, at, @released, timeline)
       prove dues.size + @items().size == (old @items()).size
       @begin_run(dues[at..].map(left => left.held) + @queue.all())
       return false
@@ -475,7 +482,8 @@ fn Track.begin_run(edit self, batches: [Held]) {
 fn Track.release_one(edit self, due: Due, may_have_paused: Bool, edit timeline: Timeline) {
   proved require timeline.awaits(@profile, due.held.ticket) == 1
   proved require @is_in_place(due.held) and @is_linked_to(timeline) and not @is_cut_off(due.held)
-  claim @released == old @released or @released == due.held
+  claim (@released == old @released and timeline.has_handed_back(due.held.ticket.id))
+    or (@released == due.held and (old @released is not some(last) or last.end() <= due.held.index))
   claim timeline.has_released(due.held.ticket.id, old timeline) and @is_linked_to(timeline)
   claim @run_number(timeline) == (old self).run_number(old timeline)
   claim every samples: Samples {
@@ -547,12 +555,30 @@ pub spec fn Track.is_linked_to(self, timeline: Timeline) -> Bool {
     and @is_in_place(held)
 }
 
-// Whether a batch that's held is a long loss beyond another, or beyond the last that was released.
-pub spec fn Track.spans_a_long_loss(self) -> Bool {
+// Whether a long loss lies before a batch that's held. The samples of any that the timeline has
+// handed back count as lost, since they become a gap.
+pub spec fn Track.has_a_long_loss(self, timeline: Timeline) -> Bool {
+  opaque
   any later in @items() {
-    (@released is some(last) and @profile.is_long_loss(later.index - last.end()))
-      or any earlier in @items() { @profile.is_long_loss(later.index - earlier.end()) }
+    (@released is some(last) and @has_a_long_loss_between(last, later, timeline))
+      or any earlier in @items() { @has_a_long_loss_between(earlier, later, timeline) }
   }
+}
+
+spec fn Track.has_a_long_loss_between(
+  self,
+  earlier: Held,
+  later: Held,
+  timeline: Timeline,
+) -> Bool {
+  missing = later.index - earlier.end()
+  not @profile.may_skip(earlier.ticket.counter, earlier.ticket.count, missing, later.ticket.counter)
+    and (@released is not some(last) or last.end() <= earlier.end())
+    and every held in @items() {
+      if held.end() > earlier.end() and held.index < later.index {
+        timeline.has_handed_back(held.ticket.id)
+      }
+    }
 }
 
 // This falls each time that a long loss ends a run.

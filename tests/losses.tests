@@ -43,6 +43,13 @@ test "a backlog that makes up for a long silence keeps its run" {
   expect bench.play().is_exact(runs: 1, unplaced: 20)
 }
 
+test "a backlog that's longer than a long loss keeps its run, though it's all held at once" {
+  var bench = opened_with(600)
+  resent = each(0, 20)
+  bench.drain(72_100, from: 8260 * second, pace: 0, resent)
+  expect bench.play().is_exact(runs: 1, unplaced: resent)
+}
+
 test "a loss is long from the first sample past both of its limits" {
   (logger, longest) = each(
     (Logger { ..narrow, max_drift_ppm: 160 }, 4_096_000),

@@ -44,3 +44,30 @@ pub proof fn others_stay_kept(id: DeviceId, start: Timeline, before: Timeline, a
     }
   }
 }
+
+pub proof fn was_kept_from_the_start(
+  was: Device,
+  device: Device,
+  start: Timeline,
+  before: Timeline,
+  after: Timeline,
+) {
+  require before.last_run(was.profile.device) == start.last_run(was.profile.device)
+  require if was.unbroken_run(after) is some(run) { device.has_kept(run, after, before) }
+  claim if was.unbroken_run(after) is some(run) { device.has_kept(run, after, start) }
+}
+
+pub proof fn stay_kept_on_delivery(start: Timeline, before: Timeline, after: Timeline) {
+  require after.events() == before.events()
+  claim every was: Device {
+    if was.unbroken_run(after) is some(run) { identical(was.unbroken_run(before), run) }
+  }
+
+  claim every device: Device {
+    every run: Track {
+      if device.has_kept(run, before, start) { device.has_kept(run, after, start) }
+    }
+  }
+
+  losses_stay(before, after)
+}

@@ -60,3 +60,35 @@ proof fn finds_the_next(track: Track, ticket: Ticket) {
   // So it adds no more delay than the time between their arrivals.
   rises(track.clock.line, counter.duration(end - 1), counter.duration(end + ticket.count - 1))
 }
+
+// A batch that's cut off from the last to be placed shows a long loss, if any between were handed
+// back.
+proof fn finds_the_loss(track: Track, at: Size, placed: Held?, timeline: Timeline) {
+  spec batches = track.items()
+
+  require at < batches.size
+  require placed is some(last)
+    and (placed == track.released or batches.has(last))
+    and (track.released is not some(was) or was.end() <= last.end())
+    and not track.profile.may_skip(
+      last.ticket.counter,
+      last.ticket.count,
+      batches[at].index - last.end(),
+      batches[at].ticket.counter,
+    )
+    and every i in 0..at {
+      timeline.has_handed_back(batches[i].ticket.id) or batches[i].end() <= last.end()
+    }
+
+  claim track.has_a_long_loss(timeline)
+
+  is_sorted(track.queue, at)
+  prove placed is some(last) and track.has_a_long_loss_between(last, batches[at], timeline)
+}
+
+pub proof fn losses_stay(before: Timeline, after: Timeline) {
+  require every id: BatchId { after.has_handed_back(id) or not before.has_handed_back(id) }
+  claim every track: Track {
+    if track.has_a_long_loss(before) { track.has_a_long_loss(after) }
+  }
+}
