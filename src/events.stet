@@ -64,4 +64,24 @@ pub type Reason =
 // A batch that's handed back without times.
 pub data Unplaced { id: BatchId, batch: Batch, reason: Reason }
 
+// What became of a batch that was given times, and wasn't locked. Its stretch is all of its run's
+// batches between two locked ones, or before the first, or after the last.
+pub type Outcome =
+  // The stretch is spaced evenly between the locked samples on each side of it.
+  | bridged
+  // The stretch opens its run, and is dated back from the first locked sample at the clock's rate.
+  | extended
+  // It's dated in one of those ways, but a gap cuts it off from each locked side, so a wrap may be
+  // miscounted.
+  | guessed
+  // The stretch's two sides disagree, as after a pause.
+  | stepped
+  // The run ended with no locked batch after it.
+  | run_ended
+  // It waited for `revise_within_ns`, with no locked batch after it.
+  | expired
+
+// The times of a batch's first and last samples. The rest lie evenly between.
+pub data Times { first_ns: Int, last_ns: Int }
+
 pub type Event = new_run(NewRun) | samples(Samples) | gap(Gap) | unplaced(Unplaced)

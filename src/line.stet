@@ -20,7 +20,7 @@ pub type Estimate = Wide where -(1 << 100) <= it <= 1 << 100
 pub const drift_limit_ppb = billion / 10
 
 pub type MaxDrift = Int where 0 <= it <= drift_limit_ppb
-type Drift = Wide where -drift_limit_ppb <= it <= drift_limit_ppb
+pub type Drift = Wide where -drift_limit_ppb <= it <= drift_limit_ppb
 type Drop = Wide where 0 <= it <= 1 << 94
 
 // A batch's last sample and its arrival.
