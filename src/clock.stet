@@ -3,7 +3,7 @@
 import ./counter { Span, Wide }
 import ./events { Arrival, Quality }
 import ./line
-import ./line { DeviceTime, Estimate, Line, MaxDrift, Point, billion, fit }
+import ./line { DeviceTime, Drift, Estimate, Line, MaxDrift, Point, billion, fit }
 import ./settings { ValidSettings }
 
 // The window is cut into this many slots, and the fit sees the least delayed arrival in each.
@@ -69,6 +69,8 @@ pub type Clock {
   streak: Streak? = none,
   // The device time of the last batch that was too early for the fit, and didn't overturn it.
   early_at: DeviceTime? = none,
+  // The drift that the last settled fit had when it was given up.
+  earlier_drift_ppb: Drift = 0,
 } where not anchors.is_empty()
   // A clock takes the same room however long it runs.
   claim @anchors.size <= slots_per_window + 1
@@ -107,6 +109,11 @@ pub fn Clock.new(settings: ValidSettings, max_drift_ppb: MaxDrift, first: Point)
 
 pub fn Clock.is_settled(self) -> Bool {
   @confirmed_at - @origin.device_ns >= @settings.settle_ns and @confirmations >= min_votes
+}
+
+// The drift that the clock last had while it was settled, or 0 if it never was.
+pub fn Clock.settled_drift_ppb(self) -> Drift {
+  if @is_settled() { @line.drift_ppb } else { @earlier_drift_ppb }
 }
 
 // Whether any batch has agreed with the one that began the fit.
@@ -295,7 +302,12 @@ fn Clock.has_gained_on(self, earlier: Point, point: Point) -> Bool {
   gain > @uncertainty_after(point.device_ns - earlier.device_ns)
 }
 
-fn Clock.begin_afresh(edit self, point: Point) { self = Clock(@settings, @max_drift_ppb, point) }
+fn Clock.begin_afresh(edit self, point: Point) {
+  self = Clock {
+    ..Clock(@settings, @max_drift_ppb, point),
+    earlier_drift_ppb: @settled_drift_ppb(),
+  }
+}
 
 fn Clock.add_anchor(edit self, point: Point) {
   proved require @is_news(point)

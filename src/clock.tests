@@ -135,3 +135,14 @@ test "only the window is remembered" {
   bench.send(6000, _ => 0)
   expect bench.clock.anchors.size <= slots_per_window + 1
 }
+
+test "a clock that's fitted afresh keeps its settled rate until it has another" {
+  var bench = settled()
+  bench.send(20, i => -(i + 1) * 10 * ms)
+  expect not bench.clock.is_settled() and bench.clock.line.drift_ppb == 0
+  expect bench.clock.settled_drift_ppb() == 30_000
+
+  // From here the crystal is 40 ppm slow.
+  bench.send(100, i => -300 * ms + i * 1000)
+  expect bench.clock.is_settled() and bench.clock.settled_drift_ppb() == 40_000
+}
