@@ -68,7 +68,11 @@ export fn Restorer.new(settings: Settings) -> Restorer fails Problem {
   }
 
   if not settings.is_valid() { fail :bad_settings }
-  Restorer { settings, devices: Map(), timeline: Timeline() }
+  Restorer {
+    settings,
+    devices: Map(),
+    timeline: Timeline(gives_revisions: settings.revise_within_ns > 0),
+  }
 }
 
 export fn Restorer.add_device(edit self, device: DeviceId, logger: Logger) fails Problem {
@@ -160,8 +164,8 @@ export fn Restorer.push(
   ticket.id
 }
 
-// Returns what has been held long enough. Each device's events are in order. Push everything that
-// had arrived by `now_ns` first.
+// Returns what has been held long enough, and the revisions that are due. Each device's events are
+// in order. Push everything that had arrived by `now_ns` first.
 export fn Restorer.release(edit self, now_ns: Int) -> List<Event> {
   claim @timeline.delivered == old @timeline.delivered + result
   claim @timeline.pushed == old @timeline.pushed and @settings == old @settings
@@ -194,6 +198,7 @@ export fn Restorer.release(edit self, now_ns: Int) -> List<Event> {
     }
   }
 
+  @timeline.begin_release(now_ns)
   for _, edit device in @devices {
     invariant are_in_step(@devices, @settings, @timeline)
     invariant every id, done in @devices {
@@ -238,8 +243,8 @@ export fn Restorer.release(edit self, now_ns: Int) -> List<Event> {
   events
 }
 
-// Returns all that's still held, and ends every run. Call it before the collector stops, or when
-// its clock has been stepped.
+// Returns all that's still held or owed, and ends every run. Call it before the collector stops, or
+// when its clock has been stepped.
 export fn Restorer.flush(edit self) -> List<Event> {
   claim @timeline.delivered == old @timeline.delivered + result
   claim @timeline.pushed == old @timeline.pushed and @settings == old @settings
@@ -269,8 +274,8 @@ export fn Restorer.flush(edit self) -> List<Event> {
   @timeline.deliver()
 }
 
-// Returns all that's still held for a device, and forgets it. If it's added again, perhaps with
-// another rate, its runs go on being numbered from where they were.
+// Returns all that's still held or owed for a device, and forgets it. If it's added again, perhaps
+// with another rate, its runs go on being numbered from where they were.
 export fn Restorer.remove_device(edit self, device: DeviceId) -> List<Event> fails Problem {
   claim succeeds == (old @devices).has(device) and not @devices.has(device)
   claim if succeeds { @timeline.delivered == old @timeline.delivered + result }

@@ -98,6 +98,7 @@ test "a bad device is refused" {
 test "bad settings are refused" {
   expect Restorer(Settings { hold_ns: each(0, 11 * second) }) fails :bad_settings
   expect Restorer(Settings { window_ns: 0 }) fails :bad_settings
+  expect Restorer(Settings { revise_within_ns: -1 }) fails :bad_settings
   expect explain(:unknown_device) == "that device hasn't been added"
 }
 

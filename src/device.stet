@@ -124,6 +124,7 @@ pub fn Device.release(edit self, now: Estimate, edit timeline: Timeline) {
   settings = @profile.settings
   hold = if @rivals.is_empty() { settings.hold_ns } else { settings.max_hold_ns }
   release_runs(edit run, now, now - hold, now - settings.max_hold_ns, edit timeline)
+  timeline.revise(@profile, run.clock.settled_drift_ppb())
   proof holds_all_that_wait(self, timeline, now - @profile.settings.max_hold_ns)
 }
 
@@ -186,6 +187,7 @@ pub fn Device.flush(edit self, edit timeline: Timeline) {
   claim timeline.has_released_up_to(@profile, max_time)
 
   @release(end_of_time, edit timeline)
+  if @run is some(run) { run.end_run(edit timeline) }
   self = Device(@profile)
 }
 
@@ -238,6 +240,7 @@ fn settle_doubts(
       // A run that has used up its indexes ends too.
       :restart | :same_run(_) => {
         release_runs(edit run, now, end_of_time, end_of_time, edit timeline)
+        run.end_run(edit timeline)
         run = rivals.remove(0)
       }
     }

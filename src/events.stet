@@ -84,4 +84,19 @@ pub type Outcome =
 // The times of a batch's first and last samples. The rest lie evenly between.
 pub data Times { first_ns: Int, last_ns: Int }
 
-pub type Event = new_run(NewRun) | samples(Samples) | gap(Gap) | unplaced(Unplaced)
+// Follows each batch that was given times and wasn't locked, if `revise_within_ns` is positive.
+pub data Revision {
+  device: DeviceId,
+  run: Size,
+  id: BatchId,
+  outcome: Outcome,
+  // There are new times if it's bridged, extended or guessed.
+  times: Times?,
+}
+
+pub type Event =
+  | new_run(NewRun)
+  | samples(Samples)
+  | gap(Gap)
+  | unplaced(Unplaced)
+  | revision(Revision)

@@ -1,6 +1,6 @@
 // Why a call was refused. A refused call changes nothing.
 pub table Problem   | message: Str {
-  bad_settings      | "every setting has to be positive, and the hold can't exceed the longest hold"
+  bad_settings      | "every setting has to be positive, though revise_within_ns may be 0, and the hold can't exceed the longest hold"
   bad_counter_bits  | "a counter has to have from 3 to 64 bits"
   bad_rates         | "a sample has to take one tick or at least two, and from 2 ns to 1 s"
   bad_channels      | "a sample has to have at least one channel"

@@ -65,7 +65,7 @@ pub spec fn is_faithful(events: [Event], pushed: [Pushed]) -> Bool {
     match event {
       :samples(samples) => pushed.get(samples.id)?.batch == samples.batch
       :unplaced(unplaced) => pushed.get(unplaced.id)?.batch == unplaced.batch
-      :new_run(_) | :gap(_) => true
+      :new_run(_) | :gap(_) | :revision(_) => true
     }
   }
 }
@@ -153,6 +153,6 @@ pub spec fn id_in(event: Event) -> BatchId? {
   match event {
     :samples(samples) => samples.id
     :unplaced(unplaced) => unplaced.id
-    :new_run(_) | :gap(_) => none
+    :new_run(_) | :gap(_) | :revision(_) => none
   }
 }

@@ -2,7 +2,7 @@ import ./counter { second }
 
 const millisecond = 1_000_000
 
-// How a restorer trades delay for certainty. Every setting has to be positive.
+// How a restorer trades delay for certainty. Every setting but the last has to be positive.
 pub data Settings {
   // How long a batch is held when its clock has settled. One that's overtaken by less than this
   // still gets its place.
@@ -22,6 +22,9 @@ pub data Settings {
   // A steady extra delay that lasts this long is no longer taken for congestion, and the clock is
   // fitted afresh. A loss has to last longer than this to end a run.
   longest_congestion_ns: Int = 600 * second,
+  // How long a batch that isn't locked may wait for its revision, after it's released. It can't be
+  // negative, and 0 turns revisions off.
+  revise_within_ns: Int = 0,
 }
 
 pub type ValidSettings = Settings where it.is_valid()
@@ -33,4 +36,5 @@ pub fn Settings.is_valid(self) -> Bool {
     and @settle_ns > 0
     and @window_ns > 0
     and @longest_congestion_ns > 0
+    and @revise_within_ns >= 0
 }

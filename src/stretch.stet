@@ -1,7 +1,7 @@
 // Dates a stretch of batches that weren't locked, from the locked samples beside it.
 
 import ./counter { Distance, Index, Wide, second }
-import ./events { Arrival, BatchId, Outcome, Times, max_time }
+import ./events { Arrival, BatchId, Outcome, Revision, Times, max_time }
 import ./line { Drift, Estimate, billion }
 import ./logger { Profile }
 import ./timeline { Count }
@@ -29,16 +29,35 @@ pub data Side { index: SampleIndex, time: ReleasedTime, segment: BatchId }
 // `before` is none if the stretch opens its run.
 pub data Stretch { before: Side?, after: Side }
 
+// Returns a revision for each of the stretch's batches. `drift_ppb` is the clock's, and only dates
+// a stretch that opens its run.
+pub fn Stretch.revise(
+  self,
+  batches: [Owed],
+  profile: Profile,
+  run: Size,
+  drift_ppb: Drift,
+) -> List<Revision> {
+  dated = @date(batches, profile, drift_ppb)
+  var revisions = List<Revision>()
+  for at, owed in batches {
+    times = dated.map(all => all[at])
+    outcome = if times is none { Outcome.stepped } else { @outcome_of(owed) }
+    revisions.push(Revision { device: profile.device, run, id: owed.id, outcome, times })
+  }
+
+  revisions
+}
+
 // Returns a batch's outcome, if its stretch has been given times.
-pub fn Stretch.outcome_of(self, owed: Owed) -> Outcome {
+fn Stretch.outcome_of(self, owed: Owed) -> Outcome {
   is_joined = owed.segment == @after.segment or owed.segment == @before?.segment
   if not is_joined { return :guessed }
   if @before is none { :extended } else { :bridged }
 }
 
-// Returns new times for each of the stretch's batches, or none if its sides disagree. `drift_ppb`
-// is the clock's, and only dates a stretch that opens its run.
-pub fn Stretch.date(self, batches: [Owed], profile: Profile, drift_ppb: Drift) -> List<Times>? {
+// Returns new times for each of the stretch's batches, or none if its sides disagree.
+fn Stretch.date(self, batches: [Owed], profile: Profile, drift_ppb: Drift) -> List<Times>? {
   pace = match @before {
     some(before) => try pace_between(before, @after, profile)
     none => Pace { ns: billion + drift_ppb, samples: profile.counter.samples_per_second }

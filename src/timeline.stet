@@ -2,8 +2,11 @@
 // library sees a batch's id and never its values, and only proposes times. So the promises about
 // what's released hold whatever a clock's fit gets wrong.
 
+import ./counter { Index }
 import ./events { Batch, BatchId, DeviceId, Event, Gap, NewRun, Quality, Reason, Samples, Unplaced }
-import ./events { Arrival, max_time }
+import ./events { Arrival, Outcome, max_time }
+import ./ledger { Ledger }
+import ./line { Drift }
 import ./logger { Profile }
 import ./promises
 import ./promises { Pushed }
@@ -25,6 +28,8 @@ pub type Link = begins_run | skips(Size)
 // sample period before the first of them and ends at the last.
 pub data Proposal {
   link: Link,
+  // The number of its first sample in the run.
+  index: Index,
   count: Count,
   from: Time,
   to: Time,
@@ -43,6 +48,11 @@ pub type Timeline {
   waiting: Map<BatchId, Batch> = Map(),
   ends: Map<DeviceId, End> = Map(),
   ready: List<Event> = [],
+  pub readonly gives_revisions: Bool,
+  // One for each run that hasn't ended, if it gives them.
+  ledgers: Map<DeviceId, Ledger> = Map(),
+  // The time of the latest release.
+  now: Int = 0,
   // Every batch that was accepted, by its id.
   pub readonly pushed: ProofOnly<List<Pushed>> = proof_only([]),
   // Every event that `deliver` has returned.
@@ -84,7 +94,10 @@ pub type Timeline {
     }
   }
 
-pub fn Timeline.new() -> Timeline { Timeline {} }
+pub fn Timeline.new(gives_revisions: Bool = false) -> Timeline { Timeline { gives_revisions } }
+
+// Call this first in each release, since a batch's wait for its revision counts from then.
+pub fn Timeline.begin_release(edit self, now: Int) { @now = now }
 
 pub fn Timeline.is_out_of_ids(self) -> Bool { @next_id >= max_batches }
 
@@ -154,7 +167,13 @@ pub fn Timeline.place(edit self, id: BatchId, proposal: Proposal) -> Bool {
 
   moved = max((i128(from) - proposal.from).abs(), (i128(to) - proposal.to).abs())
   quality = if moved > proposal.tolerance { Quality.adjusted } else { proposal.quality }
-  @ready.push(:samples(Samples { id, batch, run, quality, times_ns }))
+  samples = Samples { id, batch, run, quality, times_ns }
+  if @gives_revisions {
+    edit ledger = @ledgers.get_or_insert(device, Ledger(samples))
+    ledger.add(samples, proposal.index, follows_gap: proposal.link is not :skips(0), @now)
+  }
+
+  @ready.push(:samples(samples))
   @ends[device] = End { run, time: to }
   true
 }
@@ -168,6 +187,29 @@ pub fn Timeline.reject(edit self, id: BatchId, reason: Reason) {
 
   batch = @waiting.swap_remove(id) else panic("a batch is only released once")
   @ready.push(:unplaced(Unplaced { id, batch, reason }))
+}
+
+// Gives the revisions that are due for a device. `drift_ppb` is its clock's latest settled one.
+pub fn Timeline.revise(edit self, profile: Profile, drift_ppb: Drift) {
+  while @ledgers.get(profile.device) is some(ledger) and ledger.is_due(@now, profile.settings) {
+    @revise_next(:expired, profile, drift_ppb)
+  }
+}
+
+// Gives all the revisions that a device is owed.
+pub fn Timeline.end_run(edit self, profile: Profile, drift_ppb: Drift) {
+  while @ledgers.get(profile.device) is some(ledger) and not ledger.is_empty() {
+    @revise_next(:run_ended, profile, drift_ppb)
+  }
+
+  _ = @ledgers.swap_remove(profile.device)
+}
+
+fn Timeline.revise_next(edit self, otherwise: Outcome, profile: Profile, drift_ppb: Drift) {
+  edit ledger = @ledgers.get(profile.device) else panic("a device that's owed one has a ledger")
+  for revision in ledger.revise_next(otherwise, profile, drift_ppb) {
+    @ready.push(:revision(revision))
+  }
 }
 
 // Returns the events that were made since the last call.

@@ -22,6 +22,7 @@ fn Timeline.try_span(edit self, batch: Batch, link: Link, from: Time, to: Time) 
   id = @take_in(batch)
   _ = @place(id, Proposal {
     link,
+    index: 0,
     count: 4,
     from,
     to,

@@ -440,6 +440,7 @@ pub fn Track.release(edit self, cutoff: Wide, edit timeline: Timeline) -> Bool {
     if @is_cut_off(due.held) {
       proof finds_the_loss(old self, at, @released, timeline)
       prove dues.size + @items().size == (old @items()).size
+      @end_run(edit timeline)
       @begin_run(dues[at..].map(left => left.held) + @queue.all())
       return false
     }
@@ -460,6 +461,11 @@ fn Track.is_cut_off(self, held: Held) -> Bool {
   held.index > last.end()
     and not @profile.allows_gap(held.index - last.end())
     and @profile.counter.nearest_distance(last.ticket.counter, held.ticket.counter, count) != count
+}
+
+// Gives the revisions that the run is still owed.
+pub fn Track.end_run(self, edit timeline: Timeline) {
+  timeline.end_run(@profile, @clock.settled_drift_ppb())
 }
 
 // Makes a new run of these batches alone, with a clock that's fitted to them.
@@ -515,6 +521,7 @@ fn Track.propose(self, held: Held, latest: Time, quality: Quality) -> Proposal? 
 
   Proposal {
     link,
+    index: held.index,
     count: held.ticket.count,
     from,
     to,

@@ -41,6 +41,7 @@ fn describe(event: Event) -> Text {
     :samples(samples) => "{samples.batch.counter} ends at {samples.times_ns[99] / ms}"
     :gap(gap) => "{gap.missing_samples} missing"
     :unplaced(unplaced) => "{unplaced.batch.counter} {unplaced.reason}"
+    :revision(revision) => "batch {revision.id} {revision.outcome}"
   }
 }
 

@@ -2,7 +2,7 @@
 // compare the restorer's answers with the truth.
 
 import ../restorer { Restorer, default_settings }
-import ../src/events { Event, Quality }
+import ../src/events { Event, Quality, Times }
 import ../src/logger { Logger }
 import ../src/settings { Settings }
 
@@ -163,6 +163,39 @@ pub fn Bench.marks(self) -> List<Quality?> {
   marks
 }
 
+// An event, with the time of the call that gave it.
+pub data Dated { event: Event, at: Int }
+pub type Ending = flush | remove
+
+// Releases every 250 ms from the first arrival, after pushing all that has arrived, and ends the
+// run in place of the first release from `until` on.
+pub fn Bench.record(self, until: Int, ending: Ending = :flush) -> List<Dated> {
+  var restorer = Restorer(@settings), log = List<Dated>()
+  restorer.add_device(1, @logger)
+  var deliveries = Deque.of(@deliveries.sorted_by(delivery => delivery.arrival))
+  var now = deliveries[0].arrival
+  while now < until {
+    while deliveries.first() is some(next) and next.arrival <= now {
+      values = List.filled(@batch_size, i32(next.batch))
+      _ = restorer.push(1, @taken[next.batch].counter, next.arrival, values)
+      deliveries.pop_front()
+    }
+
+    for event in take restorer.release(now) { log.push(Dated { event, at: now }) }
+    now += 250 * ms
+  }
+
+  rest = if ending is :flush { restorer.flush() } else { restorer.remove_device(1) }
+  for event in take rest { log.push(Dated { event, at: now }) }
+  log
+}
+
+// How far times are from those at which a batch was really taken.
+pub fn Bench.error_of(self, batch: Int, times: Times) -> Int {
+  taken = @taken[batch]
+  max((times.first_ns - taken.first_ns).abs(), (times.last_ns - taken.last_ns).abs())
+}
+
 // Pushes what arrived, and releases four times a second.
 fn Bench.events(self) -> List<Event> {
   var restorer = Restorer(@settings), events = List<Event>()
@@ -196,6 +229,7 @@ fn Bench.sum_up(self, events: [Event]) -> Outcome {
         if gap.missing_samples % @batch_size != 0 { outcome.has_odd_gap = true }
       }
       :unplaced(_) => outcome.unplaced += 1
+      :revision(_) => {}
       :samples(samples) => {
         taken = @taken[samples.batch.values[0]]
         times = samples.times_ns

@@ -43,6 +43,7 @@ fn Model.check(edit self, events: [Event]) {
         expect events[i + 1] is :samples(next) and next.times_ns[0] == gap.before_ns
       }
       :unplaced(unplaced) => @check_off(unplaced.id, unplaced.batch)
+      :revision(_) => panic("revisions are off")
       :samples(samples) => {
         batch = samples.batch
         @check_off(samples.id, batch)

@@ -103,6 +103,8 @@ static void consume(restorer_EventList events) {
         printf("%s: batch %" PRId64 " has no times\n", loggers[event->unplaced.batch.device].name,
                event->unplaced.id);
         break;
+      case restorer_Event_revision:
+        break;  // They're off by default.
     }
   }
   restorer_drop_EventList(&events);
