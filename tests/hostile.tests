@@ -1,9 +1,11 @@
 // Pushes arbitrary batches, and checks the rules against a plain list of what was pushed.
 
+import random
 import ../restorer { Restorer }
 import ../src/events { Batch, Event, max_time }
 import ../src/logger { Logger }
 import ../src/settings { Settings }
+import ./audit { Audit, without_revisions }
 
 type Which = u32 where it < 2
 type Samples = Int where 1 <= it <= 20
@@ -43,7 +45,7 @@ fn Model.check(edit self, events: [Event]) {
         expect events[i + 1] is :samples(next) and next.times_ns[0] == gap.before_ns
       }
       :unplaced(unplaced) => @check_off(unplaced.id, unplaced.batch)
-      :revision(_) => panic("revisions are off")
+      :revision(_) => {}  // The audit checks these.
       :samples(samples) => {
         batch = samples.batch
         @check_off(samples.id, batch)
@@ -63,6 +65,38 @@ fn Model.check_off(edit self, id: Int, batch: Batch) {
   @is_out[id] = true
 }
 
+// A restorer, and one that gets the same calls with revisions off.
+type Pair { restorer: Restorer, plain: Restorer, audit: Audit }
+
+fn Pair.new(settings: Settings, logger: Logger) -> Pair {
+  var restorer = Restorer(settings), plain = Restorer(Settings { ..settings, revise_within_ns: 0 })
+  for device in 0..2 {
+    restorer.add_device(u32(device), logger)
+    plain.add_device(u32(device), logger)
+  }
+
+  Pair { restorer, plain, audit: Audit(settings.revise_within_ns) }
+}
+
+fn Pair.push(edit self, device: Which, counter: u64, now: Int, values: [i32]) -> Int {
+  _ = @plain.push(device, counter, now, values)
+  @restorer.push(device, counter, now, values)
+}
+
+fn Pair.release(edit self, now: Int) -> List<Event> {
+  events = @restorer.release(now)
+  expect without_revisions(events) == @plain.release(now)
+  @audit.check(events, now)
+  events
+}
+
+fn Pair.flush(edit self) -> List<Event> {
+  events = @restorer.flush()
+  expect without_revisions(events) == @plain.flush()
+  @audit.check_flush(events)
+  events
+}
+
 fn play(settings: Settings, kind: Kind, steps: [Step]) {
   logger = Logger {
     counter_bits: kind.bits,
@@ -72,9 +106,7 @@ fn play(settings: Settings, kind: Kind, steps: [Step]) {
     max_drift_ppm: kind.drift_ppm,
   }
 
-  var restorer = Restorer(settings), model = Model {}, now = 0, counters: [u64; 2] = [0, 0]
-  for device in 0..2 { restorer.add_device(u32(device), logger) }
-
+  var restorer = Pair(settings, logger), model = Model {}, now = 0, counters: [u64; 2] = [0, 0]
   for step in steps {
     match step {
       :push(device, jump, count) => {
@@ -115,6 +147,7 @@ test "and so they do under any settings" (
   kind: Kind,
   spans: [Span; 6],
   restart: Scale,
+  revise_within: Scale?,
   steps: List<Step>,
 ) {
   settings = Settings {
@@ -126,6 +159,50 @@ test "and so they do under any settings" (
     settle_ns: spans[3],
     window_ns: spans[4],
     longest_congestion_ns: spans[5],
+    revise_within_ns: revise_within.map(scale => 1 << scale) else 0,
+  }
+
+  play(settings, kind, steps)
+}
+
+fn draw_jump(edit rng: random.Rng) -> Jump {
+  match rng.below(30) {
+    0..=2 => :ahead(u8(rng.below(256)))
+    3 => :back(u8(rng.below(256)))
+    4 => :to(u64(rng.below(1 << rng.below(63))))
+    else => :none_lost
+  }
+}
+
+// Generated steps seldom lock a clock. These keep near the logger's pace, under settings that lock
+// one quickly.
+test "revisions keep their rules while two clocks are locked and lost" (kind: Kind, seed: u32) {
+  var rng = random.new(seed), steps = List<Step>()
+  period = 1_000_000_000 / Int(kind.rate)
+  scale = max(period.to_radix(2, 0).size - 1, 0)
+  for _ in 0..200 {
+    steps.push(:pass(if rng.chance(0.02) { rng.below(56) } else { scale + rng.below(3) }))
+    for device in 0..2 {
+      steps.push(:push(u32(device), draw_jump(edit rng), rng.between(1, 4)))
+    }
+
+    match rng.below(100) {
+      0 => steps.push(:flush)
+      1 => steps.push(:release_at(rng.below(1 << rng.below(63))))
+      2..=60 => steps.push(:release)
+      else => {}
+    }
+  }
+
+  settings = Settings {
+    hold_ns: period,
+    max_hold_ns: period << rng.below(4),
+    jitter_ns: period << rng.below(6),
+    shortest_restart_ns: 2 * period,
+    settle_ns: period,
+    window_ns: period << rng.below(8),
+    longest_congestion_ns: period << rng.below(8),
+    revise_within_ns: period << rng.below(10),
   }
 
   play(settings, kind, steps)

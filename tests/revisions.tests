@@ -1,9 +1,12 @@
 // A batch that isn't locked is followed by a revision, which has better times if the clock becomes
 // known.
 
+import random
 import ../src/events { Outcome, Revision }
+import ../src/logger { Logger }
+import ./audit { Audit }
 import ./backlogs { opened_with }
-import ./bench { Bench, Dated, Ending, ms, second }
+import ./bench { Bench, Dated, Ending, ms, narrow, quick, second, wide }
 
 fn revising(batches: Int, within: Int = 7200 * second) -> Bench {
   var bench = opened_with(batches)
@@ -157,4 +160,75 @@ test "a flush or a removal ends the run, with no times for what's still waiting"
   log = bench.record(until: 1331 * second, each(Ending.all))
   expect groups_in(log) == [Group { first: 0, last: 1999, outcome: :run_ended, at_ms: 1331_000 }]
   expect are_right(bench, log)
+}
+
+test "a restart gives what's owed at its verdict, though the new run is still held" {
+  var bench = after_five_minutes_down(3500)
+  bench.restart(1370 * second - bench.now)
+  bench.send_promptly(2)
+  log = bench.record(until: 1700 * second)
+  expect released_at(log, 3500) == 1380_250 * ms
+  expect groups_in(log) == [
+    Group { first: 0, last: 3182, outcome: :extended, at_ms: 1379_250 },
+    Group { run: 2, first: 3500, last: 3501, outcome: :run_ended, at_ms: 1700_000 },
+  ]
+}
+
+test "a long loss that's only found at a release gives what's owed too" {
+  var bench = opened_with(0, Logger { ..narrow, counter_bits: 11, max_drift_ppm: 50_000 })
+  bench.settings.longest_congestion_ns = 500 * ms
+  bench.settings.revise_within_ns = 7200 * second
+  bench.send_promptly(2)
+  bench.lose(8)
+  bench.send_promptly(2)
+  expect groups_in(bench.record(until: 1020 * second)) == [
+    Group { first: 0, last: 1, outcome: :run_ended, at_ms: 1011_099 },
+    Group { run: 2, first: 2, last: 3, outcome: :run_ended, at_ms: 1020_099 },
+  ]
+}
+
+test "a clock that's being fitted afresh dates a backlog at the rate that it had" {
+  var bench = revising(0)
+  bench.period_ns = ms + 50
+  bench.drain(3600, from: 1300 * second, pace: 10 * ms)
+
+  // These gain on the fit, which begins again with no drift.
+  bench.send(10, i => -(i + 1) * 10 * ms)
+  log = bench.record(until: 1362 * second)
+  opening = log.filter(dated => dated.event is not :revision(revision) or revision.id <= 3182)
+  expect groups_in(opening) == [Group { first: 0, last: 3182, outcome: :extended, at_ms: 1362_000 }]
+  expect are_right(bench, opening)
+}
+
+test "revisions keep their rules through backlogs, losses, pauses and restarts" (seed: u32) {
+  var rng = random.new(seed)
+  var bench = opened_with(rng.between(1, 60), [narrow, quick, wide][rng.below(3)])
+  bench.settings.window_ns = rng.between(4, 40) * second
+  bench.settings.longest_congestion_ns = rng.between(5, 30) * second
+  within = second << rng.below(8)
+  bench.settings.revise_within_ns = within
+  for _ in 0..4 {
+    match rng.below(5) {
+      0 => bench.lose(rng.below(100))
+      1 => bench.pause(rng.below(5000) * ms)
+      2 => bench.restart(rng.below(20_000) * ms)
+      else => {}
+    }
+
+    from = bench.now + rng.below(10_000) * ms
+    bench.drain(rng.below(200), from, pace: rng.below(60) * ms)
+    bench.send(rng.below(100), _ => rng.below(1 << rng.below(28)))
+  }
+
+  until = bench.now + 20 * second
+  log = bench.record(until)
+  var audit = Audit(within)
+  for call in log.chunks_by(dated => dated.at) {
+    events = call.map(dated => dated.event)
+    if call[0].at < until { audit.check(events, call[0].at) } else { audit.check_flush(events) }
+  }
+
+  audit.check_flush([])
+  bench.settings.revise_within_ns = 0
+  expect bench.record(until) == log.filter(dated => dated.event is not :revision(_))
 }
