@@ -17,7 +17,7 @@ import ./src/logger { Logger }
 import ./src/problem { Problem }
 import ./src/promises
 import ./src/settings { Settings, ValidSettings }
-import ./src/timeline { Timeline, max_batches }
+import ./src/timeline { Timeline, max_batches, shows_what_is_owed }
 import ./src/track { Track, losses_stay }
 
 pub type Restorer { settings: ValidSettings, devices: Map<DeviceId, Device>, timeline: Timeline }
@@ -34,6 +34,8 @@ spec fn are_in_step(
       and device.profile.settings == settings
       and device.is_in_step_with(timeline)
   })
+    and timeline.gives_revisions == settings.gives_revisions()
+    and (every id: DeviceId { devices.has(id) or not timeline.has_ledger(id) })
     and every id: BatchId {
       if timeline.is_waiting(id) {
         devices.get(timeline.pushed[id].batch.device)?.profile == timeline.pushed[id].profile
@@ -68,11 +70,7 @@ export fn Restorer.new(settings: Settings) -> Restorer fails Problem {
   }
 
   if not settings.is_valid() { fail :bad_settings }
-  Restorer {
-    settings,
-    devices: Map(),
-    timeline: Timeline(gives_revisions: settings.revise_within_ns > 0),
-  }
+  Restorer { settings, devices: Map(), timeline: Timeline(settings.gives_revisions()) }
 }
 
 export fn Restorer.add_device(edit self, device: DeviceId, logger: Logger) fails Problem {
@@ -174,6 +172,10 @@ export fn Restorer.release(edit self, now_ns: Int) -> List<Event> {
   // a time for each sample and every gap reported.
   claim promises.are_kept(old @timeline.delivered + result, @timeline.pushed)
 
+  // Only a batch that was placed and isn't locked is revised, once and in turn, and its new times
+  // are in order with the locked ones and no later than it arrived.
+  claim promises.revises_in_turn(old @timeline.delivered + result, @settings.gives_revisions())
+
   // No batch is held for longer than the longest hold.
   claim every id, pushed in @timeline.pushed {
     if now_ns - pushed.batch.arrival_ns >= @settings.max_hold_ns {
@@ -237,6 +239,7 @@ export fn Restorer.release(edit self, now_ns: Int) -> List<Event> {
     proof others_stay_kept(device.profile.device, old @timeline, before, @timeline)
   }
 
+  proof shows_what_is_owed(@timeline)
   spec undelivered = @timeline
   events = @timeline.deliver()
   proof stay_kept_on_delivery(old @timeline, undelivered, @timeline)
@@ -253,6 +256,12 @@ export fn Restorer.flush(edit self) -> List<Event> {
   // a time for each sample and every gap reported.
   claim promises.are_kept(old @timeline.delivered + result, @timeline.pushed)
 
+  // Revisions keep the promises that they do in `release`, and none is still owed.
+  claim promises.revises_in_turn(old @timeline.delivered + result, @settings.gives_revisions())
+  claim every device: DeviceId {
+    promises.owes_nothing(old @timeline.delivered + result, device, @settings.gives_revisions())
+  }
+
   // Every batch that was ever pushed has now come out.
   claim every id in 0..@timeline.pushed.size {
     promises.has_come_out(old @timeline.delivered + result, id)
@@ -262,6 +271,7 @@ export fn Restorer.flush(edit self) -> List<Event> {
     invariant are_in_step(@devices, @settings, @timeline)
     invariant @timeline.pushed == old @timeline.pushed
       and @timeline.delivered == old @timeline.delivered
+    invariant every id, _ in @devices { _rest.has(id) or not @timeline.has_ledger(id) }
     invariant every id, done in @devices {
       _rest.has(id) or @timeline.has_released_up_to(done.profile, max_time)
     }
@@ -271,6 +281,7 @@ export fn Restorer.flush(edit self) -> List<Event> {
     proof others_stay_in_step(device.profile.device, before, @timeline)
   }
 
+  proof shows_what_is_owed(@timeline)
   @timeline.deliver()
 }
 
@@ -285,6 +296,16 @@ export fn Restorer.remove_device(edit self, device: DeviceId) -> List<Event> fai
     promises.are_kept(old @timeline.delivered + result, @timeline.pushed)
   }
 
+  // Revisions keep the promises that they do in `release`, and the device is owed no more.
+  claim if succeeds {
+    promises.revises_in_turn(old @timeline.delivered + result, @settings.gives_revisions())
+      and promises.owes_nothing(
+        old @timeline.delivered + result,
+        device,
+        @settings.gives_revisions(),
+      )
+  }
+
   // Every batch that the device ever sent has now come out.
   claim if succeeds {
     every id, pushed in @timeline.pushed {
@@ -296,5 +317,6 @@ export fn Restorer.remove_device(edit self, device: DeviceId) -> List<Event> fai
 
   var removed = @devices.swap_remove(device) else fail :unknown_device
   removed.flush(edit @timeline)
+  proof shows_what_is_owed(@timeline)
   @timeline.deliver()
 }

@@ -124,7 +124,14 @@ pub fn Device.release(edit self, now: Estimate, edit timeline: Timeline) {
   settings = @profile.settings
   hold = if @rivals.is_empty() { settings.hold_ns } else { settings.max_hold_ns }
   release_runs(edit run, now, now - hold, now - settings.max_hold_ns, edit timeline)
+  spec unrevised = timeline
   timeline.revise(@profile, run.clock.settled_drift_ppb())
+  proof losses_stay(unrevised, timeline)
+  prove every samples: Samples {
+    timeline.has_placed(samples, old timeline) == unrevised.has_placed(samples, old timeline)
+      or not timeline.has_placed(samples, old timeline)
+  }
+
   proof holds_all_that_wait(self, timeline, now - @profile.settings.max_hold_ns)
 }
 
@@ -347,7 +354,7 @@ spec fn copies_among(rivals: [Track], ticket: Ticket) -> Int {
 
 // Whether the device holds one ticket for each of its batches that's waiting, and no others.
 pub spec fn Device.is_in_step_with(self, timeline: Timeline) -> Bool {
-  (@run?.is_linked_to(timeline) else true)
+  (@run?.is_linked_to(timeline) else (not timeline.has_ledger(@profile.device)))
     and every ticket: Ticket { @copies(ticket) == timeline.awaits(@profile, ticket) }
 }
 

@@ -1,7 +1,7 @@
 // The promises about released events, as terms for claims. Each is about all the events that a
 // restorer has ever made, oldest first.
 
-import ./events { Batch, BatchId, DeviceId, Event, Samples }
+import ./events { Batch, BatchId, DeviceId, Event, Revision, Samples, Times }
 import ./logger { Profile }
 
 // A batch that was accepted, with what was known of its device then, and its number of samples.
@@ -155,4 +155,99 @@ pub spec fn id_in(event: Event) -> BatchId? {
     :unplaced(unplaced) => unplaced.id
     :new_run(_) | :gap(_) | :revision(_) => none
   }
+}
+
+// Each revision is for the oldest of its device's batches that's owed one, and none is owed when a
+// new run begins. Locked and revised times increase together. With revisions off there are none.
+pub spec fn revises_in_turn(events: [Event], is_on: Bool) -> Bool {
+  opaque
+  every at in 0..events.size { is_in_turn(events[..at], events[at], is_on) }
+}
+
+pub spec fn is_in_turn(before: [Event], event: Event, is_on: Bool) -> Bool {
+  match event {
+    :new_run(new_run) => owes_nothing(before, new_run.device, is_on)
+    :samples(samples) => samples.quality != :locked or every earlier in before {
+      if revised_times(earlier, samples.batch.device, samples.run) is some(times) {
+        times.last_ns < times_of(samples).first_ns
+      }
+    }
+    :revision(revision) => is_on and may_revise(before, revision)
+    :gap(_) | :unplaced(_) => true
+  }
+}
+
+pub spec fn owes_nothing(events: [Event], device: DeviceId, is_on: Bool) -> Bool {
+  not is_on or unrevised(events, device).is_empty()
+}
+
+pub spec fn may_revise(before: [Event], revision: Revision) -> Bool {
+  samples = unrevised(before, revision.device).first() else return false
+  revision.id == samples.id
+    and revision.run == samples.run
+    and has_times_if_dated(revision)
+    and if revision.times is some(times) {
+      suits(times, samples.times_ns.size, samples.batch.arrival_ns) and every earlier in before {
+        keeps_its_place(revision, times, times_of(samples).last_ns, earlier)
+      }
+    }
+}
+
+// Whether a batch's new times come after those of an earlier revision in its run, and stay on the
+// side of a locked batch that it was on when it ended at `ended_at`.
+pub spec fn keeps_its_place(
+  revision: Revision,
+  times: Times,
+  ended_at: Int,
+  earlier: Event,
+) -> Bool {
+  (revised_times(earlier, revision.device, revision.run) is not some(other)
+      or other.last_ns < times.first_ns)
+    and if locked_times(earlier, revision.device, revision.run) is some(locked) {
+      if locked.last_ns < ended_at {
+        locked.last_ns < times.first_ns
+      } else {
+        times.last_ns < locked.first_ns
+      }
+    }
+}
+
+pub spec fn has_times_if_dated(revision: Revision) -> Bool {
+  (revision.times is not none) == (revision.outcome is :bridged | :extended | :guessed)
+}
+
+// Whether times leave at least a nanosecond between samples, and end by their arrival.
+pub spec fn suits(times: Times, count: Int, arrival: Int) -> Bool {
+  times.first_ns + count - 1 <= times.last_ns <= arrival
+    and (count > 1 or times.first_ns == times.last_ns)
+}
+
+// The device's batches that were placed and not locked, less one for each of its revisions, oldest
+// first.
+pub spec fn unrevised(events: [Event], device: DeviceId) -> [Samples] {
+  event = events.last() else return []
+  earlier = unrevised(events[..events.size - 1], device)
+  match event {
+    :samples(samples) if samples.batch.device == device and samples.quality != :locked =>
+      earlier + [samples]
+    :revision(revision) if revision.device == device and not earlier.is_empty() => earlier[1..]
+    else => earlier
+  }
+}
+
+pub spec fn times_of(samples: Samples) -> Times {
+  Times { first_ns: samples.times_ns.first() else 0, last_ns: samples.times_ns.last() else 0 }
+}
+
+// An event's times, if it's a locked batch of that run.
+pub spec fn locked_times(event: Event, device: DeviceId, run: Int) -> Times? {
+  :samples(samples) = event else return none
+  is_wanted = samples.batch.device == device and samples.run == run and samples.quality == :locked
+  if is_wanted { times_of(samples) } else { none }
+}
+
+// An event's times, if it's a revision in that run.
+pub spec fn revised_times(event: Event, device: DeviceId, run: Int) -> Times? {
+  :revision(revision) = event else return none
+  if revision.device == device and revision.run == run { revision.times } else { none }
 }

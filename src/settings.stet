@@ -38,3 +38,5 @@ pub fn Settings.is_valid(self) -> Bool {
     and @longest_congestion_ns > 0
     and @revise_within_ns >= 0
 }
+
+pub fn Settings.gives_revisions(self) -> Bool { @revise_within_ns > 0 }

@@ -4,6 +4,7 @@ import ./counter { Distance, Index, Wide, second }
 import ./events { Arrival, BatchId, Outcome, Revision, Times, max_time }
 import ./line { Drift, Estimate, billion }
 import ./logger { Profile }
+import ./promises
 import ./timeline { Count }
 
 pub type ReleasedTime = Int where it <= max_time
@@ -38,9 +39,23 @@ pub fn Stretch.revise(
   run: Size,
   drift_ppb: Drift,
 ) -> List<Revision> {
+  proved require @has_room_for(batches)
+  claim result.size == batches.size and every at, revision in result {
+    revision.device == profile.device and revision.run == run and @may_give(revision, batches[at])
+  }
+
+  claim are_in_order(result)
+
   dated = @date(batches, profile, drift_ppb)
   var revisions = List<Revision>()
   for at, owed in batches {
+    invariant revisions.size == at and every i, revision in revisions {
+      revision.device == profile.device
+        and revision.run == run
+        and @may_give(revision, batches[i])
+        and revision.times == dated.map(all => all[i])
+    }
+
     times = dated.map(all => all[at])
     outcome = if times is none { Outcome.stepped } else { @outcome_of(owed) }
     revisions.push(Revision { device: profile.device, run, id: owed.id, outcome, times })
@@ -58,6 +73,9 @@ fn Stretch.outcome_of(self, owed: Owed) -> Outcome {
 
 // Returns new times for each of the stretch's batches, or none if its sides disagree.
 fn Stretch.date(self, batches: [Owed], profile: Profile, drift_ppb: Drift) -> List<Times>? {
+  proved require @has_room_for(batches)
+  claim if result is some(dated) { @may_date(batches, dated) }
+
   pace = match @before {
     some(before) => try pace_between(before, @after, profile)
     none => Pace { ns: billion + drift_ppb, samples: profile.counter.samples_per_second }
@@ -95,12 +113,32 @@ pub fn Stretch.floor(self) -> Int { @before?.time else Int.min_value() }
 
 // Dates batches at that pace, and moves each back as far as its arrival and the next batch need.
 fn Stretch.fit(self, batches: [Owed], pace: Pace) -> List<Times> {
+  proved require @has_room_for(batches)
+  claim @may_date(batches, result)
+
   // The batches that are left end here if each sample gets just a nanosecond.
   var squeezed_end = @floor()
-  for owed in batches { squeezed_end += owed.count }
+  for at, owed in batches {
+    invariant squeezed_end == @floor() + samples_in(batches[..at])
+    invariant at == 0 or squeezed_end <= batches[at - 1].ends_at
+    invariant every i in 0..at {
+      @floor() + samples_in(batches[..i + 1]) <= batches[i].ends_at
+    }
+
+    squeezed_end += owed.count
+  }
 
   var fitted = List<Times>(), next_ns: Int = @after.time
-  for owed in reverse batches {
+  for at, owed in reverse batches {
+    invariant fitted.size == batches.size - at
+    invariant squeezed_end == @floor() + samples_in(batches[..at])
+    invariant squeezed_end < next_ns <= @after.time
+    invariant every i, times in fitted {
+      next_ns <= times.first_ns
+        and @may_time(batches[batches.size - 1 - i], times)
+        and every earlier in 0..i { times.last_ns < fitted[earlier].first_ns }
+    }
+
     wanted = @time_of(owed.index + owed.count - 1, pace)
     length = max(wanted - @time_of(owed.index, pace), owed.count - 1)
     last_ns = Int(max(min(wanted, min(owed.arrival, next_ns - 1)), squeezed_end))
@@ -111,4 +149,57 @@ fn Stretch.fit(self, batches: [Owed], pace: Pace) -> List<Times> {
 
   fitted.reverse()
   fitted
+}
+
+// The rest of this file defines the terms that claims use.
+
+spec fn samples_in(batches: [Owed]) -> Int {
+  claim result >= 0
+
+  batches.sum(owed => owed.count)
+}
+
+// Whether the batches were released in order after `floor`, with a nanosecond for each sample, and
+// none after its arrival.
+pub spec fn were_released_after(batches: [Owed], floor: Int) -> Bool {
+  every at, owed in batches {
+    floor + owed.count <= owed.ends_at <= owed.arrival
+      and every earlier in 0..at { batches[earlier].ends_at + owed.count <= owed.ends_at }
+  }
+}
+
+// The times that the batches were released with show that they fit between the sides.
+pub spec fn Stretch.has_room_for(self, batches: [Owed]) -> Bool {
+  @floor() < @after.time
+    and were_released_after(batches, @floor())
+    and every owed in batches { owed.ends_at < @after.time }
+}
+
+spec fn Stretch.may_time(self, owed: Owed, times: Times) -> Bool {
+  @floor() < times.first_ns
+    and times.last_ns < @after.time
+    and promises.suits(times, owed.count, owed.arrival)
+}
+
+spec fn Stretch.may_date(self, batches: [Owed], dated: [Times]) -> Bool {
+  dated.size == batches.size and every at, times in dated {
+    @may_time(batches[at], times)
+      and every earlier in 0..at { dated[earlier].last_ns < times.first_ns }
+  }
+}
+
+pub spec fn Stretch.may_give(self, revision: Revision, owed: Owed) -> Bool {
+  revision.id == owed.id
+    and promises.has_times_if_dated(revision)
+    and if revision.times is some(times) { @may_time(owed, times) }
+}
+
+pub spec fn are_in_order(revisions: [Revision]) -> Bool {
+  every later in 0..revisions.size {
+    every earlier in 0..later {
+      if revisions[earlier].times is some(one) and revisions[later].times is some(other) {
+        one.last_ns < other.first_ns
+      }
+    }
+  }
 }

@@ -2,10 +2,15 @@
 // library sees a batch's id and never its values, and only proposes times. So the promises about
 // what's released hold whatever a clock's fit gets wrong.
 
+part proofs/timeline
+
 import ./counter { Index }
 import ./events { Batch, BatchId, DeviceId, Event, Gap, NewRun, Quality, Reason, Samples, Unplaced }
 import ./events { Arrival, Outcome, max_time }
-import ./ledger { Ledger }
+import ./ledger {
+  Ledger, account_for, account_for_a_batch, account_for_a_notice, account_for_notices,
+  account_for_an_end, account_for_nothing, account_for_revisions, as_events, show_what_is_owed,
+}
 import ./line { Drift }
 import ./logger { Profile }
 import ./promises
@@ -67,6 +72,7 @@ pub type Timeline {
   claim every id in 0..@pushed.size {
     @waiting.has(id) or promises.has_come_out(@delivered + @ready, id)
   }
+  claim account_for(@ledgers, @delivered + @ready, @gives_revisions)
 
   // These are what keep those true from one batch to the next.
   claim @pushed.size == @next_id
@@ -86,6 +92,17 @@ pub type Timeline {
       @ends.get(samples.batch.device) is some(end) and end.is_last_after(samples)
     }
   }
+  claim every event in @delivered + @ready {
+    if event is :revision(revision) {
+      @gives_revisions and @ends.get(revision.device) is some(end) and revision.run <= end.run
+    }
+  }
+  claim every device, ledger in @ledgers {
+    @gives_revisions
+      and @ends.get(device) is some(end)
+      and end.run == ledger.run
+      and ledger.ends_by(end.time)
+  }
   claim every device: DeviceId {
     match promises.last_placed(@delivered + @ready, device) {
       some(last) =>
@@ -94,7 +111,10 @@ pub type Timeline {
     }
   }
 
-pub fn Timeline.new(gives_revisions: Bool = false) -> Timeline { Timeline { gives_revisions } }
+pub fn Timeline.new(gives_revisions: Bool = false) -> Timeline {
+  proof account_for_nothing(gives_revisions)
+  Timeline { gives_revisions }
+}
 
 // Call this first in each release, since a batch's wait for its revision counts from then.
 pub fn Timeline.begin_release(edit self, now: Int) { @now = now }
@@ -125,8 +145,10 @@ pub fn Timeline.accept(edit self, profile: Profile, take batch: Batch) -> Ticket
 pub fn Timeline.place(edit self, id: BatchId, proposal: Proposal) -> Bool {
   proved require @is_waiting(id) and proposal.count == @pushed[id].count
   proved require @may_link(@pushed[id], proposal.link)
+  proved require @has_ledger_if(proposal.link is :skips(_), @pushed[id].batch.device)
   spec origin = (old @pushed)[id]
   claim @has_released(id, old self)
+  claim @has_ledger_if(result or proposal.link is :skips(_), origin.batch.device)
   claim if result {
     @last_placed(origin.batch.device) is some(last)
       and last.batch == origin.batch
@@ -152,6 +174,12 @@ pub fn Timeline.place(edit self, id: BatchId, proposal: Proposal) -> Bool {
   end = @ends.get(device)
   previous: Int? = if proposal.link is :begins_run { none } else { end?.time }
   (from, to) = span(proposal, previous, batch.arrival_ns) else {
+    proof account_for_a_notice(
+      @ledgers,
+      @delivered + @ready,
+      :unplaced(Unplaced { id, batch, reason: :no_room }),
+      @gives_revisions,
+    )
     @ready.push(:unplaced(Unplaced { id, batch, reason: :no_room }))
     return false
   }
@@ -168,11 +196,19 @@ pub fn Timeline.place(edit self, id: BatchId, proposal: Proposal) -> Bool {
   moved = max((i128(from) - proposal.from).abs(), (i128(to) - proposal.to).abs())
   quality = if moved > proposal.tolerance { Quality.adjusted } else { proposal.quality }
   samples = Samples { id, batch, run, quality, times_ns }
+  spec ledgers = @ledgers
+  proof account_for_notices(
+    @ledgers,
+    old @delivered + old @ready,
+    @delivered + @ready,
+    @gives_revisions,
+  )
   if @gives_revisions {
     edit ledger = @ledgers.get_or_insert(device, Ledger(samples))
     ledger.add(samples, proposal.index, follows_gap: proposal.link is not :skips(0), @now)
   }
 
+  proof account_for_a_batch(ledgers, @ledgers, @delivered + @ready, samples, @gives_revisions)
   @ready.push(:samples(samples))
   @ends[device] = End { run, time: to }
   true
@@ -186,30 +222,67 @@ pub fn Timeline.reject(edit self, id: BatchId, reason: Reason) {
   claim every samples: Samples { not @has_placed(samples, old self) }
 
   batch = @waiting.swap_remove(id) else panic("a batch is only released once")
+  proof account_for_a_notice(
+    @ledgers,
+    @delivered + @ready,
+    :unplaced(Unplaced { id, batch, reason }),
+    @gives_revisions,
+  )
   @ready.push(:unplaced(Unplaced { id, batch, reason }))
 }
 
 // Gives the revisions that are due for a device. `drift_ppb` is its clock's latest settled one.
 pub fn Timeline.revise(edit self, profile: Profile, drift_ppb: Drift) {
+  claim @has_only_revised(profile.device, old self)
+    and @has_ledger(profile.device) == (old self).has_ledger(profile.device)
+  claim @ledgers.get(profile.device) is not some(ledger)
+    or not ledger.is_due(@now, profile.settings)
+
   while @ledgers.get(profile.device) is some(ledger) and ledger.is_due(@now, profile.settings) {
+    decreases @ledgers.get(profile.device)?.steps_left() else 0
+    invariant @has_only_revised(profile.device, old self)
+      and @has_ledger(profile.device) == (old self).has_ledger(profile.device)
+
     @revise_next(:expired, profile, drift_ppb)
   }
 }
 
 // Gives all the revisions that a device is owed.
 pub fn Timeline.end_run(edit self, profile: Profile, drift_ppb: Drift) {
+  claim @has_only_revised(profile.device, old self) and not @has_ledger(profile.device)
+
   while @ledgers.get(profile.device) is some(ledger) and not ledger.is_empty() {
+    decreases @ledgers.get(profile.device)?.steps_left() else 0
+    invariant @has_only_revised(profile.device, old self)
+
     @revise_next(:run_ended, profile, drift_ppb)
   }
 
+  spec ledgers = @ledgers
   _ = @ledgers.swap_remove(profile.device)
+  proof account_for_an_end(ledgers, @ledgers, @delivered + @ready, profile.device, @gives_revisions)
 }
 
 fn Timeline.revise_next(edit self, otherwise: Outcome, profile: Profile, drift_ppb: Drift) {
+  proved require otherwise is :expired | :run_ended
+  proved require @ledgers.get(profile.device) is some(owing) and not owing.is_empty()
+  claim @has_only_revised(profile.device, old self)
+  claim @ledgers.get(profile.device) is some(left)
+    and (old @ledgers).get(profile.device) is some(was)
+    and left.steps_left() < was.steps_left()
+
   edit ledger = @ledgers.get(profile.device) else panic("a device that's owed one has a ledger")
-  for revision in ledger.revise_next(otherwise, profile, drift_ppb) {
-    @ready.push(:revision(revision))
-  }
+  revisions = ledger.revise_next(otherwise, profile, drift_ppb)
+  proof account_for_revisions(
+    old @ledgers,
+    @ledgers,
+    @delivered + @ready,
+    revisions,
+    profile.device,
+  )
+  proof revisions_change_nothing_else(@delivered + @ready, as_events(revisions), @pushed)
+  @ready.append(revisions.map(revision => Event.revision(revision)))
+  prove @delivered + @ready == (old @delivered + old @ready) + as_events(revisions)
 }
 
 // Returns the events that were made since the last call.
@@ -287,6 +360,13 @@ pub spec fn Timeline.has_handed_back(self, id: BatchId) -> Bool {
 // The number of the run that a device's last released samples are in, or 0 if it has none.
 pub spec fn Timeline.last_run(self, device: DeviceId) -> Int { @last_placed(device)?.run else 0 }
 
+pub spec fn Timeline.has_ledger(self, device: DeviceId) -> Bool { @ledgers.has(device) }
+
+// Whether a device has a ledger just if it needs one, which is while it's in a run.
+pub spec fn Timeline.has_ledger_if(self, is_in_a_run: Bool, device: DeviceId) -> Bool {
+  @has_ledger(device) == (is_in_a_run and @gives_revisions)
+}
+
 // Whether `deliver` has returned every event.
 pub spec fn Timeline.is_delivered(self) -> Bool { @ready.is_empty() }
 
@@ -354,9 +434,21 @@ pub spec fn Timeline.has_released(self, id: BatchId, before: Timeline) -> Bool {
     }
 }
 
+// Whether the only change since `before` is that some of one device's batches were revised.
+pub spec fn Timeline.has_only_revised(self, device: DeviceId, before: Timeline) -> Bool {
+  @has_only_changed(device, before)
+    and @last_placed(device) == before.last_placed(device)
+    and (every id: BatchId { @is_waiting(id) == before.is_waiting(id) })
+    and every samples: Samples { not @has_placed(samples, before) }
+}
+
 spec fn Timeline.has_only_changed(self, device: DeviceId, before: Timeline) -> Bool {
   @pushed == before.pushed
     and @delivered == before.delivered
+    and @gives_revisions == before.gives_revisions
+    and (every other: DeviceId {
+      other == device or @has_ledger(other) == before.has_ledger(other)
+    })
     and (every id: BatchId { @has_handed_back(id) or not before.has_handed_back(id) })
     and (every other: DeviceId {
       other == device or @last_placed(other) == before.last_placed(other)

@@ -335,6 +335,7 @@ pub fn Track.absorb(edit self, take rival: Track, index: Distance) {
 pub fn Track.reject(take self, edit timeline: Timeline) {
   proved require @is_awaited_by(timeline)
   claim timeline.has_only_released(old @profile.device, old timeline)
+  claim timeline.has_ledger(old @profile.device) == (old timeline).has_ledger(old @profile.device)
   claim timeline.last_placed(old @profile.device) == (old timeline).last_placed(old @profile.device)
   claim every ticket: Ticket {
     timeline.awaits(old @profile, ticket)
@@ -343,6 +344,7 @@ pub fn Track.reject(take self, edit timeline: Timeline) {
 
   batches = @queue.all()
   for at, held in batches {
+    invariant timeline.has_ledger(@profile.device) == (old timeline).has_ledger(@profile.device)
     invariant timeline.last_placed(@profile.device) == (old timeline).last_placed(@profile.device)
     invariant timeline.has_only_released(@profile.device, old timeline)
     invariant every ticket: Ticket {
@@ -465,6 +467,9 @@ fn Track.is_cut_off(self, held: Held) -> Bool {
 
 // Gives the revisions that the run is still owed.
 pub fn Track.end_run(self, edit timeline: Timeline) {
+  claim timeline.has_only_revised(@profile.device, old timeline)
+    and not timeline.has_ledger(@profile.device)
+
   timeline.end_run(@profile, @clock.settled_drift_ppb())
 }
 
@@ -555,8 +560,9 @@ pub spec fn Track.leads_to(self, index: Int, reading: u64) -> Bool {
 
 // Whether the device's last batch on the timeline is the last that this track released.
 pub spec fn Track.is_linked_to(self, timeline: Timeline) -> Bool {
-  held = @released else return true
-  timeline.last_placed(@profile.device) is some(last)
+  held = @released else return not timeline.has_ledger(@profile.device)
+  timeline.has_ledger_if(true, @profile.device)
+    and timeline.last_placed(@profile.device) is some(last)
     and last.batch.counter == held.ticket.counter
     and last.times_ns.size == held.ticket.count
     and @is_in_place(held)
