@@ -1,5 +1,6 @@
-// A small collector, with three simulated loggers in place of the network. All three feel the same
-// knock on the telescope's pier, and it prints when each of them says that was.
+// A small collector, with four simulated loggers in place of the network. All four feel the same
+// knock on the telescope's pier, and it prints when each of them says that was. For one, the knock
+// is in a five-minute backlog, whose times are wrong until they're revised.
 #include <inttypes.h>
 #include <stdio.h>
 #include <stdlib.h>
@@ -9,7 +10,7 @@
 #define SECOND (1000 * MS)
 #define KNOCK_AT (75 * SECOND)
 
-enum { LOGGERS = 3, RATE = 2000, BATCH_SIZE = 200, KNOCK = 1000 };
+enum { LOGGERS = 4, RATE = 2000, BATCH_SIZE = 200, KNOCK = 1000 };
 
 // ---- The simulated loggers, which a real collector replaces with its sockets ----
 
@@ -18,6 +19,7 @@ typedef struct {
   int64_t period_ns;   // A sample should take 500000 ns, but no crystal is exact.
   int64_t stall_from;  // Nothing gets through for the 8 s after this. Zero means never.
   int64_t restart_at;  // It's off for the 3 s after this. Zero means never.
+  int64_t link_up_at;  // It keeps its batches until this, and then sends one every 10 ms.
   int64_t time;        // When it really takes the next batch's first sample.
   int64_t arrival;     // When that batch reaches the collector.
   uint16_t counter;
@@ -27,6 +29,7 @@ static Logger loggers[LOGGERS] = {
     {.name = "mirror cell", .period_ns = 500020, .counter = 60000},
     {.name = "dome drive", .period_ns = 499985, .counter = 123, .stall_from = 70 * SECOND},
     {.name = "chiller", .period_ns = 500005, .counter = 4567, .restart_at = 40 * SECOND},
+    {.name = "pier", .period_ns = 500012, .counter = 31000, .link_up_at = 300 * SECOND},
 };
 
 // Unlike rand(), this gives the same numbers on every system.
@@ -47,6 +50,10 @@ static void schedule_batch(Logger *logger) {
   int64_t arrival = logger->time + (BATCH_SIZE - 1) * logger->period_ns + delay;
   int64_t stall_end = logger->stall_from + 8 * SECOND;
   if (logger->stall_from && logger->stall_from <= arrival && arrival < stall_end) arrival = stall_end;
+  if (logger->link_up_at) {
+    if (arrival < logger->link_up_at) arrival = logger->link_up_at;
+    logger->link_up_at += 10 * MS;
+  }
   if (arrival > logger->arrival) logger->arrival = arrival;
 }
 
@@ -67,6 +74,15 @@ static void give_up(restorer_Problem problem) {
   exit(1);
 }
 
+// A revision has a batch's id and no values, so the collector keeps what it needs of the batch.
+typedef struct {
+  bool is_doubtful;
+  int64_t batch_id;
+  size_t sample, batch_size;
+} Knock;
+
+static Knock knocks[LOGGERS];
+
 static void show_knocks(const restorer_Samples *samples) {
   static const char *const marks[] = {
       [restorer_Quality_locked] = "locked",
@@ -81,7 +97,39 @@ static void show_knocks(const restorer_Samples *samples) {
     printf("%s: knock at %.3f s (%s), which arrived at %.1f s\n", loggers[samples->batch.device].name,
            (double)samples->times_ns.data[i] / SECOND, marks[samples->quality],
            (double)samples->batch.arrival_ns / SECOND);
+    knocks[samples->batch.device] = (Knock){
+        .is_doubtful = samples->quality != restorer_Quality_locked,
+        .batch_id = samples->id,
+        .sample = i,
+        .batch_size = samples->times_ns.size,
+    };
   }
+}
+
+static void revise_knock(const restorer_Revision *revision) {
+  static const char *const outcomes[] = {
+      [restorer_Outcome_bridged] = "bridged",
+      [restorer_Outcome_extended] = "extended",
+      [restorer_Outcome_guessed] = "guessed",
+      [restorer_Outcome_stepped] = "stepped",
+      [restorer_Outcome_run_ended] = "run ended",
+      [restorer_Outcome_expired] = "expired",
+  };
+
+  const Knock *knock = &knocks[revision->device];
+  if (!knock->is_doubtful || knock->batch_id != revision->id) return;
+
+  const char *name = loggers[revision->device].name;
+  if (!revision->times.is_some) {
+    printf("%s: knock has no better time (%s)\n", name, outcomes[revision->outcome]);
+    return;
+  }
+
+  // The samples lie evenly between the first and the last.
+  restorer_Times times = revision->times.value;
+  double share = knock->sample == 0 ? 0 : (double)knock->sample / (double)(knock->batch_size - 1);
+  int64_t time = times.first_ns + (int64_t)(share * (double)(times.last_ns - times.first_ns));
+  printf("%s: knock revised to %.3f s (%s)\n", name, (double)time / SECOND, outcomes[revision->outcome]);
 }
 
 // Prints the events, and frees them.
@@ -104,7 +152,8 @@ static void consume(restorer_EventList events) {
                event->unplaced.id);
         break;
       case restorer_Event_revision:
-        break;  // They're off by default.
+        revise_knock(&event->revision);
+        break;
     }
   }
   restorer_drop_EventList(&events);
@@ -112,6 +161,7 @@ static void consume(restorer_EventList events) {
 
 int main(void) {
   restorer_Settings settings = restorer_default_settings();
+  settings.revise_within_ns = 7200 * SECOND;
   restorer_RestorerOrProblem made = restorer_Restorer_new(&settings);
   if (made.kind == restorer_RestorerOrProblem_failed) give_up(made.failed);
   restorer_Restorer *restorer = &made.ok;
@@ -129,7 +179,7 @@ int main(void) {
     schedule_batch(&loggers[device]);
   }
 
-  for (int64_t now = 0; now < 90 * SECOND; now += 100 * MS) {
+  for (int64_t now = 0; now < 480 * SECOND; now += 100 * MS) {
     for (uint32_t device = 0; device < LOGGERS; device++) {
       Logger *logger = &loggers[device];
       while (logger->arrival <= now) {

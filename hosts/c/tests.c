@@ -15,8 +15,9 @@ static void fail(const char *condition, int line) {
 }
 
 // Makes a restorer with that many triaxial loggers, which count microseconds in 32 bits.
-static restorer_Restorer with_loggers(uint32_t devices, uint32_t rate) {
+static restorer_Restorer with_loggers(uint32_t devices, uint32_t rate, int64_t revise_within_ns) {
   restorer_Settings settings = restorer_default_settings();
+  settings.revise_within_ns = revise_within_ns;
   restorer_RestorerOrProblem made = restorer_Restorer_new(&settings);
   EXPECT(made.kind == restorer_RestorerOrProblem_ok);
   restorer_Logger logger = {.counter_bits = 32,
@@ -38,7 +39,7 @@ static void bad_input_is_refused_and_does_not_abort(void) {
   restorer_RestorerOrProblem made = restorer_Restorer_new(&(restorer_Settings){0});
   EXPECT(made.kind == restorer_RestorerOrProblem_failed && made.failed == restorer_Problem_bad_settings);
 
-  restorer_Restorer restorer = with_loggers(1, 1000);
+  restorer_Restorer restorer = with_loggers(1, 1000, 0);
   EXPECT(restorer_Restorer_add_device(&restorer, 1, &(restorer_Logger){0}).kind ==
          restorer_NothingOrProblem_failed);
   restorer_I32Slice sample = {(int32_t[]){1, 2, 3}, 3}, nothing = {NULL, 0};
@@ -55,7 +56,7 @@ static void values_are_copied_and_events_outlive_the_restorer(void) {
   const int32_t sent[] = {INT32_MIN, 0, INT32_MAX, 4, 5, 6};
   int32_t buffer[6];
   memcpy(buffer, sent, sizeof sent);
-  restorer_Restorer restorer = with_loggers(1, 1000);
+  restorer_Restorer restorer = with_loggers(1, 1000, 0);
   EXPECT(restorer_Restorer_push(&restorer, 0, 77, SECOND, (restorer_I32Slice){buffer, 6}).ok == 0);
   memset(buffer, 0, sizeof buffer);
   restorer_EventListOrProblem removed = restorer_Restorer_remove_device(&restorer, 0);
@@ -105,7 +106,7 @@ static void check(const Load *load, restorer_EventList events, int64_t *counts) 
 
 static void keeps_up_with(Load load) {
   clock_t start = clock();
-  restorer_Restorer restorer = with_loggers(load.devices, load.rate);
+  restorer_Restorer restorer = with_loggers(load.devices, load.rate, 0);
   int64_t *counts = calloc(load.devices, sizeof *counts), *arrivals = calloc(load.devices, sizeof *arrivals);
   int32_t *values = calloc(3 * load.batch_size, sizeof *values);
   EXPECT(counts && arrivals && values);
@@ -135,6 +136,52 @@ static void keeps_up_with(Load load) {
   printf("%s: %.2f s\n", load.name, (double)(clock() - start) / CLOCKS_PER_SEC);
 }
 
+typedef struct {
+  int64_t doubtful, extended, expired;
+} Tally;
+
+// Checks the revisions of a logger whose batches have one sample each, and frees the events.
+static void check_revisions(const Load *load, restorer_EventList events, Tally *tally) {
+  for (size_t i = 0; i < events.size; i++) {
+    const restorer_Event *event = &events.data[i];
+    if (event->kind == restorer_Event_samples) tally->doubtful += event->samples.quality != restorer_Quality_locked;
+    if (event->kind != restorer_Event_revision) continue;
+
+    const restorer_Revision *revision = &event->revision;
+    EXPECT(revision->id == tally->extended + tally->expired);
+    if (revision->outcome == restorer_Outcome_expired) {
+      EXPECT(!revision->times.is_some && tally->extended == 0);
+      tally->expired++;
+    } else {
+      EXPECT(revision->outcome == restorer_Outcome_extended && revision->times.is_some);
+      EXPECT(llabs(revision->times.value.first_ns - true_time(load, revision->id)) < MS);
+      tally->extended++;
+    }
+  }
+  restorer_drop_EventList(&events);
+}
+
+// The backlog drains at ten times the sampling pace, and the logger then goes on for three minutes.
+static Tally revises_an_hour_of_single_samples(const char *name, int64_t revise_within_ns) {
+  clock_t start = clock();
+  Load load = {.rate = 500, .seconds = 4180};
+  restorer_Restorer restorer = with_loggers(1, load.rate, revise_within_ns);
+  Tally tally = {0};
+  for (int64_t sample = 0; sample < load.seconds * load.rate; sample++) {
+    int64_t arrival = true_time(&load, 3600 * load.rate) + sample * SECOND / load.rate / 10;
+    if (arrival < true_time(&load, sample)) arrival = true_time(&load, sample);
+    uint32_t counter = sample * 1000000 / load.rate;
+    restorer_I32Slice batch = {(int32_t[]){1, 2, 3}, 3};
+    EXPECT(restorer_Restorer_push(&restorer, 0, counter, arrival, batch).kind == restorer_IntOrProblem_ok);
+    check_revisions(&load, restorer_Restorer_release(&restorer, arrival), &tally);
+  }
+
+  EXPECT(tally.doubtful > 3600 * load.rate && tally.extended + tally.expired == tally.doubtful);
+  restorer_drop_Restorer(&restorer);
+  printf("%s: %.2f s\n", name, (double)(clock() - start) / CLOCKS_PER_SEC);
+  return tally;
+}
+
 int main(void) {
   bad_input_is_refused_and_does_not_abort();
   values_are_copied_and_events_outlive_the_restorer();
@@ -142,5 +189,7 @@ int main(void) {
   keeps_up_with((Load){"a logger at 25600 Hz for ten hours", 1, 25600, 2048, 36000, false});
   keeps_up_with((Load){"a sample in each batch at 10000 Hz for a minute", 1, 10000, 1, 60, false});
   keeps_up_with((Load){"1000 random counters a second for a minute", 1, 1000, 1, 60, true});
+  EXPECT(revises_an_hour_of_single_samples("two million batches revised at once", 7200 * SECOND).expired == 0);
+  EXPECT(revises_an_hour_of_single_samples("and with most expiring one by one", 200 * SECOND).expired > 0);
   return 0;
 }
