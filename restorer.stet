@@ -239,7 +239,6 @@ export fn Restorer.release(edit self, now_ns: Int) -> List<Event> {
     proof others_stay_kept(device.profile.device, old @timeline, before, @timeline)
   }
 
-  proof shows_what_is_owed(@timeline)
   spec undelivered = @timeline
   events = @timeline.deliver()
   proof stay_kept_on_delivery(old @timeline, undelivered, @timeline)
@@ -269,8 +268,6 @@ export fn Restorer.flush(edit self) -> List<Event> {
 
   for _, edit device in @devices {
     invariant are_in_step(@devices, @settings, @timeline)
-    invariant @timeline.pushed == old @timeline.pushed
-      and @timeline.delivered == old @timeline.delivered
     invariant every id, _ in @devices { _rest.has(id) or not @timeline.has_ledger(id) }
     invariant every id, done in @devices {
       _rest.has(id) or @timeline.has_released_up_to(done.profile, max_time)

@@ -169,11 +169,6 @@ fn release_runs(
   loop {
     decreases run.steps_left()
     invariant run.profile == old run.profile and run.is_linked_to(timeline)
-    invariant every ticket: Ticket {
-      timeline.awaits(run.profile, ticket) - run.copies(ticket)
-        == (old timeline).awaits(run.profile, ticket) - old run.copies(ticket)
-    }
-
     invariant (old run).has_a_long_loss(timeline)
       or (identical(run, old run) and identical(timeline, old timeline))
 

@@ -141,7 +141,6 @@ pub fn Ledger.revise_next(
   while @owed.first() is some(owed) and owed.ends_at < lock.first.time {
     decreases @owed.size
     invariant batches + @owed.items() == old @owed.items()
-    invariant every taken in batches { taken.ends_at < lock.first.time }
 
     batches.push(@owed.remove(0))
   }

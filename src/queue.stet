@@ -35,13 +35,6 @@ spec fn is_in_order(entries: [Entry]) -> Bool {
 
 pub spec fn Queue.items(self) -> [Held] { @entries.items().map(entry => entry.held) }
 
-pub proof fn is_sorted(queue: Queue, at: Size) {
-  require at < queue.items().size
-  claim every later in at..queue.items().size {
-    queue.items()[at].index <= queue.items()[later].index
-  }
-}
-
 // How many of the batches have this ticket.
 pub spec fn copies_in(batches: [Held], ticket: Ticket) -> Int {
   batches.count(held => held.ticket == ticket)

@@ -1,6 +1,6 @@
 // Dates a stretch of batches that weren't locked, from the locked samples beside it.
 
-import ./counter { Distance, Index, Wide, second }
+import ./counter { Index, Wide, max_index, second }
 import ./events { Arrival, BatchId, Outcome, Revision, Times, max_time }
 import ./line { Drift, Estimate, billion }
 import ./logger { Profile }
@@ -22,7 +22,7 @@ pub data Owed {
 }
 
 // The number of any sample in a batch that has an index.
-type SampleIndex = Wide where -(1 << 62) <= it <= (1 << 62) + (1 << 56)
+type SampleIndex = Wide where -max_index <= it <= max_index + (1 << 56)
 
 // The nearest locked sample on one side of a stretch.
 pub data Side { index: SampleIndex, time: ReleasedTime, segment: BatchId }
@@ -119,7 +119,6 @@ fn Stretch.fit(self, batches: [Owed], pace: Pace) -> List<Times> {
   // The batches that are left end here if each sample gets just a nanosecond.
   var squeezed_end = @floor()
   for at, owed in batches {
-    invariant squeezed_end == @floor() + samples_in(batches[..at])
     invariant at == 0 or squeezed_end <= batches[at - 1].ends_at
     invariant every i in 0..at {
       @floor() + samples_in(batches[..i + 1]) <= batches[i].ends_at

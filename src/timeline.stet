@@ -9,7 +9,7 @@ import ./events { Batch, BatchId, DeviceId, Event, Gap, NewRun, Quality, Reason,
 import ./events { Arrival, Outcome, max_time }
 import ./ledger {
   Ledger, account_for, account_for_a_batch, account_for_a_notice, account_for_notices,
-  account_for_an_end, account_for_nothing, account_for_revisions, as_events, show_what_is_owed,
+  account_for_an_end, account_for_revisions, as_events,
 }
 import ./line { Drift }
 import ./logger { Profile }
@@ -111,10 +111,7 @@ pub type Timeline {
     }
   }
 
-pub fn Timeline.new(gives_revisions: Bool = false) -> Timeline {
-  proof account_for_nothing(gives_revisions)
-  Timeline { gives_revisions }
-}
+pub fn Timeline.new(gives_revisions: Bool = false) -> Timeline { Timeline { gives_revisions } }
 
 // Call this first in each release, since a batch's wait for its revision counts from then.
 pub fn Timeline.begin_release(edit self, now: Int) { @now = now }
@@ -240,8 +237,6 @@ pub fn Timeline.revise(edit self, profile: Profile, drift_ppb: Drift) {
 
   while @ledgers.get(profile.device) is some(ledger) and ledger.is_due(@now, profile.settings) {
     decreases @ledgers.get(profile.device)?.steps_left() else 0
-    invariant @has_only_revised(profile.device, old self)
-      and @has_ledger(profile.device) == (old self).has_ledger(profile.device)
 
     @revise_next(:expired, profile, drift_ppb)
   }

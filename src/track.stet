@@ -13,7 +13,7 @@ import ./guess { Guess }
 import ./line { Estimate, Point, rises }
 import ./logger { Profile }
 import ./promises
-import ./queue { Due, Held, Queue, copies_in, is_sorted }
+import ./queue { Due, Held, Queue, copies_in }
 import ./timeline { Count, Link, Proposal, Ticket, Time, Timeline }
 
 pub type Track {
@@ -344,8 +344,6 @@ pub fn Track.reject(take self, edit timeline: Timeline) {
 
   batches = @queue.all()
   for at, held in batches {
-    invariant timeline.has_ledger(@profile.device) == (old timeline).has_ledger(@profile.device)
-    invariant timeline.last_placed(@profile.device) == (old timeline).last_placed(@profile.device)
     invariant timeline.has_only_released(@profile.device, old timeline)
     invariant every ticket: Ticket {
       timeline.awaits(@profile, ticket)

@@ -1,20 +1,8 @@
 part of ledger
 
-pub proof fn account_for_nothing(is_on: Bool) { claim account_for(Map(), [], is_on) }
-
-// What `account_for` means for the events alone.
-pub proof fn show_what_is_owed(ledgers: Map<DeviceId, Ledger>, events: [Event], is_on: Bool) {
-  require account_for(ledgers, events, is_on)
-  claim promises.revises_in_turn(events, is_on)
-  claim every device: DeviceId { ledgers.has(device) or owes_nothing(events, device, is_on) }
-}
-
 proof fn takes_its_turn(events: [Event], event: Event, is_on: Bool) {
   require promises.revises_in_turn(events, is_on) and promises.is_in_turn(events, event, is_on)
   claim promises.revises_in_turn(events + [event], is_on)
-
-  prove every at in 0..events.size { (events + [event])[..at] == events[..at] }
-  prove (events + [event])[..events.size] == events
 }
 
 spec fn concerns(event: Event, device: DeviceId) -> Bool {
@@ -29,10 +17,7 @@ proof fn ignores(events: [Event], added: [Event], device: DeviceId) {
     if ledger.accounts_for(events, device) { ledger.accounts_for(events + added, device) }
   }
 
-  if not added.is_empty() {
-    prove (events + added)[..events.size + added.size - 1] == events + added[..added.size - 1]
-    ignores(events, added[..added.size - 1], device)
-  }
+  if not added.is_empty() { ignores(events, added[..added.size - 1], device) }
 }
 
 // Only one device's ledger has to change for events that concern no other.
@@ -89,10 +74,6 @@ pub proof fn account_for_a_notice(
   require event is :gap(_) | :unplaced(_)
     or (event is :new_run(new_run) and not ledgers.has(new_run.device))
   claim account_for(ledgers, events + [event], is_on)
-
-  takes_its_turn(events, event, is_on)
-  ignores(events, [event], 0)
-  account_for_one(ledgers, ledgers, events, [event], 0, is_on)
 }
 
 // At most one notice comes before a batch.
@@ -108,10 +89,6 @@ pub proof fn account_for_notices(
       and events == was + [event]
       and (event is :gap(_) or (event is :new_run(new_run) and not ledgers.has(new_run.device))))
   claim account_for(ledgers, events, is_on)
-
-  if events != was and events.last() is some(event) {
-    account_for_a_notice(ledgers, was, event, is_on)
-  }
 }
 
 pub proof fn account_for_a_batch(
@@ -141,13 +118,9 @@ pub proof fn account_for_a_batch(
 
   claim account_for(ledgers, events + [:samples(samples)], is_on)
 
-  if is_on and ledgers.get(device) is some(next) {
-    prove ledger.accounts_for(events, device)
-    adds_a_batch(ledger, next, events, samples)
-  }
+  if is_on and ledgers.get(device) is some(next) { adds_a_batch(ledger, next, events, samples) }
 
   takes_its_turn(events, :samples(samples), is_on)
-  account_for_one(was, ledgers, events, [:samples(samples)], device, is_on)
 }
 
 proof fn adds_a_batch(was: Ledger, ledger: Ledger, events: [Event], samples: Samples) {
@@ -158,9 +131,6 @@ proof fn adds_a_batch(was: Ledger, ledger: Ledger, events: [Event], samples: Sam
 
   claim ledger.accounts_for(events + [:samples(samples)], device)
   claim promises.is_in_turn(events, :samples(samples), true)
-
-  prove unrevised(events + [:samples(samples)], device)
-    == unrevised(events, device) + if samples.quality == :locked { [] } else { [samples] }
 }
 
 pub proof fn account_for_an_end(
@@ -173,8 +143,6 @@ pub proof fn account_for_an_end(
   require account_for(was, events, is_on) and differ_only_at(device, was, ledgers)
   require not ledgers.has(device) and (was.get(device) is not some(ledger) or ledger.is_empty())
   claim account_for(ledgers, events, is_on)
-
-  account_for_one(was, ledgers, events, [], device, is_on)
 }
 
 pub spec fn as_events(revisions: [Revision]) -> [Event] {
@@ -196,7 +164,6 @@ pub proof fn account_for_revisions(
 
   if was.get(device) is some(ledger) and ledgers.get(device) is some(next) {
     gives_in_turn(ledger, next, events, revisions, device, revisions.size)
-    prove next.accounts_for(events + as_events(revisions), device)
   }
 
   account_for_one(was, ledgers, events, as_events(revisions), device, true)
@@ -222,11 +189,8 @@ proof fn gives_in_turn(
     and unrevised(all, device) == unrevised(events, device)[count..]
 
   if count > 0 {
-    spec before = events + as_events(revisions)[..count - 1]
     gives_in_turn(was, ledger, events, revisions, device, count - 1)
-    prove all == before + [:revision(revisions[count - 1])]
     may_give_the_next(was, ledger, events, revisions, device, count - 1)
-    takes_its_turn(before, :revision(revisions[count - 1]), true)
   }
 }
 

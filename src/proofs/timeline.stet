@@ -9,11 +9,7 @@ proof fn revisions_change_nothing_else(events: [Event], added: [Event], pushed: 
   }
 
   if not added.is_empty() {
-    spec all = events + added
-    spec before = events + added[..added.size - 1]
     revisions_change_nothing_else(events, added[..added.size - 1], pushed)
-    prove all[..all.size - 1] == before
-    prove every at in 0..before.size { all[..at] == before[..at] }
   }
 }
 
@@ -24,6 +20,4 @@ pub proof fn shows_what_is_owed(timeline: Timeline) {
     timeline.has_ledger(device)
       or promises.owes_nothing(timeline.events(), device, timeline.gives_revisions)
   }
-
-  show_what_is_owed(timeline.ledgers, timeline.events(), timeline.gives_revisions)
 }

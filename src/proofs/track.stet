@@ -81,9 +81,6 @@ proof fn finds_the_loss(track: Track, at: Size, placed: Held?, timeline: Timelin
     }
 
   claim track.has_a_long_loss(timeline)
-
-  is_sorted(track.queue, at)
-  prove placed is some(last) and track.has_a_long_loss_between(last, batches[at], timeline)
 }
 
 pub proof fn losses_stay(before: Timeline, after: Timeline) {
