@@ -9,12 +9,15 @@ releases every sample on the collector's clock, with a quality mark and explicit
     cc -O2 -iquote dist/c hosts/c/collector.c dist/c/librestorer.a -pthread -o dist/collector
     dist/collector
 
-That collector simulates three drifting loggers that feel the same knock. One has restarted, and one
-is behind a stalled link. Its output ends:
+That collector simulates four drifting loggers that feel the same knock. One has restarted, one is
+behind a stalled link, and one sends five minutes of backlog. Its output ends:
 
     mirror cell: knock at 75.000 s (locked), which arrived at 75.0 s
     chiller: knock at 75.000 s (locked), which arrived at 75.0 s
     dome drive: knock at 75.000 s (locked), which arrived at 78.0 s
+    pier: run 1 begins
+    pier: knock at 217.400 s (adjusted), which arrived at 307.5 s
+    pier: knock revised to 75.000 s (extended)
 
 ## Calling it
 Start from [hosts/c/collector.c](hosts/c/collector.c). dist/c/restorer.h describes every type and
@@ -26,7 +29,7 @@ setting.
 | `restorer_Restorer_add_device` | For each logger, with its counter's width, its rates and its channels |
 | `restorer_Restorer_push` | For each batch, with the counter at its first sample. The values are copied |
 | `restorer_Restorer_release` | A few times a second. Batches pile up until you call it |
-| `restorer_Restorer_flush`, `restorer_Restorer_remove_device` | To get what's still held, for all devices or for one |
+| `restorer_Restorer_flush`, `restorer_Restorer_remove_device` | To get what's still held or owed, for all devices or for one |
 | `restorer_drop_EventList`, `restorer_drop_Restorer` | To free each list of events, and the restorer |
 
 Times are nanoseconds on a clock of yours that's never stepped, such as `CLOCK_MONOTONIC` or a slewed
@@ -39,6 +42,7 @@ aborts. Use a restorer from one thread at a time.
 | `samples` | A batch, with a time for each sample and one of the marks below |
 | `gap` | This many samples are missing between these two times |
 | `unplaced` | A batch that's handed back without times, such as a repeat, or one that came too late |
+| `revision` | What became of a batch that wasn't `locked`, often with better times. See Revisions |
 
 | Mark | Meaning |
 |-|-|
@@ -62,6 +66,58 @@ backlog that makes up for a long silence keeps its run. So does a counter that f
 | A loss is long if it's over | 6553.6 s | 2048 s | about five days |
 | Restarts that are still missed just under that, in simulation | 5% | 7% | 4% |
 
+## Revisions
+Set `revise_within_ns`, and each batch that's given times but isn't `locked` is later followed by one
+`revision`. It has the device, the run, the batch's id and an outcome, but no values, so keep what you
+want to put right. The other events are the same as with the default of 0, which turns revisions off.
+
+A *stretch* is all of a run's batches between two `locked` ones, or before the first, or after the last.
+
+| Outcome | When | `times` |
+|-|-|-|
+| `bridged` | The stretch has `locked` batches on both sides | Evenly spaced between the nearest `locked` samples, gaps included |
+| `extended` | It opens the run | Dated back from the first `locked` sample, at the clock's latest settled rate |
+| `guessed` | Either of those, but a gap cuts the batch off from each `locked` side | As above, but a wrap may be miscounted |
+| `stepped` | The stretch's two sides disagree, as after a pause | None |
+| `run_ended` | The run ended with no `locked` batch after it | None |
+| `expired` | The batch waited `revise_within_ns` with no `locked` batch after it | None |
+
+`times` has the batch's first and last samples, and the rest lie evenly between. A batch that would end
+after its arrival is moved back to end there, and those before it move as far as order needs. If they
+run out of room, the earliest are squeezed. No mark says so, so check the length before a spectrum.
+
+A stretch is revised `window_ns` (120 s) after the next `locked` batch is released, so that the clock has
+had time to find its rate. That comes sooner if one of its batches has waited `revise_within_ns`, or the
+run ends. So allow for your longest drain and that window, and for the ten minutes that a clock takes to
+be fitted afresh after a pause. A device's revisions come in order, and before its next `new_run`.
+
+**How good the times are.** This is the worst error in a backlog that drained at ten times the sampling
+pace, in the middle draw and the worst of 300. Each crystal was steady, and up to 50 ppm out.
+
+| The backlog, and the link's average delay | 5 min, 1 ms | 1 hour, 1 ms | 5 min, 10 ms | 1 hour, 10 ms |
+|-|-|-|-|-|
+| `bridged` | 0.01 ms, 0.1 ms | 0.1 ms, 1.2 ms | 0.1 ms, 2 ms | 0.6 ms, 4 ms |
+| `extended` | 0.3 ms, 2.5 ms | 0.4 ms, 2 ms | 1.3 ms, 3 ms | 1.7 ms, 12 ms |
+| `extended`, by a flush 10 s after it drained | 1.3 ms, 17 ms | 13 ms, 220 ms | 10 ms, 51 ms | 120 ms, 560 ms |
+
+- **All new times rest on `locked` ones,** and share their errors, including those in the next section.
+- **`bridged` takes the rate to be steady.** A change of 1 ppm halfway through an hour leaves 0.9 ms. A
+  pause that's too short to be `stepped` is spread over the stretch, so times may be out by all of it.
+- **`extended` takes the rate to have been what it is now,** and each ppm of difference is 3.6 ms an hour.
+  It has no second side to check against. So batches from before a pause, or a loss of exactly whole
+  wraps, are late by all of that, or end at their arrivals if those are sooner.
+- **`guessed` is as good as those if the gaps are the right size.** Otherwise it's out by whole wraps, or
+  by any amount if a gap hides a restart.
+- **`stepped`** means that the time between the sides is off its nominal length by more than
+  `max_drift_ppm` allows, plus the lesser of twice `jitter_ns` and 1%. For an hour at 100 ppm that's
+  364 ms. On a noisy link, a change of fit can do it to a stretch of a batch or two.
+- **`stepped`, `run_ended` and `expired`** leave a batch with the times and the mark that it had.
+
+**Memory.** A batch that's waiting takes 72 bytes however many samples it has, or up to twice that with
+spare room. So two hours of ten batches a second take 5 to 10 MB for each logger. A stretch's revisions
+all come in one call, which brings that to about 210 bytes a batch until you free the events. Two
+million took 420 MB.
+
 ## What arrivals can't tell it
 - **The least delay of each link** stays in that device's times. Two loggers agree only as well as
   their least delays do. Above that floor, simulated times are within 1 ms when delays average 1 ms.
@@ -81,7 +137,7 @@ backlog that makes up for a long silence keeps its run. So does a counter that f
   for a long loss, over 80% did. And a backlog that did make up for twelve hours got a new run, with wrong
   times that weren't `locked`, in 13% of draws at 1000 Hz and 59% at 3200 Hz.
 - **A backlog that takes longer than `max_hold_ns` to drain** gets wrong times, marked `settling` or
-  `adjusted`, if it opens a run. Raise that setting if your loggers buffer for minutes.
+  `adjusted`, if it opens a run. If your loggers buffer for minutes, turn on revisions or raise that setting.
 - **Which loss took a whole wrap.** A backlog may be many wraps long and have losses inside it, and it
   keeps its times if it drains within 7 s and those losses add up to less than a wrap, with a second to
   spare for each. Otherwise parts of it may be whole wraps out, and aren't `locked`. The exception is a
@@ -149,6 +205,11 @@ minutes until the clock is fitted afresh, and there may be a false gap or good b
   take whole wraps. So if there's no gap, the second follows on from the first.
 - A batch that follows on from its run joins it, even while others are in doubt. It has to come within
   half a wrap's time of the last, not early, and with no more than `shortest_restart_ns` of extra delay.
+- With revisions on, each placed batch that isn't `locked` gets one revision, in the order of release.
+  None is still owed at its device's next `new_run`, or after a flush or its removal. No other batch gets
+  one, and with revisions off there are none.
+- A revision has times just if it's `bridged`, `extended` or `guessed`. A run's `locked` and revised
+  times, taken together, increase with its samples, and none is after its arrival.
 
 **Proved of `push` and `release`, while no restart is in doubt for the device:**
 - A batch whose counter has advanced by just the batch before it joins the end of the run, across a wrap
@@ -157,7 +218,8 @@ minutes until the clock is fitted afresh, and there may be a false gap or good b
   that's over half a wrap late may look early instead, as below.
 - `release` keeps the run's number and its clock. Each batch that it places ends within `jitter_ns` of
   that clock's time, and begins no more than that and a sample early, or else is marked `adjusted`.
-  This leaves out a run that holds samples which are a long loss apart, even with a backlog between.
+  This covers a backlog of any length, and leaves out only a run that holds a batch from after a long
+  loss. Samples that are handed back count as lost, since they become a gap.
 
 **Proved of the parts, whose joining up is only tested:**
 - A batch that's over `shortest_restart_ns` late by the clock that dates it isn't `locked`, unless its run
@@ -172,6 +234,8 @@ minutes until the clock is fitted afresh, and there may be a false gap or good b
   has been no other within `window_ns`.
 - Any number of batches that are later than drift could explain leave the fit's line as it was, until
   congestion has lasted for `longest_congestion_ns`. Measuring how long it has lasted is only tested.
+- A batch's wait for its revision counts from no later than its release, and one is due while any batch
+  has waited `revise_within_ns`. Giving the revisions that are due leaves none that is.
 
 **Only tested:**
 - That a good batch is placed, and not handed back or marked `adjusted`.
@@ -181,6 +245,9 @@ minutes until the clock is fitted afresh, and there may be a false gap or good b
   that a long loss is seen to be long, and that a shorter one keeps its run.
 - The size of a gap on a counter with several ticks to a sample, such as one of microseconds.
 - That a batch is held for as long as it should be, and no longer than `hold_ns` on a settled clock.
+- Which outcome a revision has, what its times are, and that it comes no sooner or later than it should.
+  Those are compared with a slow model.
+- That turning revisions on changes no other event.
 
 The tests use a simulated network that knows the true times, arbitrary batches, and hours of load from
 C, where 32 triaxial loggers at 3200 Hz take about a second of CPU for each hour. No real logger has
