@@ -174,7 +174,7 @@ export fn Restorer.release(edit self, now_ns: Int) -> List<Event> {
 
   // Only a batch that was placed and isn't locked is revised, once and in turn, and its new times
   // are in order with the locked ones and no later than it arrived.
-  claim promises.revises_in_turn(old @timeline.delivered + result, @settings.gives_revisions())
+  claim promises.revises_in_turn(old @timeline.delivered + result, @settings.revise_within_ns > 0)
 
   // No batch is held for longer than the longest hold.
   claim every id, pushed in @timeline.pushed {
@@ -256,9 +256,9 @@ export fn Restorer.flush(edit self) -> List<Event> {
   claim promises.are_kept(old @timeline.delivered + result, @timeline.pushed)
 
   // Revisions keep the promises that they do in `release`, and none is still owed.
-  claim promises.revises_in_turn(old @timeline.delivered + result, @settings.gives_revisions())
+  claim promises.revises_in_turn(old @timeline.delivered + result, @settings.revise_within_ns > 0)
   claim every device: DeviceId {
-    promises.owes_nothing(old @timeline.delivered + result, device, @settings.gives_revisions())
+    promises.owes_nothing(old @timeline.delivered + result, device, @settings.revise_within_ns > 0)
   }
 
   // Every batch that was ever pushed has now come out.
@@ -295,11 +295,11 @@ export fn Restorer.remove_device(edit self, device: DeviceId) -> List<Event> fai
 
   // Revisions keep the promises that they do in `release`, and the device is owed no more.
   claim if succeeds {
-    promises.revises_in_turn(old @timeline.delivered + result, @settings.gives_revisions())
+    promises.revises_in_turn(old @timeline.delivered + result, @settings.revise_within_ns > 0)
       and promises.owes_nothing(
         old @timeline.delivered + result,
         device,
-        @settings.gives_revisions(),
+        @settings.revise_within_ns > 0,
       )
   }
 

@@ -62,6 +62,35 @@ test "removing a device releases only its own batches, and keeps its run numbers
   expect restorer.remove_device(2) is [:new_run(new_run), :samples(_)] and new_run.run == 2
 }
 
+test "removing a device gives only its own revisions, and the other's still expire" {
+  var restorer = Restorer(Settings { revise_within_ns: 5 * second })
+  for device in 1..=2 {
+    restorer.add_device(u32(device), stereo)
+    restorer.push_second(0, u32(device))
+  }
+
+  expect restorer.release(110 * second).size == 4
+  expect restorer.remove_device(2) is [:revision(ended)]
+    and ended.device == 2
+    and ended.outcome == :run_ended
+  expect restorer.release(115 * second - 1).is_empty()
+  expect restorer.release(115 * second) is [:revision(late)]
+    and late.device == 1
+    and late.outcome == :expired
+}
+
+test "a release whose time was too late doesn't hold up later revisions" {
+  var restorer = Restorer(Settings { revise_within_ns: 5 * second })
+  restorer.add_device(1, stereo)
+  restorer.push_second(0)
+  expect restorer.release(Int.max_value()).size == 2
+  restorer.push_second(1)
+  expect restorer.release(111 * second) is [:samples(_)]
+  expect restorer.release(116 * second) is [:revision(first), :revision(next)]
+    and first.id == 0
+    and next.id == 1
+}
+
 test "a bad batch is refused" {
   var restorer = with_device()
   restorer.push_second(0)
