@@ -1,7 +1,10 @@
 # Notes
 
 ## Open questions about the spec
-None.
+- **Should a revision say when its times are weak?** The six outcomes can't. A stretch that's `extended`
+  early, because its run ended soon after the first `locked` batch, rests on a young fit. For an hour's
+  backlog that was up to 220 ms out, against 2 ms after the whole window. And a batch that's squeezed for
+  lack of room is still `bridged`. README.md gives both as limits.
 
 ## Rules that must always hold
 1. Within a device's run, every released time is later than the one before.
