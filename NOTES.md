@@ -1,10 +1,10 @@
 # Notes
 
 ## Open questions about the spec
-- **Should a revision say when its times are weak?** The six outcomes can't. A stretch that's `extended`
-  early, because its run ended soon after the first `locked` batch, rests on a young fit. For an hour's
-  backlog that was up to 220 ms out, against 2 ms after the whole window. And a batch that's squeezed for
-  lack of room is still `bridged`. README.md gives both as limits.
+- **Which delay holds a revised batch back from its arrival, if the delay has changed?** It's the one
+  that the `locked` samples beside its stretch were released with, or the lesser if the two differ. So a
+  delay that's set or corrected while a backlog drains puts all of that backlog right. The delay that the
+  batch itself was released with would leave a wrong setting in its revised times.
 
 ## Rules that must always hold
 1. Within a device's run, every released time is later than the one before.
@@ -31,6 +31,10 @@
 14. A run's `locked` and revised times, taken together, increase with its samples, and none is after its
     arrival.
 15. Apart from the revisions, the events are exactly those that come with revisions off.
+16. With a link delay that's set before a device's first batch and never changed, its events are those it
+    would have had with none, at the same releases, except that every time but an arrival is earlier by
+    exactly that delay. Only a revision that would be before -2^63 ns falls short of that.
+17. One device's delay changes nothing for any other device.
 
 ## Other rules
 - A counter that could have begun from zero since the logger's last sample is the sign of a restart. One
@@ -97,8 +101,11 @@
 - A stretch that opens its run is `extended`, back from the first `locked` sample, at the rate that the
   clock last had while it was settled.
 - A batch that's dated in either way is `guessed` if a gap cuts it off from each `locked` side.
-- A revised batch that would end after its arrival ends there. Those before it move back whole, until
-  each ends a nanosecond before the next begins. If they run out of room, the earliest are squeezed.
+- A revised batch that would end after its arrival, less the link's delay, ends there. Those before it
+  move back whole, until each ends a nanosecond before the next begins. If they run out of room, the
+  earliest are squeezed.
+- A revision doesn't say when its times are weak, as when its fit is young or it was squeezed. README.md
+  gives the limits.
 - A stretch's revisions come at the first release `window_ns` after the one that gave the next `locked`
   batch. Once that batch is out, they come as soon as one of them has waited `revise_within_ns`.
 - A batch with no `locked` one after it is `expired` once it has waited `revise_within_ns`, and the rest
@@ -108,3 +115,11 @@
 - A device's revisions come in the order that their batches were released, and before its next `new_run`.
 - If the time given to `release` goes back, a batch has waited at least as long as any that came out
   after it.
+- A link's delay is from 0 to 60 s, and any other is refused with `bad_delay`, after the check for an
+  unknown device. It's 0 each time that a device is added, and lasts through restarts and flushes.
+- A delay replaces the one before, and applies to every batch that's released after it's set. Holds still
+  count from arrivals. A stretch is revised from the `locked` times beside it, as they were released.
+- No delay, or change of one, ends a run, makes a gap, hands a batch back or changes when it's released.
+- Rule 1 outranks a delay that's raised. Batches are squeezed, down to a nanosecond for each sample, until
+  the new times have passed those already released. A lowered delay stretches the next batch, unless a gap
+  comes first. Either is `adjusted`, by the same measure as a change of fit.
