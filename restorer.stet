@@ -12,7 +12,7 @@ import ./src/device {
   Device, are_from, others_stay_in_step, others_stay_kept, was_kept_from_the_start,
   stay_kept_on_delivery,
 }
-import ./src/events { Arrival, Batch, BatchId, DeviceId, Event, Samples, max_time }
+import ./src/events { Arrival, Batch, BatchId, DeviceId, Event, LinkDelay, Samples, max_time }
 import ./src/logger { Logger }
 import ./src/problem { Problem }
 import ./src/promises
@@ -85,6 +85,16 @@ export fn Restorer.add_device(edit self, device: DeviceId, logger: Logger) fails
 
   if @devices.has(device) { fail :duplicate_device }
   @devices[device] = Device(logger.profile(device, @settings))
+  @timeline.set_delay(device, 0)
+}
+
+// Makes a device's times earlier by the least delay of its link, which may be from 0 to 60 s. This
+// replaces any earlier delay, for every batch that's released from now on, and lasts until the
+// device is removed.
+export fn Restorer.set_link_delay(edit self, device: DeviceId, delay_ns: Int) fails Problem {
+  if not @devices.has(device) { fail :unknown_device }
+  delay = LinkDelay.of(delay_ns) else fail :bad_delay
+  @timeline.set_delay(device, delay)
 }
 
 // Takes a copy of a batch, and returns the id that it will come out under. `counter` is the

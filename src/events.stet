@@ -12,6 +12,9 @@ export const max_time = 1 << 62
 
 pub type Arrival = Int where 0 <= it <= max_time
 
+// The least time that a device's batches take to reach the collector, which may be up to a minute.
+pub type LinkDelay = Int where 0 <= it <= 60_000_000_000
+
 // Samples that a device sent together.
 pub data Batch {
   device: DeviceId,
@@ -33,7 +36,8 @@ pub type Quality =
   // Or other batches from about this time contradicted the clock. Or the batch was late, and no
   // later one has shown that the device didn't pause.
   | holdover
-  // The times were stretched or squeezed to get from an earlier fit to a better one.
+  // The times were stretched or squeezed to get from an earlier fit to a better one, or from one
+  // link delay to another.
   | adjusted
 
 // A batch with a time for each of its samples.

@@ -12,6 +12,7 @@ pub table Problem   | message: Str {
   bad_arrival       | "an arrival has to be from 0 to 2^62 ns"
   arrival_went_back | "the arrival is before the device's last one"
   out_of_ids        | "a restorer can't take more than 2^56 batches"
+  bad_delay         | "a link's delay has to be from 0 to 60 s"
 }
 
 Problem is Shown {

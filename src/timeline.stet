@@ -6,7 +6,7 @@ part proofs/timeline
 
 import ./counter { Index }
 import ./events { Batch, BatchId, DeviceId, Event, Gap, NewRun, Quality, Reason, Samples, Unplaced }
-import ./events { Arrival, Outcome, max_time }
+import ./events { Arrival, LinkDelay, Outcome, max_time }
 import ./ledger {
   Ledger, account_for, account_for_a_batch, account_for_a_notice, account_for_notices,
   account_for_an_end, account_for_revisions, as_events,
@@ -45,13 +45,15 @@ pub data Proposal {
   tolerance: Int,
 }
 
-// A device's last released sample.
-data End { run: Size, time: Int }
+// A device's last released sample. `time_with_delay` is the time that it would have had if no
+// link delay had ever been taken out.
+data End { run: Size, time: Int, time_with_delay: Int }
 
 pub type Timeline {
   next_id: BatchId = 0,
   waiting: Map<BatchId, Batch> = Map(),
   ends: Map<DeviceId, End> = Map(),
+  delays: Map<DeviceId, LinkDelay> = Map(),
   ready: List<Event> = [],
   pub readonly gives_revisions: Bool,
   // One for each run that hasn't ended, if it gives them.
@@ -116,6 +118,9 @@ pub fn Timeline.new(gives_revisions: Bool = false) -> Timeline { Timeline { give
 // Call this first in each release, since a batch's wait for its revision counts from then.
 pub fn Timeline.begin_release(edit self, now: Int) { @now = now }
 
+pub fn Timeline.delay_of(self, device: DeviceId) -> LinkDelay { @delays.get(device) else 0 }
+pub fn Timeline.set_delay(edit self, device: DeviceId, delay: LinkDelay) { @delays[device] = delay }
+
 pub fn Timeline.is_out_of_ids(self) -> Bool { @next_id >= max_batches }
 
 // Keeps a batch until it's placed or rejected.
@@ -138,7 +143,8 @@ pub fn Timeline.accept(edit self, profile: Profile, take batch: Batch) -> Ticket
 }
 
 // Gives a waiting batch the times nearest to the proposal that keep its run in order and don't pass
-// its arrival. If there are none, it rejects the batch and returns false.
+// its arrival, and takes its link's delay out of them. If there are none, it rejects the batch and
+// returns false. That's decided first, so that no delay can cost a batch its place.
 pub fn Timeline.place(edit self, id: BatchId, proposal: Proposal) -> Bool {
   proved require @is_waiting(id) and proposal.count == @pushed[id].count
   proved require @may_link(@pushed[id], proposal.link)
@@ -169,8 +175,8 @@ pub fn Timeline.place(edit self, id: BatchId, proposal: Proposal) -> Bool {
   batch = @waiting.swap_remove(id) else panic("a batch is only released once")
   device = batch.device
   end = @ends.get(device)
-  previous: Int? = if proposal.link is :begins_run { none } else { end?.time }
-  (from, to) = span(proposal, previous, batch.arrival_ns) else {
+  previous: End? = if proposal.link is :begins_run { none } else { end }
+  (start, time_with_delay) = span(proposal, previous?.time_with_delay, batch.arrival_ns) else {
     proof account_for_a_notice(
       @ledgers,
       @delivered + @ready,
@@ -181,16 +187,18 @@ pub fn Timeline.place(edit self, id: BatchId, proposal: Proposal) -> Bool {
     return false
   }
 
+  delay = @delay_of(device)
+  (from, to) = follow(previous?.time, start - delay, time_with_delay - delay, proposal)
   times_ns = spread(from, to, proposal.count)
   run = (end?.run else 0) + if previous is none { 1 } else { 0 }
   if previous is none { @ready.push(:new_run(NewRun { device, run })) }
-  if previous is some(after_ns)
+  if previous?.time is some(after_ns)
       and proposal.link is :skips(missing_samples)
       and missing_samples > 0 {
     @ready.push(:gap(Gap { device, run, missing_samples, after_ns, before_ns: times_ns[0] }))
   }
 
-  moved = max((i128(from) - proposal.from).abs(), (i128(to) - proposal.to).abs())
+  moved = max((i128(from) + delay - proposal.from).abs(), (i128(to) + delay - proposal.to).abs())
   quality = if moved > proposal.tolerance { Quality.adjusted } else { proposal.quality }
   samples = Samples { id, batch, run, quality, times_ns }
   spec ledgers = @ledgers
@@ -207,7 +215,7 @@ pub fn Timeline.place(edit self, id: BatchId, proposal: Proposal) -> Bool {
 
   proof account_for_a_batch(ledgers, @ledgers, @delivered + @ready, samples, @gives_revisions)
   @ready.push(:samples(samples))
-  @ends[device] = End { run, time: to }
+  @ends[device] = End { run, time: to, time_with_delay }
   true
 }
 
@@ -297,13 +305,18 @@ fn span(proposal: Proposal, previous: Int?, arrival: Arrival) -> (Int, Int)? {
 
   count = proposal.count
   wanted = min(min(proposal.to, proposal.latest), arrival)
-  unbound = min(proposal.from, wanted - count)
-  last = previous else return (unbound, wanted)
-  if last > arrival - count { return none }
+  if previous is some(last) and last > arrival - count { return none }
+  follow(previous, min(proposal.from, wanted - count), wanted, proposal)
+}
 
-  // Where nothing is missing, a change of fit is spread over the batch, so the times have no step.
-  from = if proposal.link is :skips(0) { last } else { max(last, unbound) }
-  (from, max(wanted, from + count))
+// Bends a span to come after `previous`, with a nanosecond for each of the proposal's samples.
+fn follow(previous: Int?, from: Int, to: Int, proposal: Proposal) -> (Int, Int) {
+  last = previous else return (from, to)
+
+  // Where nothing is missing, a change of fit or of delay is spread over the batch, so the times
+  // have no step.
+  start = if proposal.link is :skips(0) { last } else { max(last, from) }
+  (start, max(to, start + proposal.count))
 }
 
 // Returns `count` evenly spaced times that are after `from` and end at `to`.

@@ -2,7 +2,7 @@
 // compare the restorer's answers with the truth.
 
 import ../restorer { Restorer, default_settings }
-import ../src/events { Event, Quality, Times }
+import ../src/events { DeviceId, Event, Quality, Times }
 import ../src/logger { Logger }
 import ../src/settings { Settings }
 
@@ -27,6 +27,10 @@ pub const quick = Logger { ..narrow, ticks_per_second: 3200, samples_per_second:
 data Taken { boot: Int, counter: u64, first_ns: Int, last_ns: Int }
 data Delivery { batch: Int, arrival: Int }
 
+// Something else that the collector does to the logger's device, and when.
+pub type Call = set_delay(Int) | flush | remove_and_add
+data Planned { call: Call, at: Int }
+
 pub type Bench {
   logger: Logger,
   batch_size: Int,
@@ -36,9 +40,12 @@ pub type Bench {
   // A sample really takes this long, which is 40 ppm more than it should.
   pub period_ns: Int = ms + 40,
   pub settings: Settings = default_settings(),
+  // The least delay of the link, which every batch has on top of its own.
+  pub link_ns: Int = 0,
   boot: Int = 1,
   taken: List<Taken> = [],
   deliveries: List<Delivery> = [],
+  plans: List<Planned> = [],
 }
 
 // The logger has been running for `uptime_ms` already, if it takes a sample each millisecond.
@@ -87,7 +94,7 @@ pub fn Bench.drain(edit self, batches: Int, from: Int, pace: Int, resent: Int = 
   first = @taken.size - resent
   for i in 0..batches {
     if i >= resent { @take_batch() }
-    @deliver(first + i, max(from + i * pace - @taken[first + i].last_ns, 0))
+    @deliver(first + i, max(from + i * pace - @taken[first + i].last_ns - @link_ns, 0))
   }
 }
 
@@ -120,7 +127,7 @@ pub fn Bench.repeat(edit self, sent: Int, delay: Int) {
 }
 
 fn Bench.deliver(edit self, batch: Int, delay: Int) {
-  @deliveries.push(Delivery { batch, arrival: @taken[batch].last_ns + delay })
+  @deliveries.push(Delivery { batch, arrival: @taken[batch].last_ns + @link_ns + delay })
 }
 
 pub fn Bench.restart(edit self, downtime: Int, sample: Int = 0) {
@@ -131,6 +138,9 @@ pub fn Bench.restart(edit self, downtime: Int, sample: Int = 0) {
 
 // Stops sampling, and then goes on from the same counter.
 pub fn Bench.pause(edit self, time: Int) { @now += time }
+
+// Has `record` make a call before its first release from `at` on. Plan calls in order.
+pub fn Bench.plan(edit self, call: Call, at: Int = 0) { @plans.push(Planned { call, at }) }
 
 pub data Outcome {
   runs: Int = 0,
@@ -170,15 +180,35 @@ pub type Ending = flush | remove
 // Releases every 250 ms from the first arrival, after pushing all that has arrived, and ends the
 // run in place of the first release from `until` on.
 pub fn Bench.record(self, until: Int, ending: Ending = :flush) -> List<Dated> {
-  var restorer = Restorer(@settings), log = List<Dated>()
-  restorer.add_device(1, @logger)
-  var deliveries = Deque.of(@deliveries.sorted_by(delivery => delivery.arrival))
-  var now = deliveries[0].arrival
+  record_together([self], until, ending)
+}
+
+// Does that for several loggers, as devices 1, 2 and so on, under the first one's settings.
+pub fn record_together(benches: [Bench], until: Int, ending: Ending = :flush) -> List<Dated> {
+  var restorer = Restorer(benches[0].settings), log = List<Dated>(), now = until
+  var deliveries = List<Deque<Delivery>>(), plans = benches.map(bench => Deque.of(copy bench.plans))
+  for i, bench in benches {
+    restorer.add_device(u32(i + 1), bench.logger)
+    deliveries.push(Deque.of(bench.deliveries.sorted_by(delivery => delivery.arrival)))
+    now = min(now, deliveries[i][0].arrival)
+  }
+
   while now < until {
-    while deliveries.first() is some(next) and next.arrival <= now {
-      values = List.filled(@batch_size, i32(next.batch))
-      _ = restorer.push(1, @taken[next.batch].counter, next.arrival, values)
-      deliveries.pop_front()
+    for i, bench in benches {
+      device = u32(i + 1)
+      while plans[i].first() is some(next) and next.at <= now {
+        for event in take bench.make(next.call, device, edit restorer) {
+          log.push(Dated { event, at: now })
+        }
+
+        plans[i].pop_front()
+      }
+
+      while deliveries[i].first() is some(next) and next.arrival <= now {
+        values = List.filled(bench.batch_size, i32(next.batch))
+        _ = restorer.push(device, bench.taken[next.batch].counter, next.arrival, values)
+        deliveries[i].pop_front()
+      }
     }
 
     for event in take restorer.release(now) { log.push(Dated { event, at: now }) }
@@ -188,6 +218,21 @@ pub fn Bench.record(self, until: Int, ending: Ending = :flush) -> List<Dated> {
   rest = if ending is :flush { restorer.flush() } else { restorer.remove_device(1) }
   for event in take rest { log.push(Dated { event, at: now }) }
   log
+}
+
+fn Bench.make(self, call: Call, device: DeviceId, edit restorer: Restorer) -> List<Event> {
+  match call {
+    :set_delay(ns) => {
+      restorer.set_link_delay(device, ns)
+      []
+    }
+    :flush => restorer.flush()
+    :remove_and_add => {
+      events = restorer.remove_device(device)
+      restorer.add_device(device, @logger)
+      events
+    }
+  }
 }
 
 // How far times are from those at which a batch was really taken.
