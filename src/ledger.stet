@@ -3,7 +3,7 @@
 part proofs/ledger
 
 import ./counter { Index }
-import ./events { BatchId, DeviceId, Event, Outcome, Revision, Samples, Times }
+import ./events { BatchId, DeviceId, Event, LinkDelay, Outcome, Revision, Samples, Times }
 import ./line { Drift }
 import ./logger { Profile }
 import ./promises
@@ -39,8 +39,16 @@ pub type Ledger {
 
 pub fn Ledger.new(first: Samples) -> Ledger { Ledger { run: first.run, segment: first.id } }
 
-// Notes a batch that's being released. `index` is the number of its first sample.
-pub fn Ledger.add(edit self, samples: Samples, index: Index, follows_gap: Bool, now: Int) {
+// Notes a batch that's being released. `index` is the number of its first sample, and `delay` has
+// been taken out of its times.
+pub fn Ledger.add(
+  edit self,
+  samples: Samples,
+  index: Index,
+  follows_gap: Bool,
+  delay: LinkDelay,
+  now: Int,
+) {
   spec released = times_of(samples)
   proved require not samples.times_ns.is_empty()
     and released.first_ns <= released.last_ns <= samples.batch.arrival_ns
@@ -56,8 +64,8 @@ pub fn Ledger.add(edit self, samples: Samples, index: Index, follows_gap: Bool, 
   if follows_gap { @segment = samples.id }
 
   count = samples.times_ns.size
-  first = Side { index, time: samples.times_ns[0], segment: @segment }
-  last = Side { index: index + count - 1, time: samples.times_ns[count - 1], segment: @segment }
+  first = Side { index, time: samples.times_ns[0], segment: @segment, delay }
+  last = Side { ..first, index: index + count - 1, time: samples.times_ns[count - 1] }
   if samples.quality == :locked { return @add_lock(Lock { first, last, released_at: now }) }
 
   backdate(edit @owed, now)

@@ -20,6 +20,7 @@ data Placed {
   last: Int,
   times: Times,
   arrival: Int,
+  delay: Int,
   gaps: Int,
   released_at: Int,
 }
@@ -104,9 +105,11 @@ fn Model.times_of(self, stretch: [Int], before: Placed?, after: Placed) -> List<
     last_ns: time_of(@placed[id].last, before, after),
   })
 
+  delay = if before is some(side) and side.delay < after.delay { side.delay } else { after.delay }
   for _ in stretch {
     for at, id in stretch {
-      limit = min(@placed[id].arrival, (dated.get(at + 1)?.first_ns else after.times.first_ns) - 1)
+      sent_by = @placed[id].arrival - delay
+      limit = min(sent_by, (dated.get(at + 1)?.first_ns else after.times.first_ns) - 1)
       late = max(dated[at].last_ns - limit, 0)
       dated[at] = Times { first_ns: dated[at].first_ns - late, last_ns: dated[at].last_ns - late }
     }
@@ -122,7 +125,8 @@ fn Model.times_of(self, stretch: [Int], before: Placed?, after: Placed) -> List<
   dated
 }
 
-// Draws the batch after `last`. Its times may be on the clock, a step off it, or squeezed.
+// Draws the batch after `last`. Its times may be on the clock, a step off it, or squeezed. The
+// link's delay is 0 at first, and may change at any batch.
 fn draw_batch(last: Placed?, now: Int, edit rng: random.Rng) -> Placed {
   missing = if last is not none and rng.chance(0.2) { rng.between(1, 30) } else { 0 }
   first = (last?.last else -1) + 1 + missing
@@ -133,12 +137,14 @@ fn draw_batch(last: Placed?, now: Int, edit rng: random.Rng) -> Placed {
   soonest = (last?.times.last_ns else 0) + 1
   first_ns = if is_squeezed { soonest } else { max(first * ms + offset, soonest) }
   last_ns = first_ns + (count - 1) * if is_squeezed { 1 } else { ms }
+  delay = if rng.chance(0.05) { rng.below(1 << rng.below(28)) } else { last?.delay else 0 }
   Placed {
     is_locked,
     first,
     last: first + count - 1,
     times: Times { first_ns, last_ns },
     arrival: last_ns + rng.below(1 << rng.below(28)),
+    delay,
     gaps: (last?.gaps else 0) + min(missing, 1),
     released_at: now,
   }
@@ -176,6 +182,7 @@ test "every revision has the outcome and times that the model gives, and comes w
         samples_of(model.placed.size, placed),
         placed.first,
         placed.gaps != last?.gaps,
+        placed.delay,
         now,
       )
       model.placed.push(placed)

@@ -1,7 +1,7 @@
 // Dates a stretch of batches that weren't locked, from the locked samples beside it.
 
 import ./counter { Index, Wide, max_index, second }
-import ./events { Arrival, BatchId, Outcome, Revision, Times, max_time }
+import ./events { Arrival, BatchId, LinkDelay, Outcome, Revision, Times, max_time }
 import ./line { Drift, Estimate, billion }
 import ./logger { Profile }
 import ./promises
@@ -24,8 +24,8 @@ pub data Owed {
 // The number of any sample in a batch that has an index.
 type SampleIndex = Wide where -max_index <= it <= max_index + (1 << 56)
 
-// The nearest locked sample on one side of a stretch.
-pub data Side { index: SampleIndex, time: ReleasedTime, segment: BatchId }
+// The nearest locked sample on one side of a stretch, and the delay that was taken out of its time.
+pub data Side { index: SampleIndex, time: ReleasedTime, segment: BatchId, delay: LinkDelay }
 
 // `before` is none if the stretch opens its run.
 pub data Stretch { before: Side?, after: Side }
@@ -111,7 +111,12 @@ fn Stretch.time_of(self, index: SampleIndex, pace: Pace) -> Estimate {
 // Every time in the stretch has to be after this.
 pub fn Stretch.floor(self) -> Int { @before?.time else Int.min_value() }
 
-// Dates batches at that pace, and moves each back as far as its arrival and the next batch need.
+// The least that a batch of the stretch is taken to have been delayed. It comes from the sides, so
+// that a delay which was set earlier or later can't pull the batches away from them.
+fn Stretch.delay(self) -> LinkDelay { min(@before?.delay else @after.delay, @after.delay) }
+
+// Dates batches at that pace, and moves each back as far as the next batch and its own arrival,
+// less the delay, need.
 fn Stretch.fit(self, batches: [Owed], pace: Pace) -> List<Times> {
   proved require @has_room_for(batches)
   claim @may_date(batches, result)
@@ -140,7 +145,7 @@ fn Stretch.fit(self, batches: [Owed], pace: Pace) -> List<Times> {
 
     wanted = @time_of(owed.index + owed.count - 1, pace)
     length = max(wanted - @time_of(owed.index, pace), owed.count - 1)
-    last_ns = Int(max(min(wanted, min(owed.arrival, next_ns - 1)), squeezed_end))
+    last_ns = Int(max(min(wanted, min(owed.arrival - @delay(), next_ns - 1)), squeezed_end))
     squeezed_end -= owed.count
     next_ns = Int(max(last_ns - length, squeezed_end + 1))
     fitted.push(Times { first_ns: next_ns, last_ns })

@@ -12,7 +12,9 @@ const profile = Profile {
   settings: Settings {},
 }
 
-fn side(index: Int, time: Int, segment: Int = 0) -> Side { Side { index, time, segment } }
+fn side(index: Int, time: Int, segment: Int = 0, delay: Int = 0) -> Side {
+  Side { index, time, segment, delay }
+}
 
 // A batch of ten samples.
 fn batch(index: Int, arrival: Int = max_time, segment: Int = 0) -> Owed {
@@ -60,6 +62,12 @@ test "a batch moves back to its arrival, and those before it only as far as orde
     (18 * ms + ms / 2, 27 * ms + ms / 2),
     (30 * ms, 39 * ms),
   ]
+}
+
+test "a batch ends by its arrival less the lesser of its sides' delays" {
+  (first, last) = each((2 * ms, 2 * ms), (2 * ms, 7 * ms), (7 * ms, 2 * ms))
+  stretch = Stretch { before: side(0, 0, delay: first), after: side(40, 40 * ms, delay: last) }
+  expect stretch.spans([batch(20, arrival: 30 * ms)]) == [(19 * ms, 28 * ms)]
 }
 
 test "the earliest batches are squeezed if there's no room to move back" {

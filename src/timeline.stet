@@ -210,7 +210,7 @@ pub fn Timeline.place(edit self, id: BatchId, proposal: Proposal) -> Bool {
   )
   if @gives_revisions {
     edit ledger = @ledgers.get_or_insert(device, Ledger(samples))
-    ledger.add(samples, proposal.index, follows_gap: proposal.link is not :skips(0), @now)
+    ledger.add(samples, proposal.index, follows_gap: proposal.link is not :skips(0), delay, @now)
   }
 
   proof account_for_a_batch(ledgers, @ledgers, @delivered + @ready, samples, @gives_revisions)

@@ -5,6 +5,7 @@ import ../src/events { DeviceId, Gap, Samples, Times }
 import ../src/settings { Settings }
 import ./backlogs { opened_with }
 import ./bench { Bench, Call, Dated, ms, narrow, record_together, second }
+import ./revisions { Group, groups_in, revisions_in }
 
 fn on_a_link(batches: Int, link_ns: Int = 40 * ms, set_to: Int? = 40 * ms) -> Bench {
   var bench = opened_with(0)
@@ -162,4 +163,65 @@ test "a bad delay is refused, and changes nothing" {
 
   log.append(restorer.flush().map(event => Dated { event, at: 1061 * second }))
   expect batches_in(log).size == 600 and are_right(on_a_link(600), batches_in(log))
+}
+
+// Whether there are revisions, and all have times within 0.1 ms of the truth.
+fn are_revised_right(bench: Bench, log: [Dated]) -> Bool {
+  revisions = revisions_in(log).map(given => given.revision)
+  not revisions.is_empty() and revisions.all(revision => {
+    revision.times is some(times) and bench.error_of(revision.id, times) <= ms / 10
+  })
+}
+
+test "a backlog is revised without the delay" {
+  var bench = on_a_link(0)
+  bench.settings.revise_within_ns = 7200 * second
+  bench.drain(6000, from: 1300 * second, pace: 10 * ms)
+  log = bench.record(until: 1700 * second)
+  expect batches_in(log).size == 6000 and are_right(bench, batches_in(log)[3182..])
+  expect groups_in(log) == [Group { first: 0, last: 3181, outcome: :extended, at_ms: 1457_500 }]
+  expect are_revised_right(bench, log)
+}
+
+// Its first 20 batches would be dated back to after their arrivals.
+fn with_an_early_pause(set_to: Int?) -> Bench {
+  var bench = on_a_link(20, set_to: set_to)
+  bench.settings.revise_within_ns = 7200 * second
+  bench.pause(30 * second)
+  bench.send_promptly(9000)
+  bench
+}
+
+test "a revised batch ends by its arrival less the delay" {
+  bench = with_an_early_pause(set_to: 40 * ms)
+  log = bench.record(until: 2100 * second)
+  expect groups_in(log) is [group]
+    and group == Group { first: 0, last: 5960, outcome: :extended, at_ms: group.at_ms }
+  expect are_revised_right(bench, log)
+  batches = batches_in(log)
+  for id, given in revisions_in(log) {
+    expect given.revision.times?.last_ns == batches[id].batch.arrival_ns - 40 * ms
+  }
+}
+
+test "a delay that's set or corrected before a stretch ends puts all of it right" {
+  var bench = with_an_early_pause(set_to: each(none, some(60 * second)))
+  bench.plan(:set_delay(40 * ms), at: 1100 * second)
+  expect are_revised_right(bench, bench.record(until: 2100 * second))
+}
+
+test "a delay that's changed after a stretch ends leaves its revisions alone" {
+  var bench = with_an_early_pause(set_to: 40 * ms)
+  unchanged = revisions_in(bench.record(until: 2100 * second))
+  bench.plan(:set_delay(each(0, 60 * second)), at: 1700 * second)
+  expect unchanged[0].at > 1700 * second
+  expect revisions_in(bench.record(until: 2100 * second))[..5961] == unchanged
+}
+
+test "a batch that a change of delay stretched is stepped, since its sides disagree" {
+  var bench = on_a_link(600, link_ns: 25 * ms)
+  bench.settings.revise_within_ns = 7200 * second
+  bench.plan(:set_delay(25 * ms), at: 1030 * second)
+  expect groups_in(bench.record(until: 1160 * second))
+    == [Group { first: 288, last: 288, outcome: :stepped, at_ms: 1150_124 }]
 }

@@ -20,9 +20,9 @@ fn after_five_minutes_down(batches: Int, within: Int = 7200 * second) -> Bench {
   bench
 }
 
-data Given { revision: Revision, at: Int }
+pub data Given { revision: Revision, at: Int }
 
-fn revisions_in(log: [Dated]) -> List<Given> {
+pub fn revisions_in(log: [Dated]) -> List<Given> {
   log.filter_map(dated => if dated.event is :revision(revision) {
     Given { revision, at: dated.at }
   } else {
@@ -31,9 +31,9 @@ fn revisions_in(log: [Dated]) -> List<Given> {
 }
 
 // Batches `first` to `last` of a run were revised in turn, with one outcome, and at one time.
-data Group { run: Int = 1, first: Int, last: Int, outcome: Outcome, at_ms: Int }
+pub data Group { run: Int = 1, first: Int, last: Int, outcome: Outcome, at_ms: Int }
 
-fn groups_in(log: [Dated]) -> List<Group> {
+pub fn groups_in(log: [Dated]) -> List<Group> {
   var groups = List<Group>()
   for given in revisions_in(log) {
     Revision { run, id, outcome, .. } = given.revision
