@@ -1,11 +1,13 @@
 // A link's measured delay is taken out of its logger's times.
 
+import random
 import ../restorer { Restorer }
 import ../src/events { DeviceId, Gap, Samples, Times }
 import ../src/settings { Settings }
 import ./backlogs { opened_with }
 import ./bench { Bench, Call, Dated, ms, narrow, record_together, second }
-import ./revisions { Group, groups_in, revisions_in }
+import ./revisions { Group, audit_log, draw_network, groups_in, revisions_in }
+import ./undelayed { device_of, earlier_by, expect_only_times_to_differ }
 
 fn on_a_link(batches: Int, link_ns: Int = 40 * ms, set_to: Int? = 40 * ms) -> Bench {
   var bench = opened_with(0)
@@ -13,6 +15,10 @@ fn on_a_link(batches: Int, link_ns: Int = 40 * ms, set_to: Int? = 40 * ms) -> Be
   if set_to is some(ns) { bench.plan(:set_delay(ns)) }
   bench.send_promptly(batches)
   bench
+}
+
+fn events_of(device: DeviceId, log: [Dated]) -> List<Dated> {
+  log.filter(dated => device_of(dated.event) == device)
 }
 
 fn batches_in(log: [Dated], device: DeviceId = 1) -> List<Samples> {
@@ -57,11 +63,7 @@ test "loggers on a fast link and a slow one agree" {
 
   unset = record_together([near, on_a_link(600, set_to: none)], until: 1070 * second)
   expect batches_in(unset, 2)[0].times_ns[0] == 1000_040 * ms
-  expect without_batches_of(2, unset) == without_batches_of(2, log)
-}
-
-fn without_batches_of(device: DeviceId, log: [Dated]) -> List<Dated> {
-  log.filter(dated => dated.event is not :samples(samples) or samples.batch.device != device)
+  expect events_of(1, unset) == events_of(1, log)
 }
 
 test "both ends of a gap are earlier too" {
@@ -224,4 +226,32 @@ test "a batch that a change of delay stretched is stepped, since its sides disag
   bench.plan(:set_delay(25 * ms), at: 1030 * second)
   expect groups_in(bench.record(until: 1160 * second))
     == [Group { first: 288, last: 288, outcome: :stepped, at_ms: 1150_124 }]
+}
+
+test "a steady delay just shifts the times, through backlogs, losses, pauses and restarts" (
+  seed: u32,
+) {
+  var rng = random.new(seed)
+  var bench = draw_network(edit rng)
+  until = bench.now + 20 * second
+  undelayed = bench.record(until)
+  delay = rng.below(60 * second + 1) >> rng.below(16)
+  bench.plan(:set_delay(delay))
+  expect bench.record(until)
+    == undelayed.map(dated => Dated { ..dated, event: earlier_by(delay, dated.event) })
+}
+
+test "a changing delay changes only times, and revisions keep their rules" (seed: u32) {
+  var rng = random.new(seed)
+  var bench = draw_network(edit rng), at = 1000 * second
+  until = bench.now + 20 * second
+  undelayed = bench.record(until)
+  while at < until {
+    bench.plan(:set_delay(rng.below(60 * second + 1) >> rng.below(20)), at)
+    at += rng.below(30 * second)
+  }
+
+  log = bench.record(until)
+  audit_log(log, bench.settings.revise_within_ns, until)
+  expect_only_times_to_differ(log.map(dated => dated.event), undelayed.map(dated => dated.event))
 }

@@ -2,10 +2,11 @@
 
 import random
 import ../restorer { Restorer }
-import ../src/events { Batch, Event, max_time }
+import ../src/events { Batch, Event, LinkDelay, max_time }
 import ../src/logger { Logger }
 import ../src/settings { Settings }
 import ./audit { Audit, without_revisions }
+import ./undelayed { device_of, earlier_by, expect_only_times_to_differ, is_near_the_start_of_time }
 
 type Which = u32 where it < 2
 type Samples = Int where 1 <= it <= 20
@@ -14,7 +15,14 @@ type Span = Int where 1 <= it <= Int.max_value()
 // Times are drawn as powers of two, so that every scale comes up.
 type Scale = Int where 0 <= it <= 62
 type Jump = none_lost | ahead(u8) | back(u8) | to(u64)
-type Step = push(Which, Jump, Samples) | pass(Scale) | release | release_at(Int) | flush
+
+type Step =
+  | push(Which, Jump, Samples)
+  | pass(Scale)
+  | release
+  | release_at(Int)
+  | flush
+  | set_delay(Which, LinkDelay)
 
 table Kind | bits: u8 | ticks: u32    | rate: u32   | drift_ppm: u32 {
   ordinary | 16       | 1000          | 1000        | 100
@@ -65,34 +73,63 @@ fn Model.check_off(edit self, id: Int, batch: Batch) {
   @is_out[id] = true
 }
 
-// A restorer, and one that gets the same calls with revisions off.
-type Pair { restorer: Restorer, plain: Restorer, audit: Audit }
+// A restorer, one that gets the same calls with revisions off, and one that's given no delays.
+type Trio {
+  restorer: Restorer,
+  plain: Restorer,
+  undelayed: Restorer,
+  audit: Audit,
+  has_sent: [Bool; 2] = [false, false],
+  // Each device's delay, unless it has been set since its first batch.
+  steady_delays: [Int?; 2] = [0, 0],
+}
 
-fn Pair.new(settings: Settings, logger: Logger) -> Pair {
+fn Trio.new(settings: Settings, logger: Logger) -> Trio {
   var restorer = Restorer(settings), plain = Restorer(Settings { ..settings, revise_within_ns: 0 })
   for device in 0..2 {
     restorer.add_device(u32(device), logger)
     plain.add_device(u32(device), logger)
   }
 
-  Pair { restorer, plain, audit: Audit(settings.revise_within_ns) }
+  Trio { restorer, plain, undelayed: copy restorer, audit: Audit(settings.revise_within_ns) }
 }
 
-fn Pair.push(edit self, device: Which, counter: u64, now: Int, values: [i32]) -> Int {
+fn Trio.push(edit self, device: Which, counter: u64, now: Int, values: [i32]) -> Int {
+  @has_sent[device] = true
+  _ = @undelayed.push(device, counter, now, values)
   _ = @plain.push(device, counter, now, values)
   @restorer.push(device, counter, now, values)
 }
 
-fn Pair.release(edit self, now: Int) -> List<Event> {
+fn Trio.set_delay(edit self, device: Which, delay: Int) {
+  @restorer.set_link_delay(device, delay)
+  @plain.set_link_delay(device, delay)
+  @steady_delays[device] = if @has_sent[device] { none } else { delay }
+}
+
+fn Trio.compare(self, events: [Event], undelayed: [Event]) {
+  expect_only_times_to_differ(events, undelayed)
+  for device, steady in @steady_delays {
+    delay = steady else continue
+    others = undelayed.filter(event => device_of(event) == device)
+    if delay > 0 and others.any(is_near_the_start_of_time) { continue }
+    expect events.filter(event => device_of(event) == device)
+      == others.map(event => earlier_by(delay, event))
+  }
+}
+
+fn Trio.release(edit self, now: Int) -> List<Event> {
   events = @restorer.release(now)
   expect without_revisions(events) == @plain.release(now)
+  @compare(events, @undelayed.release(now))
   @audit.check(events, now)
   events
 }
 
-fn Pair.flush(edit self) -> List<Event> {
+fn Trio.flush(edit self) -> List<Event> {
   events = @restorer.flush()
   expect without_revisions(events) == @plain.flush()
+  @compare(events, @undelayed.flush())
   @audit.check_flush(events)
   events
 }
@@ -106,7 +143,7 @@ fn play(settings: Settings, kind: Kind, steps: [Step]) {
     max_drift_ppm: kind.drift_ppm,
   }
 
-  var restorer = Pair(settings, logger), model = Model {}, now = 0, counters: [u64; 2] = [0, 0]
+  var restorer = Trio(settings, logger), model = Model {}, now = 0, counters: [u64; 2] = [0, 0]
   for step in steps {
     match step {
       :push(device, jump, count) => {
@@ -132,6 +169,7 @@ fn play(settings: Settings, kind: Kind, steps: [Step]) {
       }
       :release_at(time) => model.check(restorer.release(time))
       :flush => model.check(restorer.flush())
+      :set_delay(device, delay) => restorer.set_delay(device, delay)
     }
   }
 
@@ -174,10 +212,13 @@ fn draw_jump(edit rng: random.Rng) -> Jump {
   }
 }
 
+fn draw_delay(edit rng: random.Rng) -> Int { rng.below(60_000_000_001) >> rng.below(37) }
+
 // Generated steps seldom lock a clock. These keep near the logger's pace, under settings that lock
 // one quickly.
-test "revisions keep their rules while two clocks are locked and lost" (kind: Kind, seed: u32) {
+fn play_near_the_pace(kind: Kind, seed: u32, sets_delays: Bool) {
   var rng = random.new(seed), steps = List<Step>()
+  if sets_delays { steps.push(:set_delay(0, draw_delay(edit rng))) }
   period = 1_000_000_000 / Int(kind.rate)
   scale = max(period.to_radix(2, 0).size - 1, 0)
   for _ in 0..200 {
@@ -190,6 +231,7 @@ test "revisions keep their rules while two clocks are locked and lost" (kind: Ki
       0 => steps.push(:flush)
       1 => steps.push(:release_at(rng.below(1 << rng.below(63))))
       2..=60 => steps.push(:release)
+      61..=65 if sets_delays => steps.push(:set_delay(1, draw_delay(edit rng)))
       else => {}
     }
   }
@@ -206,4 +248,15 @@ test "revisions keep their rules while two clocks are locked and lost" (kind: Ki
   }
 
   play(settings, kind, steps)
+}
+
+test "revisions keep their rules while two clocks are locked and lost" (kind: Kind, seed: u32) {
+  play_near_the_pace(kind, seed, sets_delays: false)
+}
+
+test "one device's delay just shifts its times, while the other's keeps changing" (
+  kind: Kind,
+  seed: u32,
+) {
+  play_near_the_pace(kind, seed, sets_delays: true)
 }

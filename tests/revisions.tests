@@ -200,13 +200,11 @@ test "a clock that's being fitted afresh dates a backlog at the rate that it had
   expect are_right(bench, opening)
 }
 
-test "revisions keep their rules through backlogs, losses, pauses and restarts" (seed: u32) {
-  var rng = random.new(seed)
+pub fn draw_network(edit rng: random.Rng) -> Bench {
   var bench = opened_with(rng.between(1, 60), [narrow, quick, wide][rng.below(3)])
   bench.settings.window_ns = rng.between(4, 40) * second
   bench.settings.longest_congestion_ns = rng.between(5, 30) * second
-  within = second << rng.below(8)
-  bench.settings.revise_within_ns = within
+  bench.settings.revise_within_ns = second << rng.below(8)
   for _ in 0..4 {
     match rng.below(5) {
       0 => bench.lose(rng.below(100))
@@ -220,8 +218,10 @@ test "revisions keep their rules through backlogs, losses, pauses and restarts" 
     bench.send(rng.below(100), _ => rng.below(1 << rng.below(28)))
   }
 
-  until = bench.now + 20 * second
-  log = bench.record(until)
+  bench
+}
+
+pub fn audit_log(log: [Dated], within: Int, until: Int) {
   var audit = Audit(within)
   for call in log.chunks_by(dated => dated.at) {
     events = call.map(dated => dated.event)
@@ -229,6 +229,14 @@ test "revisions keep their rules through backlogs, losses, pauses and restarts" 
   }
 
   audit.check_flush([])
+}
+
+test "revisions keep their rules through backlogs, losses, pauses and restarts" (seed: u32) {
+  var rng = random.new(seed)
+  var bench = draw_network(edit rng)
+  until = bench.now + 20 * second
+  log = bench.record(until)
+  audit_log(log, bench.settings.revise_within_ns, until)
   bench.settings.revise_within_ns = 0
   expect bench.record(until) == log.filter(dated => dated.event is not :revision(_))
 }
