@@ -1,6 +1,7 @@
-// A small collector, with four simulated loggers in place of the network. All four feel the same
+// A small collector, with five simulated loggers in place of the network. All five feel the same
 // knock on the telescope's pier, and it prints when each of them says that was. For one, the knock
-// is in a five-minute backlog, whose times are wrong until they're revised.
+// is in a five-minute backlog, whose times are wrong until they're revised. Another is on a slow
+// link, whose delay is taken out.
 #include <inttypes.h>
 #include <stdio.h>
 #include <stdlib.h>
@@ -10,7 +11,7 @@
 #define SECOND (1000 * MS)
 #define KNOCK_AT (75 * SECOND)
 
-enum { LOGGERS = 4, RATE = 2000, BATCH_SIZE = 200, KNOCK = 1000 };
+enum { LOGGERS = 5, RATE = 2000, BATCH_SIZE = 200, KNOCK = 1000 };
 
 // ---- The simulated loggers, which a real collector replaces with its sockets ----
 
@@ -20,6 +21,7 @@ typedef struct {
   int64_t stall_from;  // Nothing gets through for the 8 s after this. Zero means never.
   int64_t restart_at;  // It's off for the 3 s after this. Zero means never.
   int64_t link_up_at;  // It keeps its batches until this, and then sends one every 10 ms.
+  int64_t link_ns;     // The least delay of its link, as an engineer measured it.
   int64_t time;        // When it really takes the next batch's first sample.
   int64_t arrival;     // When that batch reaches the collector.
   uint16_t counter;
@@ -30,6 +32,7 @@ static Logger loggers[LOGGERS] = {
     {.name = "dome drive", .period_ns = 499985, .counter = 123, .stall_from = 70 * SECOND},
     {.name = "chiller", .period_ns = 500005, .counter = 4567, .restart_at = 40 * SECOND},
     {.name = "pier", .period_ns = 500012, .counter = 31000, .link_up_at = 300 * SECOND},
+    {.name = "wind screen", .period_ns = 499992, .counter = 9000, .link_ns = 40 * MS},
 };
 
 // Unlike rand(), this gives the same numbers on every system.
@@ -46,7 +49,7 @@ static void schedule_batch(Logger *logger) {
     logger->restart_at = 0;
   }
 
-  int64_t delay = random_below(random_below(4) == 0 ? MS / 10 : 30 * MS);
+  int64_t delay = logger->link_ns + random_below(random_below(4) == 0 ? MS / 10 : 30 * MS);
   int64_t arrival = logger->time + (BATCH_SIZE - 1) * logger->period_ns + delay;
   int64_t stall_end = logger->stall_from + 8 * SECOND;
   if (logger->stall_from && logger->stall_from <= arrival && arrival < stall_end) arrival = stall_end;
@@ -176,6 +179,8 @@ int main(void) {
   for (uint32_t device = 0; device < LOGGERS; device++) {
     restorer_NothingOrProblem added = restorer_Restorer_add_device(restorer, device, &model);
     if (added.kind == restorer_NothingOrProblem_failed) give_up(added.failed);
+    restorer_NothingOrProblem set = restorer_Restorer_set_link_delay(restorer, device, loggers[device].link_ns);
+    if (set.kind == restorer_NothingOrProblem_failed) give_up(set.failed);
     schedule_batch(&loggers[device]);
   }
 

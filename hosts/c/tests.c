@@ -46,6 +46,10 @@ static void bad_input_is_refused_and_does_not_abort(void) {
   EXPECT(is_refused(restorer_Restorer_push(&restorer, 9, 0, 0, sample), restorer_Problem_unknown_device));
   EXPECT(is_refused(restorer_Restorer_push(&restorer, 0, 0, 0, nothing), restorer_Problem_bad_batch_size));
   EXPECT(is_refused(restorer_Restorer_push(&restorer, 0, 0, INT64_MIN, sample), restorer_Problem_bad_arrival));
+  restorer_NothingOrProblem set = restorer_Restorer_set_link_delay(&restorer, 0, 60 * SECOND + 1);
+  EXPECT(set.kind == restorer_NothingOrProblem_failed && set.failed == restorer_Problem_bad_delay);
+  set = restorer_Restorer_set_link_delay(&restorer, 9, INT64_MIN);
+  EXPECT(set.kind == restorer_NothingOrProblem_failed && set.failed == restorer_Problem_unknown_device);
 
   // It's dropped with a batch still held, which mustn't leak.
   EXPECT(restorer_Restorer_push(&restorer, 0, 0, 0, sample).kind == restorer_IntOrProblem_ok);
@@ -162,14 +166,16 @@ static void check_revisions(const Load *load, restorer_EventList events, Tally *
 }
 
 // The backlog drains at ten times the sampling pace, and the logger then goes on for three minutes.
-static Tally revises_an_hour_of_single_samples(const char *name, int64_t revise_within_ns) {
+static Tally revises_an_hour_of_single_samples(const char *name, int64_t revise_within_ns, int64_t link_ns) {
   clock_t start = clock();
   Load load = {.rate = 500, .seconds = 4180};
   restorer_Restorer restorer = with_loggers(1, load.rate, revise_within_ns);
+  EXPECT(restorer_Restorer_set_link_delay(&restorer, 0, link_ns).kind == restorer_NothingOrProblem_ok);
   Tally tally = {0};
   for (int64_t sample = 0; sample < load.seconds * load.rate; sample++) {
     int64_t arrival = true_time(&load, 3600 * load.rate) + sample * SECOND / load.rate / 10;
     if (arrival < true_time(&load, sample)) arrival = true_time(&load, sample);
+    arrival += link_ns;
     uint32_t counter = sample * 1000000 / load.rate;
     restorer_I32Slice batch = {(int32_t[]){1, 2, 3}, 3};
     EXPECT(restorer_Restorer_push(&restorer, 0, counter, arrival, batch).kind == restorer_IntOrProblem_ok);
@@ -189,7 +195,8 @@ int main(void) {
   keeps_up_with((Load){"a logger at 25600 Hz for ten hours", 1, 25600, 2048, 36000, false});
   keeps_up_with((Load){"a sample in each batch at 10000 Hz for a minute", 1, 10000, 1, 60, false});
   keeps_up_with((Load){"1000 random counters a second for a minute", 1, 1000, 1, 60, true});
-  EXPECT(revises_an_hour_of_single_samples("two million batches revised at once", 7200 * SECOND).expired == 0);
-  EXPECT(revises_an_hour_of_single_samples("and with most expiring one by one", 200 * SECOND).expired > 0);
+  EXPECT(revises_an_hour_of_single_samples("two million batches revised at once", 7200 * SECOND, 0).expired == 0);
+  EXPECT(revises_an_hour_of_single_samples("and on a link of 60 s", 7200 * SECOND, 60 * SECOND).expired == 0);
+  EXPECT(revises_an_hour_of_single_samples("and with most expiring one by one", 200 * SECOND, 0).expired > 0);
   return 0;
 }
