@@ -83,6 +83,9 @@ export fn Restorer.add_device(edit self, device: DeviceId, logger: Logger) fails
   claim @settings == old @settings
   claim if fails { identical(self, old self) }
 
+  // It begins with no link delay, even if it had one before it was removed.
+  claim if succeeds { @timeline.has_only_set_delay(device, 0, old @timeline) }
+
   if @devices.has(device) { fail :duplicate_device }
   @devices[device] = Device(logger.profile(device, @settings))
   @timeline.set_delay(device, 0)
@@ -92,6 +95,23 @@ export fn Restorer.add_device(edit self, device: DeviceId, logger: Logger) fails
 // replaces any earlier delay, for every batch that's released from now on, and lasts until the
 // device is removed.
 export fn Restorer.set_link_delay(edit self, device: DeviceId, delay_ns: Int) fails Problem {
+  claim if not (old @devices).has(device) {
+    fails :unknown_device
+  } else if 0 <= delay_ns <= 60_000_000_000 {
+    succeeds
+  } else {
+    fails :bad_delay
+  }
+
+  claim if fails { identical(self, old self) }
+
+  // Nothing changes but this device's delay, so its run goes on.
+  claim if succeeds {
+    @timeline.has_only_set_delay(device, delay_ns, old @timeline)
+  }
+
+  claim identical(@devices, old @devices) and @settings == old @settings
+
   if not @devices.has(device) { fail :unknown_device }
   delay = LinkDelay.of(delay_ns) else fail :bad_delay
   @timeline.set_delay(device, delay)
@@ -123,6 +143,7 @@ export fn Restorer.push(
   }
 
   claim @timeline.delivered == old @timeline.delivered and @settings == old @settings
+  claim @timeline.has_the_delays_of(old @timeline)
   claim if fails { identical(self, old self) }
   claim every other: DeviceId {
     other == device or identical(@devices.get(other), (old @devices).get(other))
@@ -177,6 +198,7 @@ export fn Restorer.push(
 export fn Restorer.release(edit self, now_ns: Int) -> List<Event> {
   claim @timeline.delivered == old @timeline.delivered + result
   claim @timeline.pushed == old @timeline.pushed and @settings == old @settings
+  claim @timeline.has_the_delays_of(old @timeline)
 
   // All that has come out is in order, no later than it arrived, unchanged and never repeated, with
   // a time for each sample and every gap reported.
@@ -201,8 +223,8 @@ export fn Restorer.release(edit self, now_ns: Int) -> List<Event> {
     }
   }
 
-  // Its samples have that number and that clock's times. A guess among them isn't locked, and nor
-  // is a late batch that no later one vouches for.
+  // Its samples have that number and that clock's times, less the link's delay. A guess among them
+  // isn't locked, and nor is a late batch that no later one vouches for.
   claim every event in result {
     if event is :samples(samples)
         and (old self).unbroken_run_of(samples.batch.device, @timeline) is some(run) {
@@ -260,6 +282,7 @@ export fn Restorer.release(edit self, now_ns: Int) -> List<Event> {
 export fn Restorer.flush(edit self) -> List<Event> {
   claim @timeline.delivered == old @timeline.delivered + result
   claim @timeline.pushed == old @timeline.pushed and @settings == old @settings
+  claim @timeline.has_the_delays_of(old @timeline)
 
   // All that has come out is in order, no later than it arrived, unchanged and never repeated, with
   // a time for each sample and every gap reported.
@@ -298,6 +321,7 @@ export fn Restorer.remove_device(edit self, device: DeviceId) -> List<Event> fai
   claim succeeds == (old @devices).has(device) and not @devices.has(device)
   claim if succeeds { @timeline.delivered == old @timeline.delivered + result }
   claim @timeline.pushed == old @timeline.pushed and @settings == old @settings
+  claim @timeline.has_the_delays_of(old @timeline)
   claim if fails { identical(self, old self) }
   claim if succeeds {
     promises.are_kept(old @timeline.delivered + result, @timeline.pushed)

@@ -327,11 +327,11 @@ pub spec fn Device.has_kept(self, was: Track, timeline: Timeline, before: Timeli
     and identical(run.clock, was.clock)
 }
 
-// Whether samples are in a run, have its clock's times, and aren't locked on an unwitnessed guess
-// or after what may be a pause.
+// Whether samples are in a run, have its clock's times less the link's delay, and aren't locked on
+// an unwitnessed guess or after what may be a pause.
 pub spec fn are_from(samples: Samples, run: Track, before: Timeline) -> Bool {
   samples.run == run.run_number(before)
-    and run.has_dated(samples)
+    and run.has_dated(samples, before)
     and not (samples.quality == :locked and run.is_unwitnessed(samples.id))
     and not (samples.quality == :locked and run.may_follow_a_pause(samples.id))
 }

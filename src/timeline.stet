@@ -47,7 +47,7 @@ pub data Proposal {
 
 // A device's last released sample. `time_with_delay` is the time that it would have had if no
 // link delay had ever been taken out.
-data End { run: Size, time: Int, time_with_delay: Int }
+data End { run: Size, time: Int, time_with_delay: Time }
 
 pub type Timeline {
   next_id: BatchId = 0,
@@ -79,6 +79,7 @@ pub type Timeline {
   // These are what keep those true from one batch to the next.
   claim @pushed.size == @next_id
   claim every _, end in @ends { end.run + @waiting.size <= @next_id }
+  claim every _, end in @ends { end.time <= end.time_with_delay }
   claim @waiting.size <= @next_id
   claim every id, batch in @waiting { id < @pushed.size and batch == @pushed[id].batch }
   claim every origin in @pushed {
@@ -118,8 +119,11 @@ pub fn Timeline.new(gives_revisions: Bool = false) -> Timeline { Timeline { give
 // Call this first in each release, since a batch's wait for its revision counts from then.
 pub fn Timeline.begin_release(edit self, now: Int) { @now = now }
 
-pub fn Timeline.delay_of(self, device: DeviceId) -> LinkDelay { @delays.get(device) else 0 }
-pub fn Timeline.set_delay(edit self, device: DeviceId, delay: LinkDelay) { @delays[device] = delay }
+pub fn Timeline.set_delay(edit self, device: DeviceId, delay: LinkDelay) {
+  claim @has_only_set_delay(device, delay, old self)
+
+  @delays[device] = delay
+}
 
 pub fn Timeline.is_out_of_ids(self) -> Bool { @next_id >= max_batches }
 
@@ -150,6 +154,7 @@ pub fn Timeline.place(edit self, id: BatchId, proposal: Proposal) -> Bool {
   proved require @may_link(@pushed[id], proposal.link)
   proved require @has_ledger_if(proposal.link is :skips(_), @pushed[id].batch.device)
   spec origin = (old @pushed)[id]
+  spec link_delay = (old self).delay_of(origin.batch.device)
   claim @has_released(id, old self)
   claim @has_ledger_if(result or proposal.link is :skips(_), origin.batch.device)
   claim if result {
@@ -162,7 +167,12 @@ pub fn Timeline.place(edit self, id: BatchId, proposal: Proposal) -> Bool {
           + (if proposal.link is :begins_run { 1 } else { 0 })
       and (last.quality == :adjusted
         or (last.quality == proposal.quality
-          and promises.spans(last.times_ns, proposal.from, proposal.to, proposal.tolerance)))
+          and promises.spans(
+            last.times_ns,
+            proposal.from - link_delay,
+            proposal.to - link_delay,
+            proposal.tolerance,
+          )))
   } else {
     @last_placed(origin.batch.device) == (old self).last_placed(origin.batch.device)
       and @has_handed_back(id)
@@ -170,6 +180,31 @@ pub fn Timeline.place(edit self, id: BatchId, proposal: Proposal) -> Bool {
 
   claim every samples: Samples {
     if @has_placed(samples, old self) { result and @last_placed(origin.batch.device) == samples }
+  }
+
+  // **No delay costs a batch its place,** or changes the span that it would have had without one.
+  spec undelayed = (old self).span_with_delay(origin.batch, proposal)
+  claim result == (undelayed is not none)
+  claim @ends.get(origin.batch.device)?.time_with_delay
+    == if undelayed is some((_, to)) {
+      to
+    } else {
+      (old @ends).get(origin.batch.device)?.time_with_delay
+    }
+
+  // **Each time is earlier by exactly the delay,** if the batch begins a run or the last one was.
+  claim if undelayed is some((from, to))
+      and (proposal.link is :begins_run
+        or (old self).has_taken_out(link_delay, origin.batch.device)) {
+    @has_taken_out(link_delay, origin.batch.device)
+      and @last_placed(origin.batch.device) is some(last)
+      and are_spread(last.times_ns, from - link_delay, to - link_delay)
+  }
+
+  // **No batch ends after it can have been sent,** unless the times before it leave it no choice.
+  claim if result and @last_placed(origin.batch.device)?.times_ns.last() is some(time) {
+    time <= origin.batch.arrival_ns - link_delay
+      or (old self).last_placed(origin.batch.device)?.times_ns.last() == time - origin.count
   }
 
   batch = @waiting.swap_remove(id) else panic("a batch is only released once")
@@ -187,7 +222,7 @@ pub fn Timeline.place(edit self, id: BatchId, proposal: Proposal) -> Bool {
     return false
   }
 
-  delay = @delay_of(device)
+  delay = @delays.get(device) else 0
   (from, to) = follow(previous?.time, start - delay, time_with_delay - delay, proposal)
   times_ns = spread(from, to, proposal.count)
   run = (end?.run else 0) + if previous is none { 1 } else { 0 }
@@ -311,6 +346,8 @@ fn span(proposal: Proposal, previous: Int?, arrival: Arrival) -> (Int, Int)? {
 
 // Bends a span to come after `previous`, with a nanosecond for each of the proposal's samples.
 fn follow(previous: Int?, from: Int, to: Int, proposal: Proposal) -> (Int, Int) {
+  proved require from <= max_time and (previous is not some(time) or time <= max_time)
+
   last = previous else return (from, to)
 
   // Where nothing is missing, a change of fit or of delay is spread over the batch, so the times
@@ -324,7 +361,7 @@ fn spread(from: Int, to: Int, count: Count) -> List<Int> {
   require count <= to - from
   claim result.size == count and result[count - 1] == to
   claim every time in result { from < time <= to }
-  claim promises.increases(result)
+  claim promises.increases(result) and are_spread(result, from, to)
 
   length = i128(to) - from
   step = length / count
@@ -334,6 +371,7 @@ fn spread(from: Int, to: Int, count: Count) -> List<Int> {
   for i in 0..count {
     invariant times.size == i and 0 <= owed < count
     invariant (time - from) * count + owed == length * i
+    invariant every j in 0..i { times[j] == from + share_of(length, j + 1, count) }
     invariant from <= time and if i > 0 { times[i - 1] == time }
 
     time += step
@@ -349,6 +387,25 @@ fn spread(from: Int, to: Int, count: Count) -> List<Int> {
 
 spec fn End.is_last_after(self, samples: Samples) -> Bool {
   samples.run < @run or (samples.run == @run and every time in samples.times_ns { time <= @time })
+}
+
+// Whether times divide a span evenly, to the nanosecond. Moving the span moves each by as much.
+spec fn are_spread(times: [Int], from: Int, to: Int) -> Bool {
+  opaque
+  every at, time in times { time == from + share_of(to - from, at + 1, times.size) }
+}
+
+spec fn share_of(length: Int, parts: Int, count: Count) -> Int { (length * parts).floor_div(count) }
+
+// The span that a batch would get if no link delay had ever been taken out.
+spec fn Timeline.span_with_delay(self, batch: Batch, proposal: Proposal) -> (Int, Int)? {
+  previous: End? = if proposal.link is :begins_run { none } else { @ends.get(batch.device) }
+  span(proposal, previous?.time_with_delay, batch.arrival_ns)
+}
+
+// Whether a device's last released sample is earlier by just this delay.
+spec fn Timeline.has_taken_out(self, delay: Int, device: DeviceId) -> Bool {
+  @ends.get(device) is some(end) and end.time == end.time_with_delay - delay
 }
 
 // Every event that has been made, whether or not it has been delivered.
@@ -367,6 +424,8 @@ pub spec fn Timeline.has_handed_back(self, id: BatchId) -> Bool {
 
 // The number of the run that a device's last released samples are in, or 0 if it has none.
 pub spec fn Timeline.last_run(self, device: DeviceId) -> Int { @last_placed(device)?.run else 0 }
+
+pub spec fn Timeline.delay_of(self, device: DeviceId) -> LinkDelay { @delays.get(device) else 0 }
 
 pub spec fn Timeline.has_ledger(self, device: DeviceId) -> Bool { @ledgers.has(device) }
 
@@ -450,8 +509,27 @@ pub spec fn Timeline.has_only_revised(self, device: DeviceId, before: Timeline) 
     and every samples: Samples { not @has_placed(samples, before) }
 }
 
+// Whether the only change since `before` is that one device has this delay.
+pub spec fn Timeline.has_only_set_delay(
+  self,
+  device: DeviceId,
+  delay: Int,
+  before: Timeline,
+) -> Bool {
+  identical(self, Timeline { ..before, delays: @delays })
+    and @delay_of(device) == delay
+    and every other: DeviceId {
+      other == device or @delay_of(other) == before.delay_of(other)
+    }
+}
+
+pub spec fn Timeline.has_the_delays_of(self, before: Timeline) -> Bool {
+  every device: DeviceId { @delay_of(device) == before.delay_of(device) }
+}
+
 spec fn Timeline.has_only_changed(self, device: DeviceId, before: Timeline) -> Bool {
   @pushed == before.pushed
+    and identical(@delays, before.delays)
     and @delivered == before.delivered
     and @gives_revisions == before.gives_revisions
     and (every other: DeviceId {

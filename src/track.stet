@@ -398,7 +398,8 @@ pub fn Track.release(edit self, cutoff: Wide, edit timeline: Timeline) -> Bool {
   // **Times come from the track's clock,** and all are in one run.
   claim every samples: Samples {
     if timeline.has_placed(samples, old timeline) {
-      samples.run == (old self).run_number(old timeline) and (old self).has_dated(samples)
+      samples.run == (old self).run_number(old timeline)
+        and (old self).has_dated(samples, old timeline)
     }
   }
 
@@ -425,7 +426,7 @@ pub fn Track.release(edit self, cutoff: Wide, edit timeline: Timeline) -> Bool {
     invariant every samples: Samples {
       if timeline.has_placed(samples, old timeline) {
         samples.run == @run_number(timeline)
-          and (old self).has_dated(samples)
+          and (old self).has_dated(samples, old timeline)
           and (samples.quality != :locked or not @is_guessed(samples.id))
           and (samples.quality != :locked or not (old self).may_follow_a_pause(samples.id))
       }
@@ -498,7 +499,7 @@ fn Track.release_one(edit self, due: Due, may_have_paused: Bool, edit timeline: 
   claim every samples: Samples {
     if timeline.has_placed(samples, old timeline) {
       samples.run == @run_number(timeline)
-        and @has_dated_as(samples, due.held)
+        and @has_dated_as(samples, due.held, (old timeline).delay_of(@profile.device))
         and (samples.quality != :locked or not (may_have_paused or @is_guessed(samples.id)))
     }
   }
@@ -689,15 +690,17 @@ pub spec fn Track.run_number(self, timeline: Timeline) -> Int {
   timeline.last_run(@profile.device) + if @released is none { 1 } else { 0 }
 }
 
-// Whether samples are a batch that's held here, with the clock's times to within the jitter, or
-// else marked as adjusted.
-pub spec fn Track.has_dated(self, samples: Samples) -> Bool {
-  any held in @items() { @has_dated_as(samples, held) }
+// Whether samples are a batch that's held here, with the clock's times less the link's delay to
+// within the jitter, or else marked as adjusted.
+pub spec fn Track.has_dated(self, samples: Samples, timeline: Timeline) -> Bool {
+  any held in @items() {
+    @has_dated_as(samples, held, timeline.delay_of(@profile.device))
+  }
 }
 
-spec fn Track.has_dated_as(self, samples: Samples, held: Held) -> Bool {
-  from = min(@time_of(held.index - 1), max_time)
-  to = min(@time_of(held.end() - 1), max_time)
+spec fn Track.has_dated_as(self, samples: Samples, held: Held, delay: Int) -> Bool {
+  from = min(@time_of(held.index - 1), max_time) - delay
+  to = min(@time_of(held.end() - 1), max_time) - delay
   samples.id == held.ticket.id
     and (samples.quality == :adjusted
       or promises.spans(samples.times_ns, from, to, @profile.settings.jitter_ns))
