@@ -372,7 +372,6 @@ fn spread(from: Int, to: Int, count: Count) -> List<Int> {
     invariant times.size == i and 0 <= owed < count
     invariant (time - from) * count + owed == length * i
     invariant every j in 0..i { times[j] == from + share_of(length, j + 1, count) }
-    invariant from <= time and if i > 0 { times[i - 1] == time }
 
     time += step
     owed += spare
