@@ -9,11 +9,12 @@ releases every sample on the collector's clock, with a quality mark and explicit
     cc -O2 -iquote dist/c hosts/c/collector.c dist/c/librestorer.a -pthread -o dist/collector
     dist/collector
 
-That collector simulates four drifting loggers that feel the same knock. One has restarted, one is
-behind a stalled link, and one sends five minutes of backlog. Its output ends:
+That collector simulates five drifting loggers that feel the same knock. One has restarted, one is on
+a link of 40 ms, one is behind a stalled link, and one sends five minutes of backlog. Its output ends:
 
     mirror cell: knock at 75.000 s (locked), which arrived at 75.0 s
     chiller: knock at 75.000 s (locked), which arrived at 75.0 s
+    wind screen: knock at 75.000 s (locked), which arrived at 75.1 s
     dome drive: knock at 75.000 s (locked), which arrived at 78.0 s
     pier: run 1 begins
     pier: knock at 217.400 s (adjusted), which arrived at 307.5 s
@@ -27,6 +28,7 @@ setting.
 |-|-|
 | `restorer_Restorer_new` | Once, with `restorer_default_settings()` or your own |
 | `restorer_Restorer_add_device` | For each logger, with its counter's width, its rates and its channels |
+| `restorer_Restorer_set_link_delay` | Whenever you've measured a logger's link. See A link's delay |
 | `restorer_Restorer_push` | For each batch, with the counter at its first sample. The values are copied |
 | `restorer_Restorer_release` | A few times a second. Batches pile up until you call it |
 | `restorer_Restorer_flush`, `restorer_Restorer_remove_device` | To get what's still held or owed, for all devices or for one |
@@ -49,7 +51,7 @@ aborts. Use a restorer from one thread at a time.
 | `locked` | The clock has settled, and a batch from within 15 s arrived promptly. Compare loggers by these |
 | `holdover` | The clock was carried through congestion or an outage, so it may have drifted. Or it was carried across what may have been a restart or a lost wrap, or other batches contradicted it, or the logger may have paused, and it may be far out |
 | `settling` | The clock is new, and the times may be late by the network's delay |
-| `adjusted` | The times were stretched or squeezed to reach a better fit. Keep them out of a spectrum |
+| `adjusted` | The times were stretched or squeezed to reach a better fit, or a new link delay. Keep them out of a spectrum |
 
 By default a batch is held for 1 s, or up to 10 s while a clock settles or a restart is in doubt.
 
@@ -65,6 +67,30 @@ backlog that makes up for a long silence keeps its run. So does a counter that f
 |-|-|-|-|
 | A loss is long if it's over | 6553.6 s | 2048 s | about five days |
 | Restarts that are still missed just under that, in simulation | 5% | 7% | 4% |
+
+## A link's delay
+Arrivals can't show a link's least delay, so it stays in that logger's times until you set it:
+
+    restorer_NothingOrProblem set = restorer_Restorer_set_link_delay(restorer, device, 40000000);
+    if (set.kind == restorer_NothingOrProblem_failed) give_up(set.failed);
+
+Give the least time, in nanoseconds, from a batch's last sample to its arrival. The device's samples,
+gaps and revisions are then that much earlier. Arrivals are reported as you pushed them, and holds count
+from those. A delay may be from 0 to 60 s, and any other is refused with `bad_delay`. It's 0 each time
+that a device is added, and lasts through restarts and flushes.
+
+**You can set it at any time.** It replaces the last one, for every batch that's released afterward,
+including those already held. The run goes on, and the same batches get times at the same releases. But
+a run's times have to increase, so it's best set before the first batch:
+- **Lowering it** stretches the next batch by the difference.
+- **Raising it** squeezes as much of the run as the difference, down to a nanosecond for each sample.
+  Going from 0 to 40 ms squeezes one batch of 100 ms, and from 0 to 60 s a minute of them.
+- Those batches are `adjusted`, unless the change is within `jitter_ns` and 1% of a batch. If a gap comes
+  first, the time across it takes as much of the change as it can.
+- **Revisions follow the `locked` times as they were released.** So a delay that's set while an opening
+  backlog drains puts all of it right, and one that's set after the next `locked` batch doesn't move it.
+  A change between two `locked` batches counts as their disagreeing. So what it squeezed or stretched is
+  `stepped`, or if the change is small enough, it's spread over the stretch.
 
 ## Revisions
 Set `revise_within_ns`, and each batch that's given times but isn't `locked` is later followed by one
@@ -83,8 +109,9 @@ A *stretch* is all of a run's batches between two `locked` ones, or before the f
 | `expired` | The batch waited `revise_within_ns` with no `locked` batch after it | None |
 
 `times` has the batch's first and last samples, and the rest lie evenly between. A batch that would end
-after its arrival is moved back to end there, and those before it move as far as order needs. If they
-run out of room, the earliest are squeezed. No mark says so, so check the length before a spectrum.
+after its arrival, less the link's delay, is moved back to end there, and those before it move as far as
+order needs. If they run out of room, the earliest are squeezed. No mark says so, so check the length
+before a spectrum. That delay is the one that the stretch's `locked` sides had, or the lesser of the two.
 
 A stretch is revised `window_ns` (120 s) after the next `locked` batch is released, so that the clock has
 had time to find its rate. That comes sooner if one of its batches has waited `revise_within_ns`, or the
@@ -105,7 +132,7 @@ pace, in the middle draw and the worst of 300. Each crystal was steady, and up t
   pause that's too short to be `stepped` is spread over the stretch, so times may be out by all of it.
 - **`extended` takes the rate to have been what it is now,** and each ppm of difference is 3.6 ms an hour.
   It has no second side to check against. So batches from before a pause, or a loss of exactly whole
-  wraps, are late by all of that, or end at their arrivals if those are sooner.
+  wraps, are late by all of that, or end at their arrivals, less the link's delay, if that's sooner.
 - **`guessed` is as good as those if the gaps are the right size.** Otherwise it's out by whole wraps, or
   by any amount if a gap hides a restart.
 - **`stepped`** means that the time between the sides is off its nominal length by more than
@@ -119,8 +146,8 @@ all come in one call, which brings that to about 210 bytes a batch until you fre
 million took 420 MB.
 
 ## What arrivals can't tell it
-- **The least delay of each link** stays in that device's times. Two loggers agree only as well as
-  their least delays do. Above that floor, simulated times are within 1 ms when delays average 1 ms.
+- **The least delay of each link** stays in that device's times, unless you set it. Two loggers agree only
+  as well as what's left of their least delays does. Above that floor, simulated times are within 1 ms when delays average 1 ms.
 - **A restart that lands a counter within about a second of where it would have been** looks like a
   gap. That's one or two restarts in a hundred for a counter that wraps every minute. Keeping the run
   is then a guess, as below. The margin grows with the drift, by 0.7 s for each hour of silence at
@@ -210,6 +237,9 @@ minutes until the clock is fitted afresh, and there may be a false gap or good b
   one, and with revisions off there are none.
 - A revision has times just if it's `bridged`, `extended` or `guessed`. A run's `locked` and revised
   times, taken together, increase with its samples, and none is after its arrival.
+- `set_link_delay` accepts just a known device and a delay from 0 to 60 s, and changes nothing but that
+  device's delay. A refusal changes nothing. Adding a device sets its delay to 0, and no other call
+  changes one. All of the above holds however delays are changed.
 
 **Proved of `push` and `release`, while no restart is in doubt for the device:**
 - A batch whose counter has advanced by just the batch before it joins the end of the run, across a wrap
@@ -217,9 +247,9 @@ minutes until the clock is fitted afresh, and there may be a false gap or good b
 - A batch that looks over `jitter_ns` late, after a prompt one, leaves the clock's fit as it was. One
   that's over half a wrap late may look early instead, as below.
 - `release` keeps the run's number and its clock. Each batch that it places ends within `jitter_ns` of
-  that clock's time, and begins no more than that and a sample early, or else is marked `adjusted`.
-  This covers a backlog of any length, and leaves out only a run that holds a batch from after a long
-  loss. Samples that are handed back count as lost, since they become a gap.
+  that clock's time less the link's delay, and begins no more than that and a sample early, or else is
+  marked `adjusted`. This covers a backlog of any length, and leaves out only a run that holds a batch
+  from after a long loss. Samples that are handed back count as lost, since they become a gap.
 
 **Proved of the parts, whose joining up is only tested:**
 - A batch that's over `shortest_restart_ns` late by the clock that dates it isn't `locked`, unless its run
@@ -236,6 +266,9 @@ minutes until the clock is fitted afresh, and there may be a false gap or good b
   congestion has lasted for `longest_congestion_ns`. Measuring how long it has lasted is only tested.
 - A batch's wait for its revision counts from no later than its release, and one is due while any batch
   has waited `revise_within_ns`. Giving the revisions that are due leaves none that is.
+- Whether there's room to place a batch doesn't depend on any link delay. If the delay hasn't changed in
+  its run, each of its times is earlier by exactly the delay. It ends by its arrival less the delay, or
+  else just a nanosecond for each sample after the batch before it.
 
 **Only tested:**
 - That a good batch is placed, and not handed back or marked `adjusted`.
@@ -248,6 +281,8 @@ minutes until the clock is fitted afresh, and there may be a false gap or good b
 - Which outcome a revision has, what its times are, and that it comes no sooner or later than it should.
   Those are compared with a slow model.
 - That turning revisions on changes no other event.
+- That a steady link delay moves revisions by just as much, and changes no mark and no time of release.
+  That one device's delay changes no other's events.
 
 The tests use a simulated network that knows the true times, arbitrary batches, and hours of load from
 C, where 32 triaxial loggers at 3200 Hz take about a second of CPU for each hour. No real logger has
