@@ -217,58 +217,68 @@ a missed restart none does. The times are then out by seconds or minutes, for te
 minutes until the clock is fitted afresh, and there may be a false gap or good batches handed back.
 
 ## What's proved, and what's tested
+The proofs say that no batch is lost, changed or put out of order. **They don't say that a time is right,
+even a `locked` one, or that a batch is in the right run.** That's only tested, and REVIEWS.md has cases
+where it fails.
+
 **Proved, for any settings, loggers, batches and sequence of calls:**
 - No call aborts or loops forever, unless memory runs out or the caller breaks the header's rules.
 - A batch of whole samples from a known device is accepted, if its arrival is in range and in order,
   up to 2^56 batches.
-- Every batch comes out exactly once, with the values, counter and arrival that were pushed. `release`
-  returns all that has waited for `max_hold_ns`, and `flush` and `remove_device` return the rest.
+- Every batch comes out exactly once, either placed or handed back, with the values, counter and arrival
+  that were pushed. `release` returns all that has waited for `max_hold_ns`, and `flush` and
+  `remove_device` return the rest.
 - A batch that's placed has one time for each sample, and none is after its arrival.
-- Within a device's run, every released time is later than all before it.
+- Within a device's run, every released time is later than all before it. A new run's times may begin
+  before the last run's ended.
 - Runs are numbered in order, and each begins with a `new_run`. A gap lies between two batches of a run,
   and gives their times.
-- No gap is a long loss, unless the counter follows on exactly across it.
+- No gap that's reported is a long loss, unless the counter follows on exactly across it.
 - On a counter of samples, the gap between two batches of a run is what their counters show, give or
-  take whole wraps. So if there's no gap, the second follows on from the first.
+  take whole wraps. So if there's no gap, the second's counter follows on from the first's.
 - A batch that follows on from its run joins it, even while others are in doubt. It has to come within
   half a wrap's time of the last, not early, and with no more than `shortest_restart_ns` of extra delay.
 - With revisions on, each placed batch that isn't `locked` gets one revision, in the order of release.
   None is still owed at its device's next `new_run`, or after a flush or its removal. No other batch gets
   one, and with revisions off there are none.
-- A revision has times just if it's `bridged`, `extended` or `guessed`. A run's `locked` and revised
-  times, taken together, increase with its samples, and none is after its arrival.
-- `set_link_delay` accepts just a known device and a delay from 0 to 60 s, and changes nothing but that
+- A revision has times if it's `bridged`, `extended` or `guessed`, and otherwise has none.
+- A run's `locked` and revised times, taken together, increase with its samples, and none is after its
+  arrival. That leaves out a batch whose revision has no times, which may be out of order with them.
+- `set_link_delay` accepts only a known device and a delay from 0 to 60 s, and changes nothing but that
   device's delay. A refusal changes nothing. Adding a device sets its delay to 0, and no other call
   changes one. All of the above holds however delays are changed.
 
 **Proved of `push` and `release`, while no restart is in doubt for the device:**
-- A batch whose counter has advanced by just the batch before it joins the end of the run, across a wrap
-  or not, and raises no doubt. It has to come within half a wrap's time of that batch.
+- A batch that follows on from the last joins the end of the run, across a wrap or not, and raises no
+  doubt. It has to come within half a wrap's time of that batch.
 - A batch that looks over `jitter_ns` late, after a prompt one, leaves the clock's fit as it was. One
   that's over half a wrap late may look early instead, as below.
-- `release` keeps the run's number and its clock. Each batch that it places ends within `jitter_ns` of
-  that clock's time less the link's delay, and begins no more than that and a sample early, or else is
-  marked `adjusted`. This covers a backlog of any length, and leaves out only a run that holds a batch
-  from after a long loss. Samples that are handed back count as lost, since they become a gap.
+- `release` keeps the run's number and its clock, however long a backlog it holds. The exception is a run
+  that holds a batch from after a long loss. Samples that are handed back count toward that loss.
+- With that same exception, each batch that `release` places either has the clock's times less the link's
+  delay, or is marked `adjusted`. Its end may be off by `jitter_ns`, and its start may be early by that
+  and one sample.
 
 **Proved of the parts, whose joining up is only tested:**
 - A batch that's over `shortest_restart_ns` late by the clock that dates it isn't `locked`, unless its run
-  holds a batch with later samples that's no more than that late, whichever call releases it.
-- Keeping a batch whose counter went back and carried on, or could have begun from zero, opens a guess.
-  The guess covers every later batch, and stands until a batch from after the jump is prompt or the clock
-  is fitted afresh. No batch that it covers is `locked`, whichever call releases it. Whether a counter
-  could have begun from zero is worked out by code that's only tested.
+  holds a batch with later samples that's no more than that late.
+- A run is kept on a guess if its counter goes back and then passes where it had reached, or jumps ahead
+  to where it could have begun from zero. From that batch on, none is `locked` until one of them is prompt
+  or the clock is fitted afresh. That says nothing of batches from before the jump, or of a delayed batch
+  that's put in behind the newest. Telling whether a counter could have begun from zero is only tested.
 - A batch in doubt whose counter follows on from the run is never judged a restart, however long the
-  device was silent. Nor are up to eight batches after which the run has gone on for `hold_ns`.
+  device was silent. Nor is a group of up to eight batches, if the run has gone on for `hold_ns` since.
 - One batch that's earlier than jitter and drift allow leaves a settled clock's fit as it was, if there
   has been no other within `window_ns`.
-- Any number of batches that are later than drift could explain leave the fit's line as it was, until
-  congestion has lasted for `longest_congestion_ns`. Measuring how long it has lasted is only tested.
-- A batch's wait for its revision counts from no later than its release, and one is due while any batch
-  has waited `revise_within_ns`. Giving the revisions that are due leaves none that is.
-- Whether there's room to place a batch doesn't depend on any link delay. If the delay hasn't changed in
-  its run, each of its times is earlier by exactly the delay. It ends by its arrival less the delay, or
-  else just a nanosecond for each sample after the batch before it.
+- Batches that are later than drift could explain don't move the clock, until congestion has lasted for
+  `longest_congestion_ns`. What drift could explain grows with the time since a prompt batch, by 12 ms a
+  minute at 100 ppm, so a small queue can move it sooner. Timing the congestion is only tested.
+- A batch's wait for its revision counts from no later than its release. Once it has waited
+  `revise_within_ns`, its revision is due, and giving revisions leaves none that's due.
+- No link delay costs a batch its place. If the delay hasn't changed in its run, each of the batch's times
+  is earlier by exactly the delay.
+- A batch ends by its arrival less the link's delay. If the times already released leave no room for that,
+  it's squeezed in after them, with a nanosecond for each sample.
 
 **Only tested:**
 - That a good batch is placed, and not handed back or marked `adjusted`.
@@ -282,7 +292,7 @@ minutes until the clock is fitted afresh, and there may be a false gap or good b
   Those are compared with a slow model.
 - That turning revisions on changes no other event.
 - That a steady link delay moves revisions by just as much, and changes no mark and no time of release.
-  That one device's delay changes no other's events.
+- That one device's delay changes no other's events.
 
 The tests use a simulated network that knows the true times, arbitrary batches, and hours of load from
 C, where 32 triaxial loggers at 3200 Hz take about a second of CPU for each hour. No real logger has
