@@ -91,3 +91,86 @@ They name these, and I saw each. Are they acceptable?
   and about 50 were placed seven minutes late, as `adjusted` or `settling`.
 - **A five-minute backlog that opens a run** is up to 210 s late with revisions off, which is the default.
 - **Raising a delay from 0 to 60 s mid-run** squeezes a minute of samples together, and no revision mends them.
+
+## 2027-01-09, of df8e9b7
+The code is as it was for the review above, so I looked elsewhere, in about 45,000 draws through the C library.
+I tried shuffled backlogs on wide counters, loggers that send seldom or in bursts, batches of varying size,
+counters of 8 to 64 bits with several ticks to a sample, wandering crystals, noisy links, odd settings, and a
+flush while a restart is in doubt. **I found five more bugs.**
+
+Steady loggers were fine on every counter, and so were live batches that were overtaken by under a second.
+Backlogs of 100,000 batches took under a second, even reversed, full of holes, or with a release after each push.
+Three threads, each with its own restorer, got back all of 14 million batches, with memory flat. Valgrind found
+nothing in a shorter run. The cases below have the same defaults as those above.
+
+### Bugs, worst first
+1. **A batch that's overtaken by milliseconds inside a backlog is handed back, on any counter.**
+   - Input: 32 bits, of samples or of microseconds, and 3000 batches. The link holds all that's due from 1060 s
+     until 1120 s, and then delivers one each millisecond. Batch 700 comes 3.5 ms after its turn, at 1120.1035 s.
+   - Right: it begins at 1070.000 s with no gap, as it does if it's 2.5 ms after its turn. The header says that one
+     which is overtaken by less than `hold_ns` "still gets its place", and NOTES.md that a batch which lands in a
+     gap fills it. README.md's limit on shuffling is for a counter that wraps quickly.
+   - Got: it's `stray`, in the very release that gives batches 699 and 701, and its samples become a gap.
+     With batches of 1000, a swap of two neighbors is enough.
+   - With 0 to 10 ms of jitter on each arrival, all of 20 draws lost batches, and 15 lost over 260 of the
+     backlog's 600. If the backlog comes newest first, in 60 ms, 498 are `stray` while their gap is still held.
+   - In a run's first backlog, 81% of 1500 shuffled draws lost batches, and 6% began a false run too.
+2. **After a pause, a logger that sends in uneven bursts can stay wrong for hours.**
+   - Input: 32 bits. There are 3000 batches, a pause of 5 s, and 216,000 more. They go in bursts of 80, 100 and
+     120 in turn. Each burst arrives with its last sample, and its batches are 1 µs apart.
+   - Right: `locked` and right from about 1935 s, as with bursts that are all of 100. README.md says that the clock
+     is fitted afresh ten minutes after a pause, and the end of every burst is late by the same 5 s.
+   - Got: all six hours are `holdover` and 5 s early, and no revision gives them times. With random bursts of 7 to
+     13 s, 7 of 20 draws were still wrong after two hours. With bursts of 1 to 3 s, half took 40 minutes or more.
+   - Without bursts, it takes 20 minutes if the last batch before the pause was just 3 ms late.
+3. **A logger with long batches loses its run or its times when it only reconnects.**
+   - Input: 32 bits, and 80 batches of 30,000. The link is down when batch 20 is due. At 1700 s the logger sends
+     batch 19 again, and then 20 to 22, 10 ms apart. The rest are prompt.
+   - Right: one run, with the repeat handed back, as when the same samples come in batches of 300. Rule 10 keeps
+     the run if the backlog clears within 7 s, and this one takes 30 ms.
+   - Got: the repeat begins run 2, so 30 s of samples come out twice. It and batches 20 to 22 are `settling` and
+     10 s late, until they're revised. A repeat came out twice in 55% of draws with batches of 15 to 60 s, and in
+     none with batches of 10 s or less.
+   - Input: 16 bits, and 100 batches of 30,000. Batches 15 and 16 are lost, and 17 and 18 arrive at 1570.50 s and
+     1570.51 s. The rest are prompt.
+   - Right: a gap of 60,000, and batch 17 begins at 1510.000 s, as on 32 bits. The loss is less than a wrap, with
+     over a second to spare.
+   - Got: batch 17 is `overlaps`, and the gap is 24,464. The next 21 minutes are 65.536 s early, as `holdover`
+     and then `stepped`.
+   - NOTES.md lets the counter decide if a backlog "stalls for less than one of its batches". If that's meant to
+     cover these, rule 10 and README.md have to say so.
+4. **A loss of over ten minutes inside a run's first backlog strands the samples before it.**
+   - Input: 32 bits. The logger's buffer fills after 1000 batches, and it drops the next 6100. The collector
+     starts at 1710 s, and gets those 1000 at one each 0.1 ms, and then 4000 live ones.
+   - Right: one run with a gap of 610,000, and batch 0 begins at 1000.000 s. It does if 5900 are dropped and the
+     collector starts at 1690 s. README.md says that a backlog keeps its times if it drains within 7 s and its
+     losses are less than a wrap, which is 49 days here. The loss isn't long either.
+   - Got: two runs and no gap. Batches 0 to 999 are `settling` and 610 s late, and their revisions are `run_ended`.
+5. **A logger that uploads every 30 or 60 s often has its restarts missed, on 16 bits.**
+   - Input: bursts of 300 batches, which arrive as in bug 2. There are 4500 batches, a restart that's off for
+     20 s, and 18,000 more.
+   - Right: run 2 begins at 1470.000 s, as it does without bursts. The counter lands 11 s from where it would have
+     been, so rule 8 covers it. README.md says that such a logger "may have to drain sooner", but each burst
+     takes 0.3 ms.
+   - Got: one run, with a false gap of 8752. The next 630 s are 11.248 s early, as `holdover` and then `stepped`.
+     Such a restart was missed in 37 of 109 draws at 1000 Hz, and 83 of 86 at 3200 Hz.
+
+### For the owner to decide
+README.md and NOTES.md give no warning of these:
+- **A long `window_ns` locks a slow crystal before its rate is known.** At 3600 s, one that's 90 ppm slow is `locked`
+  up to 10 ms early in its first two minutes. At 86,400 s that's 243 ms, and at the default under 0.1 ms.
+- **Repeats on a counter that wraps in seconds can be `locked` whole wraps early.** That's 16 bits at 25,600 Hz, with
+  batches of up to 2 s that each come again 0.6 or 0.95 s later. Two draws were `locked` 5.12 s early at their start.
+- **A flush during a backlog guesses at once.** After a loss of 64 s, a backlog of 100 s comes at one batch each
+  5 ms. A flush 1 s into it hands back 16 good batches, and gives the rest as `holdover` and 65.536 s early.
+- **A noisy link can leave times worse than arrivals.** With batches of 10 s, delays that average 30 ms and a crystal
+  that's 90 ppm slow, nothing was `locked` in two hours, and times were up to 117 ms early.
+- **Bursts with losses are seldom `locked` on 16 bits.** With an upload each minute and 1% of batches lost, none
+  was in an hour, though the `holdover` times were right to 1 ms.
+- **A counter of microseconds is rounded to whole samples.** At 10 Hz, a break of 20.04 s that the counter shows
+  exactly leaves three minutes of `holdover`, 40 ms early. At 3200 Hz, reading the counter up to 200 µs late
+  got 139 of 6000 batches handed back, with 255 false gaps.
+
+They name this, and I saw it. Is it acceptable?
+- **A sensor with its own oscillator** isn't supported, and nothing says so at run time. If it's 1% faster than the
+  counter of microseconds that stamps it, every second batch of 320 is handed back as `overlaps`.
