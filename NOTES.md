@@ -1,10 +1,7 @@
 # Notes
 
 ## Open questions about the spec
-- **Which delay holds a revised batch back from its arrival, if the delay has changed?** It's the one
-  that the `locked` samples beside its stretch were released with, or the lesser if the two differ. So a
-  delay that's set or corrected while a backlog drains puts all of that backlog right. The delay that the
-  batch itself was released with would leave a wrong setting in its revised times.
+There are none.
 
 ## Rules that must always hold
 1. Within a device's run, every released time is later than the one before.
@@ -104,6 +101,8 @@
 - A revised batch that would end after its arrival, less the link's delay, ends there. Those before it
   move back whole, until each ends a nanosecond before the next begins. If they run out of room, the
   earliest are squeezed.
+- That delay is the one that the `locked` samples beside the stretch were released with, or the lesser if
+  the two differ. So a delay that's set or corrected while a backlog drains puts all of that backlog right.
 - A revision doesn't say when its times are weak, as when its fit is young or it was squeezed. README.md
   gives the limits.
 - A stretch's revisions come at the first release `window_ns` after the one that gave the next `locked`
