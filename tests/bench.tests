@@ -120,6 +120,19 @@ pub fn Bench.sent(self) -> Int { @deliveries.size }
 // Makes a batch that was sent arrive this much later, so that others overtake it.
 pub fn Bench.hold_up(edit self, sent: Int, delay: Int) { @deliveries[sent].arrival += delay }
 
+// Holds all that's been sent and is due from `from` on, and lets one through each `pace` from
+// `until`. Returns how many it made later.
+pub fn Bench.stall(edit self, from: Int, until: Int, pace: Int = ms) -> ignorable Int {
+  var turn = until, kept = 0
+  for edit delivery in @deliveries {
+    if delivery.arrival < from { continue }
+    if delivery.arrival < turn { (delivery.arrival, kept) = (turn, kept + 1) }
+    turn += pace
+  }
+
+  kept
+}
+
 // Makes a batch that was sent arrive a second time, this much later.
 pub fn Bench.repeat(edit self, sent: Int, delay: Int) {
   first = @deliveries[sent]
