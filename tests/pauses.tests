@@ -52,7 +52,7 @@ test "a later batch vouches for a late one unless it's that late too" {
 }
 
 // How far a time is from a whole number of wraps.
-fn off_ms(logger: Logger, time_ms: Int) -> Int {
+pub fn off_ms(logger: Logger, time_ms: Int) -> Int {
   wrap = wrap_ms(logger)
   ((time_ms + wrap / 2) % wrap - wrap / 2).abs()
 }

@@ -128,14 +128,13 @@ test "the last part of a backlog isn't joined to the first, a wrap too early" {
   expect bench.play().is_exact(runs: 1, gaps, unplaced: resent)
 }
 
-test "a restart inside a backlog that followed on isn't locked" {
+test "a restart inside a backlog that followed on gets its own run" {
   // The counter would have wrapped 536 ms after the last sample of the first boot.
   var bench = opened_with(600)
   bench.drain(50, from: 1120 * second, pace: 5 * ms)
   bench.restart(10 * second)
   bench.drain(900, from: 1120_250 * ms, pace: 5 * ms)
-  outcome = bench.play()
-  expect outcome.mixes_boots and outcome.worst_locked_error < 10_000
+  expect bench.play().is_exact(runs: 2)
 }
 
 // The link comes up at `from` and carries a batch each `pace`, behind a queue of `delay`. From

@@ -1,11 +1,15 @@
 // A logger restarts while its link is stalled, so that the backlog has batches from both boots.
 
+import random
 import ../src/logger { Logger }
-import ./backlogs { opened_with }
-import ./bench { Bench, ms, narrow, second }
+import ./backlogs { opened_with, wrap_ms }
+import ./bench { Bench, ms, narrow, quick, second, wide }
+import ./pauses { off_ms }
 
 // It counts its samples in 32 bits, so it takes 49 days to wrap.
 pub const roomy = Logger { ..narrow, counter_bits: 32 }
+
+pub fn draw_logger(edit rng: random.Rng) -> Logger { [narrow, quick, wide, roomy][rng.below(4)] }
 
 test "a restart in a stall is found, though its counter passes where the last one stopped" {
   var bench = Bench(narrow, uptime_ms: 0)
@@ -25,4 +29,55 @@ test "and so it is on a wide counter, however fast the stall drains" {
   bench.stall(1025 * second, until: 1080 * second, pace: each(0, 1, 2) * ms)
   outcome = bench.play()
   expect outcome.is_exact(runs: 2) and outcome.beginnings == [1000 * second, 1033 * second]
+}
+
+// The old boot often began from zero too, or stops near a wrap, so that the two counters meet.
+fn expect_restart_in_stall_is_found(seed: Int) {
+  var rng = random.new(seed)
+  logger = draw_logger(edit rng)
+  batches = rng.between(80, 700)
+  stopped_ms = match rng.below(3) {
+    0 => batches * 100
+    1 => 4 * wrap_ms(logger) + rng.between(-1500, 1500)
+    else => batches * 100 + rng.below(5_000_000)
+  }
+
+  // These are the two exceptions. "About a second" is the hold, the shortest restart and the drift.
+  downtime_ms = rng.between(300, if rng.chance(0.5) { 3000 } else { 40_000 })
+  if off_ms(logger, stopped_ms) <= 1 or off_ms(logger, stopped_ms + downtime_ms) <= 1320 { return }
+
+  // The stall begins after the clock has settled, and may end before the new boot begins.
+  var bench = opened_with(batches, logger, uptime_ms: stopped_ms - batches * 100)
+  from = bench.now - rng.below(if rng.chance(0.5) { 10 } else { batches - 60 }) * 100 * ms
+  stalled_ms = rng.below(downtime_ms + if rng.chance(0.5) { 2000 } else { 80_000 })
+  until = bench.now + stalled_ms * ms
+  bench.restart(downtime_ms * ms)
+  bench.send_promptly(stalled_ms / 100 + 220)
+  pace = [0, 1000, ms, 5 * ms, 20 * ms, 50 * ms][rng.below(6)]
+  if bench.stall(from, until, pace) * pace > 7 * second { return }
+
+  expect bench.play().is_exact(runs: 2)
+}
+
+test "any restart in a stall that drains within 7 s gets its own run and clock" (seed: u32) {
+  expect_restart_in_stall_is_found(seed)
+}
+
+test "a restart is found if it leaves its batches as late as the old boot's last one was" {
+  var bench = opened_with(300, roomy)
+  bench.restart(3 * second)
+  bench.send_promptly(600)
+  bench.stall(1025 * second, until: 1063 * second)
+  expect bench.play().is_exact(runs: 2)
+}
+
+// This is what a hasty cure would break.
+test "a small loss at a wrap isn't a restart, in a slow backlog or a run's first" {
+  (prompt, pace) = each((600, 80 * ms), (0, ms))
+  var bench = opened_with(prompt, uptime_ms: 60_000 - prompt * 100)
+  bench.send_promptly(55)
+  bench.lose(2)
+  bench.send_promptly(1500)
+  bench.stall(bench.now - 155_700 * ms, until: bench.now - 135 * second, pace)
+  expect bench.play().is_exact(runs: 1, gaps: [2])
 }
