@@ -55,7 +55,10 @@ There are none.
 - A repeat, or a batch that comes after later samples were released, is handed back with its values and
   a reason, and no times. So a logger that sends live data first and fills in old data afterward gets
   no times for the old data, unless the gap is still held. README.md gives the limit on a narrow counter.
-- A batch joins the run if it follows on and leaves no time for a restart, whatever else is in doubt.
+- A batch joins the run if it follows on and leaves no time for a restart, whatever else is in doubt. One
+  that's late does leave time, so if it follows on from batches in doubt too, it waits with them.
+- Inside a backlog, a counter that jumps across zero, or back to within a second after it, waits for a
+  verdict. It's a restart only if the backlog then ends on another clock.
 - Nothing is `locked` while batches that are over `hold_ns` late keep being let in beside live ones,
   even as repeats, or while their counter passes the live one. One such batch alone doesn't count.
 - A batch is held for one second on a settled clock, and ten at most. Both are settings.

@@ -164,12 +164,14 @@ export fn Restorer.push(
       and run.has_gone_on_from(was, ticket)
   }
 
-  // Whatever is in doubt, the next batch joins the run if it leaves no time for a restart.
+  // Whatever is in doubt, the next batch joins the run if it adds too little delay for a restart.
+  // The exception is a late one that follows on from batches in doubt too.
   claim if succeeds
       and (old self).run_of(device) is some(was)
       and was.is_next(counter, arrival_ns)
       and @timeline.ticket_of(result) is some(ticket)
-      and was.is_in_time(ticket) {
+      and was.is_in_time(ticket)
+      and (old @devices).get(device)?.is_contested(ticket) == false {
     @run_of(device) is some(run) and run.has_gone_on_from(was, ticket)
   }
 

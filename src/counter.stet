@@ -50,6 +50,9 @@ pub fn Counter.time_to_reach(self, reading: Ticks) -> Span {
   reading * second / @ticks_per_second
 }
 
+// How long the counter has run since it last read zero. Any bits above its width are ignored.
+pub fn Counter.uptime(self, reading: u64) -> Span { @time_to_reach(reading % @modulus) }
+
 pub fn Counter.wrap_time(self) -> Span { @time_to_reach(@modulus) }
 
 // Whether a wrap is long enough that rounding to a sample can't be mistaken for one.

@@ -43,7 +43,8 @@ pub fn Device.push(edit self, ticket: Ticket) {
 
   claim if old @run is some(was)
       and was.is_next(ticket.counter, ticket.arrival)
-      and was.is_in_time(ticket) {
+      and was.is_in_time(ticket)
+      and not (old self).is_contested(ticket) {
     @run is some(run) and run.has_gone_on_from(was, ticket)
   }
 
@@ -62,18 +63,26 @@ pub fn Device.push(edit self, ticket: Ticket) {
   }
 
   // The track that a batch follows on from comes first, or a straggler would carry off the batches
-  // after it. A restarted counter can pass the point where the old one stopped, but not in time.
+  // after it. A restarted counter can pass the point where the old one stopped, but only late.
   followed = last_followed(@rivals, ticket.counter)
-  is_expected = run.expects(ticket) and (followed is none or run.is_followed_by(ticket.counter))
-  if is_expected and run.offer(ticket) { return }
-  if offer_to_rivals(edit @rivals, followed, ticket) or run.offer(ticket) { return }
+  is_uncontested =
+    followed is none or (run.is_followed_by(ticket.counter) and not run.finds_late(ticket))
+  may_join = not (may_be_a_boot(run, run, ticket) and run.finds_late(ticket))
+  if may_join and is_uncontested and run.expects(ticket) and run.offer(ticket) { return }
+  if offer_to_rivals(run, edit @rivals, followed, ticket) { return }
+  if may_join and run.offer(ticket) { return }
 
   @rivals.push_back(Track(@profile, ticket))
 }
 
+// Whether a batch may be a boot's first, though it lands just where a track's backlog has got to.
+fn may_be_a_boot(run: Track, track: Track, ticket: Ticket) -> Bool {
+  track.jumps_to_zero(ticket.counter) and run.could_have_booted(ticket.counter, ticket.arrival)
+}
+
 // Adds a batch to the rival that it follows on from, or if there's none, to the newest that it
 // plainly belongs to. Returns whether it did.
-fn offer_to_rivals(edit rivals: Deque<Track>, followed: Size?, ticket: Ticket) -> Bool {
+fn offer_to_rivals(run: Track, edit rivals: Deque<Track>, followed: Size?, ticket: Ticket) -> Bool {
   proved require every rival in rivals {
     rival.is_rival() and rival.first.arrival <= ticket.arrival
   }
@@ -96,10 +105,17 @@ fn offer_to_rivals(edit rivals: Deque<Track>, followed: Size?, ticket: Ticket) -
     edit rival = rivals[i]
     is_cut_short = i < newest and not rival.clock.is_confirmed()
     is_candidate = if followed is some(only) { i == only } else { not is_cut_short }
-    if is_candidate and rival.offer(ticket) { return true }
+    if is_candidate and not may_cross_boots(run, rival, ticket) and rival.offer(ticket) {
+      return true
+    }
   }
 
   false
+}
+
+// Whether a batch and a rival that would take it on trust may be from different boots.
+fn may_cross_boots(run: Track, rival: Track, ticket: Ticket) -> Bool {
+  may_be_a_boot(run, rival, ticket) and run.is_followed_by(rival.first.counter)
 }
 
 pub fn Device.release(edit self, now: Estimate, edit timeline: Timeline) {
@@ -305,6 +321,13 @@ spec fn are_rivals(rivals: [Track], profile: Profile) -> Bool {
       and rivals[later].is_rival()
       and every earlier in 0..later { rivals[earlier].first.arrival <= rivals[later].first.arrival }
   }
+}
+
+// Whether a batch is late enough for a restart to have come before it, and follows on from a rival.
+pub spec fn Device.is_contested(self, ticket: Ticket) -> Bool {
+  @run is some(run)
+    and run.leaves_time_for_a_restart(ticket)
+    and any rival in @rivals { rival.is_followed_by(ticket.counter) }
 }
 
 // The run, if no batch is waiting for a verdict.

@@ -97,7 +97,9 @@ fn weigh(
   now: Estimate,
 ) -> Verdict {
   nearest = run.nearest_index(rival.first.counter)
-  if placing.is_on_time or is_as_late_as_before(run, placing) {
+  is_level =
+    is_as_late_as_before(run, placing) and not may_be_level_by_chance(run, rival, is_overdue, now)
+  if placing.is_on_time or is_level {
     // A backlog that has only paused may have stopped there by chance.
     may_be_chance = may_have_paused(rival) and could_have_booted(run, rival)
     return if may_be_chance and not is_overdue { :wait } else { :same_run(placing.index) }
@@ -165,6 +167,7 @@ fn decide_at_last(run: Track, rival: Track, placing: Placing) -> Verdict {
   nearest = run.nearest_index(rival.first.counter)
   has_booted = could_have_booted(run, rival)
   if is_long_backlog(rival) and is_near_the_end(run, rival) { return :same_run(nearest) }
+  if run.is_carried_on_by(rival) { return :same_run(nearest) }
   if not has_booted and placing.goes_further { return :same_run(placing.index) }
 
   // A restarted counter seldom lands this close, and there are too few batches to show that it did.
@@ -304,6 +307,14 @@ fn place_by(run: Track, rival: Track, deadline: Wide) -> Placing {
 // A restart takes time, so there was none if the run was already as late as the rival is.
 fn is_as_late_as_before(run: Track, placing: Placing) -> Bool {
   (placing.lateness - run.lateness_of(run.newest)).abs() <= run.profile.settings.shortest_restart_ns
+}
+
+// That's only so of a delay that stands. A backlog passes through every delay, so a rival that
+// catches up may stop at the last of them by chance.
+fn may_be_level_by_chance(run: Track, rival: Track, is_overdue: Bool, now: Estimate) -> Bool {
+  run.is_draining
+    and could_have_booted(run, rival)
+    and (not is_overdue or has_caught_up(rival, now))
 }
 
 fn could_have_booted(run: Track, rival: Track) -> Bool {

@@ -37,6 +37,14 @@ pub spec fn Profile.describes(self, logger: Logger) -> Bool {
     and @max_drift_ppb == logger.max_drift_ppm * 1000
 }
 
+// A longer jump in the counter is never taken on trust.
+pub fn Profile.max_jump_ns(self) -> Wide { 4 * i128(@settings.shortest_restart_ns) }
+
+// Whether a reading is one that a boot's first batches would have.
+pub fn Profile.is_near_zero(self, reading: u64) -> Bool {
+  @counter.uptime(reading) <= @max_jump_ns()
+}
+
 // Whether a run can have a gap of that many samples, whatever its counter does.
 pub fn Profile.allows_gap(self, samples: Wide) -> Bool {
   claim result == not @is_long_loss(samples)

@@ -25,6 +25,8 @@ pub type Track {
   pub readonly newest: Held,
   // The arrival of the latest new batch that was within the clock's leeway.
   pub readonly on_time_at: Arrival,
+  // Whether the newest batch may have come in a backlog.
+  pub readonly is_draining: Bool = true,
   queue: Queue,
   // Of the held batches that weren't late, the one that reaches furthest. It shows that the device
   // didn't pause before it.
@@ -96,6 +98,11 @@ fn Track.is_late(self, held: Held) -> Bool {
   @lateness_of(held) > @profile.settings.shortest_restart_ns
 }
 
+// Whether a batch would be that late, with the fewest wraps from the newest.
+pub fn Track.finds_late(self, ticket: Ticket) -> Bool {
+  Index.of(@nearest_index(ticket.counter)) is some(index) and @is_late(Held { ticket, index })
+}
+
 // The batches that haven't been released, in the order of their samples.
 pub fn Track.held(self) -> List<Held> { @queue.all() }
 pub fn Track.earliest(self) -> Held? { @queue.first() }
@@ -112,7 +119,7 @@ pub fn Track.nearest_index(self, reading: u64) -> Distance {
 // Whether a reading is the one that the newest batch leads to, give or take whole wraps.
 pub fn Track.is_followed_by(self, reading: u64) -> Bool { @nearest_index(reading) == @newest.end() }
 
-// Whether a batch is from after the newest, leaves no time for a restart, and isn't too early.
+// Whether a batch is from after the newest, shows no time for a restart, and isn't too early.
 pub fn Track.expects(self, ticket: Ticket) -> Bool {
   claim if @is_next(ticket.counter, ticket.arrival) and @is_in_time(ticket) {
     result and @is_followed_by(ticket.counter)
@@ -165,24 +172,41 @@ pub fn Track.offer(edit self, ticket: Ticket) -> Bool {
   true
 }
 
-// A jump in the counter of more than this many times the shortest restart is never taken on trust.
-const max_jump_in_restarts = 4
-
 fn Track.is_continued_by(self, held: Held) -> Bool {
   counter = @profile.counter
-  shortest_restart = i128(@profile.settings.shortest_restart_ns)
   lateness = @lateness_of(held)
   added_delay = lateness - @lateness_of(@newest)
 
   // A counter that follows on is believed, unless there was time to lose a whole wrap of samples.
   if held.index == @newest.end() { return added_delay < counter.wrap_time() / 2 }
 
-  // So is a small loss or reordering that leaves no time for a restart.
+  // So is a small loss or reordering that shows no time for a restart.
   jump = counter.duration(held.index - @newest.end())
   is_too_early = @clock.is_settled() and -lateness > @leeway(counter.duration(held.end()))
-  jump.abs() <= max_jump_in_restarts * shortest_restart
-    and added_delay <= shortest_restart
-    and not is_too_early
+  jump.abs() <= @profile.max_jump_ns() and @is_no_later(held) and not is_too_early
+}
+
+// Whether a batch adds too little to the newest's delay to show that a restart came between them.
+fn Track.is_no_later(self, held: Held) -> Bool {
+  @lateness_of(held) - @lateness_of(@newest) <= @profile.settings.shortest_restart_ns
+}
+
+// Whether a rival's first batch past the newest here would have been taken on trust.
+pub fn Track.is_carried_on_by(self, rival: Track) -> Bool {
+  start = @nearest_index(rival.first.counter)
+  (_, some(next)) = rival.queue.around(@newest.end() - start - 1) else return false
+  held = Held { ..next, index: Index.of(start + next.index) else return false }
+  @is_continued_by(held) and @is_no_later(held)
+}
+
+// Whether the counter jumps across zero in a backlog, or back to just after it. A restart there
+// needn't add any delay, since the backlog can gain all that it took.
+pub fn Track.jumps_to_zero(self, reading: u64) -> Bool {
+  if not @is_draining { return false }
+
+  counter = @profile.counter
+  jump = counter.duration(@nearest_index(reading) - @newest.end())
+  counter.uptime(reading) < jump or (jump < 0 and @profile.is_near_zero(reading))
 }
 
 // How far a batch can be from the clock without any suspicion of a restart.
@@ -194,7 +218,7 @@ pub fn Track.leeway(self, device_ns: Span) -> Wide {
 // sample.
 pub fn Track.could_have_booted(self, reading: u64, time: Estimate) -> Bool {
   counter = @profile.counter
-  uptime = counter.time_to_reach(reading % counter.modulus)
+  uptime = counter.uptime(reading)
   booted_at = time - uptime
   booted_at + @leeway(counter.duration(@newest.end()) + uptime) >= @time_of(@newest.end())
 }
@@ -276,6 +300,7 @@ fn Track.learn_from(edit self, held: Held) {
   if held.end() <= @newest.end() { return @clock.observe_overtaken(point) }
 
   @note_jump(held, held.end())
+  @is_draining = @drains_with(held)
   if @lateness_of(held) <= @leeway(point.device_ns) {
     @on_time_at = max(@on_time_at, held.ticket.arrival)
   }
@@ -284,6 +309,16 @@ fn Track.learn_from(edit self, held: Held) {
   @newest = held
   @clock.observe(point)
   if edit @guess is some(guess) { guess.observe(point) }
+}
+
+// A backlog begins with a stall, and lasts while its batches gain. One that comes at over twice the
+// sampling pace is plain without that.
+fn Track.drains_with(self, held: Held) -> Bool {
+  settings = @profile.settings
+  gain = @lateness_of(@newest) - @lateness_of(held)
+  -gain > settings.shortest_restart_ns
+    or (@is_draining and gain > settings.jitter_ns)
+    or 2 * gain > @profile.counter.duration(held.end() - @newest.end())
 }
 
 // Whether a batch would fit in a gap that hasn't been released yet.
@@ -676,6 +711,10 @@ spec fn Track.delay_of(self, ticket: Ticket) -> Int {
 
 pub spec fn Track.is_delayed(self, ticket: Ticket) -> Bool {
   @delay_of(ticket) > @profile.settings.jitter_ns
+}
+
+pub spec fn Track.leaves_time_for_a_restart(self, ticket: Ticket) -> Bool {
+  @delay_of(ticket) > @profile.settings.shortest_restart_ns
 }
 
 // Whether a batch is no earlier than the jitter allows, and is delayed by no more than the newest
