@@ -133,6 +133,15 @@ pub fn Bench.stall(edit self, from: Int, until: Int, pace: Int = ms) -> ignorabl
   kept
 }
 
+// Gives batches each other's arrivals. The one that was sent at `first + order[i]` comes ith.
+pub fn Bench.reorder(edit self, first: Int, order: [Int]) {
+  arrivals = @deliveries[first..first + order.size].map(delivery => delivery.arrival)
+  for i, at in order {
+    edit delivery = @deliveries[first + at]
+    delivery.arrival = max(arrivals[i], @taken[delivery.batch].last_ns)
+  }
+}
+
 // Makes a batch that was sent arrive a second time, this much later.
 pub fn Bench.repeat(edit self, sent: Int, delay: Int) {
   first = @deliveries[sent]
