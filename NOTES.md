@@ -89,7 +89,10 @@ There are none.
 - A counter that follows on exactly is believed, unless live batches show that whole wraps were lost.
 - If there was time to lose whole wraps, a batch in doubt waits for another to agree with it, or for the
   verdict at 9 s.
-- A batch that lands in a gap fills it, unless it's over `hold_ns` late and could be from a new boot.
+- A batch that lands in a gap fills it, unless it's over `hold_ns` late and could be from a new boot. One
+  that was overtaken by less than `hold_ns` fills it however late it is, up to half a wrap.
+- A jump ahead isn't a restart if later arrivals fill it in, apart from gaps of up to a second that don't
+  cross zero.
 - A run ends if its counter takes it 2^62 samples from its start. A push is refused after 2^56 batches.
 - A flush ends every run. A device's run numbers go on after a flush, or after it's removed and added.
 - `revise_within_ns` is 0 by default, which turns revisions off. A negative one is refused.

@@ -7,6 +7,7 @@ import ./doubt
 import ./events { Arrival, BatchId, DeviceId, Samples, max_time }
 import ./line { Estimate }
 import ./logger { Profile }
+import ./survey { Survey }
 import ./timeline { Ticket, Timeline }
 import ./track { Track, losses_stay }
 
@@ -15,6 +16,7 @@ pub type Device {
   pub readonly run: Track? = none,
   // Tracks that wait for a verdict, oldest first.
   rivals: Deque<Track> = Deque(),
+  survey: Survey = Survey(),
   pub readonly last_arrival: Arrival = 0,
 }
   claim if @run is some(run) { run.profile == @profile } else { @rivals.is_empty() }
@@ -134,7 +136,7 @@ pub fn Device.release(edit self, now: Estimate, edit timeline: Timeline) {
     return
   }
 
-  settle_doubts(edit run, edit @rivals, now, edit timeline)
+  settle_doubts(edit run, edit @rivals, edit @survey, now, edit timeline)
 
   // A rival may turn out to fill a gap, so the run waits for it.
   settings = @profile.settings
@@ -213,6 +215,7 @@ pub fn Device.flush(edit self, edit timeline: Timeline) {
 fn settle_doubts(
   edit run: Track,
   edit rivals: Deque<Track>,
+  edit survey: Survey,
   now: Estimate,
   edit timeline: Timeline,
 ) {
@@ -238,11 +241,14 @@ fn settle_doubts(
     invariant are_in_step(run, rivals.items(), timeline) and are_rivals(rivals.items(), run.profile)
 
     proof first_and_rest(rivals.items())
-    latest = rivals[rivals.size - 1]
+    if not survey.refresh(rivals, now) { return }
+
+    latest = last_heard(rivals)
     alive = alive_at(run, rivals, now)
     verdict = doubt.judge(
       run,
       rivals[0],
+      survey.reach_of(rivals[0]),
       latest,
       alive,
       sequel_at(rivals),
@@ -262,7 +268,21 @@ fn settle_doubts(
         run = rivals.remove(0)
       }
     }
+
+    if rivals.is_empty() { survey = Survey() }
   }
+}
+
+// The rival that was carried on last. Those that began after it may be stragglers.
+fn last_heard(rivals: Deque<Track>) -> read Track {
+  proved require not rivals.is_empty()
+
+  var found = rivals.size - 1
+  for i in first_searched(rivals)..rivals.size {
+    if rivals[i].newest.ticket.id > rivals[found].newest.ticket.id { found = i }
+  }
+
+  rivals[found]
 }
 
 // Of the rivals that a reading follows on from, the one that had a batch last. The others may have

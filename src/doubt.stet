@@ -9,6 +9,7 @@ part proofs/doubt
 import ./counter { Distance, Span, Wide, leads_back, leads_on, max_index }
 import ./events { max_time }
 import ./line { Estimate }
+import ./survey { Reach }
 import ./track { Track }
 
 pub type Verdict =
@@ -19,12 +20,14 @@ pub type Verdict =
   // The rival is neither part of the run nor the start of another.
   | stray
 
-// `latest` is the newest rival, which may be this one. `run_alive_at` is the latest arrival that
-// was on time by the run's clock. `sequel_at` is when the later rivals began, if there are any.
-// `may_be_filled_in` says whether any rival reaches back to the run, after a long silence.
+// `latest` is the rival that was carried on last, which may be this one. `run_alive_at` is the
+// latest arrival that was on time by the run's clock. `sequel_at` is when the later rivals began,
+// if there are any. `may_be_filled_in` says whether any rival reaches back to the run, after a long
+// silence.
 pub fn judge(
   run: Track,
   rival: Track,
+  reach: Reach,
   latest: Track,
   run_alive_at: Wide,
   sequel_at: Wide?,
@@ -69,10 +72,15 @@ pub fn judge(
     return :same_run(if lost_wraps { placing.index } else { nearest })
   }
 
+  if index_in_backlog(run, rival, placing) is some(index)
+      and (has_overtaken(run, rival, reach, index) or was_overtaken(run, rival, latest, index)) {
+    return :same_run(index)
+  }
+
   // However far the run's counter has gone since, the rival is from before the run's newest batch.
   if has_outlived(run, rival) {
     deadline = min(rival.time_of(rival.newest.index), run.time_of(run.newest.index))
-    return as_straggler(run, place_by(run, rival, deadline))
+    return as_straggler(run, rival, place_by(run, rival, deadline))
   }
 
   verdict = weigh(run, rival, latest, placing, run_alive_at, is_overdue, now)
@@ -105,9 +113,11 @@ fn weigh(
     return if may_be_chance and not is_overdue { :wait } else { :same_run(placing.index) }
   }
 
-  if run_alive_at >= rival.first.arrival or fills_a_gap(run, rival, placing) {
-    return as_straggler(run, placing)
-  }
+  // A run's first backlog is always on time by its own clock, so that makes no straggler of a rival
+  // that's ahead of it.
+  may_be_ahead = may_be_in_backlog(run, rival) and not run.clock.is_confirmed()
+  is_alive = run_alive_at >= rival.first.arrival and not may_be_ahead
+  if is_alive or fills_a_gap(run, rival, placing) { return as_straggler(run, rival, placing) }
 
   if not could_have_booted(run, rival) {
     if placing.index >= run.newest.end() { return :same_run(placing.index) }
@@ -119,6 +129,56 @@ fn weigh(
   decide_at_last(run, rival, placing)
 }
 
+// Where a rival lies in the run, if it's part of a backlog that's shorter than half a wrap. A clock
+// that hasn't settled may have been fitted to that backlog, and then later samples seem early.
+fn index_in_backlog(run: Track, rival: Track, placing: Placing) -> Distance? {
+  if placing.lateness < run.profile.counter.wrap_time() / 2 { return placing.index }
+  if run.clock.is_settled() { none } else { run.nearest_index(rival.first.counter) }
+}
+
+// Whether a rival is ahead of the run, and the batches in between have come since.
+fn has_overtaken(run: Track, rival: Track, reach: Reach, index: Distance) -> Bool {
+  nearest = run.nearest_index(rival.first.counter)
+  if index <= run.newest.end() or reach.first.index >= 0 or is_a_wrap_apart(run, nearest, index) {
+    return false
+  }
+
+  from = index + reach.first.index
+  first = reach.first.ticket
+  if from >= run.newest.end() {
+    return run.profile.is_small_gap(from - run.newest.end(), first.counter)
+  }
+
+  // A new boot's batches join up too, but they go back over the run's to zero.
+  run.released is none
+    or not run.profile.is_near_zero(first.counter)
+    or run.keeps_a_place_for(from, first)
+}
+
+// Whether the run has passed a rival's first batch, and kept the places of all that it has passed.
+fn was_overtaken(run: Track, rival: Track, latest: Track, index: Distance) -> Bool {
+  repeats = if may_have_repeats(run, rival, latest, index) { max_stragglers } else { 0 }
+  index < run.newest.end() and run.keeps_places_for(rival, index, spare: repeats)
+}
+
+// A few batches may be repeats and not a new boot's, if they came amid a backlog that has gone on.
+fn may_have_repeats(run: Track, rival: Track, latest: Track, index: Distance) -> Bool {
+  earliest = rival.earliest() else return false
+  has_gone_on = index + rival.newest.end() > run.newest.end()
+    or max(run.newest.ticket.id, latest.newest.ticket.id) > rival.newest.ticket.id
+  has_gone_on
+    and (not run.clock.is_settled() or run.is_late(run.newest))
+    and rival.first.arrival - run.newest.ticket.arrival < run.profile.settings.hold_ns
+    and not run.profile.is_near_zero(earliest.ticket.counter)
+}
+
+// Where a rival lies in the run, if the run has kept a place for any of its batches.
+fn index_by_kept_place(run: Track, rival: Track, placing: Placing) -> Distance? {
+  index = try index_in_backlog(run, rival, placing)
+  is_kept = rival.held().any(held => run.keeps_a_place_for(index + held.index, held.ticket))
+  if is_kept { index } else { none }
+}
+
 // A rival with more batches than this is a stream of its own, such as a part of a backlog.
 const max_stragglers = 8
 
@@ -126,7 +186,7 @@ const max_stragglers = 8
 // is overtaken for.
 fn has_outlived(run: Track, rival: Track) -> Bool {
   gone_on = run.newest.ticket.arrival - rival.newest.ticket.arrival
-  gone_on >= run.profile.settings.hold_ns and rival.held().size <= max_stragglers
+  gone_on >= run.profile.settings.hold_ns and rival.size() <= max_stragglers
 }
 
 // Whether there was time for more wraps than the fewest, and the rival has no two batches that
@@ -162,6 +222,7 @@ fn is_on_another_clock(run: Track, rival: Track, now: Estimate) -> Bool {
 // unsteady and something else explains it.
 fn decide_at_last(run: Track, rival: Track, placing: Placing) -> Verdict {
   if rival.clock.is_settled() { return :restart }
+  if index_by_kept_place(run, rival, placing) is some(index) { return :same_run(index) }
 
   // After it reconnects, a device may resend a little and then drain its backlog for a long time.
   nearest = run.nearest_index(rival.first.counter)
@@ -179,7 +240,7 @@ fn decide_at_last(run: Track, rival: Track, placing: Placing) -> Verdict {
   // A few old batches could be repeats, but not if they're the only sign of life for long.
   silence = rival.first.arrival - run.newest.ticket.arrival
   is_beyond_congestion = max(placing.lateness, silence) > settings.longest_congestion_ns
-  if has_booted or is_beyond_congestion { :restart } else { as_straggler(run, placing) }
+  if has_booted or is_beyond_congestion { :restart } else { as_straggler(run, rival, placing) }
 }
 
 // Whether a rival is a stream of old samples beside a live run, some of which may be in the run a
@@ -343,7 +404,9 @@ fn fills_a_gap(run: Track, rival: Track, placing: Placing) -> Bool {
 }
 
 // A batch that was overtaken goes back to its place, unless that's too long ago to be still held.
-fn as_straggler(run: Track, placing: Placing) -> Verdict {
+fn as_straggler(run: Track, rival: Track, placing: Placing) -> Verdict {
+  if index_by_kept_place(run, rival, placing) is some(index) { return :same_run(index) }
+
   is_recent = placing.lateness <= run.profile.settings.max_hold_ns
   if is_recent or placing.goes_further { :same_run(placing.index) } else { :stray }
 }

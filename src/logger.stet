@@ -45,6 +45,11 @@ pub fn Profile.is_near_zero(self, reading: u64) -> Bool {
   @counter.uptime(reading) <= @max_jump_ns()
 }
 
+// Whether that many samples are missing before a reading, or none are, with no sign of a restart.
+pub fn Profile.is_small_gap(self, samples: Wide, reading: u64) -> Bool {
+  samples <= @counter.samples_in(min(@max_jump_ns(), @counter.uptime(reading)))
+}
+
 // Whether a run can have a gap of that many samples, whatever its counter does.
 pub fn Profile.allows_gap(self, samples: Wide) -> Bool {
   claim result == not @is_long_loss(samples)

@@ -52,7 +52,8 @@ pub fn Queue.all(self) -> List<Held> {
   @entries.map(entry => entry.held)
 }
 
-pub fn Queue.first(self) -> Held? { @entries.first()?.held }
+pub fn Queue.size(self) -> Size { @entries.size }
+pub fn Queue.get(self, at: Int) -> Held? { @entries.get(at)?.held }
 
 pub fn Queue.add(edit self, held: Held) {
   claim every ticket: Ticket {

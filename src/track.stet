@@ -94,7 +94,7 @@ pub fn Track.lateness_of(self, held: Held) -> Estimate {
 }
 
 // Whether a batch is so late that its device could have paused, and resumed its counter.
-fn Track.is_late(self, held: Held) -> Bool {
+pub fn Track.is_late(self, held: Held) -> Bool {
   @lateness_of(held) > @profile.settings.shortest_restart_ns
 }
 
@@ -105,7 +105,8 @@ pub fn Track.finds_late(self, ticket: Ticket) -> Bool {
 
 // The batches that haven't been released, in the order of their samples.
 pub fn Track.held(self) -> List<Held> { @queue.all() }
-pub fn Track.earliest(self) -> Held? { @queue.first() }
+pub fn Track.earliest(self) -> Held? { @queue.get(0) }
+pub fn Track.size(self) -> Size { @queue.size() }
 
 // The index that a counter's reading has if it's within half a wrap of the newest batch's end.
 pub fn Track.nearest_index(self, reading: u64) -> Distance {
@@ -326,6 +327,35 @@ pub fn Track.has_hole_for(self, index: Distance, count: Count) -> Bool {
   (before, after) = @queue.around(index)
   start = (before else @released)?.end() else return false
   start <= index and after is some(next) and index + count <= next.index
+}
+
+// Whether a batch fits just before one that overtook it by less than the hold, and no wrap earlier
+// is held too.
+pub fn Track.keeps_a_place_for(self, index: Wide, ticket: Ticket) -> Bool {
+  require -(1 << 67) <= index <= 1 << 67
+
+  (before, some(next)) = @queue.around(index) else return false
+  counter = @profile.counter
+  ((before else @released) is not some(last) or last.end() <= index)
+    and index + ticket.count <= next.index
+    and ticket.arrival - next.ticket.arrival < @profile.settings.hold_ns
+    and @earliest() is some(first)
+    and index - first.index < counter.samples_in(counter.wrap_time())
+}
+
+// Whether it keeps one for all but `spare` of the batches that it has passed, of a rival whose
+// first has this index.
+pub fn Track.keeps_places_for(self, rival: Track, index: Distance, spare: Size) -> Bool {
+  var left = spare
+  for at in 0..rival.size() {
+    held = rival.queue.get(at) else break
+    if index + held.index >= @newest.end() { break }
+    if @keeps_a_place_for(index + held.index, held.ticket) { continue }
+    if left == 0 { return false }
+    left -= 1
+  }
+
+  true
 }
 
 // Whether every batch would have an index in a run where the first batch had this one.

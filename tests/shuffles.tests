@@ -94,3 +94,22 @@ test "an hour's first backlog gets its places, though its counter leaps by most 
   bench.reorder(0, order)
   expect bench.play().is_exact(runs: 1)
 }
+
+test "batches that overtake a few others and a loss get their places in a run's first backlog" {
+  var bench = opened_with(50)
+  bench.lose(30)
+  bench.send_promptly(300)
+  bench.stall(0, until: 1020 * second)
+  bench.reorder(48, [2, 3, 0, 1])
+  expect bench.play().is_exact(runs: 1, gaps: [30])
+}
+
+test "a few repeats cost the rest of a shuffled backlog nothing" {
+  (prompt, pace) = each((0, ms), (100, 60 * ms))
+  var rng = random.new(each(0..10)), bench = opened_with(prompt + 900, roomy, uptime_ms: 2000)
+  from = (1000_000 + prompt * 100) * ms
+  kept = bench.stall(from, until: from + 30 * second, pace)
+  for sent in prompt..prompt + kept { bench.hold_up(sent, rng.below(500 * ms)) }
+  for i in 0..10 { bench.repeat(prompt + i * kept / 10, rng.below(500 * ms)) }
+  expect bench.play().is_exact(runs: 1, unplaced: 10, tolerance: 3 * ms)
+}
