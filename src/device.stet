@@ -244,7 +244,7 @@ fn settle_doubts(
     if not survey.refresh(rivals, now) { return }
 
     latest = last_heard(rivals)
-    alive = alive_at(run, rivals, now)
+    alive = alive_at(run, rivals, survey, now)
     verdict = doubt.judge(
       run,
       rivals[0],
@@ -298,8 +298,9 @@ fn last_followed(rivals: Deque<Track>, reading: u64) -> Size? {
 }
 
 // The latest arrival that was on time by the run's clock, whichever track it went to.
-fn alive_at(run: Track, rivals: Deque<Track>, now: Estimate) -> Wide {
+fn alive_at(run: Track, rivals: Deque<Track>, survey: Survey, now: Estimate) -> Wide {
   for i in reverse first_searched(rivals)..rivals.size {
+    if survey.reach_of(rivals[i]).goes_beyond(rivals[i]) { continue }
     if doubt.vouches_at(run, rivals[i], now) is some(time) { return max(time, run.on_time_at) }
   }
 

@@ -83,7 +83,7 @@ pub fn judge(
     return as_straggler(run, rival, place_by(run, rival, deadline))
   }
 
-  verdict = weigh(run, rival, latest, placing, run_alive_at, is_overdue, now)
+  verdict = weigh(run, rival, reach, latest, placing, run_alive_at, is_overdue, now)
   :same_run(index) = verdict else return verdict
 
   // A long loss ends the run, since drift could hide a restart. The verdict may count on more of a
@@ -98,12 +98,22 @@ pub fn judge(
 fn weigh(
   run: Track,
   rival: Track,
+  reach: Reach,
   latest: Track,
   placing: Placing,
   run_alive_at: Wide,
   is_overdue: Bool,
   now: Estimate,
 ) -> Verdict {
+  // If a new boot's backlog is shuffled, only its end shows what clock it's on.
+  is_in_a_boot = reach.goes_beyond(rival)
+    and run.profile.is_near_zero(reach.first.ticket.counter)
+    and could_have_booted(run, rival)
+  if is_in_a_boot and run_alive_at < rival.first.arrival {
+    if not is_overdue { return :wait }
+    if is_on_another_clock(run, latest, now) { return :restart }
+  }
+
   nearest = run.nearest_index(rival.first.counter)
   is_level =
     is_as_late_as_before(run, placing) and not may_be_level_by_chance(run, rival, is_overdue, now)

@@ -12,7 +12,10 @@ import ./track { Track }
 // The samples that a rival has together with those that it joins up with, by its own indexes.
 pub data Reach { first: Held, end: Distance }
 
-// A rival's reaches are kept by the id of its first batch.
+// Whether a rival is an early part of a shuffled backlog, which may stop at any delay by chance.
+pub fn Reach.goes_beyond(self, rival: Track) -> Bool { @end > rival.newest.end() }
+
+// Each rival's reach is kept by the id of its first batch.
 pub type Survey { made_at: Estimate? = none, reaches: Map<BatchId, Reach> = Map() }
 
 // Rivals' samples, counted from the oldest rival's first batch. `origin` is a rival's own index 0.

@@ -113,3 +113,13 @@ test "a few repeats cost the rest of a shuffled backlog nothing" {
   for i in 0..10 { bench.repeat(prompt + i * kept / 10, rng.below(500 * ms)) }
   expect bench.play().is_exact(runs: 1, unplaced: 10, tolerance: 3 * ms)
 }
+
+test "a restart is found if part of its shuffled backlog is on time by the old clock" {
+  // The new counter is 10.536 s ahead of the old one, so that part of the backlog passes for live.
+  var bench = opened_with(500)
+  bench.restart(5 * second)
+  bench.send_promptly(300)
+  kept = bench.stall(1055 * second, until: 1066 * second, pace: 5000)
+  reverse_each(edit bench, group: each(5, 10, 20), from: 500, to: 500 + kept)
+  expect bench.play().is_exact(runs: 2)
+}
