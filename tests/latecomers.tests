@@ -1,7 +1,11 @@
 // A batch is delayed or repeated, and comes when its logger has restarted or fallen silent.
 
-import ./backlogs { opened_with }
-import ./bench { ms, second }
+import random
+import ../src/logger { Logger }
+import ./backlogs { opened_with, wrap_ms }
+import ./bench { Bench, ms, second }
+import ./pauses { off_ms }
+import ./stalls { draw_logger, roomy }
 
 test "a batch that's delayed past a restart doesn't open the next run" {
   var bench = opened_with(600)
@@ -37,4 +41,122 @@ test "a restart just after a wrap isn't taken for a repeat" {
   bench.send_promptly(each(1, 600))
   outcome = bench.play()
   expect outcome.is_exact(runs: 2) and outcome.beginnings == [1000 * second, 1069 * second]
+}
+
+// `stopped_ms` is how long the counter had run at the last batch. That's often near a wrap, where
+// the last batches look like a new boot's.
+data Boot { bench: Bench, logger: Logger, batches: Int, stopped_ms: Int }
+
+fn draw_boot(edit rng: random.Rng) -> Boot {
+  logger = draw_logger(edit rng)
+  batches = rng.between(100, 700)
+  stopped_ms = match rng.below(4) {
+    0 => batches * 100
+    1 => batches * 100 + rng.below(5_000_000)
+    else => 4 * wrap_ms(logger) + rng.between(-8000, 4000)
+  }
+
+  Boot {
+    bench: opened_with(batches, logger, stopped_ms - batches * 100),
+    logger,
+    batches,
+    stopped_ms,
+  }
+}
+
+// Whether a restart is neither of README.md's two exceptions.
+fn Boot.shows_a_restart(self, downtime_ms: Int) -> Bool {
+  off_ms(@logger, @stopped_ms) > 1 and off_ms(@logger, @stopped_ms + downtime_ms) > 1320
+}
+
+fn expect_latecomer_does_no_harm(seed: Int, is_repeat: Bool) {
+  var rng = random.new(seed)
+  boot = draw_boot(edit rng)
+  downtime_ms = rng.between(300, 6000)
+  behind = rng.between(1, 10)
+  delay_ms = rng.below(min(15_000, wrap_ms(boot.logger) / 2))
+  if not boot.shows_a_restart(downtime_ms) { return }
+
+  // A batch that comes just when the new boot's counter has got to it could be from either.
+  if off_ms(boot.logger, boot.stopped_ms + downtime_ms - delay_ms) <= 400 { return }
+
+  var bench = boot.bench
+  bench.restart(downtime_ms * ms)
+  bench.send_promptly(250)
+  if is_repeat {
+    bench.repeat(boot.batches - behind, delay_ms * ms)
+    expect bench.play().is_exact(runs: 2, unplaced: 1)
+    return
+  }
+
+  // If it's handed back it leaves a gap, unless it was its run's last.
+  bench.hold_up(boot.batches - behind, delay_ms * ms)
+  outcome = bench.play()
+  expect outcome.is_exact(runs: 2)
+    or outcome.is_exact(runs: 2, gaps: if behind > 1 { [1] } else { [] }, unplaced: 1)
+}
+
+test "a batch from before a restart gets its true times or none, and costs no other its own" (
+  seed: u32,
+  is_repeat: Bool,
+) {
+  expect_latecomer_does_no_harm(seed, is_repeat)
+}
+
+// The repeat is of any batch from the last wrap, and comes within ten minutes of the last.
+fn expect_repeat_is_handed_back(seed: Int) {
+  var rng = random.new(seed)
+  boot = draw_boot(edit rng)
+  span_ms = wrap_ms(boot.logger) - 1500
+  behind = rng.between(1, if rng.chance(0.5) { 10 } else { min(boot.batches, span_ms / 200) })
+  wait_ms = rng.below(min(if rng.chance(0.5) { 5000 } else { 600_000 }, span_ms - behind * 100))
+  var bench = copy boot.bench
+  bench.repeat(boot.batches - behind, ((behind - 1) * 100 + wait_ms) * ms)
+
+  lost = wait_ms / 100 + rng.between(3, 200)
+  match rng.below(3) {
+    0 => expect bench.play().is_exact(runs: 1, unplaced: 1)
+    1 => {
+      bench.lose(lost)
+      bench.send_promptly(150)
+      expect bench.play().is_exact(runs: 1, gaps: [lost], unplaced: 1)
+    }
+    else => {
+      if not boot.shows_a_restart(lost * 100) { return }
+      bench.restart(lost * 100 * ms)
+      bench.send_promptly(150)
+      expect bench.play().is_exact(runs: 2, unplaced: 1)
+    }
+  }
+}
+
+test "a lone repeat never begins a run, whatever follows it" (seed: u32) {
+  expect_repeat_is_handed_back(seed)
+}
+
+// These are what a hasty cure would break.
+test "a boot's first batch begins its run if the logger seldom sends" {
+  (size, skipped) = each((30_000, 0), (100, 60_000))
+  var bench = Bench(roomy, uptime_ms: 0, batch_size: size)
+  bench.period_ns = ms
+  for _ in 0..2 {
+    for _ in 0..5 {
+      bench.send_promptly(1)
+      bench.lose_samples(skipped)
+    }
+
+    bench.restart(5 * second)
+  }
+
+  outcome = bench.play()
+  expect outcome.runs == 2 and outcome.unplaced == 0 and outcome.worst_error < 10_000
+}
+
+test "and so it does if a loss follows it" {
+  var bench = opened_with(600, roomy)
+  bench.restart(3 * second)
+  bench.send_promptly(1)
+  bench.lose(30)
+  bench.send_promptly(200)
+  expect bench.play().is_exact(runs: 2, gaps: [30])
 }
