@@ -93,6 +93,8 @@ There are none.
   that was overtaken by less than `hold_ns` fills it however late it is, up to half a wrap.
 - A jump ahead isn't a restart if later arrivals fill it in, apart from gaps of up to a second that don't
   cross zero.
+- A few batches that would go before a run's first, with a gap between, are handed back if the gap crosses
+  the counter's zero, or if it's over a second and they were overtaken by `hold_ns` or more.
 - A run ends if its counter takes it 2^62 samples from its start. A push is refused after 2^56 batches.
 - A flush ends every run. A device's run numbers go on after a flush, or after it's removed and added.
 - `revise_within_ns` is 0 by default, which turns revisions off. A negative one is refused.

@@ -115,9 +115,12 @@ fn offer_to_rivals(run: Track, edit rivals: Deque<Track>, followed: Size?, ticke
   false
 }
 
-// Whether a batch and a rival that would take it on trust may be from different boots.
+// Whether a batch and a rival that would take it on trust may be from different boots. Either of
+// them may be the one that's left over from the run.
 fn may_cross_boots(run: Track, rival: Track, ticket: Ticket) -> Bool {
-  may_be_a_boot(run, rival, ticket) and run.is_followed_by(rival.first.counter)
+  (may_be_a_boot(run, rival, ticket)
+      and (rival.is_lone() or run.is_followed_by(rival.first.counter)))
+    or (rival.leaps_to(ticket) and run.nearest_index(ticket.counter) < run.newest.end())
 }
 
 pub fn Device.release(edit self, now: Estimate, edit timeline: Timeline) {

@@ -72,26 +72,73 @@ pub fn judge(
     return :same_run(if lost_wraps { placing.index } else { nearest })
   }
 
-  if index_in_backlog(run, rival, placing) is some(index)
+  verdict = if index_in_backlog(run, rival, placing) is some(index)
       and (has_overtaken(run, rival, reach, index) or was_overtaken(run, rival, latest, index)) {
-    return :same_run(index)
-  }
-
-  // However far the run's counter has gone since, the rival is from before the run's newest batch.
-  if has_outlived(run, rival) {
+    Verdict.same_run(index)
+  } else if has_outlived(run, rival) {
+    // However far the run's counter has gone since, the rival is from before the run's newest
+    // batch.
     deadline = min(rival.time_of(rival.newest.index), run.time_of(run.newest.index))
-    return as_straggler(run, rival, place_by(run, rival, deadline))
+    as_straggler(run, rival, place_by(run, rival, deadline))
+  } else {
+    match weigh(run, rival, reach, latest, placing, run_alive_at, is_overdue, now) {
+      :same_run(index)
+        if follows_a_long_loss(run, rival, placing, index, now)
+          and not may_be_filled_in() => if is_overdue { :restart } else { :wait }
+      other => other
+    }
   }
 
-  verdict = weigh(run, rival, reach, latest, placing, run_alive_at, is_overdue, now)
-  :same_run(index) = verdict else return verdict
+  match verdict {
+    :same_run(index) if may_be_from_an_earlier_run(run, rival, reach, latest, index) => :stray
+    else => verdict
+  }
+}
 
-  // A long loss ends the run, since drift could hide a restart. The verdict may count on more of a
-  // backlog to make up the silence, but none is coming once the rival has caught up.
-  is_long = is_long_loss_to(run, index)
-    or (is_long_loss_to(run, placing.index) and has_caught_up(rival, now))
-  if not is_long or may_be_filled_in() { return verdict }
-  if is_overdue { :restart } else { :wait }
+// A long loss ends the run, since drift could hide a restart. A verdict may count on more of a
+// backlog to make up the silence, but none is coming once the rival has caught up.
+fn follows_a_long_loss(
+  run: Track,
+  rival: Track,
+  placing: Placing,
+  index: Distance,
+  now: Estimate,
+) -> Bool {
+  is_long_loss_to(run, index) or (is_long_loss_to(run, placing.index) and has_caught_up(rival, now))
+}
+
+// Whether a few batches would lie outside a run that's just beginning, with nothing to tie them to
+// it. They may have been delayed past its restart.
+fn may_be_from_an_earlier_run(
+  run: Track,
+  rival: Track,
+  reach: Reach,
+  latest: Track,
+  index: Distance,
+) -> Bool {
+  head = run.earliest() else return false
+  if run.released is not none or rival.size() > max_stragglers { return false }
+  if index > run.newest.end() { return is_ahead_of_live(run, rival, latest, index) }
+  if rival.is_lone() and index < head.index < index + rival.first.count { return true }
+
+  // Nothing comes before a boot's zero, so a gap across it has to be filled in.
+  counter = run.profile.counter
+  gap = head.index - (index + reach.end)
+  not run.profile.is_small_gap(gap, head.ticket.counter)
+    and (gap > counter.samples_in(counter.uptime(head.ticket.counter))
+      or not run.keeps_a_place_for(index, rival.first))
+}
+
+// Whether live batches have gone on behind a rival, and show that it came before it was sampled.
+fn is_ahead_of_live(run: Track, rival: Track, latest: Track, index: Distance) -> Bool {
+  hold = run.profile.settings.hold_ns
+  start = run.nearest_index(latest.first.counter)
+  ahead = Distance.of(index - start) else return false
+  latest.clock.is_confirmed()
+    and latest.newest.ticket.arrival - rival.newest.ticket.arrival >= hold
+    and run.earliest() is some(head)
+    and head.index <= start < index
+    and latest.time_of(ahead) > rival.time_of(0) + hold
 }
 
 // The verdict on a rival whose counter has jumped, if a loss of any length could explain that.

@@ -107,6 +107,7 @@ pub fn Track.finds_late(self, ticket: Ticket) -> Bool {
 pub fn Track.held(self) -> List<Held> { @queue.all() }
 pub fn Track.earliest(self) -> Held? { @queue.get(0) }
 pub fn Track.size(self) -> Size { @queue.size() }
+pub fn Track.is_lone(self) -> Bool { @size() == 1 }
 
 // The index that a counter's reading has if it's within half a wrap of the newest batch's end.
 pub fn Track.nearest_index(self, reading: u64) -> Distance {
@@ -184,7 +185,11 @@ fn Track.is_continued_by(self, held: Held) -> Bool {
   // So is a small loss or reordering that shows no time for a restart.
   jump = counter.duration(held.index - @newest.end())
   is_too_early = @clock.is_settled() and -lateness > @leeway(counter.duration(held.end()))
-  jump.abs() <= @profile.max_jump_ns() and @is_no_later(held) and not is_too_early
+  is_before_zero = counter.duration(-held.index) > counter.uptime(@first.counter)
+  jump.abs() <= @profile.max_jump_ns()
+    and @is_no_later(held)
+    and not is_too_early
+    and not is_before_zero
 }
 
 // Whether a batch adds too little to the newest's delay to show that a restart came between them.
@@ -208,6 +213,15 @@ pub fn Track.jumps_to_zero(self, reading: u64) -> Bool {
   counter = @profile.counter
   jump = counter.duration(@nearest_index(reading) - @newest.end())
   counter.uptime(reading) < jump or (jump < 0 and @profile.is_near_zero(reading))
+}
+
+// Whether a batch that doesn't follow on would make a young clock earlier, with no backlog to
+// explain that.
+pub fn Track.leaps_to(self, ticket: Ticket) -> Bool {
+  index = Index.of(@nearest_index(ticket.counter)) else return false
+  (@clock.is_confirmed() or @is_lone())
+    and index != @newest.end()
+    and -@lateness_of(Held { ticket, index }) > @profile.settings.jitter_ns
 }
 
 // How far a batch can be from the clock without any suspicion of a restart.
