@@ -95,6 +95,9 @@ There are none.
   cross zero.
 - A few batches that would go before a run's first, with a gap between, are handed back if the gap crosses
   the counter's zero, or if it's over a second and they were overtaken by `hold_ns` or more.
+- A batch that's still alone at its verdict, and could be a repeat, is handed back. It begins a run only
+  after a silence of over `longest_congestion_ns`, or if its logger has never sent two batches within 9 s,
+  or if its counter is zero and none of the run's batches would have begun there.
 - A run ends if its counter takes it 2^62 samples from its start. A push is refused after 2^56 batches.
 - A flush ends every run. A device's run numbers go on after a flush, or after it's removed and added.
 - `revise_within_ns` is 0 by default, which turns revisions off. A negative one is refused.

@@ -7,7 +7,7 @@ import ./doubt
 import ./events { Arrival, BatchId, DeviceId, Samples, max_time }
 import ./line { Estimate }
 import ./logger { Profile }
-import ./survey { Survey }
+import ./survey { Reach, Survey }
 import ./timeline { Ticket, Timeline }
 import ./track { Track, losses_stay }
 
@@ -107,9 +107,8 @@ fn offer_to_rivals(run: Track, edit rivals: Deque<Track>, followed: Size?, ticke
     edit rival = rivals[i]
     is_cut_short = i < newest and not rival.clock.is_confirmed()
     is_candidate = if followed is some(only) { i == only } else { not is_cut_short }
-    if is_candidate and not may_cross_boots(run, rival, ticket) and rival.offer(ticket) {
-      return true
-    }
+    if not is_candidate or may_cross_boots(run, rival, ticket) { continue }
+    if not is_left_over(run, rival, ticket) and rival.offer(ticket) { return true }
   }
 
   false
@@ -120,7 +119,17 @@ fn offer_to_rivals(run: Track, edit rivals: Deque<Track>, followed: Size?, ticke
 fn may_cross_boots(run: Track, rival: Track, ticket: Ticket) -> Bool {
   (may_be_a_boot(run, rival, ticket)
       and (rival.is_lone() or run.is_followed_by(rival.first.counter)))
-    or (rival.leaps_to(ticket) and run.nearest_index(ticket.counter) < run.newest.end())
+    or (rival.leaps_to(ticket) and run.nearest_index(ticket.counter) <= run.newest.end())
+}
+
+// Whether a rival is a repeat of the run's last batch, and this one is too late to have come with
+// it.
+fn is_left_over(run: Track, rival: Track, ticket: Ticket) -> Bool {
+  profile = run.profile
+  rival.is_lone()
+    and ticket.arrival - rival.first.arrival
+      >= profile.counter.duration(ticket.count) + profile.settings.hold_ns
+    and run.is_followed_by(ticket.counter)
 }
 
 pub fn Device.release(edit self, now: Estimate, edit timeline: Timeline) {
@@ -246,17 +255,19 @@ fn settle_doubts(
     proof first_and_rest(rivals.items())
     if not survey.refresh(rivals, now) { return }
 
+    reach = survey.reach_of(rivals[0])
     latest = last_heard(rivals)
     alive = alive_at(run, rivals, survey, now)
     verdict = doubt.judge(
       run,
       rivals[0],
-      survey.reach_of(rivals[0]),
+      reach,
       latest,
       alive,
       sequel_at(rivals),
       now,
       () => may_be_filled_in(run, rivals),
+      () => has_company(rivals, reach),
     )
     if doubt.may_be_mixed_in(run, rivals[0], verdict) { run.note_mixing_with(rivals[0]) }
 
@@ -333,6 +344,20 @@ fn may_be_filled_in(run: Track, rivals: Deque<Track>) -> Bool {
   }
 
   false
+}
+
+// Whether later rivals join up with the first or are on its clock, and none has its first batch
+// too.
+fn has_company(rivals: Deque<Track>, reach: Reach) -> Bool {
+  first = rivals.first() else return false
+  var is_found = reach.first.index < 0 or reach.goes_beyond(first)
+  for i in 1..min(rivals.size, rivals_searched) {
+    index = -first.nearest_index(rivals[i].first.counter)
+    if rivals[i].holds_any_of(index, first.first.count) { return false }
+    if doubt.is_on_the_clock_of(first, rivals[i]) { is_found = true }
+  }
+
+  is_found
 }
 
 fn first_searched(rivals: Deque<Track>) -> Size { max(rivals.size - rivals_searched, 0) }

@@ -23,7 +23,7 @@ pub type Verdict =
 // `latest` is the rival that was carried on last, which may be this one. `run_alive_at` is the
 // latest arrival that was on time by the run's clock. `sequel_at` is when the later rivals began,
 // if there are any. `may_be_filled_in` says whether any rival reaches back to the run, after a long
-// silence.
+// silence. `has_company` says whether a later one carries on from this one.
 pub fn judge(
   run: Track,
   rival: Track,
@@ -33,6 +33,7 @@ pub fn judge(
   sequel_at: Wide?,
   now: Estimate,
   may_be_filled_in: pure fn() -> Bool,
+  has_company: pure fn() -> Bool,
 ) -> Verdict {
   // **A normal wrap doesn't start a new run,** however long the device was silent.
   claim if run.nearest_index(rival.first.counter) == run.newest.end() {
@@ -91,6 +92,11 @@ pub fn judge(
 
   match verdict {
     :same_run(index) if may_be_from_an_earlier_run(run, rival, reach, latest, index) => :stray
+    :restart if may_be_a_repeat(run, rival) and not has_company() => if placing.goes_further {
+      :stray
+    } else {
+      as_straggler(run, rival, placing)
+    }
     else => verdict
   }
 }
@@ -119,7 +125,12 @@ fn may_be_from_an_earlier_run(
   head = run.earliest() else return false
   if run.released is not none or rival.size() > max_stragglers { return false }
   if index > run.newest.end() { return is_ahead_of_live(run, rival, latest, index) }
-  if rival.is_lone() and index < head.index < index + rival.first.count { return true }
+
+  // One that overlaps the run's batches mustn't come before them, in its samples or its time.
+  is_early = run.time_of(index) - rival.time_of(0) > run.profile.settings.jitter_ns
+  if rival.is_lone() and run.holds_any_of(index, rival.first.count) {
+    return index < head.index or is_early
+  }
 
   // Nothing comes before a boot's zero, so a gap across it has to be filled in.
   counter = run.profile.counter
@@ -128,6 +139,27 @@ fn may_be_from_an_earlier_run(
     and (gap > counter.samples_in(counter.uptime(head.ticket.counter))
       or not run.keeps_a_place_for(index, rival.first))
 }
+
+// Whether a rival is one batch that the run may have had already, and a new boot would have sent
+// another by the verdict.
+fn may_be_a_repeat(run: Track, rival: Track) -> Bool {
+  settings = run.profile.settings
+  counter = run.profile.counter
+  ticket = rival.first
+  silence = ticket.arrival - run.newest.ticket.arrival
+  step = counter.duration(max(run.shortest_step else 0, ticket.count))
+  back = counter.longest_distance(run.newest.ticket.counter, ticket.counter, 0)
+
+  // A batch at zero is a boot's first, unless one of the run's would have begun there too.
+  is_a_boot = counter.uptime(ticket.counter) == 0 and back % ticket.count != 0
+  rival.is_lone()
+    and run.newest.index + back >= 0
+    and not is_a_boot
+    and silence <= settings.longest_congestion_ns
+    and step < settings.max_hold_ns - settings.hold_ns
+}
+
+pub fn is_on_the_clock_of(track: Track, rival: Track) -> Bool { place(track, rival).is_on_time }
 
 // Whether live batches have gone on behind a rival, and show that it came before it was sampled.
 fn is_ahead_of_live(run: Track, rival: Track, latest: Track, index: Distance) -> Bool {

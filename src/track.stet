@@ -27,6 +27,9 @@ pub type Track {
   pub readonly on_time_at: Arrival,
   // Whether the newest batch may have come in a backlog.
   pub readonly is_draining: Bool = true,
+  // The fewest samples by which a batch has taken the track further, which shows how often the
+  // device sends.
+  pub readonly shortest_step: Distance? = none,
   queue: Queue,
   // Of the held batches that weren't late, the one that reaches furthest. It shows that the device
   // didn't pause before it.
@@ -316,6 +319,8 @@ fn Track.learn_from(edit self, held: Held) {
 
   @note_jump(held, held.end())
   @is_draining = @drains_with(held)
+  step = held.end() - @newest.end()
+  @shortest_step = min(@shortest_step else step, step)
   if @lateness_of(held) <= @leeway(point.device_ns) {
     @on_time_at = max(@on_time_at, held.ticket.arrival)
   }
@@ -341,6 +346,12 @@ pub fn Track.has_hole_for(self, index: Distance, count: Count) -> Bool {
   (before, after) = @queue.around(index)
   start = (before else @released)?.end() else return false
   start <= index and after is some(next) and index + count <= next.index
+}
+
+pub fn Track.holds_any_of(self, index: Distance, count: Count) -> Bool {
+  (before, after) = @queue.around(index)
+  (before is some(last) and last.end() > index)
+    or (after is some(next) and next.index < index + count)
 }
 
 // Whether a batch fits just before one that overtook it by less than the hold, and no wrap earlier

@@ -134,6 +134,23 @@ test "a lone repeat never begins a run, whatever follows it" (seed: u32) {
   expect_repeat_is_handed_back(seed)
 }
 
+test "a repeat of the last batch doesn't carry off a backlog that comes seconds after it" {
+  var bench = opened_with(660)
+  bench.repeat(659, 3 * second)
+  bench.drain(600, from: each(1072, 1077) * second, pace: each(30, 80) * ms)
+  expect bench.play().is_exact(runs: 1, unplaced: 1)
+}
+
+test "a late batch that lands just ahead of the new boot's doesn't move its clock" {
+  // Batch 20 comes when the new counter is 200 ms or 600 ms short of it.
+  var bench = opened_with(60, roomy)
+  bench.hold_up(20, each(6400, 6800) * ms)
+  bench.restart(second)
+  bench.send_promptly(200)
+  outcome = bench.play()
+  expect outcome.is_exact(runs: 2, gaps: [1], unplaced: 1) and outcome.qualities == [:locked]
+}
+
 // These are what a hasty cure would break.
 test "a boot's first batch begins its run if the logger seldom sends" {
   (size, skipped) = each((30_000, 0), (100, 60_000))
