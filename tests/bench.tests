@@ -133,6 +133,18 @@ pub fn Bench.stall(edit self, from: Int, until: Int, pace: Int = ms) -> ignorabl
   kept
 }
 
+// Keeps back all that's been sent, to arrive in bursts with each one's last batch, `pace` apart.
+// `size` is given each burst's number.
+pub fn Bench.gather(edit self, pace: Int, size: fn(Int) -> Int) {
+  var first = 0, burst = 0
+  while first < @deliveries.size {
+    end = min(first + size(burst), @deliveries.size)
+    arrival = @deliveries[end - 1].arrival
+    for at in first..end { @deliveries[at].arrival = arrival + (at - first) * pace }
+    (first, burst) = (end, burst + 1)
+  }
+}
+
 // Gives batches each other's arrivals. The one that was sent at `first + order[i]` comes ith.
 pub fn Bench.reorder(edit self, first: Int, order: [Int]) {
   arrivals = @deliveries[first..first + order.size].map(delivery => delivery.arrival)

@@ -2,7 +2,9 @@
 
 import random
 import ../src/logger { Logger }
-import ./bench { Bench, ms, wide }
+import ./backlogs { opened_with }
+import ./bench { Bench, ms, second, wide }
+import ./stalls { roomy }
 
 // A sample takes 10 ms, and 10 ns more for each ppm that the crystal is slow.
 fn slow_logger(batch_ms: Int, ppm: Int) -> Bench {
@@ -47,4 +49,19 @@ test "a logger that seldom sends is followed by its drift, and not fitted afresh
 
   outcome = bench.play()
   expect outcome.runs == 1 and outcome.last_error < ms and outcome.last_quality == :locked
+}
+
+test "times are locked within twelve minutes of a pause, in uneven bursts or after a late batch" {
+  var bench = opened_with(3000, roomy)
+  bench.pause(5 * second)
+  bench.send_promptly(12_000)
+  match each(0..3) {
+    0 => bench.gather(pace: 1000, burst => [80, 100, 120][burst % 3])
+    1 => bench.gather(pace: 1000, burst => [10, 20, 30][burst % 3])
+    else => bench.hold_up(2999, 3 * ms)
+  }
+
+  outcome = bench.play()
+  expect outcome.runs == 1 and outcome.gaps.is_empty() and outcome.unplaced == 0
+  expect outcome.worst_locked_error < ms and bench.marks()[10_200..].all(mark => mark == :locked)
 }
