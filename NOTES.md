@@ -80,6 +80,8 @@ There are none.
   has lasted for `longest_congestion_ns`. The run goes on. They have to agree, without gaining, for an
   eighth of the time that the drift would have needed. The longest silence among them counts toward
   neither time. A delay is steady if it has changed by no more than drift or `shortest_restart_ns`.
+  It's also steady, whatever came before it, if batches keep coming back to within drift of it and none is
+  earlier. They may stay above it for a fortieth of `longest_congestion_ns` at a time.
 - A batch is `adjusted` if either end is off the fit by more than `jitter_ns`, or 1% of its length.
 - `locked` needs a prompt batch within an eighth of `window_ns`.
 - Keeping a run is a guess if its counter went back and carried on, or jumped to where it could have

@@ -22,10 +22,19 @@ data Streak {
   last: Point,
   silence: Silence = 0,
   floor: Floor? = none,
+  level: Level,
 }
 
-// The longest wait between two batches of a streak or a floor. It doesn't count toward how long
-// they have lasted, since an outage shows nothing. A device that seldom sends has many such waits.
+// The least delay that a streak keeps coming back to, as the end of each burst does after a pause.
+// `first` is the batch that set it. `left_at` is the first arrival since one came back, if any.
+data Level { first: Point, left_at: Arrival? = none, silence: Silence = 0 }
+
+// A level is given up when no batch has come back to it for this share of the longest congestion.
+const absences_per_congestion = 40
+
+// The longest wait between two batches of a streak, a level or a floor. It doesn't count toward how
+// long they have lasted, since an outage shows nothing. A device that seldom sends has many such
+// waits.
 type Silence = Wide where 0 <= it <= 1 << 93
 
 // The least lateness in a streak, with how many batches have agreed with it, and how many have been
@@ -224,20 +233,21 @@ fn Clock.has_had_an_early_batch(self, point: Point) -> Bool {
 fn Clock.observe_late(edit self, point: Point, lateness: Estimate) {
   proved require @is_news(point)
 
-  this = Streak { first: point, lateness, last: point }
+  this = Streak { first: point, lateness, last: point, level: Level { first: point } }
   streak = @streak else {
     @streak = this
     return
   }
 
   has_outlasted_congestion = @has_outlasted_congestion(point)
+  level = @level_after(streak, point)
 
   // Only the end of a burst says anything about the clock, so a batch's vote is only kept once
   // the next one turns out not to have gained on it.
   last = streak.last
   is_draining = lateness < @line.lateness(last) - @settings.jitter_ns
   floor = if is_draining { streak.floor } else { @floor_after(streak.floor, last) }
-  @streak = Streak { ..streak, last: point, silence: streak.silence_until(point), floor }
+  @streak = Streak { ..streak, last: point, silence: streak.silence_until(point), floor, level }
   if lateness <= @uncertainty(point.device_ns) {
     latest = @floor_after(floor, point)
     if @shows_drift(latest) { return @add_anchor(point) }
@@ -251,7 +261,28 @@ fn Clock.observe_late(edit self, point: Point, lateness: Estimate) {
   // A backlog that's still growing or draining is congestion, however long it has lasted.
   drift = @uncertainty_after(point.device_ns - streak.first.device_ns)
   is_steady = (lateness - streak.lateness).abs() <= max(drift, @settings.shortest_restart_ns)
-  if is_steady { @begin_afresh(point) } else { @streak = this }
+  if is_steady or @has_stood(level, point) { return @begin_afresh(point) }
+  @streak = Streak { ..this, level }
+}
+
+// A level follows the delay down at once, so that a backlog has none that lasts.
+fn Clock.level_after(self, streak: Streak, point: Point) -> Level {
+  level = streak.level
+  rise = @line.lateness(point) - @line.lateness(level.first)
+  slack = @uncertainty_after(point.device_ns - level.first.device_ns)
+  silence = max(level.silence, point.collector_ns - streak.last.collector_ns)
+  if rise.abs() <= slack { return Level { first: level.first, silence } }
+
+  left_at = level.left_at else point.collector_ns
+  is_given_up =
+    point.collector_ns - left_at > @settings.longest_congestion_ns / absences_per_congestion
+  if rise < 0 or is_given_up { Level { first: point } } else { Level { ..level, left_at, silence } }
+}
+
+// Whether a batch has come back to a level that has lasted for as long as congestion can.
+fn Clock.has_stood(self, level: Level, point: Point) -> Bool {
+  lasted = point.collector_ns - level.first.collector_ns - level.silence
+  level.left_at is none and lasted >= @settings.longest_congestion_ns
 }
 
 fn Clock.floor_after(self, before: Floor?, point: Point) -> Floor {
@@ -283,7 +314,7 @@ fn Clock.shows_drift(self, floor: Floor) -> Bool {
 fn Clock.has_outlasted_congestion(self, point: Point) -> Bool {
   streak = @streak else return false
   lasted = point.collector_ns - streak.first.collector_ns - streak.silence_until(point)
-  lasted >= @settings.longest_congestion_ns
+  lasted >= @settings.longest_congestion_ns or @has_stood(@level_after(streak, point), point)
 }
 
 fn Streak.silence_until(self, point: Point) -> Silence {
@@ -313,10 +344,14 @@ fn Clock.add_anchor(edit self, point: Point) {
   proved require @is_news(point)
 
   last = @anchors.size - 1
-  if slot_of(point, @settings.window_ns) != slot_of(@anchors[last], @settings.window_ns) {
+  slots = slot_of(point, @settings.window_ns) - slot_of(@anchors[last], @settings.window_ns)
+  if slots != 0 {
     // This comes first, since the new slot's first batch needn't be a good one.
     @refit()
     open_slot(edit @anchors, point, @settings.window_ns)
+
+    // But if batches are far apart, a young fit would drift too far before the next one.
+    if slots > 2 and not @is_settled() { @refit() }
   } else {
     if @line.lateness(point) < @line.lateness(@anchors[last]) { @anchors[last] = point }
 
