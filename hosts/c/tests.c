@@ -188,6 +188,69 @@ static Tally revises_an_hour_of_single_samples(const char *name, int64_t revise_
   return tally;
 }
 
+// A logger sends ten batches of 100 samples a second from 1000 s on. Its link is down for twelve
+// hours from 1060 s, and then carries a batch each 5 microseconds.
+enum { PROMPT = 600, BACKLOG = 432000 };
+
+// Says which of the backlog's batches is sent at a turn.
+typedef int64_t (*Order)(int64_t turn);
+
+static int64_t from_the_start(int64_t turn) { return turn % BACKLOG; }
+
+typedef struct {
+  int64_t placed, overlaps, strays;
+  double seconds;
+} Resent;
+
+static void check_resent(restorer_EventList events, Resent *resent) {
+  for (size_t i = 0; i < events.size; i++) {
+    const restorer_Event *event = &events.data[i];
+    if (event->kind == restorer_Event_samples) {
+      EXPECT(llabs(event->samples.times_ns.data[0] - (1000 * SECOND + resent->placed * 100 * MS)) < MS);
+      resent->placed++;
+    } else if (event->kind == restorer_Event_unplaced) {
+      *(event->unplaced.reason == restorer_Reason_overlaps ? &resent->overlaps : &resent->strays) += 1;
+    } else {
+      EXPECT(event->kind == restorer_Event_new_run && event->new_run.run == 1);
+    }
+  }
+  restorer_drop_EventList(&events);
+}
+
+static Resent sends_a_backlog(const char *name, int64_t copies, Order order) {
+  clock_t start = clock();
+  restorer_Restorer restorer = with_loggers(0, 0, 0);
+  restorer_Logger logger = {
+      .counter_bits = 32, .ticks_per_second = 1000, .samples_per_second = 1000, .channels = 1, .max_drift_ppm = 100};
+  EXPECT(restorer_Restorer_add_device(&restorer, 0, &logger).kind == restorer_NothingOrProblem_ok);
+
+  static const int32_t values[100];
+  Resent resent = {0};
+  int64_t turns = copies * BACKLOG, now = 1000 * SECOND + 99 * MS;
+  for (int64_t turn = -PROMPT; turn < turns + PROMPT; turn++) {
+    int64_t batch = PROMPT + (turn < 0 ? turn : turn < turns ? order(turn) : BACKLOG + turn - turns);
+    int64_t arrival = 1000 * SECOND + (batch * 100 + 99) * MS, ready = 44260 * SECOND + turn * 5000;
+    if (turn >= 0 && arrival < ready) arrival = ready;
+    for (; now < arrival; now += 250 * MS) check_resent(restorer_Restorer_release(&restorer, now), &resent);
+    EXPECT(restorer_Restorer_push(&restorer, 0, batch * 100, arrival, (restorer_I32Slice){values, 100}).kind ==
+           restorer_IntOrProblem_ok);
+  }
+  check_resent(restorer_Restorer_release(&restorer, now + 10 * SECOND), &resent);
+  EXPECT(resent.placed == BACKLOG + 2 * PROMPT && resent.overlaps + resent.strays == turns - BACKLOG);
+
+  restorer_drop_Restorer(&restorer);
+  resent.seconds = (double)(clock() - start) / CLOCKS_PER_SEC;
+  printf("%s: %.2f s\n", name, resent.seconds);
+  return resent;
+}
+
+// The limit leaves room for a noisy machine. A cost that grows with the square is ten times over it.
+static void a_backlog_takes_time_in_step_with_its_batches(void) {
+  double limit = 10 * sends_a_backlog("a backlog of twelve hours", 1, from_the_start).seconds;
+  Resent twice = sends_a_backlog("sent twice", 2, from_the_start);
+  EXPECT(twice.overlaps == BACKLOG && twice.seconds < 2 * limit);
+}
+
 int main(void) {
   bad_input_is_refused_and_does_not_abort();
   values_are_copied_and_events_outlive_the_restorer();
@@ -198,5 +261,6 @@ int main(void) {
   EXPECT(revises_an_hour_of_single_samples("two million batches revised at once", 7200 * SECOND, 0).expired == 0);
   EXPECT(revises_an_hour_of_single_samples("and on a link of 60 s", 7200 * SECOND, 60 * SECOND).expired == 0);
   EXPECT(revises_an_hour_of_single_samples("and with most expiring one by one", 200 * SECOND, 0).expired > 0);
+  a_backlog_takes_time_in_step_with_its_batches();
   return 0;
 }
