@@ -196,6 +196,11 @@ enum { PROMPT = 600, BACKLOG = 432000 };
 typedef int64_t (*Order)(int64_t turn);
 
 static int64_t from_the_start(int64_t turn) { return turn % BACKLOG; }
+static int64_t each_hundred_twice(int64_t turn) { return turn / 200 * 100 + turn % 100; }
+static int64_t again_at_random(int64_t turn) { return turn < BACKLOG ? turn : rand() % BACKLOG; }
+
+// Each batch is overtaken by up to 0.72 s.
+static int64_t scattered(int64_t turn) { return turn / 144000 * 144000 + turn * 89003 % 144000; }
 
 typedef struct {
   int64_t placed, overlaps, strays;
@@ -249,6 +254,10 @@ static void a_backlog_takes_time_in_step_with_its_batches(void) {
   double limit = 10 * sends_a_backlog("a backlog of twelve hours", 1, from_the_start).seconds;
   Resent twice = sends_a_backlog("sent twice", 2, from_the_start);
   EXPECT(twice.overlaps == BACKLOG && twice.seconds < 2 * limit);
+  EXPECT(sends_a_backlog("sent three times", 3, from_the_start).seconds < 3 * limit);
+  EXPECT(sends_a_backlog("sent twice, a hundred at a time", 2, each_hundred_twice).seconds < 2 * limit);
+  EXPECT(sends_a_backlog("with as many repeats at random", 2, again_at_random).seconds < 2 * limit);
+  EXPECT(sends_a_backlog("sent once, and shuffled", 1, scattered).seconds < 2 * limit);
 }
 
 int main(void) {
