@@ -1,10 +1,11 @@
-// Keeps batches in the order of their samples. Taking those that are due costs no more when many
-// are held, since a device may send each sample in a batch of its own.
+// Keeps batches in the order of their samples. Adding one anywhere, or taking those that are due,
+// costs little more when many are held, since a backlog may be hours long.
 
 part proofs/queue
 
 import ./counter { Index, Wide }
 import ./events { Arrival, max_time }
+import ./rope { Rope }
 import ./timeline { Ticket, Time }
 
 // `index` is the number of the batch's first sample. The track's first batch begins at 0.
@@ -21,7 +22,7 @@ pub data Due { held: Held, latest: Time }
 data Entry { held: Held, earliest: Arrival }
 
 // Batches may overlap. Those with the same index stay in the order that they were added.
-pub type Queue { entries: Deque<Entry> }
+pub type Queue { entries: Rope<Entry> }
   claim is_in_order(@entries.items())
 
 spec fn is_in_order(entries: [Entry]) -> Bool {
@@ -43,16 +44,16 @@ pub spec fn copies_in(batches: [Held], ticket: Ticket) -> Int {
 pub fn Queue.new() -> Queue {
   claim result.items() == []
 
-  Queue { entries: Deque() }
+  Queue { entries: Rope() }
 }
 
 pub fn Queue.all(self) -> List<Held> {
   claim result == @items()
 
-  @entries.map(entry => entry.held)
+  List.filled_by(@size(), at => @entries.at(at).held)
 }
 
-pub fn Queue.size(self) -> Size { @entries.size }
+pub fn Queue.size(self) -> Int { @entries.size() }
 pub fn Queue.get(self, at: Int) -> Held? { @entries.get(at)?.held }
 
 pub fn Queue.add(edit self, held: Held) {
@@ -72,14 +73,15 @@ pub fn Queue.add(edit self, held: Held) {
 }
 
 // Tells the entries before `at` that a batch behind them came at `arrival`.
-fn lower_earliest(edit entries: Deque<Entry>, at: Size, arrival: Arrival) {
-  require at <= entries.size
+fn lower_earliest(edit entries: Rope<Entry>, at: Int, arrival: Arrival) {
+  require 0 <= at <= entries.size()
   proved require is_in_order(entries.items())
   claim is_lowered(old entries.items(), entries.items(), 0, at, arrival)
 
   for i in reverse 0..at {
-    if entries[i].earliest <= arrival { break }
-    entries[i].earliest = arrival
+    entry = entries.at(i)
+    if entry.earliest <= arrival { break }
+    entries.set(i, Entry { ..entry, earliest: arrival })
   }
 }
 
@@ -105,14 +107,14 @@ pub fn Queue.take_due(edit self, cutoff: Wide) -> List<Due> {
   count = @count_where(entry => entry.earliest <= cutoff)
   if count == 0 { return [] }
 
-  // A batch that arrived later than this has room for all the samples before it.
-  horizon = cutoff + @entries[@entries.size - 1].held.end() - @entries[0].held.index
+  // The first count allows for all the samples that are held, and the second for far fewer.
+  crowded = @count_crowded(cutoff, among: @count_crowded(cutoff, among: @size()))
   var due = List<Due>(), latest: Time = max_time
-  for i in reverse 0..@count_where(entry => entry.earliest <= horizon) {
+  for i in reverse 0..crowded {
     invariant due.size == max(count - i, 0)
-    invariant every j in 0..due.size { due[j].held == @entries[count - 1 - j].held }
+    invariant every j in 0..due.size { due[j].held == @entries.items()[count - 1 - j].held }
 
-    held = @entries[i].held
+    held = @entries.at(i).held
     latest = min(latest, held.ticket.arrival)
     if i < count { due.push(Due { held, latest }) }
     latest = max(latest - held.ticket.count, 1 - max_time)
@@ -121,7 +123,7 @@ pub fn Queue.take_due(edit self, cutoff: Wide) -> List<Due> {
   for taken in 0..count {
     invariant @entries.items() == (old @entries.items())[taken..]
 
-    @entries.pop_front()
+    @entries.remove_first()
   }
 
   proof rest_is_in_order(old @entries.items(), count)
@@ -129,16 +131,32 @@ pub fn Queue.take_due(edit self, cutoff: Wide) -> List<Due> {
   due
 }
 
-// A binary search, for a test that's true of the entries up to some point and false after it.
-fn Queue.count_where(self, is_before: pure fn(Entry) -> Bool) -> Size {
-  claim result <= @entries.size
-  claim result == 0 or is_before(@entries[result - 1])
-  claim result == @entries.size or not is_before(@entries[result])
+// How many of the first `among` batches arrived too soon after `cutoff` to be sure of room for all
+// the samples before them.
+fn Queue.count_crowded(self, cutoff: Wide, among: Int) -> Int {
+  proved require 0 <= cutoff <= 1 << 100 and 1 <= among <= @items().size
+  claim result <= @items().size and every at, entry in @entries.items() {
+    if entry.earliest <= cutoff { at < result }
+  }
 
-  var low = 0, high = @entries.size
+  horizon = cutoff + @entries.at(among - 1).held.end() - @entries.at(0).held.index
+  @count_where(entry => entry.earliest <= horizon)
+}
+
+// A binary search, for a test that's true of the entries up to some point and false after it.
+// That point is usually at one end.
+fn Queue.count_where(self, is_before: pure fn(Entry) -> Bool) -> Int {
+  claim 0 <= result <= @entries.size()
+  claim result == 0 or is_before(@entries.items()[result - 1])
+  claim result == @entries.size() or not is_before(@entries.items()[result])
+
+  var low = 0, high = @entries.size()
+  if high == 0 or is_before(@entries.at(high - 1)) { return high }
+  if not is_before(@entries.at(0)) { return 0 }
+
   while low < high {
     middle = (low + high) / 2
-    if is_before(@entries[middle]) { low = middle + 1 } else { high = middle }
+    if is_before(@entries.at(middle)) { low = middle + 1 } else { high = middle }
   }
 
   low

@@ -109,7 +109,7 @@ pub fn Track.finds_late(self, ticket: Ticket) -> Bool {
 // The batches that haven't been released, in the order of their samples.
 pub fn Track.held(self) -> List<Held> { @queue.all() }
 pub fn Track.earliest(self) -> Held? { @queue.get(0) }
-pub fn Track.size(self) -> Size { @queue.size() }
+pub fn Track.size(self) -> Int { @queue.size() }
 pub fn Track.is_lone(self) -> Bool { @size() == 1 }
 
 // The index that a counter's reading has if it's within half a wrap of the newest batch's end.
