@@ -67,10 +67,10 @@ pub fn Device.push(edit self, ticket: Ticket) {
   // The track that a batch follows on from comes first, or a straggler would carry off the batches
   // after it. A restarted counter can pass the point where the old one stopped, but only late.
   followed = last_followed(@rivals, ticket.counter)
-  is_uncontested =
-    followed is none or (run.is_followed_by(ticket.counter) and not run.finds_late(ticket))
+  is_expected = run.expects(ticket)
+    and (followed is none or (run.is_followed_by(ticket.counter) and not run.finds_late(ticket)))
   may_join = not (may_be_a_boot(run, run, ticket) and run.finds_late(ticket))
-  if may_join and is_uncontested and run.expects(ticket) and run.offer(ticket) { return }
+  if may_join and is_expected and run.offer(ticket) { return }
   if offer_to_rivals(run, edit @rivals, followed, ticket) { return }
   if may_join and run.offer(ticket) { return }
 
@@ -79,7 +79,7 @@ pub fn Device.push(edit self, ticket: Ticket) {
 
 // Whether a batch may be a boot's first, though it lands just where a track's backlog has got to.
 fn may_be_a_boot(run: Track, track: Track, ticket: Ticket) -> Bool {
-  track.jumps_to_zero(ticket.counter) and run.could_have_booted(ticket.counter, ticket.arrival)
+  track.jumps_to_zero(ticket) and run.could_have_booted(ticket.counter, ticket.arrival)
 }
 
 // Adds a batch to the rival that it follows on from, or if there's none, to the newest that it
@@ -302,6 +302,8 @@ fn last_heard(rivals: Deque<Track>) -> read Track {
 // Of the rivals that a reading follows on from, the one that had a batch last. The others may have
 // stopped there a wrap ago.
 fn last_followed(rivals: Deque<Track>, reading: u64) -> Size? {
+  claim if result is some(i) { i < rivals.size and rivals[i].is_followed_by(reading) }
+
   var found: Size? = none, latest: Arrival = 0
   for i in first_searched(rivals)..rivals.size {
     arrival = rivals[i].newest.ticket.arrival

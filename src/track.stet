@@ -103,6 +103,8 @@ pub fn Track.is_late(self, held: Held) -> Bool {
 
 // Whether a batch would be that late, with the fewest wraps from the newest.
 pub fn Track.finds_late(self, ticket: Ticket) -> Bool {
+  claim if result { @leaves_time_for_a_restart(ticket) }
+
   Index.of(@nearest_index(ticket.counter)) is some(index) and @is_late(Held { ticket, index })
 }
 
@@ -210,10 +212,14 @@ pub fn Track.is_carried_on_by(self, rival: Track) -> Bool {
 
 // Whether the counter jumps across zero in a backlog, or back to just after it. A restart there
 // needn't add any delay, since the backlog can gain all that it took.
-pub fn Track.jumps_to_zero(self, reading: u64) -> Bool {
+pub fn Track.jumps_to_zero(self, ticket: Ticket) -> Bool {
+  claim if @is_next(ticket.counter, ticket.arrival) { not result }
+
+  proof finds_the_next(self, ticket)
   if not @is_draining { return false }
 
   counter = @profile.counter
+  reading = ticket.counter
   jump = counter.duration(@nearest_index(reading) - @newest.end())
   counter.uptime(reading) < jump or (jump < 0 and @profile.is_near_zero(reading))
 }
