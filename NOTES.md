@@ -95,8 +95,8 @@ There are none.
   that was overtaken by less than `hold_ns` fills it however late it is, up to half a wrap.
 - A jump ahead isn't a restart if later arrivals fill it in, apart from gaps of up to a second that don't
   cross zero.
-- A few batches that would go before a run's first, with a gap between, are handed back if the gap crosses
-  the counter's zero, or if it's over a second and they were overtaken by `hold_ns` or more.
+- Up to eight batches that would go before a run's first have to join up with it, or else have been
+  overtaken by less than `hold_ns`. From before the counter's zero they need both, or they're handed back.
 - A batch that's still alone at its verdict, and could be a repeat, is handed back. It begins a run only
   after a silence of over `longest_congestion_ns`, or if its logger has never sent two batches within 9 s,
   or if its counter is zero and none of the run's batches would have begun there.

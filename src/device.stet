@@ -117,9 +117,17 @@ fn offer_to_rivals(run: Track, edit rivals: Deque<Track>, followed: Size?, ticke
 // Whether a batch and a rival that would take it on trust may be from different boots. Either of
 // them may be the one that's left over from the run.
 fn may_cross_boots(run: Track, rival: Track, ticket: Ticket) -> Bool {
-  (may_be_a_boot(run, rival, ticket)
-      and (rival.is_lone() or run.is_followed_by(rival.first.counter)))
-    or (rival.leaps_to(ticket) and run.nearest_index(ticket.counter) <= run.newest.end())
+  if rival.leaps_to(ticket) and run.nearest_index(ticket.counter) <= run.newest.end() {
+    return true
+  }
+
+  if run.is_followed_by(rival.first.counter) { return may_be_a_boot(run, rival, ticket) }
+
+  counter = run.profile.counter
+  rival.is_lone()
+    and run.profile.is_near_zero(ticket.counter)
+    and counter.uptime(ticket.counter) <= counter.uptime(rival.first.counter)
+    and run.could_have_booted(ticket.counter, ticket.arrival)
 }
 
 // Whether a rival is a repeat of the run's last batch, and this one is too late to have come with
@@ -348,15 +356,23 @@ fn may_be_filled_in(run: Track, rivals: Deque<Track>) -> Bool {
   false
 }
 
-// Whether later rivals join up with the first or are on its clock, and none has its first batch
-// too.
+// Whether later rivals carry on from the first, and none has its first batch too. They do if they
+// join up with it within the hold, or are on its clock and don't begin from zero.
 fn has_company(rivals: Deque<Track>, reach: Reach) -> Bool {
   first = rivals.first() else return false
-  var is_found = reach.first.index < 0 or reach.goes_beyond(first)
+  profile = first.profile
+  joins_up = reach.first.index < 0 or reach.goes_beyond(first)
+  var is_found = false
   for i in 1..min(rivals.size, rivals_searched) {
-    index = -first.nearest_index(rivals[i].first.counter)
-    if rivals[i].holds_any_of(index, first.first.count) { return false }
-    if doubt.is_on_the_clock_of(first, rivals[i]) { is_found = true }
+    later = rivals[i]
+    if later.holds_any_of(-first.nearest_index(later.first.counter), first.first.count) {
+      return false
+    }
+
+    is_soon = later.first.arrival - first.first.arrival < profile.settings.hold_ns
+    agrees =
+      doubt.is_on_the_clock_of(first, later) and not profile.is_near_zero(later.first.counter)
+    if (joins_up and is_soon) or agrees { is_found = true }
   }
 
   is_found

@@ -67,6 +67,10 @@ pub fn judge(
   }
 
   if nearest == run.newest.end() {
+    // The run has only caught up with a batch that came too early to be its next.
+    came_early = run.clock.is_settled() and is_a_wrap_apart(run, placing.index, nearest)
+    if came_early and rival.is_lone() and not is_overdue { return :wait }
+
     // The counter follows on, so either nothing is missing or whole wraps are.
     is_live = has_drained(rival, now) and not may_have_paused(rival)
     lost_wraps = placing.is_on_time and is_live and placing.index > nearest
@@ -132,12 +136,14 @@ fn may_be_from_an_earlier_run(
     return index < head.index or is_early
   }
 
-  // Nothing comes before a boot's zero, so a gap across it has to be filled in.
+  if index >= head.index { return false }
+
+  // Nothing comes before a boot's zero, so it takes both ties to get in there.
   counter = run.profile.counter
-  gap = head.index - (index + reach.end)
-  not run.profile.is_small_gap(gap, head.ticket.counter)
-    and (gap > counter.samples_in(counter.uptime(head.ticket.counter))
-      or not run.keeps_a_place_for(index, rival.first))
+  joins_up = run.profile.is_small_gap(head.index - (index + reach.end), head.ticket.counter)
+  is_recent = run.keeps_a_place_for(index, rival.first)
+  is_before_zero = head.index - index > counter.samples_in(counter.uptime(head.ticket.counter))
+  not if is_before_zero { joins_up and is_recent } else { joins_up or is_recent }
 }
 
 // Whether a rival is one batch that the run may have had already, and a new boot would have sent

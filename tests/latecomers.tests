@@ -103,6 +103,10 @@ test "a batch from before a restart gets its true times or none, and costs no ot
   expect_latecomer_does_no_harm(seed, is_repeat)
 }
 
+test "nor does one that ends just at zero, or that the new run catches up with" {
+  expect_latecomer_does_no_harm(each(116_875, 147_431, 101_542, 143_719), is_repeat: false)
+}
+
 // The repeat is of any batch from the last wrap, and comes within ten minutes of the last.
 fn expect_repeat_is_handed_back(seed: Int) {
   var rng = random.new(seed)
@@ -132,6 +136,14 @@ fn expect_repeat_is_handed_back(seed: Int) {
 
 test "a lone repeat never begins a run, whatever follows it" (seed: u32) {
   expect_repeat_is_handed_back(seed)
+}
+
+test "nor if the next boot's batches come up to it, or agree with its clock, by chance" {
+  expect_repeat_is_handed_back(each(102_032, 108_723, 105_168))
+}
+
+test "a repeat that ends just at zero doesn't lead the next boot into the old run" {
+  expect_latecomer_does_no_harm(155_519, is_repeat: true)
 }
 
 test "a repeat of the last batch doesn't carry off a backlog that comes seconds after it" {

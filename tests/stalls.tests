@@ -51,6 +51,10 @@ fn expect_restart_in_stall_is_found(seed: Int) {
   from = bench.now - rng.below(if rng.chance(0.5) { 10 } else { batches - 60 }) * 100 * ms
   stalled_ms = rng.below(downtime_ms + if rng.chance(0.5) { 2000 } else { 80_000 })
   until = bench.now + stalled_ms * ms
+
+  // If the old boot's last batch is delayed by whole wraps, it looks prompt, as README.md says.
+  if stalled_ms > wrap_ms(logger) / 2 and off_ms(logger, stalled_ms) <= 700 { return }
+
   bench.restart(downtime_ms * ms)
   bench.send_promptly(stalled_ms / 100 + 220)
   pace = [0, 1000, ms, 5 * ms, 20 * ms, 50 * ms][rng.below(6)]
@@ -61,6 +65,10 @@ fn expect_restart_in_stall_is_found(seed: Int) {
 
 test "any restart in a stall that drains within 7 s gets its own run and clock" (seed: u32) {
   expect_restart_in_stall_is_found(seed)
+}
+
+test "so does one whose old boot wraps in the first batch of the stall" {
+  expect_restart_in_stall_is_found(each(124_774, 127_881))
 }
 
 test "a restart is found if it leaves its batches as late as the old boot's last one was" {
