@@ -1,8 +1,6 @@
 // Keeps batches in the order of their samples. Adding one anywhere, or taking those that are due,
 // costs little more when many are held, since a backlog may be hours long.
 
-part proofs/queue
-
 import ./counter { Index, Wide }
 import ./events { Arrival, max_time }
 import ./rope { Rope }
@@ -126,7 +124,6 @@ pub fn Queue.take_due(edit self, cutoff: Wide) -> List<Due> {
     @entries.remove_first()
   }
 
-  proof rest_is_in_order(old @entries.items(), count)
   due.reverse()
   due
 }

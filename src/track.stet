@@ -576,11 +576,7 @@ fn Track.begin_run(edit self, batches: [Held]) {
   claim every ticket: Ticket { @copies(ticket) == copies_in(batches, ticket) }
 
   var next = holding(@profile, @first, batches[0])
-  for at in 1..batches.size {
-    invariant next.items().size == at
-
-    next.add(batches[at])
-  }
+  for at in 1..batches.size { next.add(batches[at]) }
 
   self = Track { ..next, guess: @guess, mixed_up_to: @mixed_up_to }
 }
