@@ -117,12 +117,13 @@ fn offer_to_rivals(run: Track, edit rivals: Deque<Track>, followed: Size?, ticke
 // Whether a batch and a rival that would take it on trust may be from different boots. Either of
 // them may be the one that's left over from the run.
 fn may_cross_boots(run: Track, rival: Track, ticket: Ticket) -> Bool {
+  // The batch fits the run, and would move the rival's clock.
   if rival.leaps_to(ticket) and run.nearest_index(ticket.counter) <= run.newest.end() {
     return true
   }
 
+  // The rival carries the run on, or is one batch from it, and a boot begins with this batch.
   if run.is_followed_by(rival.first.counter) { return may_be_a_boot(run, rival, ticket) }
-
   counter = run.profile.counter
   rival.is_lone()
     and run.profile.is_near_zero(ticket.counter)

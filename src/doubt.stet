@@ -20,10 +20,11 @@ pub type Verdict =
   // The rival is neither part of the run nor the start of another.
   | stray
 
-// `latest` is the rival that was carried on last, which may be this one. `run_alive_at` is the
-// latest arrival that was on time by the run's clock. `sequel_at` is when the later rivals began,
-// if there are any. `may_be_filled_in` says whether any rival reaches back to the run, after a long
-// silence. `has_company` says whether a later one carries on from this one.
+// `reach` is how far the rival goes with those that it joins up with. `latest` is the rival that
+// was carried on last, which may be this one. `run_alive_at` is the latest arrival that was on time
+// by the run's clock. `sequel_at` is when the later rivals began, if there are any.
+// `may_be_filled_in` says whether any rival reaches back to the run, after a long silence.
+// `has_company` says whether a later one carries on from this one.
 pub fn judge(
   run: Track,
   rival: Track,
@@ -96,11 +97,7 @@ pub fn judge(
 
   match verdict {
     :same_run(index) if may_be_from_an_earlier_run(run, rival, reach, latest, index) => :stray
-    :restart if may_be_a_repeat(run, rival) and not has_company() => if placing.goes_further {
-      :stray
-    } else {
-      as_straggler(run, rival, placing)
-    }
+    :restart if may_be_a_repeat(run, rival) and not has_company() => as_repeat(run, rival, placing)
     else => verdict
   }
 }
@@ -138,12 +135,13 @@ fn may_be_from_an_earlier_run(
 
   if index >= head.index { return false }
 
-  // Nothing comes before a boot's zero, so it takes both ties to get in there.
+  // Either tie will do, except before the counter's zero, where a new boot has no samples.
   counter = run.profile.counter
   joins_up = run.profile.is_small_gap(head.index - (index + reach.end), head.ticket.counter)
   is_recent = run.keeps_a_place_for(index, rival.first)
   is_before_zero = head.index - index > counter.samples_in(counter.uptime(head.ticket.counter))
-  not if is_before_zero { joins_up and is_recent } else { joins_up or is_recent }
+  is_tied = if is_before_zero { joins_up and is_recent } else { joins_up or is_recent }
+  not is_tied
 }
 
 // Whether a rival is one batch that the run may have had already, and a new boot would have sent
@@ -163,6 +161,11 @@ fn may_be_a_repeat(run: Track, rival: Track) -> Bool {
     and not is_a_boot
     and silence <= settings.longest_congestion_ns
     and step < settings.max_hold_ns - settings.hold_ns
+}
+
+// Such a batch may still fill a gap, but never takes the run further.
+fn as_repeat(run: Track, rival: Track, placing: Placing) -> Verdict {
+  if placing.goes_further { :stray } else { as_straggler(run, rival, placing) }
 }
 
 pub fn is_on_the_clock_of(track: Track, rival: Track) -> Bool { place(track, rival).is_on_time }
