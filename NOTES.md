@@ -11,15 +11,22 @@ There are none.
 5. One delayed batch doesn't shift the clock.
 6. Samples that are missing within a run are reported as a gap, and never closed up.
 7. No batch is held for longer than the longest hold.
-8. A restart whose backlog drains in time (7 s by default) gets its own run and clock, unless its
-   counter follows on exactly, or lands within about a second of where it would have been, or within
-   what the clock may have drifted over a loss that isn't long.
-9. Times that rest on an unconfirmed guess about a restart are never marked `locked`.
+8. A restart whose backlog drains in time (7 s by default) gets its own run and clock, however fast it
+   drains, and whether or not it begins with the old boot's batches. That's unless its counter follows on
+   exactly, or lands within about a second of where it would have been, or within what the clock may have
+   drifted over a loss that isn't long. It's also within the limits that README.md gives for a restart
+   inside a run's first backlog, for one whose backlog is shuffled or loses its start, for a boot with one
+   lone batch, and for a logger that sends too seldom for `max_hold_ns`.
+9. Times that rest on an unconfirmed guess about a restart are never marked `locked`, unless the restart
+   is inside a run's first backlog, or its own backlog is shuffled.
 10. Short of a long loss, a logger that only reconnects keeps its run and its times, across a wrap too,
     within the limits that README.md gives for a slow backlog, for losses and shuffling inside one, and
     for a standing queue. It keeps its run if its backlog and any queue have both cleared within 7 s.
+    Both need a logger that sends often enough for `max_hold_ns`. Neither holds across a loss of over
+    `longest_congestion_ns` inside a run's first backlog, or for a flush while the backlog drains.
 11. A late batch is never `locked` until a later one shows that the logger didn't pause. It's late if
     it's over `shortest_restart_ns` behind its run's clock, and the later one has to be no more than that.
+    Inside a run's first backlog, the later one can't show a pause, and vouches all the same.
 12. No run goes on across a long loss, unless its counter follows on exactly. A loss is long if its
     samples take over `longest_congestion_ns`, and `max_drift_ppm` of that is over a hundredth of a wrap.
     If a backlog is still draining at the verdict, the loss is the gap that keeping the run would leave.
@@ -32,11 +39,15 @@ There are none.
     would have had with none, at the same releases, except that every time but an arrival is earlier by
     exactly that delay. Only a revision that would be before -2^63 ns falls short of that.
 17. One device's delay changes nothing for any other device.
+18. Within the limits that README.md gives, a batch that's overtaken by less than `hold_ns` gets its place.
+    If the logger hasn't restarted, that holds in any backlog that's shorter than half a wrap.
+19. Within those limits, a lone repeat never begins a run.
 
 ## Other rules
 - A counter that could have begun from zero since the logger's last sample is the sign of a restart. One
-  that begins elsewhere is noticed if it goes backward or leaps ahead of the clock. One that resumes
-  where it stopped, or between there and the clock, looks like congestion.
+  that begins elsewhere is noticed if it goes backward or leaps ahead of the clock, so long as the logger
+  sends often enough for `max_hold_ns`. One that resumes where it stopped, or between there and the
+  clock, looks like congestion.
 - The counter decides between a restart and a reconnection that give the same arrivals, as when a backlog
   ends in a steady delay of over a second, or barely gains, or stalls for less than one of its batches.
   It's a restart unless the counter is within 10 s of where it stopped and couldn't have begun from zero.
@@ -54,7 +65,8 @@ There are none.
   across a long silence, with `holdover` times that are early by all of it. README.md gives the rates.
 - A repeat, or a batch that comes after later samples were released, is handed back with its values and
   a reason, and no times. So a logger that sends live data first and fills in old data afterward gets
-  no times for the old data, unless the gap is still held. README.md gives the limit on a narrow counter.
+  no times for the old data, unless the gap is still held. README.md gives the limits on a narrow counter,
+  in a slow first backlog, and for a logger that sends seldom.
 - A batch joins the run if it follows on and leaves no time for a restart, whatever else is in doubt. One
   that's late does leave time, so if it follows on from batches in doubt too, it waits with them.
 - Inside a backlog, a counter that jumps across zero, or back to within a second after it, waits for a
@@ -68,7 +80,8 @@ There are none.
 - A device's counter and its sampling run from one oscillator, at whole numbers of hertz. A sample
   takes one tick or at least two, and from 2 ns to 1 s.
 - A counter has 3 to 64 bits, and a wrap takes at least four samples and four times
-  `shortest_restart_ns`. The drift may be up to 10%.
+  `shortest_restart_ns`. The drift may be up to 10%, though a clock that's slow by nearly all of a limit
+  of several percent isn't followed.
 - An arrival that's before the same device's last one is refused. A flush forgets the last one.
 - A batch that repeats any sample is handed back whole, and its new samples become a gap.
 - If a batch is handed back, the gap that it leaves is reported when later samples are released.
@@ -97,9 +110,7 @@ There are none.
   cross zero.
 - Up to eight batches that would go before a run's first have to join up with it, or else have been
   overtaken by less than `hold_ns`. From before the counter's zero they need both, or they're handed back.
-- A batch that's still alone at its verdict, and could be a repeat, is handed back. It begins a run only
-  after a silence of over `longest_congestion_ns`, or if its logger has never sent two batches within 9 s,
-  or if its counter is zero and none of the run's batches would have begun there.
+- A lone batch could be a repeat if the run has already had its counter, give or take whole wraps.
 - A run ends if its counter takes it 2^62 samples from its start. A push is refused after 2^56 batches.
 - A flush ends every run. A device's run numbers go on after a flush, or after it's removed and added.
 - `revise_within_ns` is 0 by default, which turns revisions off. A negative one is refused.

@@ -55,6 +55,13 @@ aborts. Use a restorer from one thread at a time.
 
 By default a batch is held for 1 s, or up to 10 s while a clock settles or a restart is in doubt.
 
+**Raise `max_hold_ns` for a logger that sends seldom,** in long batches or in bursts. At the default its
+restarts can be missed, and its reconnections can begin a false run or lose a wrap. 30 s put right the
+reviews' cases with batches of 5000 or 30,000 samples at 1000 Hz, and with a restart between bursts.
+
+**A batch that's overtaken by less than `hold_ns` gets its place.** That holds inside any backlog that's
+shorter than half a wrap, a run's first included, if the logger hasn't restarted.
+
 **A batch that's over 250 ms late** (`shortest_restart_ns`) is `locked` only if, by its release, one with
 later samples has come no more than that late. Otherwise it's `holdover`, as the start of a slow backlog is.
 
@@ -157,7 +164,8 @@ million took 420 MB.
 - **A pause, or a restart whose counter follows on exactly from the last batch,** looks like a backlog.
   Its times are early until the clock is fitted afresh, ten minutes later, and are `holdover`. One of up
   to 250 ms looks like a queue, and its first 15 s may be `locked`. A pause of whole wraps looks like a
-  loss. If batches are shuffled, any one that follows on may be misplaced.
+  loss. If batches are shuffled, any one that follows on may be misplaced. Times are `locked` and right
+  within twelve minutes of a pause's end, if the logger sends at least every 15 s and each burst ends on time.
 - **Whether a slow backlog will make up for a long silence.** If it's still draining after 9 s, the loss
   is a guess. After twelve hours off and such a backlog, 21% of restarts kept their run on 16 bits at
   1000 Hz and 12% at 3200 Hz, with `holdover` times that were hours early. At 3200 Hz, just past the limit
@@ -165,6 +173,7 @@ million took 420 MB.
   times that weren't `locked`, in 13% of draws at 1000 Hz and 59% at 3200 Hz.
 - **A backlog that takes longer than `max_hold_ns` to drain** gets wrong times, marked `settling` or
   `adjusted`, if it opens a run. If your loggers buffer for minutes, turn on revisions or raise that setting.
+  If such a backlog is sent twice, its samples may come out twice, in two runs.
 - **Which loss took a whole wrap.** A backlog may be many wraps long and have losses inside it, and it
   keeps its times if it drains within 7 s and those losses add up to less than a wrap, with a second to
   spare for each. Otherwise parts of it may be whole wraps out, and aren't `locked`. The exception is a
@@ -186,10 +195,12 @@ The next three need a counter that wraps quickly. None was seen with 32 bits of 
   pace, and in 20% of those at half of it.
 
 ## A restart or a reconnection?
-Either may be followed by a backlog. With the default settings and those two exceptions, **a restart
-whose backlog drains within 7 s begins a new run.** The verdict comes 9 s after the backlog's first
-batch, and needs to have seen a second of live ones. So a logger that sends less than once a second,
-or in bursts, or whose link fails again just then, may have to drain sooner.
+Either may be followed by a backlog. With the default settings, **a restart whose backlog drains within
+7 s begins a new run,** however fast it drains, and even if it begins with the old boot's batches. The
+exceptions are a counter that follows on exactly or lands where it would have been, as above, and those
+under Other limits. The verdict comes 9 s after the backlog's first batch, and needs to have seen a
+second of live ones. So a logger that sends less than once a second, or in bursts, or whose link fails
+again just then, may have to drain sooner, or need a longer `max_hold_ns`.
 
 If the backlog is still draining then, and the counter could have restarted, the library guesses.
 **It's a reconnection if the counter is within 10 s of where it stopped and the backlog has already
@@ -216,10 +227,52 @@ When a run is kept on a guess, its times are `holdover` until a prompt batch bea
 a missed restart none does. The times are then out by seconds or minutes, for ten to twenty
 minutes until the clock is fitted afresh, and there may be a false gap or good batches handed back.
 
+**A lone batch that could belong to either run is handed back,** if it can't go back to its own place.
+So one that's delayed past a restart doesn't open the next run, and a repeat doesn't begin one. A batch
+is lone if no other has carried on from it by its verdict. The rule has these limits:
+- **A lone batch that comes long after a logger's last may begin a run, on any counter,** even if it's a
+  repeat. Long is over `longest_congestion_ns`. So may one from a logger that has never sent two batches
+  within 9 s, or one with counter 0 where none of the run's batches would have begun.
+- **A boot's real first batch may be handed back,** if nothing follows it for 9 s.
+- **An old batch whose counter fits the new run may be taken for the new run's,** with wrong times that
+  may be `locked`. It has to arrive within about 0.4 s of when the new counter gets there, or else go just
+  before the new run's first batch, by joining up with it or by being overtaken by less than `hold_ns`.
+
+## Other limits
+The reviews found most of these, and REVIEWS.md has their cases. **The first seven can give wrong
+`locked` times.**
+- **A restart inside a run's first backlog** can be missed, which merges the two boots. The first was
+  `locked` 33 s late on 32 bits, and good batches were handed back. On 16 bits, half were missed.
+- **A pause inside a run's first backlog** leaves the batches before it `locked` late by all of it.
+- **Repeats on a counter that wraps in seconds** can be `locked` whole wraps early.
+- **A long `window_ns`** locks a slow crystal before its rate is known. One that's 90 ppm slow was 10 ms
+  early with 3600 s, and 243 ms with 86,400 s.
+- **A link that gets slower, with its delay set to match,** has the change taken out twice. From 2 to 40 ms,
+  times were 38 ms early for three minutes, and the first 13 s were `locked`.
+- **A clock that's several percent slow** isn't followed if it's close to `max_drift_ppm`. At 4.8% with 5%
+  allowed, a few times were `locked` 8 ms early. At 9.5% with 10%, none was, and they were 606 ms early.
+- **A restart whose backlog is also shuffled** was missed, or had batches misplaced or handed back, in 4 to
+  11% of draws. In up to 0.5%, wrong times were `locked`.
+- **A restart in a stall, whose first batches are lost,** is missed if the first that arrives is within about
+  a second of where the old counter stopped.
+- **A run's first backlog is weaker in other ways.** If it has a restart and its arrival times are all equal,
+  the new boot's part is handed back. A loss of over ten minutes inside it splits the run, and the part
+  before is `settling` and late by the loss. If it's shuffled and also has losses or repeats, one or two in
+  a thousand lose batches or begin a false run. That's rarer in other backlogs.
+- **A flush during a backlog** guesses at once, so it may hand back good batches or be a wrap out.
+- **Times that `expired`** can be out of order with the revised ones after them.
+- **A noisy link with long batches** can leave times worse than arrivals. With batches of 10 s and delays of
+  30 ms, nothing was `locked`, and times were up to 117 ms early.
+- **Bursts with losses** are seldom `locked` on 16 bits, though their `holdover` times were right.
+- **A counter of microseconds is rounded to whole samples.** A break that isn't a whole number of them leaves
+  `holdover` times out by the rest. Reading the counter late gives false gaps, and batches are handed back.
+- **A sensor with its own oscillator,** apart from the counter's, isn't supported, and nothing says so at run
+  time. At 1% fast, every second batch was handed back.
+
 ## What's proved, and what's tested
 The proofs say that no batch is lost, changed or put out of order. **They don't say that a time is right,
-even a `locked` one, or that a batch is in the right run.** That's only tested, and REVIEWS.md has cases
-where it fails.
+even a `locked` one, or that a batch is in the right run.** That's only tested, and the limits above
+say where it fails.
 
 **Proved, for any settings, loggers, batches and sequence of calls:**
 - No call aborts or loops forever, unless memory runs out or the caller breaks the header's rules.
@@ -238,6 +291,7 @@ where it fails.
   take whole wraps. So if there's no gap, the second's counter follows on from the first's.
 - A batch that follows on from its run joins it, even while others are in doubt. It has to come within
   half a wrap's time of the last, not early, and with no more than `shortest_restart_ns` of extra delay.
+  That leaves out a batch that's more than that late in all, and follows on from batches in doubt too.
 - With revisions on, each placed batch that isn't `locked` gets one revision, in the order of release.
   None is still owed at its device's next `new_run`, or after a flush or its removal. No other batch gets
   one, and with revisions off there are none.
@@ -281,9 +335,11 @@ where it fails.
   it's squeezed in after them, with a nanosecond for each sample.
 
 **Only tested:**
-- That a good batch is placed, and not handed back or marked `adjusted`.
-- How close the clock is to the truth, that it recovers after an outage, and the marks apart from the
-  rules on guesses and late batches.
+- That a good batch is placed, and not handed back or marked `adjusted`. That includes an overtaken one.
+- That a lone repeat begins no run, and that a batch from before a restart stays out of the next.
+- That repeats and shuffled batches cost about as much time as others.
+- How close the clock is to the truth, that it recovers after an outage or a pause, and the marks apart
+  from the rules on guesses and late batches.
 - Telling restarts from congestion and reconnections, and counting the wraps in a gap. So it's only tested
   that a long loss is seen to be long, and that a shorter one keeps its run.
 - The size of a gap on a counter with several ticks to a sample, such as one of microseconds.
