@@ -2,23 +2,9 @@
 // reconnected.
 
 import random
-import ../src/logger { Logger }
-import ./bench { Bench, ms, narrow, second, wide }
-
-// The logger's crystal is exact, and it sends ten batches a second from 1000 s on.
-pub fn opened_with(batches: Int, logger: Logger = narrow, uptime_ms: Int = 0) -> Bench {
-  rate = Int(logger.samples_per_second)
-  var bench = Bench(logger, uptime_ms * rate / 1000, batch_size: rate / 10)
-  bench.period_ns = second / rate
-  bench.send_promptly(batches)
-  bench
-}
-
-pub fn restarted_at_1080(batches: Int, logger: Logger = narrow, uptime_ms: Int = 0) -> Bench {
-  var bench = opened_with(batches, logger, uptime_ms)
-  bench.restart(1080 * second - bench.now)
-  bench
-}
+import ./support/bench { Bench, opened_with }
+import ./support/loggers { ms, narrow, second, wide }
+import ./support/restarts { Restart, draw_restart, draw_uptime_ms, restarted_at_1080 }
 
 test "a restart with a backlog isn't a loss, if the counter was about to wrap" {
   var bench = each(restarted_at_1080(600), restarted_at_1080(600, wide, uptime_ms: 4_230_000))
@@ -46,43 +32,6 @@ test "a resend just after a wrap, and then a long backlog, stays in the run" {
   expect bench.play().is_exact(runs: 1, unplaced: 20)
 }
 
-pub fn wrap_ms(logger: Logger) -> Int {
-  (1 << logger.counter_bits) * 1000 / logger.ticks_per_second
-}
-
-// How long the counter has run when the link goes down. That's mostly near a wrap, since a counter
-// that begins from zero then looks like the old one.
-fn draw_uptime_ms(logger: Logger, edit rng: random.Rng) -> Int {
-  wrap = wrap_ms(logger)
-  wrap + if rng.chance(0.8) { rng.between(-12_000, 12_000) } else { rng.below(wrap) }
-}
-
-// `landing_ms` is how far the new counter is behind where the old one would have been.
-pub data Restart { bench: Bench, follows_on: Bool, landing_ms: Int }
-
-pub fn draw_restart(edit rng: random.Rng) -> Restart {
-  logger = if rng.chance(0.5) { wide } else { narrow }
-  uptime_ms = draw_uptime_ms(logger, edit rng)
-  downtime_ms = rng.between(300, if rng.chance(0.3) { 3000 } else { 200_000 })
-  batches = rng.between(1, 200)
-  var bench = opened_with(batches, logger, uptime_ms - batches * 100)
-  bench.restart(downtime_ms * ms)
-
-  wrap = wrap_ms(logger)
-  Restart {
-    bench,
-    follows_on: uptime_ms == wrap,
-    landing_ms: (uptime_ms + downtime_ms + wrap / 2) % wrap - wrap / 2,
-  }
-}
-
-// Sends a backlog that takes `drain_ms` to drain at this pace, and then 15 s of prompt batches.
-pub fn send_draining(edit bench: Bench, drain_ms: Int, pace_ms: Int) {
-  batches = drain_ms / pace_ms
-  from = bench.now + (99 + batches * (100 - pace_ms)) * ms
-  bench.drain(batches + 150, from, pace_ms * ms)
-}
-
 test "any restart whose backlog drains within 7 s gets its own run and clock" (seed: u32) {
   var rng = random.new(seed)
   Restart { bench, follows_on, landing_ms } = draw_restart(edit rng)
@@ -92,7 +41,7 @@ test "any restart whose backlog drains within 7 s gets its own run and clock" (s
 
   var restarted = bench
   pace_ms = rng.between(5, if rng.chance(0.7) { 40 } else { 99 })
-  send_draining(edit restarted, drain_ms: max(rng.below(7001), rng.below(7001)), pace_ms)
+  restarted.send_draining(drain_ms: max(rng.below(7001), rng.below(7001)), pace_ms)
   expect restarted.play().is_exact(runs: 2)
 }
 
@@ -172,6 +121,6 @@ test "a restart is found if the batches after its backlog are jittery, or come i
 test "a counter that restarts at some other value is found after a backlog too" {
   var bench = opened_with(600, wide)
   bench.restart(5 * second, sample: 45_000)
-  send_draining(edit bench, drain_ms: 6500, pace_ms: each(30, 60))
+  bench.send_draining(drain_ms: 6500, pace_ms: each(30, 60))
   expect bench.play().is_exact(runs: 2)
 }

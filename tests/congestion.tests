@@ -2,7 +2,8 @@
 
 import random
 import ../src/logger { Logger }
-import ./bench { Bench, ms, narrow, second, wide }
+import ./support/bench { Bench }
+import ./support/loggers { ms, narrow, second, wide }
 
 fn after_prompt_start() -> Bench {
   var bench = Bench(each(narrow, wide))

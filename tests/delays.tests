@@ -2,12 +2,14 @@
 
 import random
 import ../restorer { Restorer }
-import ../src/events { DeviceId, Gap, Samples, Times }
+import ../src/events { Gap, Samples, Times }
 import ../src/settings { Settings }
-import ./backlogs { opened_with }
-import ./bench { Bench, Call, Dated, ms, narrow, record_together, second }
-import ./revisions { Group, audit_log, draw_network, groups_in, revisions_in }
-import ./undelayed { device_of, earlier_by, expect_only_times_to_differ }
+import ./support/audit { audit_log }
+import ./support/bench { Bench, Call, Dated, opened_with, record_together }
+import ./support/log { Group, batches_in, events_of, gaps_in, groups_in, released_at, revisions_in }
+import ./support/loggers { ms, narrow, second }
+import ./support/networks { draw_network }
+import ./support/undelayed { earlier_by, expect_only_times_to_differ }
 
 fn on_a_link(batches: Int, link_ns: Int = 40 * ms, set_to: Int? = 40 * ms) -> Bench {
   var bench = opened_with(0)
@@ -15,24 +17,6 @@ fn on_a_link(batches: Int, link_ns: Int = 40 * ms, set_to: Int? = 40 * ms) -> Be
   if set_to is some(ns) { bench.plan(:set_delay(ns)) }
   bench.send_promptly(batches)
   bench
-}
-
-fn events_of(device: DeviceId, log: [Dated]) -> List<Dated> {
-  log.filter(dated => device_of(dated.event) == device)
-}
-
-fn batches_in(log: [Dated], device: DeviceId = 1) -> List<Samples> {
-  log
-    .filter_map(dated => if dated.event is :samples(samples) { samples } else { none })
-    .filter(samples => samples.batch.device == device)
-}
-
-fn gaps_in(log: [Dated]) -> List<Gap> {
-  log.filter_map(dated => if dated.event is :gap(gap) { gap } else { none })
-}
-
-fn released_at(log: [Dated], id: Int) -> Int? {
-  log.first_where(dated => dated.event is :samples(samples) and samples.id == id)?.at
 }
 
 // Whether batches are locked in run 1, and within 0.1 ms of being that much early.

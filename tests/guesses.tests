@@ -2,8 +2,9 @@
 // wrong, but mustn't call those times locked.
 
 import random
-import ./backlogs { draw_restart, opened_with, restarted_at_1080, send_draining }
-import ./bench { ms, second }
+import ./support/bench { opened_with }
+import ./support/loggers { ms, second }
+import ./support/restarts { draw_restart, restarted_at_1080 }
 
 test "a restart whose backlog drains too slowly is missed, and its wrong times aren't locked" {
   var bench = restarted_at_1080(600)
@@ -19,7 +20,7 @@ test "whatever is made of a restart, every locked time is right" (seed: u32) {
 
   var bench = restart.bench
   pace_ms = rng.between(5, if rng.chance(0.7) { 40 } else { 99 })
-  send_draining(edit bench, drain_ms: if rng.chance(0.2) { 0 } else { rng.below(20_000) }, pace_ms)
+  bench.send_draining(drain_ms: if rng.chance(0.2) { 0 } else { rng.below(20_000) }, pace_ms)
 
   // If the counter lands as close as drift could have brought it, its batches really are prompt.
   landing = restart.landing_ms.abs() * ms

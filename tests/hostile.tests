@@ -5,8 +5,9 @@ import ../restorer { Restorer }
 import ../src/events { Batch, Event, LinkDelay, max_time }
 import ../src/logger { Logger }
 import ../src/settings { Settings }
-import ./audit { Audit, without_revisions }
-import ./undelayed { device_of, earlier_by, expect_only_times_to_differ, is_near_the_start_of_time }
+import ./support/audit { Audit, without_revisions }
+import ./support/log { device_of }
+import ./support/undelayed { earlier_by, expect_only_times_to_differ, is_near_the_start_of_time }
 
 type Which = u32 where it < 2
 type Samples = Int where 1 <= it <= 20

@@ -2,10 +2,8 @@
 
 import random
 import ../src/logger { Logger }
-import ./backlogs { opened_with, wrap_ms }
-import ./bench { Bench, ms, second }
-import ./pauses { off_ms }
-import ./stalls { draw_logger, roomy }
+import ./support/bench { Bench, opened_with }
+import ./support/loggers { draw_logger, ms, off_ms, roomy, second, wrap_ms }
 
 test "a batch that's delayed past a restart doesn't open the next run" {
   var bench = opened_with(600)

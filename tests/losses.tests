@@ -3,8 +3,8 @@
 
 import random
 import ../src/logger { Logger }
-import ./backlogs { opened_with, send_draining, wrap_ms }
-import ./bench { Bench, ms, narrow, quick, second, wide }
+import ./support/bench { Bench, opened_with }
+import ./support/loggers { ms, narrow, quick, second, wide, wrap_ms }
 
 test "a night switched off begins a new run" {
   var bench = opened_with(600)
@@ -163,7 +163,7 @@ fn expect_long_loss_ends_the_run(seed: Int) {
   if is_back_at(bench, logger, opened.sample) { return }
 
   drain_ms = if rng.chance(0.3) { 0 } else { rng.below(7001) }
-  send_draining(edit bench, drain_ms, pace_ms: rng.between(5, 99))
+  bench.send_draining(drain_ms, pace_ms: rng.between(5, 99))
   expect bench.play().is_exact(runs: 2)
 }
 
@@ -181,6 +181,6 @@ test "any shorter loss keeps its run, though a backlog makes the silence long" (
   var bench = copy opened
   lost = longest_ms / 100 - rng.below(if rng.chance(0.5) { 100 } else { longest_ms / 100 })
   bench.lose_samples(lost * logger.samples_per_second / 10)
-  send_draining(edit bench, drain_ms: rng.below(7001), pace_ms: rng.between(5, 99))
+  bench.send_draining(drain_ms: rng.below(7001), pace_ms: rng.between(5, 99))
   expect bench.play().is_exact(runs: 1, gaps: [lost])
 }

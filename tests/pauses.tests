@@ -3,9 +3,8 @@
 
 import random
 import ../src/events { Quality }
-import ../src/logger { Logger }
-import ./backlogs { opened_with, send_draining, wrap_ms }
-import ./bench { ms, narrow, quick, second, wide }
+import ./support/bench { opened_with }
+import ./support/loggers { ms, narrow, off_ms, quick, second, wide, wrap_ms }
 
 test "a paused logger's early times aren't locked" {
   var bench = opened_with(600)
@@ -51,12 +50,6 @@ test "a later batch vouches for a late one unless it's that late too" {
   expect bench.marks()[100] == mark
 }
 
-// How far a time is from a whole number of wraps.
-pub fn off_ms(logger: Logger, time_ms: Int) -> Int {
-  wrap = wrap_ms(logger)
-  ((time_ms + wrap / 2) % wrap - wrap / 2).abs()
-}
-
 fn expect_pause_is_not_locked_wrong(seed: Int) {
   var rng = random.new(seed)
   logger = [narrow, quick, wide][rng.below(3)]
@@ -71,7 +64,7 @@ fn expect_pause_is_not_locked_wrong(seed: Int) {
   match rng.below(4) {
     0 => bench.send_promptly(rng.between(1, 200))
     1 => bench.send(200, _ => rng.below(50 * ms))
-    2 => send_draining(edit bench, drain_ms: rng.below(7001), pace_ms: rng.between(5, 99))
+    2 => bench.send_draining(drain_ms: rng.below(7001), pace_ms: rng.between(5, 99))
     else => {
       bench.send_promptly(rng.between(1, 20))
 

@@ -1,10 +1,8 @@
 // A logger that only reconnects, with backlogs that are awkward to follow.
 
 import random
-import ./backlogs { opened_with, wrap_ms }
-import ./bench { Bench, ms, narrow, quick, second, wide }
-
-const microsecond = 1000
+import ./support/bench { Bench, opened_with }
+import ./support/loggers { microsecond, ms, narrow, quick, second, wide, wrap_ms }
 
 test "a backlog that gains only 1% doesn't pull the clock" {
   var bench = opened_with(600)

@@ -2,9 +2,8 @@
 
 import random
 import ../src/logger { Logger }
-import ./backlogs { opened_with }
-import ./bench { Bench, ms, narrow, second, wide }
-import ./stalls { roomy }
+import ./support/bench { Bench, opened_with }
+import ./support/loggers { ms, narrow, roomy, second, wide }
 
 // A sample takes 10 ms, and 10 ns more for each ppm that the crystal is slow.
 fn slow_logger(batch_ms: Int, ppm: Int) -> Bench {

@@ -1,4 +1,5 @@
-import ./bench { Bench, ms, narrow, second, wide }
+import ./support/bench { Bench }
+import ./support/loggers { narrow, second, wide }
 
 test "a restart begins a new run with a clock of its own" {
   var bench = Bench(each(narrow, wide))

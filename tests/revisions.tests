@@ -2,11 +2,13 @@
 // known.
 
 import random
-import ../src/events { Outcome, Revision }
+import ../src/events { Revision }
 import ../src/logger { Logger }
-import ./audit { Audit }
-import ./backlogs { opened_with }
-import ./bench { Bench, Dated, Ending, ms, narrow, quick, second, wide }
+import ./support/audit { audit_log }
+import ./support/bench { Bench, Dated, Ending, opened_with }
+import ./support/log { Group, groups_in, released_at, revisions_in }
+import ./support/loggers { ms, narrow, second }
+import ./support/networks { draw_network }
 
 fn revising(batches: Int, within: Int = 7200 * second) -> Bench {
   var bench = opened_with(batches)
@@ -18,35 +20,6 @@ fn after_five_minutes_down(batches: Int, within: Int = 7200 * second) -> Bench {
   var bench = revising(0, within)
   bench.drain(batches, from: 1300 * second, pace: 10 * ms)
   bench
-}
-
-pub data Given { revision: Revision, at: Int }
-
-pub fn revisions_in(log: [Dated]) -> List<Given> {
-  log.filter_map(dated => if dated.event is :revision(revision) {
-    Given { revision, at: dated.at }
-  } else {
-    none
-  })
-}
-
-// Batches `first` to `last` of a run were revised in turn, with one outcome, and at one time.
-pub data Group { run: Int = 1, first: Int, last: Int, outcome: Outcome, at_ms: Int }
-
-pub fn groups_in(log: [Dated]) -> List<Group> {
-  var groups = List<Group>()
-  for given in revisions_in(log) {
-    Revision { run, id, outcome, .. } = given.revision
-    next = Group { run, first: id, last: id, outcome, at_ms: given.at / ms }
-    if edit groups.last() is some(group)
-        and Group { ..next, first: group.first, last: id - 1 } == group {
-      group.last = id
-    } else {
-      groups.push(next)
-    }
-  }
-
-  groups
 }
 
 // Whether just the outcomes that should have times do, and those are within 1 ms of the truth.
@@ -62,11 +35,6 @@ fn are_right(bench: Bench, log: [Dated]) -> Bool {
     if outcome is :stepped | :run_ended | :expired { return times is none }
     times is some(new) and bench.error_of(taken.get(id) else panic("it was released"), new) <= ms
   })
-}
-
-fn released_at(log: [Dated], id: Int) -> Int {
-  log.first_where(dated => dated.event is :samples(samples) and samples.id == id)?.at
-    else panic("it was released")
 }
 
 test "a backlog that opens a run is dated back from the first locked sample" {
@@ -198,37 +166,6 @@ test "a clock that's being fitted afresh dates a backlog at the rate that it had
   opening = log.filter(dated => dated.event is not :revision(revision) or revision.id <= 3182)
   expect groups_in(opening) == [Group { first: 0, last: 3182, outcome: :extended, at_ms: 1362_000 }]
   expect are_right(bench, opening)
-}
-
-pub fn draw_network(edit rng: random.Rng) -> Bench {
-  var bench = opened_with(rng.between(1, 60), [narrow, quick, wide][rng.below(3)])
-  bench.settings.window_ns = rng.between(4, 40) * second
-  bench.settings.longest_congestion_ns = rng.between(5, 30) * second
-  bench.settings.revise_within_ns = second << rng.below(8)
-  for _ in 0..4 {
-    match rng.below(5) {
-      0 => bench.lose(rng.below(100))
-      1 => bench.pause(rng.below(5000) * ms)
-      2 => bench.restart(rng.below(20_000) * ms)
-      else => {}
-    }
-
-    from = bench.now + rng.below(10_000) * ms
-    bench.drain(rng.below(200), from, pace: rng.below(60) * ms)
-    bench.send(rng.below(100), _ => rng.below(1 << rng.below(28)))
-  }
-
-  bench
-}
-
-pub fn audit_log(log: [Dated], within: Int, until: Int) {
-  var audit = Audit(within)
-  for call in log.chunks_by(dated => dated.at) {
-    events = call.map(dated => dated.event)
-    if call[0].at < until { audit.check(events, call[0].at) } else { audit.check_flush(events) }
-  }
-
-  audit.check_flush([])
 }
 
 test "revisions keep their rules through backlogs, losses, pauses and restarts" (seed: u32) {

@@ -1,9 +1,8 @@
 // Batches overtake each other inside a backlog, by less than the hold.
 
 import random
-import ./backlogs { opened_with, wrap_ms }
-import ./bench { Bench, ms, second }
-import ./stalls { draw_logger, roomy }
+import ./support/bench { Bench, opened_with }
+import ./support/loggers { draw_logger, ms, roomy, second, wrap_ms }
 
 fn reverse_each(edit bench: Bench, group: Int, from: Int, to: Int) {
   for first in from..to by group {

@@ -1,15 +1,8 @@
 // A logger restarts while its link is stalled, so that the backlog has batches from both boots.
 
 import random
-import ../src/logger { Logger }
-import ./backlogs { opened_with, wrap_ms }
-import ./bench { Bench, ms, narrow, quick, second, wide }
-import ./pauses { off_ms }
-
-// It counts its samples in 32 bits, so it takes 49 days to wrap.
-pub const roomy = Logger { ..narrow, counter_bits: 32 }
-
-pub fn draw_logger(edit rng: random.Rng) -> Logger { [narrow, quick, wide, roomy][rng.below(4)] }
+import ./support/bench { Bench, opened_with }
+import ./support/loggers { draw_logger, ms, narrow, off_ms, roomy, second, wrap_ms }
 
 test "a restart in a stall is found, though its counter passes where the last one stopped" {
   var bench = Bench(narrow, uptime_ms: 0)

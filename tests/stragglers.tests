@@ -2,8 +2,8 @@
 
 import random
 import ../src/logger { Logger }
-import ./backlogs { wrap_ms }
-import ./bench { Bench, Outcome, ms, narrow, quick, second, wide }
+import ./support/bench { Bench, Outcome }
+import ./support/loggers { ms, narrow, quick, second, wide, wrap_ms }
 
 // The crystal is exact, and the first batches are prompt.
 fn begun(logger: Logger, batch_size: Int, uptime: Int = 0, prompt_s: Int = 20) -> Bench {

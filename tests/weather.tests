@@ -2,10 +2,8 @@
 
 import random
 import ../src/logger { Logger }
-import ./backlogs { wrap_ms }
-import ./bench { Bench, Outcome, ms, narrow, second, wide }
-
-const microsecond = 1000
+import ./support/bench { Bench, Outcome }
+import ./support/loggers { microsecond, ms, narrow, second, wide, wrap_ms }
 
 // Delays on a quiet network have a floor, which is left out here, and a long tail.
 fn queueing(edit rng: random.Rng, mean: Int) -> Int {

@@ -1,27 +1,12 @@
 // A simulated logger and network. The logger knows when it really took each sample, so a test can
 // compare the restorer's answers with the truth.
 
-import ../restorer { Restorer, default_settings }
-import ../src/events { DeviceId, Event, Quality, Times }
-import ../src/logger { Logger }
-import ../src/settings { Settings }
-
-pub const ms = 1_000_000
-pub const second = 1000 * ms
-
-// Both take a sample each millisecond. The first wraps in 66 s, and the second in 72 minutes.
-pub const narrow = Logger {
-  counter_bits: 16,
-  ticks_per_second: 1000,
-  samples_per_second: 1000,
-  channels: 1,
-  max_drift_ppm: 100,
-}
-
-pub const wide = Logger { ..narrow, counter_bits: 32, ticks_per_second: 1_000_000 }
-
-// This one wraps in 20 s, which an ordinary backlog outlasts.
-pub const quick = Logger { ..narrow, ticks_per_second: 3200, samples_per_second: 3200 }
+import ../../restorer { Restorer, default_settings }
+import ../../src/events { DeviceId, Event, Quality, Times }
+import ../../src/logger { Logger }
+import ../../src/settings { Settings }
+import ./log { released_at }
+import ./loggers { ms, narrow, second }
 
 // The truth about a batch. Its values are all its position in the bench's list of these.
 data Taken { boot: Int, counter: u64, first_ns: Int, last_ns: Int }
@@ -51,6 +36,15 @@ pub type Bench {
 // The logger has been running for `uptime_ms` already, if it takes a sample each millisecond.
 pub fn Bench.new(logger: Logger, uptime_ms: Int = 20_000, batch_size: Int = 128) -> Bench {
   Bench { logger, batch_size, sample: uptime_ms }
+}
+
+// The logger's crystal is exact, and it sends ten batches a second from 1000 s on.
+pub fn opened_with(batches: Int, logger: Logger = narrow, uptime_ms: Int = 0) -> Bench {
+  rate = Int(logger.samples_per_second)
+  var bench = Bench(logger, uptime_ms * rate / 1000, batch_size: rate / 10)
+  bench.period_ns = second / rate
+  bench.send_promptly(batches)
+  bench
 }
 
 // Takes a batch, and doesn't send it.
@@ -96,6 +90,13 @@ pub fn Bench.drain(edit self, batches: Int, from: Int, pace: Int, resent: Int = 
     if i >= resent { @take_batch() }
     @deliver(first + i, max(from + i * pace - @taken[first + i].last_ns - @link_ns, 0))
   }
+}
+
+// Sends a backlog that takes `drain_ms` to drain at this pace, and then 15 s of prompt batches.
+pub fn Bench.send_draining(edit self, drain_ms: Int, pace_ms: Int) {
+  batches = drain_ms / pace_ms
+  from = @now + (99 + batches * (100 - pace_ms)) * ms
+  @drain(batches + 150, from, pace_ms * ms)
 }
 
 // Loses batches, and sends them after all from `wait` after the last was taken, one each `pace`.

@@ -1,6 +1,7 @@
 // Checks the rules that revisions must always keep, from a restorer's events alone.
 
-import ../src/events { DeviceId, Event, Revision, Samples, Times }
+import ../../src/events { DeviceId, Event, Revision, Samples, Times }
+import ./bench { Dated }
 
 // `times` are the ones to trust, which are a locked batch's own or a revision's.
 data Placed { id: Int, run: Int, count: Int, arrival: Int, released_at: Int, times: Times? }
@@ -80,4 +81,15 @@ fn Run.expect_ended(self) {
 
 pub fn without_revisions(events: [Event]) -> List<Event> {
   events.filter(event => event is not :revision(_))
+}
+
+// Checks a whole recording, which was flushed at `until`.
+pub fn audit_log(log: [Dated], within: Int, until: Int) {
+  var audit = Audit(within)
+  for call in log.chunks_by(dated => dated.at) {
+    events = call.map(dated => dated.event)
+    if call[0].at < until { audit.check(events, call[0].at) } else { audit.check_flush(events) }
+  }
+
+  audit.check_flush([])
 }

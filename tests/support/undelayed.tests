@@ -1,17 +1,7 @@
 // Checks a device's events against those that it has when no link's delay is ever set.
 
-import ../src/events { DeviceId, Event, Gap, Revision, Samples, Times }
+import ../../src/events { Event, Gap, Revision, Samples, Times }
 import ./audit { without_revisions }
-
-pub fn device_of(event: Event) -> DeviceId {
-  match event {
-    :new_run(new_run) => new_run.device
-    :samples(samples) => samples.batch.device
-    :gap(gap) => gap.device
-    :unplaced(unplaced) => unplaced.batch.device
-    :revision(revision) => revision.device
-  }
-}
 
 // The same event, with every time but an arrival that much earlier.
 pub fn earlier_by(delay: Int, event: Event) -> Event {
