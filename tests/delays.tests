@@ -5,7 +5,8 @@ import ../restorer { Restorer }
 import ../src/events { Gap, Samples, Times }
 import ../src/settings { Settings }
 import ./support/audit { audit_log }
-import ./support/bench { Bench, Call, Dated, opened_with, record_together }
+import ./support/bench { Bench, Call, opened_with }
+import ./support/collector { Dated, drive, regular_timetable }
 import ./support/log { Group, batches_in, events_of, gaps_in, groups_in, released_at, revisions_in }
 import ./support/loggers { ms, narrow, second }
 import ./support/networks { draw_network }
@@ -36,7 +37,8 @@ fn are_right(bench: Bench, batches: [Samples], early_by: Int = 0) -> Bool {
 test "loggers on a fast link and a slow one agree" {
   near = on_a_link(600, link_ns: 2 * ms, set_to: 2 * ms)
   far = on_a_link(600)
-  log = record_together([near, far], until: 1070 * second)
+  timetable = regular_timetable([near, far], until: 1070 * second)
+  log = drive([near, far], timetable)
   for device, bench in [near, far] {
     batches = batches_in(log, u32(device + 1))
     expect batches.size == 600 and are_right(bench, batches)
@@ -45,7 +47,7 @@ test "loggers on a fast link and a slow one agree" {
 
   expect batches_in(log, 2)[0].batch.arrival_ns == 1000_139 * ms
 
-  unset = record_together([near, on_a_link(600, set_to: none)], until: 1070 * second)
+  unset = drive([near, on_a_link(600, set_to: none)], timetable)
   expect batches_in(unset, 2)[0].times_ns[0] == 1000_040 * ms
   expect events_of(1, unset) == events_of(1, log)
 }

@@ -5,7 +5,8 @@ import random
 import ../src/events { Revision }
 import ../src/logger { Logger }
 import ./support/audit { audit_log }
-import ./support/bench { Bench, Dated, Ending, opened_with }
+import ./support/bench { Bench, opened_with }
+import ./support/collector { Dated, Ending }
 import ./support/log { Group, groups_in, released_at, revisions_in }
 import ./support/loggers { ms, narrow, second }
 import ./support/networks { draw_network }

@@ -2,8 +2,9 @@
 
 import random
 import ../src/logger { Logger }
-import ./support/bench { Bench, Outcome }
+import ./support/bench { Bench }
 import ./support/loggers { ms, narrow, quick, second, wide, wrap_ms }
+import ./support/outcome { Outcome }
 
 // The crystal is exact, and the first batches are prompt.
 fn begun(logger: Logger, batch_size: Int, uptime: Int = 0, prompt_s: Int = 20) -> Bench {

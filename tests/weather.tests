@@ -2,8 +2,9 @@
 
 import random
 import ../src/logger { Logger }
-import ./support/bench { Bench, Outcome }
+import ./support/bench { Bench }
 import ./support/loggers { microsecond, ms, narrow, second, wide, wrap_ms }
+import ./support/outcome { Outcome }
 
 // Delays on a quiet network have a floor, which is left out here, and a long tail.
 fn queueing(edit rng: random.Rng, mean: Int) -> Int {

@@ -1,7 +1,7 @@
 // Checks the rules that revisions must always keep, from a restorer's events alone.
 
 import ../../src/events { DeviceId, Event, Revision, Samples, Times }
-import ./bench { Dated }
+import ./collector { Dated }
 
 // `times` are the ones to trust, which are a locked batch's own or a revision's.
 data Placed { id: Int, run: Int, count: Int, arrival: Int, released_at: Int, times: Times? }

@@ -1,24 +1,26 @@
 // A simulated logger and network. The logger knows when it really took each sample, so a test can
 // compare the restorer's answers with the truth.
 
-import ../../restorer { Restorer, default_settings }
-import ../../src/events { DeviceId, Event, Quality, Times }
+import ../../restorer { default_settings }
+import ../../src/events { Quality, Times }
 import ../../src/logger { Logger }
 import ../../src/settings { Settings }
-import ./log { released_at }
+import ./collector { Dated, Ending, drive, regular_timetable, timetable_without_silences }
+import ./log { batches_in }
 import ./loggers { ms, narrow, second }
+import ./outcome { Outcome, sum_up }
 
 // The truth about a batch. Its values are all its position in the bench's list of these.
-data Taken { boot: Int, counter: u64, first_ns: Int, last_ns: Int }
-data Delivery { batch: Int, arrival: Int }
+pub data Taken { boot: Int, counter: u64, first_ns: Int, last_ns: Int }
+pub data Delivery { batch: Int, arrival: Int }
 
 // Something else that the collector does to the logger's device, and when.
 pub type Call = set_delay(Int) | flush | remove_and_add
-data Planned { call: Call, at: Int }
+pub data Planned { call: Call, at: Int }
 
 pub type Bench {
-  logger: Logger,
-  batch_size: Int,
+  pub readonly logger: Logger,
+  pub readonly batch_size: Int,
   // The time of the next sample, and its number since the counter read 0.
   pub readonly now: Int = 1000 * second,
   pub readonly sample: Int,
@@ -28,9 +30,9 @@ pub type Bench {
   // The least delay of the link, which every batch has on top of its own.
   pub link_ns: Int = 0,
   boot: Int = 1,
-  taken: List<Taken> = [],
+  pub readonly taken: List<Taken> = [],
   deliveries: List<Delivery> = [],
-  plans: List<Planned> = [],
+  pub readonly plans: List<Planned> = [],
 }
 
 // The logger has been running for `uptime_ms` already, if it takes a sample each millisecond.
@@ -177,173 +179,38 @@ pub fn Bench.pause(edit self, time: Int) { @now += time }
 // Has `record` make a call before its first release from `at` on. Plan calls in order.
 pub fn Bench.plan(edit self, call: Call, at: Int = 0) { @plans.push(Planned { call, at }) }
 
-pub data Outcome {
-  runs: Int = 0,
-  // The first time in each run.
-  beginnings: List<Int> = [],
-  gaps: List<Int> = [],
-  // Whether any gap was other than a whole number of batches.
-  has_odd_gap: Bool = false,
-  unplaced: Int = 0,
-  // The marks that were seen, in the order that they first were.
-  qualities: List<Quality> = [],
-  last_quality: Quality? = none,
-  // How far any time was from the truth, and any time that was marked as locked.
-  worst_error: Int = 0,
-  worst_locked_error: Int = 0,
-  last_error: Int = 0,
-  // Whether any run had samples from two boots.
-  mixes_boots: Bool = false,
+// The deliveries, in the order that they arrive.
+pub fn Bench.arrivals(self) -> List<Delivery> {
+  @deliveries.sorted_by(delivery => delivery.arrival)
 }
 
-pub fn Bench.play(self) -> Outcome { @sum_up(@events()) }
+// What comes out of a restorer that's released every 250 ms, and whose run is ended at `until`.
+pub fn Bench.record(self, until: Int, ending: Ending = :flush) -> List<Dated> {
+  drive([self], regular_timetable([self], until), ending)
+}
+
+// What comes out however long it takes. Releases have to give every batch, with no help from a
+// flush.
+fn Bench.record_all(self) -> List<Dated> {
+  timetable = timetable_without_silences(self)
+  log = drive([self], timetable)
+  released =
+    log.count(dated => dated.at < timetable.ends_at and dated.event is :samples(_) | :unplaced(_))
+  expect released == @sent()
+  log
+}
+
+pub fn Bench.play(self) -> Outcome { sum_up(self, @record_all()) }
 
 // The mark of each batch in the order that they were taken, or none if it got no times.
 pub fn Bench.marks(self) -> List<Quality?> {
   var marks = List<Quality?>.filled(@taken.size, none)
-  for event in @events() {
-    if event is :samples(samples) { marks[samples.batch.values[0]] = samples.quality }
-  }
-
+  for samples in batches_in(@record_all()) { marks[samples.batch.values[0]] = samples.quality }
   marks
-}
-
-// An event, with the time of the call that gave it.
-pub data Dated { event: Event, at: Int }
-pub type Ending = flush | remove
-
-// Releases every 250 ms from the first arrival, after pushing all that has arrived, and ends the
-// run in place of the first release from `until` on.
-pub fn Bench.record(self, until: Int, ending: Ending = :flush) -> List<Dated> {
-  record_together([self], until, ending)
-}
-
-// Does that for several loggers, as devices 1, 2 and so on, under the first one's settings.
-pub fn record_together(benches: [Bench], until: Int, ending: Ending = :flush) -> List<Dated> {
-  var restorer = Restorer(benches[0].settings), log = List<Dated>(), now = until
-  var deliveries = List<Deque<Delivery>>(), plans = benches.map(bench => Deque.of(copy bench.plans))
-  for i, bench in benches {
-    restorer.add_device(u32(i + 1), bench.logger)
-    deliveries.push(Deque.of(bench.deliveries.sorted_by(delivery => delivery.arrival)))
-    now = min(now, deliveries[i][0].arrival)
-  }
-
-  while now < until {
-    for i, bench in benches {
-      device = u32(i + 1)
-      while plans[i].first() is some(next) and next.at <= now {
-        for event in take bench.make(next.call, device, edit restorer) {
-          log.push(Dated { event, at: now })
-        }
-
-        plans[i].pop_front()
-      }
-
-      while deliveries[i].first() is some(next) and next.arrival <= now {
-        values = List.filled(bench.batch_size, i32(next.batch))
-        _ = restorer.push(device, bench.taken[next.batch].counter, next.arrival, values)
-        deliveries[i].pop_front()
-      }
-    }
-
-    for event in take restorer.release(now) { log.push(Dated { event, at: now }) }
-    now += 250 * ms
-  }
-
-  rest = if ending is :flush { restorer.flush() } else { restorer.remove_device(1) }
-  for event in take rest { log.push(Dated { event, at: now }) }
-  log
-}
-
-fn Bench.make(self, call: Call, device: DeviceId, edit restorer: Restorer) -> List<Event> {
-  match call {
-    :set_delay(ns) => {
-      restorer.set_link_delay(device, ns)
-      []
-    }
-    :flush => restorer.flush()
-    :remove_and_add => {
-      events = restorer.remove_device(device)
-      restorer.add_device(device, @logger)
-      events
-    }
-  }
 }
 
 // How far times are from those at which a batch was really taken.
 pub fn Bench.error_of(self, batch: Int, times: Times) -> Int {
   taken = @taken[batch]
   max((times.first_ns - taken.first_ns).abs(), (times.last_ns - taken.last_ns).abs())
-}
-
-// Pushes what arrived, and releases four times a second.
-fn Bench.events(self) -> List<Event> {
-  var restorer = Restorer(@settings), events = List<Event>()
-  restorer.add_device(1, @logger)
-  deliveries = @deliveries.sorted_by(delivery => delivery.arrival)
-  var released_at = deliveries[0].arrival
-  for delivery in deliveries {
-    // There's nothing to release in the middle of a long silence.
-    for _ in 0..min((delivery.arrival - released_at) / (250 * ms), 50) {
-      released_at += 250 * ms
-      events.append(restorer.release(released_at))
-    }
-
-    released_at = max(released_at, delivery.arrival - 250 * ms)
-    values = List.filled(@batch_size, i32(delivery.batch))
-    _ = restorer.push(1, @taken[delivery.batch].counter, delivery.arrival, values)
-  }
-
-  events.append(restorer.release(deliveries[deliveries.size - 1].arrival + 10 * second))
-  expect events.count(event => event is :samples(_) | :unplaced(_)) == deliveries.size
-  events
-}
-
-fn Bench.sum_up(self, events: [Event]) -> Outcome {
-  var outcome = Outcome {}, boots = Map<Int, Int>()
-  for event in events {
-    match event {
-      :new_run(_) => outcome.runs += 1
-      :gap(gap) => {
-        outcome.gaps.push(gap.missing_samples / @batch_size)
-        if gap.missing_samples % @batch_size != 0 { outcome.has_odd_gap = true }
-      }
-      :unplaced(_) => outcome.unplaced += 1
-      :revision(_) => {}
-      :samples(samples) => {
-        taken = @taken[samples.batch.values[0]]
-        times = samples.times_ns
-        if outcome.beginnings.size < outcome.runs { outcome.beginnings.push(times[0]) }
-        error =
-          max((times[0] - taken.first_ns).abs(), (times[@batch_size - 1] - taken.last_ns).abs())
-        outcome.worst_error = max(outcome.worst_error, error)
-        outcome.last_error = error
-        if samples.quality == :locked {
-          outcome.worst_locked_error = max(outcome.worst_locked_error, error)
-        }
-
-        _ = outcome.qualities.push_unique(samples.quality)
-        outcome.last_quality = samples.quality
-        if boots.get_or_insert(samples.run, taken.boot) != taken.boot { outcome.mixes_boots = true }
-      }
-    }
-  }
-
-  outcome
-}
-
-// Whether there were that many runs, with those gaps in batches, and every time was right.
-pub fn Outcome.is_exact(
-  self,
-  runs: Int,
-  gaps: [Int] = [],
-  unplaced: Int = 0,
-  tolerance: Int = 10_000,
-) -> Bool {
-  @runs == runs
-    and @gaps == gaps
-    and not @has_odd_gap
-    and @unplaced == unplaced
-    and not @mixes_boots
-    and @worst_error < tolerance
 }

@@ -1,7 +1,7 @@
 // Finds things among the events that a bench recorded.
 
-import ../../src/events { DeviceId, Event, Gap, Outcome, Revision, Samples }
-import ./bench { Dated }
+import ../../src/events { DeviceId, Event, Gap, Outcome, Revision, Samples, Times }
+import ./collector { Dated }
 import ./loggers { ms }
 
 pub fn device_of(event: Event) -> DeviceId {
@@ -12,6 +12,10 @@ pub fn device_of(event: Event) -> DeviceId {
     :unplaced(unplaced) => unplaced.batch.device
     :revision(revision) => revision.device
   }
+}
+
+pub fn times_of(samples: Samples) -> Times {
+  Times { first_ns: samples.times_ns[0], last_ns: samples.times_ns[samples.times_ns.size - 1] }
 }
 
 pub fn events_of(device: DeviceId, log: [Dated]) -> List<Dated> {
