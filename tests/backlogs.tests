@@ -72,8 +72,7 @@ test "a backlog that stalls, recovers slowly and is cut off hasn't drained" {
 }
 
 test "a backlog of long batches hasn't drained if the next one is overdue" {
-  var bench = Bench(narrow, uptime_ms: 0, batch_size: 1000)
-  bench.period_ns = ms
+  var bench = Bench.exact(narrow, batch_size: 1000)
   bench.send_promptly(65)
   bench.lose(1)
   bench.drain(27, from: 1100 * second, pace: 300 * ms)
@@ -100,8 +99,7 @@ test "a restart is found if some of its backlog is lost" {
 
 test "a restart is found after a backlog of long batches" {
   size = each(500, 1000, 2000)
-  var bench = Bench(narrow, uptime_ms: 0, batch_size: size)
-  bench.period_ns = ms
+  var bench = Bench.exact(narrow, batch_size: size)
   bench.send_promptly(60_000 / size)
   bench.restart(20 * second)
   bench.drain(100, from: (1094_000 + size) * ms, pace: size * ms * 3 / 10)

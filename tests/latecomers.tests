@@ -164,8 +164,7 @@ test "a late batch that lands just ahead of the new boot's doesn't move its cloc
 // These are what a hasty cure would break.
 test "a boot's first batch begins its run if the logger seldom sends" {
   (size, skipped) = each((30_000, 0), (100, 60_000))
-  var bench = Bench(roomy, uptime_ms: 0, batch_size: size)
-  bench.period_ns = ms
+  var bench = Bench.exact(roomy, batch_size: size)
   for _ in 0..2 {
     for _ in 0..5 {
       bench.send_promptly(1)

@@ -5,8 +5,7 @@ import ./support/bench { Bench, opened_with }
 import ./support/loggers { draw_logger, ms, narrow, off_ms, roomy, second, wrap_ms }
 
 test "a restart in a stall is found, though its counter passes where the last one stopped" {
-  var bench = Bench(narrow, uptime_ms: 0)
-  bench.period_ns = ms
+  var bench = Bench.exact(narrow, batch_size: 128)
   bench.send_promptly(1050)
   bench.restart(3 * second)
   bench.send_promptly(1200)

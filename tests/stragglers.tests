@@ -6,18 +6,10 @@ import ./support/bench { Bench }
 import ./support/loggers { ms, narrow, quick, second, wide, wrap_ms }
 import ./support/outcome { Outcome }
 
-// The crystal is exact, and the first batches are prompt.
-fn begun(logger: Logger, batch_size: Int, uptime: Int = 0, prompt_s: Int = 20) -> Bench {
-  rate = Int(logger.samples_per_second)
-  var bench = Bench(logger, uptime, batch_size)
-  bench.period_ns = second / rate
-  bench.send_promptly(prompt_s * rate / batch_size)
-  bench
-}
-
 // One batch is delayed, and prompt ones go on until 20 s after it has come.
 fn with_one_delayed(logger: Logger, batch_size: Int, delay_ms: Int) -> Outcome {
-  var bench = begun(logger, batch_size)
+  var bench = Bench.exact(logger, batch_size)
+  bench.send_promptly_for(20 * second)
   bench.send(1, _ => delay_ms * ms)
   bench.send_promptly((delay_ms + 20_000) * logger.samples_per_second / 1000 / batch_size)
   bench.play()
@@ -62,7 +54,8 @@ test "a batch that's nearly a wrap late doesn't take good ones with it" {
 
 test "a repeat and an overtaken batch in a standing queue aren't a restart" {
   // The counter wraps 5 s into the queue.
-  var bench = begun(narrow, 100, uptime: 65_536 - 25_000)
+  var bench = Bench.exact(narrow, batch_size: 100, sample: 65_536 - 25_000)
+  bench.send_promptly_for(20 * second)
   queued = bench.sent()
   bench.send(300, _ => 2 * second)
   bench.repeat(queued + 51, 2500 * ms)
@@ -71,7 +64,8 @@ test "a repeat and an overtaken batch in a standing queue aren't a restart" {
 }
 
 test "an overtaken batch doesn't carry off the rest of a backlog, a wrap later" {
-  var bench = begun(narrow, 128)
+  var bench = Bench.exact(narrow, batch_size: 128)
+  bench.send_promptly_for(20 * second)
   bench.lose(30)
   queued = bench.sent()
   bench.drain(1500, from: bench.now + 160 * second, pace: 2500_000)
@@ -105,7 +99,8 @@ fn expect_queue_is_exact(seed: Int) {
 
   // The clock may not have settled when the queue begins.
   prompt_s = if rng.chance(0.5) { 2 } else { 20 }
-  var bench = begun(logger, batch_size, uptime: rng.below(5_000_000), prompt_s)
+  var bench = Bench.exact(logger, batch_size, sample: rng.below(5_000_000))
+  bench.send_promptly_for(prompt_s * second)
   queued = bench.sent()
   delay = rng.between(300, 2000) * ms
   batch = batch_size * bench.period_ns
@@ -126,7 +121,8 @@ test "two repeats that happen to be equally late are still stragglers" {
 
 test "a repeat isn't taken for later samples once the run has left it half a wrap behind" {
   // The clock hasn't settled when the queue begins.
-  var bench = begun(quick, 320, prompt_s: 2)
+  var bench = Bench.exact(quick, batch_size: 320)
+  bench.send_promptly_for(2 * second)
   queued = bench.sent()
   bench.send(300, _ => 300 * ms)
   bench.repeat(queued + 5, 2 * second)
@@ -134,7 +130,8 @@ test "a repeat isn't taken for later samples once the run has left it half a wra
 }
 
 test "old data that's filled in beside live data isn't locked a wrap late" {
-  var bench = begun(quick, 256)
+  var bench = Bench.exact(quick, batch_size: 256)
+  bench.send_promptly_for(20 * second)
   bench.fill_in_later(800, wait: 2 * second, pace: 40 * ms)
   bench.send(600, i => if i % 20 == 19 { none } else { 0 })
   outcome = bench.play()
@@ -146,7 +143,8 @@ fn expect_filling_in_is_not_locked_wrong(seed: Int) {
   var rng = random.new(seed)
   logger = [narrow, quick, wide][rng.below(3)]
   batch_size = if rng.chance(0.5) { 256 } else { rng.between(100, 500) }
-  var bench = begun(logger, batch_size, uptime: rng.below(5_000_000))
+  var bench = Bench.exact(logger, batch_size, sample: rng.below(5_000_000))
+  bench.send_promptly_for(20 * second)
   batch = batch_size * bench.period_ns
   outage = rng.between(3, 200) * second
   pace = batch / rng.between(8, 100)

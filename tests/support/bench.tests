@@ -40,11 +40,15 @@ pub fn Bench.new(logger: Logger, uptime_ms: Int = 20_000, batch_size: Int = 128)
   Bench { logger, batch_size, sample: uptime_ms }
 }
 
-// The logger's crystal is exact, and it sends ten batches a second from 1000 s on.
+// A logger whose crystal is exact, and whose counter is at `sample`.
+pub fn Bench.exact(logger: Logger, batch_size: Int, sample: Int = 0) -> Bench {
+  Bench { logger, batch_size, sample, period_ns: second / logger.samples_per_second }
+}
+
+// An exact logger that sends ten batches a second from 1000 s on, and has sent that many promptly.
 pub fn opened_with(batches: Int, logger: Logger = narrow, uptime_ms: Int = 0) -> Bench {
   rate = Int(logger.samples_per_second)
-  var bench = Bench(logger, uptime_ms * rate / 1000, batch_size: rate / 10)
-  bench.period_ns = second / rate
+  var bench = Bench.exact(logger, batch_size: rate / 10, sample: uptime_ms * rate / 1000)
   bench.send_promptly(batches)
   bench
 }
@@ -68,6 +72,12 @@ pub fn Bench.send(edit self, batches: Int, delay: fn(Int) -> Int?) {
 }
 
 pub fn Bench.send_promptly(edit self, batches: Int) { @send(batches, _ => 0) }
+
+// Sends as many whole batches as are sampled in that time.
+pub fn Bench.send_promptly_for(edit self, time: Int) {
+  @send_promptly(time / (@batch_size * @period_ns))
+}
+
 pub fn Bench.lose(edit self, batches: Int) { @send(batches, _ => none) }
 
 // Loses that many samples, which needn't be whole batches.
