@@ -4,7 +4,7 @@
 import random
 import ./support/bench { Bench, opened_with }
 import ./support/loggers { ms, narrow, second, wide }
-import ./support/restarts { Restart, draw_restart, draw_uptime_ms, restarted_at_1080 }
+import ./support/restarts { draw_restart, draw_uptime_ms, restarted_at_1080 }
 
 test "a restart with a backlog isn't a loss, if the counter was about to wrap" {
   var bench = each(restarted_at_1080(600), restarted_at_1080(600, wide, uptime_ms: 4_230_000))
@@ -34,10 +34,8 @@ test "a resend just after a wrap, and then a long backlog, stays in the run" {
 
 test "any restart whose backlog drains within 7 s gets its own run and clock" (seed: u32) {
   var rng = random.new(seed)
-  Restart { bench, follows_on, landing_ms } = draw_restart(edit rng)
-
-  // These are the two exceptions. "About a second" is the hold, the shortest restart and the drift.
-  if follows_on or landing_ms.abs() <= 1000 + 250 + 70 { return }
+  (bench, restart) = draw_restart(edit rng)
+  if not restart.can_be_found() { return }
 
   var restarted = bench
   pace_ms = rng.between(5, if rng.chance(0.7) { 40 } else { 99 })

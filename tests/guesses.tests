@@ -4,7 +4,7 @@
 import random
 import ./support/bench { opened_with }
 import ./support/loggers { ms, second }
-import ./support/restarts { draw_restart, restarted_at_1080 }
+import ./support/restarts { silence_drift_ms, draw_restart, restarted_at_1080 }
 
 test "a restart whose backlog drains too slowly is missed, and its wrong times aren't locked" {
   var bench = restarted_at_1080(600)
@@ -15,16 +15,17 @@ test "a restart whose backlog drains too slowly is missed, and its wrong times a
 
 test "whatever is made of a restart, every locked time is right" (seed: u32) {
   var rng = random.new(seed)
-  restart = draw_restart(edit rng)
-  if restart.follows_on { return }  // Nothing tells that from a backlog.
+  (restarted, restart) = draw_restart(edit rng)
+  if restart.follows_on() { return }
 
-  var bench = restart.bench
+  var bench = restarted
   pace_ms = rng.between(5, if rng.chance(0.7) { 40 } else { 99 })
   bench.send_draining(drain_ms: if rng.chance(0.2) { 0 } else { rng.below(20_000) }, pace_ms)
 
   // If the counter lands as close as drift could have brought it, its batches really are prompt.
-  landing = restart.landing_ms.abs() * ms
-  expect bench.play().worst_locked_error <= if landing <= 70 * ms { landing + ms } else { ms }
+  landing = restart.landing_ms() * ms
+  expect bench.play().worst_locked_error
+    <= if landing <= silence_drift_ms * ms { landing + ms } else { ms }
 }
 
 test "a backlog that crosses the old clock on its way doesn't bear a guess out" {

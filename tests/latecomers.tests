@@ -4,6 +4,7 @@ import random
 import ../src/logger { Logger }
 import ./support/bench { Bench, opened_with }
 import ./support/loggers { draw_logger, ms, off_ms, roomy, second, wrap_ms }
+import ./support/restarts { Restart }
 
 test "a batch that's delayed past a restart doesn't open the next run" {
   var bench = opened_with(600)
@@ -62,9 +63,8 @@ fn draw_boot(edit rng: random.Rng) -> Boot {
   }
 }
 
-// Whether a restart is neither of README.md's two exceptions.
-fn Boot.shows_a_restart(self, downtime_ms: Int) -> Bool {
-  off_ms(@logger, @stopped_ms) > 1 and off_ms(@logger, @stopped_ms + downtime_ms) > 1320
+fn Boot.restart_after(self, downtime_ms: Int) -> Restart {
+  Restart { logger: @logger, stopped_ms: @stopped_ms, downtime_ms }
 }
 
 fn expect_latecomer_does_no_harm(seed: Int, is_repeat: Bool) {
@@ -73,7 +73,7 @@ fn expect_latecomer_does_no_harm(seed: Int, is_repeat: Bool) {
   downtime_ms = rng.between(300, 6000)
   behind = rng.between(1, 10)
   delay_ms = rng.below(min(15_000, wrap_ms(boot.logger) / 2))
-  if not boot.shows_a_restart(downtime_ms) { return }
+  if not boot.restart_after(downtime_ms).can_be_found() { return }
 
   // A batch that comes just when the new boot's counter has got to it could be from either.
   if off_ms(boot.logger, boot.stopped_ms + downtime_ms - delay_ms) <= 400 { return }
@@ -124,7 +124,7 @@ fn expect_repeat_is_handed_back(seed: Int) {
       expect bench.play().is_exact(runs: 1, gaps: [lost], unplaced: 1)
     }
     else => {
-      if not boot.shows_a_restart(lost * 100) { return }
+      if not boot.restart_after(lost * 100).can_be_found() { return }
       bench.restart(lost * 100 * ms)
       bench.send_promptly(150)
       expect bench.play().is_exact(runs: 2, unplaced: 1)

@@ -4,7 +4,7 @@
 import random
 import ../src/logger { Logger }
 import ./support/bench { Bench, opened_with }
-import ./support/loggers { ms, narrow, quick, second, wide, wrap_ms }
+import ./support/loggers { is_same_reading, ms, narrow, quick, second, wide, wrap_ms }
 
 test "a night switched off begins a new run" {
   var bench = opened_with(600)
@@ -140,13 +140,6 @@ fn draw_opening(edit rng: random.Rng) -> Opening {
   Opening { bench, logger, longest_ms: max(600_000, wrap_ms(logger) * 10_000 / ppm) }
 }
 
-// Whether the counter's next reading is the one that it had at `sample`.
-fn is_back_at(bench: Bench, logger: Logger, sample: Int) -> Bool {
-  tick = logger.ticks_per_second / logger.samples_per_second
-  off = ((bench.sample - sample) * tick).floor_mod(1 << logger.counter_bits)
-  2 * min(off, (1 << logger.counter_bits) - off) <= tick
-}
-
 fn expect_long_loss_ends_the_run(seed: Int) {
   var rng = random.new(seed)
   Opening { bench: opened, logger, longest_ms } = draw_opening(edit rng)
@@ -160,7 +153,7 @@ fn expect_long_loss_ends_the_run(seed: Int) {
     bench.lose_samples(lost_ms * logger.samples_per_second / 1000)
   }
 
-  if is_back_at(bench, logger, opened.sample) { return }
+  if is_same_reading(logger, bench.sample, opened.sample) { return }
 
   drain_ms = if rng.chance(0.3) { 0 } else { rng.below(7001) }
   bench.send_draining(drain_ms, pace_ms: rng.between(5, 99))

@@ -3,6 +3,7 @@
 import random
 import ./support/bench { Bench, opened_with }
 import ./support/loggers { draw_logger, ms, narrow, off_ms, roomy, second, wrap_ms }
+import ./support/restarts { Restart }
 
 test "a restart in a stall is found, though its counter passes where the last one stopped" {
   var bench = Bench.exact(narrow, batch_size: 128)
@@ -34,9 +35,8 @@ fn expect_restart_in_stall_is_found(seed: Int) {
     else => batches * 100 + rng.below(5_000_000)
   }
 
-  // These are the two exceptions. "About a second" is the hold, the shortest restart and the drift.
   downtime_ms = rng.between(300, if rng.chance(0.5) { 3000 } else { 40_000 })
-  if off_ms(logger, stopped_ms) <= 1 or off_ms(logger, stopped_ms + downtime_ms) <= 1320 { return }
+  if not Restart { logger, stopped_ms, downtime_ms }.can_be_found() { return }
 
   // The stall begins after the clock has settled, and may end before the new boot begins.
   var bench = opened_with(batches, logger, uptime_ms: stopped_ms - batches * 100)

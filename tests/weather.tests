@@ -5,6 +5,7 @@ import ../src/logger { Logger }
 import ./support/bench { Bench }
 import ./support/loggers { microsecond, ms, narrow, second, wide, wrap_ms }
 import ./support/outcome { Outcome }
+import ./support/restarts { Restart, silence_drift_ms }
 
 // Delays on a quiet network have a floor, which is left out here, and a long tail.
 fn queueing(edit rng: random.Rng, mean: Int) -> Int {
@@ -83,9 +84,9 @@ test "shuffled batches between an outage and a backlog all get their places" {
   expect_one_run(7, false, [Spell.overflow, :outage, :shuffled, :backlog])
 }
 
-// `landing_ms` is how far the new counter is behind where the old one would have been. The other
-// two are the cases that README.md and NOTES.md say can't be told apart.
-data Trial { outcome: Outcome, landing_ms: Int, may_follow_on: Bool, queues_across_a_wrap: Bool }
+// Batches may be lost just after the restart, so any of the new boot's may follow on from the old
+// one's last. NOTES.md says that a queue across a wrap can't be told from a restart.
+data Trial { outcome: Outcome, restart: Restart, may_follow_on: Bool, queues_across_a_wrap: Bool }
 
 fn restart_in_weather(logger: Logger, seed: Int) -> Trial {
   var rng = random.new(seed)
@@ -104,7 +105,7 @@ fn restart_in_weather(logger: Logger, seed: Int) -> Trial {
   wrap = wrap_ms(logger)
   Trial {
     outcome: bench.play(),
-    landing_ms: (ended + downtime_ms + wrap / 2) % wrap - wrap / 2,
+    restart: Restart { logger, stopped_ms: ended, downtime_ms },
     may_follow_on: ended % wrap % 128 == 0,
     queues_across_a_wrap: before == :queue and began / wrap != ended / wrap,
   }
@@ -120,15 +121,13 @@ test "a restart is found whatever the weather on either side" (seed: u32) {
 }
 
 fn expect_narrow_restart_is_found(seed: Int) {
-  Trial { outcome, landing_ms, may_follow_on, queues_across_a_wrap } =
-    restart_in_weather(narrow, seed)
+  Trial { outcome, restart, may_follow_on, queues_across_a_wrap } = restart_in_weather(narrow, seed)
   if may_follow_on { return }
 
   // If the counter lands as close as drift could have brought it, its batches really are prompt.
-  expect outcome.worst_locked_error < (if landing_ms.abs() <= 70 { 90 } else { 20 }) * ms
-
-  // "About a second" is the hold, the shortest restart and the drift.
-  if landing_ms.abs() <= 1000 + 250 + 70 { return }
+  looks_prompt = restart.landing_ms() <= silence_drift_ms
+  expect outcome.worst_locked_error < (if looks_prompt { silence_drift_ms + 20 } else { 20 }) * ms
+  if restart.looks_like_a_gap() { return }
 
   expect not outcome.mixes_boots
   expect outcome.runs == 2 or (outcome.runs == 3 and queues_across_a_wrap)

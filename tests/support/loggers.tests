@@ -35,3 +35,10 @@ pub fn off_ms(logger: Logger, time_ms: Int) -> Int {
   wrap = wrap_ms(logger)
   ((time_ms + wrap / 2) % wrap - wrap / 2).abs()
 }
+
+// Whether two samples have the same counter, to the nearest sample.
+pub fn is_same_reading(logger: Logger, sample: Int, other: Int) -> Bool {
+  tick = logger.ticks_per_second / logger.samples_per_second
+  off = ((sample - other) * tick).floor_mod(1 << logger.counter_bits)
+  2 * min(off, (1 << logger.counter_bits) - off) <= tick
+}
