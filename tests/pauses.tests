@@ -1,10 +1,11 @@
 // A logger that pauses and resumes its counter looks like one with a backlog. Only a later batch
-// that's on time shows which it was.
+// that's on time shows which it was. If none comes, the clock has to be fitted afresh in the end.
 
 import random
 import ../src/events { Quality }
-import ./support/bench { opened_with }
-import ./support/loggers { ms, narrow, off_ms, quick, second, wide, wrap_ms }
+import ../src/logger { Logger }
+import ./support/bench { Bench, opened_with, slow_logger }
+import ./support/loggers { ms, narrow, off_ms, quick, roomy, second, wide, wrap_ms }
 
 test "a paused logger's early times aren't locked" {
   var bench = opened_with(600)
@@ -93,4 +94,61 @@ test "a restart that passes for a loss doesn't vouch for the batches after a pau
 
 test "a pause of a wrap and 12 ms passes for drift, and is locked no further out than the link" {
   expect_pause_is_not_locked_wrong(94_970)
+}
+
+test "times are locked within twelve minutes of a pause, in uneven bursts or after a late batch" {
+  var bench = opened_with(3000, roomy)
+  bench.pause(5 * second)
+  bench.send_promptly(12_000)
+  match each(0..3) {
+    0 => bench.gather(pace: 1000, burst => [80, 100, 120][burst % 3])
+    1 => bench.gather(pace: 1000, burst => [10, 20, 30][burst % 3])
+    else => bench.hold_up(2999, 3 * ms)
+  }
+
+  outcome = bench.play()
+  expect outcome.runs == 1 and outcome.gaps.is_empty() and outcome.unplaced == 0
+  expect outcome.worst_locked_error < ms and bench.marks()[10_200..].all(mark => mark == :locked)
+}
+
+// The logger sends at least every 15 s, and the end of each burst is on time.
+fn expect_lock_after_pause(seed: Int) {
+  var rng = random.new(seed)
+  batch_ms = [250, 1000, 5000, 15_000][rng.below(4)]
+  logger = Logger { ..if rng.chance(0.5) { narrow } else { wide }, samples_per_second: 100 }
+  var bench = Bench(logger, batch_size: batch_ms / 10)
+  bench.period_ns = 10 * ms + 10 * rng.between(-95, 95)
+  bench.send_promptly(200_000 / batch_ms)
+
+  // What came before mustn't matter, even a queue or another pause.
+  if rng.chance(0.3) { bench.pause(rng.between(300, 3000) * ms) }
+  queue = [0, 3 * ms, 500 * ms][rng.below(3)]
+  bench.send(rng.below(500_000 / batch_ms), _ => queue)
+
+  // The pause is longer than the queue was, or it would only take that one's place.
+  bench.pause(rng.between(800, 15_000) * ms)
+  due = bench.sent() + 720_000 / batch_ms
+  bench.send_promptly(780_000 / batch_ms)
+  most = max([0, 3000, 15_000][rng.below(3)] / batch_ms, 1)
+  least = if rng.chance(0.5) { 1 } else { most }
+  bench.gather(pace: 0, _ => rng.between(least, most))
+
+  outcome = bench.play()
+  expect outcome.runs == 1 and outcome.gaps.is_empty() and outcome.unplaced == 0
+  expect outcome.last_error < ms and bench.marks()[due..].all(mark => mark == :locked)
+}
+
+test "and so they are whatever the bursts, the crystal and what came before" (seed: u32) {
+  expect_lock_after_pause(seed)
+}
+
+// This is what a hasty cure would break.
+test "a backlog that gains 0.05% or more is never taken for a pause" (seed: u32) {
+  var rng = random.new(seed), bench = slow_logger(batch_ms: 1000, ppm: 0)
+  bench.send_promptly(100)
+  gain = rng.between(500_000, 500_000 << rng.below(8))
+  bench.send(1500, i => 5 * second + (1500 - i) * gain)
+  burst = rng.between(1, 15)
+  bench.gather(pace: 0, _ => burst)
+  expect bench.play().is_exact(runs: 1)
 }

@@ -7,7 +7,7 @@ import ../../src/logger { Logger }
 import ../../src/settings { Settings }
 import ./collector { Dated, Ending, drive, regular_timetable, timetable_without_silences }
 import ./log { batches_in }
-import ./loggers { ms, narrow, second }
+import ./loggers { ms, narrow, second, wide }
 import ./outcome { Outcome, sum_up }
 
 // The truth about a batch. Its values are all its position in the bench's list of these.
@@ -50,6 +50,20 @@ pub fn opened_with(batches: Int, logger: Logger = narrow, uptime_ms: Int = 0) ->
   rate = Int(logger.samples_per_second)
   var bench = Bench.exact(logger, batch_size: rate / 10, sample: uptime_ms * rate / 1000)
   bench.send_promptly(batches)
+  bench
+}
+
+// A logger of either width, whose clock has settled on prompt batches.
+pub fn after_prompt_start() -> Bench {
+  var bench = Bench(each(narrow, wide))
+  bench.send_promptly(100)
+  bench
+}
+
+// A sample takes 10 ms, and 10 ns more for each ppm that the crystal is slow.
+pub fn slow_logger(batch_ms: Int, ppm: Int) -> Bench {
+  var bench = Bench(Logger { ..wide, samples_per_second: 100 }, batch_size: batch_ms / 10)
+  bench.period_ns = 10 * ms + 10 * ppm
   bench
 }
 
@@ -164,6 +178,14 @@ pub fn Bench.reorder(edit self, first: Int, order: [Int]) {
   for i, at in order {
     edit delivery = @deliveries[first + at]
     delivery.arrival = max(arrivals[i], @taken[delivery.batch].last_ns)
+  }
+}
+
+// Reverses the arrivals of the batches that were sent from `from` up to `to`, `group` at a time.
+pub fn Bench.reverse_each(edit self, group: Int, from: Int, to: Int) {
+  for first in from..to by group {
+    size = min(group, to - first)
+    @reorder(first, List.filled_by(size, i => size - 1 - i))
   }
 }
 

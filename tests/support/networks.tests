@@ -25,3 +25,31 @@ pub fn draw_network(edit rng: random.Rng) -> Bench {
 
   bench
 }
+
+// Delays on a quiet network have a floor, which is left out here, and a long tail.
+pub fn queueing(edit rng: random.Rng, mean: Int) -> Int {
+  (-(1.0 - rng.float()).ln() * F64(mean)).to_int() else panic("a delay is finite")
+}
+
+// One kind of bad weather on a link.
+pub type Spell = calm | lossy | shuffled | outage | backlog | overflow | queue
+
+pub fn suffer(edit bench: Bench, spell: Spell, edit rng: random.Rng) {
+  length = rng.between(1, 200)
+  match spell {
+    :calm => bench.send(length, _ => queueing(edit rng, ms))
+    :lossy =>
+      bench.send(length, _ => if rng.chance(0.4) { none } else { queueing(edit rng, 20 * ms) })
+    :shuffled => bench.send(length, _ => rng.below(800 * ms))
+    :outage => bench.lose(length * 5)
+    :backlog => bench.send_backlog(length)
+    :overflow => {
+      bench.lose(length * 5)
+      bench.send_backlog(length)
+    }
+    :queue => {
+      bench.send(length, i => if rng.chance(0.1) { none } else { min(i * 50 * ms, 2 * second) })
+      bench.send(20, i => (19 - i) * 100 * ms)
+    }
+  }
+}

@@ -3,7 +3,7 @@
 import random
 import ../../src/logger { Logger }
 import ./bench { Bench, opened_with }
-import ./loggers { is_same_reading, ms, narrow, off_ms, second, wide, wrap_ms }
+import ./loggers { draw_logger, is_same_reading, ms, narrow, off_ms, second, wide, wrap_ms }
 
 // A logger stops when its counter has run for `stopped_ms`, and begins from zero `downtime_ms`
 // later.
@@ -48,4 +48,29 @@ pub fn draw_restart(edit rng: random.Rng) -> (Bench, Restart) {
   var bench = opened_with(batches, logger, stopped_ms - batches * 100)
   bench.restart(downtime_ms * ms)
   (bench, Restart { logger, stopped_ms, downtime_ms })
+}
+
+// `stopped_ms` is how long the counter had run at the last batch. That's often near a wrap, where
+// the last batches look like a new boot's.
+pub data Boot { bench: Bench, logger: Logger, batches: Int, stopped_ms: Int }
+
+pub fn draw_boot(edit rng: random.Rng) -> Boot {
+  logger = draw_logger(edit rng)
+  batches = rng.between(100, 700)
+  stopped_ms = match rng.below(4) {
+    0 => batches * 100
+    1 => batches * 100 + rng.below(5_000_000)
+    else => 4 * wrap_ms(logger) + rng.between(-8000, 4000)
+  }
+
+  Boot {
+    bench: opened_with(batches, logger, stopped_ms - batches * 100),
+    logger,
+    batches,
+    stopped_ms,
+  }
+}
+
+pub fn Boot.restart_after(self, downtime_ms: Int) -> Restart {
+  Restart { logger: @logger, stopped_ms: @stopped_ms, downtime_ms }
 }

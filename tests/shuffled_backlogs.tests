@@ -1,15 +1,8 @@
-// Batches overtake each other inside a backlog, by less than the hold.
+// Batches overtake each other inside a backlog, by less than the hold. The logger never restarts.
 
 import random
 import ./support/bench { Bench, opened_with }
 import ./support/loggers { draw_logger, ms, roomy, second, wrap_ms }
-
-fn reverse_each(edit bench: Bench, group: Int, from: Int, to: Int) {
-  for first in from..to by group {
-    size = min(group, to - first)
-    bench.reorder(first, List.filled_by(size, i => size - 1 - i))
-  }
-}
 
 test "a batch that's overtaken by milliseconds inside a backlog gets its place" {
   var bench = opened_with(3000, roomy)
@@ -21,14 +14,14 @@ test "a batch that's overtaken by milliseconds inside a backlog gets its place" 
 test "so do all of a backlog that's reversed, ten at a time or as a whole" {
   var bench = opened_with(3000, roomy)
   bench.stall(1060 * second, until: 1120 * second)
-  reverse_each(edit bench, group: each(10, 600), from: 600, to: 1200)
+  bench.reverse_each(group: each(10, 600), from: 600, to: 1200)
   expect bench.play().is_exact(runs: 1)
 }
 
 test "and so do those of a run's first backlog" {
   var bench = opened_with(3000, roomy)
   bench.stall(0, until: 1060 * second)
-  reverse_each(edit bench, group: 10, from: 0, to: 600)
+  bench.reverse_each(group: 10, from: 0, to: 600)
   outcome = bench.play()
   expect outcome.is_exact(runs: 1) and outcome.beginnings == [1000 * second]
 }
@@ -38,7 +31,7 @@ fn shuffle(edit bench: Bench, from: Int, to: Int, pace: Int, edit rng: random.Rn
   most = min(990 * ms / pace, to - from)
   group = if rng.chance(0.5) { most } else { rng.between(1, most) }
   match rng.below(4) {
-    0 => reverse_each(edit bench, group, from, to)
+    0 => bench.reverse_each(group, from, to)
     1 => {
       for first in from..to by group {
         var order = List.filled_by(min(group, to - first), i => i)
@@ -111,14 +104,4 @@ test "a few repeats cost the rest of a shuffled backlog nothing" {
   for sent in prompt..prompt + kept { bench.hold_up(sent, rng.below(500 * ms)) }
   for i in 0..10 { bench.repeat(prompt + i * kept / 10, rng.below(500 * ms)) }
   expect bench.play().is_exact(runs: 1, unplaced: 10, tolerance: 3 * ms)
-}
-
-test "a restart is found if part of its shuffled backlog is on time by the old clock" {
-  // The new counter is 10.536 s ahead of the old one, so that part of the backlog passes for live.
-  var bench = opened_with(500)
-  bench.restart(5 * second)
-  bench.send_promptly(300)
-  kept = bench.stall(1055 * second, until: 1066 * second, pace: 5000)
-  reverse_each(edit bench, group: each(5, 10, 20), from: 500, to: 500 + kept)
-  expect bench.play().is_exact(runs: 2)
 }

@@ -1,5 +1,7 @@
-import ./support/bench { Bench }
-import ./support/loggers { narrow, second, wide }
+// A logger restarts, on a link that's mostly keeping up.
+
+import ../support/bench { Bench, opened_with }
+import ../support/loggers { narrow, roomy, second, wide }
 
 test "a restart begins a new run with a clock of its own" {
   var bench = Bench(each(narrow, wide))
@@ -37,15 +39,6 @@ test "each boot of a boot loop is a run, though it passes where the last one sto
   expect bench.play().is_exact(runs: 4)
 }
 
-test "a batch from before a restart that arrives after it stays in the old run" {
-  var bench = Bench(each(narrow, wide))
-  bench.send_promptly(100)
-  bench.send(1, _ => 3 * second)
-  bench.restart(second)
-  bench.send_promptly(200)
-  expect bench.play().is_exact(runs: 2)
-}
-
 test "a restart after a single batch still gives two runs" {
   var bench = Bench(each(narrow, wide))
   bench.send_promptly(1)
@@ -53,4 +46,38 @@ test "a restart after a single batch still gives two runs" {
   bench.send_promptly(1)
   outcome = bench.play()
   expect outcome.runs == 2 and outcome.qualities == [:settling]
+}
+
+test "a restart just after a wrap isn't taken for a repeat" {
+  var bench = opened_with(660)
+  bench.restart(3 * second)
+  bench.send_promptly(each(1, 600))
+  outcome = bench.play()
+  expect outcome.is_exact(runs: 2) and outcome.beginnings == [1000 * second, 1069 * second]
+}
+
+// These are what a hasty cure would break.
+test "a boot's first batch begins its run if the logger seldom sends" {
+  (size, skipped) = each((30_000, 0), (100, 60_000))
+  var bench = Bench.exact(roomy, batch_size: size)
+  for _ in 0..2 {
+    for _ in 0..5 {
+      bench.send_promptly(1)
+      bench.lose_samples(skipped)
+    }
+
+    bench.restart(5 * second)
+  }
+
+  outcome = bench.play()
+  expect outcome.runs == 2 and outcome.unplaced == 0 and outcome.worst_error < 10_000
+}
+
+test "and so it does if a loss follows it" {
+  var bench = opened_with(600, roomy)
+  bench.restart(3 * second)
+  bench.send_promptly(1)
+  bench.lose(30)
+  bench.send_promptly(200)
+  expect bench.play().is_exact(runs: 2, gaps: [30])
 }

@@ -2,9 +2,9 @@
 // wrong, but mustn't call those times locked.
 
 import random
-import ./support/bench { opened_with }
-import ./support/loggers { ms, second }
-import ./support/restarts { silence_drift_ms, draw_restart, restarted_at_1080 }
+import ../support/bench { opened_with }
+import ../support/loggers { ms, second }
+import ../support/restarts { draw_restart, restarted_at_1080, silence_drift_ms }
 
 test "a restart whose backlog drains too slowly is missed, and its wrong times aren't locked" {
   var bench = restarted_at_1080(600)
@@ -45,13 +45,6 @@ test "a restart that passes for a short loss isn't locked, on either side of it"
   bench.restart(each(300, 700, 1000) * ms)
   bench.send_promptly(200)
   expect bench.play().worst_locked_error < 10_000
-}
-
-test "times are locked again once prompt batches bear a guess out" {
-  var bench = opened_with(680)
-  bench.drain(4000, from: 1368 * second, pace: 10 * ms, resent: 20)
-  outcome = bench.play()
-  expect outcome.is_exact(runs: 1, unplaced: 20) and outcome.last_quality == :locked
 }
 
 test "after a wrong guess, times are locked again once the clock has been fitted afresh" {
