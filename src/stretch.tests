@@ -32,7 +32,7 @@ test "a stretch is spaced evenly between its sides, gaps included, whatever the 
     == [(ms + 7, 10 * (ms + 7)), (90 * (ms + 7), 99 * (ms + 7))]
 }
 
-test "one that opens its run is dated back at the clock's rate" {
+test "a stretch that opens its run is dated back at the clock's rate" {
   stretch = Stretch { before: none, after: side(100, 0) }
   expect stretch.spans([batch(0)], drift_ppb: 50_000) == [(-100 * (ms + 50), -91 * (ms + 50))]
 }

@@ -182,7 +182,7 @@ test "any batches come out once each, in order and in time" (kind: Kind, steps: 
   play(Settings {}, kind, steps)
 }
 
-test "and so they do under any settings" (
+test "any batches come out once each, in order and in time, under any settings" (
   kind: Kind,
   spans: [Span; 6],
   restart: Scale,

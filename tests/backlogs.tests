@@ -51,7 +51,7 @@ test "times are locked again once prompt batches bear a guess out" {
   expect outcome.is_exact(runs: 1, unplaced: 20) and outcome.last_quality == :locked
 }
 
-// This is what a hasty cure for missed restarts would break. The backlog is shorter than a wrap.
+// The backlog is shorter than a wrap.
 fn expect_reconnection_keeps_its_run(seed: Int) {
   var rng = random.new(seed)
   logger = if rng.chance(0.5) { wide } else { narrow }
@@ -86,7 +86,6 @@ test "a backlog of long batches hasn't drained if the next one is overdue" {
   expect bench.play().is_exact(runs: 1, gaps: [1])
 }
 
-// This is what a hasty cure would break.
 test "a small loss at a wrap isn't a restart, in a slow backlog or a run's first" {
   (prompt, pace) = each((600, 80 * ms), (0, ms))
   var bench = opened_with(prompt, uptime_ms: 60_000 - prompt * 100)
@@ -104,7 +103,7 @@ test "a backlog that gains only 1% doesn't pull the clock" {
   expect outcome.is_exact(runs: 1) and outcome.last_quality == :locked
 }
 
-test "nor does any that gains from 0.3 to 3%, amid jitter" (seed: u32) {
+test "no backlog that gains from 0.3 to 3% amid jitter pulls the clock" (seed: u32) {
   var rng = random.new(seed)
   batch_ms = rng.between(20, 500)
   var bench = Bench(if rng.chance(0.5) { wide } else { narrow }, batch_size: batch_ms)

@@ -52,7 +52,7 @@ test "loggers on a fast link and a slow one agree" {
   expect events_of(1, unset) == events_of(1, log)
 }
 
-test "both ends of a gap are earlier too" {
+test "a link's delay is taken out of both ends of a gap" {
   var bench = on_a_link(600)
   bench.lose_samples(500)
   bench.send_promptly(600)

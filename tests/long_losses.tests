@@ -101,7 +101,7 @@ test "a long gap that's filled in while it's held keeps its run" {
   expect bench.play().is_exact(runs: 1)
 }
 
-test "one that old data only begins to fill still ends the run" {
+test "a long gap that old data only begins to fill still ends the run" {
   // For this logger, a loss is long from 2147 s.
   var bench = opened_with(100, Logger { ..wide, max_drift_ppm: 20_000 })
   bench.send(20, i => 2200_500 * ms - i * 99 * ms)
@@ -168,7 +168,7 @@ test "a backlog that has drained can't make up for the rest of a long silence" {
   expect_long_loss_ends_the_run(each(6617, 6773))
 }
 
-test "any shorter loss keeps its run, though a backlog makes the silence long" (seed: u32) {
+test "any loss that isn't long keeps its run, though a backlog makes the silence long" (seed: u32) {
   var rng = random.new(seed)
   Opening { bench: opened, logger, longest_ms } = draw_opening(edit rng)
   var bench = copy opened

@@ -55,7 +55,7 @@ test "a batch that's delayed by nearly a wrap doesn't shift the clock" {
 
 // Delays are mostly near a whole number of wraps. A batch whose size divides a wrap then looks just
 // like a live one.
-test "nor does one that's delayed by any time at all" (seed: u32) {
+test "a batch that's delayed by any time at all doesn't shift the clock" (seed: u32) {
   var rng = random.new(seed)
   logger = if rng.chance(0.5) { narrow } else { quick }
   batch_size = if rng.chance(0.5) { 1 << rng.between(7, 10) } else { rng.between(100, 1000) }
@@ -64,7 +64,7 @@ test "nor does one that's delayed by any time at all" (seed: u32) {
   expect_clock_stays(logger, batch_size, delay_ms)
 }
 
-test "one that looks early by just the jitter moves the clock by little more" {
+test "a delayed batch that looks early by just the jitter moves the clock by little more" {
   expect_clock_stays(quick, 610, delay_ms: wrap_ms(quick) - 2)
 }
 

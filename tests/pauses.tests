@@ -36,7 +36,7 @@ test "the start of a slow backlog keeps its times, but isn't locked" {
   expect marks[..500].all(mark => mark == :holdover) and marks[700..].all(mark => mark == :locked)
 }
 
-test "a batch needs no later one unless it's later than the shortest restart" {
+test "a batch is locked with no later one, unless it's later than the shortest restart" {
   (delay, mark) = each((250 * ms, Quality.locked), (250 * ms + 1, Quality.holdover))
   var bench = opened_with(100)
   bench.send(1, _ => delay)
@@ -138,11 +138,12 @@ fn expect_lock_after_pause(seed: Int) {
   expect outcome.last_error < ms and bench.marks()[due..].all(mark => mark == :locked)
 }
 
-test "and so they are whatever the bursts, the crystal and what came before" (seed: u32) {
+test "times are locked within twelve minutes of any pause, whatever the bursts and crystal" (
+  seed: u32,
+) {
   expect_lock_after_pause(seed)
 }
 
-// This is what a hasty cure would break.
 test "a backlog that gains 0.05% or more is never taken for a pause" (seed: u32) {
   var rng = random.new(seed), bench = slow_logger(batch_ms: 1000, ppm: 0)
   bench.send_promptly(100)

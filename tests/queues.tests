@@ -138,11 +138,11 @@ fn expect_queue_is_exact(seed: Int) {
   expect outcome.runs == 1 and outcome.unplaced <= disturbed and outcome.worst_error < 10_000
 }
 
-test "stragglers in a standing queue cost no other batch its run or its times" (seed: u32) {
+test "overtaken and repeated batches in a queue cost no other its run or times" (seed: u32) {
   expect_queue_is_exact(seed)
 }
 
-test "two repeats that happen to be equally late are still stragglers" {
+test "two repeats in a queue that happen to be equally late aren't a restart" {
   expect_queue_is_exact(2_845_066_924)
 }
 

@@ -12,7 +12,7 @@ test "a repeat is handed back, even if nothing follows it" {
   expect bench.play().is_exact(runs: 1, unplaced: 1)
 }
 
-test "so is one that comes before a loss" {
+test "a repeat that comes before a loss is handed back" {
   var bench = opened_with(660)
   bench.repeat(659, 3 * second)
   bench.lose(200)
@@ -58,6 +58,6 @@ test "a lone repeat never begins a run, whatever follows it" (seed: u32) {
   expect_repeat_is_handed_back(seed)
 }
 
-test "nor if the next boot's batches come up to it, or agree with its clock, by chance" {
+test "a repeat begins no run if the next boot comes up to it, or shares its clock, by chance" {
   expect_repeat_is_handed_back(each(102_032, 108_723, 105_168))
 }

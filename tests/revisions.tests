@@ -143,7 +143,7 @@ test "a restart gives what's owed at its verdict, though the new run is still he
   ]
 }
 
-test "a long loss that's only found at a release gives what's owed too" {
+test "a long loss that's only found at a release gives the revisions that are owed" {
   var bench = opened_with(0, Logger { ..narrow, counter_bits: 11, max_drift_ppm: 50_000 })
   bench.settings.longest_congestion_ns = 500 * ms
   bench.settings.revise_within_ns = 7200 * second

@@ -11,14 +11,14 @@ test "a batch that's overtaken by milliseconds inside a backlog gets its place" 
   expect bench.play().is_exact(runs: 1)
 }
 
-test "so do all of a backlog that's reversed, ten at a time or as a whole" {
+test "every batch gets its place in a backlog that's reversed, ten at a time or as a whole" {
   var bench = opened_with(3000, roomy)
   bench.stall(1060 * second, until: 1120 * second)
   bench.reverse_each(group: each(10, 600), from: 600, to: 1200)
   expect bench.play().is_exact(runs: 1)
 }
 
-test "and so do those of a run's first backlog" {
+test "every batch gets its place in a run's first backlog that's reversed ten at a time" {
   var bench = opened_with(3000, roomy)
   bench.stall(0, until: 1060 * second)
   bench.reverse_each(group: 10, from: 0, to: 600)
@@ -68,11 +68,11 @@ test "however a backlog is shuffled, every batch gets its place" (seed: u32, is_
 }
 
 // With no earlier clock, a batch that's 2 ms late may be the first of the fit, and tilt it.
-test "and so it does in a run's first backlog" (seed: u32) {
+test "however a run's first backlog is shuffled, every batch gets its place" (seed: u32) {
   expect draw_shuffled(seed, prompt: 0, is_slow: false).play().is_exact(runs: 1, tolerance: 3 * ms)
 }
 
-test "if that outlasts the longest hold, each batch is still placed, if not right" (seed: u32) {
+test "a shuffled first backlog that outlasts the longest hold is placed, if not right" (seed: u32) {
   outcome = draw_shuffled(seed, prompt: 0, is_slow: true).play()
   expect outcome.runs == 1 and outcome.gaps.is_empty() and outcome.unplaced == 0
   expect outcome.worst_locked_error < 3 * ms

@@ -40,7 +40,7 @@ fn expect_restart_is_found(logger: Logger, seed: Int) {
   expect outcome.runs == 2 and not outcome.mixes_boots
 }
 
-test "a restart is found whatever the weather on either side" (seed: u32) {
+test "a restart is found on 32 bits whatever the weather on either side" (seed: u32) {
   expect_restart_is_found(wide, seed)
 }
 
@@ -57,7 +57,9 @@ fn expect_narrow_restart_is_found(seed: Int) {
   expect outcome.runs == 2 or (outcome.runs == 3 and queues_across_a_wrap)
 }
 
-test "and so it is on the narrow counter, unless that lands where it would have been" (seed: u32) {
+test "a restart in any weather is found on 16 bits, unless it lands where it would have been" (
+  seed: u32,
+) {
   expect_narrow_restart_is_found(seed)
 }
 

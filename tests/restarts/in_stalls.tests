@@ -24,7 +24,7 @@ test "a restart in a stall is found, though its counter passes where the last on
   expect outcome.is_exact(runs: 2) and outcome.beginnings == [1000 * second, 1137_400 * ms]
 }
 
-test "and so it is on a wide counter, however fast the stall drains" {
+test "a restart in a stall is found on a wide counter, however fast the stall drains" {
   var bench = opened_with(300, roomy)
   bench.restart(3 * second)
   bench.send_promptly(1200)
@@ -68,7 +68,7 @@ test "any restart in a stall that drains within 7 s gets its own run and clock" 
   expect_restart_in_stall_is_found(seed)
 }
 
-test "so does one whose old boot wraps in the first batch of the stall" {
+test "a restart in a stall is found if the old boot wraps in the stall's first batch" {
   expect_restart_in_stall_is_found(each(124_774, 127_881))
 }
 

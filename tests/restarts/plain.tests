@@ -21,7 +21,7 @@ test "a restart is found if the first batches after it are lost or kept back" {
   expect bench.play().is_exact(runs: 2)
 }
 
-test "a counter that restarts at some other value is a restart too" {
+test "a counter that restarts at a value other than zero begins a new run" {
   var bench = Bench(wide)
   bench.send_promptly(100)
   bench.restart(5 * second, sample: each(15_000, 3_000_000))
@@ -56,7 +56,7 @@ test "a restart just after a wrap isn't taken for a repeat" {
   expect outcome.is_exact(runs: 2) and outcome.beginnings == [1000 * second, 1069 * second]
 }
 
-// These are what a hasty cure would break.
+// A lone batch may be handed back as a repeat, but the next two tests' first batches mustn't be.
 test "a boot's first batch begins its run if the logger seldom sends" {
   (size, skipped) = each((30_000, 0), (100, 60_000))
   var bench = Bench.exact(roomy, batch_size: size)
@@ -73,7 +73,7 @@ test "a boot's first batch begins its run if the logger seldom sends" {
   expect outcome.runs == 2 and outcome.unplaced == 0 and outcome.worst_error < 10_000
 }
 
-test "and so it does if a loss follows it" {
+test "a boot's first batch begins its run if a loss follows it" {
   var bench = opened_with(600, roomy)
   bench.restart(3 * second)
   bench.send_promptly(1)

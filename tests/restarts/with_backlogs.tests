@@ -65,7 +65,7 @@ test "a restart is found if the batches after its backlog are jittery, or come i
   expect bench.play().is_exact(runs: 2, tolerance: if is_bursty { 10_000 } else { 2 * ms })
 }
 
-test "a counter that restarts at some other value is found after a backlog too" {
+test "a counter that restarts at a value other than zero is found after a backlog" {
   var bench = opened_with(600, wide)
   bench.restart(5 * second, sample: 45_000)
   bench.send_draining(drain_ms: 6500, pace_ms: each(30, 60))

@@ -34,7 +34,7 @@ test "a repeat that comes before a restart is handed back" {
   expect outcome.beginnings == [1000 * second, 1086 * second]
 }
 
-fn expect_latecomer_does_no_harm(seed: Int, is_repeat: Bool) {
+fn expect_old_batch_does_no_harm(seed: Int, is_repeat: Bool) {
   var rng = random.new(seed)
   boot = draw_boot(edit rng)
   downtime_ms = rng.between(300, 6000)
@@ -65,15 +65,15 @@ test "a batch from before a restart gets its true times or none, and costs no ot
   seed: u32,
   is_repeat: Bool,
 ) {
-  expect_latecomer_does_no_harm(seed, is_repeat)
+  expect_old_batch_does_no_harm(seed, is_repeat)
 }
 
-test "nor does one that ends just at zero, or that the new run catches up with" {
-  expect_latecomer_does_no_harm(each(116_875, 147_431, 101_542, 143_719), is_repeat: false)
+test "an old boot's batch does no harm if it ends just at zero, or the new run catches up with it" {
+  expect_old_batch_does_no_harm(each(116_875, 147_431, 101_542, 143_719), is_repeat: false)
 }
 
 test "a repeat that ends just at zero doesn't lead the next boot into the old run" {
-  expect_latecomer_does_no_harm(155_519, is_repeat: true)
+  expect_old_batch_does_no_harm(155_519, is_repeat: true)
 }
 
 test "a late batch that lands just ahead of the new boot's doesn't move its clock" {
