@@ -2,7 +2,10 @@
 
 import random
 import ./support/bench { after_prompt_start, opened_with }
-import ./support/loggers { ms, second, wrap_ms }
+import ./support/collector { Dated }
+import ./support/log { batches_in, gaps_in, handed_back_in, openers_in }
+import ./support/loggers { ms, roomy, second, wrap_ms }
+import ./support/outcome { sum_up }
 import ./support/restarts { draw_boot }
 
 test "a repeat is handed back, even if nothing follows it" {
@@ -60,4 +63,33 @@ test "a lone repeat never begins a run, whatever follows it" (seed: u32) {
 
 test "a repeat begins no run if the next boot comes up to it, or shares its clock, by chance" {
   expect_repeat_is_handed_back(each(102_032, 108_723, 105_168))
+}
+
+test "a batch that repeats some samples is handed back whole, and its new ones are a gap" {
+  var bench = opened_with(300)
+  bench.go_back(50)
+  bench.send_promptly(301)
+  expect bench.taken[300].counter == 29_950 and bench.arrivals()[300].arrival == 1030_049 * ms
+
+  log = bench.record(until: 1080 * second)
+  expect handed_back_in(log) == [(300, :overlaps)] and batches_in(log).size == 600
+  expect gaps_in(log).map(gap => (gap.missing_samples, gap.before_ns)) == [(50, 1030_050 * ms)]
+  outcome = sum_up(bench, log)
+  expect outcome.runs == 1 and outcome.qualities == [:locked] and outcome.worst_error < 10_000
+}
+
+fn with_the_last_repeated(at: Int) -> List<Dated> {
+  var bench = opened_with(600, roomy)
+  bench.repeat(599, at - 1059_999 * ms)
+  bench.record(until: 1680 * second)
+}
+
+test "a repeat that comes ten minutes after a logger's last batch is handed back" {
+  log = with_the_last_repeated(at: 1659_999 * ms)
+  expect handed_back_in(log) == [(600, :stray)] and openers_in(log) == [0]
+}
+
+test "a repeat that comes a nanosecond over ten minutes after the last batch begins a run" {
+  log = with_the_last_repeated(at: 1659_999 * ms + 1)
+  expect openers_in(log) == [0, 600] and batches_in(log)[600].quality == :settling
 }

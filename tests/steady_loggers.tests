@@ -2,9 +2,11 @@
 // follow.
 
 import random
-import ./support/bench { Bench, slow_logger }
-import ./support/loggers { microsecond, ms, narrow, wide }
+import ./support/bench { Bench, opened_with, slow_logger }
+import ./support/log { batches_in }
+import ./support/loggers { microsecond, ms, narrow, second, wide }
 import ./support/networks { queueing }
+import ./support/outcome { sum_up }
 
 test "wraps don't start a new run" {
   var bench = Bench(each(narrow, wide), uptime_ms: 4_294_967 - 30_000)
@@ -58,4 +60,31 @@ test "a logger that uploads once a minute is dated by the end of each upload" {
 
   // Until the drift is known, its 40 ppm add up over each upload.
   expect outcome.worst_error < 10 * ms and outcome.worst_locked_error < 2 * ms
+}
+
+test "bits above the counter's width are ignored, and come out as they were pushed" {
+  var bench = opened_with(0)
+  for i in 0..1000 {
+    bench.high_bits = u64(i << 40)
+    bench.send_promptly(1)
+  }
+
+  log = bench.record(until: 1120 * second)
+  outcome = sum_up(bench, log)
+  expect outcome.is_exact(runs: 1) and outcome.qualities == [:locked]
+  expect batches_in(log).map(samples => samples.batch.counter)
+    == List.filled_by(1000, i => u64((i << 40) + i * 100 % 65_536))
+}
+
+test "batches of very different sizes are all locked and right" {
+  var bench = opened_with(0)
+  for i in 0..300 {
+    bench.batch_size = [1, 100, 899][i % 3]
+    bench.send_promptly(1)
+  }
+
+  log = bench.record(until: 1120 * second)
+  outcome = sum_up(bench, log)
+  expect outcome.is_exact(runs: 1) and outcome.qualities == [:locked]
+  expect batches_in(log).size == 300
 }

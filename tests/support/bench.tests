@@ -11,7 +11,7 @@ import ./loggers { ms, narrow, second, wide }
 import ./outcome { Outcome, sum_up }
 
 // The truth about a batch. Its values are all its position in the bench's list of these.
-pub data Taken { boot: Int, counter: u64, first_ns: Int, last_ns: Int }
+pub data Taken { boot: Int, counter: u64, count: Int, first_ns: Int, last_ns: Int }
 pub data Delivery { batch: Int, arrival: Int }
 
 // Something else that the collector does to the logger's device, and when.
@@ -20,7 +20,9 @@ pub data Planned { call: Call, at: Int }
 
 pub type Bench {
   pub readonly logger: Logger,
-  pub readonly batch_size: Int,
+  pub batch_size: Int,
+  // This is added to each counter, and should only have bits above the counter's width.
+  pub high_bits: u64 = 0,
   // The time of the next sample, and its number since the counter read 0.
   pub readonly now: Int = 1000 * second,
   pub readonly sample: Int,
@@ -70,9 +72,9 @@ pub fn slow_logger(batch_ms: Int, ppm: Int) -> Bench {
 // Takes a batch, and doesn't send it.
 fn Bench.take_batch(edit self) {
   ticks = i128(@sample) * @logger.ticks_per_second / @logger.samples_per_second
-  counter = u64(ticks % (i128(1) << @logger.counter_bits))
+  counter = u64(ticks % (i128(1) << @logger.counter_bits)) + @high_bits
   last_ns = @now + (@batch_size - 1) * @period_ns
-  @taken.push(Taken { boot: @boot, counter, first_ns: @now, last_ns })
+  @taken.push(Taken { boot: @boot, counter, count: @batch_size, first_ns: @now, last_ns })
   @now += @batch_size * @period_ns
   @sample += @batch_size
 }
@@ -99,6 +101,9 @@ pub fn Bench.lose_samples(edit self, samples: Int) {
   @now += samples * @period_ns
   @sample += samples
 }
+
+// Makes the next batch begin with the last few samples again.
+pub fn Bench.go_back(edit self, samples: Int) { @lose_samples(-samples) }
 
 // Sends batches that were kept back until the last was taken, at ten times their own pace, and then
 // those that queued behind them.

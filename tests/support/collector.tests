@@ -63,8 +63,9 @@ pub fn drive(benches: [Bench], timetable: Timetable, ending: Ending = :flush) ->
       }
 
       while deliveries[i].first() is some(next) and next.arrival <= arrived_by {
-        values = List.filled(bench.batch_size, i32(next.batch))
-        _ = restorer.push(device, bench.taken[next.batch].counter, next.arrival, values)
+        taken = bench.taken[next.batch]
+        values = List.filled(taken.count, i32(next.batch))
+        _ = restorer.push(device, taken.counter, next.arrival, values)
         deliveries[i].pop_front()
       }
     }

@@ -1,6 +1,6 @@
 // Finds things among the events that a bench recorded.
 
-import ../../src/events { DeviceId, Event, Gap, Outcome, Revision, Samples, Times }
+import ../../src/events { DeviceId, Event, Gap, Outcome, Reason, Revision, Samples, Times }
 import ./collector { Dated }
 import ./loggers { ms }
 
@@ -30,6 +30,20 @@ pub fn batches_in(log: [Dated], device: DeviceId = 1) -> List<Samples> {
 
 pub fn gaps_in(log: [Dated]) -> List<Gap> {
   log.filter_map(dated => if dated.event is :gap(gap) { gap } else { none })
+}
+
+// The id of each batch that was handed back, and why it was.
+pub fn handed_back_in(log: [Dated]) -> List<(Int, Reason)> {
+  log.filter_map(dated => if dated.event is :unplaced(back) {
+    (back.id, back.reason)
+  } else {
+    none
+  })
+}
+
+// The id of each run's first batch.
+pub fn openers_in(log: [Dated]) -> List<Int> {
+  batches_in(log).chunks_by(samples => samples.run).map(run => run[0].id)
 }
 
 pub fn released_at(log: [Dated], id: Int) -> Int {
