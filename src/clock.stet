@@ -1,4 +1,10 @@
 // Follows one device's clock, from the arrivals of its batches.
+//
+// A prompt batch refines the fit, and one that's too early overturns it. Late batches leave it
+// alone, unless they turn out to show drift (clock/drift.stet), or last too long to be congestion
+// (clock/congestion.stet).
+
+part clock/congestion, clock/drift
 
 import ./counter { Span, Wide }
 import ./events { Arrival, Quality }
@@ -13,41 +19,33 @@ const slots_per_window = 64
 // don't decide the fit alone.
 const min_anchors = 8
 
+// A batch speaks for the times within this share of the window on either side of it, which is 15 s
+// by default. So `locked` needs a prompt one that near.
+const reaches_per_window = 8
+
+// Batches are far apart if one is more than this many slots after the last. By default two slots
+// are 3.75 s, so closer batches refit a young clock within `settle_ns` anyway.
+const max_slots_apart = 2
+
 type Window = Int where it > 0
 
-// A stretch of batches that were all late. `lateness` describes the first of them.
-data Streak {
-  first: Point,
-  lateness: Estimate,
-  last: Point,
-  silence: Silence = 0,
-  floor: Floor? = none,
-  level: Level,
-}
+// The batches since the last prompt one, which were all late. `last` is the latest of them.
+data Streak { last: Point, floor: Floor? = none, congestion: Congestion }
 
-// The least delay that a streak keeps coming back to, as the end of each burst does after a pause.
-// `first` is the batch that set it. `left_at` is the first arrival since one came back, if any.
-data Level { first: Point, left_at: Arrival? = none, silence: Silence = 0 }
-
-// A level is given up when no batch has come back to it for this share of the longest congestion.
-const absences_per_congestion = 40
-
-// The longest wait between two batches of a streak, a level or a floor. It doesn't count toward how
-// long they have lasted, since an outage shows nothing. A device that seldom sends has many such
-// waits.
+// The time from one batch to a later one, by either clock, with the longest wait between two of the
+// batches. A device that seldom sends has many such waits.
+data Stint { from: Instant, to: Instant, silence: Silence = 0 }
+type Instant = Wide where -(1 << 92) <= it <= 1 << 92
 type Silence = Wide where 0 <= it <= 1 << 93
 
-// The least lateness in a streak, with how many batches have agreed with it, and how many have been
-// later since one did. Drift makes batches equally late, and congestion scatters them. `first` is
-// the earliest batch that agreed, and `device_ns` and `lateness` describe the latest.
-data Floor {
-  first: Point,
-  device_ns: DeviceTime,
-  lateness: Estimate,
-  votes: Votes = 1,
-  misses: Int = 0,
-  silence: Silence = 0,
+fn Stint.new(start: Instant) -> Stint { Stint { from: start, to: start } }
+
+fn Stint.extended_to(self, time: Instant) -> Stint {
+  Stint { from: @from, to: time, silence: max(@silence, time - @to) }
 }
+
+// The longest silence doesn't count, since an outage shows nothing.
+fn Stint.length(self) -> Wide { @to - @from - @silence }
 
 // This many batches have to agree before a fit has settled, or late ones can move it. On a busy
 // network, two or three can agree by chance.
@@ -55,12 +53,6 @@ const min_votes = 4
 
 // More than that say nothing new, and aren't counted.
 type Votes = Int where 1 <= it <= min_votes
-
-// A floor is given up when this many batches in a row have missed it.
-const max_misses = 32
-
-// A floor can stand for the drift of this many times as long as it has lasted.
-const max_extrapolation = 8
 
 pub type Clock {
   pub readonly settings: ValidSettings,
@@ -153,7 +145,7 @@ pub fn Clock.quality(self, device_ns: DeviceTime) -> Quality {
   if not @is_settled() { return :settling }
 
   // A batch that was too early may be from a wrap ago, or it may show that the fit is late.
-  reach = @settings.window_ns / min_anchors
+  reach = @settings.window_ns / reaches_per_window
   if @early_at is some(time) and (time - device_ns).abs() <= reach { return :holdover }
 
   witness = @anchors.find_last_where(
@@ -233,92 +225,27 @@ fn Clock.has_had_an_early_batch(self, point: Point) -> Bool {
 fn Clock.observe_late(edit self, point: Point, lateness: Estimate) {
   proved require @is_news(point)
 
-  this = Streak { first: point, lateness, last: point, level: Level { first: point } }
-  streak = @streak else {
-    @streak = this
+  before = @streak else {
+    @streak = Streak { last: point, congestion: Congestion(point, lateness) }
     return
   }
 
-  has_outlasted_congestion = @has_outlasted_congestion(point)
-  level = @level_after(streak, point)
+  floor = @floor_before(before, lateness)
+  congestion = @congestion_after(before.congestion, point)
+  @streak = Streak { last: point, floor, congestion }
 
-  // Only the end of a burst says anything about the clock, so a batch's vote is only kept once
-  // the next one turns out not to have gained on it.
-  last = streak.last
-  is_draining = lateness < @line.lateness(last) - @settings.jitter_ns
-  floor = if is_draining { streak.floor } else { @floor_after(streak.floor, last) }
-  @streak = Streak { ..streak, last: point, silence: streak.silence_until(point), floor, level }
-  if lateness <= @uncertainty(point.device_ns) {
-    latest = @floor_after(floor, point)
-    if @shows_drift(latest) { return @add_anchor(point) }
-
-    // A device that seldom sends takes longer than congestion does to cast its votes.
-    if latest.misses == 0 and latest.votes < min_votes { return }
+  // Has the crystal drifted?
+  match @poll_for_drift(floor, point, lateness) {
+    :drift => return @add_anchor(point)
+    :undecided => return
+    :no_drift => {}
   }
 
-  if not has_outlasted_congestion { return }
-
-  // A backlog that's still growing or draining is congestion, however long it has lasted.
-  drift = @uncertainty_after(point.device_ns - streak.first.device_ns)
-  is_steady = (lateness - streak.lateness).abs() <= max(drift, @settings.shortest_restart_ns)
-  if is_steady or @has_stood(level, point) { return @begin_afresh(point) }
-  @streak = Streak { ..this, level }
-}
-
-// A level follows the delay down at once, so that a backlog has none that lasts.
-fn Clock.level_after(self, streak: Streak, point: Point) -> Level {
-  level = streak.level
-  rise = @line.lateness(point) - @line.lateness(level.first)
-  slack = @uncertainty_after(point.device_ns - level.first.device_ns)
-  silence = max(level.silence, point.collector_ns - streak.last.collector_ns)
-  if rise.abs() <= slack { return Level { first: level.first, silence } }
-
-  left_at = level.left_at else point.collector_ns
-  is_given_up =
-    point.collector_ns - left_at > @settings.longest_congestion_ns / absences_per_congestion
-  if rise < 0 or is_given_up { Level { first: point } } else { Level { ..level, left_at, silence } }
-}
-
-// Whether a batch has come back to a level that has lasted for as long as congestion can.
-fn Clock.has_stood(self, level: Level, point: Point) -> Bool {
-  lasted = point.collector_ns - level.first.collector_ns - level.silence
-  level.left_at is none and lasted >= @settings.longest_congestion_ns
-}
-
-fn Clock.floor_after(self, before: Floor?, point: Point) -> Floor {
-  fresh = Floor { first: point, device_ns: point.device_ns, lateness: @line.lateness(point) }
-  floor = before else return fresh
-  if @has_gained_on(floor.first, point) { return fresh }
-
-  rise = fresh.lateness - floor.lateness
-
-  // A device that seldom sends can drift by more than the jitter from one batch to the next.
-  elapsed = if floor.misses == 0 { (point.device_ns - floor.device_ns).abs() } else { 0 }
-  if rise.abs() <= @uncertainty_after(elapsed) {
-    silence = max(floor.silence, point.device_ns - floor.device_ns)
-    return Floor { ..fresh, first: floor.first, votes: min(floor.votes + 1, min_votes), silence }
-  }
-
-  if rise < 0 or floor.misses >= max_misses { return fresh }
-  Floor { ..floor, misses: floor.misses + 1 }
-}
-
-// The batches of a backlog that barely gains agree with their neighbors too, but not for long. So
-// the later a floor is, the longer it has to last.
-fn Clock.shows_drift(self, floor: Floor) -> Bool {
-  lasted = floor.device_ns - floor.first.device_ns - floor.silence
-  has_lasted = floor.lateness <= @uncertainty_after(lasted * max_extrapolation)
-  has_lasted and floor.votes >= min_votes and floor.misses == 0
-}
-
-fn Clock.has_outlasted_congestion(self, point: Point) -> Bool {
-  streak = @streak else return false
-  lasted = point.collector_ns - streak.first.collector_ns - streak.silence_until(point)
-  lasted >= @settings.longest_congestion_ns or @has_stood(@level_after(streak, point), point)
-}
-
-fn Streak.silence_until(self, point: Point) -> Silence {
-  max(@silence, point.collector_ns - @last.collector_ns)
+  // Has the delay lasted too long for congestion? If it's still growing or draining, it's
+  // congestion however long it has lasted.
+  if not @has_lasted_too_long(congestion) { return }
+  if @is_delay_steady(congestion, point, lateness) { return @begin_afresh(point) }
+  @streak = Streak { last: point, congestion: congestion.timed_afresh(point, lateness) }
 }
 
 // Whether a batch is so early that those before it must all have been delayed. A slow drain gains
@@ -351,7 +278,7 @@ fn Clock.add_anchor(edit self, point: Point) {
     open_slot(edit @anchors, point, @settings.window_ns)
 
     // But if batches are far apart, a young fit would drift too far before the next one.
-    if slots > 2 and not @is_settled() { @refit() }
+    if slots > max_slots_apart and not @is_settled() { @refit() }
   } else {
     if @line.lateness(point) < @line.lateness(@anchors[last]) { @anchors[last] = point }
 
