@@ -68,8 +68,11 @@ pub fn Device.push(edit self, ticket: Ticket) {
   // after it. A restarted counter can pass the point where the old one stopped, but only late.
   followed = last_followed(@rivals, ticket.counter)
   is_expected = run.expects(ticket)
-    and (followed is none or (run.is_followed_by(ticket.counter) and not run.finds_late(ticket)))
-  may_join = not (may_be_a_boot(run, run, ticket) and run.finds_late(ticket))
+    and (followed is none
+      or (run.ends_at_reading(ticket.counter)
+        and not run.would_be_late_enough_for_a_restart(ticket)))
+  may_join =
+    not (may_be_a_boot(run, run, ticket) and run.would_be_late_enough_for_a_restart(ticket))
   if may_join and is_expected and run.offer(ticket) { return }
   if offer_to_rivals(run, edit @rivals, followed, ticket) { return }
   if may_join and run.offer(ticket) { return }
@@ -123,7 +126,7 @@ fn may_cross_boots(run: Track, rival: Track, ticket: Ticket) -> Bool {
   }
 
   // The rival carries the run on, or is one batch from it, and a boot begins with this batch.
-  if run.is_followed_by(rival.first.counter) { return may_be_a_boot(run, rival, ticket) }
+  if run.ends_at_reading(rival.first.counter) { return may_be_a_boot(run, rival, ticket) }
   counter = run.profile.counter
   rival.is_lone()
     and run.profile.is_near_zero(ticket.counter)
@@ -138,7 +141,7 @@ fn is_left_over(run: Track, rival: Track, ticket: Ticket) -> Bool {
   rival.is_lone()
     and ticket.arrival - rival.first.arrival
       >= profile.counter.duration(ticket.count) + profile.settings.hold_ns
-    and run.is_followed_by(ticket.counter)
+    and run.ends_at_reading(ticket.counter)
 }
 
 pub fn Device.release(edit self, now: Estimate, edit timeline: Timeline) {
@@ -311,12 +314,12 @@ fn last_heard(rivals: Deque<Track>) -> read Track {
 // Of the rivals that a reading follows on from, the one that had a batch last. The others may have
 // stopped there a wrap ago.
 fn last_followed(rivals: Deque<Track>, reading: u64) -> Size? {
-  claim if result is some(i) { i < rivals.size and rivals[i].is_followed_by(reading) }
+  claim if result is some(i) { i < rivals.size and rivals[i].ends_at_reading(reading) }
 
   var found: Size? = none, latest: Arrival = 0
   for i in first_searched(rivals)..rivals.size {
     arrival = rivals[i].newest.ticket.arrival
-    if arrival >= latest and rivals[i].is_followed_by(reading) { (found, latest) = (i, arrival) }
+    if arrival >= latest and rivals[i].ends_at_reading(reading) { (found, latest) = (i, arrival) }
   }
 
   found
@@ -395,7 +398,7 @@ spec fn are_rivals(rivals: [Track], profile: Profile) -> Bool {
 pub spec fn Device.is_contested(self, ticket: Ticket) -> Bool {
   @run is some(run)
     and run.leaves_time_for_a_restart(ticket)
-    and any rival in @rivals { rival.is_followed_by(ticket.counter) }
+    and any rival in @rivals { rival.ends_at_reading(ticket.counter) }
 }
 
 // The run, if no batch is waiting for a verdict.

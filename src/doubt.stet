@@ -73,7 +73,7 @@ pub fn judge(
     if came_early and rival.is_lone() and not is_overdue { return :wait }
 
     // The counter follows on, so either nothing is missing or whole wraps are.
-    is_live = has_drained(rival, now) and not may_have_paused(rival)
+    is_live = has_drained(rival, now) and not may_have_stalled(rival)
     lost_wraps = placing.is_on_time and is_live and placing.index > nearest
     return :same_run(if lost_wraps { placing.index } else { nearest })
   }
@@ -206,8 +206,8 @@ fn weigh(
   is_level =
     is_as_late_as_before(run, placing) and not may_be_level_by_chance(run, rival, is_overdue, now)
   if placing.is_on_time or is_level {
-    // A backlog that has only paused may have stopped there by chance.
-    may_be_chance = may_have_paused(rival) and could_have_booted(run, rival)
+    // A backlog that has only stalled may have stopped there by chance.
+    may_be_chance = may_have_stalled(rival) and could_have_booted(run, rival)
     return if may_be_chance and not is_overdue { :wait } else { :same_run(placing.index) }
   }
 
@@ -265,7 +265,7 @@ fn may_have_repeats(run: Track, rival: Track, latest: Track, index: Distance) ->
   has_gone_on = index + rival.newest.end() > run.newest.end()
     or max(run.newest.ticket.id, latest.newest.ticket.id) > rival.newest.ticket.id
   has_gone_on
-    and (not run.clock.is_settled() or run.is_late(run.newest))
+    and (not run.clock.is_settled() or run.is_late_enough_for_a_restart(run.newest))
     and rival.first.arrival - run.newest.ticket.arrival < run.profile.settings.hold_ns
     and not run.profile.is_near_zero(earliest.ticket.counter)
 }
@@ -326,7 +326,7 @@ fn decide_at_last(run: Track, rival: Track, placing: Placing) -> Verdict {
   nearest = run.nearest_index(rival.first.counter)
   has_booted = could_have_booted(run, rival)
   if is_long_backlog(rival) and is_near_the_end(run, rival) { return :same_run(nearest) }
-  if run.is_carried_on_by(rival) { return :same_run(nearest) }
+  if run.would_trust_the_rest_of(rival) { return :same_run(nearest) }
   if not has_booted and placing.goes_further { return :same_run(placing.index) }
 
   // A restarted counter seldom lands this close, and there are too few batches to show that it did.
@@ -345,8 +345,8 @@ fn decide_at_last(run: Track, rival: Track, placing: Placing) -> Verdict {
 // wrap late. Any that a verdict lets in may be, and so may any from where its counter passed the
 // live one, since either track could have taken those.
 pub fn may_be_mixed_in(run: Track, rival: Track, verdict: Verdict) -> Bool {
-  is_lone = rival.newest.ticket == rival.first
-  if verdict is :wait or is_lone or run.on_time_at <= rival.first.arrival { return false }
+  never_advanced = rival.newest.ticket == rival.first
+  if verdict is :wait or never_advanced or run.on_time_at <= rival.first.arrival { return false }
 
   hold = run.profile.settings.hold_ns
   first_lateness = place(run, rival).lateness + backlog_of(rival)
@@ -406,7 +406,7 @@ fn has_caught_up(rival: Track, now: Estimate) -> Bool {
 }
 
 // Whether a rival has had a backlog, and no batch has agreed with the last one that gained.
-fn may_have_paused(rival: Track) -> Bool {
+fn may_have_stalled(rival: Track) -> Bool {
   backlog_of(rival) > rival.profile.settings.hold_ns and not rival.clock.is_confirmed()
 }
 

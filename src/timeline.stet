@@ -154,7 +154,7 @@ pub fn Timeline.place(edit self, id: BatchId, proposal: Proposal) -> Bool {
   proved require @may_link(@pushed[id], proposal.link)
   proved require @has_ledger_if(proposal.link is :skips(_), @pushed[id].batch.device)
   spec origin = (old @pushed)[id]
-  spec link_delay = (old self).delay_of(origin.batch.device)
+  spec link_delay = (old self).link_delay_of(origin.batch.device)
   claim @has_released(id, old self)
   claim @has_ledger_if(result or proposal.link is :skips(_), origin.batch.device)
   claim if result {
@@ -424,7 +424,9 @@ pub spec fn Timeline.has_handed_back(self, id: BatchId) -> Bool {
 // The number of the run that a device's last released samples are in, or 0 if it has none.
 pub spec fn Timeline.last_run(self, device: DeviceId) -> Int { @last_placed(device)?.run else 0 }
 
-pub spec fn Timeline.delay_of(self, device: DeviceId) -> LinkDelay { @delays.get(device) else 0 }
+pub spec fn Timeline.link_delay_of(self, device: DeviceId) -> LinkDelay {
+  @delays.get(device) else 0
+}
 
 pub spec fn Timeline.has_ledger(self, device: DeviceId) -> Bool { @ledgers.has(device) }
 
@@ -516,14 +518,14 @@ pub spec fn Timeline.has_only_set_delay(
   before: Timeline,
 ) -> Bool {
   identical(self, Timeline { ..before, delays: @delays })
-    and @delay_of(device) == delay
+    and @link_delay_of(device) == delay
     and every other: DeviceId {
-      other == device or @delay_of(other) == before.delay_of(other)
+      other == device or @link_delay_of(other) == before.link_delay_of(other)
     }
 }
 
 pub spec fn Timeline.has_the_delays_of(self, before: Timeline) -> Bool {
-  every device: DeviceId { @delay_of(device) == before.delay_of(device) }
+  every device: DeviceId { @link_delay_of(device) == before.link_delay_of(device) }
 }
 
 spec fn Timeline.has_only_changed(self, device: DeviceId, before: Timeline) -> Bool {

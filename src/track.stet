@@ -31,8 +31,8 @@ pub type Track {
   // device sends.
   pub readonly shortest_step: Distance? = none,
   queue: Queue,
-  // Of the held batches that weren't late, the one that reaches furthest. It shows that the device
-  // didn't pause before it.
+  // Of the held batches that weren't late enough for a restart, the one that reaches furthest. It
+  // shows that the device didn't pause before it.
   voucher: Held?,
   // The last batch of the run that was given times.
   pub readonly released: Held? = none,
@@ -92,20 +92,22 @@ pub fn Track.began_by(self, deadline: Estimate?) -> Estimate {
   max(min(own, (deadline else return own) - length), -max_time)
 }
 
+// How long after the clock says that a batch's last sample was taken it arrived.
 pub fn Track.lateness_of(self, held: Held) -> Estimate {
   @clock.line.lateness(point_of(@profile, held))
 }
 
-// Whether a batch is so late that its device could have paused, and resumed its counter.
-pub fn Track.is_late(self, held: Held) -> Bool {
+// Whether a batch is so late that its device could have restarted or paused before it.
+pub fn Track.is_late_enough_for_a_restart(self, held: Held) -> Bool {
   @lateness_of(held) > @profile.settings.shortest_restart_ns
 }
 
 // Whether a batch would be that late, with the fewest wraps from the newest.
-pub fn Track.finds_late(self, ticket: Ticket) -> Bool {
+pub fn Track.would_be_late_enough_for_a_restart(self, ticket: Ticket) -> Bool {
   claim if result { @leaves_time_for_a_restart(ticket) }
 
-  Index.of(@nearest_index(ticket.counter)) is some(index) and @is_late(Held { ticket, index })
+  Index.of(@nearest_index(ticket.counter)) is some(index)
+    and @is_late_enough_for_a_restart(Held { ticket, index })
 }
 
 // The batches that haven't been released, in the order of their samples.
@@ -124,12 +126,14 @@ pub fn Track.nearest_index(self, reading: u64) -> Distance {
 }
 
 // Whether a reading is the one that the newest batch leads to, give or take whole wraps.
-pub fn Track.is_followed_by(self, reading: u64) -> Bool { @nearest_index(reading) == @newest.end() }
+pub fn Track.ends_at_reading(self, reading: u64) -> Bool {
+  @nearest_index(reading) == @newest.end()
+}
 
 // Whether a batch is from after the newest, shows no time for a restart, and isn't too early.
 pub fn Track.expects(self, ticket: Ticket) -> Bool {
   claim if @is_next(ticket.counter, ticket.arrival) and @is_in_time(ticket) {
-    result and @is_followed_by(ticket.counter)
+    result and @ends_at_reading(ticket.counter)
   }
 
   proof finds_the_next(self, ticket)
@@ -137,9 +141,7 @@ pub fn Track.expects(self, ticket: Ticket) -> Bool {
   point = point_of(@profile, Held { ticket, index })
   lateness = @clock.line.lateness(point)
   is_too_early = @clock.is_settled() and -lateness > @clock.uncertainty(point.device_ns)
-  index >= @newest.end()
-    and lateness - @lateness_of(@newest) <= @profile.settings.shortest_restart_ns
-    and not is_too_early
+  index >= @newest.end() and @adds_too_little_for_a_restart(lateness) and not is_too_early
 }
 
 // Adds a batch if it plainly belongs here, and returns whether it did.
@@ -173,41 +175,44 @@ pub fn Track.offer(edit self, ticket: Ticket) -> Bool {
   proof finds_the_next(self, ticket)
   index = Index.of(@nearest_index(ticket.counter)) else return false
   held = Held { ticket, index }
-  if not @is_continued_by(held) { return false }
+  if not @takes_on_trust(held) { return false }
 
   @add(held)
   true
 }
 
-fn Track.is_continued_by(self, held: Held) -> Bool {
+// Whether a batch plainly belongs here, and needs no verdict.
+fn Track.takes_on_trust(self, held: Held) -> Bool {
   counter = @profile.counter
   lateness = @lateness_of(held)
-  added_delay = lateness - @lateness_of(@newest)
 
   // A counter that follows on is believed, unless there was time to lose a whole wrap of samples.
-  if held.index == @newest.end() { return added_delay < counter.wrap_time() / 2 }
+  if held.index == @newest.end() {
+    return lateness - @lateness_of(@newest) < counter.wrap_time() / 2
+  }
 
   // So is a small loss or reordering that shows no time for a restart.
   jump = counter.duration(held.index - @newest.end())
   is_too_early = @clock.is_settled() and -lateness > @leeway(counter.duration(held.end()))
   is_before_zero = counter.duration(-held.index) > counter.uptime(@first.counter)
   jump.abs() <= @profile.max_jump_ns()
-    and @is_no_later(held)
+    and @adds_too_little_for_a_restart(lateness)
     and not is_too_early
     and not is_before_zero
 }
 
-// Whether a batch adds too little to the newest's delay to show that a restart came between them.
-fn Track.is_no_later(self, held: Held) -> Bool {
-  @lateness_of(held) - @lateness_of(@newest) <= @profile.settings.shortest_restart_ns
+// Whether a batch with this lateness adds too little to the newest's for a restart to have come
+// between them.
+fn Track.adds_too_little_for_a_restart(self, lateness: Estimate) -> Bool {
+  lateness - @lateness_of(@newest) <= @profile.settings.shortest_restart_ns
 }
 
 // Whether a rival's first batch past the newest here would have been taken on trust.
-pub fn Track.is_carried_on_by(self, rival: Track) -> Bool {
+pub fn Track.would_trust_the_rest_of(self, rival: Track) -> Bool {
   start = @nearest_index(rival.first.counter)
   (_, some(next)) = rival.queue.around(@newest.end() - start - 1) else return false
   held = Held { ..next, index: Index.of(start + next.index) else return false }
-  @is_continued_by(held) and @is_no_later(held)
+  @takes_on_trust(held) and @adds_too_little_for_a_restart(@lateness_of(held))
 }
 
 // Whether the counter jumps across zero in a backlog, or back to just after it. A restart there
@@ -292,12 +297,12 @@ fn Track.may_be_mixed(self, id: BatchId) -> Bool { @mixed_up_to is some(last) an
 
 fn Track.add(edit self, held: Held) {
   proved require @is_in_place(held)
-  spec is_late = (old self).lateness_of(held) > (old @profile).settings.jitter_ns
+  spec is_prompt = (old self).lateness_of(held) <= (old @profile).settings.jitter_ns
   claim if held.end() > old @newest.end() {
-    @newest == held and (is_late or @clock.was_last_prompt())
+    @newest == held and (not is_prompt or @clock.was_last_prompt())
   }
 
-  claim if is_late and old @clock.was_last_prompt() { @clock.has_the_fit_of(old @clock) }
+  claim if not is_prompt and old @clock.was_last_prompt() { @clock.has_the_fit_of(old @clock) }
   claim if (old self).may_hide_a_restart(held.ticket, held.index, held.end()) {
     @is_guessed_from(held.ticket.id)
   }
@@ -314,7 +319,9 @@ fn Track.add(edit self, held: Held) {
   // A batch that may be from a new boot says nothing about the last one.
   may_have_booted = @guess is some(guess) and guess.awaits_a_witness(held.ticket.id, @clock)
   reaches_further = @voucher is not some(voucher) or held.end() > voucher.end()
-  if reaches_further and not @is_late(held) and not may_have_booted { @voucher = held }
+  if reaches_further and not @is_late_enough_for_a_restart(held) and not may_have_booted {
+    @voucher = held
+  }
 }
 
 fn Track.learn_from(edit self, held: Held) {
@@ -500,7 +507,12 @@ pub fn Track.release(edit self, cutoff: Wide, edit timeline: Timeline) -> Bool {
   }
 
   // The clock may have moved since the voucher came.
-  vouched_to = if @voucher is some(held) and not @is_late(held) { held.end() } else { none }
+  vouched_to = if @voucher is some(held) and not @is_late_enough_for_a_restart(held) {
+    held.end()
+  } else {
+    none
+  }
+
   dues = @queue.take_due(cutoff)
   if dues.any(due => due.held == @voucher) { @voucher = none }
 
@@ -544,7 +556,11 @@ pub fn Track.release(edit self, cutoff: Wide, edit timeline: Timeline) -> Bool {
 
     proof counts_the_next(batches, at)
     is_vouched_for = vouched_to is some(end) and due.held.end() < end
-    @release_one(due, may_have_paused: not is_vouched_for and @is_late(due.held), edit timeline)
+    @release_one(
+      due,
+      may_have_paused: not is_vouched_for and @is_late_enough_for_a_restart(due.held),
+      edit timeline,
+    )
   }
 
   true
@@ -591,7 +607,7 @@ fn Track.release_one(edit self, due: Due, may_have_paused: Bool, edit timeline: 
   claim every samples: Samples {
     if timeline.has_placed(samples, old timeline) {
       samples.run == @run_number(timeline)
-        and @has_dated_as(samples, due.held, (old timeline).delay_of(@profile.device))
+        and @has_dated_as(samples, due.held, (old timeline).link_delay_of(@profile.device))
         and (samples.quality != :locked or not (may_have_paused or @is_guessed(samples.id)))
     }
   }
@@ -761,24 +777,26 @@ pub spec fn Track.has_gone_on_from(self, before: Track, ticket: Ticket) -> Bool 
     and (@clock.was_last_prompt() or before.is_delayed(ticket))
 }
 
-// How long after the clock says that a batch's last sample was taken it arrived.
-spec fn Track.delay_of(self, ticket: Ticket) -> Int {
+// How late a batch that has just arrived is, with the fewest wraps from the newest.
+spec fn Track.lateness_on_arrival(self, ticket: Ticket) -> Int {
   ticket.arrival - @time_of(@nearest_index(ticket.counter) + ticket.count - 1)
 }
 
 pub spec fn Track.is_delayed(self, ticket: Ticket) -> Bool {
-  @delay_of(ticket) > @profile.settings.jitter_ns
+  @lateness_on_arrival(ticket) > @profile.settings.jitter_ns
 }
 
 pub spec fn Track.leaves_time_for_a_restart(self, ticket: Ticket) -> Bool {
-  @delay_of(ticket) > @profile.settings.shortest_restart_ns
+  @lateness_on_arrival(ticket) > @profile.settings.shortest_restart_ns
 }
 
 // Whether a batch is no earlier than the jitter allows, and is delayed by no more than the newest
 // was and the shortest restart.
 pub spec fn Track.is_in_time(self, ticket: Ticket) -> Bool {
   settings = @profile.settings
-  -settings.jitter_ns <= @delay_of(ticket) <= @lateness_of(@newest) + settings.shortest_restart_ns
+  -settings.jitter_ns
+    <= @lateness_on_arrival(ticket)
+    <= @lateness_of(@newest) + settings.shortest_restart_ns
 }
 
 // The number that the track's samples are released under.
@@ -790,7 +808,7 @@ pub spec fn Track.run_number(self, timeline: Timeline) -> Int {
 // within the jitter, or else marked as adjusted.
 pub spec fn Track.has_dated(self, samples: Samples, timeline: Timeline) -> Bool {
   any held in @items() {
-    @has_dated_as(samples, held, timeline.delay_of(@profile.device))
+    @has_dated_as(samples, held, timeline.link_delay_of(@profile.device))
   }
 }
 
