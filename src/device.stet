@@ -7,6 +7,8 @@ import ./doubt
 import ./events { Arrival, BatchId, DeviceId, Samples, max_time }
 import ./line { Estimate }
 import ./logger { Profile }
+import ./routing
+import ./routing { first_searched, rivals_searched }
 import ./survey { Reach, Survey }
 import ./timeline { Ticket, Timeline }
 import ./track { Track, losses_stay }
@@ -25,10 +27,6 @@ pub type Device {
 
 // A time at which every batch is overdue.
 const end_of_time: Estimate = 1 << 100
-
-// Only this many of the newest rivals are searched, so that a device which sends garbage, and makes
-// a rival of each batch, can't slow the collector down.
-const rivals_searched = 8
 
 pub fn Device.new(profile: Profile) -> Device { Device { profile } }
 
@@ -64,84 +62,15 @@ pub fn Device.push(edit self, ticket: Ticket) {
     return
   }
 
-  // The track that a batch follows on from comes first, or a straggler would carry off the batches
-  // after it. A restarted counter can pass the point where the old one stopped, but only late.
-  followed = last_followed(@rivals, ticket.counter)
-  is_expected = run.expects(ticket)
-    and (followed is none
-      or (run.ends_at_reading(ticket.counter)
-        and not run.would_be_late_enough_for_a_restart(ticket)))
-  may_join =
-    not (may_be_a_boot(run, run, ticket) and run.would_be_late_enough_for_a_restart(ticket))
-  if may_join and is_expected and run.offer(ticket) { return }
-  if offer_to_rivals(run, edit @rivals, followed, ticket) { return }
-  if may_join and run.offer(ticket) { return }
-
-  @rivals.push_back(Track(@profile, ticket))
-}
-
-// Whether a batch may be a boot's first, though it lands just where a track's backlog has got to.
-fn may_be_a_boot(run: Track, track: Track, ticket: Ticket) -> Bool {
-  track.jumps_to_zero(ticket) and run.could_have_booted(ticket.counter, ticket.arrival)
-}
-
-// Adds a batch to the rival that it follows on from, or if there's none, to the newest that it
-// plainly belongs to. Returns whether it did.
-fn offer_to_rivals(run: Track, edit rivals: Deque<Track>, followed: Size?, ticket: Ticket) -> Bool {
-  proved require every rival in rivals {
-    rival.is_rival() and rival.first.arrival <= ticket.arrival
+  match routing.route(run, @rivals, ticket) {
+    :run(held) => run.admit(held)
+    :rival(at, held) => {
+      spec before = @rivals.items()
+      @rivals[at].admit(held)
+      proof counts_the_change(before, @rivals.items(), at)
+    }
+    :new_rival => @rivals.push_back(Track(@profile, ticket))
   }
-
-  claim if not result { identical(rivals.items(), old rivals.items()) }
-  claim rivals.size == old rivals.size and every i, was in old rivals.items() {
-    rivals[i].is_rival() and rivals[i].first == was.first and rivals[i].profile == was.profile
-  }
-
-  claim every other: Ticket {
-    copies_among(rivals.items(), other)
-      == copies_among(old rivals.items(), other) + if result and other == ticket { 1 } else { 0 }
-  }
-
-  newest = rivals.size - 1
-  for i in reverse first_searched(rivals)..rivals.size {
-    invariant identical(rivals.items(), old rivals.items())
-
-    // A later part of a backlog can land near the end of an earlier one, a whole wrap on.
-    edit rival = rivals[i]
-    is_cut_short = i < newest and not rival.clock.is_confirmed()
-    is_candidate = if followed is some(only) { i == only } else { not is_cut_short }
-    if not is_candidate or may_cross_boots(run, rival, ticket) { continue }
-    if not is_left_over(run, rival, ticket) and rival.offer(ticket) { return true }
-  }
-
-  false
-}
-
-// Whether a batch and a rival that would take it on trust may be from different boots. Either of
-// them may be the one that's left over from the run.
-fn may_cross_boots(run: Track, rival: Track, ticket: Ticket) -> Bool {
-  // The batch fits the run, and would move the rival's clock.
-  if rival.leaps_to(ticket) and run.nearest_index(ticket.counter) <= run.newest.end() {
-    return true
-  }
-
-  // The rival carries the run on, or is one batch from it, and a boot begins with this batch.
-  if run.ends_at_reading(rival.first.counter) { return may_be_a_boot(run, rival, ticket) }
-  counter = run.profile.counter
-  rival.is_lone()
-    and run.profile.is_near_zero(ticket.counter)
-    and counter.uptime(ticket.counter) <= counter.uptime(rival.first.counter)
-    and run.could_have_booted(ticket.counter, ticket.arrival)
-}
-
-// Whether a rival is a repeat of the run's last batch, and this one is too late to have come with
-// it.
-fn is_left_over(run: Track, rival: Track, ticket: Ticket) -> Bool {
-  profile = run.profile
-  rival.is_lone()
-    and ticket.arrival - rival.first.arrival
-      >= profile.counter.duration(ticket.count) + profile.settings.hold_ns
-    and run.ends_at_reading(ticket.counter)
 }
 
 pub fn Device.release(edit self, now: Estimate, edit timeline: Timeline) {
@@ -311,20 +240,6 @@ fn last_heard(rivals: Deque<Track>) -> read Track {
   rivals[found]
 }
 
-// Of the rivals that a reading follows on from, the one that had a batch last. The others may have
-// stopped there a wrap ago.
-fn last_followed(rivals: Deque<Track>, reading: u64) -> Size? {
-  claim if result is some(i) { i < rivals.size and rivals[i].ends_at_reading(reading) }
-
-  var found: Size? = none, latest: Arrival = 0
-  for i in first_searched(rivals)..rivals.size {
-    arrival = rivals[i].newest.ticket.arrival
-    if arrival >= latest and rivals[i].ends_at_reading(reading) { (found, latest) = (i, arrival) }
-  }
-
-  found
-}
-
 // The latest arrival that was on time by the run's clock, whichever track it went to.
 fn alive_at(run: Track, rivals: Deque<Track>, survey: Survey, now: Estimate) -> Wide {
   for i in reverse first_searched(rivals)..rivals.size {
@@ -381,8 +296,6 @@ fn has_company(rivals: Deque<Track>, reach: Reach) -> Bool {
 
   is_found
 }
-
-fn first_searched(rivals: Deque<Track>) -> Size { max(rivals.size - rivals_searched, 0) }
 
 // The rest of this file defines the terms that claims use.
 

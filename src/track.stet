@@ -105,14 +105,6 @@ pub fn Track.is_late_enough_for_a_restart(self, held: Held) -> Bool {
   @lateness_of(held) > @profile.settings.shortest_restart_ns
 }
 
-// Whether a batch would be that late, with the fewest wraps from the newest.
-pub fn Track.would_be_late_enough_for_a_restart(self, ticket: Ticket) -> Bool {
-  claim if result { @leaves_time_for_a_restart(ticket) }
-
-  Index.of(@nearest_index(ticket.counter)) is some(index)
-    and @is_late_enough_for_a_restart(Held { ticket, index })
-}
-
 // The batches that haven't been released, in the order of their samples.
 pub fn Track.held(self) -> List<Held> { @queue.all() }
 pub fn Track.earliest(self) -> Held? { @queue.get(0) }
@@ -139,29 +131,6 @@ pub fn Track.would_trust_the_rest_of(self, rival: Track) -> Bool {
   (_, some(next)) = rival.queue.around(@newest.end() - start - 1) else return false
   held = Held { ..next, index: Index.of(start + next.index) else return false }
   @takes_on_trust(held) and @adds_too_little_for_a_restart(@lateness_of(held))
-}
-
-// Whether the counter jumps across zero in a backlog, or back to just after it. A restart there
-// needn't add any delay, since the backlog can gain all that it took.
-pub fn Track.jumps_to_zero(self, ticket: Ticket) -> Bool {
-  claim if @is_next(ticket.counter, ticket.arrival) { not result }
-
-  proof finds_the_next(self, ticket)
-  if not @is_draining { return false }
-
-  counter = @profile.counter
-  reading = ticket.counter
-  jump = counter.duration(@nearest_index(reading) - @newest.end())
-  counter.uptime(reading) < jump or (jump < 0 and @profile.is_near_zero(reading))
-}
-
-// Whether a batch that doesn't follow on would make a young clock earlier, with no backlog to
-// explain that.
-pub fn Track.leaps_to(self, ticket: Ticket) -> Bool {
-  index = Index.of(@nearest_index(ticket.counter)) else return false
-  (@clock.is_confirmed() or @is_lone())
-    and index != @newest.end()
-    and -@lateness_of(Held { ticket, index }) > @profile.settings.jitter_ns
 }
 
 // How far a batch can be from the clock without any suspicion of a restart.

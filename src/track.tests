@@ -27,7 +27,9 @@ fn Bench.new(counter: u64) -> Bench {
 }
 
 fn Bench.offer(edit self, counter: u64, arrival_ms: Int) -> Bool {
-  @track.offer(ticket(edit @timeline, counter, arrival_ms))
+  held = @track.place_on_trust(ticket(edit @timeline, counter, arrival_ms)) else return false
+  @track.admit(held)
+  true
 }
 
 fn Bench.release(edit self, cutoff_ms: Int) -> List<Text> {

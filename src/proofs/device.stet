@@ -8,6 +8,17 @@ proof fn first_and_rest(rivals: [Track]) {
   }
 }
 
+proof fn counts_the_change(before: [Track], after: [Track], at: Size) {
+  require at < before.size and after.size == before.size
+  require every i in 0..before.size { i == at or identical(after[i], before[i]) }
+  claim every ticket: Ticket {
+    copies_among(after, ticket) - after[at].copies(ticket)
+      == copies_among(before, ticket) - before[at].copies(ticket)
+  }
+
+  prove identical(after.without(at), before.without(at))
+}
+
 proof fn holds_all_that_wait(device: Device, timeline: Timeline, cutoff: Int) {
   require device.is_in_step_with(timeline)
   require every ticket: Ticket {

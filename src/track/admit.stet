@@ -2,29 +2,44 @@
 
 part of track
 
-// Whether a batch is from after the newest, shows no time for a restart, and isn't too early.
-pub fn Track.expects(self, ticket: Ticket) -> Bool {
-  claim if @is_next(ticket.counter, ticket.arrival) and @is_in_time(ticket) {
-    result and @ends_at_reading(ticket.counter)
+// Returns a batch with its index here if it plainly belongs, and needs no verdict.
+pub fn Track.place_on_trust(self, ticket: Ticket) -> Held? {
+  claim if result is some(held) {
+    held.ticket == ticket and held.index == @nearest_index(ticket.counter)
   }
 
+  // **A normal wrap is invisible.**
+  claim if @is_next(ticket.counter, ticket.arrival) { result?.index == @newest.end() }
+
   proof finds_the_next(self, ticket)
-  index = Index.of(@nearest_index(ticket.counter)) else return false
-  point = point_of(@profile, Held { ticket, index })
-  lateness = @clock.line.lateness(point)
-  is_too_early = @clock.is_settled() and -lateness > @clock.uncertainty(point.device_ns)
-  index >= @newest.end() and @adds_too_little_for_a_restart(lateness) and not is_too_early
+  held = Held { ticket, index: try Index.of(@nearest_index(ticket.counter)) }
+  if @takes_on_trust(held) { held } else { none }
 }
 
-// Adds a batch if it plainly belongs here, and returns whether it did.
-pub fn Track.offer(edit self, ticket: Ticket) -> Bool {
+// Whether a batch is from after the newest, shows no time for a restart, and isn't too early.
+pub fn Track.expects(self, held: Held) -> Bool {
+  proved require held.index == @nearest_index(held.ticket.counter)
+  claim if @is_next(held.ticket.counter, held.ticket.arrival) and @is_in_time(held.ticket) {
+    result and held.index == @newest.end()
+  }
+
+  proof finds_the_next(self, held.ticket)
+  point = point_of(@profile, held)
+  lateness = @clock.line.lateness(point)
+  is_too_early = @clock.is_settled() and -lateness > @clock.uncertainty(point.device_ns)
+  held.index >= @newest.end() and @adds_too_little_for_a_restart(lateness) and not is_too_early
+}
+
+// Adds a batch that `place_on_trust` has placed.
+pub fn Track.admit(edit self, held: Held) {
+  spec ticket = held.ticket
+  proved require held.index == @nearest_index(held.ticket.counter)
   claim @profile == old @profile and @first == old @first and @released == old @released
   claim if old @is_rival() and ticket.arrival >= @first.arrival { @is_rival() }
-  claim if not result { identical(self, old self) }
 
   // **A normal wrap is invisible.**
   claim if (old self).is_next(ticket.counter, ticket.arrival) {
-    result and @has_gone_on_from(old self, ticket)
+    @has_gone_on_from(old self, ticket)
   }
 
   // **One delayed batch doesn't shift the clock.**
@@ -33,27 +48,20 @@ pub fn Track.offer(edit self, ticket: Ticket) -> Bool {
   }
 
   // **Keeping a batch that a restart could explain is a guess,** and no batch ends a guess.
-  spec place = (old self).nearest_index(ticket.counter)
-  claim if result and (old self).may_hide_a_restart(ticket, place, place + ticket.count) {
+  claim if (old self).may_hide_a_restart(ticket, held.index, held.end()) {
     @is_guessed_from(ticket.id)
   }
 
   claim @keeps_the_guesses_of(old self)
 
   claim every other: Ticket {
-    @copies(other) == old @copies(other) + if result and other == ticket { 1 } else { 0 }
+    @copies(other) == old @copies(other) + if other == ticket { 1 } else { 0 }
   }
 
-  proof finds_the_next(self, ticket)
-  index = Index.of(@nearest_index(ticket.counter)) else return false
-  held = Held { ticket, index }
-  if not @takes_on_trust(held) { return false }
-
+  proof finds_the_next(self, held.ticket)
   @add(held)
-  true
 }
 
-// Whether a batch plainly belongs here, and needs no verdict.
 fn Track.takes_on_trust(self, held: Held) -> Bool {
   counter = @profile.counter
   lateness = @lateness_of(held)
