@@ -2,6 +2,7 @@
 
 part proofs/device
 
+import ./boot
 import ./counter { Wide }
 import ./doubt
 import ./events { Arrival, BatchId, DeviceId, Samples, max_time }
@@ -290,7 +291,7 @@ fn has_company(rivals: Deque<Track>, reach: Reach) -> Bool {
 
     is_soon = later.first.arrival - first.first.arrival < profile.settings.hold_ns
     agrees =
-      doubt.is_on_the_clock_of(first, later) and not profile.is_near_zero(later.first.counter)
+      doubt.is_on_the_clock_of(first, later) and not boot.is_near_zero(profile, later.first.counter)
     if (joins_up and is_soon) or agrees { is_found = true }
   }
 

@@ -6,6 +6,7 @@
 
 part proofs/doubt
 
+import ./boot
 import ./counter { Distance, Span, Wide, leads_back, leads_on, max_index }
 import ./events { max_time }
 import ./line { Estimate }
@@ -137,9 +138,10 @@ fn may_be_from_an_earlier_run(
 
   // Either tie will do, except before the counter's zero, where a new boot has no samples.
   counter = run.profile.counter
-  joins_up = run.profile.is_small_gap(head.index - (index + reach.end), head.ticket.counter)
+  joins_up =
+    boot.cannot_be_in_gap(run.profile, head.index - (index + reach.end), head.ticket.counter)
   is_recent = run.keeps_a_place_for(index, rival.first)
-  is_before_zero = head.index - index > counter.samples_in(counter.uptime(head.ticket.counter))
+  is_before_zero = boot.passes_rounded_zero(counter, head.index - index, head.ticket.counter)
   is_tied = if is_before_zero { joins_up and is_recent } else { joins_up or is_recent }
   not is_tied
 }
@@ -153,12 +155,9 @@ fn may_be_a_repeat(run: Track, rival: Track) -> Bool {
   silence = ticket.arrival - run.newest.ticket.arrival
   step = counter.duration(max(run.shortest_step else 0, ticket.count))
   back = counter.longest_distance(run.newest.ticket.counter, ticket.counter, 0)
-
-  // A batch at zero is a boot's first, unless one of the run's would have begun there too.
-  is_a_boot = counter.uptime(ticket.counter) == 0 and back % ticket.count != 0
   rival.is_lone()
     and run.newest.index + back >= 0
-    and not is_a_boot
+    and not boot.surely_begins_with(counter, ticket, back)
     and silence <= settings.longest_congestion_ns
     and step < settings.max_hold_ns - settings.hold_ns
 }
@@ -194,10 +193,7 @@ fn weigh(
   now: Estimate,
 ) -> Verdict {
   // If a new boot's backlog is shuffled, only its end shows what clock it's on.
-  is_in_a_boot = reach.goes_beyond(rival)
-    and run.profile.is_near_zero(reach.first.ticket.counter)
-    and could_have_booted(run, rival)
-  if is_in_a_boot and run_alive_at < rival.first.arrival {
+  if boot.may_begin_shuffled(run, rival, reach) and run_alive_at < rival.first.arrival {
     if not is_overdue { return :wait }
     if is_on_another_clock(run, latest, now) { return :restart }
   }
@@ -207,7 +203,7 @@ fn weigh(
     is_as_late_as_before(run, placing) and not may_be_level_by_chance(run, rival, is_overdue, now)
   if placing.is_on_time or is_level {
     // A backlog that has only stalled may have stopped there by chance.
-    may_be_chance = may_have_stalled(rival) and could_have_booted(run, rival)
+    may_be_chance = may_have_stalled(rival) and boot.had_time_by_own_clock(run, rival)
     return if may_be_chance and not is_overdue { :wait } else { :same_run(placing.index) }
   }
 
@@ -217,7 +213,7 @@ fn weigh(
   is_alive = run_alive_at >= rival.first.arrival and not may_be_ahead
   if is_alive or fills_a_gap(run, rival, placing) { return as_straggler(run, rival, placing) }
 
-  if not could_have_booted(run, rival) {
+  if not boot.had_time_by_own_clock(run, rival) {
     if placing.index >= run.newest.end() { return :same_run(placing.index) }
     if may_be_in_backlog(run, rival) { return :same_run(nearest) }
   }
@@ -244,12 +240,12 @@ fn has_overtaken(run: Track, rival: Track, reach: Reach, index: Distance) -> Boo
   from = index + reach.first.index
   first = reach.first.ticket
   if from >= run.newest.end() {
-    return run.profile.is_small_gap(from - run.newest.end(), first.counter)
+    return boot.cannot_be_in_gap(run.profile, from - run.newest.end(), first.counter)
   }
 
   // A new boot's batches join up too, but they go back over the run's to zero.
   run.released is none
-    or not run.profile.is_near_zero(first.counter)
+    or not boot.is_near_zero(run.profile, first.counter)
     or run.keeps_a_place_for(from, first)
 }
 
@@ -267,7 +263,7 @@ fn may_have_repeats(run: Track, rival: Track, latest: Track, index: Distance) ->
   has_gone_on
     and (not run.clock.is_settled() or run.is_late_enough_for_a_restart(run.newest))
     and rival.first.arrival - run.newest.ticket.arrival < run.profile.settings.hold_ns
-    and not run.profile.is_near_zero(earliest.ticket.counter)
+    and not boot.is_near_zero(run.profile, earliest.ticket.counter)
 }
 
 // Where a rival lies in the run, if the run has kept a place for any of its batches.
@@ -307,7 +303,7 @@ fn has_drained_to_another_clock(run: Track, rival: Track, latest: Track, now: Es
   if backlog_of(rival) <= hold { return false }
 
   // A resend that ends in a standing queue does that too, and only its counter tells it apart.
-  if is_near_the_end(run, rival) and not could_have_booted(run, rival) { return false }
+  if is_near_the_end(run, rival) and not boot.had_time_by_own_clock(run, rival) { return false }
 
   is_on_another_clock(run, rival, now) or is_on_another_clock(run, latest, now)
 }
@@ -324,7 +320,7 @@ fn decide_at_last(run: Track, rival: Track, placing: Placing) -> Verdict {
 
   // After it reconnects, a device may resend a little and then drain its backlog for a long time.
   nearest = run.nearest_index(rival.first.counter)
-  has_booted = could_have_booted(run, rival)
+  has_booted = boot.had_time_by_own_clock(run, rival)
   if is_long_backlog(rival) and is_near_the_end(run, rival) { return :same_run(nearest) }
   if run.would_trust_the_rest_of(rival) { return :same_run(nearest) }
   if not has_booted and placing.goes_further { return :same_run(placing.index) }
@@ -472,12 +468,8 @@ fn is_as_late_as_before(run: Track, placing: Placing) -> Bool {
 // catches up may stop at the last of them by chance.
 fn may_be_level_by_chance(run: Track, rival: Track, is_overdue: Bool, now: Estimate) -> Bool {
   run.is_draining
-    and could_have_booted(run, rival)
+    and boot.had_time_by_own_clock(run, rival)
     and (not is_overdue or has_caught_up(rival, now))
-}
-
-fn could_have_booted(run: Track, rival: Track) -> Bool {
-  run.could_have_booted(rival.first.counter, rival.time_of(0))
 }
 
 // A clock that hasn't settled may have been fitted to a backlog, and then later samples seem early.
@@ -497,7 +489,8 @@ fn jump_to(run: Track, rival: Track) -> Span {
 
 // A restarted counter can land in a long gap too, but it's then later than an overtaken batch is.
 fn fills_a_gap(run: Track, rival: Track, placing: Placing) -> Bool {
-  may_be_chance = placing.lateness > run.profile.settings.hold_ns and could_have_booted(run, rival)
+  may_be_chance =
+    placing.lateness > run.profile.settings.hold_ns and boot.had_time_by_own_clock(run, rival)
   not may_be_chance and run.has_hole_for(placing.index, rival.first.count)
 }
 

@@ -40,16 +40,6 @@ pub spec fn Profile.describes(self, logger: Logger) -> Bool {
 // A longer jump in the counter is never taken on trust.
 pub fn Profile.max_jump_ns(self) -> Wide { 4 * i128(@settings.shortest_restart_ns) }
 
-// Whether a reading is one that a boot's first batches would have.
-pub fn Profile.is_near_zero(self, reading: u64) -> Bool {
-  @counter.uptime(reading) <= @max_jump_ns()
-}
-
-// Whether that many samples are missing before a reading, or none are, with no sign of a restart.
-pub fn Profile.is_small_gap(self, samples: Wide, reading: u64) -> Bool {
-  samples <= @counter.samples_in(min(@max_jump_ns(), @counter.uptime(reading)))
-}
-
 // Whether a run can have a gap of that many samples, whatever its counter does.
 pub fn Profile.allows_gap(self, samples: Wide) -> Bool {
   claim result == not @is_long_loss(samples)

@@ -1,6 +1,7 @@
 // Chooses the track for a batch that has just arrived. That's its device's run, or a rival that
 // waits for a verdict, or else a new rival of its own.
 
+import ./boot
 import ./events { Arrival }
 import ./queue { Held }
 import ./timeline { Ticket }
@@ -46,8 +47,7 @@ fn last_followed(rivals: Deque<Track>, reading: u64) -> Size? {
 // Where the run would take a batch on trust, unless that may be a new boot's.
 fn place_in_run(run: Track, ticket: Ticket) -> Held? {
   held = try run.place_on_trust(ticket)
-  is_suspect = jumps_to_zero(run, held) and run.could_have_booted(ticket.counter, ticket.arrival)
-  if is_suspect and run.is_late_enough_for_a_restart(held) { none } else { held }
+  if boot.may_begin_in_run(run, held) { none } else { held }
 }
 
 // Whether the run gets a batch even if a rival would take it too. A rival that the batch follows on
@@ -82,8 +82,10 @@ fn place_in_rivals(
     if not is_candidate { continue }
 
     held = rival.place_on_trust(ticket) else continue
-    if may_cross_boots(run, rival, held) or is_left_over(run, rival, ticket) { continue }
-    return (at, held)
+    are_unrelated = is_batch_left_over(run, rival, held)
+      or is_rival_left_over(run, rival, ticket)
+      or boot.may_begin_in_rival(run, rival, held)
+    if not are_unrelated { return (at, held) }
   }
 
   none
@@ -91,7 +93,7 @@ fn place_in_rivals(
 
 // Whether a rival is a repeat of the run's last batch, and this one is too late to have come with
 // it.
-fn is_left_over(run: Track, rival: Track, ticket: Ticket) -> Bool {
+fn is_rival_left_over(run: Track, rival: Track, ticket: Ticket) -> Bool {
   profile = run.profile
   rival.is_lone()
     and ticket.arrival - rival.first.arrival
@@ -99,42 +101,11 @@ fn is_left_over(run: Track, rival: Track, ticket: Ticket) -> Bool {
     and run.ends_at_reading(ticket.counter)
 }
 
-// Whether a batch and a rival that would take it on trust may be from different boots. Either of
-// them may be the one that's left over from the run.
-fn may_cross_boots(run: Track, rival: Track, held: Held) -> Bool {
-  // The batch fits the run, and would move the rival's clock.
-  ticket = held.ticket
-  if leaps_to(rival, held) and run.nearest_index(ticket.counter) <= run.newest.end() { return true }
-
-  // The rival carries the run on, or is one batch from it, and a boot begins with this batch.
-  if run.ends_at_reading(rival.first.counter) {
-    return jumps_to_zero(rival, held) and run.could_have_booted(ticket.counter, ticket.arrival)
-  }
-
-  counter = run.profile.counter
-  rival.is_lone()
-    and run.profile.is_near_zero(ticket.counter)
-    and counter.uptime(ticket.counter) <= counter.uptime(rival.first.counter)
-    and run.could_have_booted(ticket.counter, ticket.arrival)
-}
-
-// Whether the counter jumps across zero in a backlog, or back to just after it. A restart there
-// needn't add any delay, since the backlog can gain all that it took.
-fn jumps_to_zero(track: Track, held: Held) -> Bool {
-  claim if held.index == track.newest.end() { not result }
-
-  if not track.is_draining { return false }
-
-  counter = track.profile.counter
-  reading = held.ticket.counter
-  jump = counter.duration(held.index - track.newest.end())
-  counter.uptime(reading) < jump or (jump < 0 and track.profile.is_near_zero(reading))
-}
-
-// Whether a batch that doesn't follow on would make a young clock earlier, with no backlog to
-// explain that.
-fn leaps_to(track: Track, held: Held) -> Bool {
-  (track.clock.is_confirmed() or track.is_lone())
-    and held.index != track.newest.end()
-    and -track.lateness_of(held) > track.profile.settings.jitter_ns
+// Whether a batch fits the run, and would make a young rival's clock earlier with no backlog to
+// explain that. It may then be left over from the run, while the rival is a new boot.
+fn is_batch_left_over(run: Track, rival: Track, held: Held) -> Bool {
+  (rival.clock.is_confirmed() or rival.is_lone())
+    and held.index != rival.newest.end()
+    and -rival.lateness_of(held) > rival.profile.settings.jitter_ns
+    and run.nearest_index(held.ticket.counter) <= run.newest.end()
 }

@@ -1,6 +1,7 @@
 // A shuffled backlog is scattered over many rivals, and each alone looks like a jump in the
 // counter. A survey lays them side by side, to see which of them join up.
 
+import ./boot
 import ./counter { Distance, Index, Wide }
 import ./events { BatchId }
 import ./line { Estimate }
@@ -82,7 +83,7 @@ fn join_up(profile: Profile, pieces: [Piece]) -> Map<BatchId, Reach> {
   for i, piece in pieces {
     to = if i == start { piece.to } else { max(to, piece.to) }
     if pieces.get(i + 1) is some(next)
-        and profile.is_small_gap(next.from - to, next.first.counter) {
+        and boot.cannot_be_in_gap(profile, next.from - to, next.first.counter) {
       continue
     }
 

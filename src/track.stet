@@ -6,6 +6,7 @@
 
 part proofs/track, track/admit, track/guesses, track/release
 
+import ./boot
 import ./clock { Clock }
 import ./counter {
   Counter, Distance, Index, Span, Wide, leads_back, leads_on, max_index, takes_longer,
@@ -136,15 +137,6 @@ pub fn Track.would_trust_the_rest_of(self, rival: Track) -> Bool {
 // How far a batch can be from the clock without any suspicion of a restart.
 pub fn Track.leeway(self, device_ns: Span) -> Wide {
   @clock.uncertainty(device_ns) + @profile.settings.shortest_restart_ns
-}
-
-// Whether a counter that had this reading at `time` could have started from zero after the newest
-// sample.
-pub fn Track.could_have_booted(self, reading: u64, time: Estimate) -> Bool {
-  counter = @profile.counter
-  uptime = counter.uptime(reading)
-  booted_at = time - uptime
-  booted_at + @leeway(counter.duration(@newest.end()) + uptime) >= @time_of(@newest.end())
 }
 
 // Whether a batch would fit in a gap that hasn't been released yet.

@@ -74,11 +74,10 @@ fn Track.takes_on_trust(self, held: Held) -> Bool {
   // So is a small loss or reordering that shows no time for a restart.
   jump = counter.duration(held.index - @newest.end())
   is_too_early = @clock.is_settled() and -lateness > @leeway(counter.duration(held.end()))
-  is_before_zero = counter.duration(-held.index) > counter.uptime(@first.counter)
   jump.abs() <= @profile.max_jump_ns()
     and @adds_too_little_for_a_restart(lateness)
     and not is_too_early
-    and not is_before_zero
+    and not boot.passes_zero(counter, -held.index, @first.counter)
 }
 
 // Whether a batch with this lateness adds too little to the newest's for a restart to have come

@@ -17,7 +17,7 @@ fn Track.note_jump(edit self, first: Held, end: Wide) {
 
   if edit @guess is some(guess) { guess.note_jump(ticket.id, @clock) }
   is_plain_loss = first.index > @newest.end() and @clock.is_confirmed()
-  if is_plain_loss and not @could_have_booted(ticket.counter, ticket.arrival) { return }
+  if is_plain_loss and not boot.had_time_by_arrival(self, ticket) { return }
 
   since = Clock(@profile.settings, @profile.max_drift_ppb, point_of(@profile, first))
   @guess = Guess(@guess, ticket, point_of(@profile, @newest).device_ns, since)
@@ -65,8 +65,7 @@ pub spec fn Track.is_unwitnessed(self, id: BatchId) -> Bool {
 // They carry the track on, from a counter that went back or could have begun from zero.
 pub spec fn Track.may_hide_a_restart(self, first: Ticket, index: Int, end: Int) -> Bool {
   end > @newest.end()
-    and (index < @newest.end()
-      or (index > @newest.end() and @could_have_booted(first.counter, first.arrival)))
+    and (index < @newest.end() or (index > @newest.end() and boot.had_time_by_arrival(self, first)))
 }
 
 // Whether a batch and all that are pushed after it rest on a guess.
