@@ -10,6 +10,7 @@ import ./line { Estimate }
 import ./logger { Profile }
 import ./routing
 import ./routing { first_searched, rivals_searched }
+import ./room
 import ./survey { Reach, Survey }
 import ./timeline { Ticket, Timeline }
 import ./track { Track, losses_stay }
@@ -260,10 +261,18 @@ fn sequel_at(rivals: Deque<Track>) -> Estimate? {
 
     // The sequel may begin with a batch that was overtaken.
     overlap = rivals[i].profile.settings.hold_ns
-    time = if is_sequel { rivals[i].began_by(time) + overlap } else { none }
+    time = if is_sequel { began_by(rivals[i], time) + overlap } else { none }
   }
 
   time
+}
+
+// When a rival's first sample was taken at the latest, if the last was taken by `deadline`. No
+// earlier time than `-max_time` can be released.
+fn began_by(rival: Track, deadline: Estimate?) -> Estimate {
+  own = rival.time_of(0)
+  length = rival.profile.counter.duration(rival.newest.end())
+  max(min(own, (deadline else return own) - length), -max_time)
 }
 
 // Whether the rivals may leave no long loss after the run, as when old data is sent beside live
@@ -285,7 +294,7 @@ fn has_company(rivals: Deque<Track>, reach: Reach) -> Bool {
   var is_found = false
   for i in 1..min(rivals.size, rivals_searched) {
     later = rivals[i]
-    if later.holds_any_of(-first.nearest_index(later.first.counter), first.first.count) {
+    if room.holds_any_of(later, -first.nearest_index(later.first.counter), first.first.count) {
       return false
     }
 

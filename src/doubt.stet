@@ -6,10 +6,12 @@
 
 part proofs/doubt
 
+import ./backlog { backlog_of, has_caught_up, has_drained, is_long_backlog, may_have_stalled }
 import ./boot
 import ./counter { Distance, Span, Wide, leads_back, leads_on, max_index }
 import ./events { max_time }
 import ./line { Estimate }
+import ./room
 import ./survey { Reach }
 import ./track { Track }
 
@@ -130,7 +132,7 @@ fn may_be_from_an_earlier_run(
 
   // One that overlaps the run's batches mustn't come before them, in its samples or its time.
   is_early = run.time_of(index) - rival.time_of(0) > run.profile.settings.jitter_ns
-  if rival.is_lone() and run.holds_any_of(index, rival.first.count) {
+  if rival.is_lone() and room.holds_any_of(run, index, rival.first.count) {
     return index < head.index or is_early
   }
 
@@ -140,7 +142,7 @@ fn may_be_from_an_earlier_run(
   counter = run.profile.counter
   joins_up =
     boot.cannot_be_in_gap(run.profile, head.index - (index + reach.end), head.ticket.counter)
-  is_recent = run.keeps_a_place_for(index, rival.first)
+  is_recent = room.keeps_a_place_for(run, index, rival.first)
   is_before_zero = boot.passes_rounded_zero(counter, head.index - index, head.ticket.counter)
   is_tied = if is_before_zero { joins_up and is_recent } else { joins_up or is_recent }
   not is_tied
@@ -246,13 +248,13 @@ fn has_overtaken(run: Track, rival: Track, reach: Reach, index: Distance) -> Boo
   // A new boot's batches join up too, but they go back over the run's to zero.
   run.released is none
     or not boot.is_near_zero(run.profile, first.counter)
-    or run.keeps_a_place_for(from, first)
+    or room.keeps_a_place_for(run, from, first)
 }
 
 // Whether the run has passed a rival's first batch, and kept the places of all that it has passed.
 fn was_overtaken(run: Track, rival: Track, latest: Track, index: Distance) -> Bool {
   repeats = if may_have_repeats(run, rival, latest, index) { max_stragglers } else { 0 }
-  index < run.newest.end() and run.keeps_places_for(rival, index, spare: repeats)
+  index < run.newest.end() and room.keeps_places_for(run, rival, index, spare: repeats)
 }
 
 // A few batches may be repeats and not a new boot's, if they came amid a backlog that has gone on.
@@ -269,7 +271,7 @@ fn may_have_repeats(run: Track, rival: Track, latest: Track, index: Distance) ->
 // Where a rival lies in the run, if the run has kept a place for any of its batches.
 fn index_by_kept_place(run: Track, rival: Track, placing: Placing) -> Distance? {
   index = try index_in_backlog(run, rival, placing)
-  is_kept = rival.held().any(held => run.keeps_a_place_for(index + held.index, held.ticket))
+  is_kept = room.keeps_any_place_for(run, rival, index)
   if is_kept { index } else { none }
 }
 
@@ -367,51 +369,6 @@ pub fn vouches_at(run: Track, rival: Track, now: Estimate) -> Wide? {
   if has_drained(rival, now) and place(run, rival).is_on_time { rival.first.arrival } else { none }
 }
 
-// A backlog gains on the clock as it drains, and would seem on time at each whole wrap of delay.
-fn has_drained(rival: Track, now: Estimate) -> Bool { rival.clock.is_steady_at(now) }
-
-// Whether a device has been seen waiting for its samples, level with the rival's clock, over
-// `hold_ns`. `has_drained` doesn't show that, since a backlog also stops gaining if its link
-// stalls.
-fn has_caught_up(rival: Track, now: Estimate) -> Bool {
-  settings = rival.profile.settings
-  slack = settings.shortest_restart_ns
-  batches = rival.held()
-  if batches.is_empty() { return false }
-
-  pace = (rival.newest.ticket.arrival - rival.first.arrival) / batches.size
-  var first_wait: Wide? = none
-  for i, held in batches {
-    from = i128(held.ticket.arrival)
-    to = if batches.get(i + 1) is some(next) { i128(next.ticket.arrival) } else { now }
-    length = rival.profile.counter.duration(held.ticket.count)
-
-    // A wait lasts as long as a batch. If that's long, a clear break in the pace has to do.
-    is_wait = to - from >= min(length - settings.jitter_ns, max(2 * i128(pace), slack))
-    if not is_wait or rival.lateness_of(held) > slack { continue }
-
-    // A longer silence may be the link's. Once it has ended, it counts as a moment between bursts.
-    if i == batches.size - 1 and to - from > length { break }
-    until = if to - from > length + slack { from } else { to }
-    since = first_wait else from
-    if until - since >= settings.hold_ns { return true }
-    first_wait = since
-  }
-
-  false
-}
-
-// Whether a rival has had a backlog, and no batch has agreed with the last one that gained.
-fn may_have_stalled(rival: Track) -> Bool {
-  backlog_of(rival) > rival.profile.settings.hold_ns and not rival.clock.is_confirmed()
-}
-
-// How much a rival has gained on its first batch.
-fn backlog_of(rival: Track) -> Wide { rival.first.arrival - rival.time_of(rival.first.count - 1) }
-
-// Whether a rival has already gained more than a queue in the network would.
-fn is_long_backlog(rival: Track) -> Bool { backlog_of(rival) > rival.profile.settings.max_hold_ns }
-
 // Where a rival would lie in the run, and how late its least delayed batches would then be.
 // `goes_further` is whether it has samples from after the run's newest.
 data Placing { index: Distance, lateness: Estimate, is_on_time: Bool, goes_further: Bool }
@@ -491,7 +448,7 @@ fn jump_to(run: Track, rival: Track) -> Span {
 fn fills_a_gap(run: Track, rival: Track, placing: Placing) -> Bool {
   may_be_chance =
     placing.lateness > run.profile.settings.hold_ns and boot.had_time_by_own_clock(run, rival)
-  not may_be_chance and run.has_hole_for(placing.index, rival.first.count)
+  not may_be_chance and room.has_hole_for(run, placing.index, rival.first.count)
 }
 
 // A batch that was overtaken goes back to its place, unless that's too long ago to be still held.

@@ -88,14 +88,6 @@ pub fn Track.time_of(self, index: Distance) -> Estimate {
   @clock.line.time_at(@profile.counter.duration(index))
 }
 
-// When the first sample was taken at the latest, if the last was taken by `deadline`. No earlier
-// time than `-max_time` can be released.
-pub fn Track.began_by(self, deadline: Estimate?) -> Estimate {
-  own = @time_of(0)
-  length = @profile.counter.duration(@newest.end())
-  max(min(own, (deadline else return own) - length), -max_time)
-}
-
 // How long after the clock says that a batch's last sample was taken it arrived.
 pub fn Track.lateness_of(self, held: Held) -> Estimate {
   @clock.line.lateness(point_of(@profile, held))
@@ -109,8 +101,12 @@ pub fn Track.is_late_enough_for_a_restart(self, held: Held) -> Bool {
 // The batches that haven't been released, in the order of their samples.
 pub fn Track.held(self) -> List<Held> { @queue.all() }
 pub fn Track.earliest(self) -> Held? { @queue.get(0) }
+pub fn Track.held_at(self, at: Int) -> Held? { @queue.get(at) }
 pub fn Track.size(self) -> Int { @queue.size() }
 pub fn Track.is_lone(self) -> Bool { @size() == 1 }
+
+// The last held batch that begins at or before a sample, and the first that begins after it.
+pub fn Track.around(self, index: Wide) -> (Held?, Held?) { @queue.around(index) }
 
 // The index that a counter's reading has if it's within half a wrap of the newest batch's end.
 pub fn Track.nearest_index(self, reading: u64) -> Distance {
@@ -126,59 +122,9 @@ pub fn Track.ends_at_reading(self, reading: u64) -> Bool {
   @nearest_index(reading) == @newest.end()
 }
 
-// Whether a rival's first batch past the newest here would have been taken on trust.
-pub fn Track.would_trust_the_rest_of(self, rival: Track) -> Bool {
-  start = @nearest_index(rival.first.counter)
-  (_, some(next)) = rival.queue.around(@newest.end() - start - 1) else return false
-  held = Held { ..next, index: Index.of(start + next.index) else return false }
-  @takes_on_trust(held) and @adds_too_little_for_a_restart(@lateness_of(held))
-}
-
 // How far a batch can be from the clock without any suspicion of a restart.
 pub fn Track.leeway(self, device_ns: Span) -> Wide {
   @clock.uncertainty(device_ns) + @profile.settings.shortest_restart_ns
-}
-
-// Whether a batch would fit in a gap that hasn't been released yet.
-pub fn Track.has_hole_for(self, index: Distance, count: Count) -> Bool {
-  (before, after) = @queue.around(index)
-  start = (before else @released)?.end() else return false
-  start <= index and after is some(next) and index + count <= next.index
-}
-
-pub fn Track.holds_any_of(self, index: Distance, count: Count) -> Bool {
-  (before, after) = @queue.around(index)
-  (before is some(last) and last.end() > index)
-    or (after is some(next) and next.index < index + count)
-}
-
-// Whether a batch fits just before one that overtook it by less than the hold, and no wrap earlier
-// is held too.
-pub fn Track.keeps_a_place_for(self, index: Wide, ticket: Ticket) -> Bool {
-  require -(1 << 67) <= index <= 1 << 67
-
-  (before, some(next)) = @queue.around(index) else return false
-  counter = @profile.counter
-  ((before else @released) is not some(last) or last.end() <= index)
-    and index + ticket.count <= next.index
-    and ticket.arrival - next.ticket.arrival < @profile.settings.hold_ns
-    and @earliest() is some(first)
-    and index - first.index < counter.samples_in(counter.wrap_time())
-}
-
-// Whether it keeps one for all but `spare` of the batches that it has passed, of a rival whose
-// first has this index.
-pub fn Track.keeps_places_for(self, rival: Track, index: Distance, spare: Size) -> Bool {
-  var left = spare
-  for at in 0..rival.size() {
-    held = rival.queue.get(at) else break
-    if index + held.index >= @newest.end() { break }
-    if @keeps_a_place_for(index + held.index, held.ticket) { continue }
-    if left == 0 { return false }
-    left -= 1
-  }
-
-  true
 }
 
 // The rest of this file defines the terms that claims use.

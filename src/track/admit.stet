@@ -30,6 +30,14 @@ pub fn Track.expects(self, held: Held) -> Bool {
   held.index >= @newest.end() and @adds_too_little_for_a_restart(lateness) and not is_too_early
 }
 
+// Whether a rival's first batch past the newest here would have been taken on trust.
+pub fn Track.would_trust_the_rest_of(self, rival: Track) -> Bool {
+  start = @nearest_index(rival.first.counter)
+  (_, some(next)) = rival.queue.around(@newest.end() - start - 1) else return false
+  held = Held { ..next, index: Index.of(start + next.index) else return false }
+  @takes_on_trust(held) and @adds_too_little_for_a_restart(@lateness_of(held))
+}
+
 // Adds a batch that `place_on_trust` has placed.
 pub fn Track.admit(edit self, held: Held) {
   spec ticket = held.ticket
