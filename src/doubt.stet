@@ -4,13 +4,11 @@
 // whether it was delayed or its device restarted, but those after it can: congestion drains back to
 // the old clock, and a restart never does.
 
-part proofs/doubt
-
 import ./backlog { backlog_of, has_caught_up, has_drained, is_long_backlog, may_have_stalled }
 import ./boot
-import ./counter { Distance, Span, Wide, leads_back, leads_on, max_index }
-import ./events { max_time }
+import ./counter { Distance, Wide }
 import ./line { Estimate }
+import ./position { Position, is_a_wrap_apart, position_by, position_of }
 import ./room
 import ./survey { Reach }
 import ./track { Track }
@@ -62,37 +60,38 @@ pub fn judge(
   is_overdue = now - rival.first.arrival + margin >= settings.max_hold_ns
   if not is_overdue and not has_drained(rival, now) { return :wait }
 
-  var placing = place(run, rival)
-  nearest = run.nearest_index(rival.first.counter)
-  if may_be_wraps_late(run, rival) {
+  var position = position_of(run, rival)
+  if position.has_extra_wraps(run) and not rival.clock.is_confirmed() {
     // If a loss cut its backlog short, the rest of the backlog shows how many wraps there were.
     if not is_overdue { return :wait }
-    if sequel_at is some(time) { placing = place_before(run, rival, time) }
+    if sequel_at is some(time) {
+      before_sequel = position_by(run, rival, time)
+      if not before_sequel.is_wraps_short(run) { position = before_sequel }
+    }
   }
 
-  if nearest == run.newest.end() {
+  if position.by_counter == run.newest.end() {
     // The run has only caught up with a batch that came too early to be its next.
-    came_early = run.clock.is_settled() and is_a_wrap_apart(run, placing.index, nearest)
+    came_early = run.clock.is_settled() and position.is_wraps_short(run)
     if came_early and rival.is_lone() and not is_overdue { return :wait }
 
     // The counter follows on, so either nothing is missing or whole wraps are.
     is_live = has_drained(rival, now) and not may_have_stalled(rival)
-    lost_wraps = placing.is_on_time and is_live and placing.index > nearest
-    return :same_run(if lost_wraps { placing.index } else { nearest })
+    lost_wraps = position.is_on_time and is_live and position.by_clock > position.by_counter
+    return :same_run(if lost_wraps { position.by_clock } else { position.by_counter })
   }
 
-  verdict = if index_in_backlog(run, rival, placing) is some(index)
-      and (has_overtaken(run, rival, reach, index) or was_overtaken(run, rival, latest, index)) {
+  verdict = if position.in_a_short_backlog(run) is some(index)
+      and (has_overtaken(run, reach, position, index) or was_overtaken(run, rival, latest, index)) {
     Verdict.same_run(index)
   } else if has_outlived(run, rival) {
     // However far the run's counter has gone since, the rival is from before the run's newest
     // batch.
-    deadline = min(rival.time_of(rival.newest.index), run.time_of(run.newest.index))
-    as_straggler(run, rival, place_by(run, rival, deadline))
+    as_straggler(run, rival, position_by(run, rival, run.time_of(run.newest.index)))
   } else {
-    match weigh(run, rival, reach, latest, placing, run_alive_at, is_overdue, now) {
+    match weigh(run, rival, reach, latest, position, run_alive_at, is_overdue, now) {
       :same_run(index)
-        if follows_a_long_loss(run, rival, placing, index, now)
+        if follows_a_long_loss(run, rival, position, index, now)
           and not may_be_filled_in() => if is_overdue { :restart } else { :wait }
       other => other
     }
@@ -100,7 +99,7 @@ pub fn judge(
 
   match verdict {
     :same_run(index) if may_be_from_an_earlier_run(run, rival, reach, latest, index) => :stray
-    :restart if may_be_a_repeat(run, rival) and not has_company() => as_repeat(run, rival, placing)
+    :restart if may_be_a_repeat(run, rival) and not has_company() => as_repeat(run, rival, position)
     else => verdict
   }
 }
@@ -110,11 +109,12 @@ pub fn judge(
 fn follows_a_long_loss(
   run: Track,
   rival: Track,
-  placing: Placing,
+  position: Position,
   index: Distance,
   now: Estimate,
 ) -> Bool {
-  is_long_loss_to(run, index) or (is_long_loss_to(run, placing.index) and has_caught_up(rival, now))
+  is_long_loss_to(run, index)
+    or (is_long_loss_to(run, position.by_clock) and has_caught_up(rival, now))
 }
 
 // Whether a few batches would lie outside a run that's just beginning, with nothing to tie them to
@@ -165,11 +165,13 @@ fn may_be_a_repeat(run: Track, rival: Track) -> Bool {
 }
 
 // Such a batch may still fill a gap, but never takes the run further.
-fn as_repeat(run: Track, rival: Track, placing: Placing) -> Verdict {
-  if placing.goes_further { :stray } else { as_straggler(run, rival, placing) }
+fn as_repeat(run: Track, rival: Track, position: Position) -> Verdict {
+  if position.goes_further { :stray } else { as_straggler(run, rival, position) }
 }
 
-pub fn is_on_the_clock_of(track: Track, rival: Track) -> Bool { place(track, rival).is_on_time }
+pub fn is_on_the_clock_of(track: Track, rival: Track) -> Bool {
+  position_of(track, rival).is_on_time
+}
 
 // Whether live batches have gone on behind a rival, and show that it came before it was sampled.
 fn is_ahead_of_live(run: Track, rival: Track, latest: Track, index: Distance) -> Bool {
@@ -189,7 +191,7 @@ fn weigh(
   rival: Track,
   reach: Reach,
   latest: Track,
-  placing: Placing,
+  position: Position,
   run_alive_at: Wide,
   is_overdue: Bool,
   now: Estimate,
@@ -200,42 +202,35 @@ fn weigh(
     if is_on_another_clock(run, latest, now) { return :restart }
   }
 
-  nearest = run.nearest_index(rival.first.counter)
   is_level =
-    is_as_late_as_before(run, placing) and not may_be_level_by_chance(run, rival, is_overdue, now)
-  if placing.is_on_time or is_level {
+    is_as_late_as_before(run, position) and not may_be_level_by_chance(run, rival, is_overdue, now)
+  if position.is_on_time or is_level {
     // A backlog that has only stalled may have stopped there by chance.
     may_be_chance = may_have_stalled(rival) and boot.had_time_by_own_clock(run, rival)
-    return if may_be_chance and not is_overdue { :wait } else { :same_run(placing.index) }
+    return if may_be_chance and not is_overdue { :wait } else { :same_run(position.by_clock) }
   }
 
   // A run's first backlog is always on time by its own clock, so that makes no straggler of a rival
   // that's ahead of it.
-  may_be_ahead = may_be_in_backlog(run, rival) and not run.clock.is_confirmed()
+  may_be_ahead = may_be_in_backlog(run, position) and not run.clock.is_confirmed()
   is_alive = run_alive_at >= rival.first.arrival and not may_be_ahead
-  if is_alive or fills_a_gap(run, rival, placing) { return as_straggler(run, rival, placing) }
+  if is_alive or fills_a_gap(run, rival, position) { return as_straggler(run, rival, position) }
 
   if not boot.had_time_by_own_clock(run, rival) {
-    if placing.index >= run.newest.end() { return :same_run(placing.index) }
-    if may_be_in_backlog(run, rival) { return :same_run(nearest) }
+    if position.by_clock >= run.newest.end() { return :same_run(position.by_clock) }
+    if may_be_in_backlog(run, position) { return :same_run(position.by_counter) }
   }
 
   if not is_overdue { return :wait }
-  if has_drained_to_another_clock(run, rival, latest, now) { return :restart }
-  decide_at_last(run, rival, placing)
-}
-
-// Where a rival lies in the run, if it's part of a backlog that's shorter than half a wrap. A clock
-// that hasn't settled may have been fitted to that backlog, and then later samples seem early.
-fn index_in_backlog(run: Track, rival: Track, placing: Placing) -> Distance? {
-  if placing.lateness < run.profile.counter.wrap_time() / 2 { return placing.index }
-  if run.clock.is_settled() { none } else { run.nearest_index(rival.first.counter) }
+  if has_drained_to_another_clock(run, rival, latest, position, now) { return :restart }
+  decide_at_last(run, rival, position)
 }
 
 // Whether a rival is ahead of the run, and the batches in between have come since.
-fn has_overtaken(run: Track, rival: Track, reach: Reach, index: Distance) -> Bool {
-  nearest = run.nearest_index(rival.first.counter)
-  if index <= run.newest.end() or reach.first.index >= 0 or is_a_wrap_apart(run, nearest, index) {
+fn has_overtaken(run: Track, reach: Reach, position: Position, index: Distance) -> Bool {
+  if index <= run.newest.end()
+      or reach.first.index >= 0
+      or is_a_wrap_apart(run, position.by_counter, index) {
     return false
   }
 
@@ -268,13 +263,6 @@ fn may_have_repeats(run: Track, rival: Track, latest: Track, index: Distance) ->
     and not boot.is_near_zero(run.profile, earliest.ticket.counter)
 }
 
-// Where a rival lies in the run, if the run has kept a place for any of its batches.
-fn index_by_kept_place(run: Track, rival: Track, placing: Placing) -> Distance? {
-  index = try index_in_backlog(run, rival, placing)
-  is_kept = room.keeps_any_place_for(run, rival, index)
-  if is_kept { index } else { none }
-}
-
 // A rival with more batches than this is a stream of its own, such as a part of a backlog.
 const max_stragglers = 8
 
@@ -285,58 +273,56 @@ fn has_outlived(run: Track, rival: Track) -> Bool {
   gone_on >= run.profile.settings.hold_ns and rival.size() <= max_stragglers
 }
 
-// Whether there was time for more wraps than the fewest, and the rival has no two batches that
-// agree on a clock to count them by. It may be part of a backlog that's longer than a wrap.
-fn may_be_wraps_late(run: Track, rival: Track) -> Bool {
-  nearest = run.nearest_index(rival.first.counter)
-  not rival.clock.is_confirmed() and is_a_wrap_apart(run, nearest, place(run, rival).index)
-}
-
-// Two ways of counting to one reading can differ by a sample, from rounding alone.
-fn is_a_wrap_apart(run: Track, earlier: Distance, later: Distance) -> Bool {
-  counter = run.profile.counter
-  counter.duration(later) - counter.duration(earlier) > counter.wrap_time() / 2
-}
-
 // A backlog may leave too little of the hold for a new clock to settle, but where it ended shows a
 // restart all the same. If some of it was lost, it ends in the latest rival.
-fn has_drained_to_another_clock(run: Track, rival: Track, latest: Track, now: Estimate) -> Bool {
+fn has_drained_to_another_clock(
+  run: Track,
+  rival: Track,
+  latest: Track,
+  position: Position,
+  now: Estimate,
+) -> Bool {
   hold = run.profile.settings.hold_ns
   if backlog_of(rival) <= hold { return false }
 
   // A resend that ends in a standing queue does that too, and only its counter tells it apart.
-  if is_near_the_end(run, rival) and not boot.had_time_by_own_clock(run, rival) { return false }
+  if is_near_the_end(run, position) and not boot.had_time_by_own_clock(run, rival) { return false }
 
   is_on_another_clock(run, rival, now) or is_on_another_clock(run, latest, now)
 }
 
 fn is_on_another_clock(run: Track, rival: Track, now: Estimate) -> Bool {
-  place(run, rival).lateness > run.profile.settings.hold_ns and has_caught_up(rival, now)
+  position_of(run, rival).lateness > run.profile.settings.hold_ns and has_caught_up(rival, now)
 }
 
 // The rival hasn't come back to the run's clock in time, so it's a restart unless it's still
 // unsteady and something else explains it.
-fn decide_at_last(run: Track, rival: Track, placing: Placing) -> Verdict {
+fn decide_at_last(run: Track, rival: Track, position: Position) -> Verdict {
   if rival.clock.is_settled() { return :restart }
-  if index_by_kept_place(run, rival, placing) is some(index) { return :same_run(index) }
+  if position.in_a_short_backlog(run) is some(index)
+      and room.keeps_any_place_for(run, rival, index) {
+    return :same_run(index)
+  }
 
   // After it reconnects, a device may resend a little and then drain its backlog for a long time.
-  nearest = run.nearest_index(rival.first.counter)
   has_booted = boot.had_time_by_own_clock(run, rival)
-  if is_long_backlog(rival) and is_near_the_end(run, rival) { return :same_run(nearest) }
-  if run.would_trust_the_rest_of(rival) { return :same_run(nearest) }
-  if not has_booted and placing.goes_further { return :same_run(placing.index) }
+  if is_long_backlog(rival) and is_near_the_end(run, position) {
+    return :same_run(position.by_counter)
+  }
+
+  if run.would_trust_the_rest_of(rival) { return :same_run(position.by_counter) }
+  if not has_booted and position.goes_further { return :same_run(position.by_clock) }
 
   // A restarted counter seldom lands this close, and there are too few batches to show that it did.
   settings = run.profile.settings
-  if placing.lateness <= settings.hold_ns and placing.index >= run.newest.end() {
-    return :same_run(placing.index)
+  if position.lateness <= settings.hold_ns and position.by_clock >= run.newest.end() {
+    return :same_run(position.by_clock)
   }
 
   // A few old batches could be repeats, but not if they're the only sign of life for long.
   silence = rival.first.arrival - run.newest.ticket.arrival
-  is_beyond_congestion = max(placing.lateness, silence) > settings.longest_congestion_ns
-  if has_booted or is_beyond_congestion { :restart } else { as_straggler(run, rival, placing) }
+  is_beyond_congestion = max(position.lateness, silence) > settings.longest_congestion_ns
+  if has_booted or is_beyond_congestion { :restart } else { as_straggler(run, rival, position) }
 }
 
 // Whether a rival is a stream of old samples beside a live run, some of which may be in the run a
@@ -347,7 +333,7 @@ pub fn may_be_mixed_in(run: Track, rival: Track, verdict: Verdict) -> Bool {
   if verdict is :wait or never_advanced or run.on_time_at <= rival.first.arrival { return false }
 
   hold = run.profile.settings.hold_ns
-  first_lateness = place(run, rival).lateness + backlog_of(rival)
+  first_lateness = position_of(run, rival).lateness + backlog_of(rival)
   has_passed = first_lateness + hold >= run.profile.counter.wrap_time()
   has_passed or (verdict is :same_run(_) and first_lateness > hold)
 }
@@ -355,7 +341,7 @@ pub fn may_be_mixed_in(run: Track, rival: Track, verdict: Verdict) -> Bool {
 // Whether a rival's earliest samples would leave no long loss after the run.
 pub fn reaches_back_to(run: Track, rival: Track) -> Bool {
   earliest = rival.earliest() else return false
-  not is_long_loss_to(run, place(run, rival).index + earliest.index)
+  not is_long_loss_to(run, position_of(run, rival).by_clock + earliest.index)
 }
 
 fn is_long_loss_to(run: Track, index: Wide) -> Bool {
@@ -366,59 +352,17 @@ fn is_long_loss_to(run: Track, index: Wide) -> Bool {
 
 // When a rival last showed that the run's clock was still going, or none if it hasn't.
 pub fn vouches_at(run: Track, rival: Track, now: Estimate) -> Wide? {
-  if has_drained(rival, now) and place(run, rival).is_on_time { rival.first.arrival } else { none }
-}
-
-// Where a rival would lie in the run, and how late its least delayed batches would then be.
-// `goes_further` is whether it has samples from after the run's newest.
-data Placing { index: Distance, lateness: Estimate, is_on_time: Bool, goes_further: Bool }
-
-// Counts as many wraps as it can without making the rival arrive before it was sampled.
-fn place(run: Track, rival: Track) -> Placing {
-  place_by(run, rival, rival.time_of(rival.newest.index))
-}
-
-// Counts only the wraps that leave the rival before its sequel, if that isn't too few.
-fn place_before(run: Track, rival: Track, sequel_at: Wide) -> Placing {
-  placing = place_by(run, rival, min(sequel_at, rival.time_of(rival.newest.index)))
-  is_too_early = is_a_wrap_apart(run, placing.index, run.nearest_index(rival.first.counter))
-  if is_too_early { place(run, rival) } else { placing }
-}
-
-// Counts as many wraps as fit, if the rival's newest batch began by `deadline`.
-fn place_by(run: Track, rival: Track, deadline: Wide) -> Placing {
-  claim if rival.profile == run.profile { run.leads_to(result.index, rival.first.counter) }
-
-  counter = run.profile.counter
-  last = run.newest
-  time = rival.time_of(rival.newest.index)
-
-  // No sample can be released outside these limits, so wraps aren't counted beyond them.
-  on_time_ns = run.clock.line.device_time_at(Int(deadline.clamp(-max_time, max_time)))
-  leeway = min(run.leeway(on_time_ns), counter.wrap_time() / 2)
-
-  // A clock that hasn't settled may be late itself.
-  own_delay = if run.clock.is_settled() { 0 } else { run.profile.settings.hold_ns }
-  earliness = min(leeway + own_delay, counter.wrap_time() / 2)
-  limit = counter.samples_in(on_time_ns + earliness).clamp(-max_index, max_index) - last.index
-  distance = counter.longest_distance(last.ticket.counter, rival.newest.ticket.counter, limit)
-  proof leads_to_its_first(run, rival, distance)
-  index = last.index + distance
-
-  // That's within a wrap of the limit, which keeps the sums below in range.
-  prove index.abs() <= 1 << 65
-  lateness = time - run.time_of(index)
-  Placing {
-    index: index - rival.newest.index,
-    lateness,
-    is_on_time: lateness <= leeway,
-    goes_further: index >= last.end(),
+  if has_drained(rival, now) and position_of(run, rival).is_on_time {
+    rival.first.arrival
+  } else {
+    none
   }
 }
 
 // A restart takes time, so there was none if the run was already as late as the rival is.
-fn is_as_late_as_before(run: Track, placing: Placing) -> Bool {
-  (placing.lateness - run.lateness_of(run.newest)).abs() <= run.profile.settings.shortest_restart_ns
+fn is_as_late_as_before(run: Track, position: Position) -> Bool {
+  (position.lateness - run.lateness_of(run.newest)).abs()
+    <= run.profile.settings.shortest_restart_ns
 }
 
 // That's only so of a delay that stands. A backlog passes through every delay, so a rival that
@@ -430,31 +374,29 @@ fn may_be_level_by_chance(run: Track, rival: Track, is_overdue: Bool, now: Estim
 }
 
 // A clock that hasn't settled may have been fitted to a backlog, and then later samples seem early.
-fn may_be_in_backlog(run: Track, rival: Track) -> Bool {
-  jump = jump_to(run, rival)
+fn may_be_in_backlog(run: Track, position: Position) -> Bool {
+  jump = position.jump(run)
   not run.clock.is_settled() and 0 < jump <= run.profile.settings.longest_congestion_ns
 }
 
-fn is_near_the_end(run: Track, rival: Track) -> Bool {
-  jump_to(run, rival).abs() <= run.profile.settings.max_hold_ns
-}
-
-// How far the counter jumped to begin a rival, with the fewest wraps.
-fn jump_to(run: Track, rival: Track) -> Span {
-  run.profile.counter.duration(run.nearest_index(rival.first.counter) - run.newest.end())
+fn is_near_the_end(run: Track, position: Position) -> Bool {
+  position.jump(run).abs() <= run.profile.settings.max_hold_ns
 }
 
 // A restarted counter can land in a long gap too, but it's then later than an overtaken batch is.
-fn fills_a_gap(run: Track, rival: Track, placing: Placing) -> Bool {
+fn fills_a_gap(run: Track, rival: Track, position: Position) -> Bool {
   may_be_chance =
-    placing.lateness > run.profile.settings.hold_ns and boot.had_time_by_own_clock(run, rival)
-  not may_be_chance and room.has_hole_for(run, placing.index, rival.first.count)
+    position.lateness > run.profile.settings.hold_ns and boot.had_time_by_own_clock(run, rival)
+  not may_be_chance and room.has_hole_for(run, position.by_clock, rival.first.count)
 }
 
 // A batch that was overtaken goes back to its place, unless that's too long ago to be still held.
-fn as_straggler(run: Track, rival: Track, placing: Placing) -> Verdict {
-  if index_by_kept_place(run, rival, placing) is some(index) { return :same_run(index) }
+fn as_straggler(run: Track, rival: Track, position: Position) -> Verdict {
+  if position.in_a_short_backlog(run) is some(index)
+      and room.keeps_any_place_for(run, rival, index) {
+    return :same_run(index)
+  }
 
-  is_recent = placing.lateness <= run.profile.settings.max_hold_ns
-  if is_recent or placing.goes_further { :same_run(placing.index) } else { :stray }
+  is_recent = position.lateness <= run.profile.settings.max_hold_ns
+  if is_recent or position.goes_further { :same_run(position.by_clock) } else { :stray }
 }

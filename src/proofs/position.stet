@@ -1,4 +1,4 @@
-part of doubt
+part of position
 
 proof fn leads_to_its_first(run: Track, rival: Track, distance: Int) {
   spec counter = run.profile.counter
