@@ -2,16 +2,13 @@
 
 part proofs/device
 
-import ./boot
 import ./counter { Wide }
 import ./doubt
 import ./events { Arrival, BatchId, DeviceId, Samples, max_time }
 import ./line { Estimate }
 import ./logger { Profile }
 import ./routing
-import ./routing { first_searched, rivals_searched }
-import ./room
-import ./survey { Reach, Survey }
+import ./survey { Survey }
 import ./timeline { Ticket, Timeline }
 import ./track { Track, losses_stay }
 
@@ -198,20 +195,7 @@ fn settle_doubts(
     proof first_and_rest(rivals.items())
     if not survey.refresh(rivals, now) { return }
 
-    reach = survey.reach_of(rivals[0])
-    latest = last_heard(rivals)
-    alive = alive_at(run, rivals, survey, now)
-    verdict = doubt.judge(
-      run,
-      rivals[0],
-      reach,
-      latest,
-      alive,
-      sequel_at(rivals),
-      now,
-      () => may_be_filled_in(run, rivals),
-      () => has_company(rivals, reach),
-    )
+    verdict = doubt.judge(run, rivals, survey, now)
     if doubt.may_be_mixed_in(run, rivals[0], verdict) { run.note_mixing_with(rivals[0]) }
 
     match verdict {
@@ -228,83 +212,6 @@ fn settle_doubts(
 
     if rivals.is_empty() { survey = Survey() }
   }
-}
-
-// The rival that was carried on last. Those that began after it may be stragglers.
-fn last_heard(rivals: Deque<Track>) -> read Track {
-  proved require not rivals.is_empty()
-
-  var found = rivals.size - 1
-  for i in first_searched(rivals)..rivals.size {
-    if rivals[i].newest.ticket.id > rivals[found].newest.ticket.id { found = i }
-  }
-
-  rivals[found]
-}
-
-// The latest arrival that was on time by the run's clock, whichever track it went to.
-fn alive_at(run: Track, rivals: Deque<Track>, survey: Survey, now: Estimate) -> Wide {
-  for i in reverse first_searched(rivals)..rivals.size {
-    if survey.reach_of(rivals[i]).goes_beyond(rivals[i]) { continue }
-    if doubt.vouches_at(run, rivals[i], now) is some(time) { return max(time, run.on_time_at) }
-  }
-
-  run.on_time_at
-}
-
-// When the rivals after the first began at the latest, if they're the rest of its backlog.
-fn sequel_at(rivals: Deque<Track>) -> Estimate? {
-  var time: Estimate? = none
-  for i in reverse 1..min(rivals.size, rivals_searched) {
-    // A rival that was still getting batches wasn't cut short by this one.
-    is_sequel = rivals[i].first.arrival >= rivals[i - 1].newest.ticket.arrival
-
-    // The sequel may begin with a batch that was overtaken.
-    overlap = rivals[i].profile.settings.hold_ns
-    time = if is_sequel { began_by(rivals[i], time) + overlap } else { none }
-  }
-
-  time
-}
-
-// When a rival's first sample was taken at the latest, if the last was taken by `deadline`. No
-// earlier time than `-max_time` can be released.
-fn began_by(rival: Track, deadline: Estimate?) -> Estimate {
-  own = rival.time_of(0)
-  length = rival.profile.counter.duration(rival.newest.end())
-  max(min(own, (deadline else return own) - length), -max_time)
-}
-
-// Whether the rivals may leave no long loss after the run, as when old data is sent beside live
-// data.
-fn may_be_filled_in(run: Track, rivals: Deque<Track>) -> Bool {
-  for i in 0..min(rivals.size, rivals_searched) {
-    if doubt.reaches_back_to(run, rivals[i]) { return true }
-  }
-
-  false
-}
-
-// Whether later rivals carry on from the first, and none has its first batch too. They do if they
-// join up with it within the hold, or are on its clock and don't begin from zero.
-fn has_company(rivals: Deque<Track>, reach: Reach) -> Bool {
-  first = rivals.first() else return false
-  profile = first.profile
-  joins_up = reach.first.index < 0 or reach.goes_beyond(first)
-  var is_found = false
-  for i in 1..min(rivals.size, rivals_searched) {
-    later = rivals[i]
-    if room.holds_any_of(later, -first.nearest_index(later.first.counter), first.first.count) {
-      return false
-    }
-
-    is_soon = later.first.arrival - first.first.arrival < profile.settings.hold_ns
-    agrees =
-      doubt.is_on_the_clock_of(first, later) and not boot.is_near_zero(profile, later.first.counter)
-    if (joins_up and is_soon) or agrees { is_found = true }
-  }
-
-  is_found
 }
 
 // The rest of this file defines the terms that claims use.

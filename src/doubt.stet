@@ -3,14 +3,22 @@
 // A batch that doesn't plainly continue its device's run begins a rival track. One batch can't show
 // whether it was delayed or its device restarted, but those after it can: congestion drains back to
 // the old clock, and a restart never does.
+//
+// This file has the questions that are asked of a rival, in order. The first to be answered yes
+// decides. doubt/evidence.stet has the tests behind them, and doubt/company.stet has what the other
+// rivals show.
+
+part doubt/company, doubt/evidence
 
 import ./backlog { backlog_of, has_caught_up, has_drained, is_long_backlog, may_have_stalled }
 import ./boot
 import ./counter { Distance, Wide }
+import ./events { max_time }
 import ./line { Estimate }
 import ./position { Position, is_a_wrap_apart, position_by, position_of }
 import ./room
-import ./survey { Reach }
+import ./routing { first_searched, rivals_searched }
+import ./survey { Reach, Survey }
 import ./track { Track }
 
 pub type Verdict =
@@ -21,308 +29,190 @@ pub type Verdict =
   // The rival is neither part of the run nor the start of another.
   | stray
 
-// `reach` is how far the rival goes with those that it joins up with. `latest` is the rival that
-// was carried on last, which may be this one. `run_alive_at` is the latest arrival that was on time
-// by the run's clock. `sequel_at` is when the later rivals began, if there are any.
-// `may_be_filled_in` says whether any rival reaches back to the run, after a long silence.
-// `has_company` says whether a later one carries on from this one.
-pub fn judge(
-  run: Track,
-  rival: Track,
+// What's known when the oldest rival is judged.
+type Case {
+  run: read Track,
+  rival: read Track,
+  position: Position,
+  // How far the rival goes with those that it joins up with.
   reach: Reach,
-  latest: Track,
-  run_alive_at: Wide,
-  sequel_at: Wide?,
+  // All the rivals, beginning with this one.
+  rivals: read Deque<Track>,
+  // The rival that was carried on last, which may be this one.
+  latest: read Track,
+  survey: read Survey,
   now: Estimate,
-  may_be_filled_in: pure fn() -> Bool,
-  has_company: pure fn() -> Bool,
-) -> Verdict {
+  // Whether the verdict can't wait any longer.
+  is_overdue: Bool,
+}
+
+// Gives the verdict on the oldest rival.
+pub fn judge(run: Track, rivals: Deque<Track>, survey: Survey, now: Estimate) -> Verdict {
+  proved require not rivals.is_empty()
+
   // **A normal wrap doesn't start a new run,** however long the device was silent.
-  claim if run.nearest_index(rival.first.counter) == run.newest.end() {
+  claim if run.nearest_index(rivals[0].first.counter) == run.newest.end() {
     result is :wait | :same_run(_)
   }
 
   // **A device whose run has gone on since didn't restart.**
-  claim if has_outlived(run, rival) { result is not :restart }
+  claim if has_outlived(run, rivals[0]) { result is not :restart }
 
   // A rival is only put where its counter leads.
-  claim if result is :same_run(index) and rival.profile == run.profile {
-    run.leads_to(index, rival.first.counter)
+  claim if result is :same_run(index) and rivals[0].profile == run.profile {
+    run.leads_to(index, rivals[0].first.counter)
   }
 
   // **No doubt outlasts the longest hold.**
-  claim if now - rival.first.arrival >= run.profile.settings.max_hold_ns { result is not :wait }
+  claim if now - rivals[0].first.arrival >= run.profile.settings.max_hold_ns { result is not :wait }
 
   // The verdict comes a little before the longest hold ends, so that a batch in doubt is placed
   // before those that overtook it have to be released.
+  rival = rivals[0]
   settings = run.profile.settings
   margin = max(min(settings.hold_ns, settings.max_hold_ns / 2), 0)
   is_overdue = now - rival.first.arrival + margin >= settings.max_hold_ns
   if not is_overdue and not has_drained(rival, now) { return :wait }
 
+  // If no two of its batches agree on a clock to count wraps by, it may be part of a backlog that's
+  // longer than a wrap. The rest of that backlog then shows how many there were.
   var position = position_of(run, rival)
   if position.has_extra_wraps(run) and not rival.clock.is_confirmed() {
-    // If a loss cut its backlog short, the rest of the backlog shows how many wraps there were.
     if not is_overdue { return :wait }
-    if sequel_at is some(time) {
-      before_sequel = position_by(run, rival, time)
-      if not before_sequel.is_wraps_short(run) { position = before_sequel }
-    }
+    position = position_before_sequel(run, rivals) else position
   }
 
-  if position.by_counter == run.newest.end() {
-    // The run has only caught up with a batch that came too early to be its next.
-    came_early = run.clock.is_settled() and position.is_wraps_short(run)
-    if came_early and rival.is_lone() and not is_overdue { return :wait }
+  reach = survey.reach_of(rival)
+  latest = last_heard(rivals)
+  Case { run, rival, position, reach, rivals, latest, survey, now, is_overdue }.judge_order()
+}
 
-    // The counter follows on, so either nothing is missing or whole wraps are.
-    is_live = has_drained(rival, now) and not may_have_stalled(rival)
-    lost_wraps = position.is_on_time and is_live and position.by_clock > position.by_counter
-    return :same_run(if lost_wraps { position.by_clock } else { position.by_counter })
+// First, can the order of the batches explain the rival? None of these can be a restart, so they
+// come before any question that might find one.
+fn Case.judge_order(self) -> Verdict {
+  // Does its counter follow on? That's believed, so that a wrap never begins a run.
+  if @position.by_counter == @run.newest.end() { return @follow_on() }
+
+  // Did it only change places with other batches? This comes before the next question, which takes
+  // the rival to be the older of the two.
+  if @position.in_a_short_backlog(@run) is some(index)
+      and (@has_overtaken(index) or @was_overtaken(index)) {
+    return @join(index)
   }
 
-  verdict = if position.in_a_short_backlog(run) is some(index)
-      and (has_overtaken(run, reach, position, index) or was_overtaken(run, rival, latest, index)) {
-    Verdict.same_run(index)
-  } else if has_outlived(run, rival) {
-    // However far the run's counter has gone since, the rival is from before the run's newest
-    // batch.
-    as_straggler(run, rival, position_by(run, rival, run.time_of(run.newest.index)))
-  } else {
-    match weigh(run, rival, reach, latest, position, run_alive_at, is_overdue, now) {
-      :same_run(index)
-        if follows_a_long_loss(run, rival, position, index, now)
-          and not may_be_filled_in() => if is_overdue { :restart } else { :wait }
-      other => other
-    }
+  // Has the run gone on without it? Then it's from before the run's newest batch, however far the
+  // counter has gone since.
+  if has_outlived(@run, @rival) {
+    earlier = position_by(@run, @rival, @run.time_of(@run.newest.index))
+    return @join(@straggler_index(earlier) else return :stray)
   }
 
-  match verdict {
-    :same_run(index) if may_be_from_an_earlier_run(run, rival, reach, latest, index) => :stray
-    :restart if may_be_a_repeat(run, rival) and not has_company() => as_repeat(run, rival, position)
-    else => verdict
-  }
+  @judge_jump()
 }
 
-// A long loss ends the run, since drift could hide a restart. A verdict may count on more of a
-// backlog to make up the silence, but none is coming once the rival has caught up.
-fn follows_a_long_loss(
-  run: Track,
-  rival: Track,
-  position: Position,
-  index: Distance,
-  now: Estimate,
-) -> Bool {
-  is_long_loss_to(run, index)
-    or (is_long_loss_to(run, position.by_clock) and has_caught_up(rival, now))
-}
+// So its counter has jumped. Is there evidence that a loss or a restart did that?
+fn Case.judge_jump(self) -> Verdict {
+  is_run_alive = @run_alive_at() >= @rival.first.arrival
 
-// Whether a few batches would lie outside a run that's just beginning, with nothing to tie them to
-// it. They may have been delayed past its restart.
-fn may_be_from_an_earlier_run(
-  run: Track,
-  rival: Track,
-  reach: Reach,
-  latest: Track,
-  index: Distance,
-) -> Bool {
-  head = run.earliest() else return false
-  if run.released is not none or rival.size() > max_stragglers { return false }
-  if index > run.newest.end() { return is_ahead_of_live(run, rival, latest, index) }
-
-  // One that overlaps the run's batches mustn't come before them, in its samples or its time.
-  is_early = run.time_of(index) - rival.time_of(0) > run.profile.settings.jitter_ns
-  if rival.is_lone() and room.holds_any_of(run, index, rival.first.count) {
-    return index < head.index or is_early
+  // Is it the start of a new boot's shuffled backlog? That may be on time by chance, so this comes
+  // first. Only its end shows what clock it's on.
+  if not is_run_alive and boot.may_begin_shuffled(@run, @rival, @reach) {
+    if not @is_overdue { return :wait }
+    if @is_on_another_clock(@latest) { return @restart() }
   }
 
-  if index >= head.index { return false }
-
-  // Either tie will do, except before the counter's zero, where a new boot has no samples.
-  counter = run.profile.counter
-  joins_up =
-    boot.cannot_be_in_gap(run.profile, head.index - (index + reach.end), head.ticket.counter)
-  is_recent = room.keeps_a_place_for(run, index, rival.first)
-  is_before_zero = boot.passes_rounded_zero(counter, head.index - index, head.ticket.counter)
-  is_tied = if is_before_zero { joins_up and is_recent } else { joins_up or is_recent }
-  not is_tied
-}
-
-// Whether a rival is one batch that the run may have had already, and a new boot would have sent
-// another by the verdict.
-fn may_be_a_repeat(run: Track, rival: Track) -> Bool {
-  settings = run.profile.settings
-  counter = run.profile.counter
-  ticket = rival.first
-  silence = ticket.arrival - run.newest.ticket.arrival
-  step = counter.duration(max(run.shortest_step else 0, ticket.count))
-  back = counter.longest_distance(run.newest.ticket.counter, ticket.counter, 0)
-  rival.is_lone()
-    and run.newest.index + back >= 0
-    and not boot.surely_begins_with(counter, ticket, back)
-    and silence <= settings.longest_congestion_ns
-    and step < settings.max_hold_ns - settings.hold_ns
-}
-
-// Such a batch may still fill a gap, but never takes the run further.
-fn as_repeat(run: Track, rival: Track, position: Position) -> Verdict {
-  if position.goes_further { :stray } else { as_straggler(run, rival, position) }
-}
-
-pub fn is_on_the_clock_of(track: Track, rival: Track) -> Bool {
-  position_of(track, rival).is_on_time
-}
-
-// Whether live batches have gone on behind a rival, and show that it came before it was sampled.
-fn is_ahead_of_live(run: Track, rival: Track, latest: Track, index: Distance) -> Bool {
-  hold = run.profile.settings.hold_ns
-  start = run.nearest_index(latest.first.counter)
-  ahead = Distance.of(index - start) else return false
-  latest.clock.is_confirmed()
-    and latest.newest.ticket.arrival - rival.newest.ticket.arrival >= hold
-    and run.earliest() is some(head)
-    and head.index <= start < index
-    and latest.time_of(ahead) > rival.time_of(0) + hold
-}
-
-// The verdict on a rival whose counter has jumped, if a loss of any length could explain that.
-fn weigh(
-  run: Track,
-  rival: Track,
-  reach: Reach,
-  latest: Track,
-  position: Position,
-  run_alive_at: Wide,
-  is_overdue: Bool,
-  now: Estimate,
-) -> Verdict {
-  // If a new boot's backlog is shuffled, only its end shows what clock it's on.
-  if boot.may_begin_shuffled(run, rival, reach) and run_alive_at < rival.first.arrival {
-    if not is_overdue { return :wait }
-    if is_on_another_clock(run, latest, now) { return :restart }
+  // Is it on the run's clock, or just as late as the run was? Then samples were only lost, unless
+  // it's a new boot's backlog that has stalled there.
+  if @position.is_on_time or @is_level_with_the_run() {
+    may_be_chance = may_have_stalled(@rival) and @had_time_to_boot()
+    return if may_be_chance and not @is_overdue { :wait } else { @join_across(@position.by_clock) }
   }
 
-  is_level =
-    is_as_late_as_before(run, position) and not may_be_level_by_chance(run, rival, is_overdue, now)
-  if position.is_on_time or is_level {
-    // A backlog that has only stalled may have stopped there by chance.
-    may_be_chance = may_have_stalled(rival) and boot.had_time_by_own_clock(run, rival)
-    return if may_be_chance and not is_overdue { :wait } else { :same_run(position.by_clock) }
+  // It's late, then. Is the run's clock still going, or is there a gap for it? A run's first
+  // backlog is always on time by its own clock, so that makes no straggler of a rival that's ahead
+  // of it.
+  may_be_ahead = @may_be_ahead_in_backlog() and not @run.clock.is_confirmed()
+  if (is_run_alive and not may_be_ahead) or @fills_a_gap() { return @join_as_straggler() }
+
+  // Is it ahead of the run, with no time for a boot? An old batch's counter can look ahead too,
+  // which is why stragglers were asked about first.
+  if not @had_time_to_boot() {
+    if @position.by_clock >= @run.newest.end() { return @join_across(@position.by_clock) }
+    if @may_be_ahead_in_backlog() { return @join_across(@position.by_counter) }
   }
 
-  // A run's first backlog is always on time by its own clock, so that makes no straggler of a rival
-  // that's ahead of it.
-  may_be_ahead = may_be_in_backlog(run, position) and not run.clock.is_confirmed()
-  is_alive = run_alive_at >= rival.first.arrival and not may_be_ahead
-  if is_alive or fills_a_gap(run, rival, position) { return as_straggler(run, rival, position) }
+  if @is_overdue { @judge_at_last() } else { :wait }
+}
 
-  if not boot.had_time_by_own_clock(run, rival) {
-    if position.by_clock >= run.newest.end() { return :same_run(position.by_clock) }
-    if may_be_in_backlog(run, position) { return :same_run(position.by_counter) }
+// The rival hasn't come back to the run's clock in time. These go from the strongest evidence to
+// the weakest.
+fn Case.judge_at_last(self) -> Verdict {
+  // Has it found a clock of its own? That outweighs anything that its counter happens to fit.
+  if @has_drained_to_another_clock() or @rival.clock.is_settled() { return @restart() }
+
+  // It's still unsteady, so the rest are guesses. Has the run kept a place for any of it?
+  if @kept_index(@position) is some(index) { return @join_across(index) }
+
+  // Did its device reconnect and resend a little? The backlog after that may take long to drain.
+  // The clock would count too many wraps for it, so this comes before the two questions that go by
+  // that.
+  is_resend =
+    (is_long_backlog(@rival) and @is_near_the_end()) or @run.would_trust_the_rest_of(@rival)
+  if is_resend { return @join_across(@position.by_counter) }
+
+  // Does it take the run further, with no time for a boot?
+  had_time_to_boot = @had_time_to_boot()
+  if not had_time_to_boot and @position.goes_further { return @join_across(@position.by_clock) }
+
+  // Is it nearly on time? A restarted counter seldom lands this close, and there are too few
+  // batches to show that it did.
+  settings = @run.profile.settings
+  if @position.lateness <= settings.hold_ns and @position.by_clock >= @run.newest.end() {
+    return @join_across(@position.by_clock)
   }
 
-  if not is_overdue { return :wait }
-  if has_drained_to_another_clock(run, rival, latest, position, now) { return :restart }
-  decide_at_last(run, rival, position)
+  // Nothing else explains it, so could it be a boot? If not, a few old batches could be repeats,
+  // but not if they're the only sign of life for long.
+  silence = @rival.first.arrival - @run.newest.ticket.arrival
+  is_beyond_congestion = max(@position.lateness, silence) > settings.longest_congestion_ns
+  if had_time_to_boot or is_beyond_congestion { @restart() } else { @join_as_straggler() }
 }
 
-// Whether a rival is ahead of the run, and the batches in between have come since.
-fn has_overtaken(run: Track, reach: Reach, position: Position, index: Distance) -> Bool {
-  if index <= run.newest.end()
-      or reach.first.index >= 0
-      or is_a_wrap_apart(run, position.by_counter, index) {
-    return false
-  }
+// Each question above leads to one of the next five, which ask what's left and give the verdict.
 
-  from = index + reach.first.index
-  first = reach.first.ticket
-  if from >= run.newest.end() {
-    return boot.cannot_be_in_gap(run.profile, from - run.newest.end(), first.counter)
-  }
+// The counter follows on, so either nothing is missing or whole wraps are.
+fn Case.follow_on(self) -> Verdict {
+  // The run has only caught up with a batch that came too early to be its next.
+  came_early = @run.clock.is_settled() and @position.is_wraps_short(@run)
+  if came_early and @rival.is_lone() and not @is_overdue { return :wait }
 
-  // A new boot's batches join up too, but they go back over the run's to zero.
-  run.released is none
-    or not boot.is_near_zero(run.profile, first.counter)
-    or room.keeps_a_place_for(run, from, first)
+  is_live = has_drained(@rival, @now) and not may_have_stalled(@rival)
+  lost_wraps = @position.is_on_time and is_live and @position.by_clock > @position.by_counter
+  :same_run(if lost_wraps { @position.by_clock } else { @position.by_counter })
 }
 
-// Whether the run has passed a rival's first batch, and kept the places of all that it has passed.
-fn was_overtaken(run: Track, rival: Track, latest: Track, index: Distance) -> Bool {
-  repeats = if may_have_repeats(run, rival, latest, index) { max_stragglers } else { 0 }
-  index < run.newest.end() and room.keeps_places_for(run, rival, index, spare: repeats)
+// The rival seems to belong at this index, but it may have been delayed past the run's own restart.
+fn Case.join(self, index: Distance) -> Verdict {
+  if @may_be_from_an_earlier_run(index) { :stray } else { :same_run(index) }
 }
 
-// A few batches may be repeats and not a new boot's, if they came amid a backlog that has gone on.
-fn may_have_repeats(run: Track, rival: Track, latest: Track, index: Distance) -> Bool {
-  earliest = rival.earliest() else return false
-  has_gone_on = index + rival.newest.end() > run.newest.end()
-    or max(run.newest.ticket.id, latest.newest.ticket.id) > rival.newest.ticket.id
-  has_gone_on
-    and (not run.clock.is_settled() or run.is_late_enough_for_a_restart(run.newest))
-    and rival.first.arrival - run.newest.ticket.arrival < run.profile.settings.hold_ns
-    and not boot.is_near_zero(run.profile, earliest.ticket.counter)
+// The same, across a jump in the counter. A long loss ends the run, since drift could hide a
+// restart.
+fn Case.join_across(self, index: Distance) -> Verdict {
+  if not @follows_a_long_loss(index) or @may_be_filled_in() { return @join(index) }
+  if @is_overdue { @restart() } else { :wait }
 }
 
-// A rival with more batches than this is a stream of its own, such as a part of a backlog.
-const max_stragglers = 8
-
-// Whether a rival is only a few batches, and the run has gone on for longer after them than a batch
-// is overtaken for.
-fn has_outlived(run: Track, rival: Track) -> Bool {
-  gone_on = run.newest.ticket.arrival - rival.newest.ticket.arrival
-  gone_on >= run.profile.settings.hold_ns and rival.size() <= max_stragglers
+fn Case.join_as_straggler(self) -> Verdict {
+  @join_across(@straggler_index(@position) else return :stray)
 }
 
-// A backlog may leave too little of the hold for a new clock to settle, but where it ended shows a
-// restart all the same. If some of it was lost, it ends in the latest rival.
-fn has_drained_to_another_clock(
-  run: Track,
-  rival: Track,
-  latest: Track,
-  position: Position,
-  now: Estimate,
-) -> Bool {
-  hold = run.profile.settings.hold_ns
-  if backlog_of(rival) <= hold { return false }
-
-  // A resend that ends in a standing queue does that too, and only its counter tells it apart.
-  if is_near_the_end(run, position) and not boot.had_time_by_own_clock(run, rival) { return false }
-
-  is_on_another_clock(run, rival, now) or is_on_another_clock(run, latest, now)
-}
-
-fn is_on_another_clock(run: Track, rival: Track, now: Estimate) -> Bool {
-  position_of(run, rival).lateness > run.profile.settings.hold_ns and has_caught_up(rival, now)
-}
-
-// The rival hasn't come back to the run's clock in time, so it's a restart unless it's still
-// unsteady and something else explains it.
-fn decide_at_last(run: Track, rival: Track, position: Position) -> Verdict {
-  if rival.clock.is_settled() { return :restart }
-  if position.in_a_short_backlog(run) is some(index)
-      and room.keeps_any_place_for(run, rival, index) {
-    return :same_run(index)
-  }
-
-  // After it reconnects, a device may resend a little and then drain its backlog for a long time.
-  has_booted = boot.had_time_by_own_clock(run, rival)
-  if is_long_backlog(rival) and is_near_the_end(run, position) {
-    return :same_run(position.by_counter)
-  }
-
-  if run.would_trust_the_rest_of(rival) { return :same_run(position.by_counter) }
-  if not has_booted and position.goes_further { return :same_run(position.by_clock) }
-
-  // A restarted counter seldom lands this close, and there are too few batches to show that it did.
-  settings = run.profile.settings
-  if position.lateness <= settings.hold_ns and position.by_clock >= run.newest.end() {
-    return :same_run(position.by_clock)
-  }
-
-  // A few old batches could be repeats, but not if they're the only sign of life for long.
-  silence = rival.first.arrival - run.newest.ticket.arrival
-  is_beyond_congestion = max(position.lateness, silence) > settings.longest_congestion_ns
-  if has_booted or is_beyond_congestion { :restart } else { as_straggler(run, rival, position) }
+// The rival seems to begin a run, but a lone repeat never does. That may still fill a gap, though
+// it can't take the run further.
+fn Case.restart(self) -> Verdict {
+  if not @may_be_a_repeat() or @has_company() { return :restart }
+  if @position.goes_further { return :stray }
+  :same_run(@straggler_index(@position) else return :stray)
 }
 
 // Whether a rival is a stream of old samples beside a live run, some of which may be in the run a
@@ -336,67 +226,4 @@ pub fn may_be_mixed_in(run: Track, rival: Track, verdict: Verdict) -> Bool {
   first_lateness = position_of(run, rival).lateness + backlog_of(rival)
   has_passed = first_lateness + hold >= run.profile.counter.wrap_time()
   has_passed or (verdict is :same_run(_) and first_lateness > hold)
-}
-
-// Whether a rival's earliest samples would leave no long loss after the run.
-pub fn reaches_back_to(run: Track, rival: Track) -> Bool {
-  earliest = rival.earliest() else return false
-  not is_long_loss_to(run, position_of(run, rival).by_clock + earliest.index)
-}
-
-fn is_long_loss_to(run: Track, index: Wide) -> Bool {
-  require -(1 << 67) <= index <= 1 << 67
-
-  not run.profile.allows_gap(index - run.newest.end())
-}
-
-// When a rival last showed that the run's clock was still going, or none if it hasn't.
-pub fn vouches_at(run: Track, rival: Track, now: Estimate) -> Wide? {
-  if has_drained(rival, now) and position_of(run, rival).is_on_time {
-    rival.first.arrival
-  } else {
-    none
-  }
-}
-
-// A restart takes time, so there was none if the run was already as late as the rival is.
-fn is_as_late_as_before(run: Track, position: Position) -> Bool {
-  (position.lateness - run.lateness_of(run.newest)).abs()
-    <= run.profile.settings.shortest_restart_ns
-}
-
-// That's only so of a delay that stands. A backlog passes through every delay, so a rival that
-// catches up may stop at the last of them by chance.
-fn may_be_level_by_chance(run: Track, rival: Track, is_overdue: Bool, now: Estimate) -> Bool {
-  run.is_draining
-    and boot.had_time_by_own_clock(run, rival)
-    and (not is_overdue or has_caught_up(rival, now))
-}
-
-// A clock that hasn't settled may have been fitted to a backlog, and then later samples seem early.
-fn may_be_in_backlog(run: Track, position: Position) -> Bool {
-  jump = position.jump(run)
-  not run.clock.is_settled() and 0 < jump <= run.profile.settings.longest_congestion_ns
-}
-
-fn is_near_the_end(run: Track, position: Position) -> Bool {
-  position.jump(run).abs() <= run.profile.settings.max_hold_ns
-}
-
-// A restarted counter can land in a long gap too, but it's then later than an overtaken batch is.
-fn fills_a_gap(run: Track, rival: Track, position: Position) -> Bool {
-  may_be_chance =
-    position.lateness > run.profile.settings.hold_ns and boot.had_time_by_own_clock(run, rival)
-  not may_be_chance and room.has_hole_for(run, position.by_clock, rival.first.count)
-}
-
-// A batch that was overtaken goes back to its place, unless that's too long ago to be still held.
-fn as_straggler(run: Track, rival: Track, position: Position) -> Verdict {
-  if position.in_a_short_backlog(run) is some(index)
-      and room.keeps_any_place_for(run, rival, index) {
-    return :same_run(index)
-  }
-
-  is_recent = position.lateness <= run.profile.settings.max_hold_ns
-  if is_recent or position.goes_further { :same_run(position.by_clock) } else { :stray }
 }

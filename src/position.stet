@@ -32,7 +32,8 @@ pub fn position_of(run: Track, rival: Track) -> Position {
 
 // Counts only the wraps that leave the rival's newest batch beginning by `deadline` too.
 pub fn position_by(run: Track, rival: Track, deadline: Wide) -> Position {
-  claim if rival.profile == run.profile { result.is_where_counter_leads(run, rival) }
+  claim result.by_counter == run.nearest_index(rival.first.counter)
+  claim if rival.profile == run.profile { run.leads_to(result.by_clock, rival.first.counter) }
 
   counter = run.profile.counter
   last = run.newest
@@ -88,8 +89,4 @@ pub fn is_a_wrap_apart(run: Track, earlier: Distance, later: Distance) -> Bool {
 // How far the counter jumped to begin the rival, with the fewest wraps.
 pub fn Position.jump(self, run: Track) -> Span {
   run.profile.counter.duration(@by_counter - run.newest.end())
-}
-
-pub spec fn Position.is_where_counter_leads(self, run: Track, rival: Track) -> Bool {
-  run.leads_to(@by_counter, rival.first.counter) and run.leads_to(@by_clock, rival.first.counter)
 }
