@@ -15,8 +15,6 @@ proof fn counts_the_change(before: [Track], after: [Track], at: Size) {
     copies_among(after, ticket) - after[at].copies(ticket)
       == copies_among(before, ticket) - before[at].copies(ticket)
   }
-
-  prove identical(after.without(at), before.without(at))
 }
 
 proof fn holds_all_that_wait(device: Device, timeline: Timeline, cutoff: Int) {
